@@ -1,0 +1,61 @@
+// Sets a notice in lines of one column's width. The sender's preview, the editor's page and the
+// proof all draw these lines as they are, so a browser never decides where one ends.
+import unicode
+import ./times
+import ./times { Face }
+import ./wording { Wording }
+import ./words
+
+// In thousandths of an em. site/style.css has the same width, as --column.
+pub const column_width = 16_000
+
+// A line keeps the space or the line break that ends it.
+pub data Setting { heading: List<Text>, body: List<Text> }
+
+pub fn Setting.lines(self) -> Int { @heading.size + @body.size }
+
+pub fn set(wording: Wording, cuts: Size) -> Setting {
+  require cuts <= wording.offers.size
+  claim result.body.join("") == words.join(wording.kept(cuts))
+  claim result.heading.join("") == words.join(words.split(wording.heading))
+
+  set_text(wording.heading, wording.text_after(cuts))
+}
+
+// `body` has to be tidy already, as `words.join` leaves it.
+pub fn set_text(heading: Str, body: Str) -> Setting {
+  Setting {
+    heading: break_lines(words.join(words.split(heading)), :bold),
+    body: break_lines(body, :regular),
+  }
+}
+
+fn break_lines(text: Str, face: Face) -> List<Text> {
+  // Breaking lines never adds, drops or moves a character.
+  claim result.join("") == text
+
+  var lines = List<Text>(), rest = text
+  while not rest.is_empty() {
+    invariant lines.join("") + rest == text
+
+    line = rest.first_bytes(first_line_size(rest, face))
+    lines.push(line)
+    rest = rest[line.size..]
+  }
+
+  lines
+}
+
+// A line takes all that fits, and ends after a space or a hyphen. Most of a notice is names, so no
+// hyphen is ever added. A word that's wider than the column is split at the column's edge.
+fn first_line_size(text: Str, face: Face) -> Int {
+  var width = 0, last_break: Int? = none
+  for (at, character) in unicode.char_indices(text) {
+    if character == '\n' { return at + 1 }
+    width += times.width_of(character, face)
+    if width > column_width and character != ' ' { return last_break else at }
+    if character is ' ' | '-' { last_break = at + 1 }
+  }
+
+  text.size
+}

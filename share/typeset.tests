@@ -1,0 +1,58 @@
+import ./wording { offering }
+
+// A digit is half an em wide and a space is a quarter, so 32 digits fill a column.
+fn digits(count: Int) -> Text { "0".repeat(count) }
+
+test "a line takes a word that just fits, and no more" {
+  exact = "{digits(10)} {digits(10)} {digits(11)}"
+  expect break_lines("{exact} 1", :regular) == ["{exact} ", "1"]
+  expect break_lines("{exact}.", :regular) == ["{digits(10)} {digits(10)} ", "{digits(11)}."]
+}
+
+test "a line can end after a hyphen, and has to end with its paragraph" {
+  expect break_lines("{digits(20)} great-grandmother", :regular)
+    == ["{digits(20)} great-", "grandmother"]
+  expect break_lines("One.\nTwo.", :regular) == ["One.\n", "Two."]
+}
+
+test "a word that's wider than the column is split, with nothing added" {
+  expect break_lines("At {digits(70)}", :regular) == ["At ", digits(32), digits(32), digits(6)]
+  expect break_lines("🌹".repeat(13), :regular) == ["🌹".repeat(12), "🌹"]
+}
+
+test "a heading is bold, which is wider" {
+  name = "b".repeat(32)
+  expect set_text(name, name) == Setting { heading: ["b".repeat(28), "bbbb"], body: [name] }
+}
+
+test "a cut is set without its passage" {
+  wording = offering("DAY, Meg", "Gran to Ann, Bo and Cy, and a friend to all who knew her.", [
+    ", and a friend to all who knew her",
+  ])
+  expect set(wording, 0).body == ["Gran to Ann, Bo and Cy, and a friend ", "to all who knew her."]
+  expect set(wording, 1) == Setting { heading: ["DAY, Meg"], body: ["Gran to Ann, Bo and Cy."] }
+}
+
+fn width(text: Str, face: Face) -> Int { text.chars.list().sum(it => times.width_of(it, face)) }
+
+type Letter = narrow | wide | accented | unlisted
+
+table Letter.text(self) -> Str {
+  :narrow   => "i"
+  :wide     => "W"
+  :accented => "ł"
+  :unlisted => "語"
+}
+
+test "no line sticks out, and none has room for the next word" (
+  spelled: List<List<Letter>>,
+  face: Face,
+) {
+  typed = spelled.map(word => word.map(letter => Text(letter.text())).join("")).join(" ")
+  lines = break_lines(words.join(words.split(typed)), face)
+  for i, line in lines {
+    expect 0 < width(line.trim(), face) <= column_width
+    rest = lines[i + 1..].join("")
+    if not rest.is_empty() { expect width(line + rest.cut(' ').0, face) > column_width }
+  }
+}
