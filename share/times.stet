@@ -82,4 +82,3 @@ const bold_widths = by_character([
   (944, "M"),
   (1000, "%WÆŒŴ—…"),
 ])
-

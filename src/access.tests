@@ -1,8 +1,12 @@
 import server/access_test { Customer }
 import server/scenarios { anonymous }
 import server/two_worlds
+import ../share/page_size { PageSize }
+import ../share/wording { offering }
 import ./account { joined, signed_in }
+import ./editions { march, open_edition }
 import ./main { play }
+import ./notices { Submission, send_notice, submission }
 import ./people { invited }
 
 // This fails if a user can see or change what's another's, or use what's only for editors. It finds
@@ -12,6 +16,8 @@ test "each route keeps users apart" with scenarios {
   access_test.run(play, set_up_users, [
     :shared("/_calls/account/join"),
     :shared("/_calls/reset/*"),
+    :shared_reply("/_calls/notices/open_issues"),
+    :shared_input("/_calls/notices/send", "edition_id"),
   ])
 }
 
@@ -30,6 +36,27 @@ test "only editors can tell what a reader's email address is" with scenarios {
   })
 }
 
+test "another reader can't tell what a notice says, or how to reach its sender" with scenarios {
+  set_time_limit(5m)
+  two_worlds.run(play, worlds => {
+    (friday, ann, bo) = (open_edition(signed_in("admin")), joined("ann"), joined("bo"))
+    _ = send_notice(bo, friday)
+    one = submission(offering("DAY, Meg", "Peacefully, at home.", [", at home"]))
+    other = Submission {
+      wording: offering("ROE, Al", "Suddenly.", []),
+      contact_name: "Cy",
+      phone: "",
+    }
+
+    _ = worlds.secretly_either(
+      owner: ann,
+      outsiders: [bo, anonymous()],
+      () => ann.post_call(Server.notices.send(one, friday)),
+      () => ann.post_call(Server.notices.send(other, friday)),
+    )
+  })
+}
+
 // List what a lower role may use after `except`, so that a route that's added later is refused too.
 const only_for_admins = """
   /_calls/people/* except /_calls/people/list /_calls/people/invite /_calls/people/withdraw
@@ -43,6 +70,10 @@ fn set_up_users(name: Str) -> Customer {
   expect signed_out.post("/_calls/sign_out", "").status() == 204
   ((clerk, _), (leaver, leaver_id)) =
     (invited("clerk-{name}", :editor), invited("left-{name}", :editor))
+  day = march(5 + admin.send(Server.editions.list()).size)
+  edition_id = admin.send(Server.editions.open(day, PageSize { columns: 2, depth: 20 }))
+  wording = offering("From {name}", "Thanks to {name}, and to all.", [", and to all"])
+  _ = send_notice(user, edition_id, wording)
   Customer {
     people: [user],
     staff: [copy admin, copy clerk],  // They may see every user's data.

@@ -1,10 +1,16 @@
 // What the server saves, and the rules that it follows. Rows are held in memory, and each change is
 // synced to a log on disk before the reply is sent.
+part rules
+
+import calls
 import time
 import server/members
+import server/private_rows { Private }
 import server/saved_state
 import server/store
 import ../share/page_size { PageSize }
+import ../share/standing { Standing }
+import ../share/wording { Wording }
 import ./roles { Role }
 
 // A form shows the message that follows each `where`.
@@ -14,13 +20,42 @@ pub type UserName = Text
 // One week's page of notices.
 pub data Edition { date: time.Date, size: PageSize }
 
+// Its sender is the owner of its row.
+pub data Notice { edition_id: Text, wording: Wording, standing: Standing = :waiting }
+  where standing.cuts() <= wording.offers.size
+
+pub data NoticeIndexes {
+  edition: store.Index<Text>,
+  sender: store.Index<Text>,
+  edition_and_sender: store.Index<(Text, Text)>,
+}
+
+pub NoticeIndexes is store.Indexes<Text, Private<Notice>> {
+  fn add_keys(edit self, _id: Text, stored: Private<Notice>) {
+    edition_id = stored.read_for_index(@edition).edition_id
+    @edition.add(edition_id)
+    @sender.add(stored.owner)
+    @edition_and_sender.add((edition_id, stored.owner))
+  }
+}
+
+pub type Phone = Text where it.char_count() <= 30, "Enter a phone number of up to 30 characters."
+
+// These are in a table of their own, which nothing that makes a proof has any need to read.
+pub data Contact { name: UserName, phone: Phone, email: Text }
+
 pub type State {
-  // By user id. Show these to others, and not email addresses.
-  pub names: store.Table<Text, UserName> = store.Table(),
+  pub names: store.Table<Text, UserName> = store.Table(),    // by user id
   pub editions: store.Table<Text, Edition> = store.Table(),  // by id
+  pub notices: store.Table<Text, Private<Notice>, store.InMemory, NoticeIndexes> = store.Table(),
+  pub contacts: store.Table<Text, Private<Contact>> = store.Table(),  // by notice id
 }
 
 pub State is store.Tables
+
+pub fn State.edition(self, id: Str) -> Edition {
+  @editions.get(id) else fail calls.not_found("There's no such edition.")
+}
 
 pub const database = saved_state.Database<State>.new()
 
@@ -42,7 +77,7 @@ pub State is saved_state.Stored {
   // This runs after every change, whichever mutation, job or sign-up made it. If a rule is broken,
   // nothing is saved. state.tests breaks each one on purpose.
   fn rules(before: State, after: State, edit tx: saved_state.Tx) {
-    State { names, editions } = after
+    State { names, editions, notices, contacts } = after
 
     only_own_name = names.all_changes(before.names, (member_id, _, _) => member_id == tx.user_id)
     tx.guard_rule(
@@ -55,5 +90,14 @@ pub State is saved_state.Stored {
     kept_editions_by_editors =
       tx.keeps_rule("only an editor opens or changes an edition", editions_by_editors)
     proved require kept_editions_by_editors
+
+    own_words =
+      notices.all_changes(before.notices, (_, was, now) => only_sender_writes(tx.user_id, was, now))
+    kept_own_words = tx.keeps_rule("only its sender writes or withdraws a notice", own_words)
+    proved require kept_own_words
+
+    own_contacts = contacts.all_old_rows(before.contacts, stored => stored.owner == tx.user_id)
+      and contacts.all_new_values(before.contacts, stored => stored.owner, id => id == tx.user_id)
+    tx.guard_rule("only its sender changes a notice's contact details", own_contacts)
   }
 }

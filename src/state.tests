@@ -1,6 +1,8 @@
 // These tests break each rule in `State.rules` on purpose. The mutations never do, so nothing else
 // would notice if a rule were weakened or removed.
+import ../share/wording { offering }
 import ./editions { march }
+import ./notices { meg }
 
 // Returns whether the rules let `user_id` make this edit. "ed" is an editor.
 fn is_allowed(user_id: Str, before: State, make_edit: fn(edit State)) -> Bool {
@@ -24,4 +26,42 @@ test "only an editor can set someone else's name" {
 test "only an editor opens or changes an edition" {
   expect is_allowed("ed", State {}, db => db.editions.put("friday", friday()))
   expect not is_allowed("ann", State {}, db => db.editions.put("friday", friday()))
+}
+
+fn notice_of(
+  sender: Str,
+  wording: Wording = meg(),
+  standing: Standing = :waiting,
+) -> Private<Notice> {
+  Private(sender, Notice { edition_id: "friday", wording, standing })
+}
+
+fn contact_of(sender: Str, phone: Phone = "") -> Private<Contact> {
+  Private(sender, Contact { name: "Ann", phone, email: "ann@example.com" })
+}
+
+// Returns a State in which Ann has sent notice "1" for Friday.
+fn with_notice(standing: Standing = :waiting) -> State {
+  var db = State {}
+  db.editions.put("friday", friday())
+  db.notices.put("1", notice_of("ann", standing: standing))
+  db.contacts.put("1", contact_of("ann"))
+  db
+}
+
+test "only its sender writes or withdraws a notice, and not even an editor" {
+  (who, other_words) = (each("ann", "bo", "ed"), offering("DAY, Meg", "Other words.", []))
+  is_ann = who == "ann"
+  expect is_allowed(who, with_notice(), db => db.notices.put("2", notice_of("ann"))) == is_ann
+  expect is_allowed(who, with_notice(), db => db.notices.put("1", notice_of("ann", other_words)))
+    == is_ann
+  expect is_allowed(who, with_notice(), db => db.notices.remove("1")) == is_ann
+  expect not is_allowed(who, with_notice(), db => db.notices.put("1", notice_of("bo")))
+}
+
+test "only its sender changes a notice's contact details" {
+  who = each("ann", "bo", "ed")
+  expect is_allowed(who, with_notice(), db => db.contacts.put("1", contact_of("ann", "999")))
+    == (who == "ann")
+  expect not is_allowed(who, with_notice(), db => db.contacts.put("1", contact_of("bo")))
 }

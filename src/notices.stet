@@ -1,0 +1,100 @@
+// What a reader does with their own notices.
+import calls
+import time
+import server/backend { Now, Tx, User }
+import server/private_rows { Private }
+import ../share/standing { Standing }
+import ../share/wording { Wording }
+import ./access
+import ./state { Contact, Edition, Notice, Phone, State, UserName }
+
+// It's enough for a funeral director, and too few for one account to bury the editor.
+const max_per_edition = 30
+
+// All that a reader fills in, apart from the edition.
+pub data Submission { wording: Wording, contact_name: UserName, phone: Phone }
+
+// As much of an edition as a reader is told.
+pub data Issue { key id: Text, date: time.Date }
+
+// A reader isn't told where their notice is on the page, which would tell them of the others.
+pub type Status = in_review | approved | left_out(reason: Text)
+
+pub data OwnNotice {
+  key id: Text,
+  issue: Issue,
+  submission: Submission,
+  status: Status,
+  cuts: Size,
+}
+
+// Gives the editions that take new notices, with the soonest first.
+export query open_issues(_: User, db: State, now: Now) -> List<Issue> {
+  var issues = List<Issue>()
+  for row in db.editions.all() {
+    edition = row.value()
+    if edition.date >= time.date(now) { issues.push(Issue(row.key(), edition)) }
+  }
+
+  issues.sorted_by(issue => issue.date)
+}
+
+// Gives the newest first.
+export query mine(user: User, db: State) -> List<OwnNotice> {
+  access.own_notice_ids(db, user).reversed().map(id => shown(db, user, id))
+}
+
+export query one(user: User, db: State, id: Text) -> OwnNotice { shown(db, user, id) }
+
+export mutation send(
+  user: User,
+  edit db: State,
+  edit tx: Tx,
+  submission: Submission,
+  edition_id: Text,
+) -> Text {
+  edition = db.edition(edition_id)
+  if edition.date < time.date(tx.now) {
+    fail calls.invalid("That edition's day has passed. Please choose another.")
+  }
+
+  if db.notices.count_by(it => it.edition_and_sender, (edition_id, user.id)) >= max_per_edition {
+    fail calls.invalid("You can send up to 30 notices for one edition.")
+  }
+
+  id = tx.new_id()
+  db.notices.insert(id, Private(tx.user_id, Notice { edition_id, wording: submission.wording }))
+  save_contact(edit db, tx, id, submission)
+  id
+}
+
+fn save_contact(edit db: State, tx: Tx, id: Str, submission: Submission) {
+  email = tx.members.get(tx.user_id)?.name else panic("whoever is signed in has an account")
+  contact = Contact { name: submission.contact_name, phone: submission.phone, email }
+  db.contacts.put(id, Private(tx.user_id, contact))
+}
+
+fn Issue.new(id: Str, edition: Edition) -> Issue { Issue { id, date: edition.date } }
+
+fn shown(db: State, user: User, id: Str) -> OwnNotice {
+  (notice, contact) = (access.own_notice(db, user, id), access.own_contact(db, user, id))
+  OwnNotice {
+    id,
+    issue: Issue(notice.edition_id, db.edition(notice.edition_id)),
+    submission: Submission {
+      wording: notice.wording,
+      contact_name: contact.name,
+      phone: contact.phone,
+    },
+    status: status_of(notice.standing),
+    cuts: notice.standing.cuts(),
+  }
+}
+
+fn status_of(standing: Standing) -> Status {
+  match standing {
+    :waiting | :revised(_) => :in_review
+    :approved(_, _) => :approved
+    :left_out(reason) => :left_out(reason)
+  }
+}

@@ -1,0 +1,73 @@
+import server/scenarios { TestClient, anonymous, kill, start, wait }
+import ../share/page_size { PageSize }
+import ../share/wording { offering }
+import ./account { joined, signed_in }
+import ./editions { march, open_edition }
+import ./main { play }
+
+with scenarios
+
+// It takes five lines. The first passage saves none, the first two save one, and all three save
+// two.
+pub fn meg() -> Wording {
+  offering(
+    "DAY, Meg",
+    "Peacefully, at home, on Monday.\nGran to Ann, Bo and Cy, and a friend to all who knew her.\nNo flowers, please.",
+    [", at home", ", and a friend to all who knew her", "No flowers, please."],
+  )
+}
+
+pub fn submission(wording: Wording) -> Submission {
+  Submission { wording, contact_name: "Ann Day", phone: "01632 960 123" }
+}
+
+pub fn send_notice(sender: TestClient, edition_id: Str, wording: Wording = meg()) -> Text {
+  sender.send(Server.notices.send(submission(wording), edition_id))
+}
+
+test "a notice is sent once, even if it's sent again after the server is killed" {
+  play(() => {
+    (friday, ann) = (open_edition(signed_in("admin")), joined("ann"))
+    same_call = ann.with_header("idempotency-key", "k1")
+    id = send_notice(same_call, friday)
+    kill()
+    start([])
+    expect send_notice(same_call, friday) == id
+
+    issue = Issue { id: friday, date: march(5) }
+    expect ann.send(Server.notices.mine())
+      == [OwnNotice { id, issue, submission: submission(meg()), status: :in_review, cuts: 0 }]
+  })
+}
+
+test "a reader sees only their own notices" {
+  play(() => {
+    (friday, ann, bo) = (open_edition(signed_in("admin")), joined("ann"), joined("bo"))
+    (anns, bos) = (send_notice(ann, friday), send_notice(bo, friday))
+    expect bo.send(Server.notices.mine()).map(notice => copy notice.id) == [bos]
+    expect bo.send(Server.notices.one(anns)) fails e and e.kind is :not_found
+    expect anonymous().send(Server.notices.one(anns)) fails e and e.kind is :signed_out
+  })
+}
+
+test "an edition takes no new notices once its day has passed" {
+  play(() => {
+    (editor, ann) = (signed_in("admin"), joined("ann"))
+    today = editor.send(Server.editions.open(march(1), PageSize { columns: 1, depth: 10 }))
+    friday = open_edition(editor)
+    expect ann.send(Server.notices.open_issues()).map(issue => issue.date.day) == [1, 5]
+    wait(15h)
+    expect ann.send(Server.notices.open_issues()).map(issue => copy issue.id) == [friday]
+    expect send_notice(ann, today) fails e and e.message.contains("day has passed")
+    expect send_notice(ann, "no such edition") fails e and e.kind is :not_found
+  })
+}
+
+test "a reader can send 30 notices for an edition, whatever others have sent" {
+  play(() => {
+    (friday, ann) = (open_edition(signed_in("admin")), joined("ann"))
+    for _ in 0..30 { _ = send_notice(ann, friday) }
+    expect send_notice(ann, friday) fails e and e.message.contains("up to 30 notices")
+    _ = send_notice(joined("bo"), friday)
+  })
+}

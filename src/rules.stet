@@ -1,0 +1,21 @@
+// The rules that every change has to follow, whichever mutation or job makes it. `State.rules`
+// applies them, and state.tests breaks each one on purpose.
+part of state
+
+// Rules have to see everyone's rows. Only they may call this, as main.stet claims.
+fn inside<T>(stored: Private<T>) -> read T {
+  from stored
+
+  stored.read(private_rows.read_as(stored.owner)) else panic("that's its owner")
+}
+
+// `was` is none for a notice that's being sent, and `now` for one that's being withdrawn.
+fn only_sender_writes(user_id: Str, was: Private<Notice>?, now: Private<Notice>?) -> Bool {
+  match (was, now) {
+    (some(earlier), some(later)) => later.owner == earlier.owner
+      and inside(later).edition_id == inside(earlier).edition_id
+      and (earlier.owner == user_id or inside(later).wording == inside(earlier).wording)
+    (some(stored), none) | (none, some(stored)) => stored.owner == user_id
+    (none, none) => true
+  }
+}
