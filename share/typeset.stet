@@ -19,14 +19,9 @@ pub fn set(wording: Wording, cuts: Size) -> Setting {
   claim result.body.join("") == words.join(wording.kept(cuts))
   claim result.heading.join("") == words.join(words.split(wording.heading))
 
-  set_text(wording.heading, wording.text_after(cuts))
-}
-
-// `body` has to be tidy already, as `words.join` leaves it.
-pub fn set_text(heading: Str, body: Str) -> Setting {
   Setting {
-    heading: break_lines(words.join(words.split(heading)), :bold),
-    body: break_lines(body, :regular),
+    heading: break_lines(words.join(words.split(wording.heading)), :bold),
+    body: break_lines(wording.text_after(cuts), :regular),
   }
 }
 

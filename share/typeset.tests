@@ -22,7 +22,8 @@ test "a word that's wider than the column is split, with nothing added" {
 
 test "a heading is bold, which is wider" {
   name = "b".repeat(32)
-  expect set_text(name, name) == Setting { heading: ["b".repeat(28), "bbbb"], body: [name] }
+  expect set(offering(name, name, []), 0)
+    == Setting { heading: ["b".repeat(28), "bbbb"], body: [name] }
 }
 
 test "a cut is set without its passage" {

@@ -3,16 +3,38 @@
 /* Black ink on paper. The one color is a proofreader's red, and it always means a cut or an overrun. */
 @palette { color: #a8231a; gray: warm; buttons: ink }
 
+/* Android has no Times. At this size, its serif takes about as much room. */
+@font-face { font-family: "Noto Serif for Times"; src: local("Noto Serif"); size-adjust: 84% }
+
 :root {
   --radius: 2px;
-  --font-serif: "Times New Roman", "Liberation Serif", Tinos, Times, serif;
+  --font-serif: "Times New Roman", "Liberation Serif", Tinos, Times, "Noto Serif for Times", serif;
   --font-heading: var(--font-serif);
+  --hairline: 1px solid var(--border);
+  --rule: 1px solid var(--foreground);
 }
+
+/* A column is as wide as typeset.column_width, and all that's in one is a whole number of lines high. */
+:root { --type-size: 16px }
+:root, .large-type { --column: calc(16 * var(--type-size)); --leading: calc(1.25 * var(--type-size)) }
+.large-type { --type-size: 20px }
 
 h1 { font-size: 2.25rem; font-weight: 400; letter-spacing: -0.01em }
 h2 { font-size: 1.375rem; font-weight: 400 }
 .brand { font: 700 1.375rem var(--font-serif) }
 .account { color: inherit; text-decoration: none }
+
+.label { font: 600 0.6875rem/1.4 var(--font-sans); letter-spacing: 0.12em; text-transform: uppercase }
+.length { color: var(--muted-foreground); font-size: 0.8125rem; text-align: center }
+.cut { color: var(--primary-text) }
+
+/* A screen's work, with a column of type beside it. */
+.with-galley { display: grid; grid-template-columns: minmax(0, 1fr) auto; gap: 2.5rem 3.5rem; align-items: start }
+.with-galley > aside { position: sticky; top: 5rem; display: grid; gap: 0.75rem; width: var(--column) }
+@media (max-width: 52rem) {
+  .with-galley { grid-template-columns: minmax(0, 1fr) }
+  .with-galley > aside { position: static; justify-self: center }
+}
 
 .sign-in { width: 100%; max-width: 24rem; margin-inline: auto }
 .signed-out { visibility: hidden }

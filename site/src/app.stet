@@ -5,8 +5,11 @@ import site
 import ./layout { Layout }
 import ./account_screen
 import ./editions_screen
+import ./my_notices_screen
+import ./notice_screen
 import ./people_screen
 import ./reset_screens
+import ./writing_screens
 import ./sign_in { SignInForm }
 
 // The page's settings, which an ordinary app leaves as they are.

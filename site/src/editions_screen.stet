@@ -4,10 +4,6 @@ import extra/data_table
 import ../../src/editions { ListedEdition }
 import ./layout { Field, Shell }
 
-view HomeScreen() at "/" in Shell {
-  <main class="flow"><h1>"Family Notices"</h1></main>
-}
-
 view EditionsScreen() at "/editions" in Shell {
   live editions = await Server.editions.list()
 

@@ -31,6 +31,9 @@ pub view Shell(children: view()) in Layout {
     <header>
       <a class="brand" href="/">"Family Notices"</a>
       <nav>
+        <a href="/" aria-current={if @area == "" or @area == "notices" { "page" }}>
+          "Your notices"
+        </a>
         if @is_editor {
           <a href="/editions" aria-current={if @area == "editions" { "page" }}>
             "Editions"

@@ -1,0 +1,37 @@
+// A reader's first screen, which lists what they've sent.
+import locale
+import ../../src/notices { OwnNotice }
+import ./layout { Shell }
+import ./notice_screen { status_text }
+import ./set_notice { Galley }
+
+view MyNoticesScreen() at "/" in Shell {
+  live mine = await Server.notices.mine()
+
+  <main class="flow">
+    <header>
+      <h1>"Your notices"</h1>
+      <a class="button primary" href="/notices/new">"Write a notice"</a>
+    </header>
+    if @mine.is_empty() {
+      <p class="nothing">
+        "You haven't sent a notice yet. Write one, and mark anything that you could spare if the page is full. Nothing else will be cut."
+      </p>
+    }
+    <ul class="clippings">
+      for notice in @mine { <Clipping notice={notice}/> }
+    </ul>
+  </main>
+}
+
+view Clipping(notice: OwnNotice) {
+  wording = notice.submission.wording
+
+  <li>
+    <a href="/notices/{notice.id}" aria-label={wording.heading}>
+      <p class="label">{status_text(notice)}</p>
+      <p class="muted">{locale.date(notice.issue.date, :full)}</p>
+      <Galley wording={wording} cuts={notice.cuts}/>
+    </a>
+  </li>
+}

@@ -1,0 +1,52 @@
+// One of a reader's own notices, and what has become of it.
+import locale
+import ../../share/typeset
+import ../../src/notices { OwnNotice }
+import ./layout { Shell }
+import ./set_notice { Galley }
+
+view NoticeScreen(id: Text) at "/notices/{id}" in Shell {
+  live notice = await Server.notices.one(id)
+  live wording = @notice.submission.wording
+
+  <title>{@wording.heading}</title>
+  <main class="flow">
+    <hgroup>
+      <h1>{@wording.heading}</h1>
+      <p>"For the edition of {locale.date(@notice.issue.date, :full)}"</p>
+    </hgroup>
+    <div class="with-galley">
+      <div class="stack story">
+        <section class="stack" role="status">
+          <h2>{status_text(@notice)}</h2>
+          <p>{explanation(@notice)}</p>
+        </section>
+      </div>
+      <aside class="large-type">
+        <Galley wording={@wording} cuts={@notice.cuts}/>
+        <p class="length">
+          {typeset.set(@wording, @notice.cuts).lines().with_noun("line", "lines")}
+        </p>
+      </aside>
+    </div>
+  </main>
+}
+
+pub fn status_text(notice: OwnNotice) -> Text {
+  extent = if notice.cuts == 0 { "in full" } else { "with {notice.cuts.with_noun("cut", "cuts")}" }
+  match notice.status {
+    :in_review => "With the editor"
+    :approved => "On the page, {extent}"
+    :left_out(_) => "Left out"
+  }
+}
+
+fn explanation(notice: OwnNotice) -> Text {
+  match notice.status {
+    :in_review => "The editor has your notice, and will review it before the edition closes."
+    :approved =>
+      "The editor has approved your notice. Until the edition closes, the cuts can still change."
+    :left_out(reason) =>
+      "The editor has left your notice out of this edition, and writes: “{reason}”"
+  }
+}

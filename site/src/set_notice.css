@@ -1,0 +1,25 @@
+/* The widths in share/times.stet are those of bare letters, with no kerning or ligatures. */
+.set, .section-head {
+  width: var(--column);
+  font: var(--type-size) / var(--leading) var(--font-serif);
+  font-kerning: none;
+  font-variant-ligatures: none;
+  letter-spacing: 0;
+  text-rendering: geometricPrecision;
+}
+
+.line { height: var(--leading); white-space: nowrap }
+.heading { font-weight: 700; text-align: center }
+
+.section-head {
+  height: calc(1.5 * var(--leading));
+  margin-bottom: calc(0.5 * var(--leading));
+  border-block: var(--rule);
+  font-size: calc(0.8 * var(--type-size));
+  line-height: calc(1.5 * var(--leading) - 2px);
+  letter-spacing: 0.2em;
+  text-align: center;
+  text-transform: uppercase;
+}
+
+.galley { width: var(--column); padding-bottom: calc(0.5 * var(--leading)); border-bottom: var(--hairline) }
