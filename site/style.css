@@ -20,7 +20,7 @@
 .large-type { --type-size: 20px }
 
 h1 { font-size: 2.25rem; font-weight: 400; letter-spacing: -0.01em }
-h2 { font-size: 1.375rem; font-weight: 400 }
+h2 { font: 400 1.5rem/1.25 var(--font-serif) }
 .brand { font: 700 1.375rem var(--font-serif) }
 .account { color: inherit; text-decoration: none }
 
@@ -29,12 +29,19 @@ h2 { font-size: 1.375rem; font-weight: 400 }
 .cut { color: var(--primary-text) }
 
 /* A screen's work, with a column of type beside it. */
+main.page { --measure: 62rem; padding-inline: max(1rem, (100% - var(--measure)) / 2); max-width: none }
+form:has(.with-galley) { max-width: none }
+.with-galley :is(section, aside) > * { margin-block: 0 }
 .with-galley { display: grid; grid-template-columns: minmax(0, 1fr) auto; gap: 2.5rem 3.5rem; align-items: start }
 .with-galley > aside { position: sticky; top: 5rem; display: grid; gap: 0.75rem; width: var(--column) }
 @media (max-width: 52rem) {
   .with-galley { grid-template-columns: minmax(0, 1fr) }
   .with-galley > aside { position: static; justify-self: center }
 }
+
+/* Rows that can be dragged are divided by rules, and aren't boxed. */
+.sortable { gap: 0 }
+.sortable .sortable-row { padding: 0.375rem 0; border: 0; border-bottom: var(--hairline); border-radius: 0; background: var(--background) }
 
 .sign-in { width: 100%; max-width: 24rem; margin-inline: auto }
 .signed-out { visibility: hidden }

@@ -1,6 +1,6 @@
 // A reader's screens.
 import test_tabs { BrowserTab, css }
-import server/scenarios { wait }
+import server/scenarios { TestClient, wait }
 import ./account { joined, signed_in }
 import ./editions { march, open_edition }
 import ./main { play }
@@ -52,7 +52,7 @@ test "a notice that's too long is explained, and what was typed stays" {
     _ = open_edition(signed_in("admin"))
     tab = joined("ann").open_tab("/")
     write_notice(tab)
-    tab.type("The notice", "word ".repeat(301))
+    tab.paste("The notice", "word ".repeat(301))
     tab.click("Send to the editor")
     expect tab.is_visible("Write the notice, in up to 1,500 characters.")
     expect tab.value("Heading") == "DAY, Meg"
@@ -70,5 +70,84 @@ test "a notice is sent once, whatever the network does" {
     wait(45s)
     expect ann.send(Server.notices.mine()).size == 1
     expect tab.is_visible("With the editor")
+  })
+}
+
+// Clicks the tokens that begin and end a passage of the notice that's being written.
+fn mark(tab: BrowserTab, first: Str, last: Str) {
+  tab.click(css(".marker [role=button]", text: first))
+  tab.click(css(".marker [role=button]", text: last))
+}
+
+// Returns a reader, and their tab, in which `meg` has been written but not marked.
+fn writing() -> (TestClient, BrowserTab) {
+  _ = open_edition(signed_in("admin"))
+  ann = joined("ann")
+  tab = ann.open_tab("/")
+  write_notice(tab)
+  (ann, tab)
+}
+
+fn sent_offers(sender: TestClient, tab: BrowserTab) -> List<Text> {
+  tab.click("Send to the editor")
+  sender.send(Server.notices.mine())[0].submission.wording.offers.map(offer => copy offer.quote)
+}
+
+test "a reader marks passages, puts them in order, and reads each cut" {
+  play(() => {
+    (ann, tab) = writing()
+    mark(tab, "No", "please")
+    mark(tab, "home", "at")
+    expect tab.texts(css(".offer"))
+      == ["1 No flowers, please. saves 1 line", "2 , at home saves no line yet"]
+    expect tab.texts(css("aside u")) == [", at home", "No flowers, please."]
+
+    tab.press_in(css(".offers li:last-child button:not(.ghost)"), "space")
+    tab.press("up")
+    tab.press("space")
+    tab.click("After 1 cut")
+    expect tab.texts(css("aside .line"))[1] == "Peacefully, on Monday."
+      and tab.is_visible("5 lines")
+    tab.click("After 2 cuts")
+    expect tab.is_visible("4 lines")
+    expect sent_offers(ann, tab) == [", at home", "No flowers, please."]
+  })
+}
+
+test "a passage can be marked by the keys or by a drag, and kept after all" {
+  play(() => {
+    (ann, tab) = writing()
+    tab.focus(css("#token-0"))
+    for key in ["right", "right", "enter", "right", "enter"] { tab.press(key) }
+    tab.drag(css(".marker [role=button]", text: "No"), css(".marker [role=button]", text: "please"))
+    mark(tab, "Monday", "Monday")
+    expect tab.texts(css(".offer q")) == [", at home", "No flowers, please.", "Monday"]
+
+    tab.click("Keep “Monday”")
+    tab.click(css(".marker [role=button]", text: "flowers"))
+    expect sent_offers(ann, tab) == [", at home"]
+  })
+}
+
+test "a passage that runs into another is refused, with the reason" {
+  play(() => {
+    (_, tab) = writing()
+    mark(tab, "at", "home")
+    mark(tab, "Peacefully", "Monday")
+    expect tab.is_visible("That runs into a passage that you've already marked.")
+    expect tab.count(css(".offer")) == 1
+  })
+}
+
+test "marks stay on their words through an edit and a reload, unless those words change" {
+  play(() => {
+    (ann, tab) = writing()
+    mark(tab, "at", "home")
+    mark(tab, "No", "please")
+    tab.type("The notice", "Very peacefully, at home, on Monday. No lilies, please.")
+    expect tab.is_visible("You've changed words that were marked, so those are no longer offered.")
+    wait(2s)
+    tab.reload()
+    expect sent_offers(ann, tab) == [", at home"]
   })
 }

@@ -8,7 +8,7 @@ view EditionsScreen() at "/editions" in Shell {
   live editions = await Server.editions.list()
 
   <title>"Editions"</title>
-  <main class="flow">
+  <main class="flow page">
     <h1>"Editions"</h1>
     <div class="columns">
       <section class="wide"><EditionTable editions={@editions}/></section>

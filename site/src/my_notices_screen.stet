@@ -8,7 +8,7 @@ import ./set_notice { Galley }
 view MyNoticesScreen() at "/" in Shell {
   live mine = await Server.notices.mine()
 
-  <main class="flow">
+  <main class="flow page">
     <header>
       <h1>"Your notices"</h1>
       <a class="button primary" href="/notices/new">"Write a notice"</a>

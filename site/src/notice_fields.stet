@@ -1,21 +1,39 @@
 // The fields of a notice, with a preview beside them. Sending and revising both use these.
 import editing { Draft }
 import ../../share/typeset
-import ../../share/wording { Body, Heading, Section, Wording }
+import ../../share/wording { Body, Heading, Passage, Section, Wording, problem_with }
+import ../../share/words
 import ../../src/notices { Submission }
 import ./layout { Field }
+import ./marker { Marker, OfferList }
+import ./marking
 import ./set_notice { Galley }
 
 // `children` is the end of the last step, with the form's buttons.
 pub view NoticeFields(edit draft: Draft<Submission>, children: view()) {
+  live wording = so_far(@draft.wording)
+
   <div class="with-galley">
     <section class="step">
       <h2><span>"1"</span>"Write it"</h2>
       <WordingFields draft={edit @draft.wording}/>
     </section>
-    <Preview wording={so_far(@draft.wording)}/>
     <section class="step">
-      <h2><span>"2"</span>"Send it"</h2>
+      <h2><span>"2"</span>"Mark what could go"</h2>
+      <p class="muted">
+        "If the page is full, the editor may cut the passages that you mark, starting with the first. Nothing else can be cut, and you needn't mark any."
+      </p>
+      if @draft.wording.text.value() is some(text) {
+        <Marker text={text} offers={@wording.offers} on.change={@draft.wording.offers.set(value)}/>
+      }
+      if not @wording.offers.is_empty() {
+        <h3 class="label">"The order they would go in"</h3>
+        <OfferList wording={@wording} on.change={@draft.wording.offers.set(value)}/>
+      }
+    </section>
+    <Preview wording={@wording}/>
+    <section class="step">
+      <h2><span>"3"</span>"Send it"</h2>
       <p class="muted">
         "Only the paper's editors see your name, email and phone number. They aren't printed."
       </p>
@@ -29,6 +47,18 @@ pub view NoticeFields(edit draft: Draft<Submission>, children: view()) {
 }
 
 view WordingFields(edit draft: Draft<Wording>) {
+  // The text and its marks when the typing began. Marks are carried from these, so one that a
+  // half-typed word has disturbed comes back.
+  var began_with = (Text(""), List<Passage>())
+  var lost_marks = 0
+
+  fn carry_marks(text: Str) {
+    (earlier_text, offers) = @began_with
+    carried = marking.carry(offers, words.split(earlier_text), words.split(text))
+    @lost_marks = offers.size - carried.size
+    @draft.offers.set(carried)
+  }
+
   <div class="pair">
     <label>
       "Occasion"
@@ -40,9 +70,25 @@ view WordingFields(edit draft: Draft<Wording>) {
     <Field label="Heading" value={edit @draft.heading} placeholder="SURNAME, First name" required/>
   </div>
   <div>
-    <label>"The notice" <textarea value={edit @draft.text} rows="6" required></textarea></label>
+    <label>
+      "The notice"
+      <textarea
+        value={edit @draft.text}
+        rows="6"
+        required
+        on.focus={@began_with = (Text(@draft.text.text()), offers_in(@draft))}
+        on.input={carry_marks(value)}
+      ></textarea>
+    </label>
+    if @lost_marks > 0 {
+      <small class="cut" role="status">
+        "You've changed words that were marked, so those are no longer offered."
+      </small>
+    }
   </div>
 }
+
+fn offers_in(draft: Draft<Wording>) -> List<Passage> { draft.offers.value() else [] }
 
 // Returns what has been written so far, with stand-ins for what's missing or too long.
 fn so_far(draft: Draft<Wording>) -> Wording {
@@ -52,16 +98,39 @@ fn so_far(draft: Draft<Wording>) -> Wording {
     "That's more than the 1,500 characters that a notice can have."
   }
 
+  text = draft.text.value() else stand_in
+  offers = offers_in(draft)
   Wording {
     section: draft.section.value() else :deaths,
     heading: draft.heading.value() else "Your heading",
-    text: draft.text.value() else stand_in,
+    text,
+    offers: if problem_with(words.split(text), offers) is none { offers } else { [] },
   }
 }
 
+// The sender can read their notice as it would be after each cut.
 view Preview(wording: Wording) {
+  var chosen: Size = 0
+  live cuts = min(@chosen, wording.offers.size)
+
   <aside class="large-type" aria-label="Preview">
-    <Galley wording={wording} cuts={0}/>
-    <p class="length">{typeset.set(wording, 0).lines().with_noun("line", "lines")}</p>
+    <Galley wording={wording} cuts={@cuts} shows_offers/>
+    <p class="length">{typeset.set(wording, @cuts).lines().with_noun("line", "lines")}</p>
+    if not wording.offers.is_empty() {
+      <p class="label">"Read it after each cut"</p>
+      <div class="cuts" role="group" aria-label="Cuts to preview">
+        for count in 0..=wording.offers.size key count {
+          <button
+            type="button"
+            class="small"
+            aria-label={if count > 0 { "After {count.with_noun("cut", "cuts")}" }}
+            aria-pressed={count == @cuts}
+            on.click={@chosen = count}
+          >
+            if count == 0 { "In full" } else { "{count}" }
+          </button>
+        }
+      </div>
+    }
   </aside>
 }

@@ -10,7 +10,7 @@ view NoticeScreen(id: Text) at "/notices/{id}" in Shell {
   live wording = @notice.submission.wording
 
   <title>{@wording.heading}</title>
-  <main class="flow">
+  <main class="flow page">
     <hgroup>
       <h1>{@wording.heading}</h1>
       <p>"For the edition of {locale.date(@notice.issue.date, :full)}"</p>

@@ -10,6 +10,8 @@
 
 .line { height: var(--leading); white-space: nowrap }
 .heading { font-weight: 700; text-align: center }
+u { text-decoration: underline dotted 1px var(--primary-text); text-underline-offset: 0.2em; text-decoration-skip-ink: none }
+del { color: var(--primary-text); text-decoration: line-through 1px }
 
 .section-head {
   height: calc(1.5 * var(--leading));

@@ -1,28 +1,83 @@
 // Draws a notice in the lines that share/typeset.stet has broken it into.
+import unicode
 import ../../share/typeset
+import ../../share/words
 import ../../share/typeset { Setting }
 import ../../share/wording { Section, Wording }
 
-pub view SetLines(setting: Setting) {
+// What's drawn over a word. An offered one is underlined, and one that's proposed as a cut is struck.
+type Mark = plain | offered | struck
+data Run { text: Text, mark: Mark }
+
+pub view SetLines(setting: Setting) { <MarkedLines setting={setting} marks={[]}/> }
+
+// `proposed` is how many cuts the notice would have if a proposal were accepted.
+pub view SetNotice(wording: Wording, cuts: Size, shows_offers: Bool = false, proposed: Size = 0) {
+  live setting = typeset.set(wording, cuts)
+  live marks = if shows_offers { marks_by_byte(wording, cuts, proposed) } else { [] }
+
+  <MarkedLines setting={@setting} marks={@marks}/>
+}
+
+view MarkedLines(setting: Setting, marks: List<Mark>) {
   <div class="set">
     for i, line in setting.heading key i { <div class="line heading">{line}</div> }
-    for i, line in setting.body key i { <div class="line">{line}</div> }
+    for i, line in runs_by_line(setting.body, marks) key i {
+      <div class="line">
+        for j, run in line key j {
+          match run.mark {
+            :plain => "{run.text}"
+            :offered => <u>{run.text}</u>
+            :struck => <del>{run.text}</del>
+          }
+        }
+      </div>
+    }
   </div>
 }
 
-pub view SetNotice(wording: Wording, cuts: Size) {
-  live setting = typeset.set(wording, cuts)
+// Gives a mark for each byte of the text that's left. A space has one only inside a passage.
+fn marks_by_byte(wording: Wording, cuts: Size, proposed: Size) -> List<Mark> {
+  tokens = wording.kept(cuts)
+  var marks = List<Mark>()
+  for i, token in tokens {
+    offer = wording.offers.find_where(it => it.covers(token.at))
+    mark: Mark = if offer is some(index) { if index < proposed { :struck } else { :offered } } else { :plain }
+    if i > 0 {
+      begins_passage = wording.offers.any(it => it.first == token.at)
+      marks.grow_by(words.gap(tokens[i - 1], token).size, if begins_passage { :plain } else { mark })
+    }
 
-  <SetLines setting={@setting}/>
+    marks.grow_by(token.text.size, mark)
+  }
+
+  marks
+}
+
+fn runs_by_line(lines: [Text], marks: [Mark]) -> List<List<Run>> {
+  var result = List<List<Run>>(), line_start = 0
+  for line in lines {
+    var runs = List<Run>()
+    for (at, character) in unicode.char_indices(line) {
+      mark = marks.get(line_start + at) else :plain
+      if runs.last()?.mark != mark { runs.push(Run { text: "", mark }) }
+      runs[runs.size - 1].text.push_char(character)
+    }
+
+    result.push(runs)
+    line_start += line.size
+  }
+
+  result
 }
 
 // It's two lines high.
 pub view SectionHead(section: Section) { <div class="section-head">{section.title}</div> }
 
 // One notice by itself, as it would look at the top of a column.
-pub view Galley(wording: Wording, cuts: Size) {
+pub view Galley(wording: Wording, cuts: Size, shows_offers: Bool = false) {
   <div class="galley">
     <SectionHead section={wording.section}/>
-    <SetNotice wording={wording} cuts={cuts}/>
+    <SetNotice wording={wording} cuts={cuts} shows_offers={shows_offers}/>
   </div>
 }

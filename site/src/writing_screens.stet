@@ -13,7 +13,7 @@ view NewNoticeScreen() at "/notices/new" in Shell {
   live name = await Server.account.my_name()
 
   <title>"Write a notice"</title>
-  <main class="flow">
+  <main class="flow page">
     <h1>"Write a notice"</h1>
     if @issues.is_empty() {
       <p>"No edition is taking notices just now. Please come back in a day or two."</p>

@@ -1,0 +1,72 @@
+// Turns a sender's clicks into passages, and keeps those on their words while the text is edited.
+import diff
+import ../../share/wording
+import ../../share/wording { Passage }
+import ../../share/words { Token }
+
+// Returns the passage between two tokens, which may come in either order. If cutting just those
+// would leave stray punctuation, as in "Bo and Cy,." it takes that too.
+pub fn passage_between(tokens: [Token], offers: [Passage], one: Size, other: Size) -> Passage {
+  require one < tokens.size and other < tokens.size
+
+  (first, last) = (min(one, other), max(one, other))
+  exact = Passage(tokens, first, last)
+  is_before_stop = tokens.get(last + 1)?.is_stop == true
+  if tokens[first].is_stop or not is_before_stop { return exact }
+
+  tidied = if starts_sentence(tokens, first) {
+    Passage(tokens, first, last + 1)
+  } else if first > 0 and tokens[first - 1].is_stop {
+    Passage(tokens, first - 1, last)
+  } else {
+    return exact
+  }
+
+  if offers.any(offer => offer.overlaps(tidied)) { exact } else { tidied }
+}
+
+fn starts_sentence(tokens: [Token], at: Size) -> Bool {
+  previous = tokens.get(at - 1) else return true
+  previous.paragraph != tokens[at].paragraph
+    or (previous.is_stop and previous.text.chars.list().any(c => c is '.' | '!' | '?'))
+}
+
+// Returns where each passage is after an edit. One whose own words were edited is dropped, since
+// the sender never offered the new ones.
+pub fn carry(offers: [Passage], before: [Token], after: [Token]) -> List<Passage> {
+  // A mark never lands on different words.
+  claim every passage in result {
+    any offer in offers { offer.quote == passage.quote }
+  }
+
+  moves = unchanged_tokens(before, after)
+  var carried = List<Passage>()
+  for offer in offers {
+    passage = moved(offer, before, moves) else continue
+    carried.push(passage)
+    if wording.problem_with(after, carried) is not none { _ = carried.pop() }
+  }
+
+  carried
+}
+
+// This follows the passage's first word, since one comma is much like another.
+fn moved(offer: Passage, before: [Token], moves: Map<Size, Size>) -> Passage? {
+  word = try before.first_where(token => offer.covers(token.at) and not token.is_stop)
+  shift = Int(try moves.get(word.at)) - word.at
+  Passage {
+    ..offer,
+    first: try Size.of(offer.first + shift),
+    last: try Size.of(offer.last + shift),
+  }
+}
+
+// Maps each token that the edit left alone to its new position.
+fn unchanged_tokens(before: [Token], after: [Token]) -> Map<Size, Size> {
+  var moves = Map<Size, Size>()
+  for change in diff.items(before.map(it => copy it.text), after.map(it => copy it.text)) {
+    if change is :same(from, to) { moves[from] = to }
+  }
+
+  moves
+}

@@ -1,0 +1,46 @@
+import ../../share/words
+
+// Returns the passage that's marked by clicking these two tokens.
+fn marked(text: Str, one: Str, other: Str, offered: [Str] = []) -> Text {
+  tokens = words.split(text)
+  clicks = [one, other].map(word => tokens.find_where(it => it.text == word) else never)
+  copy passage_between(tokens, find_all(tokens, offered), clicks[0], clicks[1]).quote
+}
+
+fn find_all(tokens: [Token], quotes: [Str]) -> List<Passage> {
+  quotes.map(quote => wording.find_passage(tokens, quote) else never)
+}
+
+test "a passage takes the punctuation that it would otherwise leave stray" {
+  expect marked("Gran to Cy, and a friend.", "friend", "and") == ", and a friend"
+  expect marked("At home. No flowers. Ask Al.", "No", "flowers") == "No flowers."
+  expect marked("At home\nSadly, missed", "Sadly", "Sadly") == "Sadly,"
+  expect marked("Missed by all her friends.", "by", "friends") == "by all her friends"
+  expect marked("Gran, very dear to us.", "very", "very") == "very"
+}
+
+test "punctuation that's clicked, or that another passage has, stays as it is" {
+  expect marked("Meg, aged 84; at home.", ",", ";") == ", aged 84;"
+  expect marked("Meg, aged 84, at home.", "at", "home", ["aged 84,"]) == "at home"
+}
+
+// Returns each passage's first token and its words, after an edit.
+fn carried(text: Str, quotes: [Str], edited: Str) -> List<(Size, Text)> {
+  tokens = words.split(text)
+  carry(find_all(tokens, quotes), tokens, words.split(edited)).map(it => (it.first, copy it.quote))
+}
+
+test "marks follow their words, and keep their order" {
+  expect carried("Ann, Bo, Cy.", [", Cy", "Ann"], "To Ann, Bo, Di, Cy.")
+    == [(6, ", Cy"), (1, "Ann")]
+}
+
+test "a mark is dropped if its words are edited, or are all that's left" {
+  expect carried("Gran to Bo and Cy.", ["Bo and Cy"], "Gran to Bo and Di and Cy.").is_empty()
+  expect carried("Gran to Bo and Cy.", ["and Cy"], "Gran to Bo").is_empty()
+  expect carried("Gran to Bo.", ["to Bo"], "to Bo.").is_empty()
+}
+
+test "a mark doesn't jump to the same words somewhere else" {
+  expect carried("Dear Bo and dear wife of Bo.", ["Bo"], "Dear Al and dear wife of Bo.").is_empty()
+}
