@@ -25,4 +25,10 @@ pub fn Standing.cuts(self) -> Size {
   if self is :approved(_, cuts) { cuts } else { 0 }
 }
 
+pub fn Standing.after_revision(self) -> Standing {
+  claim result.cuts() == 0 and result.needs_review() and result.place() == @place()
+
+  if @place() is some(place) { :revised(place) } else { :waiting }
+}
+
 pub fn Standing.needs_review(self) -> Bool { self is :waiting | :revised(_) }

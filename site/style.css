@@ -39,6 +39,13 @@ form:has(.with-galley) { max-width: none }
   .with-galley > aside { position: static; justify-self: center }
 }
 
+/* A notice's offered passages, numbered in their sender's order. */
+.passages { padding: 0; list-style: none; counter-reset: passage }
+.passages li { display: flex; gap: 0.75rem; align-items: baseline; margin: 0; padding: 0.5rem 0; border-top: var(--hairline); counter-increment: passage }
+.passages li::before { content: counter(passage); font-weight: 700 }
+.passages q { flex: 1; font: 1.0625rem/1.3 var(--font-serif); overflow-wrap: anywhere }
+.passages .cut q { text-decoration: line-through 1px }
+
 /* Rows that can be dragged are divided by rules, and aren't boxed. */
 .sortable { gap: 0 }
 .sortable .sortable-row { padding: 0.375rem 0; border: 0; border-bottom: var(--hairline); border-radius: 0; background: var(--background) }

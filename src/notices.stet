@@ -1,5 +1,5 @@
 // What a reader does with their own notices.
-import calls
+import calls { Edit, Seen }
 import time
 import server/backend { Now, Tx, User }
 import server/private_rows { Private }
@@ -66,6 +66,37 @@ export mutation send(
   db.notices.insert(id, Private(tx.user_id, Notice { edition_id, wording: submission.wording }))
   save_contact(edit db, tx, id, submission)
   id
+}
+
+// Saving the same wording again, as with a new phone number, doesn't undo the editor's work.
+export mutation revise(
+  user: User,
+  edit db: State,
+  edit tx: Tx,
+  id: Text,
+  change: Edit<Submission>,
+) -> Submission {
+  saved = access.own_notice(db, user, id)
+  submission = change.over(shown(db, user, id).submission)
+  if submission.wording != saved.wording {
+    revised = Notice {
+      edition_id: saved.edition_id,
+      wording: submission.wording,
+      revision: saved.revision + 1,
+      standing: saved.standing.after_revision(),
+    }
+
+    db.notices.put(id, Private(user.id, revised))
+  }
+
+  save_contact(edit db, tx, id, submission)
+  submission
+}
+
+export mutation withdraw(user: User, edit db: State, id: Text, seen: Seen<Wording>) {
+  seen.check_unchanged(access.own_notice(db, user, id).wording)
+  db.notices.remove(id)
+  db.contacts.remove(id)
 }
 
 fn save_contact(edit db: State, tx: Tx, id: Str, submission: Submission) {

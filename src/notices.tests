@@ -71,3 +71,46 @@ test "a reader can send 30 notices for an edition, whatever others have sent" {
     _ = send_notice(joined("bo"), friday)
   })
 }
+
+pub fn revise_notice(sender: TestClient, id: Str, wording: Wording) {
+  saved = sender.send(Server.notices.one(id)).submission
+  _ = sender.send(Server.notices.revise(id, Edit.of(saved, Submission { ..saved, wording })))
+}
+
+pub fn short() -> Wording { offering("ROE, Al", "Suddenly, at sea.", [", at sea"]) }
+
+test "nobody else can revise or withdraw a notice, and not even an editor" {
+  play(() => {
+    (editor, ann) = (signed_in("admin"), joined("ann"))
+    id = send_notice(ann, open_edition(editor))
+    for other in [editor, joined("bo")] {
+      change = Edit.of(submission(meg()), submission(short()))
+      expect other.send(Server.notices.revise(id, change)) fails e and e.kind is :not_found
+      expect other.send(Server.notices.withdraw(id, Seen.of(meg()))) fails e
+        and e.kind is :not_found
+    }
+
+    expect ann.send(Server.notices.one(id)).submission == submission(meg())
+  })
+}
+
+test "a screen that's out of date can't revise or withdraw a newer version" {
+  play(() => {
+    ann = joined("ann")
+    id = send_notice(ann, open_edition(signed_in("admin")))
+    revise_notice(ann, id, short())
+    change = Edit.of(submission(meg()), submission(offering("DAY, Meg", "At home.", [])))
+    expect ann.send(Server.notices.revise(id, change)) fails e and e.code == "changed_elsewhere"
+    expect ann.send(Server.notices.withdraw(id, Seen.of(meg()))) fails e
+      and e.code == "changed_elsewhere"
+  })
+}
+
+test "the server refuses a passage that isn't the words that it quotes" {
+  play(() => {
+    (friday, ann) = (open_edition(signed_in("admin")), joined("ann"))
+    call = Server.notices.send(submission(short()), friday)
+    expect ann.post(call.path, call.body.replace(", at sea\"", ", at home\"")).status() == 400
+    expect ann.post(call.path, call.body).status() == 200
+  })
+}

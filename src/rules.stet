@@ -19,3 +19,17 @@ fn only_sender_writes(user_id: Str, was: Private<Notice>?, now: Private<Notice>?
     (none, none) => true
   }
 }
+
+fn revision_returns(was: Private<Notice>?, now: Private<Notice>?) -> Bool {
+  later = inside(now else return true)
+  earlier = inside(was else return later.standing is :waiting)
+  if later.wording == earlier.wording { return true }
+  later.standing is :waiting | :revised(_) and later.revision > earlier.revision
+}
+
+// A sender's revision sends their notice back for review, but doesn't move it.
+fn decides_nothing(was: Private<Notice>?, now: Private<Notice>?) -> Bool {
+  (earlier, later) = (inside(was else return true), inside(now else return true))
+  later.standing == earlier.standing
+    or (later.wording != earlier.wording and later.standing.place() == earlier.standing.place())
+}

@@ -20,9 +20,13 @@ pub type UserName = Text
 // One week's page of notices.
 pub data Edition { date: time.Date, size: PageSize }
 
-// Its sender is the owner of its row.
-pub data Notice { edition_id: Text, wording: Wording, standing: Standing = :waiting }
-  where standing.cuts() <= wording.offers.size
+// Its sender is the owner of its row. `revision` goes up whenever its wording changes.
+pub data Notice {
+  edition_id: Text,
+  wording: Wording,
+  revision: Int = 1,
+  standing: Standing = :waiting,
+} where standing.cuts() <= wording.offers.size
 
 pub data NoticeIndexes {
   edition: store.Index<Text>,
@@ -95,6 +99,18 @@ pub State is saved_state.Stored {
       notices.all_changes(before.notices, (_, was, now) => only_sender_writes(tx.user_id, was, now))
     kept_own_words = tx.keeps_rule("only its sender writes or withdraws a notice", own_words)
     proved require kept_own_words
+
+    revisions_return =
+      notices.all_changes(before.notices, (_, was, now) => revision_returns(was, now))
+    kept_revisions_return =
+      tx.keeps_rule("a new or revised notice has no cuts, and awaits review", revisions_return)
+    proved require kept_revisions_return
+
+    editors_decide =
+      by_editor or notices.all_changes(before.notices, (_, was, now) => decides_nothing(was, now))
+    kept_editors_decide =
+      tx.keeps_rule("only an editor approves, places, cuts or leaves out a notice", editors_decide)
+    proved require kept_editors_decide
 
     own_contacts = contacts.all_old_rows(before.contacts, stored => stored.owner == tx.user_id)
       and contacts.all_new_values(before.contacts, stored => stored.owner, id => id == tx.user_id)

@@ -1,8 +1,9 @@
 // These tests break each rule in `State.rules` on purpose. The mutations never do, so nothing else
 // would notice if a rule were weakened or removed.
+import ../share/standing { Place }
 import ../share/wording { offering }
 import ./editions { march }
-import ./notices { meg }
+import ./notices { meg, short }
 
 // Returns whether the rules let `user_id` make this edit. "ed" is an editor.
 fn is_allowed(user_id: Str, before: State, make_edit: fn(edit State)) -> Bool {
@@ -32,8 +33,9 @@ fn notice_of(
   sender: Str,
   wording: Wording = meg(),
   standing: Standing = :waiting,
+  revision: Int = 1,
 ) -> Private<Notice> {
-  Private(sender, Notice { edition_id: "friday", wording, standing })
+  Private(sender, Notice { edition_id: "friday", wording, standing, revision })
 }
 
 fn contact_of(sender: Str, phone: Phone = "") -> Private<Contact> {
@@ -53,8 +55,11 @@ test "only its sender writes or withdraws a notice, and not even an editor" {
   (who, other_words) = (each("ann", "bo", "ed"), offering("DAY, Meg", "Other words.", []))
   is_ann = who == "ann"
   expect is_allowed(who, with_notice(), db => db.notices.put("2", notice_of("ann"))) == is_ann
-  expect is_allowed(who, with_notice(), db => db.notices.put("1", notice_of("ann", other_words)))
-    == is_ann
+  expect is_allowed(
+    who,
+    with_notice(),
+    db => db.notices.put("1", notice_of("ann", other_words, revision: 2)),
+  ) == is_ann
   expect is_allowed(who, with_notice(), db => db.notices.remove("1")) == is_ann
   expect not is_allowed(who, with_notice(), db => db.notices.put("1", notice_of("bo")))
 }
@@ -64,4 +69,31 @@ test "only its sender changes a notice's contact details" {
   expect is_allowed(who, with_notice(), db => db.contacts.put("1", contact_of("ann", "999")))
     == (who == "ann")
   expect not is_allowed(who, with_notice(), db => db.contacts.put("1", contact_of("bo")))
+}
+
+const top = Place { column: 0, order: 0 }
+
+// Returns whether `who` may replace Ann's notice, which is on the page with two cuts.
+fn may_save(who: Str, notice: Private<Notice>) -> Bool {
+  is_allowed(who, with_notice(:approved(top, 2)), db => db.notices.put("1", notice))
+}
+
+test "a new or revised notice has no cuts, and awaits review" {
+  expect may_save("ann", notice_of("ann", short(), :revised(top), revision: 2))
+  expect not may_save("ann", notice_of("ann", short(), :revised(top), revision: 1))
+  expect not may_save("ann", notice_of("ann", short(), :approved(top, 0), revision: 2))
+
+  approved = notice_of(each("ann", "ed"), standing: :approved(top, 0))
+  expect not is_allowed(approved.owner, with_notice(), db => db.notices.put("2", approved))
+}
+
+test "only an editor approves, places, cuts or leaves out a notice" {
+  lower = Place { column: 0, order: 1 }
+  standings: List<Standing> = [:approved(top, 0), :approved(lower, 2), :waiting, :left_out("Full.")]
+  for standing in standings {
+    expect may_save("ed", notice_of("ann", standing: standing))
+    expect not may_save(each("ann", "bo"), notice_of("ann", standing: standing))
+  }
+
+  expect not may_save("ann", notice_of("ann", short(), :revised(lower), revision: 2))
 }

@@ -4,7 +4,7 @@ import server/scenarios { TestClient, wait }
 import ./account { joined, signed_in }
 import ./editions { march, open_edition }
 import ./main { play }
-import ./notices { meg }
+import ./notices { meg, send_notice }
 
 with scenarios, test_tabs
 
@@ -149,5 +149,35 @@ test "marks stay on their words through an edit and a reload, unless those words
     wait(2s)
     tab.reload()
     expect sent_offers(ann, tab) == [", at home"]
+  })
+}
+
+test "a reader revises a notice, and then withdraws it" {
+  play(() => {
+    ann = joined("ann")
+    id = send_notice(ann, open_edition(signed_in("admin")))
+    tab = ann.open_tab("/notices/{id}")
+    tab.click("Revise")
+    tab.type("Heading", "DAY, Margaret")
+    tab.click("Keep “, at home”")
+    tab.click("Send the revision")
+    expect tab.texts(css("h1")) == ["DAY, Margaret"]
+    expect tab.texts(css(".passages q"))
+      == [", and a friend to all who knew her", "No flowers, please."]
+
+    tab.click("Withdraw")
+    tab.click("Withdraw it")
+    expect tab.has_text(css("main"), "You haven't sent a notice yet.")
+  })
+}
+
+test "a revision that's canceled is forgotten" {
+  play(() => {
+    ann = joined("ann")
+    tab = ann.open_tab("/notices/{send_notice(ann, open_edition(signed_in("admin")))}/revise")
+    tab.type("Heading", "DAY, Margaret")
+    tab.click("Cancel")
+    tab.click("Revise")
+    expect tab.value("Heading") == "DAY, Meg"
   })
 }

@@ -1,5 +1,8 @@
 // One of a reader's own notices, and what has become of it.
+import calls
 import locale
+import router
+import widgets/dialog
 import ../../share/typeset
 import ../../src/notices { OwnNotice }
 import ./layout { Shell }
@@ -17,19 +20,56 @@ view NoticeScreen(id: Text) at "/notices/{id}" in Shell {
     </hgroup>
     <div class="with-galley">
       <div class="stack story">
-        <section class="stack" role="status">
+        <section class="stack">
           <h2>{status_text(@notice)}</h2>
           <p>{explanation(@notice)}</p>
+          <Actions notice={@notice}/>
         </section>
+        <Passages notice={@notice}/>
       </div>
       <aside class="large-type">
-        <Galley wording={@wording} cuts={@notice.cuts}/>
+        <Galley wording={@wording} cuts={@notice.cuts} shows_offers/>
         <p class="length">
           {typeset.set(@wording, @notice.cuts).lines().with_noun("line", "lines")}
         </p>
       </aside>
     </div>
   </main>
+}
+
+view Actions(notice: OwnNotice) {
+  live decision = calls.deciding_on(notice.submission.wording)
+
+  action withdraw() {
+    skip if running
+
+    detail = "It will be deleted, and won't be printed."
+    if await dialog.confirm("Withdraw this notice?", detail: detail, accept: "Withdraw it", is_destructive: true) {
+      await Server.notices.withdraw(notice.id, @decision.seen)
+      router.replace("/")
+    }
+  }
+
+  <div class="row">
+    <a class="button" href="/notices/{notice.id}/revise">"Revise"</a>
+    <button class="ghost" on.click={withdraw()}>"Withdraw"</button>
+  </div>
+}
+
+view Passages(notice: OwnNotice) {
+  offers = notice.submission.wording.offers
+  <section class="stack">
+    <h2>"What you offered"</h2>
+    if offers.is_empty() { <p>"You marked no passages, so nothing can be cut."</p> }
+    <ol class="passages">
+      for i, offer in offers key offer.first {
+        <li class.cut={i < notice.cuts}>
+          <q>{offer.quote}</q>
+          <span class="label">if i < notice.cuts { "Cut" } else { "Kept" }</span>
+        </li>
+      }
+    </ol>
+  </section>
 }
 
 pub fn status_text(notice: OwnNotice) -> Text {

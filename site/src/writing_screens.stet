@@ -1,10 +1,10 @@
-// The screens where a reader writes a notice.
+// The screens where a reader writes a notice, and revises one.
 import drafts
 import editing { Draft }
 import locale
 import router
 import ../../src/account
-import ../../src/notices { Issue, Submission }
+import ../../src/notices { Issue, OwnNotice, Submission }
 import ./layout { Shell }
 import ./notice_fields { NoticeFields }
 
@@ -49,6 +49,40 @@ view SendingForm(issues: List<Issue>, name: Str) {
       <div class="row">
         <button class="primary">"Send to the editor"</button>
         <small class="muted">"You can revise it until the edition closes."</small>
+      </div>
+    </NoticeFields>
+  </form>
+}
+
+view RevisionScreen(id: Text) at "/notices/{id}/revise" in Shell {
+  live notice = await Server.notices.one(id)
+
+  <title>"Revise your notice"</title>
+  <main class="flow page">
+    <hgroup>
+      <h1>"Revise your notice"</h1>
+      <p>"If you change its words or its marks, it loses any cuts and goes back to the editor."</p>
+    </hgroup>
+    <RevisionForm notice={@notice} key={id}/>
+  </main>
+}
+
+view RevisionForm(notice: OwnNotice) {
+  var draft = Draft.of(notice.submission)
+
+  <form
+    edits={edit @draft}
+    key={notice.id}
+    on.submit={
+      await Server.notices.revise(notice.id, form)
+      router.push("/notices/{notice.id}")
+    }
+  >
+    <drafts.Autosave name="revision"/>
+    <NoticeFields draft={edit @draft}>
+      <div class="row">
+        <button class="primary">"Send the revision"</button>
+        <button type="button" class="ghost" on.click={form.reset(); router.push("/notices/{notice.id}")}>"Cancel"</button>
       </div>
     </NoticeFields>
   </form>
