@@ -1,7 +1,22 @@
 // How far a notice has got with the editor.
 
 // Columns count from 0. Within one, a notice with a lower `order` is higher up.
-pub data Place { column: Size, order: Size }
+pub data Place { column: Size, order: Order }
+
+// Orders compare as the numbers of a book's sections do, so [2, 0] comes between [2] and [3].
+// There's always one between two others, and so moving a notice never renumbers its neighbors.
+pub type Order = List<Int>
+
+pub fn order_between(above: Order?, below: Order?) -> Order {
+  low = above else []
+  if below is some(high) and high.size > low.size and high[..low.size] == low {
+    low + [high[low.size] - 1]
+  } else if below is none {
+    [(low.first() else 0) + 1]
+  } else {
+    low + [0]
+  }
+}
 
 pub type Reason = Text
   where not it.is_blank() and it.char_count() <= 300,
@@ -29,6 +44,12 @@ pub fn Standing.after_revision(self) -> Standing {
   claim result.cuts() == 0 and result.needs_review() and result.place() == @place()
 
   if @place() is some(place) { :revised(place) } else { :waiting }
+}
+
+pub fn Standing.moved_to(self, place: Place) -> Standing {
+  claim result.place() == place and result.cuts() == @cuts()
+
+  if self is :revised(_) { :revised(place) } else { :approved(place, @cuts()) }
 }
 
 pub fn Standing.needs_review(self) -> Bool { self is :waiting | :revised(_) }

@@ -1,9 +1,12 @@
 // Who may see what. Notices and contact details are private rows, and queries and mutations can
 // only look inside them through this file. An export that takes `Staff` is for editors alone.
 import calls
-import server/backend { User }
+import server/backend { Staff, User }
 import server/private_rows { Private }
+import ../share/columns { Entry }
 import ./state { Contact, Notice, State }
+
+// ## Readers
 
 // Returns none if the row is someone else's.
 pub fn own<T>(user: User, stored: Private<T>) -> read T? {
@@ -30,4 +33,33 @@ pub fn own_contact(db: State, user: User, id: Str) -> Contact {
 // Gives the oldest first.
 pub fn own_notice_ids(db: State, user: User) -> List<Text> {
   db.notices.all_with_key(it => it.sender, user.id).keys()
+}
+
+// ## Editors
+
+// Only an editor's call comes with a Staff, and an editor may see everyone's rows.
+pub fn as_editor<T>(_: Staff, stored: Private<T>) -> read T {
+  from stored
+
+  stored.read(private_rows.read_as(stored.owner)) else panic("that's its owner")
+}
+
+const withdrawn = "Its sender has withdrawn that notice."
+
+pub fn notice(db: State, staff: Staff, id: Str) -> Notice {
+  stored = db.notices.get(id) else fail calls.not_found(withdrawn)
+  as_editor(staff, stored)
+}
+
+pub fn contact(db: State, staff: Staff, notice_id: Str) -> Contact {
+  stored = db.contacts.get(notice_id) else fail calls.not_found(withdrawn)
+  as_editor(staff, stored)
+}
+
+// Gives all of an edition's notices, with the oldest first.
+pub fn entries(db: State, staff: Staff, edition_id: Str) -> List<Entry> {
+  db.notices.all_with_key(it => it.edition, edition_id).map(row => {
+    stored = row.value()
+    as_editor(staff, stored).entry(row.key())
+  })
 }

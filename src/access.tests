@@ -6,7 +6,7 @@ import ../share/wording { offering }
 import ./account { joined, signed_in }
 import ./editions { march, open_edition }
 import ./main { play }
-import ./notices { Submission, send_notice, submission }
+import ./notices { Submission, revise_notice, send_notice, submission }
 import ./people { invited }
 
 // This fails if a user can see or change what's another's, or use what's only for editors. It finds
@@ -73,11 +73,12 @@ fn set_up_users(name: Str) -> Customer {
   day = march(5 + admin.send(Server.editions.list()).size)
   edition_id = admin.send(Server.editions.open(day, PageSize { columns: 2, depth: 20 }))
   wording = offering("From {name}", "Thanks to {name}, and to all.", [", and to all"])
-  _ = send_notice(user, edition_id, wording)
+  id = send_notice(user, edition_id, wording)
+  revise_notice(user, id, offering("From {name}", "Thanks, and love, to {name}.", [", and love,"]))
   Customer {
     people: [user],
     staff: [copy admin, copy clerk],  // They may see every user's data.
-    staff_only: ["/_calls/people/*", "/_calls/editions/*"],
+    staff_only: ["/_calls/people/*", "/_calls/editions/*", "/_calls/desk/*"],
     refused: [(signed_out, "/_calls/account/my_name"), (clerk, only_for_admins)],
     leavers: [(leaver, admin.new_call(Server.people.set_disabled(leaver_id, true)))],
   }

@@ -8,6 +8,7 @@ import server/members
 import server/private_rows { Private }
 import server/saved_state
 import server/store
+import ../share/columns { Entry }
 import ../share/page_size { PageSize }
 import ../share/standing { Standing }
 import ../share/wording { Wording }
@@ -27,6 +28,10 @@ pub data Notice {
   revision: Int = 1,
   standing: Standing = :waiting,
 } where standing.cuts() <= wording.offers.size
+
+pub fn Notice.entry(self, id: Str) -> Entry {
+  Entry { id, revision: @revision, wording: @wording, standing: @standing }
+}
 
 pub data NoticeIndexes {
   edition: store.Index<Text>,

@@ -71,7 +71,7 @@ test "only its sender changes a notice's contact details" {
   expect not is_allowed(who, with_notice(), db => db.contacts.put("1", contact_of("bo")))
 }
 
-const top = Place { column: 0, order: 0 }
+const top = Place { column: 0, order: [0] }
 
 // Returns whether `who` may replace Ann's notice, which is on the page with two cuts.
 fn may_save(who: Str, notice: Private<Notice>) -> Bool {
@@ -88,7 +88,7 @@ test "a new or revised notice has no cuts, and awaits review" {
 }
 
 test "only an editor approves, places, cuts or leaves out a notice" {
-  lower = Place { column: 0, order: 1 }
+  lower = Place { column: 0, order: [1] }
   standings: List<Standing> = [:approved(top, 0), :approved(lower, 2), :waiting, :left_out("Full.")]
   for standing in standings {
     expect may_save("ed", notice_of("ann", standing: standing))

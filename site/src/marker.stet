@@ -1,6 +1,6 @@
 // Where a sender marks the passages that could go, and puts them in order.
-import extra/sortable { Sortable }
 import icons { Icon }
+import extra/sortable { Sortable }
 import ../../share/typeset
 import ../../share/wording { Passage, Wording, problem_with }
 import ../../share/words
@@ -25,7 +25,11 @@ pub view Marker(text: Str, offers: List<Passage>, on.change: List<Passage>) {
   fn mark(one: Size, other: Size) {
     marked = offers + [marking.passage_between(@tokens, offers, one, other)]
     @start = none
-    if problem_with(@tokens, marked) is some(reason) { @problem = reason } else { on.change(marked) }
+    if problem_with(@tokens, marked) is some(reason) {
+      @problem = reason
+    } else {
+      on.change(marked)
+    }
   }
 
   fn choose(at: Size) {
@@ -52,9 +56,12 @@ pub view Marker(text: Str, offers: List<Passage>, on.change: List<Passage>) {
       at = token.at
       offer = offers.find_where(it => it.covers(at))
       is_first = offers.any(it => it.first == at)
-      is_chosen = (@start else @pressed) is some(from) and min(from, @current) <= at <= max(from, @current)
+      is_chosen =
+        (@start else @pressed) is some(from) and min(from, @current) <= at <= max(from, @current)
       if at > 0 {
-        <span class.offered={offer is not none and not is_first}>{words.gap(@tokens[at - 1], token)}</span>
+        <span class.offered={offer is not none and not is_first}>
+          {words.gap(@tokens[at - 1], token)}
+        </span>
       }
       <span
         id="token-{at}"
@@ -68,7 +75,12 @@ pub view Marker(text: Str, offers: List<Passage>, on.change: List<Passage>) {
         on.focus={@current = at}
         on.pointerenter={@current = at}
         on.pointerdown={if not event.touch { @pressed = at }}
-        on.pointerup={if @pressed.take() is some(from) and from != at { @problem = ""; mark(from, at) }}
+        on.pointerup={
+          if @pressed.take() is some(from) and from != at {
+            @problem = ""
+            mark(from, at)
+          }
+        }
         on.click={choose(at)}
         on.keydown.enter.prevent={choose(at)}
         on.keydown.space.prevent={choose(at)}
@@ -80,7 +92,7 @@ pub view Marker(text: Str, offers: List<Passage>, on.change: List<Passage>) {
   <p class="prompt" role="status" class.cut={not @problem.is_empty()}>
     if not @problem.is_empty() {
       {@problem}
-    } else if @start is some(_) {
+    } else if @start is not none {
       "Now choose its last word, or the same word again."
     } else {
       "Choose the first word of a passage, and then its last. To keep one after all, choose it again."

@@ -44,7 +44,12 @@ view Actions(notice: OwnNotice) {
     skip if running
 
     detail = "It will be deleted, and won't be printed."
-    if await dialog.confirm("Withdraw this notice?", detail: detail, accept: "Withdraw it", is_destructive: true) {
+    if await dialog.confirm(
+      "Withdraw this notice?",
+      detail: detail,
+      accept: "Withdraw it",
+      is_destructive: true,
+    ) {
       await Server.notices.withdraw(notice.id, @decision.seen)
       router.replace("/")
     }
@@ -58,6 +63,7 @@ view Actions(notice: OwnNotice) {
 
 view Passages(notice: OwnNotice) {
   offers = notice.submission.wording.offers
+
   <section class="stack">
     <h2>"What you offered"</h2>
     if offers.is_empty() { <p>"You marked no passages, so nothing can be cut."</p> }
@@ -65,7 +71,9 @@ view Passages(notice: OwnNotice) {
       for i, offer in offers key offer.first {
         <li class.cut={i < notice.cuts}>
           <q>{offer.quote}</q>
-          <span class="label">if i < notice.cuts { "Cut" } else { "Kept" }</span>
+          <span class="label">
+            if i < notice.cuts { "Cut" } else { "Kept" }
+          </span>
         </li>
       }
     </ol>

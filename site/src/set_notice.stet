@@ -5,7 +5,8 @@ import ../../share/words
 import ../../share/typeset { Setting }
 import ../../share/wording { Section, Wording }
 
-// What's drawn over a word. An offered one is underlined, and one that's proposed as a cut is struck.
+// What's drawn over a word. An offered one is underlined, and one that's proposed as a cut is
+// struck.
 type Mark = plain | offered | struck
 data Run { text: Text, mark: Mark }
 
@@ -42,10 +43,18 @@ fn marks_by_byte(wording: Wording, cuts: Size, proposed: Size) -> List<Mark> {
   var marks = List<Mark>()
   for i, token in tokens {
     offer = wording.offers.find_where(it => it.covers(token.at))
-    mark: Mark = if offer is some(index) { if index < proposed { :struck } else { :offered } } else { :plain }
+    mark: Mark = if offer is some(index) {
+      if index < proposed { :struck } else { :offered }
+    } else {
+      :plain
+    }
+
     if i > 0 {
       begins_passage = wording.offers.any(it => it.first == token.at)
-      marks.grow_by(words.gap(tokens[i - 1], token).size, if begins_passage { :plain } else { mark })
+      marks.grow_by(
+        words.gap(tokens[i - 1], token).size,
+        if begins_passage { :plain } else { mark },
+      )
     }
 
     marks.grow_by(token.text.size, mark)

@@ -82,7 +82,16 @@ view RevisionForm(notice: OwnNotice) {
     <NoticeFields draft={edit @draft}>
       <div class="row">
         <button class="primary">"Send the revision"</button>
-        <button type="button" class="ghost" on.click={form.reset(); router.push("/notices/{notice.id}")}>"Cancel"</button>
+        <button
+          type="button"
+          class="ghost"
+          on.click={
+            form.reset()
+            router.push("/notices/{notice.id}")
+          }
+        >
+          "Cancel"
+        </button>
       </div>
     </NoticeFields>
   </form>

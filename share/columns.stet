@@ -1,0 +1,50 @@
+// An edition's notices as they stand in its columns, and how many lines those take.
+import ./standing { Order, Place, Standing, order_between }
+import ./typeset
+import ./wording { Section, Wording }
+
+// One version of a notice. An editor's every decision names the one that they were looking at.
+pub data Version { id: Text, revision: Int }
+
+// A notice as an editor has it. There's nothing here about its sender.
+pub data Entry { key id: Text, revision: Int, wording: Wording, standing: Standing }
+  where standing.cuts() <= wording.offers.size
+
+pub fn Entry.version(self) -> Version { Version { id: @id, revision: @revision } }
+pub fn Entry.lines(self) -> Int { typeset.set(@wording, @standing.cuts()).lines() }
+
+fn Entry.order(self) -> Order { copy (@standing.place()?.order else []) }
+
+// Returns one column's notices, from the top.
+pub fn column(entries: [Entry], index: Int) -> List<Entry> {
+  entries.filter(entry => entry.standing.place()?.column == index).sorted_by(entry => entry.order())
+}
+
+// Returns the place just above the notice `before`, or at the foot if that isn't in the column.
+pub fn place_before(entries: [Entry], index: Size, before: Text?) -> Place {
+  stack = column(entries, index)
+  at = stack.find_where(entry => entry.id == before) else stack.size
+  Place { column: index, order: order_between(stack.get(at - 1)?.order(), stack.get(at)?.order()) }
+}
+
+// What stands above a notice: its section's name where that section begins, and otherwise a rule.
+pub table Divider | lines: Int {
+  section_head    | 2
+  rule            | 1
+}
+
+pub fn divider(above: Section?, section: Section) -> Divider {
+  if above == section { :rule } else { :section_head }
+}
+
+pub fn divider_at(stack: [Entry], at: Size) -> Divider {
+  require at < stack.size
+
+  divider(stack.get(at - 1)?.wording.section, stack[at].wording.section)
+}
+
+pub fn divider_lines(stack: [Entry]) -> Int {
+  List.filled_by(stack.size, at => divider_at(stack, at).lines).sum()
+}
+
+pub fn height(stack: [Entry]) -> Int { divider_lines(stack) + stack.sum(entry => entry.lines()) }

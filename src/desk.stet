@@ -1,0 +1,97 @@
+// What an editor does with an edition's notices. All of this is for editors.
+import calls { Seen }
+import time
+import server/backend { Staff }
+import server/private_rows { Private }
+import ../share/columns
+import ../share/columns { Entry, Version }
+import ../share/page_size { PageSize }
+import ../share/standing { Reason, Standing }
+import ./access
+import ./state { Notice, State }
+
+pub data Desk { key id: Text, date: time.Date, size: PageSize, entries: List<Entry> }
+
+pub data Sender { name: Text, phone: Text, email: Text }
+
+export query desk(staff: Staff, db: State, id: Text) -> Desk {
+  edition = db.edition(id)
+  Desk { id, date: edition.date, size: edition.size, entries: access.entries(db, staff, id) }
+}
+
+export query sender(staff: Staff, db: State, notice_id: Text) -> Sender {
+  contact = access.contact(db, staff, notice_id)
+  Sender { name: contact.name, phone: contact.phone, email: contact.email }
+}
+
+// Puts a notice above the one that's `before`, or at the foot if that isn't in the column. This
+// approves one that wasn't on the page, but one that has been revised there still has to be read.
+export mutation place(
+  staff: Staff,
+  edit db: State,
+  seen: Seen<Version>,
+  column: Size,
+  before: Text?,
+) {
+  set_standing(edit db, staff, seen.value.id, standing_at(db, staff, seen, column, before))
+}
+
+fn standing_at(
+  db: State,
+  staff: Staff,
+  seen: Seen<Version>,
+  column: Size,
+  before: Text?,
+) -> Standing {
+  notice = seen_notice(db, staff, seen)
+  if column >= db.edition(notice.edition_id).size.columns {
+    fail calls.invalid("The page has no such column.")
+  }
+
+  others = access.entries(db, staff, notice.edition_id).filter(entry => entry.id != seen.value.id)
+  notice.standing.moved_to(columns.place_before(others, column, before))
+}
+
+export mutation approve_revision(staff: Staff, edit db: State, seen: Seen<Version>) {
+  match seen_notice(db, staff, seen).standing {
+    :revised(place) => set_standing(edit db, staff, seen.value.id, :approved(place, 0))
+    :approved(_, _) => {}
+    :waiting | :left_out(_) => fail calls.invalid("That notice is no longer on the page.")
+  }
+}
+
+// Returns a notice to those that are waiting, with all its words.
+export mutation take_off(staff: Staff, edit db: State, seen: Seen<Version>) {
+  _ = seen_notice(db, staff, seen)
+  set_standing(edit db, staff, seen.value.id, :waiting)
+}
+
+export mutation leave_out(staff: Staff, edit db: State, seen: Seen<Version>, reason: Reason) {
+  _ = seen_notice(db, staff, seen)
+  set_standing(edit db, staff, seen.value.id, :left_out(reason))
+}
+
+// Returns the notice, unless its sender has revised it since the editor saw it.
+fn seen_notice(db: State, staff: Staff, seen: Seen<Version>) -> Notice {
+  claim if succeeds { result.revision == seen.value.revision }
+
+  notice = access.notice(db, staff, seen.value.id)
+  current = Version { id: seen.value.id, revision: notice.revision }
+  seen.check_unchanged(
+    current,
+    message: "Its sender has just revised that notice. Please read it again.",
+  )
+  notice
+}
+
+fn set_standing(edit db: State, staff: Staff, id: Str, standing: Standing) {
+  // The proofs of `State.rules` rest on these, which say that nothing else changes.
+  claim db.notices.differs_only_at(old db.notices, id)
+  claim (old db.notices).row(id) is some(was)
+    and db.notices.row(id) is some(now)
+    and now.owner == was.owner
+    and access.as_editor(staff, now) == Notice { ..access.as_editor(staff, was), standing }
+
+  stored = db.notices.get(id) else panic("seen_notice has just found it")
+  db.notices.put(id, Private(stored.owner, Notice { ..access.as_editor(staff, stored), standing }))
+}

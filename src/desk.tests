@@ -1,0 +1,139 @@
+import tasks
+import server/scenarios { TestClient, anonymous }
+import ../share/wording { Wording }
+import ./account { joined, signed_in }
+import ./editions { open_edition }
+import ./main { play }
+import ./notices { meg, revise_notice, send_notice, short }
+import ./people { invited }
+
+with scenarios
+
+// An editor, a reader and an open edition, which most scenes begin with.
+pub data Office { editor: TestClient, ann: TestClient, friday: Text }
+
+pub fn Office.new(size: PageSize = PageSize { columns: 2, depth: 20 }) -> Office {
+  editor = signed_in("admin")
+  Office { friday: open_edition(editor, size), editor, ann: joined("ann") }
+}
+
+pub fn Office.entries(self) -> List<Entry> { @editor.send(Server.desk.desk(@friday)).entries }
+
+pub fn Office.entry(self, id: Str) -> Entry {
+  @entries().first_where(entry => entry.id == id) else panic("it isn't in the edition")
+}
+
+pub fn Office.seen(self, id: Str) -> Seen<Version> { Seen.of(@entry(id).version()) }
+
+// Has Ann send a notice, and puts it at the foot of a column.
+pub fn Office.placed(self, wording: Wording, column: Size) -> Text {
+  id = send_notice(@ann, @friday, wording)
+  @editor.send(Server.desk.place(@seen(id), column, none))
+  id
+}
+
+pub fn Office.column(self, index: Int) -> List<Text> {
+  columns.column(@entries(), index).map(entry => copy entry.id)
+}
+
+test "an editor moves notices within a column, across, and off the page" {
+  play(() => {
+    office = Office()
+    (a, b, c) = (office.placed(meg(), 0), office.placed(meg(), 0), office.placed(meg(), 0))
+    office.editor.send(Server.desk.place(office.seen(c), 0, b))
+    expect office.column(0) == [a, c, b]
+
+    // The notice that it was to go above isn't in that column, as after another editor's move.
+    office.editor.send(Server.desk.place(office.seen(a), 1, b))
+    office.editor.send(Server.desk.take_off(office.seen(c)))
+    expect office.column(0) == [b] and office.column(1) == [a]
+    expect office.ann.send(Server.notices.mine()).map(it => it.status)
+      == [:in_review, :approved, :approved]
+    expect office.editor.send(Server.desk.place(office.seen(a), 2, none)) fails e
+      and e.message == "The page has no such column."
+  })
+}
+
+test "a revised notice keeps its place, and moving it doesn't approve it" {
+  play(() => {
+    office = Office()
+    (a, b) = (office.placed(meg(), 0), office.placed(meg(), 0))
+    revise_notice(office.ann, a, short())
+    expect office.column(0) == [a, b]
+    office.editor.send(Server.desk.place(office.seen(b), 0, a))
+    office.editor.send(Server.desk.place(office.seen(a), 1, none))
+    expect office.ann.send(Server.notices.one(a)).status is :in_review
+
+    office.editor.send(Server.desk.approve_revision(office.seen(a)))
+    expect office.ann.send(Server.notices.one(a)).status is :approved
+  })
+}
+
+test "an editor can't decide on a version that they haven't seen" {
+  play(() => {
+    office = Office()
+    id = office.placed(meg(), 0)
+    stale = office.seen(id)
+    revise_notice(office.ann, id, short())
+    revise_notice(office.ann, id, meg())
+    for call in decisions(stale) {
+      expect office.editor.send(call) fails e and e.message.contains("has just revised")
+    }
+
+    office.ann.send(Server.notices.withdraw(id, Seen.of(meg())))
+    for call in decisions(stale) {
+      expect office.editor.send(call) fails e and e.message.contains("has withdrawn")
+    }
+  })
+}
+
+pub fn decisions(seen: Seen<Version>) -> List<calls.ExportCall<()>> {
+  [
+    Server.desk.place(seen, 1, none),
+    Server.desk.approve_revision(seen),
+    Server.desk.take_off(seen),
+    Server.desk.leave_out(seen, "No room."),
+  ]
+}
+
+test "a sender is told why their notice was left out, and revising it sends it back" {
+  play(() => {
+    office = Office()
+    id = office.placed(meg(), 0)
+    office.editor.send(Server.desk.leave_out(office.seen(id), "No room."))
+    expect office.ann.send(Server.notices.one(id)).status == :left_out("No room.")
+    revise_notice(office.ann, id, short())
+    expect office.entry(id).standing is :waiting
+  })
+}
+
+test "a reader can't see the desk, or decide on even their own notice" {
+  play(() => {
+    office = Office()
+    id = office.placed(meg(), 0)
+    expect office.ann.send(Server.desk.desk(office.friday)) fails e and e.kind is :forbidden
+    expect office.ann.send(Server.desk.sender(id)) fails e and e.kind is :forbidden
+    for call in decisions(office.seen(id)) {
+      expect office.ann.send(call) fails e and e.kind is :forbidden
+      expect anonymous().send(call) fails e and e.kind is :signed_out
+    }
+  })
+}
+
+test "two editors who place notices at once each get theirs in, once" {
+  play(() => {
+    simulate(only: [], () => {
+      office = Office()
+      editors = [copy office.editor, invited("ed", :editor).0]
+      top = office.placed(meg(), 0)
+      moves = List.filled_by(
+        4,
+        _ => Server.desk.place(office.seen(send_notice(office.ann, office.friday)), 0, top),
+      )
+      replies = tasks.map_index(moves.size, i => editors[i % 2].post_call(moves[i]))
+      expect replies.all(reply => reply.status() < 300)
+      expect office.column(0).last() == top
+      expect office.column(0).size == 5
+    })
+  })
+}
