@@ -1,4 +1,5 @@
 // An edition's notices as they stand in its columns, and how many lines those take.
+import ./page_size { PageSize }
 import ./standing { Order, Place, Standing, order_between }
 import ./typeset
 import ./wording { Section, Wording }
@@ -48,3 +49,8 @@ pub fn divider_lines(stack: [Entry]) -> Int {
 }
 
 pub fn height(stack: [Entry]) -> Int { divider_lines(stack) + stack.sum(entry => entry.lines()) }
+
+// How many lines run over, in all. One column's spare lines don't make up for another's.
+pub fn overrun(entries: [Entry], size: PageSize) -> Int {
+  List.filled_by(size.columns, index => max(0, height(column(entries, index)) - size.depth)).sum()
+}

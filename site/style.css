@@ -1,4 +1,5 @@
 @import "stet/look";
+@import "./desk.css";
 
 /* Black ink on paper. The one color is a proofreader's red, and it always means a cut or an overrun. */
 @palette { color: #a8231a; gray: warm; buttons: ink }
@@ -16,7 +17,7 @@
 
 /* A column is as wide as typeset.column_width, and all that's in one is a whole number of lines high. */
 :root { --type-size: 16px }
-:root, .large-type { --column: calc(16 * var(--type-size)); --leading: calc(1.25 * var(--type-size)) }
+:root, .large-type, .desk { --column: calc(16 * var(--type-size)); --leading: calc(1.25 * var(--type-size)) }
 .large-type { --type-size: 20px }
 
 h1 { font-size: 2.25rem; font-weight: 400; letter-spacing: -0.01em }
@@ -48,7 +49,8 @@ form:has(.with-galley) { max-width: none }
 
 /* Rows that can be dragged are divided by rules, and aren't boxed. */
 .sortable { gap: 0 }
-.sortable .sortable-row { padding: 0.375rem 0; border: 0; border-bottom: var(--hairline); border-radius: 0; background: var(--background) }
+.sortable .sortable-row { border: 0; border-radius: 0; background: var(--background) }
+.offers .sortable-row { padding: 0.375rem 0; border-bottom: var(--hairline) }
 
 .sign-in { width: 100%; max-width: 24rem; margin-inline: auto }
 .signed-out { visibility: hidden }

@@ -4,6 +4,7 @@ import calls { CallError }
 import site
 import ./layout { Layout }
 import ./account_screen
+import ./desk_screen
 import ./editions_screen
 import ./my_notices_screen
 import ./notice_screen

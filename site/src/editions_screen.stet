@@ -1,5 +1,6 @@
 // The editors' list of editions, and the form that opens one.
 import locale
+import router
 import extra/data_table
 import ../../src/editions { ListedEdition }
 import ./layout { Field, Shell }
@@ -27,7 +28,9 @@ view EditionTable(editions: List<ListedEdition>) {
   <data_table.Table table={@table} label="Editions" empty="No edition has been opened yet.">
     view cell(edition, field) {
       match field {
-        "date" => "{locale.date(edition.date, :full)}"
+        "date" => <a class="row-link" href="/editions/{edition.id}">
+          {locale.date(edition.date, :full)}
+        </a>
         else => "{edition.size.columns.with_noun("column", "columns")} of {edition.size.depth} lines"
       }
     }
@@ -39,8 +42,9 @@ view NewEditionForm() {
   <h2>"Open an edition"</h2>
   <form
     on.submit={
-      _ = await Server.editions.open(form)
+      id = await Server.editions.open(form)
       form.reset()
+      router.push("/editions/{id}")
     }
   >
     <Field label="Publication day" name="date" type="date" required/>

@@ -1,5 +1,6 @@
 // Draws a notice in the lines that share/typeset.stet has broken it into.
 import unicode
+import ../../share/columns { Divider }
 import ../../share/typeset
 import ../../share/words
 import ../../share/typeset { Setting }
@@ -80,13 +81,18 @@ fn runs_by_line(lines: [Text], marks: [Mark]) -> List<List<Run>> {
   result
 }
 
-// It's two lines high.
-pub view SectionHead(section: Section) { <div class="section-head">{section.title}</div> }
+// Its style has to be as high as `divider.lines` says.
+pub view DividerLine(divider: Divider, section: Section) {
+  match divider {
+    :section_head => <div class="section-head">{section.title}</div>
+    :rule => <div class="short-rule"></div>
+  }
+}
 
 // One notice by itself, as it would look at the top of a column.
 pub view Galley(wording: Wording, cuts: Size, shows_offers: Bool = false) {
   <div class="galley">
-    <SectionHead section={wording.section}/>
+    <DividerLine divider={:section_head} section={wording.section}/>
     <SetNotice wording={wording} cuts={cuts} shows_offers={shows_offers}/>
   </div>
 }

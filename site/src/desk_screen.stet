@@ -1,0 +1,103 @@
+// The editor's desk: the notices that are waiting, and the page that they go on.
+import calls { Seen }
+import locale
+import extra/sortable
+import ../../share/columns
+import ../../share/columns { Entry, Version }
+import ../../src/desk { Desk }
+import ./desk_column { PageColumn }
+import ./desk_tray { Tray }
+import ./layout { Shell }
+import ./notice_sheet { NoticeSheet }
+
+view DeskScreen(id: Text) at "/editions/{id}" in Shell {
+  live desk = await Server.desk.desk(id)
+
+  <title>{locale.date(@desk.date, :long)}</title>
+  <main class="desk" style.--columns={@desk.size.columns}>
+    <header>
+      <hgroup>
+        <h1>{locale.date(@desk.date, :full)}</h1>
+        <p role="status">{summary(@desk)}</p>
+      </hgroup>
+    </header>
+    <Board desk={@desk}/>
+  </main>
+}
+
+fn summary(desk: Desk) -> Text {
+  on_page = desk.entries.count(entry => entry.standing.place() is not none)
+  to_review = desk.entries.count(entry => entry.standing.needs_review())
+  over = columns.overrun(desk.entries, desk.size)
+  "{on_page.with_noun("notice", "notices")} on the page · {to_review} to review · {over.with_noun("line", "lines")} over"
+}
+
+// The board's lists are the page's columns, and then the tray.
+view Board(desk: Desk) {
+  var open_id: Text? = none
+  var versions_at_lift = List<Version>()
+
+  // A notice that's dropped stays where it was put while the server is told.
+  live entries = {
+    var moved = copy desk.entries
+    for call in Server.desk.place.pending {
+      move(edit moved, call.args.seen.value.id, call.args.column, call.args.before)
+    }
+
+    moved
+  }
+
+  live stacks = List.filled_by(desk.size.columns, index => columns.column(@entries, index))
+  live lists = @stacks + [@entries.filter(entry => entry.standing is :waiting)]
+  live board = sortable.board(
+    @lists,
+    entry => copy entry.id,
+    entry => Text(entry.wording.heading),
+    on.move: drop(value),
+  )
+
+  live is_holding = @board.holding is not none
+
+  task note_versions {
+    restart on @is_holding
+
+    if @is_holding {
+      @versions_at_lift = desk.entries.map(entry => entry.version())
+    }
+  }
+
+  fn drop(dropped: sortable.Move<Text>) {
+    version = @versions_at_lift.first_where(it => it.id == dropped.id) else return
+
+    // allow(unchecked-edit): It's the version that was lifted, even if a newer one has come since.
+    seen = Seen.of(version)
+    if dropped.to.list < desk.size.columns {
+      Server.desk.place(seen, dropped.to.list, dropped.before)
+    } else if dropped.from.list != dropped.to.list {
+      Server.desk.take_off(seen)
+    }
+  }
+
+  <div class="board">
+    <Tray desk={desk} board={@board} on.open={@open_id = value}/>
+    for index, stack in @stacks key index {
+      <PageColumn
+        desk={desk}
+        index={index}
+        stack={stack}
+        board={@board}
+        on.open={@open_id = value}
+      />
+    }
+  </div>
+  if desk.entries.first_where(entry => entry.id == @open_id) is some(entry) {
+    <NoticeSheet desk={desk} entry={entry} key={entry.id} on.close={@open_id = none}/>
+  }
+}
+
+fn move(edit entries: List<Entry>, id: Str, column: Size, before: Text?) {
+  place = columns.place_before(entries.filter(entry => entry.id != id), column, before)
+  for edit entry in entries {
+    if entry.id == id { entry.standing = entry.standing.moved_to(place) }
+  }
+}

@@ -1,0 +1,123 @@
+// The editor's desk, through the page.
+import test_tabs { BrowserTab, css }
+import server/scenarios { becomes_true, wait }
+import ../share/page_size { PageSize }
+import ../share/wording { Wording, offering }
+import ./desk { Office }
+import ./main { play }
+import ./notices { meg, revise_notice, send_notice, short }
+
+with scenarios, test_tabs
+
+pub fn open_desk(office: Office) -> BrowserTab {
+  office.editor.open_tab("/editions/{office.friday}")
+}
+
+// How each column fits, as the desk says it.
+pub fn fits(tab: BrowserTab) -> List<Text> { tab.texts(css(".desk-column:not(.tray) .fit")) }
+
+fn headings(tab: BrowserTab, column: Int) -> List<Text> {
+  tab.texts(css("#column-{column} .heading"))
+}
+
+fn birth() -> Wording {
+  Wording { ..offering("LEE, Kit", "A son.", []), section: :births }
+}
+
+test "an editor places notices, and sees how many lines each column runs over" {
+  play(() => {
+    office = Office(PageSize { columns: 2, depth: 10 })
+    for wording in [meg(), birth(), short()] { _ = send_notice(office.ann, office.friday, wording) }
+    tab = open_desk(office)
+    expect fits(tab) == ["10 lines to spare", "10 lines to spare"]
+    expect tab.is_visible("0 notices on the page · 3 to review · 0 lines over")
+
+    // The deaths take 2 + 5 and 1 + 2 lines, and the birth takes 2 + 2.
+    for name in ["DAY, Meg", "LEE, Kit", "ROE, Al"] { tab.click("Put {name} in column 1") }
+    expect headings(tab, 1) == ["DAY, Meg", "ROE, Al", "LEE, Kit"]
+    expect tab.texts(css("#column-1 .count")) == ["5", "2", "2"]
+    expect tab.texts(css("#column-1 .section-head")) == ["Deaths", "Births"]
+    expect fits(tab) == ["4 lines over", "10 lines to spare"]
+    expect tab.is_visible("3 notices on the page · 0 to review · 4 lines over")
+
+    tab.click("Open LEE, Kit")
+    tab.click("Put LEE, Kit in column 2")
+    tab.click("Close")
+    expect fits(tab) == ["Fits exactly", "6 lines to spare"]
+  })
+}
+
+test "a notice can be moved by the keys, and a column is drawn as high as it's counted" {
+  play(() => {
+    office = Office(PageSize { columns: 2, depth: 10 })
+    ids = [office.placed(meg(), 0), office.placed(short(), 0), office.placed(birth(), 0)]
+    tab = open_desk(office)
+    tab.resize(1440, 900)
+    line = tab.bounding_boxes(css("#column-1 .line"))[0].height
+    drawn = tab.bounding_boxes(css("#column-1 li")).map(box => box.height).sum()
+    expect (drawn - 14.0 * line).abs() < 1.0
+
+    tab.press_in("Move ROE, Al", "space")
+    for key in ["up", "space"] { tab.press(key) }
+    expect office.column(0) == [copy ids[1], copy ids[0], copy ids[2]]
+  })
+}
+
+test "dragging a notice onto the page approves it, unless it was revised on the way" {
+  play(() => {
+    office = Office(PageSize { columns: 1, depth: 20 })
+    id = send_notice(office.ann, office.friday)
+    tab = open_desk(office)
+    tab.press_in("Move DAY, Meg", "space")
+    revise_notice(office.ann, id, short())
+    expect becomes_true(15s, () => tab.is_visible("Suddenly, at sea."))
+    for key in ["left", "space"] { tab.press(key) }
+    expect tab.has_text(css("body"), "has just revised") and office.column(0).is_empty()
+
+    tab.drag(css(".tray .heading"), css("#column-1 ul"))
+    expect office.column(0) == [copy id]
+    tab.drag(css("#column-1 .heading"), css(".tray ul"))
+    expect office.entry(id).standing is :waiting
+  })
+}
+
+test "a revision appears on the desk, and waits there to be approved" {
+  play(() => {
+    office = Office()
+    id = office.placed(meg(), 0)
+    tab = open_desk(office)
+    revise_notice(office.ann, id, short())
+    expect becomes_true(15s, () => tab.is_visible("“ROE, Al” has been revised."))
+    expect tab.is_visible("1 notice on the page · 1 to review · 0 lines over")
+
+    tab.click("Review it")
+    expect tab.texts(css("address div")) == ["Ann Day", "ann@example.com", "01632 960 123"]
+    tab.click("Approve the revision")
+    expect tab.is_visible("Approved, in column 1")
+  })
+}
+
+test "an editor leaves a notice out, and its sender reads why" {
+  play(() => {
+    office = Office()
+    id = office.placed(meg(), 0)
+    tab = open_desk(office)
+    tab.click("Open DAY, Meg")
+    tab.click("Leave it out of this edition")
+    tab.type("What to tell the sender", "We have this one already.")
+    tab.click("Leave it out")
+    tab.click("Close")
+    expect tab.texts(css(".left-out li")) == ["DAY, Meg"] and headings(tab, 1).is_empty()
+    expect office.ann.open_tab("/notices/{id}").has_text(css("main"), "“We have this one already.”")
+  })
+}
+
+test "a reader who opens the desk's address is refused" {
+  play(() => {
+    office = Office()
+    _ = office.placed(meg(), 0)
+    tab = office.ann.open_tab("/editions/{office.friday}")
+    expect not tab.received_text().contains("DAY, Meg") and tab.count(css(".board")) == 0
+    expect tab.is_visible("You don't have permission to do that.")
+  })
+}
