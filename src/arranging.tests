@@ -1,4 +1,5 @@
 // The editor's desk, through the page.
+import calls { Seen }
 import test_tabs { BrowserTab, css }
 import server/scenarios { becomes_true, wait }
 import ../share/page_size { PageSize }
@@ -44,6 +45,23 @@ test "an editor places notices, and sees how many lines each column runs over" {
     tab.click("Put LEE, Kit in column 2")
     tab.click("Close")
     expect fits(tab) == ["Fits exactly", "6 lines to spare"]
+  })
+}
+
+test "an editor lays out an empty page at one press, but not over a notice that they haven't seen" {
+  play(() => {
+    office = Office(PageSize { columns: 2, depth: 10 })
+    for wording in [meg(), birth()] { _ = send_notice(office.ann, office.friday, wording) }
+    stale = Seen.of(office.entries().map(entry => entry.version()))
+    _ = send_notice(office.ann, office.friday, short())
+    expect office.editor.send(Server.desk.lay_out(office.friday, stale)) fails e
+      and e.code == "changed_elsewhere"
+
+    tab = open_desk(office)
+    tab.click("Approve and lay out all")
+    expect headings(tab, 1) == ["LEE, Kit"] and headings(tab, 2) == ["DAY, Meg", "ROE, Al"]
+    expect office.editor.send(Server.desk.lay_out(office.friday, Seen.of([]))) fails e
+      and e.message == "There are already notices on the page."
   })
 }
 

@@ -52,6 +52,22 @@ fn standing_at(
   notice.standing.moved_to(columns.place_before(others, column, before))
 }
 
+// Approves all the notices that are waiting, and gives an empty page its first layout.
+export mutation lay_out(staff: Staff, edit db: State, edition_id: Text, seen: Seen<List<Version>>) {
+  entries = access.entries(db, staff, edition_id)
+  if entries.any(entry => entry.standing.place() is not none) {
+    fail calls.invalid("There are already notices on the page.")
+  }
+
+  waiting = entries.filter(entry => entry.standing is :waiting)
+  seen.check_unchanged(waiting.map(entry => entry.version()))
+  for (id, spot) in columns.share_out(waiting, db.edition(edition_id).size) {
+    invariant has_same_wordings(staff, old db, db)
+
+    set_standing(edit db, staff, id, :approved(spot, 0))
+  }
+}
+
 export mutation approve_revision(staff: Staff, edit db: State, seen: Seen<Version>) {
   match seen_notice(db, staff, seen).standing {
     :revised(place) => set_standing(edit db, staff, seen.value.id, :approved(place, 0))
@@ -94,4 +110,13 @@ fn set_standing(edit db: State, staff: Staff, id: Str, standing: Standing) {
 
   stored = db.notices.get(id) else panic("seen_notice has just found it")
   db.notices.put(id, Private(stored.owner, Notice { ..access.as_editor(staff, stored), standing }))
+}
+
+spec fn has_same_wordings(staff: Staff, before: State, after: State) -> Bool {
+  every id: Text {
+    if after.notices.row(id) is some(now) {
+      before.notices.row(id) is some(was)
+        and access.as_editor(staff, now).wording == access.as_editor(staff, was).wording
+    }
+  }
 }

@@ -9,6 +9,7 @@ import ./desk_column { DeskNotice }
 pub view Tray(desk: Desk, board: sortable.board<Entry, Text>, on.open: Text) {
   live waiting = desk.entries.filter(entry => entry.standing is :waiting)
   live left_out = desk.entries.filter(entry => entry.standing is :left_out(_))
+  live decision = calls.deciding_on(@waiting.map(entry => entry.version()))
 
   <section class="desk-column tray" aria-label="Waiting">
     <header>
@@ -18,6 +19,11 @@ pub view Tray(desk: Desk, board: sortable.board<Entry, Text>, on.open: Text) {
     <div class="advice">
       if @waiting.is_empty() {
         <p>"Readers' notices appear here as they're sent."</p>
+      } else if desk.entries.all(entry => entry.standing.place() is none) {
+        <p>"Drag them onto the page, or start from a layout by section."</p>
+        <button class="small primary" on.click={await Server.desk.lay_out(desk.id, @decision.seen)}>
+          "Approve and lay out all"
+        </button>
       } else {
         <p>"Drag a notice onto the page to approve it."</p>
       }
