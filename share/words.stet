@@ -46,4 +46,4 @@ pub fn join(tokens: [Token]) -> Text {
   text
 }
 
-pub fn count(tokens: [Token]) -> Int { tokens.count(token => not token.is_stop) }
+pub fn count(tokens: [Token]) -> Size { tokens.count(token => not token.is_stop) }

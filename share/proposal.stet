@@ -1,0 +1,47 @@
+// What the page proposes for a column: the smallest cuts that make it fit, or else the most words
+// that it has room to put back.
+import ./columns
+import ./columns { Entry, Version }
+import ./trims
+import ./trims { Trim }
+
+pub data Change { version: Version, from: Trim, to: Trim }
+
+// Both of these are negative if the change puts words back.
+pub fn Change.lines_saved(self) -> Int { Int(@from.lines) - @to.lines }
+pub fn Change.words_cut(self) -> Int { Int(@to.words_lost) - @from.words_lost }
+
+pub fn for_column(stack: [Entry], depth: Int) -> List<Change> {
+  // A revised notice can't be cut until it's approved, and the others shouldn't pay for that.
+  if stack.any(entry => entry.standing.needs_review()) { return [] }
+
+  is_over = columns.height(stack) > depth
+  choices = stack.map(entry => choices_for(entry, is_over))
+  var changes = List<Change>()
+  for at, to in choose(choices, depth - columns.divider_lines(stack)) {
+    from = choices[at][0]
+    if to != from {
+      changes.push(Change { version: stack[at].version(), from, to })
+    }
+  }
+
+  changes
+}
+
+// The notice as it stands comes first. The cuts that an editor has accepted are their decision, so
+// a proposal only adds to those, or only gives them back, and never swaps one for another.
+fn choices_for(entry: Entry, is_over: Bool) -> List<Trim> {
+  cuts = entry.standing.cuts()
+  others = trims.worthwhile(entry.wording)
+    .filter(it => if is_over { it.cuts > cuts } else { it.cuts < cuts })
+  [Trim(entry.wording, cuts)] + others
+}
+
+// If nothing makes the column fit, this gets it as close as it can.
+fn choose(choices: [List<Trim>], room: Int) -> List<Trim> {
+  if Size.of(room) is some(lines) and trims.kindest(choices, lines) is some(plan) {
+    return plan.trims
+  }
+
+  choices.map(options => options.min_by(trim => trim.lines) else panic("it can stay as it is"))
+}

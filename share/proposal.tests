@@ -1,0 +1,87 @@
+import ./standing { Place }
+import ./wording { offering }
+
+const top = Place { column: 0, order: [] }
+
+// Returns a notice of a heading, one line that stays, and a line for each offer, with that many
+// words.
+fn entry(id: Text, offers: [Int], cuts: Size = 0) -> Entry {
+  quotes = List.filled_by(offers.size, i => "p{i}{" w".repeat(offers[i] - 1)}.")
+  wording = offering("Name", "Kept.\n{quotes.join("\n")}", quotes.map(quote => quote[..]))
+  Entry { id, revision: 1, wording, standing: :approved(top, cuts) }
+}
+
+fn proposed(stack: [Entry], depth: Int) -> Text {
+  for_column(stack, depth).map(change => "{change.version.id}→{change.to.cuts}").join(" ")
+}
+
+test "a column that runs over loses the fewest words, and each sender's in their order" {
+  // It's 2 + 4 + 1 + 3 lines high. The one-word passage can only go after the five-word one.
+  stack = [entry("a", [5, 1]), entry("b", [3])]
+  expect proposed(stack, 10) == ""
+  expect proposed(stack, 9) == "b→1"
+  expect proposed(stack, 8) == "a→2"
+  expect proposed(stack, 7) == "a→2 b→1"
+}
+
+test "a column that can't fit is brought as close as it can be" {
+  expect proposed([entry("a", [5, 1]), entry("b", [])], each(6, 1)) == "a→2"
+  expect proposed([entry("a", [])], 3) == ""
+  expect proposed([], 10) == ""
+}
+
+test "accepted cuts stay while the column has no room to put them back" {
+  stack = [entry("a", [5, 1], cuts: 1), entry("b", [3])]
+  expect proposed(stack, 8) == "a→2"
+  expect proposed(stack, 9) == ""
+  expect proposed(stack, 10) == "a→0"
+}
+
+test "a spare line goes to whoever gets the most words back" {
+  expect proposed([entry("a", [2], cuts: 1), entry("b", [3], cuts: 1)], 8) == "b→0"
+}
+
+test "nothing is proposed while a revision awaits review" {
+  revised = Entry { ..entry("a", [1]), standing: :revised(top) }
+  expect proposed([revised, entry("b", [3])], 8) == ""
+}
+
+// A run of words, which is offered if it has a turn.
+data Phrase { words: Few, turn: Few? }
+type Few = Int where 1 <= it <= 9
+
+// Returns a notice whose passages begin and end in the middle of lines.
+fn flowing(id: Text, phrases: [Phrase]) -> Entry {
+  texts = List.filled_by(phrases.size, i => "p{i}{" word".repeat(phrases[i].words)}")
+  offered = List.filled_by(phrases.size, i => i).filter(i => phrases[i].turn is not none)
+  quotes = offered.sorted_by(i => phrases[i].turn else 0).map(i => texts[i][..])
+  Entry {
+    id,
+    revision: 1,
+    wording: offering("Name", "Kept {texts.join(" ")}", quotes),
+    standing: :approved(top, 0),
+  }
+}
+
+// Returns how many lines run over, and how many words are lost, by setting the column with these
+// cuts.
+fn outcome(stack: [Entry], cuts: [Size], depth: Int) -> (Int, Int) {
+  cut = List.filled_by(stack.size, i => Entry { ..stack[i], standing: :approved(top, cuts[i]) })
+  lost = cut.sum(it => it.wording.kept(0).size - it.wording.kept(it.standing.cuts()).size)
+  (max(0, columns.height(cut) - depth), lost)
+}
+
+test "no permitted cuts fit better than the proposal, or as well for fewer words" (
+  first: [Phrase; 3],
+  second: [Phrase; 3],
+  over: Few,
+) {
+  stack = [flowing("a", first), flowing("b", second)]
+  depth = columns.height(stack) - over / 2
+  changes = for_column(stack, depth)
+  cuts = stack.map(it => changes.first_where(change => change.version.id == it.id)?.to.cuts else 0)
+  best = outcome(stack, cuts, depth)
+  for a in 0..=stack[0].wording.offers.size {
+    for b in 0..=stack[1].wording.offers.size { expect best <= outcome(stack, [a, b], depth) }
+  }
+}

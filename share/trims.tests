@@ -1,0 +1,31 @@
+import ./wording { offering }
+
+test "a cut that only shortens a line isn't worthwhile, until a later one joins it" {
+  wording =
+    offering("DAY", "One, two.\nThree and four.\nFive, six.", [", two", "Three and four.", ", six"])
+  expect worthwhile(wording)
+    == [Trim { cuts: 0, lines: 4, words_lost: 0 }, Trim { cuts: 2, lines: 3, words_lost: 4 }]
+  expect [0, 1, 2, 3, 4].map(cuts => is_worthwhile(wording, cuts))
+    == [true, false, true, false, false]
+}
+
+// Returns a notice's choices, from each one's lines and lost words.
+fn choices_of(lengths: [(Size, Size)]) -> List<Trim> {
+  List.filled_by(lengths.size, cuts => Trim {
+    cuts,
+    lines: lengths[cuts].0,
+    words_lost: lengths[cuts].1,
+  })
+}
+
+test "the kindest plan isn't always the one that takes the cheapest cut first" {
+  choices = [
+    choices_of([(5, 0), (4, 2)]),
+    choices_of([(5, 0), (4, 4)]),
+    choices_of([(5, 0), (3, 5)]),
+  ]
+  (room, cuts) =
+    each((15, [0, 0, 0]), (14, [1, 0, 0]), (13, [0, 0, 1]), (12, [1, 0, 1]), (11, [1, 1, 1]))
+  expect (kindest(choices, room) else never).trims.map(trim => Int(trim.cuts)) == cuts
+  expect kindest(choices, 10) is none
+}
