@@ -20,6 +20,8 @@
 .fit { font: 1.5rem/1.3 var(--font-serif) }
 .advice { display: grid; gap: 0.5rem; align-content: start; justify-items: start; min-height: 5.75rem; padding-block: 0.25rem 1rem; font-size: 0.8125rem; overflow-wrap: anywhere }
 .advice p { color: var(--muted-foreground) }
+.advice .accept { background: none; color: var(--primary-text); box-shadow: inset 0 0 0 1px currentColor }
+.advice .accept:hover { background: color-mix(in srgb, currentColor 10%, transparent) }
 .tray > header { border-color: var(--border) }
 
 /* A column's foot is ruled off, and the lines that run over it are bracketed in red. */

@@ -88,7 +88,7 @@ export mutation leave_out(staff: Staff, edit db: State, seen: Seen<Version>, rea
 }
 
 // Returns the notice, unless its sender has revised it since the editor saw it.
-fn seen_notice(db: State, staff: Staff, seen: Seen<Version>) -> Notice {
+pub fn seen_notice(db: State, staff: Staff, seen: Seen<Version>) -> Notice {
   claim if succeeds { result.revision == seen.value.revision }
 
   notice = access.notice(db, staff, seen.value.id)
@@ -100,7 +100,7 @@ fn seen_notice(db: State, staff: Staff, seen: Seen<Version>) -> Notice {
   notice
 }
 
-fn set_standing(edit db: State, staff: Staff, id: Str, standing: Standing) {
+pub fn set_standing(edit db: State, staff: Staff, id: Str, standing: Standing) {
   // The proofs of `State.rules` rest on these, which say that nothing else changes.
   claim db.notices.differs_only_at(old db.notices, id)
   claim (old db.notices).row(id) is some(was)
@@ -112,7 +112,7 @@ fn set_standing(edit db: State, staff: Staff, id: Str, standing: Standing) {
   db.notices.put(id, Private(stored.owner, Notice { ..access.as_editor(staff, stored), standing }))
 }
 
-spec fn has_same_wordings(staff: Staff, before: State, after: State) -> Bool {
+pub spec fn has_same_wordings(staff: Staff, before: State, after: State) -> Bool {
   every id: Text {
     if after.notices.row(id) is some(now) {
       before.notices.row(id) is some(was)

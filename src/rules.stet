@@ -33,3 +33,10 @@ fn decides_nothing(was: Private<Notice>?, now: Private<Notice>?) -> Bool {
   later.standing == earlier.standing
     or (later.wording != earlier.wording and later.standing.place() == earlier.standing.place())
 }
+
+fn new_cuts_save_a_line(was: Private<Notice>?, now: Private<Notice>?) -> Bool {
+  later = inside(now else return true)
+  cuts = later.standing.cuts()
+  (was is some(earlier) and inside(earlier).standing.cuts() == cuts)
+    or trims.is_worthwhile(later.wording, cuts)
+}

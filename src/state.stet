@@ -11,6 +11,7 @@ import server/store
 import ../share/columns { Entry }
 import ../share/page_size { PageSize }
 import ../share/standing { Standing }
+import ../share/trims
 import ../share/wording { Wording }
 import ./roles { Role }
 
@@ -116,6 +117,9 @@ pub State is saved_state.Stored {
     kept_editors_decide =
       tx.keeps_rule("only an editor approves, places, cuts or leaves out a notice", editors_decide)
     proved require kept_editors_decide
+
+    cuts_save = notices.all_changes(before.notices, (_, was, now) => new_cuts_save_a_line(was, now))
+    tx.guard_rule("no cut is made unless it saves a line", cuts_save)
 
     own_contacts = contacts.all_old_rows(before.contacts, stored => stored.owner == tx.user_id)
       and contacts.all_new_values(before.contacts, stored => stored.owner, id => id == tx.user_id)

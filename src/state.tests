@@ -97,3 +97,8 @@ test "only an editor approves, places, cuts or leaves out a notice" {
 
   expect not may_save("ann", notice_of("ann", short(), :revised(lower), revision: 2))
 }
+
+test "no cut is made unless it saves a line" {
+  expect may_save("ed", notice_of("ann", standing: :approved(top, 3)))
+  expect not may_save("ed", notice_of("ann", standing: :approved(top, 1)))
+}

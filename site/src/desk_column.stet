@@ -3,7 +3,9 @@ import icons { Icon }
 import extra/sortable
 import ../../share/columns
 import ../../share/columns { Entry }
+import ../../share/proposal
 import ../../src/desk { Desk }
+import ./column_advice { Advice }
 import ./set_notice { DividerLine, SetNotice }
 
 pub view PageColumn(
@@ -14,25 +16,34 @@ pub view PageColumn(
   on.open: Text,
 ) {
   live spare = desk.size.depth - columns.height(stack)
+  live changes = proposal.for_column(stack, desk.size.depth)
 
   <section class="desk-column" id="column-{index + 1}" aria-label="Column {index + 1}">
     <header>
       <h2 class="label">"Column {index + 1}"</h2>
       <p class="fit" class.cut={@spare < 0}>{fit_text(@spare)}</p>
     </header>
-    <div class="advice">
-      if stack.first_where(entry => entry.standing is :revised(_)) is some(entry) {
-        <p>"“{entry.wording.heading}” has been revised."</p>
-        <button class="small" on.click={on.open(entry.id)}>"Review it"</button>
-      }
-    </div>
+    <Advice
+      edition_id={desk.id}
+      index={index}
+      stack={stack}
+      spare={@spare}
+      changes={@changes}
+      on.open={on.open(value)}
+    />
     <div class="measure" style.--depth={desk.size.depth} style.--over={max(0, -@spare)}>
       <sortable.Column board={board} index={index} label="Column {index + 1}">
         view row(entry) {
           // While a notice is dragged in from elsewhere, it isn't in the stack yet.
           at = stack.find_where(it => it.id == entry.id)
           divider = if at is some(found) { columns.divider_at(stack, found) } else { :rule }
-          <DeskNotice entry={entry} divider={divider} on.open={on.open(entry.id)}/>
+          proposed = @changes.first_where(it => it.version.id == entry.id)?.to.cuts else 0
+          <DeskNotice
+            entry={entry}
+            divider={divider}
+            proposed={proposed}
+            on.open={on.open(entry.id)}
+          />
         }
       </sortable.Column>
     </div>
@@ -45,7 +56,7 @@ fn fit_text(spare: Int) -> Text {
 }
 
 // A click anywhere on a notice opens it. The button in its margin does that for the keyboard.
-pub view DeskNotice(entry: Entry, divider: columns.Divider, on.open) {
+pub view DeskNotice(entry: Entry, divider: columns.Divider, proposed: Size = 0, on.open) {
   cuts = entry.standing.cuts()
 
   <article class="desk-notice" class.revised={entry.standing is :revised(_)} on.click={on.open()}>
@@ -59,7 +70,7 @@ pub view DeskNotice(entry: Entry, divider: columns.Divider, on.open) {
           </span>
         }
       </button>
-      <SetNotice wording={entry.wording} cuts={cuts} shows_offers/>
+      <SetNotice wording={entry.wording} cuts={cuts} proposed={proposed} shows_offers/>
     </div>
   </article>
 }

@@ -6,7 +6,7 @@ import widgets/dialog
 import ../../share/typeset
 import ../../src/notices { OwnNotice }
 import ./layout { Shell }
-import ./set_notice { Galley }
+import ./set_notice { Galley, Passages }
 
 view NoticeScreen(id: Text) at "/notices/{id}" in Shell {
   live notice = await Server.notices.one(id)
@@ -25,7 +25,10 @@ view NoticeScreen(id: Text) at "/notices/{id}" in Shell {
           <p>{explanation(@notice)}</p>
           <Actions notice={@notice}/>
         </section>
-        <Passages notice={@notice}/>
+        <section class="stack">
+          <h2>"What you offered"</h2>
+          <Passages offers={@wording.offers} cuts={@notice.cuts}/>
+        </section>
       </div>
       <aside class="large-type">
         <Galley wording={@wording} cuts={@notice.cuts} shows_offers/>
@@ -59,25 +62,6 @@ view Actions(notice: OwnNotice) {
     <a class="button" href="/notices/{notice.id}/revise">"Revise"</a>
     <button class="ghost" on.click={withdraw()}>"Withdraw"</button>
   </div>
-}
-
-view Passages(notice: OwnNotice) {
-  offers = notice.submission.wording.offers
-
-  <section class="stack">
-    <h2>"What you offered"</h2>
-    if offers.is_empty() { <p>"You marked no passages, so nothing can be cut."</p> }
-    <ol class="passages">
-      for i, offer in offers key offer.first {
-        <li class.cut={i < notice.cuts}>
-          <q>{offer.quote}</q>
-          <span class="label">
-            if i < notice.cuts { "Cut" } else { "Kept" }
-          </span>
-        </li>
-      }
-    </ol>
-  </section>
 }
 
 pub fn status_text(notice: OwnNotice) -> Text {

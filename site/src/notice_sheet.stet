@@ -3,9 +3,12 @@ import calls
 import icons { Icon }
 import widgets/dialog
 import ../../share/columns { Entry }
+import ../../share/trims
+import ../../share/trims { Trim }
+import ../../src/cuts
 import ../../src/desk { Desk }
 import ./desk_tray { ColumnButtons }
-import ./set_notice { Galley }
+import ./set_notice { Galley, Passages }
 
 pub view NoticeSheet(desk: Desk, entry: Entry, on.close) {
   live decision = calls.deciding_on(entry.version())
@@ -32,6 +35,13 @@ pub view NoticeSheet(desk: Desk, entry: Entry, on.close) {
       </button>
     }
     <section>
+      <h2 class="label">"Offered by the sender"</h2>
+      <Passages offers={entry.wording.offers} cuts={entry.standing.cuts()}/>
+      if entry.standing is :approved(_, _) and not entry.wording.offers.is_empty() {
+        <Lengths entry={entry}/>
+      }
+    </section>
+    <section>
       <h2 class="label">"Place"</h2>
       <div class="row">
         <ColumnButtons desk={desk} entry={entry}/>
@@ -57,6 +67,39 @@ pub view NoticeSheet(desk: Desk, entry: Entry, on.close) {
     </section>
     <SenderDetails notice_id={entry.id}/>
   </dialog.Sheet>
+}
+
+// There's a button for each length that the notice can really have.
+view Lengths(entry: Entry) {
+  live decision = calls.deciding_on(entry.version())
+  live choices = trims.worthwhile(entry.wording)
+
+  if @choices.size == 1 {
+    <p class="muted">"Cutting wouldn't save a line."</p>
+  } else {
+    <div class="trims" role="group" aria-label="Length">
+      for trim in @choices key trim.cuts {
+        <button
+          class="plain"
+          aria-label={if trim.cuts > 0 { "Cut to {trim.lines} lines" }}
+          aria-pressed={trim.cuts == entry.standing.cuts()}
+          on.click={await Server.cuts.choose(@decision.seen, trim.cuts)}
+        >
+          <b>"{trim.lines} lines"</b>
+          <small>{loss(trim)}</small>
+        </button>
+      }
+    </div>
+  }
+}
+
+fn loss(trim: Trim) -> Text {
+  words = trim.words_lost.with_noun("word", "words")
+  match trim.cuts {
+    0 => "In full"
+    1 => "Passage 1, {words}"
+    else => "Passages 1–{trim.cuts}, {words}"
+  }
 }
 
 fn standing_text(entry: Entry) -> Text {

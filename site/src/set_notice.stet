@@ -4,7 +4,7 @@ import ../../share/columns { Divider }
 import ../../share/typeset
 import ../../share/words
 import ../../share/typeset { Setting }
-import ../../share/wording { Section, Wording }
+import ../../share/wording { Passage, Section, Wording }
 
 // What's drawn over a word. An offered one is underlined, and one that's proposed as a cut is
 // struck.
@@ -95,4 +95,22 @@ pub view Galley(wording: Wording, cuts: Size, shows_offers: Bool = false) {
     <DividerLine divider={:section_head} section={wording.section}/>
     <SetNotice wording={wording} cuts={cuts} shows_offers={shows_offers}/>
   </div>
+}
+
+// The offered passages in their sender's order, and which of them have gone.
+pub view Passages(offers: [Passage], cuts: Size) {
+  if offers.is_empty() {
+    <p class="muted">"No passage was offered, so nothing can be cut."</p>
+  } else {
+    <ol class="passages">
+      for i, offer in offers key offer.first {
+        <li class.cut={i < cuts}>
+          <q>{offer.quote}</q>
+          <span class="label">
+            if i < cuts { "Cut" } else { "Kept" }
+          </span>
+        </li>
+      }
+    </ol>
+  }
 }

@@ -1,0 +1,50 @@
+// How an editor cuts notices, and puts words back. All of this is for editors.
+import calls { Seen }
+import server/backend { Staff }
+import ../share/columns
+import ../share/columns { Version }
+import ../share/proposal
+import ../share/proposal { Change }
+import ../share/trims
+import ./access
+import ./desk
+import ./state { State }
+
+// The proposal is worked out again here, so one that the page's column has outgrown is refused.
+export mutation accept(
+  staff: Staff,
+  edit db: State,
+  edition_id: Text,
+  column: Size,
+  seen: Seen<List<Change>>,
+) {
+  changes = proposed(db, staff, edition_id, column)
+  seen.check_unchanged(changes, message: "That column has changed. Please look at it again.")
+  for change in changes {
+    invariant desk.has_same_wordings(staff, old db, db)
+
+    set_cuts(edit db, staff, change.version.id, change.to.cuts)
+  }
+}
+
+fn proposed(db: State, staff: Staff, edition_id: Str, column: Size) -> List<Change> {
+  stack = columns.column(access.entries(db, staff, edition_id), column)
+  proposal.for_column(stack, db.edition(edition_id).size.depth)
+}
+
+// For an editor who would rather choose. With no cuts, this restores the whole notice.
+export mutation choose(staff: Staff, edit db: State, seen: Seen<Version>, cuts: Size) {
+  wording = desk.seen_notice(db, staff, seen).wording
+  if cuts > wording.offers.size {
+    fail calls.invalid("Its sender hasn't offered that many cuts.")
+  }
+
+  if not trims.is_worthwhile(wording, cuts) { fail calls.invalid("That cut wouldn't save a line.") }
+  set_cuts(edit db, staff, seen.value.id, cuts)
+}
+
+fn set_cuts(edit db: State, staff: Staff, id: Str, cuts: Size) {
+  :approved(place, _) = access.notice(db, staff, id).standing
+    else fail calls.invalid("A notice has to be approved and on the page before it's cut.")
+  desk.set_standing(edit db, staff, id, :approved(place, cuts))
+}
