@@ -13,13 +13,17 @@
 
 .desk > header { display: flex; flex-wrap: wrap; gap: 1rem; align-items: end; justify-content: space-between; padding-inline: var(--gutter) }
 
+.shell:has(.desk) > header { padding-inline: max(1rem, 3.5vw) }
+.key { padding-inline: var(--gutter); color: var(--muted-foreground); font-size: 0.8125rem }
+.key u { text-decoration: underline dotted 1px; text-underline-offset: 0.2em }
+
 .board { display: grid; grid-auto-flow: column; grid-template-rows: auto auto 1fr; justify-content: start; overflow-x: auto; padding-bottom: 1rem }
 .desk-column { display: grid; grid-row: span 3; grid-template-rows: subgrid; box-sizing: content-box; width: var(--column); padding-inline: var(--gutter) }
 .desk-column > header { padding-top: 0.5rem; border-top: 2px solid var(--foreground) }
 .desk-column h2.label { color: var(--muted-foreground) }
 .fit { font: 1.5rem/1.3 var(--font-serif) }
-.advice { display: grid; gap: 0.5rem; align-content: start; justify-items: start; min-height: 5.75rem; padding-block: 0.25rem 1rem; font-size: 0.8125rem; overflow-wrap: anywhere }
-.advice p { color: var(--muted-foreground) }
+.advice { display: grid; gap: 0.5rem; align-content: start; justify-items: start; min-height: 5.5rem; padding-block: 0.25rem 0.5rem; font-size: 0.8125rem; overflow-wrap: anywhere }
+.advice p { margin: 0; color: var(--muted-foreground) }
 .advice .accept { background: none; color: var(--primary-text); box-shadow: inset 0 0 0 1px currentColor }
 .advice .accept:hover { background: color-mix(in srgb, currentColor 10%, transparent) }
 .tray > header { border-color: var(--border) }
@@ -48,6 +52,7 @@
 .margin-note { position: absolute; top: 0; left: 100%; display: grid; justify-items: center; width: var(--gutter); color: var(--muted-foreground); font: 0.6875rem / var(--leading) var(--font-sans) }
 .margin-note svg { width: 0.75rem; height: 0.75rem }
 
+.pile { max-height: max(70vh, 36rem); margin-inline: calc(-1 * var(--gutter)); padding-inline: var(--gutter); overflow: hidden auto; scrollbar-width: thin }
 .waiting { padding-bottom: 1.75rem }
 .column-buttons { display: flex; gap: 0.25rem; align-items: center; font-size: 0.75rem }
 .column-buttons span { margin-right: auto; padding-right: 0.25rem }

@@ -30,7 +30,8 @@ h2 { font: 400 1.5rem/1.25 var(--font-serif) }
 .cut { color: var(--primary-text) }
 
 /* A screen's work, with a column of type beside it. */
-main.page { --measure: 62rem; padding-inline: max(1rem, (100% - var(--measure)) / 2); max-width: none }
+main.page { padding-inline: max(1rem, (100% - 62rem) / 2); max-width: none }
+.shell:has(main.page) > header { padding-inline: max(1rem, (100% - 62rem) / 2) }
 form:has(.with-galley) { max-width: none }
 .with-galley :is(section, aside) > * { margin-block: 0 }
 .with-galley { display: grid; grid-template-columns: minmax(0, 1fr) auto; gap: 2.5rem 3.5rem; align-items: start }

@@ -72,8 +72,11 @@ test "an editor chooses among the lengths that a notice can really have" with te
     (office, _, _) = crowded(11)
     tab = open_desk(office)
     tab.click("Open DAY, Meg")
-    expect tab.texts(css(".trims button"))
-      == ["5 lines In full", "4 lines Passages 1–2, 10 words", "3 lines Passages 1–3, 13 words"]
+    expect tab.texts(css(".trims button")) == [
+      "5 lines In full",
+      "4 lines Without passages 1–2 (10 words)",
+      "3 lines Without passages 1–3 (13 words)",
+    ]
 
     tab.click("Cut to 4 lines")
     expect tab.texts(css("dialog .line"))

@@ -10,13 +10,25 @@ import ../share/standing { Reason, Standing }
 import ./access
 import ./state { Notice, State }
 
-pub data Desk { key id: Text, date: time.Date, size: PageSize, entries: List<Entry> }
+pub data Desk {
+  key id: Text,
+  date: time.Date,
+  size: PageSize,
+  is_sample: Bool,
+  entries: List<Entry>,
+}
 
 pub data Sender { name: Text, phone: Text, email: Text }
 
 export query desk(staff: Staff, db: State, id: Text) -> Desk {
   edition = db.edition(id)
-  Desk { id, date: edition.date, size: edition.size, entries: access.entries(db, staff, id) }
+  Desk {
+    id,
+    date: edition.date,
+    size: edition.size,
+    is_sample: edition.is_sample,
+    entries: access.entries(db, staff, id),
+  }
 }
 
 export query sender(staff: Staff, db: State, notice_id: Text) -> Sender {

@@ -53,3 +53,18 @@ test "only an editor can open or list editions" {
     expect anonymous().send(Server.editions.list()) fails e and e.kind is :signed_out
   })
 }
+
+test "an editor loads a sample edition, which readers can't mistake for the real one"
+    with test_tabs {
+  play(() => {
+    (editor, ann) = (signed_in("admin"), joined("ann"))
+    tab = editor.open_tab("/editions")
+    tab.click("Load a sample edition")
+    expect tab.is_visible("0 notices on the page · 16 to review · 0 lines over")
+    expect ann.send(Server.editions.open_sample()) fails e and e.kind is :forbidden
+
+    _ = open_edition(editor)
+    expect ann.open_tab("/notices/new").texts(css("[name=edition_id] option"))
+      == ["Friday, March 5, 2027", "Friday, March 5, 2027 (sample, not for print)"]
+  })
+}

@@ -15,7 +15,7 @@ const max_per_edition = 30
 pub data Submission { wording: Wording, contact_name: UserName, phone: Phone }
 
 // As much of an edition as a reader is told.
-pub data Issue { key id: Text, date: time.Date }
+pub data Issue { key id: Text, date: time.Date, is_sample: Bool = false }
 
 // A reader isn't told where their notice is on the page, which would tell them of the others.
 pub type Status = in_review | approved | left_out(reason: Text)
@@ -28,7 +28,7 @@ pub data OwnNotice {
   cuts: Size,
 }
 
-// Gives the editions that take new notices, with the soonest first.
+// Gives the editions that take new notices, with the soonest first and any samples last.
 export query open_issues(_: User, db: State, now: Now) -> List<Issue> {
   var issues = List<Issue>()
   for row in db.editions.all() {
@@ -36,7 +36,7 @@ export query open_issues(_: User, db: State, now: Now) -> List<Issue> {
     if edition.date >= time.date(now) { issues.push(Issue(row.key(), edition)) }
   }
 
-  issues.sorted_by(issue => issue.date)
+  issues.sorted_by(issue => (issue.is_sample, issue.date))
 }
 
 // Gives the newest first.
@@ -105,7 +105,9 @@ fn save_contact(edit db: State, tx: Tx, id: Str, submission: Submission) {
   db.contacts.put(id, Private(tx.user_id, contact))
 }
 
-fn Issue.new(id: Str, edition: Edition) -> Issue { Issue { id, date: edition.date } }
+fn Issue.new(id: Str, edition: Edition) -> Issue {
+  Issue { id, date: edition.date, is_sample: edition.is_sample }
+}
 
 fn shown(db: State, user: User, id: Str) -> OwnNotice {
   (notice, contact) = (access.own_notice(db, user, id), access.own_contact(db, user, id))

@@ -19,8 +19,8 @@ import ./roles { Role }
 pub type UserName = Text
   where not it.is_blank() and it.char_count() <= 100, "Enter a name of up to 100 characters."
 
-// One week's page of notices.
-pub data Edition { date: time.Date, size: PageSize }
+// One week's page of notices. A sample is for practice, and isn't printed.
+pub data Edition { date: time.Date, size: PageSize, is_sample: Bool = false }
 
 // Its sender is the owner of its row. `revision` goes up whenever its wording changes.
 pub data Notice {

@@ -7,6 +7,7 @@ import ../../share/columns { Entry, Version }
 import ../../src/desk { Desk }
 import ./desk_column { PageColumn }
 import ./desk_tray { Tray }
+import ./edition_name { edition_name }
 import ./layout { Shell }
 import ./notice_sheet { NoticeSheet }
 
@@ -17,11 +18,15 @@ view DeskScreen(id: Text) at "/editions/{id}" in Shell {
   <main class="desk" style.--columns={@desk.size.columns}>
     <header>
       <hgroup>
-        <h1>{locale.date(@desk.date, :full)}</h1>
+        <h1>{edition_name(@desk.date, @desk.is_sample)}</h1>
         <p role="status">{summary(@desk)}</p>
       </hgroup>
     </header>
     <Board desk={@desk}/>
+    <p class="key">
+      <u>"Dotted"</u>" words were offered by their sender. "<del class="cut">"Struck"</del>
+      " words are the proposed cuts. The figure beside a notice is its number of lines."
+    </p>
   </main>
 }
 

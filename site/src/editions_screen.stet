@@ -1,8 +1,8 @@
 // The editors' list of editions, and the form that opens one.
-import locale
 import router
 import extra/data_table
 import ../../src/editions { ListedEdition }
+import ./edition_name { edition_name }
 import ./layout { Field, Shell }
 
 view EditionsScreen() at "/editions" in Shell {
@@ -10,7 +10,12 @@ view EditionsScreen() at "/editions" in Shell {
 
   <title>"Editions"</title>
   <main class="flow page">
-    <h1>"Editions"</h1>
+    <header>
+      <h1>"Editions"</h1>
+      <button on.click={router.push("/editions/{await Server.editions.open_sample()}")}>
+        "Load a sample edition"
+      </button>
+    </header>
     <div class="columns">
       <section class="wide"><EditionTable editions={@editions}/></section>
       <section><NewEditionForm/></section>
@@ -29,7 +34,7 @@ view EditionTable(editions: List<ListedEdition>) {
     view cell(edition, field) {
       match field {
         "date" => <a class="row-link" href="/editions/{edition.id}">
-          {locale.date(edition.date, :full)}
+          {edition_name(edition.date, edition.is_sample)}
         </a>
         else => "{edition.size.columns.with_noun("column", "columns")} of {edition.size.depth} lines"
       }

@@ -1,6 +1,6 @@
 // A reader's first screen, which lists what they've sent.
-import locale
 import ../../src/notices { OwnNotice }
+import ./edition_name { edition_name }
 import ./layout { Shell }
 import ./notice_screen { status_text }
 import ./set_notice { Galley }
@@ -30,7 +30,7 @@ view Clipping(notice: OwnNotice) {
   <li>
     <a href="/notices/{notice.id}" aria-label={wording.heading}>
       <p class="label">{status_text(notice)}</p>
-      <p class="muted">{locale.date(notice.issue.date, :full)}</p>
+      <p class="muted">{edition_name(notice.issue.date, notice.issue.is_sample)}</p>
       <Galley wording={wording} cuts={notice.cuts}/>
     </a>
   </li>

@@ -1,10 +1,10 @@
 // One of a reader's own notices, and what has become of it.
 import calls
-import locale
 import router
 import widgets/dialog
 import ../../share/typeset
 import ../../src/notices { OwnNotice }
+import ./edition_name { edition_name }
 import ./layout { Shell }
 import ./set_notice { Galley, Passages }
 
@@ -16,7 +16,7 @@ view NoticeScreen(id: Text) at "/notices/{id}" in Shell {
   <main class="flow page">
     <hgroup>
       <h1>{@wording.heading}</h1>
-      <p>"For the edition of {locale.date(@notice.issue.date, :full)}"</p>
+      <p>"For the edition of {edition_name(@notice.issue.date, @notice.issue.is_sample)}"</p>
     </hgroup>
     <div class="with-galley">
       <div class="stack story">

@@ -6,6 +6,6 @@ section { display: grid; gap: 0.625rem; padding-top: 0.625rem; border-top: var(-
 details { border: 0 }
 address { font-style: normal; overflow-wrap: anywhere }
 
-.trims { display: grid; grid-template-columns: repeat(auto-fit, minmax(6.5rem, 1fr)); gap: 0.375rem }
-.trims button { display: grid; align-content: start; padding: 0.5rem; border: var(--hairline); text-align: left; white-space: normal }
-.trims [aria-pressed=true] { border: var(--rule) }
+.trims { display: grid; gap: 0.25rem }
+.trims button { display: flex; justify-content: space-between; padding: 0.5rem 0.75rem; border: var(--hairline) }
+.trims [aria-pressed=true] { background: var(--foreground); color: var(--background) }

@@ -97,8 +97,8 @@ fn loss(trim: Trim) -> Text {
   words = trim.words_lost.with_noun("word", "words")
   match trim.cuts {
     0 => "In full"
-    1 => "Passage 1, {words}"
-    else => "Passages 1–{trim.cuts}, {words}"
+    1 => "Without passage 1 ({words})"
+    else => "Without passages 1–{trim.cuts} ({words})"
   }
 }
 

@@ -10,20 +10,21 @@
 
 .line { height: var(--leading); white-space: nowrap }
 .heading { font-weight: 700; text-align: center }
-u { text-decoration: underline dotted 1px var(--primary-text); text-underline-offset: 0.2em; text-decoration-skip-ink: none }
+u { text-decoration: underline dotted 1px var(--muted-foreground); text-underline-offset: 0.2em; text-decoration-skip-ink: none }
 del { color: var(--primary-text); text-decoration: line-through 1px }
 
 .section-head {
-  height: calc(1.3 * var(--leading));
-  margin-block: calc(0.4 * var(--leading)) calc(0.3 * var(--leading));
-  border-block: var(--rule);
-  font-size: calc(0.8 * var(--type-size));
-  line-height: calc(1.3 * var(--leading) - 1px);
+  display: flex;
+  gap: 0.75em;
+  align-items: center;
+  height: calc(2 * var(--leading));
+  padding-top: calc(0.25 * var(--leading));
+  font-size: calc(0.85 * var(--type-size));
   letter-spacing: 0.2em;
-  text-align: center;
   text-transform: uppercase;
 }
 
+.section-head::before, .section-head::after { content: ""; flex: 1; border-top: var(--rule) }
 .short-rule { height: var(--leading); background: linear-gradient(var(--foreground) 0 0) center / 20% 1px no-repeat }
 
 .galley { width: var(--column); padding-bottom: calc(0.5 * var(--leading)); border-bottom: var(--hairline) }

@@ -1,10 +1,10 @@
 // The screens where a reader writes a notice, and revises one.
 import drafts
 import editing { Draft }
-import locale
 import router
 import ../../src/account
 import ../../src/notices { Issue, OwnNotice, Submission }
+import ./edition_name { edition_name }
 import ./layout { Shell }
 import ./notice_fields { NoticeFields }
 
@@ -42,7 +42,7 @@ view SendingForm(issues: List<Issue>, name: Str) {
         "Edition"
         <select name="edition_id">
           for issue in issues {
-            <option value={issue.id}>{locale.date(issue.date, :full)}</option>
+            <option value={issue.id}>{edition_name(issue.date, issue.is_sample)}</option>
           }
         </select>
       </label>
