@@ -4,7 +4,7 @@ import calls
 import server/backend { Staff, User }
 import server/private_rows { Private }
 import ../share/columns { Entry }
-import ./state { Contact, Notice, State }
+import ./state { Contact, Notice, Notices, State }
 
 // ## Readers
 
@@ -57,8 +57,8 @@ pub fn contact(db: State, staff: Staff, notice_id: Str) -> Contact {
 }
 
 // Gives all of an edition's notices, with the oldest first.
-pub fn entries(db: State, staff: Staff, edition_id: Str) -> List<Entry> {
-  db.notices.all_with_key(it => it.edition, edition_id).map(row => {
+pub fn entries(notices: Notices, staff: Staff, edition_id: Str) -> List<Entry> {
+  notices.all_with_key(it => it.edition, edition_id).map(row => {
     stored = row.value()
     as_editor(staff, stored).entry(row.key())
   })

@@ -21,15 +21,15 @@ export mutation accept(
   changes = proposed(db, staff, edition_id, column)
   seen.check_unchanged(changes, message: "That column has changed. Please look at it again.")
   for change in changes {
-    invariant desk.has_same_wordings(staff, old db, db)
+    invariant desk.only_open_standings_differ(staff, old db, db)
 
     set_cuts(edit db, staff, change.version.id, change.to.cuts)
   }
 }
 
 fn proposed(db: State, staff: Staff, edition_id: Str, column: Size) -> List<Change> {
-  stack = columns.column(access.entries(db, staff, edition_id), column)
-  proposal.for_column(stack, db.edition(edition_id).size.depth)
+  stack = columns.column(access.entries(db.notices, staff, edition_id), column)
+  proposal.for_column(stack, db.open_edition(edition_id).size.depth)
 }
 
 // For an editor who would rather choose. With no cuts, this restores the whole notice.

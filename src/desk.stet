@@ -27,7 +27,7 @@ export query desk(staff: Staff, db: State, id: Text) -> Desk {
     date: edition.date,
     size: edition.size,
     is_sample: edition.is_sample,
-    entries: access.entries(db, staff, id),
+    entries: access.entries(db.notices, staff, id),
   }
 }
 
@@ -60,21 +60,23 @@ fn standing_at(
     fail calls.invalid("The page has no such column.")
   }
 
-  others = access.entries(db, staff, notice.edition_id).filter(entry => entry.id != seen.value.id)
+  others =
+    access.entries(db.notices, staff, notice.edition_id).filter(entry => entry.id != seen.value.id)
   notice.standing.moved_to(columns.place_before(others, column, before))
 }
 
 // Approves all the notices that are waiting, and gives an empty page its first layout.
 export mutation lay_out(staff: Staff, edit db: State, edition_id: Text, seen: Seen<List<Version>>) {
-  entries = access.entries(db, staff, edition_id)
+  size = db.open_edition(edition_id).size
+  entries = access.entries(db.notices, staff, edition_id)
   if entries.any(entry => entry.standing.place() is not none) {
     fail calls.invalid("There are already notices on the page.")
   }
 
   waiting = entries.filter(entry => entry.standing is :waiting)
   seen.check_unchanged(waiting.map(entry => entry.version()))
-  for (id, spot) in columns.share_out(waiting, db.edition(edition_id).size) {
-    invariant has_same_wordings(staff, old db, db)
+  for (id, spot) in columns.share_out(waiting, size) {
+    invariant only_open_standings_differ(staff, old db, db)
 
     set_standing(edit db, staff, id, :approved(spot, 0))
   }
@@ -99,11 +101,12 @@ export mutation leave_out(staff: Staff, edit db: State, seen: Seen<Version>, rea
   set_standing(edit db, staff, seen.value.id, :left_out(reason))
 }
 
-// Returns the notice, unless its sender has revised it since the editor saw it.
+// Returns the notice, unless its edition has closed or its sender has revised it since it was seen.
 pub fn seen_notice(db: State, staff: Staff, seen: Seen<Version>) -> Notice {
   claim if succeeds { result.revision == seen.value.revision }
 
   notice = access.notice(db, staff, seen.value.id)
+  _ = db.open_edition(notice.edition_id)
   current = Version { id: seen.value.id, revision: notice.revision }
   seen.check_unchanged(
     current,
@@ -113,22 +116,24 @@ pub fn seen_notice(db: State, staff: Staff, seen: Seen<Version>) -> Notice {
 }
 
 pub fn set_standing(edit db: State, staff: Staff, id: Str, standing: Standing) {
-  // The proofs of `State.rules` rest on these, which say that nothing else changes.
   claim db.notices.differs_only_at(old db.notices, id)
-  claim (old db.notices).row(id) is some(was)
-    and db.notices.row(id) is some(now)
-    and now.owner == was.owner
-    and access.as_editor(staff, now) == Notice { ..access.as_editor(staff, was), standing }
+  claim if succeeds { only_open_standings_differ(staff, old db, db) }
 
-  stored = db.notices.get(id) else panic("seen_notice has just found it")
-  db.notices.put(id, Private(stored.owner, Notice { ..access.as_editor(staff, stored), standing }))
+  stored = db.notices.get(id) else panic("its caller has just found it")
+  notice = access.as_editor(staff, stored)
+  _ = db.open_edition(notice.edition_id)
+  db.notices.put(id, Private(stored.owner, Notice { ..notice, standing }))
 }
 
-pub spec fn has_same_wordings(staff: Staff, before: State, after: State) -> Bool {
+// The proofs of `State.rules` rest on this, where a mutation decides on several notices.
+pub spec fn only_open_standings_differ(staff: Staff, before: State, after: State) -> Bool {
   every id: Text {
-    if after.notices.row(id) is some(now) {
-      before.notices.row(id) is some(was)
+    identical(after.notices.row(id), before.notices.row(id))
+      or (before.notices.row(id) is some(was)
+        and after.notices.row(id) is some(now)
+        and now.owner == was.owner
         and access.as_editor(staff, now).wording == access.as_editor(staff, was).wording
-    }
+        and access.as_editor(staff, now).edition_id == access.as_editor(staff, was).edition_id
+        and before.editions.row(access.as_editor(staff, was).edition_id)?.closed_at is none)
   }
 }

@@ -3,10 +3,10 @@ import calls
 import fields
 import time
 import server/backend { Now, Staff, Tx }
-import server/private_rows { Private }
 import ../share/page_size { PageSize }
+import ./access
 import ./sample_notices
-import ./state { Contact, Edition, Notice, State }
+import ./state { Edition, State }
 
 pub data ListedEdition { key id: Text, date: time.Date, size: PageSize, is_sample: Bool }
 
@@ -45,17 +45,28 @@ export mutation open(
 }
 
 // Only a sender can write a notice, so the invented ones belong to the editor who loads them.
-export mutation open_sample(_: Staff, edit db: State, edit tx: Tx) -> Text {
-  edition_id = tx.new_id()
+export mutation open_sample(staff: Staff, edit db: State, edit tx: Tx) -> Text {
+  id = tx.new_id()
   size = PageSize { columns: 4, depth: 34 }
-  db.editions.insert(edition_id, Edition { date: time.date(tx.now + 96h), size, is_sample: true })
-  for i, sample in sample_notices.all() {
-    id = tx.new_id()
-    email = "{sample.sender.cut(' ').0.lower_ascii()}@example.com"
-    contact = Contact { name: sample.sender, phone: "01632 960{100 + i}", email }
-    db.notices.insert(id, Private(tx.user_id, Notice { edition_id, wording: sample.wording }))
-    db.contacts.insert(id, Private(tx.user_id, contact))
+  db.editions.insert(id, Edition { date: time.date(tx.now + 96h), size, is_sample: true })
+  for sample in sample_notices.all() {
+    invariant only_added_to(id, staff, old db, db)
+
+    db.add_notice(edit tx, id, sample.wording, sample.contact)
   }
 
-  edition_id
+  id
+}
+
+// The proofs of `State.rules` rest on this.
+spec fn only_added_to(edition_id: Text, staff: Staff, before: State, after: State) -> Bool {
+  every id: Text {
+    if before.notices.row(id) is not none {
+      identical(after.notices.row(id), before.notices.row(id))
+        and identical(after.contacts.row(id), before.contacts.row(id))
+    } else if after.notices.row(id) is some(added) {
+      access.as_editor(staff, added).standing is :waiting
+        and access.as_editor(staff, added).edition_id == edition_id
+    }
+  }
 }

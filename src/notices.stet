@@ -15,7 +15,7 @@ const max_per_edition = 30
 pub data Submission { wording: Wording, contact_name: UserName, phone: Phone }
 
 // As much of an edition as a reader is told.
-pub data Issue { key id: Text, date: time.Date, is_sample: Bool = false }
+pub data Issue { key id: Text, date: time.Date, is_sample: Bool = false, is_closed: Bool = false }
 
 // A reader isn't told where their notice is on the page, which would tell them of the others.
 pub type Status = in_review | approved | left_out(reason: Text)
@@ -33,7 +33,9 @@ export query open_issues(_: User, db: State, now: Now) -> List<Issue> {
   var issues = List<Issue>()
   for row in db.editions.all() {
     edition = row.value()
-    if edition.date >= time.date(now) { issues.push(Issue(row.key(), edition)) }
+    if not edition.is_closed() and edition.date >= time.date(now) {
+      issues.push(Issue(row.key(), edition))
+    }
   }
 
   issues.sorted_by(issue => (issue.is_sample, issue.date))
@@ -53,7 +55,7 @@ export mutation send(
   submission: Submission,
   edition_id: Text,
 ) -> Text {
-  edition = db.edition(edition_id)
+  edition = db.open_edition(edition_id)
   if edition.date < time.date(tx.now) {
     fail calls.invalid("That edition's day has passed. Please choose another.")
   }
@@ -62,10 +64,7 @@ export mutation send(
     fail calls.invalid("You can send up to 30 notices for one edition.")
   }
 
-  id = tx.new_id()
-  db.notices.insert(id, Private(tx.user_id, Notice { edition_id, wording: submission.wording }))
-  save_contact(edit db, tx, id, submission)
-  id
+  db.add_notice(edit tx, edition_id, submission.wording, contact_in(submission, tx))
 }
 
 // Saving the same wording again, as with a new phone number, doesn't undo the editor's work.
@@ -76,7 +75,7 @@ export mutation revise(
   id: Text,
   change: Edit<Submission>,
 ) -> Submission {
-  saved = access.own_notice(db, user, id)
+  saved = still_open(db, user, id)
   submission = change.over(shown(db, user, id).submission)
   if submission.wording != saved.wording {
     revised = Notice {
@@ -89,24 +88,29 @@ export mutation revise(
     db.notices.put(id, Private(user.id, revised))
   }
 
-  save_contact(edit db, tx, id, submission)
+  db.contacts.put(id, Private(user.id, contact_in(submission, tx)))
   submission
 }
 
 export mutation withdraw(user: User, edit db: State, id: Text, seen: Seen<Wording>) {
-  seen.check_unchanged(access.own_notice(db, user, id).wording)
+  seen.check_unchanged(still_open(db, user, id).wording)
   db.notices.remove(id)
   db.contacts.remove(id)
 }
 
-fn save_contact(edit db: State, tx: Tx, id: Str, submission: Submission) {
+fn still_open(db: State, user: User, id: Str) -> Notice {
+  notice = access.own_notice(db, user, id)
+  _ = db.open_edition(notice.edition_id)
+  notice
+}
+
+fn contact_in(submission: Submission, tx: Tx) -> Contact {
   email = tx.members.get(tx.user_id)?.name else panic("whoever is signed in has an account")
-  contact = Contact { name: submission.contact_name, phone: submission.phone, email }
-  db.contacts.put(id, Private(tx.user_id, contact))
+  Contact { name: submission.contact_name, phone: submission.phone, email }
 }
 
 fn Issue.new(id: Str, edition: Edition) -> Issue {
-  Issue { id, date: edition.date, is_sample: edition.is_sample }
+  Issue { id, date: edition.date, is_sample: edition.is_sample, is_closed: edition.is_closed() }
 }
 
 fn shown(db: State, user: User, id: Str) -> OwnNotice {

@@ -40,3 +40,24 @@ fn new_cuts_save_a_line(was: Private<Notice>?, now: Private<Notice>?) -> Bool {
   (was is some(earlier) and inside(earlier).standing.cuts() == cuts)
     or trims.is_worthwhile(later.wording, cuts)
 }
+
+fn State.is_in_closed_edition(self, notice: Private<Notice>?) -> Bool {
+  stored = notice else return false
+  @editions.get(inside(stored).edition_id) is some(edition) and edition.closed_at is not none
+}
+
+fn State.is_open_or_ready(self, edition_id: Str) -> Bool {
+  edition = @editions.get(edition_id) else return true
+  if edition.closed_at is none { return true }
+
+  entries = @notices.all_with_key(it => it.edition, edition_id).map(row => {
+    stored = row.value()
+    inside(stored).entry(row.key())
+  })
+
+  columns.overrun(entries, edition.size) == 0 and entries.all(entry => match entry.standing {
+    :approved(place, _) => place.column < edition.size.columns
+    :left_out(_) => true
+    :waiting | :revised(_) => false
+  })
+}

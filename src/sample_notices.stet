@@ -1,13 +1,18 @@
 // Notices for a sample edition. Everyone and everywhere in them is invented.
 import ../share/wording { Section, Wording, find_passage }
 import ../share/words
+import ./state { Contact }
 
-pub data Sample { sender: Text, wording: Wording }
+pub data Sample { wording: Wording, contact: Contact }
 
 fn sample(section: Section, sender: Text, heading: Text, text: Text, offered: [Str]) -> Sample {
   tokens = words.split(text)
   offers = offered.map(quote => find_passage(tokens, quote) else panic("a sample misquotes itself"))
-  Sample { sender, wording: Wording { section, heading, text, offers } }
+  email = "{sender.lower_ascii().replace(" ", ".")}@example.com"
+  Sample {
+    wording: Wording { section, heading, text, offers },
+    contact: Contact { name: sender, phone: "01632 960 000", email },
+  }
 }
 
 pub fn all() -> List<Sample> { births() + celebrations() + deaths() + remembrances() }

@@ -8,6 +8,7 @@ import server/members
 import server/private_rows { Private }
 import server/saved_state
 import server/store
+import ../share/columns
 import ../share/columns { Entry }
 import ../share/page_size { PageSize }
 import ../share/standing { Standing }
@@ -20,7 +21,14 @@ pub type UserName = Text
   where not it.is_blank() and it.char_count() <= 100, "Enter a name of up to 100 characters."
 
 // One week's page of notices. A sample is for practice, and isn't printed.
-pub data Edition { date: time.Date, size: PageSize, is_sample: Bool = false }
+pub data Edition {
+  date: time.Date,
+  size: PageSize,
+  is_sample: Bool = false,
+  closed_at: Moment? = none,
+}
+
+pub fn Edition.is_closed(self) -> Bool { @closed_at is not none }
 
 // Its sender is the owner of its row. `revision` goes up whenever its wording changes.
 pub data Notice {
@@ -49,6 +57,8 @@ pub NoticeIndexes is store.Indexes<Text, Private<Notice>> {
   }
 }
 
+pub type Notices = store.Table<Text, Private<Notice>, store.InMemory, NoticeIndexes>
+
 pub type Phone = Text where it.char_count() <= 30, "Enter a phone number of up to 30 characters."
 
 // These are in a table of their own, which nothing that makes a proof has any need to read.
@@ -57,7 +67,7 @@ pub data Contact { name: UserName, phone: Phone, email: Text }
 pub type State {
   pub names: store.Table<Text, UserName> = store.Table(),    // by user id
   pub editions: store.Table<Text, Edition> = store.Table(),  // by id
-  pub notices: store.Table<Text, Private<Notice>, store.InMemory, NoticeIndexes> = store.Table(),
+  pub notices: Notices = store.Table(),
   pub contacts: store.Table<Text, Private<Contact>> = store.Table(),  // by notice id
 }
 
@@ -65,6 +75,36 @@ pub State is store.Tables
 
 pub fn State.edition(self, id: Str) -> Edition {
   @editions.get(id) else fail calls.not_found("There's no such edition.")
+}
+
+pub fn State.open_edition(self, id: Str) -> Edition {
+  edition = @edition(id)
+  if edition.is_closed() {
+    fail calls.invalid("That edition has closed, so nothing in it can change.")
+  }
+
+  edition
+}
+
+// The notice is in the name of whoever is making this change. This returns its id.
+pub fn State.add_notice(
+  edit self,
+  edit tx: saved_state.Tx,
+  edition_id: Text,
+  wording: Wording,
+  contact: Contact,
+) -> ignorable Text {
+  claim (old @notices).row(result) is none
+  claim @notices.differs_only_at(old @notices, result)
+    and @contacts.differs_only_at(old @contacts, result)
+  claim @notices.row(result) is some(added)
+    and inside(added).standing is :waiting
+    and inside(added).edition_id == edition_id
+
+  id = tx.new_id()
+  @notices.insert(id, Private(tx.user_id, Notice { edition_id, wording }))
+  @contacts.insert(id, Private(tx.user_id, contact))
+  id
 }
 
 pub const database = saved_state.Database<State>.new()
@@ -120,6 +160,20 @@ pub State is saved_state.Stored {
 
     cuts_save = notices.all_changes(before.notices, (_, was, now) => new_cuts_save_a_line(was, now))
     tx.guard_rule("no cut is made unless it saves a line", cuts_save)
+
+    closed_is_final = editions.all_old_rows(before.editions, edition => not edition.is_closed())
+      and notices.all_changes(before.notices, (_, was, now) => {
+        not before.is_in_closed_edition(was) and not before.is_in_closed_edition(now)
+      })
+      and contacts.all_changes(
+        before.contacts,
+        (id, _, _) => not before.is_in_closed_edition(before.notices.get(id)),
+      )
+    kept_closed_is_final = tx.keeps_rule("after closing, nothing changes", closed_is_final)
+    proved require kept_closed_is_final
+
+    closes_ready = editions.all_changes(before.editions, (id, _, _) => after.is_open_or_ready(id))
+    tx.guard_rule("an edition closes only when it fits, and all is reviewed", closes_ready)
 
     own_contacts = contacts.all_old_rows(before.contacts, stored => stored.owner == tx.user_id)
       and contacts.all_new_values(before.contacts, stored => stored.owner, id => id == tx.user_id)

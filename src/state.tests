@@ -102,3 +102,42 @@ test "no cut is made unless it saves a line" {
   expect may_save("ed", notice_of("ann", standing: :approved(top, 3)))
   expect not may_save("ed", notice_of("ann", standing: :approved(top, 1)))
 }
+
+fn close_friday(edit db: State) {
+  db.editions.put("friday", Edition { ..friday(), closed_at: Moment.epoch() })
+}
+
+test "after closing, nothing changes" {
+  var closed = with_notice(:approved(top, 2))
+  close_friday(edit closed)
+  expect not is_allowed("ed", closed, db => db.editions.put("friday", friday()))
+  expect not is_allowed("ed", closed, db => db.editions.remove("friday"))
+  expect not is_allowed(
+    "ed",
+    closed,
+    db => db.notices.put("1", notice_of("ann", standing: :approved(top, 0))),
+  )
+  expect not is_allowed(
+    "ann",
+    closed,
+    db => db.notices.put("1", notice_of("ann", short(), :revised(top), 2)),
+  )
+  expect not is_allowed("ann", closed, db => db.notices.put("2", notice_of("ann")))
+  expect not is_allowed("ann", closed, db => db.notices.remove("1"))
+  expect not is_allowed("ann", closed, db => db.contacts.put("1", contact_of("ann", "999")))
+}
+
+test "an edition closes only when it fits, and all is reviewed" {
+  expect is_allowed("ed", with_notice(each(:approved(top, 0), :left_out("Full."))), close_friday)
+  off_the_page = Place { column: 2, order: [] }
+  expect not is_allowed(
+    "ed",
+    with_notice(each(:waiting, :revised(top), :approved(off_the_page, 0))),
+    close_friday,
+  )
+
+  // That makes 2 + 5 + 1 + 3 lines, in a column of 10.
+  var crowded = with_notice(:approved(top, 0))
+  crowded.notices.put("2", notice_of("bo", standing: :approved(top, 3)))
+  expect not is_allowed("ed", crowded, close_friday)
+}

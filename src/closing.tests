@@ -1,0 +1,95 @@
+import calls { Edit }
+import tasks
+import server/scenarios { kill, start }
+import ./cuts { crowded }
+import ./desk { Office, decisions }
+import ./main { play }
+import ./notices { Submission, meg, revise_notice, send_notice, short, submission }
+
+with scenarios
+
+fn read_proof(office: Office) -> Proof {
+  office.editor.send(Server.closing.page_proof(office.friday))
+}
+
+pub fn close_edition(office: Office) {
+  office.editor.send(Server.closing.close(office.friday, Seen.of(read_proof(office))))
+}
+
+test "an edition doesn't close while a column runs over or a notice awaits review" {
+  play(() => {
+    (office, megs, _) = crowded(11)
+    late = send_notice(office.ann, office.friday)
+    expect close_edition(office) fails e
+      and e.message == "1 notice is still to be reviewed. Column 1 is 1 line over."
+
+    office.editor.send(Server.desk.leave_out(office.seen(late), "Too late."))
+    revise_notice(office.ann, megs, short())
+    expect close_edition(office) fails e and e.message == "1 notice is still to be reviewed."
+
+    office.editor.send(Server.desk.approve_revision(office.seen(megs)))
+    close_edition(office)
+    expect office.ann.send(Server.notices.one(megs)).issue.is_closed
+  })
+}
+
+test "an edition doesn't close on a proof that's out of date, or for a reader" {
+  play(() => {
+    (office, _, als) = crowded(12)
+    stale = Seen.of(read_proof(office))
+    expect office.ann.send(Server.closing.page_proof(office.friday)) fails e
+      and e.kind is :forbidden
+    expect office.ann.send(Server.closing.close(office.friday, stale)) fails e
+      and e.kind is :forbidden
+
+    office.editor.send(Server.cuts.choose(office.seen(als), 1))
+    expect office.editor.send(Server.closing.close(office.friday, stale)) fails e
+      and e.message == "The page has changed. Please read the proof again."
+  })
+}
+
+test "after closing, and a restart, every change is refused and the proof is the same" {
+  play(() => {
+    (office, megs, _) = crowded(12)
+    close_edition(office)
+    final = read_proof(office)
+    kill()
+    start([])
+
+    closed = "That edition has closed, so nothing in it can change."
+    others = [
+      Server.cuts.choose(office.seen(megs), 2),
+      Server.cuts.accept(office.friday, 0, Seen.of([])),
+      Server.desk.lay_out(office.friday, Seen.of([])),
+      Server.closing.close(office.friday, Seen.of(final)),
+    ]
+    for call in decisions(office.seen(megs)) + others {
+      expect office.editor.send(call) fails e and e.message == closed
+    }
+
+    new_phone = Edit.of(submission(meg()), Submission { ..submission(meg()), phone: "999" })
+    expect office.ann.send(Server.notices.revise(megs, new_phone)) fails e and e.message == closed
+    expect revise_notice(office.ann, megs, short()) fails e and e.message == closed
+    expect office.ann.send(Server.notices.withdraw(megs, Seen.of(meg()))) fails e
+      and e.message == closed
+    expect send_notice(office.ann, office.friday) fails e and e.message == closed
+    expect office.ann.send(Server.notices.open_issues()).is_empty()
+    expect read_proof(office) == final
+  })
+}
+
+test "of a revision and a closing that race, exactly one happens" {
+  play(() => {
+    simulate(only: [], () => {
+      (office, megs, _) = crowded(12)
+      closing_it = Server.closing.close(office.friday, Seen.of(read_proof(office)))
+      revising = Server.notices.revise(megs, Edit.of(submission(meg()), submission(short())))
+      replies = tasks.map_index(2, i => {
+        if i == 0 { office.editor.post_call(closing_it) } else { office.ann.post_call(revising) }
+      })
+
+      expect replies.count(reply => reply.status() < 300) == 1
+      expect read_proof(office).is_closed == (office.entry(megs).wording == meg())
+    })
+  })
+}
