@@ -27,6 +27,7 @@ h2 { font: 400 1.5rem/1.25 var(--font-serif) }
 
 .label { font: 600 0.6875rem/1.4 var(--font-sans); letter-spacing: 0.12em; text-transform: uppercase }
 .length { color: var(--muted-foreground); font-size: 0.8125rem; text-align: center }
+.nothing { max-width: 34rem; font: italic 1.25rem/1.5 var(--font-serif); color: var(--muted-foreground) }
 .cut { color: var(--primary-text) }
 
 /* A screen's work, with a column of type beside it. */

@@ -15,6 +15,7 @@ pub data Desk {
   date: time.Date,
   size: PageSize,
   is_sample: Bool,
+  is_closed: Bool,
   entries: List<Entry>,
 }
 
@@ -27,6 +28,7 @@ export query desk(staff: Staff, db: State, id: Text) -> Desk {
     date: edition.date,
     size: edition.size,
     is_sample: edition.is_sample,
+    is_closed: edition.is_closed(),
     entries: access.entries(db.notices, staff, id),
   }
 }

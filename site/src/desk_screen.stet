@@ -5,6 +5,7 @@ import extra/sortable
 import ../../share/columns
 import ../../share/columns { Entry, Version }
 import ../../src/desk { Desk }
+import ./closed_desk { ClosedDesk }
 import ./desk_column { PageColumn }
 import ./desk_tray { Tray }
 import ./edition_name { edition_name }
@@ -13,33 +14,52 @@ import ./notice_sheet { NoticeSheet }
 
 view DeskScreen(id: Text) at "/editions/{id}" in Shell {
   live desk = await Server.desk.desk(id)
+  var open_id: Text? = none
 
   <title>{locale.date(@desk.date, :long)}</title>
-  <main class="desk" style.--columns={@desk.size.columns}>
+  <main
+    class={if @desk.is_closed { "flow page" } else { "desk" }}
+    style.--columns={@desk.size.columns}
+  >
     <header>
       <hgroup>
         <h1>{edition_name(@desk.date, @desk.is_sample)}</h1>
         <p role="status">{summary(@desk)}</p>
       </hgroup>
+      <div class="row">
+        <a class="button primary" href="/editions/{id}/proof">
+          if @desk.is_closed { "See the final proof" } else { "Read the proof and close" }
+        </a>
+      </div>
     </header>
-    <Board desk={@desk}/>
-    <p class="key">
-      <u>"Dotted"</u>" words were offered by their sender. "<del class="cut">"Struck"</del>
-      " words are the proposed cuts. The figure beside a notice is its number of lines."
-    </p>
+    if @desk.is_closed {
+      <ClosedDesk entries={@desk.entries} on.open={@open_id = value}/>
+    } else {
+      <Board desk={@desk} on.open={@open_id = value}/>
+      <p class="key">
+        <u>"Dotted"</u>" words were offered by their sender. "<del class="cut">"Struck"</del>
+        " words are the proposed cuts. The figure beside a notice is its number of lines."
+      </p>
+    }
+    if @desk.entries.first_where(entry => entry.id == @open_id) is some(entry) {
+      <NoticeSheet desk={@desk} entry={entry} key={entry.id} on.close={@open_id = none}/>
+    }
   </main>
 }
 
 fn summary(desk: Desk) -> Text {
   on_page = desk.entries.count(entry => entry.standing.place() is not none)
+  if desk.is_closed {
+    return "Closed, with {on_page.with_noun("notice", "notices")} on the page"
+  }
+
   to_review = desk.entries.count(entry => entry.standing.needs_review())
   over = columns.overrun(desk.entries, desk.size)
   "{on_page.with_noun("notice", "notices")} on the page · {to_review} to review · {over.with_noun("line", "lines")} over"
 }
 
 // The board's lists are the page's columns, and then the tray.
-view Board(desk: Desk) {
-  var open_id: Text? = none
+view Board(desk: Desk, on.open: Text) {
   var versions_at_lift = List<Version>()
 
   // A notice that's dropped stays where it was put while the server is told.
@@ -84,20 +104,11 @@ view Board(desk: Desk) {
   }
 
   <div class="board">
-    <Tray desk={desk} board={@board} on.open={@open_id = value}/>
+    <Tray desk={desk} board={@board} on.open={on.open(value)}/>
     for index, stack in @stacks key index {
-      <PageColumn
-        desk={desk}
-        index={index}
-        stack={stack}
-        board={@board}
-        on.open={@open_id = value}
-      />
+      <PageColumn desk={desk} index={index} stack={stack} board={@board} on.open={on.open(value)}/>
     }
   </div>
-  if desk.entries.first_where(entry => entry.id == @open_id) is some(entry) {
-    <NoticeSheet desk={desk} entry={entry} key={entry.id} on.close={@open_id = none}/>
-  }
 }
 
 fn move(edit entries: List<Entry>, id: Str, column: Size, before: Text?) {

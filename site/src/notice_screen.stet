@@ -31,7 +31,7 @@ view NoticeScreen(id: Text) at "/notices/{id}" in Shell {
         </section>
       </div>
       <aside class="large-type">
-        <Galley wording={@wording} cuts={@notice.cuts} shows_offers/>
+        <Galley wording={@wording} cuts={@notice.cuts} shows_offers={not @notice.issue.is_closed}/>
         <p class="length">
           {typeset.set(@wording, @notice.cuts).lines().with_noun("line", "lines")}
         </p>
@@ -59,8 +59,13 @@ view Actions(notice: OwnNotice) {
   }
 
   <div class="row">
-    <a class="button" href="/notices/{notice.id}/revise">"Revise"</a>
-    <button class="ghost" on.click={withdraw()}>"Withdraw"</button>
+    if not notice.issue.is_closed {
+      <a class="button" href="/notices/{notice.id}/revise">"Revise"</a>
+      <button class="ghost" on.click={withdraw()}>"Withdraw"</button>
+    }
+    if notice.issue.is_closed or notice.status is :left_out(_) {
+      <a class="button" href="/notices/{notice.id}/again">"Send it for another edition"</a>
+    }
   </div>
 }
 
@@ -68,6 +73,7 @@ pub fn status_text(notice: OwnNotice) -> Text {
   extent = if notice.cuts == 0 { "in full" } else { "with {notice.cuts.with_noun("cut", "cuts")}" }
   match notice.status {
     :in_review => "With the editor"
+    :approved if notice.issue.is_closed => "Gone to press, {extent}"
     :approved => "On the page, {extent}"
     :left_out(_) => "Left out"
   }
@@ -76,6 +82,8 @@ pub fn status_text(notice: OwnNotice) -> Text {
 fn explanation(notice: OwnNotice) -> Text {
   match notice.status {
     :in_review => "The editor has your notice, and will review it before the edition closes."
+    :approved if notice.issue.is_closed =>
+      "The edition has closed. Your notice appears just as it's set here."
     :approved =>
       "The editor has approved your notice. Until the edition closes, the cuts can still change."
     :left_out(reason) =>

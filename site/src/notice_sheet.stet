@@ -37,36 +37,43 @@ pub view NoticeSheet(desk: Desk, entry: Entry, on.close) {
     <section>
       <h2 class="label">"Offered by the sender"</h2>
       <Passages offers={entry.wording.offers} cuts={entry.standing.cuts()}/>
-      if entry.standing is :approved(_, _) and not entry.wording.offers.is_empty() {
+      if entry.standing is :approved(_, _)
+          and not desk.is_closed
+          and not entry.wording.offers.is_empty() {
         <Lengths entry={entry}/>
       }
     </section>
-    <section>
-      <h2 class="label">"Place"</h2>
-      <div class="row">
-        <ColumnButtons desk={desk} entry={entry}/>
-        if entry.standing is not :waiting {
-          <button class="ghost small end" on.click={await Server.desk.take_off(@decision.seen)}>
-            "Return to waiting"
-          </button>
-        }
-      </div>
-      if entry.standing is :left_out(reason) {
-        <p>"The sender was told: “{reason}”"</p>
-      } else {
-        <details>
-          <summary>"Leave it out of this edition"</summary>
-          <form on.submit={await Server.desk.leave_out(@decision.seen, form)}>
-            <div>
-              <label>"What to tell the sender" <textarea name="reason" required></textarea></label>
-            </div>
-            <button class="danger">"Leave it out"</button>
-          </form>
-        </details>
-      }
-    </section>
+    if entry.standing is :left_out(reason) { <p>"Its sender was told: “{reason}”"</p> }
+    if not desk.is_closed { <Placing desk={desk} entry={entry}/> }
     <SenderDetails notice_id={entry.id}/>
   </dialog.Sheet>
+}
+
+view Placing(desk: Desk, entry: Entry) {
+  live decision = calls.deciding_on(entry.version())
+
+  <section>
+    <h2 class="label">"Place"</h2>
+    <div class="row">
+      <ColumnButtons desk={desk} entry={entry}/>
+      if entry.standing is not :waiting {
+        <button class="ghost small end" on.click={await Server.desk.take_off(@decision.seen)}>
+          "Return to waiting"
+        </button>
+      }
+    </div>
+    if entry.standing is not :left_out(_) {
+      <details>
+        <summary>"Leave it out of this edition"</summary>
+        <form on.submit={await Server.desk.leave_out(@decision.seen, form)}>
+          <div>
+            <label>"What to tell the sender" <textarea name="reason" required></textarea></label>
+          </div>
+          <button class="danger">"Leave it out"</button>
+        </form>
+      </details>
+    }
+  </section>
 }
 
 // There's a button for each length that the notice can really have.
@@ -111,7 +118,7 @@ fn standing_text(entry: Entry) -> Text {
   }
 }
 
-pub view SenderDetails(notice_id: Text) {
+view SenderDetails(notice_id: Text) {
   live sender = Server.desk.sender(notice_id)
 
   <section>

@@ -12,20 +12,37 @@ view NewNoticeScreen() at "/notices/new" in Shell {
   live issues = await Server.notices.open_issues()
   live name = await Server.account.my_name()
 
+  <Sending issues={@issues} name={@name} earlier={none}/>
+}
+
+// A notice that was left out, or is wanted again a year on, needn't be typed and marked again.
+view SendAgainScreen(id: Text) at "/notices/{id}/again" in Shell {
+  live issues = await Server.notices.open_issues()
+  live notice = await Server.notices.one(id)
+  live others = @issues.filter(issue => issue.id != @notice.issue.id)
+
+  <Sending issues={@others} name={@notice.submission.contact_name} earlier={@notice.submission}/>
+}
+
+view Sending(issues: List<Issue>, name: Str, earlier: Submission?) {
   <title>"Write a notice"</title>
   <main class="flow page">
     <h1>"Write a notice"</h1>
-    if @issues.is_empty() {
-      <p>"No edition is taking notices just now. Please come back in a day or two."</p>
+    if issues.is_empty() {
+      <p class="nothing">
+        "No edition is taking notices just now. Please come back in a day or two."
+      </p>
     } else {
-      <SendingForm issues={@issues} name={@name}/>
+      <SendingForm issues={issues} name={name} earlier={earlier}/>
     }
   </main>
 }
 
-view SendingForm(issues: List<Issue>, name: Str) {
-  var draft =
-    Draft<Submission>.blank().preset((edit new) => editing.enter(edit new.contact_name, name))
+view SendingForm(issues: List<Issue>, name: Str, earlier: Submission?) {
+  var draft = Draft<Submission>.blank().preset((edit new) => {
+    if earlier is some(submission) { new.set(submission) }
+    editing.enter(edit new.contact_name, name)
+  })
 
   <form
     edits={edit @draft}
@@ -63,6 +80,11 @@ view RevisionScreen(id: Text) at "/notices/{id}/revise" in Shell {
       <h1>"Revise your notice"</h1>
       <p>"If you change its words or its marks, it loses any cuts and goes back to the editor."</p>
     </hgroup>
+    if @notice.issue.is_closed {
+      <p class="alert warning">
+        "This edition has closed, so your notice can't be revised any more."
+      </p>
+    }
     <RevisionForm notice={@notice} key={id}/>
   </main>
 }
@@ -81,7 +103,7 @@ view RevisionForm(notice: OwnNotice) {
     <drafts.Autosave name="revision"/>
     <NoticeFields draft={edit @draft}>
       <div class="row">
-        <button class="primary">"Send the revision"</button>
+        <button class="primary" disabled={notice.issue.is_closed}>"Send the revision"</button>
         <button
           type="button"
           class="ghost"

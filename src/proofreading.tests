@@ -1,0 +1,99 @@
+// The proof and closing, through the page.
+import test_tabs { css }
+import server/scenarios { becomes_true }
+import ../share/page_size { PageSize }
+import ./arranging { open_desk }
+import ./closing { close_edition }
+import ./cuts { crowded }
+import ./desk { Office }
+import ./editions { march }
+import ./main { play }
+import ./notices { meg, revise_notice, short }
+
+with scenarios, test_tabs
+
+test "an editor fits the page, reads the proof and closes it, and the sender sees what's printed" {
+  play(() => {
+    (office, _, als) = crowded(11)
+    _ = office.placed(short(), 1)
+    tab = open_desk(office)
+    tab.click("Read the proof and close")
+    expect tab.is_visible("Column 1 is 1 line over.") and tab.is_disabled("Close the edition")
+
+    tab.click("Desk")
+    tab.click("Accept the cuts in column 1")
+    tab.click("Read the proof and close")
+    expect tab.is_visible("Draft proof")
+    tab.click("Close the edition")
+    tab.click("Close it")
+    expect tab.is_visible("Final proof")
+    expect tab.texts(css(".page-column:first-child .line"))[4..]
+      == ["No flowers, please.", "ROE, Al", "Suddenly.", "At sea."]
+    expect tab.texts(css(".page-column:last-child")) == ["Deaths ROE, Al Suddenly, at sea."]
+
+    tab.click("Desk")
+    expect tab.texts(css("tbody tr"))
+      == ["DAY, Meg Deaths Column 1 0", "ROE, Al Deaths Column 1 1", "ROE, Al Deaths Column 2 0"]
+    tab.click("DAY, Meg")
+    expect tab.is_visible("Ann Day") and tab.count(css("dialog button")) == 1
+
+    senders = office.ann.open_tab("/notices/{als}")
+    expect senders.is_visible("Gone to press, with 1 cut") and not senders.is_visible("Revise")
+    expect senders.texts(css(".line")) == ["ROE, Al", "Suddenly.", "At sea."]
+  })
+}
+
+test "the proof's screen is sent no contact details, and its text is as printed" {
+  play(() => {
+    office = Office()
+    id = office.placed(meg(), 1)
+    office.editor.send(Server.cuts.choose(office.seen(id), 3))
+    tab = office.editor.open_tab("/editions/{office.friday}/proof")
+    for detail in ["Ann Day", "ann@example.com", "01632"] {
+      expect not tab.received_text().contains(detail)
+    }
+
+    tab.click("Download the text")
+    file = copy tab.downloads()[0]
+    expect file.name == "notices-2027-03-05-draft.txt"
+    expect file.text()
+      == "[Column 1]\n\n[Column 2]\n\nDEATHS\n\nDAY, Meg\nPeacefully, on Monday.\nGran to Ann, Bo and Cy.\n"
+  })
+}
+
+test "a revision that arrives while the editor is being asked stops the closing" {
+  play(() => {
+    (office, megs, _) = crowded(12)
+    tab = office.editor.open_tab("/editions/{office.friday}/proof")
+    tab.click("Close the edition")
+    revise_notice(office.ann, megs, short())
+    tab.click("Close it")
+    expect becomes_true(15s, () => tab.is_visible("1 notice is still to be reviewed."))
+    expect tab.is_visible("Draft proof")
+  })
+}
+
+test "a sender who is revising when the edition closes is told, and keeps their typing" {
+  play(() => {
+    (office, megs, _) = crowded(12)
+    tab = office.ann.open_tab("/notices/{megs}/revise")
+    tab.type("Heading", "DAY, Margaret")
+    close_edition(office)
+    expect becomes_true(15s, () => tab.has_text(css("main"), "This edition has closed"))
+    expect tab.is_disabled("Send the revision") and tab.value("Heading") == "DAY, Margaret"
+  })
+}
+
+test "a notice that was left out can be sent for another edition, with its marks" {
+  play(() => {
+    office = Office()
+    id = office.placed(meg(), 0)
+    office.editor.send(Server.desk.leave_out(office.seen(id), "No room this week."))
+    _ = office.editor.send(Server.editions.open(march(12), PageSize { columns: 1, depth: 10 }))
+    tab = office.ann.open_tab("/notices/{id}")
+    tab.click("Send it for another edition")
+    tab.click("Send to the editor")
+    expect tab.is_visible("For the edition of Friday, March 12, 2027")
+    expect office.ann.send(Server.notices.mine())[0].submission.wording == meg()
+  })
+}
