@@ -5,6 +5,7 @@ import ./cuts { crowded }
 import ./desk { Office, decisions }
 import ./main { play }
 import ./notices { Submission, meg, revise_notice, send_notice, short, submission }
+import ./editions
 
 with scenarios
 
@@ -62,10 +63,15 @@ test "after closing, and a restart, every change is refused and the proof is the
       Server.cuts.accept(office.friday, 0, Seen.of([])),
       Server.desk.lay_out(office.friday, Seen.of([])),
       Server.closing.close(office.friday, Seen.of(final)),
+      Server.editions.remove(office.friday),
     ]
     for call in decisions(office.seen(megs)) + others {
       expect office.editor.send(call) fails e and e.message == closed
     }
+
+    deeper = Edit.of(final.size, PageSize { columns: 2, depth: 99 })
+    expect office.editor.send(Server.editions.resize(office.friday, deeper)) fails e
+      and e.message == closed
 
     new_phone = Edit.of(submission(meg()), Submission { ..submission(meg()), phone: "999" })
     expect office.ann.send(Server.notices.revise(megs, new_phone)) fails e and e.message == closed

@@ -1,30 +1,50 @@
-// Opening and listing editions. All of this is for editors.
-import calls
+// Listing, opening, resizing and removing editions. All of this is for editors.
+import calls { Edit }
 import fields
 import time
 import server/backend { Now, Staff, Tx }
+import ../share/columns { Entry }
 import ../share/page_size { PageSize }
 import ./access
 import ./sample_notices
 import ./state { Edition, State }
 
-pub data ListedEdition { key id: Text, date: time.Date, size: PageSize, is_sample: Bool }
+pub data ListedEdition {
+  key id: Text,
+  date: time.Date,
+  size: PageSize,
+  is_sample: Bool,
+  is_closed: Bool,
+  notices: Int,
+  to_review: Int,
+}
 
 pub ListedEdition is fields.Fields
 
 // Gives the latest first.
-export query list(_: Staff, db: State) -> List<ListedEdition> {
-  listed = db.editions.all().map(row => {
-    edition = row.value()
-    ListedEdition {
-      id: row.key(),
-      date: edition.date,
-      size: edition.size,
-      is_sample: edition.is_sample,
-    }
-  })
+export query list(staff: Staff, db: State) -> List<ListedEdition> {
+  db.editions.all().keys().map(id => listed(db, staff, id)).sorted_by(it => it.date).reversed()
+}
 
-  listed.sorted_by(edition => edition.date).reversed()
+fn listed(db: State, staff: Staff, id: Str) -> ListedEdition {
+  edition = db.edition(id)
+
+  // A closed edition has nothing to review, so the years of those needn't be read.
+  entries: List<Entry> = if edition.is_closed() {
+    []
+  } else {
+    access.entries(db.notices, staff, id)
+  }
+
+  ListedEdition {
+    id,
+    date: edition.date,
+    size: edition.size,
+    is_sample: edition.is_sample,
+    is_closed: edition.is_closed(),
+    notices: db.notices.count_by(it => it.edition, id),
+    to_review: entries.count(entry => entry.standing.needs_review()),
+  }
 }
 
 export mutation open(
@@ -44,6 +64,37 @@ export mutation open(
   id
 }
 
+export mutation resize(staff: Staff, edit db: State, id: Text, change: Edit<PageSize>) -> PageSize {
+  edition = db.open_edition(id)
+  size = change.over(edition.size)
+  for entry in access.entries(db.notices, staff, id) {
+    if entry.standing.place() is some(place) and place.column >= size.columns {
+      fail calls.invalid("Move the notices out of column {place.column + 1} first.")
+    }
+  }
+
+  db.editions.put(id, Edition { ..edition, size })
+  size
+}
+
+// This is for a sample, or an edition that was opened by mistake. The editor's own notices go too.
+export mutation remove(staff: Staff, edit db: State, edit tx: Tx, id: Text) {
+  _ = db.open_edition(id)
+  for notice_id in db.notices.all_with_key(it => it.edition, id).keys() {
+    invariant only_removed_from(id, staff, old db, db)
+
+    if db.notices.get(notice_id)?.owner != tx.user_id {
+      fail calls.invalid("Other people have sent notices for this edition, so it can't be removed.")
+    }
+
+    if access.notice(db, staff, notice_id).edition_id != id { panic("the index found it there") }
+    db.notices.remove(notice_id)
+    db.contacts.remove(notice_id)
+  }
+
+  db.editions.remove(id)
+}
+
 // Only a sender can write a notice, so the invented ones belong to the editor who loads them.
 export mutation open_sample(staff: Staff, edit db: State, edit tx: Tx) -> Text {
   id = tx.new_id()
@@ -58,7 +109,17 @@ export mutation open_sample(staff: Staff, edit db: State, edit tx: Tx) -> Text {
   id
 }
 
-// The proofs of `State.rules` rest on this.
+// The proofs of `State.rules` rest on these two.
+spec fn only_removed_from(edition_id: Text, staff: Staff, before: State, after: State) -> Bool {
+  every id: Text {
+    (identical(after.notices.row(id), before.notices.row(id))
+        and identical(after.contacts.row(id), before.contacts.row(id)))
+      or (after.notices.row(id) is none
+        and before.notices.row(id) is some(was)
+        and access.as_editor(staff, was).edition_id == edition_id)
+  }
+}
+
 spec fn only_added_to(edition_id: Text, staff: Staff, before: State, after: State) -> Bool {
   every id: Text {
     if before.notices.row(id) is not none {

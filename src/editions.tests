@@ -1,7 +1,10 @@
 import test_tabs { css }
 import server/scenarios { TestClient, anonymous }
 import ./account { joined, signed_in }
+import ./arranging { fits, open_desk }
+import ./desk { Office }
 import ./main { play }
+import ./notices { meg, send_notice }
 
 with scenarios
 
@@ -19,17 +22,21 @@ pub fn open_edition(
 test "an editor opens editions, which are listed with the latest first" with test_tabs {
   play(() => {
     editor = signed_in("admin")
-    _ = open_edition(editor)
+    friday = open_edition(editor)
+    for _ in 0..2 { _ = send_notice(editor, friday) }
+    first = editor.send(Server.desk.desk(friday)).entries[0].version()
+    editor.send(Server.desk.place(calls.Seen.of(first), 0, none))
+
     tab = editor.open_tab("/editions")
+    expect tab.value("Columns") == "2" and tab.value("Lines in a column") == "20"
     tab.type("Publication day", "2027-03-12")
     tab.type("Columns", "3")
     tab.type("Lines in a column", "45")
     tab.click("Open the edition")
+    expect tab.is_visible("3 columns of 45 lines")
     tab.visit("/editions")
-    expect tab.texts(css("tbody tr")) == [
-      "Friday, March 12, 2027 3 columns of 45 lines",
-      "Friday, March 5, 2027 2 columns of 20 lines",
-    ]
+    expect tab.texts(css("tbody tr"))
+      == ["Friday, March 12, 2027 Open 0", "Friday, March 5, 2027 1 to review 2"]
   })
 }
 
@@ -66,5 +73,49 @@ test "an editor loads a sample edition, which readers can't mistake for the real
     _ = open_edition(editor)
     expect ann.open_tab("/notices/new").texts(css("[name=edition_id] option"))
       == ["Friday, March 5, 2027", "Friday, March 5, 2027 (sample, not for print)"]
+  })
+}
+
+test "an editor changes the page's size, but can't drop a column that has notices" with test_tabs {
+  play(() => {
+    office = Office()
+    _ = office.placed(meg(), 1)
+    tab = open_desk(office)
+    tab.click("2 columns of 20 lines")
+    tab.type("Columns", "1")
+    tab.click("Save")
+    expect tab.is_visible("Move the notices out of column 2 first.")
+
+    tab.type("Columns", "3")
+    tab.type("Lines in a column", "10")
+    tab.click("Save")
+    expect fits(tab) == ["10 lines to spare", "3 lines to spare", "10 lines to spare"]
+  })
+}
+
+test "an editor removes a sample edition, with its notices" with test_tabs {
+  play(() => {
+    editor = signed_in("admin")
+    tab = editor.open_tab("/editions/{editor.send(Server.editions.open_sample())}")
+    tab.click("4 columns of 34 lines")
+    tab.click("Remove the edition")
+    tab.click("Remove it")
+    expect tab.is_visible("No edition has been opened yet.")
+    expect editor.send(Server.notices.mine()).is_empty()
+  })
+}
+
+test "an edition that has someone else's notice isn't removed, and a reader can't change one" {
+  play(() => {
+    office = Office()
+    _ = (send_notice(office.editor, office.friday), send_notice(office.ann, office.friday))
+    expect office.editor.send(Server.editions.remove(office.friday)) fails e
+      and e.message.contains("Other people have sent notices")
+    expect office.entries().size == 2
+
+    change = Edit.of(PageSize { columns: 2, depth: 20 }, PageSize { columns: 2, depth: 99 })
+    expect office.ann.send(Server.editions.resize(office.friday, change)) fails e
+      and e.kind is :forbidden
+    expect office.ann.send(Server.editions.remove(office.friday)) fails e and e.kind is :forbidden
   })
 }

@@ -1,5 +1,6 @@
 // The editor's desk: the notices that are waiting, and the page that they go on.
 import calls { Seen }
+import icons { Icon }
 import locale
 import extra/sortable
 import ../../share/columns
@@ -11,10 +12,12 @@ import ./desk_tray { Tray }
 import ./edition_name { edition_name }
 import ./layout { Shell }
 import ./notice_sheet { NoticeSheet }
+import ./page_settings { PageSettings }
 
 view DeskScreen(id: Text) at "/editions/{id}" in Shell {
   live desk = await Server.desk.desk(id)
   var open_id: Text? = none
+  var is_resizing = false
 
   <title>{locale.date(@desk.date, :long)}</title>
   <main
@@ -27,6 +30,12 @@ view DeskScreen(id: Text) at "/editions/{id}" in Shell {
         <p role="status">{summary(@desk)}</p>
       </hgroup>
       <div class="row">
+        if not @desk.is_closed {
+          <button class="ghost" on.click={@is_resizing = true}>
+            "{@desk.size.columns.with_noun("column", "columns")} of {@desk.size.depth} lines"
+            <Icon name={icons.pencil}/>
+          </button>
+        }
         <a class="button primary" href="/editions/{id}/proof">
           if @desk.is_closed { "See the final proof" } else { "Read the proof and close" }
         </a>
@@ -43,6 +52,9 @@ view DeskScreen(id: Text) at "/editions/{id}" in Shell {
     }
     if @desk.entries.first_where(entry => entry.id == @open_id) is some(entry) {
       <NoticeSheet desk={@desk} entry={entry} key={entry.id} on.close={@open_id = none}/>
+    }
+    if @is_resizing {
+      <PageSettings desk={@desk} key={id} on.close={@is_resizing = false}/>
     }
   </main>
 }

@@ -1,12 +1,15 @@
 // The editors' list of editions, and the form that opens one.
 import router
 import extra/data_table
+import ../../share/page_size { PageSize }
 import ../../src/editions { ListedEdition }
 import ./edition_name { edition_name }
 import ./layout { Field, Shell }
 
 view EditionsScreen() at "/editions" in Shell {
   live editions = await Server.editions.list()
+  live usual = @editions.first_where(it => not it.is_sample)?.size
+    else PageSize { columns: 4, depth: 40 }
 
   <title>"Editions"</title>
   <main class="flow page">
@@ -18,7 +21,7 @@ view EditionsScreen() at "/editions" in Shell {
     </header>
     <div class="columns">
       <section class="wide"><EditionTable editions={@editions}/></section>
-      <section><NewEditionForm/></section>
+      <section><NewEditionForm usual={@usual}/></section>
     </div>
   </main>
 }
@@ -26,7 +29,8 @@ view EditionsScreen() at "/editions" in Shell {
 view EditionTable(editions: List<ListedEdition>) {
   live columns = [
     data_table.column("date", "Edition"),
-    data_table.column("size.depth", "Page", sortable: false),
+    data_table.column("is_closed", "Status"),
+    data_table.column("notices", "Notices"),
   ]
   live table = data_table.table(editions, edition => edition.id, @columns)
 
@@ -36,15 +40,23 @@ view EditionTable(editions: List<ListedEdition>) {
         "date" => <a class="row-link" href="/editions/{edition.id}">
           {edition_name(edition.date, edition.is_sample)}
         </a>
-        else => "{edition.size.columns.with_noun("column", "columns")} of {edition.size.depth} lines"
+        "is_closed" => <span class.cut={edition.to_review > 0}>{status_of(edition)}</span>
+        else => "{edition.notices}"
       }
     }
   </data_table.Table>
   <data_table.Footer table={@table}/>
 }
 
-view NewEditionForm() {
+fn status_of(edition: ListedEdition) -> Text {
+  if edition.is_closed { return "Closed" }
+  if edition.to_review > 0 { "{edition.to_review} to review" } else { "Open" }
+}
+
+// The page is likely to be the size that it was last time.
+view NewEditionForm(usual: PageSize) {
   <h2>"Open an edition"</h2>
+  // allow(unchecked-edit): The last edition's size is only a suggestion for a new one.
   <form
     on.submit={
       id = await Server.editions.open(form)
@@ -53,8 +65,8 @@ view NewEditionForm() {
     }
   >
     <Field label="Publication day" name="date" type="date" required/>
-    <Field label="Columns" name="columns" type="number" value="4" required/>
-    <Field label="Lines in a column" name="depth" type="number" value="40" required/>
+    <Field label="Columns" name="columns" type="number" value="{usual.columns}" required/>
+    <Field label="Lines in a column" name="depth" type="number" value="{usual.depth}" required/>
     <footer><button class="primary">"Open the edition"</button></footer>
   </form>
 }
