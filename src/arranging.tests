@@ -122,7 +122,7 @@ test "an editor leaves a notice out, and its sender reads why" {
     tab = open_desk(office)
     tab.click("Open DAY, Meg")
     tab.click("Leave it out of this edition")
-    tab.type("What to tell the sender", "We have this one already.")
+    tab.type("What to email the sender", "We have this one already.")
     tab.click("Leave it out")
     tab.click("Close")
     expect tab.texts(css(".left-out li")) == ["DAY, Meg"] and headings(tab, 1).is_empty()

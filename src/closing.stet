@@ -11,6 +11,7 @@ import ../share/typeset { Setting }
 import ../share/wording { Section }
 import ../share/words
 import ./access
+import ./letters
 import ./state { Contact, Edition, State }
 
 pub data PrintedNotice { divider: Divider, section: Section, setting: Setting }
@@ -38,10 +39,14 @@ export mutation close(
   seen: Seen<Proof>,
 ) {
   edition = db.open_edition(edition_id)
-  current = proof_of(edition, access.entries(db.notices, staff, edition_id))
+  entries = access.entries(db.notices, staff, edition_id)
+  current = proof_of(edition, entries)
   seen.check_unchanged(current, message: "The page has changed. Please read the proof again.")
   if not current.obstacles.is_empty() { fail calls.invalid(current.obstacles.join(" ")) }
   db.editions.put(edition_id, Edition { ..edition, closed_at: tx.now })
+  for entry in entries {
+    if entry.standing is :approved(_, _) { letters.tell_sender(db, staff, edit tx, entry.id) }
+  }
 }
 
 fn proof_of(edition: Edition, entries: [Entry]) -> Proof {

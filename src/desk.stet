@@ -1,13 +1,14 @@
 // What an editor does with an edition's notices. All of this is for editors.
 import calls { Seen }
 import time
-import server/backend { Staff }
+import server/backend { Staff, Tx }
 import server/private_rows { Private }
 import ../share/columns
 import ../share/columns { Entry, Version }
 import ../share/page_size { PageSize }
 import ../share/standing { Reason, Standing }
 import ./access
+import ./letters
 import ./state { Notice, State }
 
 pub data Desk {
@@ -98,9 +99,18 @@ export mutation take_off(staff: Staff, edit db: State, seen: Seen<Version>) {
   set_standing(edit db, staff, seen.value.id, :waiting)
 }
 
-export mutation leave_out(staff: Staff, edit db: State, seen: Seen<Version>, reason: Reason) {
+// The sender is told at once, while there may still be time to do something about it.
+export mutation leave_out(
+  staff: Staff,
+  edit db: State,
+  edit tx: Tx,
+  seen: Seen<Version>,
+  reason: Reason,
+) {
+  id = seen.value.id
   _ = seen_notice(db, staff, seen)
-  set_standing(edit db, staff, seen.value.id, :left_out(reason))
+  set_standing(edit db, staff, id, :left_out(reason))
+  letters.tell_sender(db, staff, edit tx, id)
 }
 
 // Returns the notice, unless its edition has closed or its sender has revised it since it was seen.

@@ -7,6 +7,7 @@ import ./closing
 import ./cuts
 import ./desk
 import ./editions
+import ./letters
 import ./notices
 import ./people
 import ./reset
@@ -32,6 +33,7 @@ pub fn add(edit router: backend.Router) {
   backend.add_sign_out(edit router, database)
   router.background(() => account_mail.send_codes(database))
   router.background(() => account_mail.send_links(database))
+  router.background(() => letters.send_all())
 }
 
 // Says who sent each request.

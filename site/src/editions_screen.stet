@@ -56,6 +56,7 @@ fn status_of(edition: ListedEdition) -> Text {
 // The page is likely to be the size that it was last time.
 view NewEditionForm(usual: PageSize) {
   <h2>"Open an edition"</h2>
+
   // allow(unchecked-edit): The last edition's size is only a suggestion for a new one.
   <form
     on.submit={

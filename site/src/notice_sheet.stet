@@ -67,7 +67,7 @@ view Placing(desk: Desk, entry: Entry) {
         <summary>"Leave it out of this edition"</summary>
         <form on.submit={await Server.desk.leave_out(@decision.seen, form)}>
           <div>
-            <label>"What to tell the sender" <textarea name="reason" required></textarea></label>
+            <label>"What to email the sender" <textarea name="reason" required></textarea></label>
           </div>
           <button class="danger">"Leave it out"</button>
         </form>

@@ -65,7 +65,9 @@ view SendingForm(issues: List<Issue>, name: Str, earlier: Submission?) {
       </label>
       <div class="row">
         <button class="primary">"Send to the editor"</button>
-        <small class="muted">"You can revise it until the edition closes."</small>
+        <small class="muted">
+          "You can revise it until the edition closes. We'll email you what's printed."
+        </small>
       </div>
     </NoticeFields>
   </form>

@@ -1,0 +1,82 @@
+// The email that tells a sender what became of their notice, so that nobody has to phone them.
+import error
+import json { Json }
+import smtp
+import server/backend { Staff, Tx }
+import server/jobs
+import server/mail
+import ./access
+import ./mail_settings
+import ./mail_settings { Mailer }
+import ./state { database, Edition, Notice, State }
+
+data Letter { to: Text, subject: Text, text: Text, notice_id: Text }
+
+Letter is Json { is_saved = true }
+
+data Letters {}
+
+Letters is jobs.Queue {
+  name = "letters"
+  Value = Letter
+}
+
+// The letter is saved with the change that it reports, and is sent once that has been.
+pub fn tell_sender(db: State, staff: Staff, edit tx: Tx, notice_id: Str) {
+  notice = access.notice(db, staff, notice_id)
+  edition = db.edition(notice.edition_id)
+
+  // A sample's senders are invented, and nothing in it is printed.
+  if edition.is_sample { return }
+
+  (subject, text) = if notice.standing is :left_out(reason) {
+    ("Your notice has been left out", left_out_text(edition, notice, reason))
+  } else {
+    ("Your notice has gone to press", printed_text(edition, notice))
+  }
+
+  to = access.contact(db, staff, notice_id).email
+  Letters {}.add(edit tx, to, Letter { to, subject, text, notice_id })
+}
+
+fn left_out_text(edition: Edition, notice: Notice, reason: Str) -> Text {
+  """
+    The editor has left “{notice.wording.heading}” out of the edition of {edition.date}, and writes:
+
+    {reason}
+    """
+}
+
+fn printed_text(edition: Edition, notice: Notice) -> Text {
+  cuts = notice.standing.cuts()
+  passages = notice.wording.offers[..cuts].map(offer => "“{offer.quote}”").join("\n")
+  """
+    This is how your notice will appear in the edition of {edition.date}.
+
+    {notice.wording.heading}
+    {notice.wording.text_after(cuts)}
+
+    {if cuts == 0 { "Nothing was cut." } else { "Of what you offered, this was cut:\n{passages}" }}
+    """
+}
+
+// Sends the letters until the server stops. account_mail logs what's wrong with the settings.
+pub fn send_all() {
+  (mailer, site_url) = (mail_settings.mailer(), mail_settings.site_url()) catch _ { return }
+  Letters {}.run_calls(database, :one_peer, job => send(mailer, site_url, job))
+}
+
+fn send(mailer: Mailer, site_url: Href, job: jobs.Job<Letter>) {
+  letter = job.value
+  address =
+    smtp.Address.parse_international(letter.to) else fail jobs.give_up(error.other("bad address"))
+  link: Href = "{site_url}/notices/{letter.notice_id}"
+  message = smtp.Mail {
+    sender: smtp.Mailbox { name: "Family Notices", address: mailer.sender },
+    to: [smtp.Mailbox { name: "", address }],
+    subject: letter.subject,
+    text: "{letter.text}\n\n{link}\n",
+  }
+
+  jobs.require_sent(mail.try_send_smtp(mailer.relay, job.idempotency_key, message))
+}
