@@ -116,6 +116,13 @@ pub proof fn passages_go_in_order(
   claim not wording.kept(cuts).has(other)
 }
 
+// For a notice that's written in the source, such as a sample. It offers these quotes, in order.
+pub fn offering_quotes(section: Section, heading: Text, text: Text, quotes: [Str]) -> Wording {
+  tokens = words.split(text)
+  offers = quotes.map(quote => find_passage(tokens, quote) else panic("a notice misquotes itself"))
+  Wording { section, heading, text, offers }
+}
+
 // Returns the first passage that reads as `quote` does.
 pub fn find_passage(tokens: [Token], quote: Str) -> Passage? {
   for first in 0..tokens.size {

@@ -1,8 +1,6 @@
 // Returns a death notice that offers these passages, in this order.
 pub fn offering(heading: Str, text: Str, quotes: [Str]) -> Wording {
-  tokens = words.split(text)
-  offers = quotes.map(quote => find_passage(tokens, quote) else panic("no “{quote}” in the text"))
-  Wording { section: :deaths, heading: Text(heading), text: Text(text), offers }
+  offering_quotes(:deaths, heading, text, quotes)
 }
 
 const grandmother = "Peacefully, at home.\nGran to Ann, Bo and Cy, and a friend to all."

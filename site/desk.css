@@ -13,7 +13,6 @@
 
 .desk > header { display: flex; flex-wrap: wrap; gap: 1rem; align-items: end; justify-content: space-between; padding-inline: var(--gutter) }
 
-.shell:has(.desk) > header { padding-inline: max(1rem, 3.5vw) }
 .key { padding-inline: var(--gutter); color: var(--muted-foreground); font-size: 0.8125rem }
 .key u { text-decoration: underline dotted 1px; text-underline-offset: 0.2em }
 
@@ -64,5 +63,6 @@
   .desk { --type-size: 18px; justify-content: center }
   .board { grid-auto-flow: row; grid-template-rows: none; row-gap: 0 }
   .desk-column { padding-bottom: 2rem }
-  .advice { min-height: 0 }
+  .advice, .board .tray .sortable { min-height: 0 }
+  .measure::before { border: 0 }
 }

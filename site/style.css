@@ -1,7 +1,7 @@
 @import "stet/look";
 @import "./desk.css";
 
-/* Black ink on paper. The one color is a proofreader's red, and it always means a cut or an overrun. */
+/* Black ink on paper. The one color is a proofreader's red, for cuts and whatever needs the editor. */
 @palette { color: #a8231a; gray: warm; buttons: ink }
 
 /* Android has no Times. At this size, its serif takes about as much room. */
@@ -9,6 +9,7 @@
 
 :root {
   --radius: 2px;
+  --font-size: 15px;
   --font-serif: "Times New Roman", "Liberation Serif", Tinos, Times, "Noto Serif for Times", serif;
   --font-heading: var(--font-serif);
   --hairline: 1px solid var(--border);
@@ -20,9 +21,11 @@
 :root, .large-type, .desk { --column: calc(16 * var(--type-size)); --leading: calc(1.25 * var(--type-size)) }
 .large-type { --type-size: 20px }
 
-h1 { font-size: 2.25rem; font-weight: 400; letter-spacing: -0.01em }
+h1 { font-size: clamp(1.75rem, 6vw, 2.25rem); overflow-wrap: anywhere; font-weight: 400; letter-spacing: -0.01em }
 h2 { font: 400 1.5rem/1.25 var(--font-serif) }
 .brand { font: 700 1.375rem var(--font-serif) }
+main a:not(.button), main .link { color: inherit }
+@media print { .shell > header { display: none } }
 .account { color: inherit; text-decoration: none }
 
 .label { font: 600 0.6875rem/1.4 var(--font-sans); letter-spacing: 0.12em; text-transform: uppercase }
@@ -32,7 +35,8 @@ h2 { font: 400 1.5rem/1.25 var(--font-serif) }
 
 /* A screen's work, with a column of type beside it. */
 main.page { padding-inline: max(1rem, (100% - 62rem) / 2); max-width: none }
-.shell:has(main.page) > header { padding-inline: max(1rem, (100% - 62rem) / 2) }
+.shell > header { padding-inline: max(1rem, (100% - 62rem) / 2) }
+main.page > :is(h1, hgroup) { margin-bottom: 2rem }
 form:has(.with-galley) { max-width: none }
 .with-galley :is(section, aside) > * { margin-block: 0 }
 .with-galley { display: grid; grid-template-columns: minmax(0, 1fr) auto; gap: 2.5rem 3.5rem; align-items: start }
@@ -54,6 +58,7 @@ form:has(.with-galley) { max-width: none }
 .sortable .sortable-row { border: 0; border-radius: 0; background: var(--background) }
 .offers .sortable-row { padding: 0.375rem 0; border-bottom: var(--hairline) }
 
+.sign-in > h2 { margin: 0 }
 .sign-in { width: 100%; max-width: 24rem; margin-inline: auto }
 .signed-out { visibility: hidden }
 .sign-in-again { width: 26rem; border: 0; background: none; box-shadow: none }

@@ -1,16 +1,13 @@
 // Notices for a sample edition. Everyone and everywhere in them is invented.
-import ../share/wording { Section, Wording, find_passage }
-import ../share/words
+import ../share/wording { Section, Wording, offering_quotes }
 import ./state { Contact }
 
 pub data Sample { wording: Wording, contact: Contact }
 
 fn sample(section: Section, sender: Text, heading: Text, text: Text, offered: [Str]) -> Sample {
-  tokens = words.split(text)
-  offers = offered.map(quote => find_passage(tokens, quote) else panic("a sample misquotes itself"))
   email = "{sender.lower_ascii().replace(" ", ".")}@example.com"
   Sample {
-    wording: Wording { section, heading, text, offers },
+    wording: offering_quotes(section, heading, text, offered),
     contact: Contact { name: sender, phone: "01632 960 000", email },
   }
 }

@@ -1,7 +1,7 @@
 // A reader's screens.
-import test_tabs { BrowserTab, css }
+import test_tabs { BrowserTab, css, open_tab }
 import server/scenarios { TestClient, wait }
-import ./account { joined, signed_in }
+import ./account { join_by_form, joined, signed_in }
 import ./editions { march, open_edition }
 import ./main { play }
 import ./notices { meg, send_notice }
@@ -179,5 +179,15 @@ test "a revision that's canceled is forgotten" {
     tab.click("Cancel")
     tab.click("Revise")
     expect tab.value("Heading") == "DAY, Meg"
+  })
+}
+
+test "a visitor is shown the idea, joins, and lands on the form that they came for" {
+  play(() => {
+    _ = open_edition(signed_in("admin"))
+    tab = open_tab("/notices/new")
+    expect tab.texts(css("figcaption")) == ["As you mark it: 7 lines", "If room is short: 6 lines"]
+    join_by_form(tab, "ann")
+    expect tab.value("Your name") == "ann" and not tab.is_visible("Editions")
   })
 }

@@ -45,7 +45,7 @@ view EditionTable(editions: List<ListedEdition>) {
       }
     }
   </data_table.Table>
-  <data_table.Footer table={@table}/>
+  if editions.size > @table.page.size { <data_table.Footer table={@table}/> }
 }
 
 fn status_of(edition: ListedEdition) -> Text {

@@ -1,7 +1,6 @@
 // What the screens share.
 import router
 import widgets/dialog
-import widgets/toasts
 import ../../src/account
 import ./sign_in { SignInAgain }
 
@@ -13,7 +12,6 @@ pub view Layout(children: view()) {
   // An invisible screen keeps its typing and its scroll position.
   <div class.signed-out={Server.session_ended}>children()</div>
   <dialog.ConfirmDialog/>
-  <toasts.ToastList/>
 
   // The last title wins, and the screen's may be private.
   if Server.session_ended { <title>"Sign in again"</title> }

@@ -8,7 +8,8 @@
 }
 
 [role=button] { padding-block: 0.2em; cursor: pointer }
-.stop { padding-inline: 0.1em }
+/* A stop is a small thing to hit, so it also takes the space that follows it. */
+.stop { position: relative; margin-right: -0.25em; padding-right: 0.25em }
 [role=button]:hover, .chosen { background: color-mix(in srgb, var(--primary-text) 15%, transparent) }
 .offered { color: var(--primary-text); box-shadow: 0 1px currentColor; padding-bottom: 0 }
 [data-number]::before { content: attr(data-number); display: inline-block; margin-inline: 0.15em; font: 700 0.6875rem/1 var(--font-sans); vertical-align: 0.75em }

@@ -1,4 +1,5 @@
 // A reader's first screen, which lists what they've sent.
+import ../../src/account
 import ../../src/notices { OwnNotice }
 import ./edition_name { edition_name }
 import ./layout { Shell }
@@ -7,6 +8,7 @@ import ./set_notice { Galley }
 
 view MyNoticesScreen() at "/" in Shell {
   live mine = await Server.notices.mine()
+  live is_editor = await Server.account.is_editor()
 
   <main class="flow page">
     <header>
@@ -18,7 +20,14 @@ view MyNoticesScreen() at "/" in Shell {
         "You haven't sent a notice yet. Write one, and mark anything that you could spare if the page is full. Nothing else will be cut."
       </p>
     }
-    <ul class="clippings">
+    if @is_editor {
+      <p class="muted">
+        "Readers' notices are under "
+        <a href="/editions">"the editions"</a>
+        " that they were sent for."
+      </p>
+    }
+    <ul class="clippings large-type">
       for notice in @mine { <Clipping notice={notice}/> }
     </ul>
   </main>

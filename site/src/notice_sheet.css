@@ -1,6 +1,7 @@
 .notice-sheet { width: min(27rem, 100vw) }
 .notice-sheet[open] { display: grid; gap: 1.25rem; align-content: start }
 .notice-sheet > *, section > * { margin-block: 0 }
+.notice-sheet > .primary { justify-self: center }
 .large-type { justify-self: center; display: grid; gap: 0.5rem }
 section { display: grid; gap: 0.625rem; padding-top: 0.625rem; border-top: var(--rule) }
 details { border: 0 }

@@ -8,12 +8,12 @@
   padding: 1.5rem 1rem 5rem;
 }
 
-.toolbar { display: flex; flex-wrap: wrap; gap: 0.5rem; align-items: center; width: min(100%, 62rem); margin-inline: auto }
+.toolbar { display: flex; flex-wrap: wrap; gap: 0.5rem; align-items: center; width: min(100%, max(44rem, (var(--columns) * 18 + 4) * var(--type-size))); margin-inline: auto }
 .toolbar p { flex: 1 1 14rem; margin: 0 }
 
 .sheet { width: fit-content; max-width: 100%; margin-inline: auto; padding: calc(3 * var(--type-size)); border: var(--hairline); background: white; color: var(--foreground); overflow-x: auto }
 .sheet header { display: grid; gap: 0.75rem; padding-top: 0.75rem; border-top: 3px double var(--foreground); contain: inline-size }
-.sheet h1 { font-size: min(calc(4 * var(--type-size)), calc(var(--columns) * 2.25 * var(--type-size))); line-height: 1; text-align: center }
+.sheet h1 { margin: 0 0 0.25em; font-size: min(calc(4 * var(--type-size)), calc(var(--columns) * 2.25 * var(--type-size))); line-height: 1; text-align: center }
 .sheet header p { display: flex; flex-wrap: wrap; justify-content: space-between; gap: 0 1rem; margin: 0; padding-block: 0.375rem; border-block: 1px solid }
 
 .page-columns { display: flex; width: max-content; margin-top: calc(0.5 * var(--leading)); padding-bottom: calc(0.5 * var(--leading)); border-bottom: 1px solid }
