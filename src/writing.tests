@@ -1,7 +1,10 @@
 // A reader's screens.
 import test_tabs { BrowserTab, css, open_tab }
-import server/scenarios { TestClient, wait }
+import server/scenarios { TestClient, becomes_true, wait }
+import ../share/page_size { PageSize }
 import ./account { join_by_form, joined, signed_in }
+import ./closing { close_edition }
+import ./desk { Office }
 import ./editions { march, open_edition }
 import ./main { play }
 import ./notices { meg, send_notice }
@@ -189,5 +192,31 @@ test "a visitor is shown the idea, joins, and lands on the form that they came f
     expect tab.texts(css("figcaption")) == ["As you mark it: 7 lines", "If room is short: 6 lines"]
     join_by_form(tab, "ann")
     expect tab.value("Your name") == "ann" and not tab.is_visible("Editions")
+  })
+}
+
+test "the preview names no section until the reader has chosen one" {
+  play(() => {
+    tab = Office().ann.open_tab("/notices/new")
+    expect tab.texts(css(".section-head")) == ["Family Notices"]
+    tab.type("Occasion", "marriages")
+    expect tab.texts(css(".section-head")) == ["Marriages"]
+  })
+}
+
+test "if an edition closes while a reader writes, the notice doesn't slip to the next one" {
+  play(() => {
+    office = Office()
+    next = office.editor.send(Server.editions.open(march(12), PageSize { columns: 1, depth: 10 }))
+    tab = office.ann.open_tab("/")
+    write_notice(tab)
+    close_edition(office)
+    expect becomes_true(15s, () => tab.has_text(css("main"), "that you chose has just closed"))
+    tab.click("Send to the editor")
+    expect office.ann.send(Server.notices.mine()).is_empty()
+
+    tab.type("Edition", next)
+    tab.click("Send to the editor")
+    expect tab.is_visible("For the edition of Friday, March 12, 2027")
   })
 }

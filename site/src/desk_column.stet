@@ -60,7 +60,7 @@ pub view DeskNotice(entry: Entry, divider: columns.Divider, proposed: Size = 0, 
   cuts = entry.standing.cuts()
 
   <article class="desk-notice" class.revised={entry.standing is :revised(_)} on.click={on.open()}>
-    <DividerLine divider={divider} section={entry.wording.section}/>
+    <DividerLine divider={divider} title={entry.wording.section.title}/>
     <div class="notice-body">
       <button class="plain margin-note" aria-label="Open {entry.wording.heading}">
         <span class="count">{entry.lines()}</span>

@@ -1,4 +1,5 @@
 // What the screens share.
+import drafts
 import router
 import widgets/dialog
 import ../../src/account
@@ -11,6 +12,7 @@ pub view Layout(children: view()) {
 
   // An invisible screen keeps its typing and its scroll position.
   <div class.signed-out={Server.session_ended}>children()</div>
+  <drafts.UnsavedDrafts/>
   <dialog.ConfirmDialog/>
 
   // The last title wins, and the screen's may be private.

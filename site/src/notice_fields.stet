@@ -31,7 +31,10 @@ pub view NoticeFields(edit draft: Draft<Submission>, children: view()) {
         <OfferList wording={@wording} on.change={@draft.wording.offers.set(value)}/>
       }
     </section>
-    <Preview wording={@wording}/>
+    <Preview
+      wording={@wording}
+      title={@draft.wording.section.value()?.title else "Family Notices"}
+    />
     <section class="step">
       <h2><span>"3"</span>"Send it"</h2>
       <p class="muted">
@@ -101,7 +104,7 @@ fn so_far(draft: Draft<Wording>) -> Wording {
   text = draft.text.value() else stand_in
   offers = offers_in(draft)
   Wording {
-    section: draft.section.value() else :deaths,
+    section: draft.section.value() else :births,
     heading: draft.heading.value() else "Your heading",
     text,
     offers: if problem_with(words.split(text), offers) is none { offers } else { [] },
@@ -109,12 +112,12 @@ fn so_far(draft: Draft<Wording>) -> Wording {
 }
 
 // The sender can read their notice as it would be after each cut.
-view Preview(wording: Wording) {
+view Preview(wording: Wording, title: Str) {
   var chosen: Size = 0
   live cuts = min(@chosen, wording.offers.size)
 
   <aside class="large-type" aria-label="Preview">
-    <Galley wording={wording} cuts={@cuts} shows_offers/>
+    <Galley wording={wording} cuts={@cuts} title={title} shows_offers/>
     <p class="length">{typeset.set(wording, @cuts).lines().with_noun("line", "lines")}</p>
     if not wording.offers.is_empty() {
       <p class="label">"Read it after each cut"</p>

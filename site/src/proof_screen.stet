@@ -30,7 +30,7 @@ view ProofScreen(id: Text) at "/editions/{id}/proof" in Shell {
         for index, notices in @proof.columns key index {
           <div class="page-column">
             for at, notice in notices key at {
-              <DividerLine divider={notice.divider} section={notice.section}/>
+              <DividerLine divider={notice.divider} title={notice.section.title}/>
               <SetLines setting={notice.setting}/>
             }
           </div>

@@ -4,7 +4,7 @@ import ../../share/columns { Divider }
 import ../../share/typeset
 import ../../share/words
 import ../../share/typeset { Setting }
-import ../../share/wording { Passage, Section, Wording }
+import ../../share/wording { Passage, Wording }
 
 // What's drawn over a word. An offered one is underlined, and one that's proposed as a cut is
 // struck.
@@ -82,17 +82,17 @@ fn runs_by_line(lines: [Text], marks: [Mark]) -> List<List<Run>> {
 }
 
 // Its style has to be as high as `divider.lines` says.
-pub view DividerLine(divider: Divider, section: Section) {
+pub view DividerLine(divider: Divider, title: Str) {
   match divider {
-    :section_head => <div class="section-head">{section.title}</div>
+    :section_head => <div class="section-head">{title}</div>
     :rule => <div class="short-rule"></div>
   }
 }
 
 // One notice by itself, as it would look at the top of a column.
-pub view Galley(wording: Wording, cuts: Size, shows_offers: Bool = false) {
+pub view Galley(wording: Wording, cuts: Size, shows_offers: Bool = false, title: Str? = none) {
   <div class="galley">
-    <DividerLine divider={:section_head} section={wording.section}/>
+    <DividerLine divider={:section_head} title={title else wording.section.title}/>
     <SetNotice wording={wording} cuts={cuts} shows_offers={shows_offers}/>
   </div>
 }

@@ -25,10 +25,13 @@ view SendAgainScreen(id: Text) at "/notices/{id}/again" in Shell {
 }
 
 view Sending(issues: List<Issue>, name: Str, earlier: Submission?) {
+  // If the last edition closes while they write, the form stays.
+  var was_open = not issues.is_empty()
+
   <title>"Write a notice"</title>
   <main class="flow page">
     <h1>"Write a notice"</h1>
-    if issues.is_empty() {
+    if issues.is_empty() and not @was_open {
       <p class="nothing">
         "No edition is taking notices just now. Please come back in a day or two."
       </p>
@@ -55,14 +58,7 @@ view SendingForm(issues: List<Issue>, name: Str, earlier: Submission?) {
   >
     <drafts.Autosave name="new notice"/>
     <NoticeFields draft={edit @draft}>
-      <label>
-        "Edition"
-        <select name="edition_id">
-          for issue in issues {
-            <option value={issue.id}>{edition_name(issue.date, issue.is_sample)}</option>
-          }
-        </select>
-      </label>
+      <EditionChoice issues={issues}/>
       <div class="row">
         <button class="primary">"Send to the editor"</button>
         <small class="muted">
@@ -71,6 +67,28 @@ view SendingForm(issues: List<Issue>, name: Str, earlier: Submission?) {
       </div>
     </NoticeFields>
   </form>
+}
+
+// If the chosen edition closes, it stays chosen and says so. Slipping to the next one could print a
+// funeral's notice after the funeral.
+view EditionChoice(issues: List<Issue>) {
+  var chosen = issues.first()?.id else ""
+  live has_closed = not issues.any(issue => issue.id == @chosen)
+
+  <label>
+    "Edition"
+    <select name="edition_id" value={edit @chosen}>
+      if @has_closed { <option value={@chosen}>"Closed"</option> }
+      for issue in issues {
+        <option value={issue.id}>{edition_name(issue.date, issue.is_sample)}</option>
+      }
+    </select>
+  </label>
+  if @has_closed {
+    <p class="alert warning" role="status">
+      "The edition that you chose has just closed. You can choose another, if one is open."
+    </p>
+  }
 }
 
 view RevisionScreen(id: Text) at "/notices/{id}/revise" in Shell {
