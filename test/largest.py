@@ -1,0 +1,90 @@
+#!/usr/bin/env python3
+"""Fits and closes the largest page, full of the longest notices, on the built server."""
+import datetime
+import http.cookiejar
+import json
+import os
+import subprocess
+import time
+import urllib.error
+import urllib.request
+
+URL = os.environ["URL"]
+NOTICES, PASSAGES, WORDS_IN_A_PASSAGE, WORDS = 30, 12, 10, 250
+browser = urllib.request.build_opener(
+    urllib.request.ProxyHandler({}), urllib.request.HTTPCookieProcessor(http.cookiejar.CookieJar())
+)
+
+
+def call(name, **arguments):
+    headers = {"content-type": "application/json", "origin": URL}
+    request = urllib.request.Request(f"{URL}/_calls/{name}", json.dumps(arguments).encode(), headers)
+    with browser.open(request, timeout=30) as reply:
+        return json.loads(reply.read() or "null")
+
+
+def wait_for_server():
+    for _ in range(300):
+        try:
+            return browser.open(f"{URL}/healthz", timeout=5).close()
+        except OSError:
+            time.sleep(0.1)
+    raise SystemExit("the server didn't start")
+
+
+def longest_wording(number):
+    words = [f"w{at:04}" for at in range(WORDS)]
+    offers = []
+    for first in range(0, PASSAGES * 20, 20):
+        quoted = words[first : first + WORDS_IN_A_PASSAGE]
+        offers.append({"first": first, "last": first + len(quoted) - 1, "quote": " ".join(quoted)})
+    text = " ".join(words) + "."
+    assert len(text) == 1500
+    return {"section": "deaths", "heading": f"Notice {number}", "text": text, "offers": offers}
+
+
+def expect_refusal(words, name, **arguments):
+    try:
+        call(name, **arguments)
+    except urllib.error.HTTPError as refusal:
+        assert words in refusal.read().decode(), name
+    else:
+        raise SystemExit(f"{name} wasn't refused")
+
+
+def fit_and_close():
+    call("account/sign_in", email="admin@example.com", password="a-long-password")
+    day = datetime.date.today() + datetime.timedelta(days=7)
+    edition = call("editions/open", date=str(day), size={"columns": 5, "depth": 200})
+    versions = []
+    for number in range(NOTICES):
+        submission = {"wording": longest_wording(number), "contact_name": "Ann", "phone": ""}
+        notice = call("notices/send", submission=submission, edition_id=edition)
+        versions.append({"id": notice, "revision": 1})
+
+    call("desk/lay_out", edition_id=edition, seen=versions)
+    proof = call("closing/page_proof", edition_id=edition)
+    expect_refusal("lines over", "closing/close", edition_id=edition, seen=proof)
+
+    # The server works out the whole proposal before it can tell that this one isn't it.
+    expect_refusal("has changed", "cuts/accept", edition_id=edition, column=0, seen=[])
+    for version in versions:
+        call("cuts/choose", seen=version, cuts=PASSAGES)
+
+    proof = call("closing/page_proof", edition_id=edition)
+    call("closing/close", edition_id=edition, seen=proof)
+    kept = [f"w{at:04}" for at in range(WORDS) if at >= PASSAGES * 20 or at % 20 >= WORDS_IN_A_PASSAGE]
+    printed = ["".join(notice["setting"]["body"]) for column in proof["columns"] for notice in column]
+    assert printed == [" ".join(kept) + "."] * NOTICES
+
+
+settings = {"ADMIN_EMAIL": "admin@example.com", "ADMIN_PASSWORD": "a-long-password"}
+server = subprocess.Popen([os.environ["PROGRAM"]], env={**os.environ, **settings})
+try:
+    wait_for_server()
+    began = time.monotonic()
+    fit_and_close()
+    print(f"It took {time.monotonic() - began:.1f} s.")
+finally:
+    server.terminate()
+    server.wait()
