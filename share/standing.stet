@@ -37,6 +37,9 @@ pub fn Standing.place(self) -> Place? {
 }
 
 pub fn Standing.cuts(self) -> Size {
+  // Nothing is cut from a notice that an editor hasn't approved.
+  claim result == 0 or self is :approved(_, _)
+
   if self is :approved(_, cuts) { cuts } else { 0 }
 }
 

@@ -6,7 +6,8 @@ import ./times { Face }
 import ./wording { Wording }
 import ./words
 
-// In thousandths of an em. site/style.css has the same width, as --column.
+// A closed edition is set afresh from its words, so a new width would rebreak its lines.
+// It's in thousandths of an em. site/style.css has the same width, as --column.
 pub const column_width = 16_000
 
 // A line keeps the space or the line break that ends it.

@@ -5,6 +5,7 @@ import unicode
 // their own so that ", and a friend to all" can go, and leave its sentence the period.
 pub data Token { at: Size, text: Text, is_stop: Bool, paragraph: Int }
 
+// Saved passages count these tokens, so changing how text is split needs a migration.
 pub fn split(text: Str) -> List<Token> {
   claim every i, token in result { token.at == i }
 

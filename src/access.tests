@@ -1,6 +1,9 @@
+import calls { Seen }
 import server/access_test { Customer }
+import server/request_search
 import server/scenarios { anonymous }
 import server/two_worlds
+import ../share/columns { Version }
 import ../share/page_size { PageSize }
 import ../share/wording { offering }
 import ./account { joined, signed_in }
@@ -8,6 +11,7 @@ import ./editions { march, open_edition }
 import ./main { play }
 import ./notices { Submission, revise_notice, send_notice, submission }
 import ./people { invited }
+import ./desk
 
 // This fails if a user can see or change what's another's, or use what's only for editors. It finds
 // each export by itself. What's meant for everyone is listed here.
@@ -57,6 +61,12 @@ test "another reader can't tell what a notice says, or how to reach its sender" 
   })
 }
 
+// This sends generated requests, and fails if one gets as far as breaking a rule, or panics.
+test "no request breaks a rule" (seed: request_search.Seed) with scenarios {
+  set_time_limit(5m)
+  request_search.run(play, seed, set_up_users)
+}
+
 // List what a lower role may use after `except`, so that a route that's added later is refused too.
 const only_for_admins = """
   /_calls/people/* except /_calls/people/list /_calls/people/invite /_calls/people/withdraw
@@ -75,6 +85,7 @@ fn set_up_users(name: Str) -> Customer {
   wording = offering("From {name}", "Thanks to {name}, and to all.", [", and to all"])
   id = send_notice(user, edition_id, wording)
   revise_notice(user, id, offering("From {name}", "Thanks, and love, to {name}.", [", and love,"]))
+  admin.send(Server.desk.place(Seen.of(Version { id, revision: 2 }), 0, none))
   Customer {
     people: [user],
     staff: [copy admin, copy clerk],  // They may see every user's data.

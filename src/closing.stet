@@ -75,6 +75,14 @@ fn printed(stack: [Entry]) -> List<PrintedNotice> {
 }
 
 fn obstacles(entries: [Entry], size: PageSize) -> List<Text> {
+  // There are none exactly when nothing awaits review and every column fits.
+  spec is_reviewed = every entry in entries { entry.standing is :approved(_, _) | :left_out(_) }
+  spec fits = every index in 0..size.columns {
+    columns.height(columns.column(entries, index)) <= size.depth
+  }
+
+  claim result.is_empty() == (is_reviewed and fits)
+
   var found = List<Text>()
   unreviewed = entries.count(entry => entry.standing.needs_review())
   if unreviewed > 0 {

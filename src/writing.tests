@@ -2,6 +2,9 @@
 import test_tabs { BrowserTab, css, open_tab }
 import server/scenarios { TestClient, becomes_true, wait }
 import ../share/page_size { PageSize }
+import ../share/times
+import ../share/typeset
+import ../share/wording { offering }
 import ./account { join_by_form, joined, signed_in }
 import ./closing { close_edition }
 import ./desk { Office }
@@ -218,5 +221,17 @@ test "if an edition closes while a reader writes, the notice doesn't slip to the
     tab.type("Edition", next)
     tab.click("Send to the editor")
     expect tab.is_visible("For the edition of Friday, March 12, 2027")
+  })
+}
+
+test "the browser's type is as wide as the line breaking expects" {
+  play(() => {
+    office = Office()
+    passage = "Waltz, bad nymph, for quick Łuk 1927"
+    id = send_notice(office.ann, office.friday, offering("A", "{passage}\nKept.", [passage]))
+    tab = office.ann.open_tab("/notices/{id}")
+    share_of_column = tab.bounding_box(css(".line u")).width / tab.bounding_box(css(".set")).width
+    expected = passage.chars.list().sum(it => times.width_of(it, :regular))
+    expect (share_of_column * F64(typeset.column_width) - F64(expected)).abs() < 50.0
   })
 }
