@@ -19,3 +19,28 @@
 8. After closing, nothing about an edition or its notices changes, and it takes no new ones.
 9. A reader sees only their own notices.
 10. Contact details never appear on the proof.
+
+## Other rules that a user would notice
+**Writing**
+- A notice has one of seven sections, a heading of up to 80 characters and a text of up to 1,500. It can offer up to 12 passages.
+- A passage is whole words, with any punctuation that's marked with them. Passages can't overlap, the heading is never cut, and at least one word has to stay.
+- Marking a passage also takes a comma or a period that it would leave stray, unless the sender chose its punctuation themselves.
+- Editing a marked word removes that mark. Other marks stay on their words.
+- Extra spaces and blank lines are dropped. A new line begins a paragraph.
+- An edition takes new notices until it closes or its day has passed, in UTC. A reader can send 30 for one edition.
+- Withdrawing a notice deletes it, with its contact details.
+- A notice that was left out, or whose edition has closed, can be copied to another edition by its sender.
+
+**Setting**
+- A column is 16 ems of Times, ragged on the right. A line ends at a space or after a hyphen, and no hyphen is added. A word that's wider than the column is split.
+- A character outside the Latin alphabets is given the room of an emoji, so such text sets in short lines.
+- A section's name takes two lines, at the top of a column and wherever the section changes. The rule between two notices takes one. A notice is never split between columns.
+
+**Editing**
+- A page has 1 to 5 columns of 10 to 200 lines. That can change until it closes, but a column that has notices can't be dropped. There's one real edition to a day.
+- Putting a waiting or left-out notice on the page approves it. Taking one off restores its words, and moving it between columns doesn't.
+- A revised notice keeps its place on the page, and nothing is proposed for its column until it's approved. Revising one that was left out returns it to those that are waiting.
+- A proposal adds to the cuts that have been accepted, and never swaps one for another. If no cuts are enough, it's those that come closest. When a column has room again, the proposal is to put words back.
+- A sender is emailed when their notice is left out, and at closing if it's printed. A closed edition can't be reopened.
+- An open edition can be removed only if nobody else has a notice in it.
+- A sample edition is marked as one on every screen, and sends no mail. Its notices belong to the editor who loaded it. Readers can send to it, but it's listed after the real ones.
