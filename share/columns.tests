@@ -25,7 +25,10 @@ test "a column's height counts its cuts, its rules and each change of section" {
   expect height([birth, death, birth]) == 3 * (2 + 3)
 }
 
-test "a notice goes just where it's put, whatever was put there before" (positions: List<u8>) {
+// A column of 200 lines has room for 66 notices at most.
+type Positions = List<u8> where it.size <= 70
+
+test "a notice goes just where it's put, whatever was put there before" (positions: Positions) {
   var entries = List<Entry>(), expected = List<Text>()
   for i, position in positions {
     at = Int(position) % (expected.size + 1)
