@@ -24,7 +24,7 @@ For the functions that decide:
 
 ## What's only checked or tested
 - The server checks every change, and refuses one that makes a cut which saves no line, closes an edition that isn't ready, or alters someone else's contact details.
-- Line breaking, screens that are out of date, races, restarts, lost replies and the mail are tested. So is all that the page draws.
+- Line breaking, screens that are out of date, races, restarts, lost replies and the mail are tested. What the page draws is only tested too.
 - Lines are broken by the letter widths of Times, and one test compares those with Chromium's. A device with no font like Times shows the same lines at a slightly different width.
 
 ## Where things are

@@ -74,6 +74,7 @@ test "a notice can be moved by the keys, and a column is drawn as high as it's c
     line = tab.bounding_boxes(css("#column-1 .line"))[0].height
     drawn = tab.bounding_boxes(css("#column-1 li")).map(box => box.height).sum()
     expect (drawn - 14.0 * line).abs() < 1.0
+    expect tab.attribute(css("#column-1 .measure"), "style") == "--depth: 10; --over: 4;"
 
     tab.press_in("Move ROE, Al", "space")
     for key in ["up", "space"] { tab.press(key) }
@@ -89,7 +90,7 @@ test "dragging a notice onto the page approves it, unless it was revised on the 
     tab.press_in("Move DAY, Meg", "space")
     revise_notice(office.ann, id, short())
     expect becomes_true(15s, () => tab.is_visible("Suddenly, at sea."))
-    for key in ["left", "space"] { tab.press(key) }
+    for key in ["right", "space"] { tab.press(key) }
     expect tab.has_text(css("body"), "has just revised") and office.column(0).is_empty()
 
     tab.drag(css(".tray .heading"), css("#column-1 ul"))

@@ -43,6 +43,11 @@ test "the desk strikes out the smallest cut that saves a line, and the editor ac
     senders = office.ann.open_tab("/notices/{als}")
     expect senders.is_visible("On the page, with 1 cut") and senders.is_visible("3 lines")
     expect senders.texts(css(".passages li")) == ["Missed by all. Cut"]
+    senders.click("Your notices")
+    expect senders.texts(css(".clippings .label"))
+      == ["On the page, with 1 cut", "On the page, in full"]
+    expect senders.texts(css(".clippings li:first-child .line"))
+      == ["ROE, Al", "Suddenly.", "At sea."]
   })
 }
 

@@ -8,7 +8,6 @@ view AccountScreen() at "/account" in FormShell {
   <title>"Your account"</title>
   <h1>"Your account"</h1>
   <form
-    class="card"
     on.submit={
       @is_changed = false
       await Server.account.change_password(form)

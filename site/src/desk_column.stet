@@ -32,7 +32,7 @@ pub view PageColumn(
       on.open={on.open(value)}
     />
     <div class="measure" style.--depth={desk.size.depth} style.--over={max(0, -@spare)}>
-      <sortable.Column board={board} index={index} label="Column {index + 1}">
+      <sortable.Column board={board} index={index + 1} label="Column {index + 1}">
         view row(entry) {
           // While a notice is dragged in from elsewhere, it isn't in the stack yet.
           at = stack.find_where(it => it.id == entry.id)

@@ -70,7 +70,7 @@ fn summary(desk: Desk) -> Text {
   "{on_page.with_noun("notice", "notices")} on the page · {to_review} to review · {over.with_noun("line", "lines")} over"
 }
 
-// The board's lists are the page's columns, and then the tray.
+// The board's lists are the tray and then the page's columns, in the order that they're drawn.
 view Board(desk: Desk, on.open: Text) {
   var versions_at_lift = List<Version>()
 
@@ -85,7 +85,7 @@ view Board(desk: Desk, on.open: Text) {
   }
 
   live stacks = List.filled_by(desk.size.columns, index => columns.column(@entries, index))
-  live lists = @stacks + [@entries.filter(entry => entry.standing is :waiting)]
+  live lists = [@entries.filter(entry => entry.standing is :waiting)] + @stacks
   live board = sortable.board(
     @lists,
     entry => copy entry.id,
@@ -108,9 +108,9 @@ view Board(desk: Desk, on.open: Text) {
 
     // allow(unchecked-edit): It's the version that was lifted, even if a newer one has come since.
     seen = Seen.of(version)
-    if dropped.to.list < desk.size.columns {
-      Server.desk.place(seen, dropped.to.list, dropped.before)
-    } else if dropped.from.list != dropped.to.list {
+    if dropped.to.list > 0 {
+      Server.desk.place(seen, dropped.to.list - 1, dropped.before)
+    } else if dropped.from.list > 0 {
       Server.desk.take_off(seen)
     }
   }

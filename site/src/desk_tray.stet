@@ -29,7 +29,7 @@ pub view Tray(desk: Desk, board: sortable.board<Entry, Text>, on.open: Text) {
       }
     </div>
     <div class="pile">
-      <sortable.Column board={board} index={desk.size.columns} label="Waiting">
+      <sortable.Column board={board} index={0} label="Waiting">
         view row(entry) {
           <div class="waiting">
             <DeskNotice entry={entry} divider={:section_head} on.open={on.open(entry.id)}/>

@@ -63,13 +63,15 @@ view WordingFields(edit draft: Draft<Wording>) {
   }
 
   <div class="pair">
-    <label>
-      "Occasion"
-      <select value={edit @draft.section} required>
-        <option value="">"Choose…"</option>
-        for section in Section.all { <option value={section.name}>{section.choice}</option> }
-      </select>
-    </label>
+    <div>
+      <label>
+        "Occasion"
+        <select value={edit @draft.section} required>
+          <option value="">"Choose…"</option>
+          for section in Section.all { <option value={section.name}>{section.choice}</option> }
+        </select>
+      </label>
+    </div>
     <Field label="Heading" value={edit @draft.heading} placeholder="SURNAME, First name" required/>
   </div>
   <div>

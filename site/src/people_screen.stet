@@ -15,7 +15,6 @@ view PeopleScreen() at "/people" in FormShell {
   </ul>
   <h2>"Invite someone"</h2>
   <form
-    class="card"
     on.submit={
       await Server.people.invite(form)
       form.reset()

@@ -9,7 +9,6 @@ view ForgotPassword() at "/forgot-password" in FormLayout {
   <title>"Forgot your password?"</title>
   <h1>"Forgot your password?"</h1>
   <form
-    class="card"
     on.submit={
       @is_sent = false
       await Server.reset.send_link(form)
@@ -39,7 +38,6 @@ view ChoosePassword() at "/reset" in FormLayout {
     <button class="primary" autofocus on.click={Server.sign_out("/")}>"Sign in with it"</button>
   } else {
     <form
-      class="card"
       on.submit={
         await Server.reset.set_password(router.fragment(), form)
         @is_set = true
