@@ -11,7 +11,7 @@ import ./editions
 with scenarios
 
 // Returns the one letter that they've been sent.
-fn letter_to(name: Str, since: Checkpoint) -> Text {
+pub fn letter_to(name: Str, since: Checkpoint) -> Text {
   wait(1m)
   sent = since.outgoing_calls("MAIL {name}@example.com")
   expect sent.size == 1

@@ -1,0 +1,183 @@
+// What becomes of a notice's punctuation, from the sender's clicks to the printed page.
+import test_tabs { BrowserTab, css }
+import server/scenarios { checkpoint }
+import ../share/page_size { PageSize }
+import ../share/wording { Passage, Wording, find_passage, offering }
+import ../share/words
+import ./arranging { fits, open_desk }
+import ./closing { close_edition }
+import ./desk { Office }
+import ./letters { letter_to }
+import ./main { play }
+import ./notices
+import ./cuts
+
+with scenarios, test_tabs
+
+// Returns Ann's form, in which she has clicked the two ends of each of these passages in turn.
+fn marked_form(office: Office, text: Str, quotes: [Str]) -> BrowserTab {
+  tab = office.ann.open_tab("/notices/new")
+  tab.type("Occasion", "deaths")
+  tab.type("Heading", "DAY, Meg")
+  tab.type("The notice", text)
+  for quote in quotes { click_ends(tab, text, quote) }
+  tab
+}
+
+fn click_ends(tab: BrowserTab, text: Str, quote: Str) {
+  passage = find_passage(words.split(text), quote) else never
+  tab.click(css("#token-{passage.first}"))
+  tab.click(css("#token-{passage.last}"))
+}
+
+fn move_last_up(tab: BrowserTab) {
+  tab.press_in(css(".offers li:last-child button:not(.ghost)"), "space")
+  tab.press("up")
+  tab.press("space")
+}
+
+fn lines_in(tab: BrowserTab, part: Str) -> List<Text> {
+  tab.texts(css("{part} .line:not(.heading)"))
+}
+
+// Returns the preview's text after each number of cuts, from one upward.
+fn readings(tab: BrowserTab) -> List<Text> {
+  List.filled_by(tab.count(css(".offer")), index => {
+    tab.click("After {(index + 1).with_noun("cut", "cuts")}")
+    lines_in(tab, "aside").join(" ")
+  })
+}
+
+const hospice = "Funeral on Friday at noon. Donations to the hospice, if desired. All welcome."
+const without_desired = "Funeral on Friday at noon. Donations to the hospice. All welcome."
+const without_donations = "Funeral on Friday at noon. if desired. All welcome."
+const without_both = "Funeral on Friday at noon. All welcome."
+
+test "a sentence that's offered in steps keeps its period until its last word goes" {
+  play(() => {
+    tab = marked_form(Office(), hospice, ["if desired", "Donations to the hospice"])
+    expect readings(tab) == [without_desired, without_both]
+    move_last_up(tab)
+    expect readings(tab) == [without_donations, without_both]
+  })
+}
+
+test "marking passages in an order gives the same as moving them into it" {
+  play(() => {
+    tab = marked_form(Office(), hospice, ["Donations to the hospice", "if desired"])
+    expect readings(tab) == [without_donations, without_both]
+    move_last_up(tab)
+    expect readings(tab) == [without_desired, without_both]
+  })
+}
+
+test "keeping a passage after all leaves no comma astray" {
+  play(() => {
+    tab = marked_form(Office(), hospice, ["if desired", "Donations to the hospice"])
+    tab.click("Keep “, if desired”")
+    expect readings(tab) == [without_donations]
+  })
+}
+
+test "a notice never begins with a comma" {
+  play(() => {
+    text = "Peacefully, at home, on Monday, aged 91."
+    expect readings(marked_form(Office(), text, ["at home", "Peacefully"]))
+      == ["Peacefully, on Monday, aged 91.", "on Monday, aged 91."]
+  })
+}
+
+test "no period is left after a quotation" {
+  play(() => {
+    text = "Wife of Arthur. “Sleep well, Nan.” Always remembered. Funeral on Friday."
+    expect readings(marked_form(Office(), text, ["Always remembered"]))
+      == ["Wife of Arthur. “Sleep well, Nan.” Funeral on Friday."]
+  })
+}
+
+const flowers = "Died on Monday.\nFamily flowers only, please.\nAll welcome."
+
+test "a paragraph that loses all its words saves its line" {
+  play(() => {
+    tab = marked_form(Office(), flowers, ["please", "Family flowers only"])
+    tab.click("After 1 cut")
+    expect lines_in(tab, "aside") == ["Died on Monday.", "Family flowers only.", "All welcome."]
+    tab.click("After 2 cuts")
+    expect lines_in(tab, "aside") == ["Died on Monday.", "All welcome."]
+    expect tab.texts(css(".offer small")) == ["saves no line yet", "saves 1 line"]
+  })
+}
+
+// Sends what's in Ann's form, puts it in the first column, and returns its id.
+fn send_and_place(office: Office, tab: BrowserTab) -> Text {
+  tab.click("Send to the editor")
+  id = copy office.ann.send(Server.notices.mine())[0].id
+  office.editor.send(Server.desk.place(office.seen(id), 0, none))
+  id
+}
+
+fn open_proof(office: Office) -> BrowserTab {
+  office.editor.open_tab("/editions/{office.friday}/proof")
+}
+
+test "the proof, its text, the sender's screen and their email all leave that paragraph out" {
+  play(() => {
+    office = Office(PageSize { columns: 1, depth: 10 })
+    id = send_and_place(office, marked_form(office, flowers, ["please", "Family flowers only"]))
+    _ = Office { ..office, ann: office.editor }.placed(
+      offering("ROE, Al", "One.\nTwo.\nThree.", []),
+      0,
+    )
+    desk = open_desk(office)
+    expect fits(desk) == ["1 line over"]
+    expect desk.is_visible("Cutting 4 words from 1 notice saves 1 line.")
+    desk.click("Accept the cuts in column 1")
+    since = checkpoint()
+    close_edition(office)
+
+    proof = open_proof(office)
+    expect lines_in(proof, ".page-column")
+      == ["Died on Monday.", "All welcome.", "One.", "Two.", "Three."]
+    proof.click("Download the text")
+    printed = "DAY, Meg\nDied on Monday.\nAll welcome.\n\n"
+    expect proof.downloads()[0].text().contains(printed)
+    expect letter_to("ann", since).contains(printed)
+    expect lines_in(office.ann.open_tab("/notices/{id}"), "aside")
+      == ["Died on Monday.", "All welcome."]
+  })
+}
+
+const plough =
+  "Funeral at noon. Afterwards at the Plough, Tolley, where all are welcome. No flowers."
+
+test "a sentence can go in three steps" {
+  play(() => {
+    quotes: [Str] = ["where all are welcome", "Tolley", "Afterwards at the Plough"]
+    expect readings(marked_form(Office(), plough, quotes)) == [
+      "Funeral at noon. Afterwards at the Plough, Tolley. No flowers.",
+      "Funeral at noon. Afterwards at the Plough. No flowers.",
+      "Funeral at noon. No flowers.",
+    ]
+  })
+}
+
+// Returns a notice as the first release saved it, whose passages have only their ends and a quote.
+fn first_release(text: Str, quotes: [Str]) -> Wording {
+  current = offering("DAY, Meg", text, quotes)
+  offers = current.offers.map(it => Passage { first: it.first, last: it.last, quote: it.quote })
+  Wording { ..current, offers }
+}
+
+fn old_plough() -> Wording {
+  first_release(plough, [", where all are welcome", ", Tolley", "Afterwards at the Plough"])
+}
+
+test "a notice that the first release saved is printed as its sender read it then" {
+  play(() => {
+    office = Office()
+    id = office.placed(old_plough(), 0)
+    office.editor.send(Server.cuts.choose(office.seen(id), 3))
+    close_edition(office)
+    expect lines_in(open_proof(office), ".page-column") == ["Funeral at noon.. No flowers."]
+  })
+}
