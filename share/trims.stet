@@ -1,6 +1,6 @@
 // The lengths that a notice can be cut to, and the kindest way to make several of them fit.
 import ./typeset
-import ./wording { Wording }
+import ./wording { Wording, without }
 import ./words
 
 // A notice as it would be after this many cuts.
@@ -10,7 +10,9 @@ pub fn Trim.new(wording: Wording, cuts: Size) -> Trim {
   require cuts <= wording.offers.size
   claim result.cuts == cuts and result.lines == line_count(wording, cuts)
 
-  words_lost = words.count(wording.kept(0)) - words.count(wording.kept(cuts))
+  // A dash that's tidied away would count as a word, so this counts only what was offered.
+  tokens = words.split(wording.text)
+  words_lost = words.count(tokens) - words.count(without(tokens, wording.offers[..cuts]))
   Trim { cuts, lines: line_count(wording, cuts), words_lost }
 }
 

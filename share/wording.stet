@@ -1,4 +1,5 @@
 // What a sender writes and offers, and what's left of it after some cuts.
+import ./punctuation
 import ./words
 import ./words { Token }
 
@@ -22,13 +23,17 @@ pub type Body = Text
   where not words.split(it).is_empty() and it.char_count() <= 1_500,
     "Write the notice, in up to 1,500 characters."
 
+// Cutting a passage that was marked `by_words` tidies the punctuation around it. Any other takes
+// just its own tokens. The first release didn't record what was clicked, and never tidied.
+pub type Marked = unrecorded | by_words | exactly
+
 // The tokens from `first` to `last`. It quotes them too, so that it can't be taken for other words.
-pub data Passage { first: Size, last: Size, quote: Text }
+pub data Passage { first: Size, last: Size, quote: Text, marked: Marked = :unrecorded }
 
 pub fn Passage.new(tokens: [Token], first: Size, last: Size) -> Passage {
   require first <= last < tokens.size
 
-  Passage { first, last, quote: words.join(tokens[first..last + 1]) }
+  Passage { first, last, quote: words.join(tokens[first..last + 1]), marked: :exactly }
 }
 
 pub fn Passage.covers(self, at: Int) -> Bool { @first <= at <= @last }
@@ -57,7 +62,11 @@ pub fn problem_with(tokens: [Token], offers: [Passage]) -> Str? {
     return "That runs into a passage that you've already marked."
   }
 
-  if words.count(without(tokens, offers)) == 0 { return "Some of the notice has to stay." }
+  rest = without(tokens, offers)
+  if words.count(rest) == 0 or (tidies(offers) and not rest.any(punctuation.is_word)) {
+    return "Some of the notice has to stay."
+  }
+
   none
 }
 
@@ -77,22 +86,63 @@ pub fn without(tokens: [Token], passages: [Passage]) -> List<Token> {
   tokens.filter(token => not passages.any(passage => passage.covers(token.at)))
 }
 
+fn tidies(passages: [Passage]) -> Bool { passages.any(passage => passage.marked is :by_words) }
+
 // A notice's cuts are just a number: how many of its passages have gone, counting from the first.
 // So a cut that wasn't offered, or one that's out of turn, can't even be written down.
 pub fn Wording.kept(self, cuts: Size) -> List<Token> {
   require cuts <= @offers.size
   spec written = words.split(@text)
   spec taken = @offers[..cuts]
+  spec is_exact = every offer in taken { offer.marked is not :by_words }
+  spec split_further = punctuation.pieces(written)
 
-  // It's the sender's tokens, in their order, less those in the first `cuts` passages.
-  claim result == written.filter(token => not taken.any(it => it.first <= token.at <= it.last))
+  // It's the sender's tokens, in their order, less those in the first `cuts` passages. That's how
+  // everything that the first release saved still reads.
+  claim if is_exact {
+    result == written.filter(token => not taken.any(it => it.first <= token.at <= it.last))
+  }
+
+  // If it's tidied, that still goes for the words, and the punctuation is some of the sender's own.
+  claim is_exact
+    or result.filter(punctuation.is_word) == split_further.filter(piece => {
+      punctuation.is_word(piece) and not taken.any(it => it.first <= piece.at <= it.last)
+    })
+
+  claim is_exact or result == split_further.filter(piece => result.has(piece))
 
   // A word that wasn't offered is never lost.
   claim every token in written {
-    result.has(token) or any offer in @offers { offer.first <= token.at <= offer.last }
+    not punctuation.is_word(token)
+      or (any offer in @offers { offer.first <= token.at <= offer.last })
+      or any piece in result { punctuation.is_word_of(piece, token) }
   }
 
-  without(words.split(@text), @offers[..cuts])
+  (tokens, gone) = (words.split(@text), @offers[..cuts])
+  if not tidies(gone) { return without(tokens, gone) }
+
+  pieces = punctuation.pieces(tokens)
+  sifted(pieces, gone, punctuation.left(pieces, @offers, cuts))
+}
+
+// Only the passages decide which words go, whatever `marks` are.
+fn sifted(pieces: [Token], gone: [Passage], marks: Set<Token>) -> List<Token> {
+  claim result.filter(punctuation.is_word) == pieces.filter(piece => {
+    punctuation.is_word(piece) and not gone.any(it => it.first <= piece.at <= it.last)
+  })
+
+  claim result == pieces.filter(piece => result.has(piece))
+  claim every piece in pieces {
+    not punctuation.is_word(piece) or result.has(piece) == not gone.any(it => it.covers(piece.at))
+  }
+
+  pieces.filter(piece => {
+    if punctuation.is_word(piece) {
+      not gone.any(it => it.covers(piece.at))
+    } else {
+      marks.has(piece)
+    }
+  })
 }
 
 pub fn Wording.text_after(self, cuts: Size) -> Text {
@@ -111,9 +161,10 @@ pub proof fn passages_go_in_order(
   other: Token,
 ) {
   require cuts <= wording.offers.size and earlier < later < wording.offers.size
-  require words.split(wording.text).has(gone) and not wording.kept(cuts).has(gone)
+  require words.split(wording.text).has(gone) and punctuation.is_word(gone)
+  require not wording.kept(cuts).any(piece => piece.at == gone.at)
   require wording.offers[later].covers(gone.at) and wording.offers[earlier].covers(other.at)
-  claim not wording.kept(cuts).has(other)
+  claim not (punctuation.is_word(other) and wording.kept(cuts).has(other))
 }
 
 // For a notice that's written in the source, such as a sample. It offers these quotes, in order.

@@ -1,15 +1,21 @@
 // Turns a sender's clicks into passages, and keeps those on their words while the text is edited.
 import diff
+import ../../share/punctuation
 import ../../share/wording
 import ../../share/wording { Passage }
 import ../../share/words { Token }
 
-// Returns the passage between two tokens, which may come in either order. If cutting just those
-// would leave stray punctuation, as in "Bo and Cy,." it takes that too.
+// Returns the passage between two tokens, which may come in either order.
 pub fn passage_between(tokens: [Token], offers: [Passage], one: Size, other: Size) -> Passage {
   require one < tokens.size and other < tokens.size
 
-  (first, last) = (min(one, other), max(one, other))
+  passage = with_its_stop(tokens, offers, min(one, other), max(one, other))
+  is_by_words = punctuation.is_word(tokens[one]) and punctuation.is_word(tokens[other])
+  Passage { ..passage, marked: if is_by_words { :by_words } else { :exactly } }
+}
+
+// If cutting just these tokens would leave a stop astray, as in "Bo and Cy,." this takes that too.
+fn with_its_stop(tokens: [Token], offers: [Passage], first: Size, last: Size) -> Passage {
   exact = Passage(tokens, first, last)
   is_before_stop = tokens.get(last + 1)?.is_stop == true
   if tokens[first].is_stop or not is_before_stop { return exact }

@@ -1,6 +1,8 @@
 // Draws notices and a sender's clicks on their words, and reads the text after every cut.
-import ../../share/wording { Passage, Wording, problem_with }
+import ../../share/trims { Trim }
+import ../../share/wording { Passage, Wording, find_passage, problem_with }
 import ../../share/words
+import ../../share/words { Token }
 import ./marking { passage_between }
 
 // What's typed after a word. `closing` is the mark with which that ends a sentence.
@@ -114,4 +116,82 @@ test "after any cuts, a sentence has its closing mark if it has a word, and no m
     expect_punctuated(notice, kept, wording.text_after(cuts))
     expect wording.text_after(cuts) == in_order.text_after(cuts)
   }
+}
+
+fn clicked(tokens: [Token], quotes: [Str]) -> List<Passage> {
+  var offers = List<Passage>()
+  for quote in quotes {
+    ends = find_passage(tokens, quote) else never
+    offers.push(passage_between(tokens, offers, ends.first, ends.last))
+  }
+
+  offers
+}
+
+// Returns what's left when the ends of each quote have been clicked, and all are cut.
+fn cut(text: Str, quotes: [Str]) -> Text {
+  offers = clicked(words.split(text), quotes)
+  Wording { section: :deaths, heading: "DAY, Meg", text, offers }.text_after(offers.size)
+}
+
+test "a passage that runs past the end of a sentence leaves it its closing mark" {
+  expect cut("A son, at last! Both are well, we hear.", ["at last! Both are well"])
+    == "A son! we hear."
+  expect cut("Died at home.\nFuneral on Friday.", ["at home.\nFuneral"]) == "Died.\non Friday."
+  expect cut("Died at home. No flowers. Ask Al.", ["at home. No flowers"]) == "Died. Ask Al."
+}
+
+test "a quotation's own punctuation is treated as any other" {
+  nan = "She said “Sleep well, Nan.” Always remembered."
+  expect cut(nan, ["Nan.”"]) == "She said “Sleep well.” Always remembered."
+  expect cut(nan, ["“Sleep well, Nan.”"]) == "She said. Always remembered."
+  expect cut(nan, ["She said “Sleep well, Nan.”"]) == "Always remembered."
+  expect cut("“Sleep well,” she said. Amen.", ["she said"]) == "“Sleep well”. Amen."
+  expect cut("We said “Sleep well!” to her.", ["“Sleep well!”"]) == "We said to her."
+  expect cut("Son of Al (Jr.), and Bo.", ["and Bo"]) == "Son of Al (Jr.)."
+}
+
+test "a dash or a spaced comma is tidied too, but a sign that's read as a word never goes" {
+  expect cut("Meg – a friend to all – died.", ["a friend to all"]) == "Meg – died."
+  expect cut("Meg died – at home.", ["at home"]) == "Meg died."
+  expect cut("Sadly , at home .", ["Sadly"]) == "at home ."
+  expect cut("Ann & Bo :) 🌹 Bye.", ["Ann", "Bye"]) == "& Bo :) 🌹."
+
+  tokens = words.split("Meg – .")
+  expect problem_with(tokens, clicked(tokens, ["Meg"])) == "Some of the notice has to stay."
+}
+
+test "an abbreviation's period goes with the passage that it's inside" {
+  expect cut("Funeral at St. Mary's on Friday.", ["at St. Mary's"]) == "Funeral on Friday."
+  expect cut("Tea (Dr. J. Day's idea) follows.", ["(Dr. J. Day's idea)"]) == "Tea follows."
+  expect cut("Tea at 2 p.m. Friday, here.", ["at 2 p.m. Friday"]) == "Tea, here."
+  expect cut("Died on Feb. 23, aged 91.", ["on Feb. 23"]) == "Died, aged 91."
+  expect cut("Tea at 2 p.m., Friday. Do come.", ["Friday"]) == "Tea at 2 p.m. Do come."
+  expect cut("Tea at 2 p.m., Friday, here.", ["Friday"]) == "Tea at 2 p.m., here."
+  expect cut("Friday, at 2 p.m., here.", ["at 2 p.m"]) == "Friday, here."
+  expect cut("Tea at 2 p.m. Do come.", ["at 2 p.m"]) == "Tea. Do come."
+}
+
+test "the rule for abbreviations has the limits that README.md gives" {
+  expect cut("Tea at 2 p.m. on Friday.", ["at 2 p.m"]) == "Tea. on Friday."
+  expect cut("Thanks to Sgt. Day and all.", ["to Sgt. Day"]) == "Thanks. and all."
+  expect cut("Tea in High St. Do come early.", ["in High St. Do"]) == "Tea come early."
+}
+
+test "punctuation that was clicked goes with its own passage, and no sooner" {
+  expect cut("Meg, aged 84; at home.", [", aged 84;"]) == "Meg at home."
+  expect cut("Meg, at home. No flowers.", ["at home."]) == "Meg, No flowers."
+  expect cut("Died. No flowers. Ask Al.", [". No flowers"]) == "Died. Ask Al."
+  expect cut("Died. Gifts, if desired. Ask Al.", [", if desired", "Gifts"]) == "Died. Ask Al."
+
+  text = "Died. Gifts, if desired."
+  offers = clicked(words.split(text), [", if desired", "Gifts"]).reversed()
+  expect Wording { section: :deaths, heading: "DAY, Meg", text, offers }.text_after(1)
+    == "Died., if desired."
+}
+
+test "a dash that's tidied away isn't counted among the words that are lost" {
+  text = "Meg died – at home."
+  offers = clicked(words.split(text), ["at home"])
+  expect Trim(Wording { section: :deaths, heading: "DAY, Meg", text, offers }, 1).words_lost == 2
 }

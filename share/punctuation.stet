@@ -1,0 +1,216 @@
+// Which punctuation is left after some cuts. That depends on all the passages that have gone, so it
+// can't be settled when one is marked.
+//
+// A closed edition is set afresh from its words. So a change that gives other answers here needs a
+// new case of `Marked`, and has to leave the old ones as they read.
+import unicode
+import ./wording { Passage }
+import ./words { Token }
+
+fn is_ending(c: Char) -> Bool { c is '.' | '!' | '?' }
+fn is_pause(c: Char) -> Bool { c is ',' | ';' | ':' | '…' | '-' | '–' | '—' }
+fn is_opener(c: Char) -> Bool { c is '“' | '‘' | '«' | '"' | '\'' | '(' | '[' }
+fn is_closer(c: Char) -> Bool { c is '”' | '’' | '»' | '"' | '\'' | ')' | ']' }
+
+fn is_all(text: Str, is_wanted: fn(Char) -> Bool) -> Bool {
+  unicode.split_suffix_where(text, is_wanted).0.is_empty()
+}
+
+fn starts_with(token: Token, is_wanted: fn(Char) -> Bool) -> Bool {
+  not unicode.split_prefix_where(token.text, is_wanted).0.is_empty()
+}
+
+// A dash or a comma with a space on each side isn't a stop, but nor is it a word.
+pub fn is_word(token: Token) -> Bool {
+  not token.is_stop and not is_all(token.text, c => is_ending(c) or is_pause(c))
+}
+
+// Whether `piece` is all of this word, apart from any punctuation at its end.
+pub spec fn is_word_of(piece: Token, token: Token) -> Bool {
+  is_word(piece) and (piece == token or piece == Token { ..token, text: parts(token.text).word })
+}
+
+data Parts { word: Str, ending: Str, pause: Str, closers: Str }
+
+fn parts(text: Str) -> Parts {
+  claim result.word + result.ending + result.pause + result.closers == text
+  tested claim is_all(result.ending, is_ending)
+    and is_all(result.pause, is_pause)
+    and is_all(result.closers, is_closer)
+
+  (unquoted, closers) = unicode.split_suffix_where(text, is_closer)
+  (unpaused, pause) = unicode.split_suffix_where(unquoted, is_pause)
+  (word, ending) = unicode.split_suffix_where(unpaused, is_ending)
+  Parts { word, ending, pause, closers }
+}
+
+// Splits tokens further, so that the period in `Nan.”` or `p.m.,` can stay or go by itself. Each
+// piece has its token's position.
+pub fn pieces(tokens: [Token]) -> List<Token> {
+  claim every token in tokens {
+    if is_word(token) {
+      any piece in result { is_word_of(piece, token) }
+    }
+  }
+
+  var all = List<Token>()
+  for i, token in tokens {
+    invariant every done in tokens[..i] {
+      if is_word(done) {
+        any piece in all { is_word_of(piece, done) }
+      }
+    }
+
+    // In `(Al Jr.), Bo` it's the comma that punctuates the sentence.
+    all.append(if tokens.get(i + 1)?.is_stop == true { [token] } else { pieces_of(token) })
+  }
+
+  all
+}
+
+fn pieces_of(token: Token) -> List<Token> {
+  claim if is_word(token) { result.size > 0 and is_word_of(result[0], token) }
+
+  Parts { word, ending, pause, closers } = parts(token.text)
+  first = Token { ..token, text: word }
+  if (ending.is_empty() and pause.is_empty()) or not (token.is_stop or is_word(first)) {
+    return [token]
+  }
+
+  var found: List<Token> = if word.is_empty() { [] } else { [first] }
+  for text in [ending, pause, closers] {
+    invariant if is_word(token) { found.size > 0 and is_word_of(found[0], token) }
+
+    if not text.is_empty() { found.push(Token { ..token, text, is_stop: true }) }
+  }
+
+  found
+}
+
+// A `shortening` is the period in `p.m.,`, which the comma shows to be part of its word.
+type Role = word | ending | pause | shortening | closer
+
+fn role(all: [Token], at: Size) -> Role {
+  piece = all[at]
+  if is_word(piece) { return :word }
+  if is_all(piece.text, is_closer) { return :closer }
+  if unicode.split_suffix_where(piece.text, is_ending).1.is_empty() { return :pause }
+  is_before_pause =
+    all.get(at + 1) is some(next) and next.at == piece.at and not is_all(next.text, is_closer)
+  if is_before_pause { :shortening } else { :ending }
+}
+
+type Fate =
+  | kept
+  | cut
+  | cut_unless_needed  // It ends a sentence or a quotation that may begin before its passage.
+  | reserved           // The sender chose its passage's punctuation, so it goes only with that.
+  | cut_exactly
+
+fn fate(all: [Token], at: Size, offers: [Passage], cuts: Size) -> Fate {
+  index = offers.find_where(offer => offer.covers(all[at].at)) else return :kept
+  if offers[index].marked is not :by_words {
+    return if index < cuts { :cut_exactly } else { :reserved }
+  }
+
+  if index >= cuts { return :kept }
+  may_be_needed = match role(all, at) {
+    :ending => ends_sentence(all, at, offers[index])
+    :closer => is_left_open(all[..at], offers[..cuts])
+    :word | :pause | :shortening => false
+  }
+
+  if may_be_needed { :cut_unless_needed } else { :cut }
+}
+
+fn is_left_open(before: [Token], gone: [Passage]) -> Bool {
+  opening = before.last_where(piece => starts_with(piece, is_opener)) else return false
+  not gone.any(passage => passage.covers(opening.at))
+}
+
+// A period that's inside a passage ends a sentence unless it looks like an abbreviation's.
+// README.md gives the limits of that.
+fn ends_sentence(all: [Token], at: Size, passage: Passage) -> Bool {
+  next = all[at..].first_where(is_word) else return true
+  is_quoted = all.get(at + 1)?.is_stop == true
+  if next.paragraph != all[at].paragraph or (all[at].at == passage.last and not is_quoted) {
+    return true
+  }
+
+  if starts_with(next, c => unicode.is_lower(c) or unicode.is_digit(c)) { return false }
+  is_quoted
+    or all[at].text != "."
+    or not (all.get(at - 1) is some(word) and is_shortened(word.text))
+}
+
+// That's a title, or a single letter such as an initial or the end of `p.m`.
+fn is_shortened(word: Str) -> Bool {
+  last = unicode.split_suffix_where(unicode.trim_where(word, is_opener), c => c != '.').1
+  last is "St" | "Dr" | "Mr" | "Mrs" | "Ms" | "Rev"
+    or (last.char_count() == 1 and is_all(last, unicode.is_letter))
+}
+
+data Piece { token: Token, role: Role, fate: Fate }
+
+fn Piece.is_uncut(self) -> Bool { @fate is :kept | :reserved }
+fn Piece.is_uncut_word(self) -> Bool { @role is :word and @is_uncut() }
+
+// Returns the pieces of punctuation that are left once the first `cuts` passages have gone.
+pub fn left(tokens: [Token], offers: [Passage], cuts: Size) -> Set<Token> {
+  proved require cuts <= offers.size
+  claim never panics
+
+  all = List.filled_by(tokens.size, at => Piece {
+    token: tokens[at],
+    role: role(tokens, at),
+    fate: fate(tokens, at, offers, cuts),
+  })
+
+  // A stretch runs from a word that stays, or a paragraph's start, to just before the next such.
+  var marks = Set<Token>(), start: Size = 0
+  for end in 1..=all.size {
+    invariant start < end
+
+    if all.get(end) is some(next)
+        and not next.is_uncut_word()
+        and next.token.paragraph == all[start].token.paragraph {
+      continue
+    }
+
+    for token in left_in(all[start..end]) { marks.add(token) }
+    start = end
+  }
+
+  marks
+}
+
+fn left_in(stretch: [Piece]) -> List<Token> {
+  is_tidied = stretch.any(piece => piece.fate is :cut | :cut_unless_needed)
+  chosen = chosen_mark(stretch)
+  var marks = List<Token>()
+  for at, piece in stretch {
+    if piece.role is :word { continue }
+    stays = if not is_tidied or piece.fate is :reserved {
+      piece.is_uncut()
+    } else if piece.role is :closer {
+      piece.is_uncut() or (piece.fate is :cut_unless_needed and chosen == at - 1)
+    } else if piece.role is :shortening {
+      at == 1 and stretch[0].is_uncut_word() and chosen.map(it => stretch[it].role) != :ending
+    } else {
+      chosen == at
+    }
+
+    if stays { marks.push(piece.token) }
+  }
+
+  marks
+}
+
+// Where words have gone, one mark at most follows the word before them. That's the end of its
+// sentence, even from inside a passage, or else the last pause that's uncut.
+fn chosen_mark(stretch: [Piece]) -> Size? {
+  if not stretch[0].is_uncut_word() { return none }
+  stretch.find_where(it => it.role is :ending and (it.is_uncut() or it.fate is :cut_unless_needed))
+    else stretch.find_where(it => it.role is :pause and it.fate is :reserved)
+    else stretch.find_last_where(it => it.role is :pause and it.is_uncut())
+}
