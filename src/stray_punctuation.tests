@@ -181,3 +181,20 @@ test "a notice that the first release saved is printed as its sender read it the
     expect lines_in(open_proof(office), ".page-column") == ["Funeral at noon.. No flowers."]
   })
 }
+
+test "the desk strikes out just the punctuation that a proposal would take" {
+  play(() => {
+    office = Office(PageSize { columns: 1, depth: 10 })
+    text = "One.\nTwo.\nThree.\nFour.\nFive.\nDied at home.\nNo flowers\nGifts, if desired."
+    id = send_and_place(office, marked_form(office, text, ["if desired", "at home.\nNo", "Gifts"]))
+    desk = open_desk(office)
+
+    // The empty one is the end of a paragraph.
+    expect desk.texts(css("#column-1 del")) == ["at home", "", "No", "Gifts, if desired."]
+
+    desk.click("Accept the cuts in column 1")
+    senders = office.ann.open_tab("/notices/{id}")
+    expect lines_in(senders, "aside")[5..] == ["Died.", "flowers"]
+    expect senders.count(css("aside u")) == 0
+  })
+}

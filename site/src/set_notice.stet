@@ -1,6 +1,7 @@
 // Draws a notice in the lines that share/typeset.stet has broken it into.
 import unicode
 import ../../share/columns { Divider }
+import ../../share/punctuation
 import ../../share/typeset
 import ../../share/words
 import ../../share/typeset { Setting }
@@ -41,21 +42,24 @@ view MarkedLines(setting: Setting, marks: List<Mark>) {
 // Gives a mark for each byte of the text that's left. A space has one only inside a passage.
 fn marks_by_byte(wording: Wording, cuts: Size, proposed: Size) -> List<Mark> {
   tokens = wording.kept(cuts)
+
+  // A passage's cut may take punctuation from outside it, or leave some that's inside.
+  later = if proposed > cuts { wording.kept(proposed) } else { copy tokens }
+  staying = Set.of(later.filter(token => not punctuation.is_word(token)).map(token => token.at))
   var marks = List<Mark>()
   for i, token in tokens {
     offer = wording.offers.find_where(it => it.covers(token.at))
-    mark: Mark = if offer is some(index) {
-      if index < proposed { :struck } else { :offered }
+    is_struck = if punctuation.is_word(token) {
+      offer is some(index) and index < proposed
     } else {
-      :plain
+      not staying.has(token.at)
     }
 
+    is_offered = offer is some(index) and index >= max(cuts, proposed)
+    mark: Mark = if is_struck { :struck } else if is_offered { :offered } else { :plain }
     if i > 0 {
-      begins_passage = wording.offers.any(it => it.first == token.at)
-      marks.grow_by(
-        words.gap(tokens[i - 1], token).size,
-        if begins_passage { :plain } else { mark },
-      )
+      is_inside = offer is some(index) and wording.offers[index].covers(tokens[i - 1].at)
+      marks.grow_by(words.gap(tokens[i - 1], token).size, if is_inside { mark } else { :plain })
     }
 
     marks.grow_by(token.text.size, mark)
