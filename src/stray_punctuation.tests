@@ -7,6 +7,7 @@ import ../share/words
 import ./arranging { fits, open_desk }
 import ./closing { close_edition }
 import ./desk { Office }
+import ./editions { march }
 import ./letters { letter_to }
 import ./main { play }
 import ./notices
@@ -175,8 +176,7 @@ fn old_plough() -> Wording {
 test "a notice that the first release saved is printed as its sender read it then" {
   play(() => {
     office = Office()
-    id = office.placed(old_plough(), 0)
-    office.editor.send(Server.cuts.choose(office.seen(id), 3))
+    _ = placed_old_plough(office)
     close_edition(office)
     expect lines_in(open_proof(office), ".page-column") == ["Funeral at noon.. No flowers."]
   })
@@ -196,5 +196,62 @@ test "the desk strikes out just the punctuation that a proposal would take" {
     senders = office.ann.open_tab("/notices/{id}")
     expect lines_in(senders, "aside")[5..] == ["Died.", "flowers"]
     expect senders.count(css("aside u")) == 0
+  })
+}
+
+// Returns the id of `old_plough`, which is on the page with three cuts.
+fn placed_old_plough(office: Office) -> Text {
+  id = office.placed(old_plough(), 0)
+  office.editor.send(Server.cuts.choose(office.seen(id), 3))
+  id
+}
+
+test "a new phone number, or a change that's undone, leaves an old notice as it read" {
+  play(() => {
+    office = Office()
+    id = placed_old_plough(office)
+    tab = office.ann.open_tab("/notices/{id}/revise")
+    tab.type("Heading", "DAY, Margaret")
+    click_ends(tab, plough, "No flowers")
+    tab.click("Keep “No flowers.”")
+    tab.type("Heading", "DAY, Meg")
+    tab.type("Phone (optional)", "999")
+    expect readings(tab)[2] == "Funeral at noon.. No flowers."
+
+    tab.click("Send the revision")
+    expect tab.is_visible("On the page, with 3 cuts")
+    expect lines_in(tab, "aside") == ["Funeral at noon.. No flowers."]
+    expect office.ann.send(Server.notices.one(id)).submission.phone == "999"
+  })
+}
+
+test "an old notice is tidied once it's revised, and is printed as the form showed it" {
+  play(() => {
+    office = Office()
+    id = placed_old_plough(office)
+    tab = office.ann.open_tab("/notices/{id}/revise")
+    (is_reordered, second) = each((false, "Afterwards at the Plough"), (true, "Tolley"))
+    if is_reordered { move_last_up(tab) } else { tab.type("Heading", "DAY, Margaret") }
+    previewed = readings(tab)
+    expect previewed[1..]
+      == ["Funeral at noon. {second}. No flowers.", "Funeral at noon. No flowers."]
+
+    tab.click("Send the revision")
+    expect tab.is_visible("With the editor")
+    expect previewed == [1, 2, 3].map(cuts => office.entry(id).wording.text_after(cuts))
+  })
+}
+
+test "a copy of an old notice is tidied, and its closed edition stays as it was" {
+  play(() => {
+    office = Office()
+    id = placed_old_plough(office)
+    close_edition(office)
+    _ = office.editor.send(Server.editions.open(march(12), PageSize { columns: 1, depth: 10 }))
+    tab = office.ann.open_tab("/notices/{id}/again")
+    expect readings(tab)[2] == "Funeral at noon. No flowers."
+    tab.click("Send to the editor")
+    expect office.ann.send(Server.notices.mine()).map(it => it.submission.wording.text_after(3))
+      == ["Funeral at noon. No flowers.", "Funeral at noon.. No flowers."]
   })
 }

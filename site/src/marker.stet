@@ -100,26 +100,27 @@ pub view Marker(text: Str, offers: List<Passage>, on.change: List<Passage>) {
   </p>
 }
 
-// The marked passages, in the order that they would go.
-pub view OfferList(wording: Wording, on.change: List<Passage>) {
+// The marked passages, in the order that they would go. `wording` is the notice as it would be
+// sent.
+pub view OfferList(offers: List<Passage>, wording: Wording, on.change: List<Passage>) {
   live lines = List.filled_by(wording.offers.size + 1, cuts => typeset.set(wording, cuts).lines())
 
   fn move_offer(move: sortable.Move<Size>) {
-    var offers = copy wording.offers
-    move.apply(edit offers, offer => offer.first)
-    on.change(offers)
+    var moved = copy offers
+    move.apply(edit moved, offer => offer.first)
+    on.change(moved)
   }
 
   <Sortable
     class="offers"
-    items={wording.offers}
+    items={offers}
     id={offer => offer.first}
     name={offer => copy offer.quote}
     label="Passages, in the order that they would go"
     on.move={move_offer(value)}
   >
     view row(offer) {
-      index = wording.offers.find(offer) else return
+      index = offers.find(offer) else return
       <div class="offer">
         <b class="cut">{index + 1}</b>
         <q>{offer.quote}</q>
@@ -128,7 +129,7 @@ pub view OfferList(wording: Wording, on.change: List<Passage>) {
           type="button"
           class="ghost icon small"
           aria-label="Keep “{offer.quote}”"
-          on.click={on.change(wording.offers.filter(it => it != offer))}
+          on.click={on.change(offers.filter(it => it != offer))}
         >
           <Icon name={icons.x}/>
         </button>

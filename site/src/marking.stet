@@ -2,7 +2,8 @@
 import diff
 import ../../share/punctuation
 import ../../share/wording
-import ../../share/wording { Passage }
+import ../../share/wording { Marked, Passage, Wording }
+import ../../share/words
 import ../../share/words { Token }
 
 // Returns the passage between two tokens, which may come in either order.
@@ -35,6 +36,37 @@ fn starts_sentence(tokens: [Token], at: Size) -> Bool {
   previous = tokens.get(at - 1) else return true
   previous.paragraph != tokens[at].paragraph
     or (previous.is_stop and previous.text.chars.list().any(c => c is '.' | '!' | '?'))
+}
+
+// Returns what a form previews and sends. `saved` is the notice that it's revising, which reads as
+// it did until it's changed. Otherwise the first release's passages are tidied as new ones are.
+pub fn to_send(written: Wording, saved: Wording?) -> Wording {
+  claim if saved == written { result == written }
+  claim result.text == written.text and result.offers.size == written.offers.size
+  claim every i, offer in written.offers {
+    result.offers[i] == Passage { ..offer, marked: result.offers[i].marked }
+  }
+
+  if saved == written { return written }
+  tokens = words.split(written.text)
+  offers = written.offers.map(offer => Passage { ..offer, marked: how_marked(tokens, offer) })
+  if wording.problem_with(tokens, offers) is none { Wording { ..written, offers } } else { written }
+}
+
+// If it wasn't recorded, a passage was marked by its words if clicking those would give it.
+fn how_marked(tokens: [Token], offer: Passage) -> Marked {
+  if offer.marked is not :unrecorded { return offer.marked }
+  own = tokens.filter(token => offer.covers(token.at) and punctuation.is_word(token))
+  (some(first), some(last)) = (own.first(), own.last()) else return :exactly
+
+  // It didn't take its stop if another passage had that.
+  ends = (offer.first, offer.last)
+  clicked = with_its_stop(tokens, [], first.at, last.at)
+  if ends == (first.at, last.at) or ends == (clicked.first, clicked.last) {
+    :by_words
+  } else {
+    :exactly
+  }
 }
 
 // Returns where each passage is after an edit. One whose own words were edited is dropped, since

@@ -44,3 +44,20 @@ test "a mark is dropped if its words are edited, or are all that's left" {
 test "a mark doesn't jump to the same words somewhere else" {
   expect carried("Dear Bo and dear wife of Bo.", ["Bo"], "Dear Al and dear wife of Bo.").is_empty()
 }
+
+// Returns how each of these is taken to have been marked, when the first release saved it.
+fn guessed(text: Str, quotes: [Str]) -> List<Marked> {
+  offers = find_all(words.split(text), quotes).map(it => Passage { ..it, marked: :unrecorded })
+  written = Wording { section: :deaths, heading: "DAY, Meg", text, offers }
+  to_send(written, none).offers.map(offer => offer.marked)
+}
+
+test "an old passage keeps any punctuation that only a click could have given it" {
+  text = "Meg, aged 84; at home. No flowers. Ask Al, please."
+  expect guessed(text, [", aged 84", "No flowers.", "please"]) == [:by_words, :by_words, :by_words]
+  expect guessed(text, [", aged 84;", "at home.", ", please."]) == [:exactly, :exactly, :exactly]
+  expect guessed("Meg – Al", ["–"]) == [:exactly]
+
+  // Tidying this would leave nothing to print.
+  expect guessed("Meg –", ["Meg"]) == [:unrecorded]
+}

@@ -9,9 +9,11 @@ import ./marker { Marker, OfferList }
 import ./marking
 import ./set_notice { Galley }
 
-// `children` is the end of the last step, with the form's buttons.
-pub view NoticeFields(edit draft: Draft<Submission>, children: view()) {
-  live wording = so_far(@draft.wording)
+// `saved` is the wording that's being revised. `children` is the end of the last step, with the
+// form's buttons.
+pub view NoticeFields(edit draft: Draft<Submission>, saved: Wording?, children: view()) {
+  live written = so_far(@draft.wording)
+  live wording = marking.to_send(@written, saved)
 
   <div class="with-galley">
     <section class="step">
@@ -24,11 +26,15 @@ pub view NoticeFields(edit draft: Draft<Submission>, children: view()) {
         "If the page is full, the editor may cut the passages that you mark, starting with the first. Nothing else can be cut, and you needn't mark any."
       </p>
       if @draft.wording.text.value() is some(text) {
-        <Marker text={text} offers={@wording.offers} on.change={@draft.wording.offers.set(value)}/>
+        <Marker text={text} offers={@written.offers} on.change={@draft.wording.offers.set(value)}/>
       }
       if not @wording.offers.is_empty() {
         <h3 class="label">"The order they would go in"</h3>
-        <OfferList wording={@wording} on.change={@draft.wording.offers.set(value)}/>
+        <OfferList
+          offers={@written.offers}
+          wording={@wording}
+          on.change={@draft.wording.offers.set(value)}
+        />
       }
     </section>
     <Preview
@@ -47,6 +53,12 @@ pub view NoticeFields(edit draft: Draft<Submission>, children: view()) {
       children()
     </section>
   </div>
+}
+
+// A form calls this just before it sends, so that what's sent is what the preview showed.
+pub fn settle_offers(edit draft: Draft<Submission>, saved: Wording?) {
+  written = draft.wording.value() else return
+  draft.wording.offers.set(marking.to_send(written, saved).offers)
 }
 
 view WordingFields(edit draft: Draft<Wording>) {

@@ -6,7 +6,7 @@ import ../../src/account
 import ../../src/notices { Issue, OwnNotice, Submission }
 import ./edition_name { edition_name }
 import ./layout { Shell }
-import ./notice_fields { NoticeFields }
+import ./notice_fields { NoticeFields, settle_offers }
 
 view NewNoticeScreen() at "/notices/new" in Shell {
   live issues = await Server.notices.open_issues()
@@ -51,13 +51,14 @@ view SendingForm(issues: List<Issue>, name: Str, earlier: Submission?) {
     edits={edit @draft}
     key={1}
     on.submit={
+      settle_offers(edit @draft, none)
       id = await Server.notices.send(form)
       form.reset()
       router.push("/notices/{id}")
     }
   >
     <drafts.Autosave name="new notice"/>
-    <NoticeFields draft={edit @draft}>
+    <NoticeFields draft={edit @draft} saved={none}>
       <EditionChoice issues={issues}/>
       <div class="row">
         <button class="primary">"Send to the editor"</button>
@@ -116,12 +117,13 @@ view RevisionForm(notice: OwnNotice) {
     edits={edit @draft}
     key={notice.id}
     on.submit={
+      settle_offers(edit @draft, notice.submission.wording)
       await Server.notices.revise(notice.id, form)
       router.push("/notices/{notice.id}")
     }
   >
     <drafts.Autosave name="revision"/>
-    <NoticeFields draft={edit @draft}>
+    <NoticeFields draft={edit @draft} saved={notice.submission.wording}>
       <div class="row">
         <button class="primary" disabled={notice.issue.is_closed}>"Send the revision"</button>
         <button
