@@ -32,13 +32,20 @@ def wait_for_server():
     raise SystemExit("the server didn't start")
 
 
+def word(at):
+    """Each passage begins a sentence, and is followed by a comma that has to go with it."""
+    return f"N{at:03}" + {4: ".", WORDS_IN_A_PASSAGE - 1: ",", 19: "."}.get(at % 20, "s")
+
+
 def longest_wording(number):
-    words = [f"w{at:04}" for at in range(WORDS)]
+    words = [word(at) for at in range(WORDS)]
     offers = []
-    for first in range(0, PASSAGES * 20, 20):
-        quoted = words[first : first + WORDS_IN_A_PASSAGE]
-        offers.append({"first": first, "last": first + len(quoted) - 1, "quote": " ".join(quoted)})
-    text = " ".join(words) + "."
+    for start in range(0, PASSAGES * 20, 20):
+        first = start + sum(not it.endswith("s") for it in words[:start])  # A stop is a token too.
+        quote = " ".join(words[start : start + WORDS_IN_A_PASSAGE]).rstrip(",")
+        last = first + WORDS_IN_A_PASSAGE
+        offers.append({"first": first, "last": last, "quote": quote, "marked": "by_words"})
+    text = " ".join(words) + "!"
     assert len(text) == 1500
     return {"section": "deaths", "heading": f"Notice {number}", "text": text, "offers": offers}
 
@@ -73,9 +80,9 @@ def fit_and_close():
 
     proof = call("closing/page_proof", edition_id=edition)
     call("closing/close", edition_id=edition, seen=proof)
-    kept = [f"w{at:04}" for at in range(WORDS) if at >= PASSAGES * 20 or at % 20 >= WORDS_IN_A_PASSAGE]
+    kept = [word(at) for at in range(WORDS) if at >= PASSAGES * 20 or at % 20 >= WORDS_IN_A_PASSAGE]
     printed = ["".join(notice["setting"]["body"]) for column in proof["columns"] for notice in column]
-    assert printed == [" ".join(kept) + "."] * NOTICES
+    assert printed == [" ".join(kept) + "!"] * NOTICES
 
 
 settings = {"ADMIN_EMAIL": "admin@example.com", "ADMIN_PASSWORD": "a-long-password"}
