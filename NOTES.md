@@ -24,7 +24,7 @@
 **Writing**
 - A notice has one of seven sections, a heading of up to 80 characters and a text of up to 1,500. It can offer up to 12 passages.
 - A passage is whole words, with any punctuation that's marked with them. Passages can't overlap, the heading is never cut, and at least one word has to stay.
-- Cutting a passage that was marked by its words tidies the punctuation there, whatever else has gone. A sentence keeps its closing mark as long as it keeps a word, even if that mark was inside a passage. No mark is left at the start of a sentence or paragraph, or against another. Of two commas or the like, the later one stays. No capital changes, and nothing is added.
+- Cutting a passage that was marked by its words tidies the punctuation there, whatever else has gone. A sentence keeps its closing mark as long as it keeps a word, even if that mark was inside a passage. No mark is left at the start of a sentence or paragraph, or against another, and no comma is left to end a paragraph. Of two commas or the like, the later one stays. No capital changes, and nothing is added.
 - If the sender clicked punctuation at either end of a passage, all that it holds goes when it's cut, and no sooner.
 - A notice that was sent before punctuation was tidied reads as it did, until its sender revises it. A revision or a copy of it is tidied, as the form shows. Its punctuation then counts as clicked only where clicking words couldn't have marked it.
 - Editing a marked word removes that mark. Other marks stay on their words.

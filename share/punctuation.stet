@@ -171,22 +171,18 @@ pub fn left(tokens: [Token], offers: [Passage], cuts: Size) -> Set<Token> {
   for end in 1..=all.size {
     invariant start < end
 
-    if all.get(end) is some(next)
-        and not next.is_uncut_word()
-        and next.token.paragraph == all[start].token.paragraph {
-      continue
-    }
-
-    for token in left_in(all[start..end]) { marks.add(token) }
+    ends_paragraph = all.get(end)?.token.paragraph != all[start].token.paragraph
+    if not ends_paragraph and not all[end].is_uncut_word() { continue }
+    for token in left_in(all[start..end], ends_paragraph) { marks.add(token) }
     start = end
   }
 
   marks
 }
 
-fn left_in(stretch: [Piece]) -> List<Token> {
+fn left_in(stretch: [Piece], ends_paragraph: Bool) -> List<Token> {
   is_tidied = stretch.any(piece => piece.fate is :cut | :cut_unless_needed)
-  chosen = chosen_mark(stretch)
+  chosen = chosen_mark(stretch, ends_paragraph)
   var marks = List<Token>()
   for at, piece in stretch {
     if piece.role is :word { continue }
@@ -208,9 +204,14 @@ fn left_in(stretch: [Piece]) -> List<Token> {
 
 // Where words have gone, one mark at most follows the word before them. That's the end of its
 // sentence, even from inside a passage, or else the last pause that's uncut.
-fn chosen_mark(stretch: [Piece]) -> Size? {
+fn chosen_mark(stretch: [Piece], ends_paragraph: Bool) -> Size? {
   if not stretch[0].is_uncut_word() { return none }
-  stretch.find_where(it => it.role is :ending and (it.is_uncut() or it.fate is :cut_unless_needed))
+  needed =
+    stretch.find_where(it => it.role is :ending and (it.is_uncut() or it.fate is :cut_unless_needed))
     else stretch.find_where(it => it.role is :pause and it.fate is :reserved)
-    else stretch.find_last_where(it => it.role is :pause and it.is_uncut())
+  if needed is not none { return needed }
+
+  // A paragraph only ends with a pause if its sender ended it with one.
+  pause = try stretch.find_last_where(it => it.role is :pause and it.is_uncut())
+  if ends_paragraph and stretch[pause..].any(it => it.role is :word) { none } else { pause }
 }

@@ -91,6 +91,9 @@ fn expect_punctuated(notice: [Word], kept: [Int], printed: Str) {
       expect between == written[0].typed or (is_last and between.trim() == written[0].typed.trim())
     } else if in_paragraph.first_where(it => not it.closing.is_empty()) is some(ending) {
       expect marks_in(between) == ending.closing
+    } else if paragraph_end is not none or is_last {
+      expect marks_in(between).is_empty()
+        or marks_in(between) == marks_in(in_paragraph[in_paragraph.size - 1].typed)
     } else {
       expect marks_in(between).is_empty()
         or in_paragraph.any(it => marks_in(it.typed) == marks_in(between))
@@ -139,6 +142,17 @@ test "a passage that runs past the end of a sentence leaves it its closing mark"
     == "A son! we hear."
   expect cut("Died at home.\nFuneral on Friday.", ["at home.\nFuneral"]) == "Died.\non Friday."
   expect cut("Died at home. No flowers. Ask Al.", ["at home. No flowers"]) == "Died. Ask Al."
+}
+
+test "no comma is left at the end of a paragraph, unless it was written there" {
+  expect cut("Love from Ann, Bo", ["Bo"]) == "Love from Ann"
+  expect cut("Sleep well, Nan,\nand rest.", ["Nan"]) == "Sleep well,\nand rest."
+
+  // "Why? Ann" takes the comma after it, and so "Bo" can't, even once that's kept after all.
+  text = "Why? Ann, Bo, Cy\nDi, and all"
+  offers = clicked(words.split(text), ["Why? Ann", "Bo", "Cy\nDi"])[1..].map(it => copy it)
+  expect Wording { section: :deaths, heading: "DAY, Meg", text, offers }.text_after(2)
+    == cut(text, ["Bo", "Cy\nDi"])
 }
 
 test "a quotation's own punctuation is treated as any other" {
