@@ -1,22 +1,19 @@
 # Notes
 
 ## Open questions about the spec
-- **What "runs over"?** "How many lines each runs over" could mean each notice or each column. A notice has no space of its own here, so it's each column. The lines that fall below a column's foot are shown there.
-- **What are the "smallest" cuts?** We count words. The proposal is the one that makes the column fit with the fewest words lost, even if one family then loses more than another. The editor can choose other permitted cuts.
-- **What if a notice can't fit even when it's cut?** The spec has no way out, so the editor can leave a notice out, and has to give its sender a reason.
-- **Is a new phone number a revision?** We say no, since nothing that's printed changes. A change to the section, the heading, the words, the passages or their order is one.
+None.
 
 ## Rules that must always hold
 **A reader** is anyone who has joined. They send notices, and can see, revise and withdraw their own. **An editor** can also open editions, see every notice and its contact details, arrange, cut or leave out notices, see the proof and close an edition. **An admin** is an editor who can also give roles. **A visitor** can only sign in or join.
 
-1. A printed notice is its sender's own words, minus only passages that they offered, taken in their order.
+1. A printed notice is its sender's own words, minus only passages that they offered, taken in their order. It's exactly what they could read for that number of cuts before they sent it.
 2. Nobody but its sender can change a notice's words or passages, or withdraw it.
 3. Only an editor can approve, place, cut or leave out a notice, or open, change or close an edition.
 4. No cut is made unless it saves a line.
 5. A revised notice loses its cuts, and isn't printed until an editor has approved it again.
 6. An editor never approves or cuts a version of a notice that their screen hadn't shown.
 7. An edition closes only when every column fits, and each of its notices is approved or left out.
-8. After closing, nothing about an edition or its notices changes, and it takes no new ones.
+8. After closing, nothing about an edition or its notices changes, and it takes no new ones. Its proof never changes, even in a later release.
 9. A reader sees only their own notices.
 10. Contact details never appear on the proof.
 
@@ -27,6 +24,7 @@
 - Cutting a passage that was marked by its words tidies the punctuation there, whatever else has gone. A sentence keeps its closing mark as long as it keeps a word, even if that mark was inside a passage. No mark is left at the start of a sentence or paragraph, or against another, and no comma is left to end a paragraph. Of two commas or the like, the later one stays. No capital changes, and nothing is added.
 - If the sender clicked punctuation at either end of a passage, all that it holds goes when it's cut, and no sooner.
 - A notice that was sent before punctuation was tidied reads as it did, until its sender revises it. A revision or a copy of it is tidied, as the form shows. Its punctuation then counts as clicked only where clicking words couldn't have marked it.
+- A change to the section, the heading, the words, the passages or their order is a revision. A new phone number isn't.
 - Editing a marked word removes that mark. Other marks stay on their words.
 - Extra spaces and blank lines are dropped. A new line begins a paragraph.
 - An edition takes new notices until it closes or its day has passed, in UTC. A reader can send 30 for one edition.
@@ -42,6 +40,7 @@
 - A page has 1 to 5 columns of 10 to 200 lines. That can change until it closes, but a column that has notices can't be dropped. There's one real edition to a day.
 - Putting a waiting or left-out notice on the page approves it. Taking one off restores its words, and moving it between columns doesn't.
 - A revised notice keeps its place on the page, and nothing is proposed for its column until it's approved. Revising one that was left out returns it to those that are waiting.
+- Overrun is counted by column. The proposal is the one that makes a column fit with the fewest words lost, even if one family then loses more than another. The editor can choose other permitted cuts, or leave a notice out with a reason.
 - A proposal adds to the cuts that have been accepted, and never swaps one for another. If no cuts are enough, it's those that come closest. When a column has room again, the proposal is to put words back.
 - A sender is emailed when their notice is left out, and at closing if it's printed. A closed edition can't be reopened.
 - An open edition can be removed only if nobody else has a notice in it.
