@@ -206,9 +206,9 @@ fn left_in(stretch: [Piece], ends_paragraph: Bool) -> List<Token> {
 // sentence, even from inside a passage, or else the last pause that's uncut.
 fn chosen_mark(stretch: [Piece], ends_paragraph: Bool) -> Size? {
   if not stretch[0].is_uncut_word() { return none }
-  needed =
-    stretch.find_where(it => it.role is :ending and (it.is_uncut() or it.fate is :cut_unless_needed))
-    else stretch.find_where(it => it.role is :pause and it.fate is :reserved)
+  needed = stretch.find_where(
+    it => it.role is :ending and (it.is_uncut() or it.fate is :cut_unless_needed)
+  ) else stretch.find_where(it => it.role is :pause and it.fate is :reserved)
   if needed is not none { return needed }
 
   // A paragraph only ends with a pause if its sender ended it with one.

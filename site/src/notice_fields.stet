@@ -11,7 +11,7 @@ import ./set_notice { Galley }
 
 // `saved` is the wording that's being revised. `children` is the end of the last step, with the
 // form's buttons.
-pub view NoticeFields(edit draft: Draft<Submission>, saved: Wording?, children: view()) {
+pub view NoticeFields(edit draft: Draft<Submission>, saved: read Wording?, children: view()) {
   live written = so_far(@draft.wording)
   live wording = marking.to_send(@written, saved)
 
@@ -56,7 +56,7 @@ pub view NoticeFields(edit draft: Draft<Submission>, saved: Wording?, children: 
 }
 
 // A form calls this just before it sends, so that what's sent is what the preview showed.
-pub fn settle_offers(edit draft: Draft<Submission>, saved: Wording?) {
+pub fn settle_offers(edit draft: Draft<Submission>, saved: read Wording?) {
   written = draft.wording.value() else return
   draft.wording.offers.set(marking.to_send(written, saved).offers)
 }
