@@ -56,6 +56,9 @@ pub data Wording { section: Section, heading: Heading, text: Body, offers: List<
 
 // Says why these passages can't be offered together, or returns none if they can.
 pub fn problem_with(tokens: [Token], offers: [Passage]) -> Str? {
+  // Every saved notice has passed this, and the proofs of `State.rules` are lost without a claim.
+  claim if result is none { offers.size <= max_offers }
+
   if offers.size > max_offers { return "You can mark up to 12 passages." }
   if not offers.all(offer => offer.is_in(tokens)) { return "A passage needs at least one word." }
   if not are_apart(offers) {

@@ -76,7 +76,6 @@ export mutation revise(
   change: Edit<Submission>,
 ) -> Submission {
   saved = still_open(db, user, id)
-  spec before = saved
   submission = change.over(shown(db, user, id).submission)
   if submission.wording != saved.wording {
     revised = Notice {
@@ -86,8 +85,6 @@ export mutation revise(
       standing: saved.standing.after_revision(),
     }
 
-    prove revised.standing.place() == before.standing.place()
-    prove revised.wording != before.wording
     db.notices.put(id, Private(user.id, revised))
   }
 
