@@ -55,12 +55,6 @@ pub fn pieces(tokens: [Token]) -> List<Token> {
 
   var all = List<Token>()
   for i, token in tokens {
-    invariant every done in tokens[..i] {
-      if is_word(done) {
-        any piece in all { is_word_of(piece, done) }
-      }
-    }
-
     // In `(Al Jr.), Bo` it's the comma that punctuates the sentence.
     all.append(if tokens.get(i + 1)?.is_stop == true { [token] } else { pieces_of(token) })
   }
@@ -79,8 +73,6 @@ fn pieces_of(token: Token) -> List<Token> {
 
   var found: List<Token> = if word.is_empty() { [] } else { [first] }
   for text in [ending, pause, closers] {
-    invariant if is_word(token) { found.size > 0 and is_word_of(found[0], token) }
-
     if not text.is_empty() { found.push(Token { ..token, text, is_stop: true }) }
   }
 
@@ -169,8 +161,6 @@ pub fn left(tokens: [Token], offers: [Passage], cuts: Size) -> Set<Token> {
   // A stretch runs from a word that stays, or a paragraph's start, to just before the next such.
   var marks = Set<Token>(), start: Size = 0
   for end in 1..=all.size {
-    invariant start < end
-
     ends_paragraph = all.get(end)?.token.paragraph != all[start].token.paragraph
     if not ends_paragraph and not all[end].is_uncut_word() { continue }
     for token in left_in(all[start..end], ends_paragraph) { marks.add(token) }

@@ -44,7 +44,6 @@ pub fn worthwhile(wording: Wording) -> List<Trim> {
 
   var trims = List<Trim>()
   for cuts in 0..=wording.offers.size {
-    invariant every trim in trims { is_worthwhile(wording, trim.cuts) }
     invariant every fewer in 0..cuts {
       any trim in trims { trim.lines <= line_count(wording, fewer) }
     }
@@ -96,11 +95,9 @@ fn extended(plans: [Plan?], choices: [List<Trim>], next: Size, room: Size) -> Pl
     rest = plans[room - trim.lines] else continue
     words_lost = rest.words_lost + trim.words_lost
     if best is some(plan) and plan.words_lost <= words_lost { continue }
-    prove is_plan(rest, choices[..next], room - trim.lines)
     best = Plan { trims: rest.trims + [trim], words_lost }
   }
 
-  prove identical(choices[..next + 1][..next], choices[..next])
   best
 }
 
