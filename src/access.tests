@@ -1,4 +1,4 @@
-import calls { Seen }
+import calls { Edit, Seen }
 import server/access_test { Customer }
 import server/request_search
 import server/scenarios { anonymous }
@@ -9,9 +9,10 @@ import ../share/wording { offering }
 import ./account { joined, signed_in }
 import ./editions { march, open_edition }
 import ./main { play }
-import ./notices { Submission, revise_notice, send_notice, submission }
+import ./notices { Submission, meg, revise_notice, send_notice, short, submission }
 import ./people { invited }
-import ./desk
+import ./cuts
+import ./desk { Office, lay_out_all }
 
 // This fails if a user can see or change what's another's, or use what's only for editors. It finds
 // each export by itself. What's meant for everyone is listed here.
@@ -58,6 +59,49 @@ test "another reader can't tell what a notice says, or how to reach its sender" 
       () => ann.post_call(Server.notices.send(one, friday)),
       () => ann.post_call(Server.notices.send(other, friday)),
     )
+  })
+}
+
+test "another reader can't tell that a notice exists" with scenarios {
+  set_time_limit(5m)
+  two_worlds.run(play, worlds => {
+    (office, bo) = (Office(PageSize { columns: 1, depth: 10 }), joined("bo"))
+    earlier = send_notice(bo, office.friday)
+    _ = worlds.secretly(
+      owner: office.ann,
+      outsiders: [bo, anonymous()],
+      () => office.ann.post_call(Server.notices.send(submission(meg()), office.friday)),
+    )
+
+    // Bo's notices come before and after Ann's, and the page is laid out around hers.
+    _ = send_notice(bo, office.friday, short())
+    lay_out_all(office.editor, office.friday)
+    office.editor.send(Server.cuts.choose(office.seen(earlier), 2))
+  })
+}
+
+type Event = moved_above | moved_across | taken_off | left_out | cut | revised | withdrawn
+
+test "another reader can't tell where a notice is, how it's cut or what becomes of it"
+    with scenarios {
+  set_time_limit(5m)
+  event = each(Event.moved_above, :moved_across, :taken_off, :left_out, :cut, :revised, :withdrawn)
+  two_worlds.run(play, worlds => {
+    // Bo's notice is above Ann's, and their column is a line over. Each event changes one of those.
+    (office, bo) = (Office(PageSize { columns: 2, depth: 12 }), joined("bo"))
+    bos = Office { ..office, ann: bo }.placed(meg(), 0)
+    anns = office.placed(meg(), 0)
+    (editor, seen) = (copy office.editor, office.seen(anns))
+    revision = Edit.of(submission(meg()), submission(short()))
+    _ = worlds.secretly(owner: editor, outsiders: [bo, anonymous()], () => match event {
+      :moved_above => editor.post_call(Server.desk.place(seen, 0, bos))
+      :moved_across => editor.post_call(Server.desk.place(seen, 1, none))
+      :taken_off => editor.post_call(Server.desk.take_off(seen))
+      :left_out => editor.post_call(Server.desk.leave_out(seen, "No room."))
+      :cut => editor.post_call(Server.cuts.choose(seen, 2))
+      :revised => office.ann.post_call(Server.notices.revise(anns, revision))
+      :withdrawn => office.ann.post_call(Server.notices.withdraw(anns, Seen.of(meg())))
+    })
   })
 }
 

@@ -36,6 +36,11 @@ pub fn Office.column(self, index: Int) -> List<Text> {
   columns.column(@entries(), index).map(entry => copy entry.id)
 }
 
+pub fn lay_out_all(editor: TestClient, edition_id: Str) {
+  versions = editor.send(Server.desk.desk(edition_id)).entries.map(entry => entry.version())
+  editor.send(Server.desk.lay_out(edition_id, Seen.of(versions)))
+}
+
 test "an editor moves notices within a column, across, and off the page" {
   play(() => {
     office = Office()
