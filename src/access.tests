@@ -1,7 +1,7 @@
 import calls { Edit, Seen }
 import server/access_test { Customer }
 import server/request_search
-import server/scenarios { anonymous }
+import server/scenarios { TestClient, anonymous }
 import server/two_worlds
 import ../share/columns { Version }
 import ../share/page_size { PageSize }
@@ -10,8 +10,9 @@ import ./account { joined, signed_in }
 import ./editions { march, open_edition }
 import ./main { play }
 import ./notices { Submission, meg, revise_notice, send_notice, short, submission }
-import ./people { invited }
-import ./cuts
+import ./people { id_of, invited }
+import ./closing { close_edition }
+import ./cuts { proposal_for }
 import ./desk { Office, lay_out_all }
 
 // This fails if a user can see or change what's another's, or use what's only for editors. It finds
@@ -124,12 +125,11 @@ fn set_up_users(name: Str) -> Customer {
   expect signed_out.post("/_calls/sign_out", "").status() == 204
   ((clerk, _), (leaver, leaver_id)) =
     (invited("clerk-{name}", :editor), invited("left-{name}", :editor))
-  day = march(5 + admin.send(Server.editions.list()).size)
-  edition_id = admin.send(Server.editions.open(day, PageSize { columns: 2, depth: 20 }))
-  wording = offering("From {name}", "Thanks to {name}, and to all.", [", and to all"])
-  id = send_notice(user, edition_id, wording)
-  revise_notice(user, id, offering("From {name}", "Thanks, and love, to {name}.", [", and love,"]))
-  admin.send(Server.desk.place(Seen.of(Version { id, revision: 2 }), 0, none))
+  admin.send(Server.people.invite("New", "new-{name}@example.com", :editor))
+  admin.send(Server.people.set_role(id_of(admin, "new-{name}"), :reader))
+  fill_edition(name, user, admin)
+  leave_empty_page(name, user, admin)
+  close_edition(new_edition(admin, user))
   Customer {
     people: [user],
     staff: [copy admin, copy clerk],  // They may see every user's data.
@@ -140,4 +140,33 @@ fn set_up_users(name: Str) -> Customer {
     refused: [(signed_out, "/_calls/account/my_name"), (clerk, only_for_admins)],
     leavers: [(leaver, admin.new_call(Server.people.set_disabled(leaver_id, true)))],
   }
+}
+
+fn new_edition(editor: TestClient, user: TestClient) -> Office {
+  day = march(5 + editor.send(Server.editions.list()).size)
+  friday = editor.send(Server.editions.open(day, PageSize { columns: 1, depth: 10 }))
+  Office { editor, ann: user, friday }
+}
+
+// Only an empty page can be laid out, so this empties it again for a search to do that too.
+fn leave_empty_page(name: Str, user: TestClient, editor: TestClient) {
+  office = new_edition(editor, user)
+  id = send_notice(user, office.friday, offering("To {name}", "With love to {name}.", []))
+  lay_out_all(editor, office.friday)
+  editor.send(Server.desk.take_off(office.seen(id)))
+}
+
+// Fills and cuts a page, and leaves it ready to close.
+fn fill_edition(name: Str, user: TestClient, editor: TestClient) {
+  office = new_edition(editor, user)
+  wording = offering("From {name}", "Thanks to {name}, and to all.", [", and to all"])
+  id = send_notice(user, office.friday, wording)
+  revise_notice(user, id, offering("From {name}", "Thanks, and love, to {name}.", [", and love,"]))
+  editor.send(Server.desk.place(Seen.of(Version { id, revision: 2 }), 0, none))
+
+  // With this one the column is a line over, and it can lose two.
+  long = offering("For {name}", "One.\nTwo.\nThree.\nFour.\nFive.", ["Two.", "Four."])
+  longs = office.placed(long, 0)
+  editor.send(Server.cuts.accept(office.friday, 0, proposal_for(office, 10)))
+  expect office.entry(longs).standing.cuts() == 1
 }

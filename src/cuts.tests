@@ -25,7 +25,7 @@ pub fn crowded(depth: Depth) -> (Office, Text, Text) {
 
 fn Office.cut(self, id: Str, cuts: Size) { @editor.send(Server.cuts.choose(@seen(id), cuts)) }
 
-fn proposal_for(office: Office, depth: Int) -> Seen<List<Change>> {
+pub fn proposal_for(office: Office, depth: Int) -> Seen<List<Change>> {
   Seen.of(proposal.for_column(columns.column(office.entries(), 0), depth))
 }
 
