@@ -1,11 +1,13 @@
 import calls { Edit }
 import tasks
 import server/scenarios { kill, start }
+import ../share/standing { Order, Place, Standing }
+import ../share/wording { offering_quotes }
 import ./cuts { crowded }
 import ./desk { Office, decisions }
 import ./main { play }
 import ./notices { Submission, meg, revise_notice, send_notice, short, submission }
-import ./editions
+import ./editions { march }
 
 with scenarios
 
@@ -98,4 +100,39 @@ test "of a revision and a closing that race, exactly one happens" {
       expect read_proof(office).is_closed == (office.entry(megs).wording == meg())
     })
   })
+}
+
+// Returns a notice of one line, under its id as a heading.
+fn one_liner(id: Text, section: Section, standing: Standing) -> Entry {
+  Entry { id, revision: 1, wording: offering_quotes(section, id, "Text.", []), standing }
+}
+
+fn standing_at(column: Size, order: Order) -> Standing { :approved(Place { column, order }, 0) }
+
+// share/as_printed.tests does the same for each notice's lines, and says what to do if this fails.
+test "a closed edition's notices are in the same order, under the same names and rules, as ever" {
+  entries = [
+    one_liner("a", :thanks, standing_at(1, [2])),
+    one_liner("b", :deaths, standing_at(0, [2, 0])),
+    one_liner("c", :deaths, standing_at(0, [10])),
+    one_liner("d", :births, :left_out("No room.")),
+    one_liner("e", :deaths, standing_at(0, [2])),
+    one_liner("f", :births, standing_at(0, [2, -1])),
+    one_liner("g", :deaths, standing_at(1, [-1])),
+    one_liner("h", :thanks, standing_at(1, [2])),
+  ]
+
+  // The first column is exactly full.
+  size = PageSize { columns: 3, depth: 15 }
+  proof = proof_of(Edition { date: march(5), size, closed_at: Moment.epoch() }, entries)
+  expect proof.obstacles.is_empty()
+  expect proof.columns.map(column => column.map(as_drawn).join(" "))
+    == ["Deaths/2 e Births/2 f Deaths/2 b rule/1 c", "Deaths/2 g Thanks/2 a rule/1 h", ""]
+  expect Section.all.map(section => Text(section.title)).join(", ")
+    == "Births, Engagements, Marriages, Anniversaries, Deaths, In Memoriam, Thanks"
+}
+
+fn as_drawn(notice: PrintedNotice) -> Text {
+  above = if notice.divider is :rule { "rule" } else { notice.section.title }
+  "{above}/{notice.divider.lines} {notice.setting.heading.join("")}"
 }
