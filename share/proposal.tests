@@ -1,5 +1,6 @@
 import ./standing { Place }
-import ./wording { offering }
+import ./typeset
+import ./wording { Passage, Wording, offering }
 
 const top = Place { column: 0, order: [] }
 
@@ -84,4 +85,85 @@ test "no permitted cuts fit better than the proposal, or as well for fewer words
   for a in 0..=stack[0].wording.offers.size {
     for b in 0..=stack[1].wording.offers.size { expect best <= outcome(stack, [a, b], depth) }
   }
+}
+
+// `accepted` picks among the cuts that an editor could have accepted.
+data Drawn { phrases: [Phrase; 3], is_birth: Bool, is_tidied: Bool, accepted: Few }
+type Column = List<Drawn> where 1 <= it.size <= 4
+
+fn lines_after(wording: Wording, cuts: Size) -> Int { typeset.set(wording, cuts).lines() }
+
+fn saves_a_line(wording: Wording, cuts: Size) -> Bool {
+  List
+    .filled_by(cuts, fewer => lines_after(wording, fewer))
+    .all(it => it > lines_after(wording, cuts))
+}
+
+fn drawn_entry(id: Text, drawn: Drawn) -> Entry {
+  texts = List.filled_by(3, i => "p{i}{" word".repeat(drawn.phrases[i].words)}")
+  offered = List.filled_by(3, i => i).filter(i => drawn.phrases[i].turn is not none)
+  quotes = offered.sorted_by(i => drawn.phrases[i].turn else 0).map(i => texts[i][..])
+  var wording = offering("Name", "Kept, {texts[0]} – {texts[1]}.\n{texts[2]}.", quotes)
+  if drawn.is_birth { wording.section = :births }
+  if drawn.is_tidied {
+    wording.offers = wording.offers.map(offer => Passage { ..offer, marked: :by_words })
+  }
+
+  possible = List.filled_by(quotes.size + 1, cuts => cuts).filter(it => saves_a_line(wording, it))
+  Entry {
+    id,
+    revision: 1,
+    wording,
+    standing: :approved(top, possible[drawn.accepted % possible.size]),
+  }
+}
+
+// Returns how many lines run over, and how many words are missing from what's printed.
+fn as_printed(stack: [Entry], cuts: [Size], depth: Int) -> (Int, Int) {
+  cut = List.filled_by(stack.size, i => Entry { ..stack[i], standing: :approved(top, cuts[i]) })
+  lost =
+    cut.sum(it => words_in(it.wording.text) - words_in(it.wording.text_after(it.standing.cuts())))
+  (max(0, columns.height(cut) - depth), lost)
+}
+
+fn words_in(text: Str) -> Int { text.words().list().count(word => word[0] is 'p' | 'w') }
+
+// A column that's over can only lose more, and one that fits can only get words back.
+fn permitted(stack: [Entry], is_over: Bool) -> List<List<Size>> {
+  var ways: List<List<Size>> = [[]]
+  for entry in stack {
+    own = List.filled_by(entry.wording.offers.size + 1, cuts => cuts).filter(cuts => {
+      if is_over { cuts >= entry.standing.cuts() } else { cuts <= entry.standing.cuts() }
+    })
+
+    ways = ways.flat_map(way => own.map(cuts => way + [cuts]))
+  }
+
+  ways
+}
+
+type Spare = Int where -6 <= it <= 6
+
+test "whatever has been accepted, no cuts or words put back do better than the proposal" (
+  column: Column,
+  spare: Spare,
+) {
+  stack = List.filled_by(column.size, i => drawn_entry("{i}", column[i]))
+  depth = columns.height(stack) + spare
+  var cuts = stack.map(entry => entry.standing.cuts())
+  for change in for_column(stack, depth) {
+    at = stack.find_where(entry => entry.version() == change.version) else never
+    (wording, from, to) = (stack[at].wording, cuts[at], change.to.cuts)
+    expect from == stack[at].standing.cuts() and from != to and saves_a_line(wording, to)
+
+    // The desk shows these two figures.
+    expect change.lines_saved() == lines_after(wording, from) - lines_after(wording, to)
+    expect change.words_cut()
+      == words_in(wording.text_after(from)) - words_in(wording.text_after(to))
+    cuts[at] = to
+  }
+
+  ways = permitted(stack, spare < 0)
+  expect ways.has(cuts)
+  expect ways.map(way => as_printed(stack, way, depth)).min() == as_printed(stack, cuts, depth)
 }
