@@ -12,6 +12,10 @@ pub fn Change.lines_saved(self) -> Int { Int(@from.lines) - @to.lines }
 pub fn Change.words_cut(self) -> Int { Int(@to.words_lost) - @from.words_lost }
 
 pub fn for_column(stack: [Entry], depth: Int) -> List<Change> {
+  // Each change is to one of these notices, and leaves it only with cuts that save a line. It cuts
+  // more if the column runs over, and otherwise puts words back.
+  claim every change in result { is_permitted(change, stack, columns.height(stack) > depth) }
+
   // A revised notice can't be cut until it's approved, and the others shouldn't pay for that.
   if stack.any(entry => entry.standing.needs_review()) { return [] }
 
@@ -19,8 +23,12 @@ pub fn for_column(stack: [Entry], depth: Int) -> List<Change> {
   choices = stack.map(entry => choices_for(entry, is_over))
   var changes = List<Change>()
   for at, to in choose(choices, depth - columns.divider_lines(stack)) {
+    invariant every change in changes { is_permitted(change, stack, is_over) }
+
     from = choices[at][0]
     if to != from {
+      prove choices[at].has(to)
+      prove trims.is_worthwhile(stack[at].wording, to.cuts) and is_onward(stack[at], to, is_over)
       changes.push(Change { version: stack[at].version(), from, to })
     }
   }
@@ -28,9 +36,27 @@ pub fn for_column(stack: [Entry], depth: Int) -> List<Change> {
   changes
 }
 
+spec fn is_permitted(change: Change, stack: [Entry], is_over: Bool) -> Bool {
+  any entry in stack {
+    change.version == entry.version()
+      and (if trims.is_worthwhile(entry.wording, change.to.cuts) returns saves { saves })
+      and is_onward(entry, change.to, is_over)
+  }
+}
+
+spec fn is_onward(entry: Entry, to: Trim, is_over: Bool) -> Bool {
+  if is_over { to.cuts > entry.standing.cuts() } else { to.cuts < entry.standing.cuts() }
+}
+
 // The notice as it stands comes first. The cuts that an editor has accepted are their decision, so
 // a proposal only adds to those, or only gives them back, and never swaps one for another.
 fn choices_for(entry: Entry, is_over: Bool) -> List<Trim> {
+  claim result.size > 0 and result[0].cuts == entry.standing.cuts()
+  claim every trim in result {
+    trim == result[0]
+      or (trims.is_worthwhile(entry.wording, trim.cuts) and is_onward(entry, trim, is_over))
+  }
+
   cuts = entry.standing.cuts()
   others = trims.worthwhile(entry.wording)
     .filter(it => if is_over { it.cuts > cuts } else { it.cuts < cuts })
@@ -39,6 +65,8 @@ fn choices_for(entry: Entry, is_over: Bool) -> List<Trim> {
 
 // If nothing makes the column fit, this gets it as close as it can.
 fn choose(choices: [List<Trim>], room: Int) -> List<Trim> {
+  claim result.size == choices.size and every at, trim in result { choices[at].has(trim) }
+
   if Size.of(room) is some(lines) and trims.kindest(choices, lines) is some(plan) {
     return plan.trims
   }

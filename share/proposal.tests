@@ -38,6 +38,12 @@ test "accepted cuts stay while the column has no room to put them back" {
   expect proposed(stack, 10) == "a→0"
 }
 
+test "an accepted cut isn't swapped for another, even one that loses fewer words" {
+  stack = [entry("a", [5], cuts: 1), entry("b", [1, 1])]
+  expect proposed(stack, 9) == ""
+  expect proposed(stack, 8) == "b→1"
+}
+
 test "a spare line goes to whoever gets the most words back" {
   expect proposed([entry("a", [2], cuts: 1), entry("b", [3], cuts: 1)], 8) == "b→0"
 }

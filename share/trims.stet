@@ -41,6 +41,12 @@ pub fn is_worthwhile(wording: Wording, cuts: Size) -> Bool {
 // Gives the whole notice first, and then each shorter one.
 pub fn worthwhile(wording: Wording) -> List<Trim> {
   claim every trim in result { is_worthwhile(wording, trim.cuts) }
+  claim every trim in result { trim.lines == line_count(wording, trim.cuts) }
+  claim every cuts in 0..=wording.offers.size {
+    if is_worthwhile(wording, cuts) {
+      any trim in result { trim.cuts == cuts }
+    }
+  }
 
   var trims = List<Trim>()
   for cuts in 0..=wording.offers.size {
