@@ -9,9 +9,31 @@ pub data Token { at: Size, text: Text, is_stop: Bool, paragraph: Int }
 pub fn split(text: Str) -> List<Token> {
   claim every i, token in result { token.at == i }
 
+  // Joined up again, the tokens are what was typed, less only extra spaces and blank lines.
+  spec paragraphs = text.lines().map(line => unicode.words(line))
+  claim joined(result) == evenly_spaced(paragraphs)
+
+  // So a word is only ever parted from its punctuation, and a cut can't take half of one.
+  claim every token in result { not token.is_stop or is_only_stops(token.text) }
+
   var tokens = List<Token>()
   for paragraph, line in text.lines() {
+    invariant joined(tokens) == evenly_spaced(paragraphs[..paragraph])
+    invariant tokens.is_empty() == joined(tokens).is_empty()
+    invariant if tokens.last() is some(last) { last.paragraph < paragraph }
+
+    spec var done = 0
     for chunk in unicode.words(line) {
+      invariant joined(tokens)
+        == with_paragraph(evenly_spaced(paragraphs[..paragraph]), paragraphs[paragraph][..done])
+      invariant tokens.is_empty() == joined(tokens).is_empty()
+      invariant if tokens.last() is some(last) {
+        if done == 0 { last.paragraph < paragraph } else { last.paragraph == paragraph }
+      } else {
+        done == 0
+      }
+
+      spec done += 1
       (word, stop) = word_and_stop(chunk)
       tokens.push(Token { at: tokens.size, text: word, is_stop: false, paragraph })
       if not stop.is_empty() {
@@ -25,6 +47,9 @@ pub fn split(text: Str) -> List<Token> {
 
 // Punctuation that was typed with a space on each side counts as a word, so it keeps those spaces.
 fn word_and_stop(chunk: Str) -> (Str, Str) {
+  claim result.0 + result.1 == chunk and (chunk.is_empty() or not result.0.is_empty())
+  claim is_only_stops(result.1)
+
   (word, stop) = unicode.split_suffix_where(chunk, c => c is ',' | '.' | ';' | ':' | '!' | '?')
   if word.is_empty() { (stop, "") } else { (word, stop) }
 }
@@ -38,8 +63,12 @@ pub fn gap(before: Token, after: Token) -> Str {
 }
 
 pub fn join(tokens: [Token]) -> Text {
+  claim result == joined(tokens)
+
   var text = ""
   for i, token in tokens {
+    invariant text == joined(tokens[..i])
+
     if i > 0 { text.add(gap(tokens[i - 1], token)) }
     text.add(token.text)
   }
@@ -48,3 +77,32 @@ pub fn join(tokens: [Token]) -> Text {
 }
 
 pub fn count(tokens: [Token]) -> Size { tokens.count(token => not token.is_stop) }
+
+// Each token follows the last: on a new line in a new paragraph, and after a space if it's a word.
+pub spec fn joined(tokens: [Token]) -> [u8] {
+  last = tokens.last() else return []
+  earlier = tokens[..tokens.size - 1]
+  before = earlier.last() else return last.text
+  if before.paragraph != last.paragraph { return joined(earlier) + "\n" + last.text }
+  if last.is_stop { joined(earlier) + last.text } else { joined(earlier) + " " + last.text }
+}
+
+// One space goes between words, and one line break between the paragraphs that have any.
+pub spec fn evenly_spaced(paragraphs: [List<Str>]) -> [u8] {
+  last = paragraphs.last() else return []
+  with_paragraph(evenly_spaced(paragraphs[..paragraphs.size - 1]), last)
+}
+
+spec fn with_paragraph(text: [u8], typed: [Str]) -> [u8] {
+  if typed.is_empty() {
+    text
+  } else if text.is_empty() {
+    typed.join(" ")
+  } else {
+    text + "\n" + typed.join(" ")
+  }
+}
+
+spec fn is_only_stops(text: [u8]) -> Bool {
+  every byte in text { byte is ',' | '.' | ';' | ':' | '!' | '?' }
+}

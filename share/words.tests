@@ -26,3 +26,16 @@ test "splitting and joining changes nothing but extra spaces and blank lines" (
     typed.lines().filter(line => not line.is_blank()).map(line => line.words().list().join(" "))
   expect join(split(typed)) == tidied.join("\n")
 }
+
+fn visible(text: Str) -> List<Char> {
+  text.chars.list().filter(c => not c.is_space() and c != '\u{feff}')
+}
+
+// The claims on `split` take the library's word for what a line's words are.
+test "only white space is lost, and words are parted just where it was" (one: Char, other: Char) {
+  typed = "A{one}B{other}C"
+  tokens = split(typed)
+  expect visible(join(tokens)) == visible(typed)
+  expect join(tokens).starts_with("A{one}B") or visible("{one}").is_empty()
+  expect join(tokens).starts_with("AB") == (one == 'B')
+}
