@@ -3,8 +3,11 @@
 //
 // A closed edition is set afresh from its words. So a change that gives other answers here needs a
 // new case of `Marked`, and has to leave the old ones as they read.
+part punctuation_lemmas
+
 import unicode
 import ./wording { Passage }
+import ./words
 import ./words { Token }
 
 fn is_ending(c: Char) -> Bool { c is '.' | '!' | '?' }
@@ -53,8 +56,17 @@ pub fn pieces(tokens: [Token]) -> List<Token> {
     }
   }
 
+  // The pieces read just as the tokens do.
+  claim words.joined(result) == words.joined(tokens)
+
   var all = List<Token>()
   for i, token in tokens {
+    invariant words.joined(all) == words.joined(tokens[..i])
+    invariant all.last()?.paragraph == tokens[..i].last()?.paragraph
+
+    proof pieces_read_alike(all, token, [token])
+    proof pieces_read_alike(all, token, pieces_of(token))
+
     // In `(Al Jr.), Bo` it's the comma that punctuates the sentence.
     all.append(if tokens.get(i + 1)?.is_stop == true { [token] } else { pieces_of(token) })
   }
@@ -64,6 +76,7 @@ pub fn pieces(tokens: [Token]) -> List<Token> {
 
 fn pieces_of(token: Token) -> List<Token> {
   claim if is_word(token) { result.size > 0 and is_word_of(result[0], token) }
+  claim are_pieces_of(result, token)
 
   Parts { word, ending, pause, closers } = parts(token.text)
   first = Token { ..token, text: word }
@@ -79,10 +92,22 @@ fn pieces_of(token: Token) -> List<Token> {
   found
 }
 
+// The first stands where the token did, and the rest follow it with no space.
+spec fn are_pieces_of(found: [Token], token: Token) -> Bool {
+  found.size > 0
+    and found[0].is_stop == token.is_stop
+    and (every i, piece in found {
+      piece.at == token.at and piece.paragraph == token.paragraph and (i == 0 or piece.is_stop)
+    })
+    and found.flat_map(piece => piece.text.bytes) == token.text
+}
+
 // A `shortening` is the period in `p.m.,`, which the comma shows to be part of its word.
 type Role = word | ending | pause | shortening | closer
 
 fn role(all: [Token], at: Size) -> Role {
+  claim (result is :word) == is_word(all[at])
+
   piece = all[at]
   if is_word(piece) { return :word }
   if is_all(piece.text, is_closer) { return :closer }
@@ -100,6 +125,10 @@ type Fate =
   | cut_exactly
 
 fn fate(all: [Token], at: Size, offers: [Passage], cuts: Size) -> Fate {
+  proved require at < all.size and cuts <= offers.size
+  claim result is :kept | :reserved or is_gone(all[at], offers[..cuts])
+  claim if is_reserved(all[at], offers, cuts) { result is :reserved }
+
   index = offers.find_where(offer => offer.covers(all[at].at)) else return :kept
   if offers[index].marked is not :by_words {
     return if index < cuts { :cut_exactly } else { :reserved }
@@ -147,10 +176,46 @@ data Piece { token: Token, role: Role, fate: Fate }
 fn Piece.is_uncut(self) -> Bool { @fate is :kept | :reserved }
 fn Piece.is_uncut_word(self) -> Bool { @role is :word and @is_uncut() }
 
+spec fn is_gone(piece: Token, gone: [Passage]) -> Bool {
+  any passage in gone { passage.first <= piece.at <= passage.last }
+}
+
+// Whether this piece is in just one passage, which is still there and wasn't marked by its words.
+pub spec fn is_reserved(piece: Token, offers: [Passage], cuts: Int) -> Bool {
+  (any offer in offers { offer.covers(piece.at) }) and every index, offer in offers {
+    not offer.covers(piece.at) or (index >= cuts and offer.marked is not :by_words)
+  }
+}
+
+// Whether this piece is in a passage that has gone, or there's such a passage in its paragraph with
+// no word left between them.
+pub spec fn is_at_a_cut(all: [Token], at: Int, gone: [Passage]) -> Bool {
+  require 0 <= at < all.size
+
+  any cut in 0..all.size { touches(all, at, cut, gone) }
+}
+
+spec fn touches(all: [Token], at: Int, cut: Int, gone: [Passage]) -> Bool {
+  require 0 <= at < all.size and 0 <= cut < all.size
+
+  is_gone(all[cut], gone)
+    and all[cut].paragraph == all[at].paragraph
+    and every between in min(at, cut) + 1..max(at, cut) {
+      not is_word(all[between]) or is_gone(all[between], gone)
+    }
+}
+
 // Returns the pieces of punctuation that are left once the first `cuts` passages have gone.
 pub fn left(tokens: [Token], offers: [Passage], cuts: Size) -> Set<Token> {
   proved require cuts <= offers.size
   claim never panics
+  claim every token in tokens {
+    is_word(token) or result.has(token) or not is_reserved(token, offers, cuts)
+  }
+
+  claim every at, token in tokens {
+    is_word(token) or result.has(token) or is_at_a_cut(tokens, at, offers[..cuts])
+  }
 
   all = List.filled_by(tokens.size, at => Piece {
     token: tokens[at],
@@ -161,9 +226,29 @@ pub fn left(tokens: [Token], offers: [Passage], cuts: Size) -> Set<Token> {
   // A stretch runs from a word that stays, or a paragraph's start, to just before the next such.
   var marks = Set<Token>(), start: Size = 0
   for end in 1..=all.size {
+    invariant start < end
+    invariant every at in 0..start {
+      is_word(tokens[at]) or marks.has(tokens[at]) or all[at].fate is not :reserved
+    }
+
+    invariant every at in start + 1..end {
+      not all[at].is_uncut_word() and tokens[at].paragraph == tokens[start].paragraph
+    }
+
+    invariant every at in 0..start {
+      is_word(tokens[at]) or marks.has(tokens[at]) or is_at_a_cut(tokens, at, offers[..cuts])
+    }
+
     ends_paragraph = all.get(end)?.token.paragraph != all[start].token.paragraph
     if not ends_paragraph and not all[end].is_uncut_word() { continue }
     for token in left_in(all[start..end], ends_paragraph) { marks.add(token) }
+
+    // If anything in a stretch is cut, then all of it is at that cut.
+    spec cut = all[start..end].find_where(piece => not piece.is_uncut())
+    prove if cut is some(offset) {
+      every at in start..end { touches(tokens, at, start + offset, offers[..cuts]) }
+    }
+
     start = end
   }
 
@@ -171,6 +256,14 @@ pub fn left(tokens: [Token], offers: [Passage], cuts: Size) -> Set<Token> {
 }
 
 fn left_in(stretch: [Piece], ends_paragraph: Bool) -> List<Token> {
+  claim every piece in stretch {
+    piece.role is :word or piece.fate is not :reserved or result.has(piece.token)
+  }
+
+  claim if stretch.all(piece => piece.is_uncut()) {
+    every piece in stretch { piece.role is :word or result.has(piece.token) }
+  }
+
   is_tidied = stretch.any(piece => piece.fate is :cut | :cut_unless_needed)
   chosen = chosen_mark(stretch, ends_paragraph)
   var marks = List<Token>()

@@ -114,6 +114,16 @@ pub fn Wording.kept(self, cuts: Size) -> List<Token> {
 
   claim is_exact or result == split_further.filter(piece => result.has(piece))
 
+  // Tidying only takes punctuation that's at a cut. Any other stays.
+  claim is_exact or every at, piece in split_further {
+    result.has(piece) or punctuation.is_at_a_cut(split_further, at, taken)
+  }
+
+  // Punctuation that the sender clicked goes no sooner than its own passage.
+  claim is_exact or every piece in split_further {
+    result.has(piece) or not punctuation.is_reserved(piece, @offers, cuts)
+  }
+
   // A word that wasn't offered is never lost.
   claim every token in written {
     not punctuation.is_word(token)
@@ -137,6 +147,10 @@ fn sifted(pieces: [Token], gone: [Passage], marks: Set<Token>) -> List<Token> {
   claim result == pieces.filter(piece => result.has(piece))
   claim every piece in pieces {
     not punctuation.is_word(piece) or result.has(piece) == not gone.any(it => it.covers(piece.at))
+  }
+
+  claim every piece in pieces {
+    punctuation.is_word(piece) or result.has(piece) == marks.has(piece)
   }
 
   pieces.filter(piece => {
