@@ -18,6 +18,8 @@ fn Entry.order(self) -> Order { copy (@standing.place()?.order else []) }
 
 // Returns one column's notices, from the top.
 pub fn column(entries: [Entry], index: Int) -> List<Entry> {
+  claim is_permutation(result, entries.filter(entry => entry.standing.is_in_column(index)))
+
   entries.filter(entry => entry.standing.place()?.column == index).sorted_by(entry => entry.order())
 }
 

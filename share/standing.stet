@@ -36,6 +36,13 @@ pub fn Standing.place(self) -> Place? {
   }
 }
 
+pub spec fn Standing.is_in_column(self, index: Int) -> Bool {
+  match self {
+    :approved(place, _) | :revised(place) => place.column == index
+    :waiting | :left_out(_) => false
+  }
+}
+
 pub fn Standing.cuts(self) -> Size {
   // Nothing is cut from a notice that an editor hasn't approved.
   claim result == 0 or self is :approved(_, _)

@@ -58,8 +58,36 @@ pub fn contact(db: State, staff: Staff, notice_id: Str) -> Contact {
 
 // Gives all of an edition's notices, with the oldest first.
 pub fn entries(notices: Notices, staff: Staff, edition_id: Str) -> List<Entry> {
-  notices.all_with_key(it => it.edition, edition_id).map(row => {
-    stored = row.value()
-    as_editor(staff, stored).entry(row.key())
+  // Each is there once, as it's saved, and no other edition's is.
+  claim every entry in result {
+    notices.row(entry.id) is some(stored)
+      and as_editor(staff, stored).edition_id == edition_id
+      and entry == as_editor(staff, stored).entry(entry.id)
+  }
+
+  claim every id: Text {
+    not is_in_edition(notices, staff, id, edition_id) or any entry in result { entry.id == id }
+  }
+
+  claim every i in 0..result.size {
+    every j in 0..i { result[i].id != result[j].id }
+  }
+
+  ids = notices.all_with_key(it => it.edition, edition_id).keys()
+  spec indexed = notices.rows_with(it => it.edition, edition_id)
+  prove every id in ids { indexed.has(id) }
+  prove every id: Text {
+    is_in_edition(notices, staff, id, edition_id) == indexed.has(id)
+  }
+
+  prove every id: Text { not indexed.has(id) or ids.has(id) }
+
+  ids.map(id => {
+    stored = notices.get(id) else panic("the index found it there")
+    as_editor(staff, stored).entry(id)
   })
+}
+
+spec fn is_in_edition(notices: Notices, staff: Staff, id: Text, edition_id: Str) -> Bool {
+  notices.row(id) is some(stored) and as_editor(staff, stored).edition_id == edition_id
 }

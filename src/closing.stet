@@ -27,6 +27,10 @@ pub data Proof {
 }
 
 export query page_proof(staff: Staff, db: State, edition_id: Text) -> Proof {
+  claim if succeeds {
+    is_proof_of(result, db.edition(edition_id).size, access.entries(db.notices, staff, edition_id))
+  }
+
   proof_of(db.edition(edition_id), access.entries(db.notices, staff, edition_id))
 }
 
@@ -50,6 +54,8 @@ export mutation close(
 }
 
 fn proof_of(edition: Edition, entries: [Entry]) -> Proof {
+  claim is_proof_of(result, edition.size, entries)
+
   Proof {
     date: edition.date,
     size: edition.size,
@@ -60,12 +66,34 @@ fn proof_of(edition: Edition, entries: [Entry]) -> Proof {
   }
 }
 
-fn printed(stack: [Entry]) -> List<PrintedNotice> {
-  // Each notice is printed with its own cuts, and no others.
-  claim result.size == stack.size
-  claim every at, entry in stack {
-    result[at].setting.body.join("") == words.join(entry.wording.kept(entry.standing.cuts()))
+// Each column shows the notices that are in it, once each, so none that's waiting or left out is
+// shown. If the edition can close, then the notices in its columns are just the approved ones.
+spec fn is_proof_of(proof: Proof, size: PageSize, entries: [Entry]) -> Bool {
+  proof.columns.size == size.columns
+    and (every index, column in proof.columns {
+      stack = columns.column(entries, index)
+      is_permutation(stack, entries.filter(entry => entry.standing.is_in_column(index)))
+        and shows(column, stack)
+    })
+    and if proof.obstacles.is_empty() {
+      every entry in entries {
+        (entry.standing is :approved(_, _))
+          == any index in 0..size.columns { entry.standing.is_in_column(index) }
+      }
+    }
+}
+
+// Each notice is printed with its own section, heading and cuts, and no others.
+spec fn shows(column: [PrintedNotice], stack: [Entry]) -> Bool {
+  column.size == stack.size and every at, entry in stack {
+    column[at].section == entry.wording.section
+      and column[at].setting.heading.join("") == words.join(words.split(entry.wording.heading))
+      and column[at].setting.body.join("") == words.join(entry.wording.kept(entry.standing.cuts()))
   }
+}
+
+fn printed(stack: [Entry]) -> List<PrintedNotice> {
+  claim shows(result, stack)
 
   List.filled_by(stack.size, at => PrintedNotice {
     divider: columns.divider_at(stack, at),
@@ -75,8 +103,12 @@ fn printed(stack: [Entry]) -> List<PrintedNotice> {
 }
 
 fn obstacles(entries: [Entry], size: PageSize) -> List<Text> {
-  // There are none exactly when nothing awaits review and every column fits.
-  spec is_reviewed = every entry in entries { entry.standing is :approved(_, _) | :left_out(_) }
+  // There are none exactly when each notice is on the page or left out, and every column fits.
+  spec is_reviewed = every entry in entries {
+    entry.standing is :left_out(_)
+      or (entry.standing is :approved(place, _) and place.column < size.columns)
+  }
+
   spec fits = every index in 0..size.columns {
     columns.height(columns.column(entries, index)) <= size.depth
   }
@@ -87,6 +119,11 @@ fn obstacles(entries: [Entry], size: PageSize) -> List<Text> {
   unreviewed = entries.count(entry => entry.standing.needs_review())
   if unreviewed > 0 {
     found.push("{unreviewed.with_noun("notice is", "notices are")} still to be reviewed.")
+  }
+
+  // Placing and resizing both refuse this, but such a notice would be missing from the proof.
+  if entries.any(entry => entry.standing.place() is some(place) and place.column >= size.columns) {
+    found.push("A notice is in a column that the page doesn't have.")
   }
 
   for index in 0..size.columns {

@@ -136,3 +136,18 @@ fn as_drawn(notice: PrintedNotice) -> Text {
   above = if notice.divider is :rule { "rule" } else { notice.section.title }
   "{above}/{notice.divider.lines} {notice.setting.heading.join("")}"
 }
+
+test "a draft shows a revised notice, but none that's waiting, left out or off the page" {
+  entries = [
+    one_liner("a", :deaths, :waiting),
+    one_liner("b", :deaths, :revised(Place { column: 0, order: [] })),
+    one_liner("c", :deaths, :left_out("No room.")),
+    one_liner("d", :deaths, standing_at(1, [])),
+  ]
+  proof = proof_of(Edition { date: march(5), size: PageSize { columns: 1, depth: 10 } }, entries)
+  expect proof.columns.map(column => column.map(as_drawn).join(" ")) == ["Deaths/2 b"]
+  expect proof.obstacles == [
+    "2 notices are still to be reviewed.",
+    "A notice is in a column that the page doesn't have.",
+  ]
+}

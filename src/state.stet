@@ -39,6 +39,9 @@ pub data Notice {
 } where standing.cuts() <= wording.offers.size
 
 pub fn Notice.entry(self, id: Str) -> Entry {
+  claim result.id == id and result.revision == @revision
+  claim result.wording == @wording and result.standing == @standing
+
   Entry { id, revision: @revision, wording: @wording, standing: @standing }
 }
 
