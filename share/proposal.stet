@@ -12,9 +12,11 @@ pub fn Change.lines_saved(self) -> Int { Int(@from.lines) - @to.lines }
 pub fn Change.words_cut(self) -> Int { Int(@to.words_lost) - @from.words_lost }
 
 pub fn for_column(stack: [Entry], depth: Int) -> List<Change> {
-  // Each change is to one of these notices, and leaves it only with cuts that save a line. It cuts
-  // more if the column runs over, and otherwise puts words back.
-  claim every change in result { is_permitted(change, stack, columns.height(stack) > depth) }
+  // Each change leaves one of these notices with cuts that save a line.
+  claim every change in result { saves_a_line(change, stack) }
+
+  // It cuts more if the column runs over, and otherwise puts words back.
+  claim every change in result { goes_onward(change, stack, columns.height(stack) > depth) }
 
   // A revised notice can't be cut until it's approved, and the others shouldn't pay for that.
   if stack.any(entry => entry.standing.needs_review()) { return [] }
@@ -23,7 +25,9 @@ pub fn for_column(stack: [Entry], depth: Int) -> List<Change> {
   choices = stack.map(entry => choices_for(entry, is_over))
   var changes = List<Change>()
   for at, to in choose(choices, depth - columns.divider_lines(stack)) {
-    invariant every change in changes { is_permitted(change, stack, is_over) }
+    invariant every change in changes {
+      saves_a_line(change, stack) and goes_onward(change, stack, is_over)
+    }
 
     from = choices[at][0]
     if to != from {
@@ -36,11 +40,15 @@ pub fn for_column(stack: [Entry], depth: Int) -> List<Change> {
   changes
 }
 
-spec fn is_permitted(change: Change, stack: [Entry], is_over: Bool) -> Bool {
+spec fn saves_a_line(change: Change, stack: [Entry]) -> Bool {
   any entry in stack {
-    change.version == entry.version()
-      and (if trims.is_worthwhile(entry.wording, change.to.cuts) returns saves { saves })
-      and is_onward(entry, change.to, is_over)
+    change.version == entry.version() and trims.may_be_cut(entry.wording, change.to.cuts)
+  }
+}
+
+spec fn goes_onward(change: Change, stack: [Entry], is_over: Bool) -> Bool {
+  any entry in stack {
+    change.version == entry.version() and is_onward(entry, change.to, is_over)
   }
 }
 

@@ -38,6 +38,11 @@ pub fn is_worthwhile(wording: Wording, cuts: Size) -> Bool {
   true
 }
 
+// This is `is_worthwhile`, for a proof that doesn't know that setting the notice will return.
+pub spec fn may_be_cut(wording: Wording, cuts: Size) -> Bool {
+  if is_worthwhile(wording, cuts) returns saves_a_line { saves_a_line }
+}
+
 // Gives the whole notice first, and then each shorter one.
 pub fn worthwhile(wording: Wording) -> List<Trim> {
   claim every trim in result { is_worthwhile(wording, trim.cuts) }

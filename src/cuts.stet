@@ -22,12 +22,17 @@ export mutation accept(
   seen.check_unchanged(changes, message: "That column has changed. Please look at it again.")
   for change in changes {
     invariant desk.only_open_standings_differ(staff, old db, db)
+    invariant desk.new_cuts_save_a_line(staff, old db, db)
 
     set_cuts(edit db, staff, change.version.id, change.to.cuts)
   }
 }
 
 fn proposed(db: State, staff: Staff, edition_id: Str, column: Size) -> List<Change> {
+  claim if succeeds {
+    every change in result { saves_a_line(db, staff, change.version.id, change.to.cuts) }
+  }
+
   stack = columns.column(access.entries(db.notices, staff, edition_id), column)
   proposal.for_column(stack, db.open_edition(edition_id).size.depth)
 }
@@ -47,4 +52,10 @@ fn set_cuts(edit db: State, staff: Staff, id: Str, cuts: Size) {
   :approved(place, _) = access.notice(db, staff, id).standing
     else fail calls.invalid("A notice has to be approved and on the page before it's cut.")
   desk.set_standing(edit db, staff, id, :approved(place, cuts))
+}
+
+spec fn saves_a_line(db: State, staff: Staff, id: Str, cuts: Size) -> Bool {
+  if db.notices.row(id) is some(saved) {
+    trims.may_be_cut(access.as_editor(staff, saved).wording, cuts)
+  }
 }

@@ -7,6 +7,7 @@ import ../share/columns
 import ../share/columns { Entry, Version }
 import ../share/page_size { PageSize }
 import ../share/standing { Reason, Standing }
+import ../share/trims
 import ./access
 import ./letters
 import ./state { Notice, State }
@@ -80,6 +81,7 @@ export mutation lay_out(staff: Staff, edit db: State, edition_id: Text, seen: Se
   seen.check_unchanged(waiting.map(entry => entry.version()))
   for (id, spot) in columns.share_out(waiting, size) {
     invariant only_open_standings_differ(staff, old db, db)
+    invariant new_cuts_save_a_line(staff, old db, db)
 
     set_standing(edit db, staff, id, :approved(spot, 0))
   }
@@ -130,6 +132,9 @@ pub fn seen_notice(db: State, staff: Staff, seen: Seen<Version>) -> Notice {
 pub fn set_standing(edit db: State, staff: Staff, id: Str, standing: Standing) {
   claim db.notices.differs_only_at(old db.notices, id)
   claim if succeeds { only_open_standings_differ(staff, old db, db) }
+  claim if succeeds {
+    db.notices.row(id) is some(saved) and access.as_editor(staff, saved).standing == standing
+  }
 
   stored = db.notices.get(id) else panic("its caller has just found it")
   notice = access.as_editor(staff, stored)
@@ -137,7 +142,7 @@ pub fn set_standing(edit db: State, staff: Staff, id: Str, standing: Standing) {
   db.notices.put(id, Private(stored.owner, Notice { ..notice, standing }))
 }
 
-// The proofs of `State.rules` rest on this, where a mutation decides on several notices.
+// The proofs of `State.rules` rest on these two, where a mutation decides on several notices.
 pub spec fn only_open_standings_differ(staff: Staff, before: State, after: State) -> Bool {
   every id: Text {
     identical(after.notices.row(id), before.notices.row(id))
@@ -147,5 +152,16 @@ pub spec fn only_open_standings_differ(staff: Staff, before: State, after: State
         and access.as_editor(staff, now).wording == access.as_editor(staff, was).wording
         and access.as_editor(staff, now).edition_id == access.as_editor(staff, was).edition_id
         and before.editions.row(access.as_editor(staff, was).edition_id)?.closed_at is none)
+  }
+}
+
+pub spec fn new_cuts_save_a_line(staff: Staff, before: State, after: State) -> Bool {
+  every id: Text {
+    if after.notices.row(id) is some(now) {
+      notice = access.as_editor(staff, now)
+      identical(after.notices.row(id), before.notices.row(id))
+        or notice.standing.cuts() == 0
+        or trims.may_be_cut(notice.wording, notice.standing.cuts())
+    }
   }
 }

@@ -37,7 +37,8 @@ fn decides_nothing(was: Private<Notice>?, now: Private<Notice>?) -> Bool {
 fn new_cuts_save_a_line(was: Private<Notice>?, now: Private<Notice>?) -> Bool {
   later = inside(now else return true)
   cuts = later.standing.cuts()
-  (was is some(earlier) and inside(earlier).standing.cuts() == cuts)
+  cuts == 0
+    or (was is some(earlier) and inside(earlier).standing.cuts() == cuts)
     or trims.is_worthwhile(later.wording, cuts)
 }
 

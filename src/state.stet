@@ -162,7 +162,8 @@ pub State is saved_state.Stored {
     proved require kept_editors_decide
 
     cuts_save = notices.all_changes(before.notices, (_, was, now) => new_cuts_save_a_line(was, now))
-    tx.guard_rule("no cut is made unless it saves a line", cuts_save)
+    kept_cuts_save = tx.keeps_rule("no cut is made unless it saves a line", cuts_save)
+    proved require kept_cuts_save
 
     closed_is_final = editions.all_old_rows(before.editions, edition => not edition.is_closed())
       and notices.all_changes(before.notices, (_, was, now) => {
