@@ -54,6 +54,9 @@ pub fn height(stack: [Entry]) -> Int { divider_lines(stack) + stack.sum(entry =>
 
 // How many lines run over, in all. One column's spare lines don't make up for another's.
 pub fn overrun(entries: [Entry], size: PageSize) -> Int {
+  claim (result == 0)
+    == every index in 0..size.columns { height(column(entries, index)) <= size.depth }
+
   List.filled_by(size.columns, index => max(0, height(column(entries, index)) - size.depth)).sum()
 }
 

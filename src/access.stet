@@ -4,6 +4,7 @@ import calls
 import server/backend { Staff, User }
 import server/private_rows { Private }
 import ../share/columns { Entry }
+import ./state
 import ./state { Contact, Notice, Notices, State }
 
 // ## Readers
@@ -72,6 +73,8 @@ pub fn entries(notices: Notices, staff: Staff, edition_id: Str) -> List<Entry> {
   claim every i in 0..result.size {
     every j in 0..i { result[i].id != result[j].id }
   }
+
+  claim state.are_entries_of(result, notices, edition_id)
 
   ids = notices.all_with_key(it => it.edition, edition_id).keys()
   spec indexed = notices.rows_with(it => it.edition, edition_id)

@@ -12,6 +12,7 @@ import ../share/wording { Section }
 import ../share/words
 import ./access
 import ./letters
+import ./state
 import ./state { Contact, Edition, State }
 
 pub data PrintedNotice { divider: Divider, section: Section, setting: Setting }
@@ -55,6 +56,9 @@ export mutation close(
 
 fn proof_of(edition: Edition, entries: [Entry]) -> Proof {
   claim is_proof_of(result, edition.size, entries)
+  claim if state.is_ready(entries, edition.size) returns is_ready {
+    result.obstacles.is_empty() == is_ready
+  }
 
   Proof {
     date: edition.date,

@@ -51,13 +51,30 @@ fn State.is_open_or_ready(self, edition_id: Str) -> Bool {
   edition = @editions.get(edition_id) else return true
   if edition.closed_at is none { return true }
 
-  entries = @notices.all_with_key(it => it.edition, edition_id).map(row => {
-    stored = row.value()
-    inside(stored).entry(row.key())
-  })
+  is_ready(entries_in(@notices, edition_id), edition.size)
+}
 
-  columns.overrun(entries, edition.size) == 0 and entries.all(entry => match entry.standing {
-    :approved(place, _) => place.column < edition.size.columns
+fn entries_in(notices: Notices, edition_id: Str) -> List<Entry> {
+  claim are_entries_of(result, notices, edition_id)
+
+  notices.all_with_key(it => it.edition, edition_id).keys().map(id => {
+    stored = notices.get(id) else panic("the index found it there")
+    inside(stored).entry(id)
+  })
+}
+
+// An editor's list meets this too, so the rule is known to judge the notices that they were shown.
+pub spec fn are_entries_of(entries: [Entry], notices: Notices, edition_id: Str) -> Bool {
+  ids = notices.all_with_key(it => it.edition, edition_id).keys()
+  entries.size == ids.size and every i, id in ids {
+    notices.row(id) is some(stored) and identical(entries[i], inside(stored).entry(id))
+  }
+}
+
+// Closing has its own test, which is claimed to agree with this one.
+pub fn is_ready(entries: [Entry], size: PageSize) -> Bool {
+  columns.overrun(entries, size) == 0 and entries.all(entry => match entry.standing {
+    :approved(place, _) => place.column < size.columns
     :left_out(_) => true
     :waiting | :revised(_) => false
   })

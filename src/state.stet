@@ -177,7 +177,9 @@ pub State is saved_state.Stored {
     proved require kept_closed_is_final
 
     closes_ready = editions.all_changes(before.editions, (id, _, _) => after.is_open_or_ready(id))
-    tx.guard_rule("an edition closes only when it fits, and all is reviewed", closes_ready)
+    kept_closes_ready =
+      tx.keeps_rule("an edition closes only when it fits, and all is reviewed", closes_ready)
+    proved require kept_closes_ready
 
     own_contacts = contacts.all_old_rows(before.contacts, stored => stored.owner == tx.user_id)
       and contacts.all_new_values(before.contacts, stored => stored.owner, id => id == tx.user_id)
