@@ -2,7 +2,6 @@
 import calls { Seen }
 import time
 import server/backend { Staff, Tx }
-import server/private_rows { Private }
 import ../share/columns
 import ../share/columns { Divider, Entry }
 import ../share/page_size { PageSize }
@@ -13,7 +12,7 @@ import ../share/words
 import ./access
 import ./letters
 import ./state
-import ./state { Contact, Edition, State }
+import ./state { Edition, State }
 
 pub data PrintedNotice { divider: Divider, section: Section, setting: Setting }
 
@@ -138,20 +137,4 @@ fn obstacles(entries: [Entry], size: PageSize) -> List<Text> {
   }
 
   found
-}
-
-// Whatever anyone's contact details are, the proof is the same. Nothing calls this.
-pub fn ignores_contacts(
-  staff: Staff,
-  edit db: State,
-  edition_id: Text,
-  notice_id: Text,
-  other: Private<Contact>,
-) -> ProofOnly<Bool> fails nothing {
-  claim result
-
-  before = some(page_proof(staff, db, edition_id)) catch _ { none }
-  db.contacts.put(notice_id, other)
-  after = some(page_proof(staff, db, edition_id)) catch _ { none }
-  proof_only(identical(before, after))
 }

@@ -43,6 +43,10 @@ export query open_issues(_: User, db: State, now: Now) -> List<Issue> {
 
 // Gives the newest first.
 export query mine(user: User, db: State) -> List<OwnNotice> {
+  claim if succeeds {
+    every notice in result { db.notices.row(notice.id)?.owner == user.id }
+  }
+
   access.own_notice_ids(db, user).reversed().map(id => shown(db, user, id))
 }
 
