@@ -39,6 +39,8 @@ fn proposed(db: State, staff: Staff, edition_id: Str, column: Size) -> List<Chan
 
 // For an editor who would rather choose. With no cuts, this restores the whole notice.
 export mutation choose(staff: Staff, edit db: State, seen: Seen<Version>, cuts: Size) {
+  claim if succeeds { desk.decides_on(seen.value, staff, old db, db) }
+
   wording = desk.seen_notice(db, staff, seen).wording
   if cuts > wording.offers.size {
     fail calls.invalid("Its sender hasn't offered that many cuts.")

@@ -139,6 +139,25 @@ test "cuts that a withdrawal has made needless can't be accepted from an old scr
   })
 }
 
+test "a revision that another editor has approved isn't cut from a screen that's older" {
+  play(() => {
+    (office, _, als) = crowded(11)
+    (stale_proposal, stale_notice) = (proposal_for(office, 11), office.seen(als))
+
+    // The same cut would save the same line, and lose as many words.
+    revision = offering("ROE, Al", "Suddenly.\nAt sea.\nFather of Jo.", ["Father of Jo."])
+    revise_notice(office.ann, als, revision)
+    office.editor.send(Server.desk.approve_revision(office.seen(als)))
+    expect office.editor.send(Server.cuts.accept(office.friday, 0, stale_proposal)) fails e
+      and e.message.contains("That column has changed")
+    expect office.editor.send(Server.cuts.choose(stale_notice, 1)) fails e
+      and e.message.contains("has just revised")
+
+    office.editor.send(Server.cuts.accept(office.friday, 0, proposal_for(office, 11)))
+    expect office.entry(als).standing.cuts() == 1
+  })
+}
+
 test "a revision that races with a cut is never cut" {
   play(() => {
     simulate(only: [], () => {

@@ -49,6 +49,8 @@ export mutation place(
   column: Size,
   before: Text?,
 ) {
+  claim if succeeds { decides_on(seen.value, staff, old db, db) }
+
   set_standing(edit db, staff, seen.value.id, standing_at(db, staff, seen, column, before))
 }
 
@@ -88,6 +90,8 @@ export mutation lay_out(staff: Staff, edit db: State, edition_id: Text, seen: Se
 }
 
 export mutation approve_revision(staff: Staff, edit db: State, seen: Seen<Version>) {
+  claim if succeeds { decides_on(seen.value, staff, old db, db) }
+
   match seen_notice(db, staff, seen).standing {
     :revised(place) => set_standing(edit db, staff, seen.value.id, :approved(place, 0))
     :approved(_, _) => {}
@@ -142,6 +146,15 @@ pub fn set_standing(edit db: State, staff: Staff, id: Str, standing: Standing) {
   db.notices.put(id, Private(stored.owner, Notice { ..notice, standing }))
 }
 
+// This version was the current one, and no other notice has changed.
+pub spec fn decides_on(version: Version, staff: Staff, before: State, after: State) -> Bool {
+  before.notices.row(version.id) is some(saved)
+    and access.as_editor(staff, saved).revision == version.revision
+    and every id: Text {
+      id == version.id or identical(after.notices.row(id), before.notices.row(id))
+    }
+}
+
 // The proofs of `State.rules` rest on these two, where a mutation decides on several notices.
 pub spec fn only_open_standings_differ(staff: Staff, before: State, after: State) -> Bool {
   every id: Text {
@@ -151,6 +164,7 @@ pub spec fn only_open_standings_differ(staff: Staff, before: State, after: State
         and now.owner == was.owner
         and access.as_editor(staff, now).wording == access.as_editor(staff, was).wording
         and access.as_editor(staff, now).edition_id == access.as_editor(staff, was).edition_id
+        and access.as_editor(staff, now).revision == access.as_editor(staff, was).revision
         and before.editions.row(access.as_editor(staff, was).edition_id)?.closed_at is none)
   }
 }

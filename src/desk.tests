@@ -92,6 +92,18 @@ test "an editor can't decide on a version that they haven't seen" {
   })
 }
 
+test "a page isn't laid out with a notice that has been revised since the editor saw it" {
+  play(() => {
+    office = Office()
+    id = send_notice(office.ann, office.friday)
+    stale = Seen.of(office.entries().map(entry => entry.version()))
+    revise_notice(office.ann, id, short())
+    expect office.editor.send(Server.desk.lay_out(office.friday, stale)) fails e
+      and e.code == "changed_elsewhere"
+    expect office.entry(id).standing is :waiting
+  })
+}
+
 pub fn decisions(seen: Seen<Version>) -> List<calls.ExportCall<()>> {
   [
     Server.desk.place(seen, 1, none),

@@ -79,21 +79,43 @@ export mutation revise(
   id: Text,
   change: Edit<Submission>,
 ) -> Submission {
-  saved = still_open(db, user, id)
+  _ = still_open(db, user, id)
   submission = change.over(shown(db, user, id).submission)
-  if submission.wording != saved.wording {
-    revised = Notice {
-      edition_id: saved.edition_id,
-      wording: submission.wording,
-      revision: saved.revision + 1,
-      standing: saved.standing.after_revision(),
-    }
-
-    db.notices.put(id, Private(user.id, revised))
-  }
-
+  reword(edit db, user, id, submission.wording)
   db.contacts.put(id, Private(user.id, contact_in(submission, tx)))
   submission
+}
+
+fn reword(edit db: State, user: User, id: Str, wording: Wording) {
+  claim db.notices.differs_only_at(old db.notices, id)
+  claim if succeeds {
+    identical(db.notices, old db.notices)
+      or ((old db.notices).row(id) is some(was)
+        and db.notices.row(id) is some(now)
+        and is_revision(user, was, now))
+  }
+
+  saved = access.own_notice(db, user, id)
+  if wording == saved.wording { return }
+  revised = Notice {
+    edition_id: saved.edition_id,
+    wording,
+    revision: saved.revision + 1,
+    standing: saved.standing.after_revision(),
+  }
+
+  db.notices.put(id, Private(user.id, revised))
+}
+
+// The proofs of `State.rules` rest on this.
+spec fn is_revision(user: User, was: Private<Notice>, now: Private<Notice>) -> Bool {
+  access.own(user, was) is some(earlier)
+    and access.own(user, now) is some(later)
+    and later.edition_id == earlier.edition_id
+    and later.wording != earlier.wording
+    and later.revision > earlier.revision
+    and later.standing is :waiting | :revised(_)
+    and later.standing.place() == earlier.standing.place()
 }
 
 export mutation withdraw(user: User, edit db: State, id: Text, seen: Seen<Wording>) {
@@ -103,6 +125,12 @@ export mutation withdraw(user: User, edit db: State, id: Text, seen: Seen<Wordin
 }
 
 fn still_open(db: State, user: User, id: Str) -> Notice {
+  claim if succeeds {
+    db.notices.row(id) is some(stored)
+      and identical(access.own(user, stored), some(result))
+      and db.editions.row(result.edition_id)?.closed_at is none
+  }
+
   notice = access.own_notice(db, user, id)
   _ = db.open_edition(notice.edition_id)
   notice
@@ -118,6 +146,8 @@ fn Issue.new(id: Str, edition: Edition) -> Issue {
 }
 
 fn shown(db: State, user: User, id: Str) -> OwnNotice {
+  claim if succeeds { result.id == id and db.notices.row(id)?.owner == user.id }
+
   (notice, contact) = (access.own_notice(db, user, id), access.own_contact(db, user, id))
   OwnNotice {
     id,

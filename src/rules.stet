@@ -23,7 +23,9 @@ fn only_sender_writes(user_id: Str, was: Private<Notice>?, now: Private<Notice>?
 fn revision_returns(was: Private<Notice>?, now: Private<Notice>?) -> Bool {
   later = inside(now else return true)
   earlier = inside(was else return later.standing is :waiting)
-  if later.wording == earlier.wording { return true }
+
+  // If a revision's number could go down, an old screen's number might stand for other words.
+  if later.wording == earlier.wording { return later.revision >= earlier.revision }
   later.standing is :waiting | :revised(_) and later.revision > earlier.revision
 }
 

@@ -82,6 +82,7 @@ test "a new or revised notice has no cuts, and awaits review" {
   expect may_save("ann", notice_of("ann", short(), :revised(top), revision: 2))
   expect not may_save("ann", notice_of("ann", short(), :revised(top), revision: 1))
   expect not may_save("ann", notice_of("ann", short(), :approved(top, 0), revision: 2))
+  expect not may_save("ed", notice_of("ann", standing: :approved(top, 2), revision: 0))
 
   approved = notice_of(each("ann", "ed"), standing: :approved(top, 0))
   expect not is_allowed(approved.owner, with_notice(), db => db.notices.put("2", approved))
