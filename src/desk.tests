@@ -6,6 +6,7 @@ import ./editions { open_edition }
 import ./main { play }
 import ./notices { meg, revise_notice, send_notice, short }
 import ./people { invited }
+import ./cuts
 
 with scenarios
 
@@ -71,6 +72,31 @@ test "a revised notice keeps its place, and moving it doesn't approve it" {
 
     office.editor.send(Server.desk.approve_revision(office.seen(a)))
     expect office.ann.send(Server.notices.one(a)).status is :approved
+  })
+}
+
+test "approving a revision late neither undoes another editor's cuts nor puts a notice back" {
+  play(() => {
+    office = Office()
+    id = office.placed(meg(), 0)
+    approving = Server.desk.approve_revision(office.seen(id))
+    office.editor.send(Server.cuts.choose(office.seen(id), 2))
+    office.editor.send(approving)
+    expect office.entry(id).standing.cuts() == 2
+
+    office.editor.send(Server.desk.take_off(office.seen(id)))
+    expect office.editor.send(approving) fails e
+      and e.message == "That notice is no longer on the page."
+  })
+}
+
+test "laying out a page doesn't bring back a notice that was left out" {
+  play(() => {
+    office = Office()
+    (out, id) = (send_notice(office.ann, office.friday), send_notice(office.ann, office.friday))
+    office.editor.send(Server.desk.leave_out(office.seen(out), "No room."))
+    office.editor.send(Server.desk.lay_out(office.friday, Seen.of([office.entry(id).version()])))
+    expect office.column(0) == [id] and office.entry(out).standing is :left_out(_)
   })
 }
 

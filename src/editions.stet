@@ -115,6 +115,7 @@ spec fn only_removed_from(edition_id: Text, staff: Staff, before: State, after: 
     (identical(after.notices.row(id), before.notices.row(id))
         and identical(after.contacts.row(id), before.contacts.row(id)))
       or (after.notices.row(id) is none
+        and after.contacts.row(id) is none
         and before.notices.row(id) is some(was)
         and access.as_editor(staff, was).edition_id == edition_id)
   }

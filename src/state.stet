@@ -181,6 +181,11 @@ pub State is saved_state.Stored {
       tx.keeps_rule("an edition closes only when it fits, and all is reviewed", closes_ready)
     proved require kept_closes_ready
 
+    contacts_go =
+      notices.all_changes(before.notices, (id, _, now) => now is not none or not contacts.has(id))
+    kept_contacts_go = tx.keeps_rule("contact details are deleted with their notice", contacts_go)
+    proved require kept_contacts_go
+
     own_contacts = contacts.all_old_rows(before.contacts, stored => stored.owner == tx.user_id)
       and contacts.all_new_values(before.contacts, stored => stored.owner, id => id == tx.user_id)
     tx.guard_rule("only its sender changes a notice's contact details", own_contacts)

@@ -51,6 +51,16 @@ fn with_notice(standing: Standing = :waiting) -> State {
   db
 }
 
+fn withdraw_notice(edit db: State) {
+  db.notices.remove("1")
+  db.contacts.remove("1")
+}
+
+test "contact details are deleted with their notice" {
+  expect is_allowed("ann", with_notice(), withdraw_notice)
+  expect not is_allowed("ann", with_notice(), db => db.notices.remove("1"))
+}
+
 test "only its sender writes or withdraws a notice, and not even an editor" {
   (who, other_words) = (each("ann", "bo", "ed"), offering("DAY, Meg", "Other words.", []))
   is_ann = who == "ann"
@@ -60,7 +70,11 @@ test "only its sender writes or withdraws a notice, and not even an editor" {
     with_notice(),
     db => db.notices.put("1", notice_of("ann", other_words, revision: 2)),
   ) == is_ann
-  expect is_allowed(who, with_notice(), db => db.notices.remove("1")) == is_ann
+
+  // With no contact details, no other rule has a say.
+  var bare = with_notice()
+  bare.contacts.remove("1")
+  expect is_allowed(who, bare, withdraw_notice) == is_ann
   expect not is_allowed(who, with_notice(), db => db.notices.put("1", notice_of("bo")))
 }
 
@@ -124,8 +138,10 @@ test "after closing, nothing changes" {
     db => db.notices.put("1", notice_of("ann", short(), :revised(top), 2)),
   )
   expect not is_allowed("ann", closed, db => db.notices.put("2", notice_of("ann")))
-  expect not is_allowed("ann", closed, db => db.notices.remove("1"))
+  expect not is_allowed("ann", closed, withdraw_notice)
   expect not is_allowed("ann", closed, db => db.contacts.put("1", contact_of("ann", "999")))
+  closed.contacts.remove("1")
+  expect not is_allowed("ann", closed, withdraw_notice)
 }
 
 test "an edition closes only when it fits, and all is reviewed" {
