@@ -1,7 +1,7 @@
 # Notes
 
 ## Open questions about the spec
-None.
+- **Should an abbreviation get back a period that the sender clicked?** Cutting the clicked passage "., Friday" from "Tea at 2 p.m., Friday here now." gives "Tea at 2 p.m here now." Then cutting "here" by its words gives "Tea at 2 p.m. now." That goes against the rule below, that all of a clicked passage goes. It's left as it is, since the sender's preview shows it, it reads better, and a change would alter closed proofs (rule 8) unless it came with a new case of `Marked`.
 
 ## Rules that must always hold
 **A reader** is anyone who has joined. They send notices, and can see, revise and withdraw their own. **An editor** can also open editions, see every notice and its contact details, arrange, cut or leave out notices, see the proof and close an edition. **An admin** is an editor who can also give roles. **A visitor** can only sign in or join.
@@ -40,6 +40,7 @@ None.
 - A page has 1 to 5 columns of 10 to 200 lines. That can change until it closes, but a column that has notices can't be dropped. There's one real edition to a day.
 - Putting a waiting or left-out notice on the page approves it. Taking one off restores its words, and moving it between columns doesn't.
 - A revised notice keeps its place on the page, and nothing is proposed for its column until it's approved. Revising one that was left out returns it to those that are waiting.
+- A draft proof shows a revised notice in its place, and counts it as still to be reviewed. A final proof has only approved notices.
 - Overrun is counted by column. The proposal is the one that makes a column fit with the fewest words lost, even if one family then loses more than another. The editor can choose other permitted cuts, or leave a notice out with a reason.
 - A proposal adds to the cuts that have been accepted, and never swaps one for another. If no cuts are enough, it's those that come closest. When a column has room again, the proposal is to put words back.
 - A sender is emailed when their notice is left out, and at closing if it's printed. A closed edition can't be reopened.

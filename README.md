@@ -17,29 +17,49 @@ The text can't always show whether a period ends a sentence. **Every period is t
 - A sentence that ends inside a passage loses its period if that looks like an abbreviation's. Cutting "in High St. Do" from "Tea in High St. Do come early." gives "Tea come early."
 
 ## What's proved
-For every mutation, including any that's added later:
-- Only its sender can write, reword or withdraw a notice.
+The proofs take the word of Stet's store and libraries, and say nothing of a call that panics.
+
+**For every mutation,** including any that's added later. These are about changes, so they don't vouch for rows that an earlier release saved.
+- Only its sender can write, reword or withdraw a notice, and its contact details are deleted with it.
 - Only an editor can approve, place, cut or leave out a notice, or change an edition.
-- A new or reworded notice has no cuts, and awaits review.
+- A new or reworded notice has no cuts, and awaits review. Rewording raises its version's number, which never goes down.
+- No cuts are made unless they leave fewer lines than any smaller number of cuts would.
+- An edition closes only when every column fits, and each of its notices is left out, or approved and on the page. Where lines break and how a column's are added up, on which this and the last rest, are only tested.
 - After closing, an edition's saved notices, contact details and layout don't change, and it gets no new notices.
 
-For the functions that decide:
-- A notice's lines on the proof hold its sender's words, in order, less the first so many of the passages that they offered. Any punctuation there is the sender's own, in its order. Finding each column's notices, splitting their text into words and punctuation, and joining those up again are only tested.
+**The proof that the server sends.** What the page draws from it, and the text that's downloaded, are only tested.
+- Each column has just the edition's notices that are placed in it, once each, with their own section, heading and cuts. So none that's waiting or left out is there. Their order and their dividers are only tested.
+- It lists no obstacle to closing exactly when the edition is ready, as above. It then has every approved notice, and no others.
+- It's the same, and so is a refusal, whatever anyone's saved contact details are. A phone number that a sender types in the notice itself is printed.
+
+**A notice's words**
+- Its lines on the proof hold its sender's words, in order, less the first so many of the passages that they offered. Any punctuation there is the sender's own, in its order.
+- Splitting a text and joining it up again gives back its words as they were typed, with one space between them and a line to each paragraph. A word is only ever parted from its punctuation. That Stet's library finds the words by their white space is only tested.
 - Unless a passage that has gone was marked by its words, a notice loses just what its cut passages hold. That covers every notice that was sent before punctuation was tidied.
-- Of the choices that it's given, the search for cuts picks ones that fit and lose the fewest words, and finds none only if none fit. Listing each notice's choices and counting their words are only tested, against trying every permitted cut.
-- The proof lists no obstacle to closing exactly when nothing awaits review and every column fits. Counting a column's lines is only tested.
-- What the server sends for the proof is the same whatever anyone's saved contact details are. A phone number that a sender types in the notice itself is printed.
-- Notices and contact details can only be opened for their sender, in an editor's call, or by the server's own rules and indexes. The compiler checks that no query has another way in. That a reader learns nothing of what another's notice says is tested too.
+- Otherwise a mark only goes if it's in a cut passage, or next to one in the same paragraph with no word between. One in a passage whose punctuation was clicked goes no sooner than that passage. Which of the marks at a cut stay is only tested, and so is telling a word from a mark.
+
+**Cuts and decisions**
+- A proposal has only cuts that save a line. It only cuts more if the column runs over, and otherwise only puts words back.
+- Of the choices that it's given, the search picks ones that fit and lose the fewest words, and finds none only if none fit. That it's given all of them, and counting their words, are only tested.
+- Placing a notice, approving a revision and choosing cuts only succeed for the version that the editor names, and change no other notice. That a proposal or a first layout is refused once it's out of date is only tested, and so is that the page names the version that it shows.
+
+**Privacy**
+- Notices and contact details can only be opened for their sender, in an editor's call, or by the server's own rules and indexes. The compiler checks that no query has another way in.
+- A reader's list has only their own notices. Asking for any one notice gets the same reply or refusal whether or not someone else's exists, and whatever it says or has become.
 
 ## What's only checked or tested
-- The server checks every change, and refuses one that makes a cut which saves no line, closes an edition that isn't ready, or alters someone else's contact details.
+- The server checks every change, and refuses one that alters someone else's contact details, or a reader's that sets someone else's name.
+- A closed edition is set afresh from its words, so tests hold its proof still from one release to the next. share/as_printed.tests has fingerprints of 12,000 drawn notices after each cut, and of the characters' widths. A change that shows only in some other notice would get past them.
+- Every route is tried for whether a reader can tell that another's notice exists, what it says, where it is, or how it's cut. How long a reply takes isn't compared.
+- The proposal is compared with every permitted choice of cuts, in drawn columns of up to four notices. Those have cuts already accepted, and some have room to put words back.
+- A search sends generated requests, and fails if one breaks a rule. It gets a change saved by every mutation but the one that sets a password from a mailed link.
 - Which punctuation a cut leaves is tested, on drawn notices, clicks and orders. So is that the form sends what its preview showed.
-- Line breaking, screens that are out of date, races, restarts, lost replies and the mail are tested. What the page draws is only tested too.
+- Screens that are out of date, races, restarts, lost replies and the mail are tested.
 - Lines are broken by the letter widths of Times, and one test compares those with Chromium's. A device with no font like Times shows the same lines at a slightly different width.
 
 ## Where things are
 - share/ is the typesetting and fitting, which the server and the page both run. Read words, wording, punctuation, typeset, columns, trims and proposal, in that order.
-- src/ is the server. state.stet and rules.stet have the data and its rules, and access.stet says who sees what. A reader calls notices.stet, and an editor calls editions, desk, cuts and closing.
+- src/ is the server. state.stet and rules.stet have the data and its rules, access.stet says who sees what, and privacy.stet proves some of that. A reader calls notices.stet, and an editor calls editions, desk, cuts and closing.
 - site/ is the page, which starts in site/src/app.stet.
 
 The page uses Stet's look, extra/sortable, extra/data_table, dialogs and icons. We left extra/diff_view, because a cut has to be shown inside the column's own lines, which it would reflow. We left widgets/tabs for the buttons that preview each cut, since they change one figure and have no panels, and widgets/toasts, since each result shows where it happens.

@@ -2,7 +2,7 @@
 // can't be settled when one is marked.
 //
 // A closed edition is set afresh from its words. So a change that gives other answers here needs a
-// new case of `Marked`, and has to leave the old ones as they read.
+// new case of `Marked`, and has to leave the old ones as they read. as_printed.tests checks that.
 part punctuation_lemmas
 
 import unicode
