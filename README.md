@@ -50,7 +50,7 @@ The proofs take the word of Stet's store and libraries, and say nothing of a cal
 ## What's only checked or tested
 - The server checks every change, and refuses one that alters someone else's contact details, or a reader's that sets someone else's name.
 - A closed edition is set afresh from its words, so tests hold its proof still from one release to the next. share/as_printed.tests has fingerprints of 12,000 drawn notices after each cut, and of the characters' widths. A change that shows only in some other notice would get past them.
-- Every route is tried for whether a reader can tell that another's notice exists, what it says, where it is, or how it's cut. How long a reply takes isn't compared.
+- The routes are tried for whether a reader can tell that another's notice exists, what it says, where it is, or how it's cut. Setting a password from a mailed link isn't tried, and nor is laying out a page that has notices. How long a reply takes isn't compared.
 - The proposal is compared with every permitted choice of cuts, in drawn columns of up to four notices. Those have cuts already accepted, and some have room to put words back.
 - A search sends generated requests, and fails if one breaks a rule. It gets a change saved by every mutation but the one that sets a password from a mailed link.
 - Which punctuation a cut leaves is tested, on drawn notices, clicks and orders. So is that the form sends what its preview showed.
