@@ -210,7 +210,7 @@ test "the preview names no section until the reader has chosen one" {
 test "if an edition closes while a reader writes, the notice doesn't slip to the next one" {
   play(() => {
     office = Office()
-    next = office.editor.send(Server.editions.open(march(12), PageSize { columns: 1, depth: 10 }))
+    next = open_on(office, 12)
     tab = office.ann.open_tab("/")
     write_notice(tab)
     close_edition(office)
@@ -219,6 +219,24 @@ test "if an edition closes while a reader writes, the notice doesn't slip to the
     expect office.ann.send(Server.notices.mine()).is_empty()
 
     tab.type("Edition", next)
+    tab.click("Send to the editor")
+    expect tab.is_visible("For the edition of Friday, March 12, 2027")
+  })
+}
+
+fn open_on(office: Office, day: Int) -> Text {
+  office.editor.send(Server.editions.open(march(day), PageSize { columns: 1, depth: 10 }))
+}
+
+test "a notice that's finished after a reload goes to the edition that was chosen for it" {
+  play(() => {
+    office = Office()
+    next = open_on(office, 12)
+    tab = office.ann.open_tab("/")
+    write_notice(tab)
+    tab.type("Edition", next)
+    wait(2s)
+    tab.reload()
     tab.click("Send to the editor")
     expect tab.is_visible("For the edition of Friday, March 12, 2027")
   })
