@@ -4,7 +4,7 @@ import server/scenarios { TestClient, becomes_true, wait }
 import ../share/page_size { PageSize }
 import ../share/times
 import ../share/typeset
-import ../share/wording { offering }
+import ../share/wording { Wording, offering }
 import ./account { join_by_form, joined, signed_in }
 import ./closing { close_edition }
 import ./desk { Office }
@@ -239,6 +239,53 @@ test "a notice that's finished after a reload goes to the edition that was chose
     tab.reload()
     tab.click("Send to the editor")
     expect tab.is_visible("For the edition of Friday, March 12, 2027")
+  })
+}
+
+type Interruption = reload | other_screen | earlier_opens | friday_closes
+type Interruptions = List<Interruption> where it.size <= 4
+
+test "whatever interrupts a sender, just what they entered is sent, or they're told why not" (
+  chooses_next: Bool,
+  interruptions: Interruptions,
+) {
+  set_time_limit(2m)
+  play(() => {
+    office = Office()
+    next = open_on(office, 12)
+    tab = office.ann.open_tab("/")
+    write_notice(tab)
+    mark(tab, "at", "home")
+    tab.type("Your name", "Ann Day")
+    tab.type("Phone (optional)", "999")
+    if chooses_next { tab.type("Edition", next) }
+    for i, interruption in interruptions {
+      wait(15s)
+      is_first = not interruptions[..i].has(interruption)
+      match interruption {
+        :reload => tab.reload()
+        :other_screen => for link in ["Your notices", "Write a notice"] { tab.click(link) }
+        :earlier_opens => if is_first { _ = open_on(office, 3) }
+        :friday_closes => if is_first { close_edition(office) }
+      }
+
+      if tab.is_visible("Continue here") { tab.click("Continue here") }
+    }
+
+    wait(15s)
+    tab.click("Send to the editor")
+    sent = office.ann.send(Server.notices.mine())
+    if interruptions.has(:friday_closes) and not chooses_next {
+      expect sent.is_empty() and tab.has_text(css("main"), "that you chose has")
+      expect tab.value("The notice") == meg().text
+      return
+    }
+
+    expect sent.map(it => it.issue.date.day) == [if chooses_next { 12 } else { 5 }]
+    entered = copy sent[0].submission
+    expect entered.contact_name == "Ann Day" and entered.phone == "999"
+    expect entered.wording == Wording { ..meg(), offers: entered.wording.offers }
+    expect entered.wording.offers.map(offer => copy offer.quote) == [", at home"]
   })
 }
 
