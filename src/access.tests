@@ -9,7 +9,7 @@ import ../share/wording { offering }
 import ./account { joined, signed_in }
 import ./editions { march, open_edition }
 import ./main { play }
-import ./notices { Submission, meg, revise_notice, send_notice, short, submission }
+import ./notices { Submission, meg, revise_notice, send_notice, sending, short, submission }
 import ./people { id_of, invited }
 import ./closing { close_edition }
 import ./cuts { proposal_for }
@@ -57,8 +57,8 @@ test "another reader can't tell what a notice says, or how to reach its sender" 
     _ = worlds.secretly_either(
       owner: ann,
       outsiders: [bo, anonymous()],
-      () => ann.post_call(Server.notices.send(one, friday)),
-      () => ann.post_call(Server.notices.send(other, friday)),
+      () => ann.post_call(sending(one, friday)),
+      () => ann.post_call(sending(other, friday)),
     )
   })
 }
@@ -71,7 +71,7 @@ test "another reader can't tell that a notice exists" with scenarios {
     _ = worlds.secretly(
       owner: office.ann,
       outsiders: [bo, anonymous()],
-      () => office.ann.post_call(Server.notices.send(submission(meg()), office.friday)),
+      () => office.ann.post_call(sending(submission(meg()), office.friday)),
     )
 
     // Bo's notices come before and after Ann's, and the page is laid out around hers.

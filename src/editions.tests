@@ -71,7 +71,7 @@ test "an editor loads a sample edition, which readers can't mistake for the real
     expect ann.send(Server.editions.open_sample()) fails e and e.kind is :forbidden
 
     _ = open_edition(editor)
-    expect ann.open_tab("/notices/new").texts(css("[name=edition_id] option"))
+    expect ann.open_tab("/notices/new").texts(css("section:last-of-type option"))
       == ["Friday, March 5, 2027", "Friday, March 5, 2027 (sample, not for print)"]
   })
 }

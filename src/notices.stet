@@ -14,6 +14,9 @@ const max_per_edition = 30
 // All that a reader fills in, apart from the edition.
 pub data Submission { wording: Wording, contact_name: UserName, phone: Phone }
 
+// A form's draft is one record, and has to keep the edition along with the words.
+pub data NewNotice { submission: Submission, edition_id: Text }
+
 // As much of an edition as a reader is told.
 pub data Issue { key id: Text, date: time.Date, is_sample: Bool = false, is_closed: Bool = false }
 
@@ -52,13 +55,8 @@ export query mine(user: User, db: State) -> List<OwnNotice> {
 
 export query one(user: User, db: State, id: Text) -> OwnNotice { shown(db, user, id) }
 
-export mutation send(
-  user: User,
-  edit db: State,
-  edit tx: Tx,
-  submission: Submission,
-  edition_id: Text,
-) -> Text {
+export mutation send(user: User, edit db: State, edit tx: Tx, notice: NewNotice) -> Text {
+  NewNotice { submission, edition_id } = notice
   edition = db.open_edition(edition_id)
   if edition.date < time.date(tx.now) {
     fail calls.invalid("That edition's day has passed. Please choose another.")

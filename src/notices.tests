@@ -21,8 +21,12 @@ pub fn submission(wording: Wording) -> Submission {
   Submission { wording, contact_name: "Ann Day", phone: "01632 960 123" }
 }
 
+pub fn sending(submission: Submission, edition_id: Str) -> calls.ExportCall<Text> {
+  Server.notices.send(NewNotice { submission, edition_id })
+}
+
 pub fn send_notice(sender: TestClient, edition_id: Str, wording: Wording = meg()) -> Text {
-  sender.send(Server.notices.send(submission(wording), edition_id))
+  sender.send(sending(submission(wording), edition_id))
 }
 
 test "a notice is sent once, even if it's sent again after the server is killed" {
@@ -109,7 +113,7 @@ test "a screen that's out of date can't revise or withdraw a newer version" {
 test "the server refuses a passage that isn't the words that it quotes" {
   play(() => {
     (friday, ann) = (open_edition(signed_in("admin")), joined("ann"))
-    call = Server.notices.send(submission(short()), friday)
+    call = sending(submission(short()), friday)
     expect ann.post(call.path, call.body.replace(", at sea\"", ", at home\"")).status() == 400
     expect ann.post(call.path, call.body).status() == 200
   })

@@ -214,13 +214,24 @@ test "if an edition closes while a reader writes, the notice doesn't slip to the
     tab = office.ann.open_tab("/")
     write_notice(tab)
     close_edition(office)
-    expect becomes_true(15s, () => tab.has_text(css("main"), "that you chose has just closed"))
+    expect becomes_true(15s, () => tab.has_text(css("main"), "that you chose has closed"))
     tab.click("Send to the editor")
     expect office.ann.send(Server.notices.mine()).is_empty()
 
     tab.type("Edition", next)
     tab.click("Send to the editor")
     expect tab.is_visible("For the edition of Friday, March 12, 2027")
+  })
+}
+
+test "a copy in which nothing has been typed doesn't slip to the next edition either" {
+  play(() => {
+    office = Office()
+    id = send_notice(office.ann, open_on(office, 3))
+    _ = open_on(office, 12)
+    tab = office.ann.open_tab("/notices/{id}/again")
+    close_edition(office)
+    expect becomes_true(15s, () => tab.has_text(css("main"), "that you chose has closed"))
   })
 }
 
@@ -276,7 +287,7 @@ test "whatever interrupts a sender, just what they entered is sent, or they're t
     tab.click("Send to the editor")
     sent = office.ann.send(Server.notices.mine())
     if interruptions.has(:friday_closes) and not chooses_next {
-      expect sent.is_empty() and tab.has_text(css("main"), "that you chose has")
+      expect sent.is_empty() and tab.has_text(css("main"), "that you chose has closed")
       expect tab.value("The notice") == meg().text
       return
     }

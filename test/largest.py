@@ -66,7 +66,7 @@ def fit_and_close():
     versions = []
     for number in range(NOTICES):
         submission = {"wording": longest_wording(number), "contact_name": "Ann", "phone": ""}
-        notice = call("notices/send", submission=submission, edition_id=edition)
+        notice = call("notices/send", notice={"submission": submission, "edition_id": edition})
         versions.append({"id": notice, "revision": 1})
 
     call("desk/lay_out", edition_id=edition, seen=versions)

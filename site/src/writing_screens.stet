@@ -3,7 +3,7 @@ import drafts
 import editing { Draft }
 import router
 import ../../src/account
-import ../../src/notices { Issue, OwnNotice, Submission }
+import ../../src/notices { Issue, NewNotice, OwnNotice, Submission }
 import ./edition_name { edition_name }
 import ./layout { Shell }
 import ./notice_fields { NoticeFields, settle_offers }
@@ -42,24 +42,27 @@ view Sending(issues: List<Issue>, name: Str, earlier: Submission?) {
 }
 
 view SendingForm(issues: List<Issue>, name: Str, earlier: Submission?) {
-  var draft = Draft<Submission>.blank().preset((edit new) => {
-    if earlier is some(submission) { new.set(submission) }
-    editing.enter(edit new.contact_name, name)
+  // A preset follows its value until something is typed, and the edition mustn't.
+  var soonest = issues.first()?.id else ""
+  var draft = Draft<NewNotice>.blank().preset((edit new) => {
+    if earlier is some(submission) { new.submission.set(submission) }
+    editing.enter(edit new.submission.contact_name, name)
+    new.edition_id.set(@soonest)
   })
 
   <form
     edits={edit @draft}
     key={1}
     on.submit={
-      settle_offers(edit @draft, none)
+      settle_offers(edit @draft.submission, none)
       id = await Server.notices.send(form)
       form.reset()
       router.push("/notices/{id}")
     }
   >
     <drafts.Autosave name="new notice"/>
-    <NoticeFields draft={edit @draft} saved={none}>
-      <EditionChoice issues={issues}/>
+    <NoticeFields draft={edit @draft.submission} saved={none}>
+      <EditionChoice issues={issues} chosen={edit @draft.edition_id}/>
       <div class="row">
         <button class="primary">"Send to the editor"</button>
         <small class="muted">
@@ -72,14 +75,13 @@ view SendingForm(issues: List<Issue>, name: Str, earlier: Submission?) {
 
 // If the chosen edition closes, it stays chosen and says so. Slipping to the next one could print a
 // funeral's notice after the funeral.
-view EditionChoice(issues: List<Issue>) {
-  var chosen = issues.first()?.id else ""
-  live has_closed = not issues.any(issue => issue.id == @chosen)
+view EditionChoice(issues: List<Issue>, edit chosen: Draft<Text>) {
+  live has_closed = not issues.any(issue => issue.id == @chosen.text())
 
   <label>
     "Edition"
-    <select name="edition_id" value={edit @chosen}>
-      if @has_closed { <option value={@chosen}>"Closed"</option> }
+    <select value={edit @chosen}>
+      if @has_closed { <option value={@chosen.text()}>"Closed"</option> }
       for issue in issues {
         <option value={issue.id}>{edition_name(issue.date, issue.is_sample)}</option>
       }
@@ -87,7 +89,7 @@ view EditionChoice(issues: List<Issue>) {
   </label>
   if @has_closed {
     <p class="alert warning" role="status">
-      "The edition that you chose has just closed. You can choose another, if one is open."
+      "The edition that you chose has closed. You can choose another, if one is open."
     </p>
   }
 }
