@@ -10,7 +10,7 @@ import ./closing { close_edition }
 import ./desk { Office }
 import ./editions { march, open_edition }
 import ./main { play }
-import ./notices { meg, send_notice }
+import ./notices { meg, revise_notice, send_notice }
 
 with scenarios, test_tabs
 
@@ -155,6 +155,22 @@ test "marks stay on their words through an edit and a reload, unless those words
     wait(2s)
     tab.reload()
     expect sent_offers(ann, tab) == [", at home"]
+  })
+}
+
+test "a passage that was taken back on another device isn't offered again by typing" {
+  play(() => {
+    office = Office()
+    id = send_notice(office.ann, office.friday)
+    tab = office.ann.open_tab("/notices/{id}/revise")
+    tab.click("The notice")
+    revise_notice(office.ann, id, Wording { ..meg(), offers: meg().offers[..1] })
+    expect becomes_true(15s, () => tab.count(css(".offer")) == 1)
+
+    tab.type("The notice", "{meg().text} Amen.")
+    tab.click("Send the revision")
+    expect office.entry(id).wording.text.ends_with("Amen.")
+    expect office.entry(id).wording.offers == meg().offers[..1]
   })
 }
 
