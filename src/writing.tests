@@ -174,6 +174,42 @@ test "a passage that was taken back on another device isn't offered again by typ
   })
 }
 
+type Act = add_word | mistype | leave_text | tap_keep | tap_mark | reorder_elsewhere
+
+fn act_on(tab: BrowserTab, office: Office, id: Str, act: Act) {
+  (text, offered) = (tab.value("The notice"), tab.texts(css(".offer q")))
+
+  // An event that's fired leaves the focus where it is, as a tap on some phones does.
+  match act {
+    :add_word => tab.type("The notice", "{text} Amen.")
+    :mistype => for typed in [text.replace("home", "hom"), text] { tab.type("The notice", typed) }
+    :leave_text => tab.click("Heading")
+    :tap_keep => if offered.last() is some(quote) { tab.fire_event("Keep “{quote}”", "click") }
+    :tap_mark => for _ in 0..2 { tab.fire_event(css("#token-0"), "click") }
+    :reorder_elsewhere => {
+      saved = copy office.entry(id).wording
+      revise_notice(office.ann, id, Wording { ..saved, offers: saved.offers.reversed() })
+      wait(15s)
+    }
+  }
+}
+
+test "typing that leaves the marked words as they were never changes what's offered" (
+  acts: [Act; 6],
+) {
+  set_time_limit(2m)
+  play(() => {
+    office = Office()
+    id = send_notice(office.ann, office.friday)
+    tab = office.ann.open_tab("/notices/{id}/revise")
+    for act in acts {
+      offered = tab.texts(css(".offer q"))
+      act_on(tab, office, id, act)
+      if act is :add_word | :mistype { expect tab.texts(css(".offer q")) == offered }
+    }
+  })
+}
+
 test "a reader revises a notice, and then withdraws it" {
   play(() => {
     ann = joined("ann")
