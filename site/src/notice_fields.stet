@@ -65,12 +65,22 @@ view WordingFields(edit draft: Draft<Wording>) {
   // The text and its marks when the typing began. Marks are carried from these, so one that a
   // half-typed word has disturbed comes back.
   var began_with = (Text(""), List<Passage>())
+  var typed = (Text(""), List<Passage>())  // What the last keystroke left.
   var lost_marks = 0
+  live current = (Text(@draft.text.text()), offers_in(@draft))
+
+  // They can change while the cursor is in the text, as by a revision on another device.
+  task follow_other_changes {
+    restart on @current
+
+    if @current != @typed { (@began_with, @typed) = (@current, @current) }
+  }
 
   fn carry_marks(text: Str) {
     (earlier_text, offers) = @began_with
     carried = marking.carry(offers, words.split(earlier_text), words.split(text))
     @lost_marks = offers.size - carried.size
+    @typed = (Text(text), copy carried)
     @draft.offers.set(carried)
   }
 
@@ -93,7 +103,7 @@ view WordingFields(edit draft: Draft<Wording>) {
         value={edit @draft.text}
         rows="6"
         required
-        on.focus={@began_with = (Text(@draft.text.text()), offers_in(@draft))}
+        on.focus={@began_with = @current}
         on.input={carry_marks(value)}
       ></textarea>
     </label>
