@@ -45,6 +45,13 @@ test "a mark doesn't jump to the same words somewhere else" {
   expect carried("Dear Bo and dear wife of Bo.", ["Bo"], "Dear Al and dear wife of Bo.").is_empty()
 }
 
+test "nor does it when a sentence that begins the same way is added or deleted" {
+  (one, two) = ("Loving gran of Bo.", "Loving mother of Ann. Loving gran of Bo.")
+  expect carried(two, ["Loving"], one).is_empty()
+  expect carried(one, ["Loving"], two) != [(0, "Loving")]
+  expect carried(one, ["Loving gran"], two) == [(5, "Loving gran")]
+}
+
 // Returns how each of these is taken to have been marked, when the first release saved it.
 fn guessed(text: Str, quotes: [Str]) -> List<Marked> {
   offers = find_all(words.split(text), quotes).map(it => Passage { ..it, marked: :unrecorded })
