@@ -52,6 +52,40 @@ test "nor does it when a sentence that begins the same way is added or deleted" 
   expect carried(one, ["Loving gran"], two) == [(5, "Loving gran")]
 }
 
+// A `name` is a word that's nowhere else in the notice.
+type Spelling = dear | late | name
+type Few = Int where 0 <= it <= 3
+
+fn spelled(notice: [Spelling], ids: [Int]) -> List<Token> {
+  texts = ids.map(id => if notice[id] is :name { "N{id}" } else { Text(notice[id].name) })
+  words.split(texts.join(" "))
+}
+
+test "adding or deleting words never moves a mark to others, or drops one that it can follow" (
+  notice: [Spelling; 8],
+  is_added: Bool,
+  edited: (Few, Few),
+  offered: (Few, Few),
+) {
+  all = List.filled_by(notice.size, id => Int(id))
+  fewer = all.filter(id => not (edited.0 <= id <= edited.0 + edited.1))
+  (before, after) = if is_added { (fewer, all) } else { (all, fewer) }
+  (first, last) = (Size(offered.0), Size(min(offered.0 + offered.1, before.size - 1)))
+  own = before[first..last + 1]
+  if own.size >= fewer.size { return }  // Some of the notice has to stay.
+
+  tokens = spelled(notice, before)
+  found = carry([Passage(tokens, first, last)], tokens, spelled(notice, after))
+  for passage in found {
+    expect after[passage.first..passage.last + 1].any(id => own.has(id))
+  }
+
+  is_untouched = after.find(own[0]) is some(at) and after[at..min(at + own.size, after.size)] == own
+  if is_untouched and own.any(id => notice[id] is :name) {
+    expect found.map(passage => passage.first) == [after.find(own[0]) else never]
+  }
+}
+
 // Returns how each of these is taken to have been marked, when the first release saved it.
 fn guessed(text: Str, quotes: [Str]) -> List<Marked> {
   offers = find_all(words.split(text), quotes).map(it => Passage { ..it, marked: :unrecorded })
