@@ -25,7 +25,7 @@
 - If the sender clicked punctuation at either end of a passage, all that it holds goes when it's cut, and no sooner.
 - A notice that was sent before punctuation was tidied reads as it did, until its sender revises it. A revision or a copy of it is tidied, as the form shows. Its punctuation then counts as clicked only where clicking words couldn't have marked it.
 - A change to the section, the heading, the words, the passages or their order is a revision. A new phone number isn't.
-- Editing a marked word removes that mark. Other marks stay on their words.
+- Editing a marked word removes that mark. Other marks stay on their words, but one is removed too if its words are repeated at the edit, so that the text can't show which stayed.
 - Extra spaces and blank lines are dropped. A new line begins a paragraph.
 - An edition takes new notices until it closes or its day has passed, in UTC. A reader can send 30 for one edition.
 - Withdrawing a notice deletes it, with its contact details.

@@ -72,7 +72,7 @@ fn how_marked(tokens: [Token], offer: Passage) -> Marked {
 // Returns where each passage is after an edit. One whose own words were edited is dropped, since
 // the sender never offered the new ones.
 pub fn carry(offers: [Passage], before: [Token], after: [Token]) -> List<Passage> {
-  // A mark never lands on different words.
+  // A mark keeps its quote. That it isn't the same words somewhere else is only tested.
   claim every passage in result {
     any offer in offers { offer.quote == passage.quote }
   }
@@ -88,9 +88,9 @@ pub fn carry(offers: [Passage], before: [Token], after: [Token]) -> List<Passage
   carried
 }
 
-// This follows the passage's first word, since one comma is much like another.
+// This follows one of the passage's words, since one comma is much like another.
 fn moved(offer: Passage, before: [Token], moves: Map<Size, Size>) -> Passage? {
-  word = try before.first_where(token => offer.covers(token.at) and not token.is_stop)
+  word = try before.first_where(it => offer.covers(it.at) and not it.is_stop and moves.has(it.at))
   shift = Int(try moves.get(word.at)) - word.at
   Passage {
     ..offer,
@@ -99,11 +99,19 @@ fn moved(offer: Passage, before: [Token], moves: Map<Size, Size>) -> Passage? {
   }
 }
 
-// Maps each token that the edit left alone to its new position.
+// Maps each token that the edit surely left alone to its new position. Where words repeat, the two
+// texts may not show which one stayed, and comparing them from either end then gives two answers.
 fn unchanged_tokens(before: [Token], after: [Token]) -> Map<Size, Size> {
+  from_the_end = matched(before.reversed(), after.reversed())
+  var moves = matched(before, after)
+  moves.retain((from, to) => from_the_end.get(from) == to)
+  moves
+}
+
+fn matched(before: [Token], after: [Token]) -> Map<Size, Size> {
   var moves = Map<Size, Size>()
   for change in diff.items(before.map(it => copy it.text), after.map(it => copy it.text)) {
-    if change is :same(from, to) { moves[from] = to }
+    if change is :same(from, to) { moves[before[from].at] = after[to].at }
   }
 
   moves
