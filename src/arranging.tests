@@ -100,6 +100,38 @@ test "dragging a notice onto the page approves it, unless it was revised on the 
   })
 }
 
+test "moving a notice doesn't put it back on the page, if another editor has just left it out" {
+  play(() => {
+    office = Office()
+    id = office.placed(meg(), 0)
+    tab = open_desk(office)
+    tab.press_in("Move DAY, Meg", "space")
+    tab.press("right")
+    tab.set_network(:late_request(3s))
+    tab.press("space")
+    office.editor.send(Server.desk.leave_out(office.seen(id), "The family says that it's a hoax."))
+    wait(15s)
+    expect office.entry(id).standing is :left_out(_)
+    expect tab.has_text(css("body"), "That notice has just been left out.")
+  })
+}
+
+test "a notice can be moved again before the server has heard of its first move" {
+  play(() => {
+    office = Office()
+    id = send_notice(office.ann, office.friday)
+    tab = open_desk(office)
+    tab.set_network(:late_request(3s))
+    for _ in 0..2 {
+      tab.press_in("Move DAY, Meg", "space")
+      for key in ["right", "space"] { tab.press(key) }
+    }
+
+    wait(15s)
+    expect office.column(1) == [id]
+  })
+}
+
 test "a revision appears on the desk, and waits there to be approved" {
   play(() => {
     office = Office()
