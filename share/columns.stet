@@ -1,17 +1,21 @@
 // An edition's notices as they stand in its columns, and how many lines those take.
 import ./page_size { PageSize }
-import ./standing { Order, Place, Standing, order_between }
+import ./standing { Order, Place, Stage, Standing, order_between }
 import ./typeset
 import ./wording { Section, Wording }
 
 // One version of a notice. An editor's every decision names the one that they were looking at.
-pub data Version { id: Text, revision: Int }
+// It has the stage too, since the call that moves a notice would approve one that's off the page.
+pub data Version { id: Text, revision: Int, stage: Stage }
 
 // A notice as an editor has it. There's nothing here about its sender.
 pub data Entry { key id: Text, revision: Int, wording: Wording, standing: Standing }
   where standing.cuts() <= wording.offers.size
 
-pub fn Entry.version(self) -> Version { Version { id: @id, revision: @revision } }
+pub fn Entry.version(self) -> Version {
+  Version { id: @id, revision: @revision, stage: @standing.stage() }
+}
+
 pub fn Entry.lines(self) -> Int { typeset.set(@wording, @standing.cuts()).lines() }
 
 fn Entry.order(self) -> Order { copy (@standing.place()?.order else []) }

@@ -63,3 +63,17 @@ pub fn Standing.moved_to(self, place: Place) -> Standing {
 }
 
 pub fn Standing.needs_review(self) -> Bool { self is :waiting | :revised(_) }
+
+// Whether a notice is on its way to print, whatever its place and its cuts.
+pub type Stage = waiting | on_page | left_out
+
+pub fn Standing.stage(self) -> Stage {
+  claim (result is :on_page) == (@place() is not none)
+  claim (result is :left_out) == (self is :left_out(_))
+
+  match self {
+    :waiting => :waiting
+    :approved(_, _) | :revised(_) => :on_page
+    :left_out(_) => :left_out
+  }
+}

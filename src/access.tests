@@ -162,7 +162,7 @@ fn fill_edition(name: Str, user: TestClient, editor: TestClient) {
   wording = offering("From {name}", "Thanks to {name}, and to all.", [", and to all"])
   id = send_notice(user, office.friday, wording)
   revise_notice(user, id, offering("From {name}", "Thanks, and love, to {name}.", [", and love,"]))
-  editor.send(Server.desk.place(Seen.of(Version { id, revision: 2 }), 0, none))
+  editor.send(Server.desk.place(Seen.of(Version { id, revision: 2, stage: :waiting }), 0, none))
 
   // With this one the column is a line over, and it can lose two.
   long = offering("For {name}", "One.\nTwo.\nThree.\nFour.\nFive.", ["Two.", "Four."])

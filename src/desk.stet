@@ -101,6 +101,8 @@ export mutation approve_revision(staff: Staff, edit db: State, seen: Seen<Versio
 
 // Returns a notice to those that are waiting, with all its words.
 export mutation take_off(staff: Staff, edit db: State, seen: Seen<Version>) {
+  claim if succeeds { decides_on(seen.value, staff, old db, db) }
+
   _ = seen_notice(db, staff, seen)
   set_standing(edit db, staff, seen.value.id, :waiting)
 }
@@ -113,6 +115,8 @@ export mutation leave_out(
   seen: Seen<Version>,
   reason: Reason,
 ) {
+  claim if succeeds { decides_on(seen.value, staff, old db, db) }
+
   id = seen.value.id
   _ = seen_notice(db, staff, seen)
   set_standing(edit db, staff, id, :left_out(reason))
@@ -125,7 +129,7 @@ pub fn seen_notice(db: State, staff: Staff, seen: Seen<Version>) -> Notice {
 
   notice = access.notice(db, staff, seen.value.id)
   _ = db.open_edition(notice.edition_id)
-  current = Version { id: seen.value.id, revision: notice.revision }
+  current = Version { ..seen.value, revision: notice.revision }
   seen.check_unchanged(
     current,
     message: "Its sender has just revised that notice. Please read it again.",
@@ -146,10 +150,11 @@ pub fn set_standing(edit db: State, staff: Staff, id: Str, standing: Standing) {
   db.notices.put(id, Private(stored.owner, Notice { ..notice, standing }))
 }
 
-// This version was the current one, and no other notice has changed.
+// The notice had this wording and was at this stage, and no other notice has changed.
 pub spec fn decides_on(version: Version, staff: Staff, before: State, after: State) -> Bool {
   before.notices.row(version.id) is some(saved)
     and access.as_editor(staff, saved).revision == version.revision
+    and access.as_editor(staff, saved).standing.stage() == version.stage
     and every id: Text {
       id == version.id or identical(after.notices.row(id), before.notices.row(id))
     }

@@ -67,7 +67,7 @@ def fit_and_close():
     for number in range(NOTICES):
         submission = {"wording": longest_wording(number), "contact_name": "Ann", "phone": ""}
         notice = call("notices/send", notice={"submission": submission, "edition_id": edition})
-        versions.append({"id": notice, "revision": 1})
+        versions.append({"id": notice, "revision": 1, "stage": "waiting"})
 
     call("desk/lay_out", edition_id=edition, seen=versions)
     proof = call("closing/page_proof", edition_id=edition)
@@ -76,7 +76,7 @@ def fit_and_close():
     # The server works out the whole proposal before it can tell that this one isn't it.
     expect_refusal("has changed", "cuts/accept", edition_id=edition, column=0, seen=[])
     for version in versions:
-        call("cuts/choose", seen=version, cuts=PASSAGES)
+        call("cuts/choose", seen={**version, "stage": "on_page"}, cuts=PASSAGES)
 
     proof = call("closing/page_proof", edition_id=edition)
     call("closing/close", edition_id=edition, seen=proof)
