@@ -39,6 +39,7 @@
 **Editing**
 - A page has 1 to 5 columns of 10 to 200 lines. That can change until it closes, but a column that has notices can't be dropped. There's one real edition to a day.
 - Putting a waiting or left-out notice on the page approves it. Taking one off restores its words, and moving it between columns doesn't.
+- A decision on a notice is refused if another editor has just put it on the page, taken it off or left it out.
 - A revised notice keeps its place on the page, and nothing is proposed for its column until it's approved. Revising one that was left out returns it to those that are waiting.
 - A draft proof shows a revised notice in its place, and counts it as still to be reviewed. A final proof has only approved notices.
 - Overrun is counted by column. The proposal is the one that makes a column fit with the fewest words lost, even if one family then loses more than another. The editor can choose other permitted cuts, or leave a notice out with a reason.

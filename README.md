@@ -41,7 +41,7 @@ The proofs take the word of Stet's store and libraries, and say nothing of a cal
 **Cuts and decisions**
 - A proposal has only cuts that save a line. It only cuts more if the column runs over, and otherwise only puts words back.
 - Of the choices that it's given, the search picks ones that fit and lose the fewest words, and finds none only if none fit. That it's given all of them, and counting their words, are only tested.
-- Placing a notice, approving a revision and choosing cuts only succeed for the version that the editor names, and change no other notice. That a proposal or a first layout is refused once it's out of date is only tested, and so is that the page names the version that it shows.
+- Placing a notice, taking it off, leaving it out, approving a revision and choosing cuts only succeed for the version that the editor names, and if it's still waiting, on the page or left out as they saw it. They change no other notice. That a proposal or a first layout is refused once it's out of date is only tested, and so is that the page names the version that it shows.
 
 **Privacy**
 - Notices and contact details can only be opened for their sender, in an editor's call, or by the server's own rules and indexes. The compiler checks that no query has another way in.

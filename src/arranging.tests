@@ -132,6 +132,28 @@ test "a notice can be moved again before the server has heard of its first move"
   })
 }
 
+test "an editor's own decisions on a notice don't stop their next" {
+  play(() => {
+    office = Office()
+    id = send_notice(office.ann, office.friday)
+    tab = open_desk(office)
+    tab.click("Open DAY, Meg")
+    to_column = css("dialog .column-buttons button", text: "2")
+    for button in [to_column, "Return to waiting", to_column, "Cut to 4 lines"] {
+      tab.click(button)
+    }
+
+    expect office.entry(id).standing is :approved(_, 2)
+
+    tab.click("Leave it out of this edition")
+    tab.type("What to email the sender", "No room.")
+    tab.click("Leave it out")
+    expect office.entry(id).standing is :left_out(_)
+    tab.click(to_column)
+    expect office.column(1) == [id]
+  })
+}
+
 test "a revision appears on the desk, and waits there to be approved" {
   play(() => {
     office = Office()

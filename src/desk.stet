@@ -6,7 +6,7 @@ import server/private_rows { Private }
 import ../share/columns
 import ../share/columns { Entry, Version }
 import ../share/page_size { PageSize }
-import ../share/standing { Reason, Standing }
+import ../share/standing { Reason, Stage, Standing }
 import ../share/trims
 import ./access
 import ./letters
@@ -123,18 +123,26 @@ export mutation leave_out(
   letters.tell_sender(db, staff, edit tx, id)
 }
 
-// Returns the notice, unless its edition has closed or its sender has revised it since it was seen.
+// Returns the notice, unless its edition has closed, or it has been revised or has reached another
+// stage since it was seen.
 pub fn seen_notice(db: State, staff: Staff, seen: Seen<Version>) -> Notice {
-  claim if succeeds { result.revision == seen.value.revision }
+  claim if succeeds {
+    result.revision == seen.value.revision and result.standing.stage() == seen.value.stage
+  }
 
   notice = access.notice(db, staff, seen.value.id)
   _ = db.open_edition(notice.edition_id)
-  current = Version { ..seen.value, revision: notice.revision }
-  seen.check_unchanged(
-    current,
-    message: "Its sender has just revised that notice. Please read it again.",
-  )
+  current = notice.entry(seen.value.id).version()
+  is_revised = current.revision != seen.value.revision
+  seen.check_unchanged(current, message: what_changed(is_revised, current.stage))
   notice
+}
+
+table what_changed(is_revised: Bool, stage: Stage) -> Str {
+  true  | _         => "Its sender has just revised that notice. Please read it again."
+  false | :waiting  => "That notice has just been returned to waiting."
+  false | :on_page  => "That notice has just been put on the page."
+  false | :left_out => "That notice has just been left out."
 }
 
 pub fn set_standing(edit db: State, staff: Staff, id: Str, standing: Standing) {

@@ -86,6 +86,8 @@ test "approving a revision late neither undoes another editor's cuts nor puts a 
 
     office.editor.send(Server.desk.take_off(office.seen(id)))
     expect office.editor.send(approving) fails e
+      and e.message == "That notice has just been returned to waiting."
+    expect office.editor.send(Server.desk.approve_revision(office.seen(id))) fails e
       and e.message == "That notice is no longer on the page."
   })
 }

@@ -99,7 +99,7 @@ view Board(desk: Desk, on.open: Text) {
     restart on @is_holding
 
     if @is_holding {
-      @versions_at_lift = desk.entries.map(entry => entry.version())
+      @versions_at_lift = @entries.map(entry => entry.version())
     }
   }
 
