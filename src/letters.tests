@@ -1,4 +1,4 @@
-import server/scenarios { Checkpoint, checkpoint, kill, last_as_reply, start, wait }
+import server/scenarios { Checkpoint, checkpoint, kill, last_as_reply, set_peer, start, wait }
 import ../share/wording { offering }
 import ./account { joined }
 import ./closing { close_edition }
@@ -72,5 +72,22 @@ test "nobody is mailed about a sample edition" {
 
     wait(1m)
     expect since.outgoing_calls("MAIL").is_empty()
+  })
+}
+
+test "a sender isn't told that their notice was left out after it has gone to press" {
+  play(() => {
+    office = Office()
+    id = office.placed(meg(), 0)
+    set_peer("smtp", :down)
+    office.editor.send(Server.desk.leave_out(office.seen(id), "No room."))
+    wait(1m)
+    office.editor.send(Server.desk.place(office.seen(id), 0, none))
+
+    since = checkpoint()
+    set_peer("smtp", :ok)
+    close_edition(office)
+    wait(1h)
+    expect letter_to("ann", since).contains("This is how your notice will appear")
   })
 }
