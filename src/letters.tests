@@ -1,3 +1,4 @@
+import calls { Seen }
 import server/scenarios { Checkpoint, checkpoint, kill, last_as_reply, set_peer, start, wait }
 import ../share/wording { offering }
 import ./account { joined }
@@ -90,4 +91,54 @@ test "a sender isn't told that their notice was left out after it has gone to pr
     wait(1h)
     expect letter_to("ann", since).contains("This is how your notice will appear")
   })
+}
+
+type Event = left_out | placed | relay_fails | relay_recovers | minutes_pass
+type Ending = printed | left_out | withdrawn
+
+test "however late the mail is, a sender's last letter is true, and none follows a withdrawal" (
+  events: [Event; 5],
+  ending: Ending,
+) {
+  play(() => {
+    office = Office()
+    (id, other) = (office.placed(meg(), 0), office.placed(offering("LEE", "A son.", []), 0))
+    began = checkpoint()
+    set_peer("smtp", :down)
+    office.editor.send(Server.desk.leave_out(office.seen(other), "About the other."))
+    for i, event in events {
+      match event {
+        :left_out => office.editor.send(Server.desk.leave_out(office.seen(id), "Reason {i}."))
+        :placed => office.editor.send(Server.desk.place(office.seen(id), 0, none))
+        :relay_fails => set_peer("smtp", :down, optional: true)
+        :relay_recovers => set_peer("smtp", :ok, optional: true)
+        :minutes_pass => wait(5m)
+      }
+
+      // A letter that the relay is already taking can't be called back.
+      wait(5s)
+    }
+
+    match ending {
+      :printed => office.editor.send(Server.desk.place(office.seen(id), 0, none))
+      :left_out => office.editor.send(Server.desk.leave_out(office.seen(id), "The last reason."))
+      :withdrawn => office.ann.send(Server.notices.withdraw(id, Seen.of(meg())))
+    }
+
+    ended = checkpoint()
+    close_edition(office)
+    set_peer("smtp", :ok, optional: true)
+    wait(1h)
+    match ending {
+      :printed => expect letters_about(id, began).last()?.contains("will appear") == true
+      :left_out => expect letters_about(id, began).last()?.contains("The last reason.") == true
+      :withdrawn => expect letters_about(id, ended).is_empty()
+    }
+
+    expect letters_about(other, began).size == 1
+  })
+}
+
+fn letters_about(id: Str, since: Checkpoint) -> List<Text> {
+  since.outgoing_calls("MAIL").map(mail => copy mail.body).filter(body => body.contains(id))
 }
