@@ -44,6 +44,6 @@
 - A draft proof shows a revised notice in its place, and counts it as still to be reviewed. A final proof has only approved notices.
 - Overrun is counted by column. The proposal is the one that makes a column fit with the fewest words lost, even if one family then loses more than another. The editor can choose other permitted cuts, or leave a notice out with a reason.
 - A proposal adds to the cuts that have been accepted, and never swaps one for another. If no cuts are enough, it's those that come closest. When a column has room again, the proposal is to put words back.
-- A sender is emailed when their notice is left out, and at closing if it's printed. A closed edition can't be reopened.
+- A sender is emailed when their notice is left out, and at closing if it's printed. A letter that's still waiting for the relay is dropped if there's a newer one about that notice, or the notice is deleted. A closed edition can't be reopened.
 - An open edition can be removed only if nobody else has a notice in it.
 - A sample edition is marked as one on every screen, and sends no mail. Its notices belong to the editor who loaded it. Readers can send to it, but it's listed after the real ones.

@@ -6,6 +6,7 @@ import server/backend { Now, Staff, Tx }
 import ../share/columns { Entry }
 import ../share/page_size { PageSize }
 import ./access
+import ./letters
 import ./sample_notices
 import ./state { Edition, State }
 
@@ -90,6 +91,7 @@ export mutation remove(staff: Staff, edit db: State, edit tx: Tx, id: Text) {
     if access.notice(db, staff, notice_id).edition_id != id { panic("the index found it there") }
     db.notices.remove(notice_id)
     db.contacts.remove(notice_id)
+    letters.cancel(edit tx, notice_id)
   }
 
   db.editions.remove(id)

@@ -36,8 +36,13 @@ pub fn tell_sender(db: State, staff: Staff, edit tx: Tx, notice_id: Str) {
   }
 
   to = access.contact(db, staff, notice_id).email
-  Letters {}.add(edit tx, to, Letter { to, subject, text, notice_id })
+  cancel(edit tx, notice_id)
+  Letters {}.add(edit tx, notice_id, Letter { to, subject, text, notice_id })
 }
+
+// Drops any letter about this notice that's still to be sent. Letters go in any order, so an older
+// one could otherwise have the last word. Each also holds a copy of its sender's address.
+pub fn cancel(edit tx: Tx, notice_id: Str) { Letters {}.remove_for(edit tx, notice_id) }
 
 fn left_out_text(edition: Edition, notice: Notice, reason: Str) -> Text {
   """

@@ -6,6 +6,7 @@ import server/private_rows { Private }
 import ../share/standing { Standing }
 import ../share/wording { Wording }
 import ./access
+import ./letters
 import ./state { Contact, Edition, Notice, Phone, State, UserName }
 
 // It's enough for a funeral director, and too few for one account to bury the editor.
@@ -116,10 +117,11 @@ spec fn is_revision(user: User, was: Private<Notice>, now: Private<Notice>) -> B
     and later.standing.place() == earlier.standing.place()
 }
 
-export mutation withdraw(user: User, edit db: State, id: Text, seen: Seen<Wording>) {
+export mutation withdraw(user: User, edit db: State, edit tx: Tx, id: Text, seen: Seen<Wording>) {
   seen.check_unchanged(still_open(db, user, id).wording)
   db.notices.remove(id)
   db.contacts.remove(id)
+  letters.cancel(edit tx, id)
 }
 
 fn still_open(db: State, user: User, id: Str) -> Notice {
