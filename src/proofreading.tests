@@ -61,6 +61,15 @@ test "the proof's screen is sent no contact details, and its text is as printed"
   })
 }
 
+test "a sample's text isn't saved under the name of the real edition of that day" {
+  play(() => {
+    editor = Office().editor
+    tab = editor.open_tab("/editions/{editor.send(Server.editions.open_sample())}/proof")
+    tab.click("Download the text")
+    expect tab.downloads()[0].name == "notices-2027-03-05-sample-draft.txt"
+  })
+}
+
 test "a revision that arrives while the editor is being asked stops the closing" {
   play(() => {
     (office, megs, _) = crowded(12)
