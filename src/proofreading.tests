@@ -1,12 +1,14 @@
 // The proof and closing, through the page.
+import calls { Seen }
 import test_tabs { css }
 import server/scenarios { becomes_true }
 import ../share/page_size { PageSize }
+import ./account { signed_in }
 import ./arranging { open_desk }
 import ./closing { close_edition }
 import ./cuts { crowded }
 import ./desk { Office }
-import ./editions { march }
+import ./editions { march, open_edition }
 import ./main { play }
 import ./notices { meg, revise_notice, short }
 
@@ -67,6 +69,38 @@ test "a sample's text isn't saved under the name of the real edition of that day
     tab = editor.open_tab("/editions/{editor.send(Server.editions.open_sample())}/proof")
     tab.click("Download the text")
     expect tab.downloads()[0].name == "notices-2027-03-05-sample-draft.txt"
+  })
+}
+
+test "whatever gives an edition's day says whether it's a sample, on a screen or off it" {
+  play(() => {
+    (editor, is_sample, is_closed) = (signed_in("admin"), each(false, true), each(false, true))
+    id = if is_sample { editor.send(Server.editions.open_sample()) } else { open_edition(editor) }
+    office = Office { editor, ann: editor, friday: id }
+    for entry in office.entries() {
+      editor.send(Server.notices.withdraw(entry.id, Seen.of(entry.wording)))
+    }
+
+    notice = office.placed(meg(), 0)
+    if is_closed { close_edition(office) }
+    tab = editor.open_tab("/editions/{id}/proof")
+    tab.click("Download the text")
+    var names: List<Text> = [copy tab.downloads()[0].name]
+    for path in [
+      "",
+      "notices/new",
+      "notices/{notice}",
+      "editions",
+      "editions/{id}",
+      "editions/{id}/proof",
+    ] {
+      tab.visit("/{path}")
+      names.append(tab.screen().lines().map(line => Text(line)) + [tab.title()])
+    }
+
+    dated = names.filter(name => name.contains("2027"))
+    expect dated.size >= 8
+    expect dated.filter(name => name.contains("sample") != is_sample).is_empty()
   })
 }
 
