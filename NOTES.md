@@ -46,4 +46,4 @@
 - A proposal adds to the cuts that have been accepted, and never swaps one for another. If no cuts are enough, it's those that come closest. When a column has room again, the proposal is to put words back.
 - A sender is emailed when their notice is left out, and at closing if it's printed. A letter that's still waiting for the relay is dropped if there's a newer one about that notice, or the notice is deleted. A closed edition can't be reopened.
 - An open edition can be removed only if nobody else has a notice in it.
-- A sample edition is marked as one on every screen, and sends no mail. Its notices belong to the editor who loaded it. Readers can send to it, but it's listed after the real ones.
+- A sample edition is marked as one on every screen and in its download's name, and sends no mail. Its notices belong to the editor who loaded it. Readers can send to it, but it's listed after the real ones.

@@ -1,7 +1,6 @@
 // The editor's desk: the notices that are waiting, and the page that they go on.
 import calls { Seen }
 import icons { Icon }
-import locale
 import extra/sortable
 import ../../share/columns
 import ../../share/columns { Entry, Version }
@@ -19,7 +18,7 @@ view DeskScreen(id: Text) at "/editions/{id}" in Shell {
   var open_id: Text? = none
   var is_resizing = false
 
-  <title>{locale.date(@desk.date, :long)}</title>
+  <title>{edition_name(@desk.date, @desk.is_sample)}</title>
   <main
     class={if @desk.is_closed { "flow page" } else { "desk" }}
     style.--columns={@desk.size.columns}

@@ -11,7 +11,7 @@ import ./set_notice { DividerLine, SetLines }
 view ProofScreen(id: Text) at "/editions/{id}/proof" in Shell {
   live proof = await Server.closing.page_proof(id)
 
-  <title>"Proof for {@proof.date}"</title>
+  <title>"Proof for {edition_name(@proof.date, @proof.is_sample)}"</title>
   <main class="proof" style.--columns={@proof.size.columns} style.--depth={@proof.size.depth}>
     <Toolbar id={id} proof={@proof}/>
     <article class="sheet light" aria-label="Proof">
@@ -76,7 +76,8 @@ view Toolbar(id: Text, proof: Proof) {
 }
 
 fn file_name(proof: Proof) -> Text {
-  "notices-{proof.date}{if proof.is_closed { "" } else { "-draft" }}.txt"
+  sample = if proof.is_sample { "-sample" } else { "" }
+  "notices-{proof.date}{sample}{if proof.is_closed { "" } else { "-draft" }}.txt"
 }
 
 // This is for the paper's page software, which wants paragraphs and not lines.
