@@ -144,6 +144,12 @@ test "a passage that runs past the end of a sentence leaves it its closing mark"
   expect cut("Died at home. No flowers. Ask Al.", ["at home. No flowers"]) == "Died. Ask Al."
 }
 
+test "an exclamation or a question keeps its mark, even before a figure or a small letter" {
+  expect cut("A son, at last! 7 lb 4 oz. Both well.", ["at last! 7 lb 4 oz"]) == "A son! Both well."
+  expect cut("Why so soon, Dad? we still ask.", ["Dad? we still"]) == "Why so soon? ask."
+  expect cut("“Sleep well, Nan!” 20 years on.", ["Nan!”"]) == "“Sleep well!” 20 years on."
+}
+
 test "no comma is left at the end of a paragraph, unless it was written there" {
   expect cut("Love from Ann, Bo", ["Bo"]) == "Love from Ann"
   expect cut("Sleep well, Nan,\nand rest.", ["Nan"]) == "Sleep well,\nand rest."
