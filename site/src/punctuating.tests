@@ -1,4 +1,5 @@
 // Draws notices and a sender's clicks on their words, and reads the text after every cut.
+import unicode
 import ../../share/trims { Trim }
 import ../../share/wording { Passage, Wording, find_passage, problem_with }
 import ../../share/words
@@ -25,14 +26,28 @@ table After   | typed: Str | closing: Str {
 type Click = stays | begins | joins
 type Turn = Int where 0 <= it <= 3
 
+table Initial | text: Str {
+  capital     | "W"
+  small       | "v"
+  figure      | "7"
+}
+
 // A passage takes its first word's turns, and may be kept after all.
-data Word { after: After, click: Click, marked: Turn, goes: Turn, is_kept: Bool }
+data Word { initial: Initial, after: After, click: Click, marked: Turn, goes: Turn, is_kept: Bool }
 data Span { first: Size, last: Size }
 
-fn name(at: Int) -> Text { "W{at}w" }
+// A word has a capital wherever README.md says that it takes one to show that a sentence has ended.
+fn name(notice: [Word], at: Int) -> Text {
+  initial = match (notice.get(at - 1)?.after else :space, notice[at].initial) {
+    (:period | :unquote, _) | (:bracket, :small) => Initial.capital
+    (_, drawn) => drawn
+  }
+
+  "{initial.text}{at}w"
+}
 
 fn typed(notice: [Word]) -> Text {
-  List.filled_by(notice.size, at => name(at) + notice[at].after.typed).join("").trim()
+  List.filled_by(notice.size, at => name(notice, at) + notice[at].after.typed).join("").trim()
 }
 
 fn spans_in(notice: [Word]) -> List<Span> {
@@ -49,12 +64,13 @@ fn spans_in(notice: [Word]) -> List<Span> {
 }
 
 // Clicks the ends of the `marked` spans in turn, and then puts those that are `offered` in order.
-fn wording_of(text: Text, marked: [Span], offered: [Span]) -> Wording {
+fn wording_of(notice: [Word], marked: [Span], offered: [Span]) -> Wording {
+  text = typed(notice)
   tokens = words.split(text)
   var offers = List<Passage>()
   for span in marked {
     ends = [span.first, span.last].map(at => {
-      tokens.find_where(token => token.text.starts_with(name(at))) else never
+      tokens.find_where(token => token.text.starts_with(name(notice, at))) else never
     })
 
     offers.push(passage_between(tokens, offers, ends[0], ends[1]))
@@ -74,9 +90,9 @@ fn marks_in(between: Str) -> Text {
 fn expect_punctuated(notice: [Word], kept: [Int], printed: Str) {
   var rest = printed
   for i, at in kept {
-    expect rest.starts_with(name(at))
-    rest = rest[name(at).size..]
-    between = rest.cut('W').0
+    expect rest.starts_with(name(notice, at))
+    rest = rest[name(notice, at).size..]
+    between = unicode.split_prefix_where(rest, c => c is not 'W' | 'v' | '7').0
     rest = rest[between.size..]
 
     next = kept.get(i + 1) else notice.size
@@ -110,8 +126,8 @@ test "after any cuts, a sentence has its closing mark if it has a word, and no m
   spans = spans_in(notice)
   offered = spans.filter(it => not notice[it.first].is_kept).sorted_by(it => notice[it.first].goes)
   marked = spans.sorted_by(it => notice[it.first].marked)
-  wording = wording_of(typed(notice), marked, offered)
-  in_order = wording_of(typed(notice), offered, offered)
+  wording = wording_of(notice, marked, offered)
+  in_order = wording_of(notice, offered, offered)
   for cuts in 0..=offered.size {
     kept = List
       .filled_by(notice.size, at => Int(at))
