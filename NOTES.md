@@ -23,7 +23,7 @@
 - A passage is whole words, with any punctuation that's marked with them. Passages can't overlap, the heading is never cut, and at least one word has to stay.
 - Cutting a passage that was marked by its words tidies the punctuation there, whatever else has gone. A sentence keeps its closing mark as long as it keeps a word, even if that mark was inside a passage. No mark is left at the start of a sentence or paragraph, or against another, and no comma is left to end a paragraph. Of two commas or the like, the later one stays. No capital changes, and nothing is added.
 - If the sender clicked punctuation at either end of a passage, all that it holds goes when it's cut, and no sooner.
-- A notice that was sent before punctuation was tidied reads as it did, until its sender revises it. A revision or a copy of it is tidied, as the form shows. Its punctuation then counts as clicked only where clicking words couldn't have marked it.
+- A notice that was sent before punctuation was tidied, or under earlier rules for that, reads as it did until its sender revises it. A revision or a copy of it is tidied by today's, as the form shows. If its clicks weren't recorded, its punctuation then counts as clicked only where clicking words couldn't have marked it.
 - A change to the section, the heading, the words, the passages or their order is a revision. A new phone number isn't.
 - Editing a marked word removes that mark. Other marks stay on their words, but one is removed too if its words are repeated at the edit, so that the text can't show which stayed.
 - Extra spaces and blank lines are dropped. A new line begins a paragraph.

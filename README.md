@@ -16,6 +16,8 @@ The text can't always show whether a period ends a sentence. **Every period is t
 - So does one that the rule doesn't know. Cutting "to Sgt. Day" from "Thanks to Sgt. Day and all." gives "Thanks. and all."
 - A sentence that ends inside a passage loses its period if that looks like an abbreviation's. Cutting "in High St. Do" from "Tea in High St. Do come early." gives "Tea come early."
 
+An exclamation or question mark always ends a sentence, unless a closing quotation mark or bracket and then a small letter follow it, as in "We said “Sleep well!” to her."
+
 ## What's proved
 The proofs take the word of Stet's store and libraries, and say nothing of a call that panics.
 

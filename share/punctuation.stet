@@ -130,7 +130,7 @@ fn fate(all: [Token], at: Size, offers: [Passage], cuts: Size) -> Fate {
   claim if is_reserved(all[at], offers, cuts) { result is :reserved }
 
   index = offers.find_where(offer => offer.covers(all[at].at)) else return :kept
-  if offers[index].marked is not :by_words {
+  if not offers[index].marked.is_by_words() {
     return if index < cuts { :cut_exactly } else { :reserved }
   }
 
@@ -158,6 +158,12 @@ fn ends_sentence(all: [Token], at: Size, passage: Passage) -> Bool {
     return true
   }
 
+  // The first rules let any mark be an abbreviation's. Small letters can still carry on a sentence
+  // after a quotation, as in `said “Hello!” to her`.
+  if not is_all(all[at].text, c => c == '.') and passage.marked is not :by_words {
+    return not (is_quoted and starts_with(next, unicode.is_lower))
+  }
+
   if starts_with(next, c => unicode.is_lower(c) or unicode.is_digit(c)) { return false }
   is_quoted
     or all[at].text != "."
@@ -183,7 +189,7 @@ spec fn is_gone(piece: Token, gone: [Passage]) -> Bool {
 // Whether this piece is in just one passage, which is still there and wasn't marked by its words.
 pub spec fn is_reserved(piece: Token, offers: [Passage], cuts: Int) -> Bool {
   (any offer in offers { offer.covers(piece.at) }) and every index, offer in offers {
-    not offer.covers(piece.at) or (index >= cuts and offer.marked is not :by_words)
+    not offer.covers(piece.at) or (index >= cuts and offer.marked is :unrecorded | :exactly)
   }
 }
 

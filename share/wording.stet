@@ -23,9 +23,16 @@ pub type Body = Text
   where not words.split(it).is_empty() and it.char_count() <= 1_500,
     "Write the notice, in up to 1,500 characters."
 
-// Cutting a passage that was marked `by_words` tidies the punctuation around it. Any other takes
-// just its own tokens. The first release didn't record what was clicked, and never tidied.
-pub type Marked = unrecorded | by_words | exactly
+// Cutting a passage that was marked by its words tidies the punctuation around it. Any other takes
+// just its own tokens. A form gives only the last two cases, and the others read as they always
+// did.
+pub type Marked =
+  | unrecorded  // The first release didn't record what was clicked, and never tidied.
+  | by_words    // It's tidied by the first rules, and punctuation.stet says where those differ.
+  | exactly
+  | by_words_2
+
+pub fn Marked.is_by_words(self) -> Bool { self is :by_words | :by_words_2 }
 
 // The tokens from `first` to `last`. It quotes them too, so that it can't be taken for other words.
 pub data Passage { first: Size, last: Size, quote: Text, marked: Marked = :unrecorded }
@@ -89,7 +96,7 @@ pub fn without(tokens: [Token], passages: [Passage]) -> List<Token> {
   tokens.filter(token => not passages.any(passage => passage.covers(token.at)))
 }
 
-fn tidies(passages: [Passage]) -> Bool { passages.any(passage => passage.marked is :by_words) }
+fn tidies(passages: [Passage]) -> Bool { passages.any(passage => passage.marked.is_by_words()) }
 
 // A notice's cuts are just a number: how many of its passages have gone, counting from the first.
 // So a cut that wasn't offered, or one that's out of turn, can't even be written down.
@@ -97,7 +104,7 @@ pub fn Wording.kept(self, cuts: Size) -> List<Token> {
   require cuts <= @offers.size
   spec written = words.split(@text)
   spec taken = @offers[..cuts]
-  spec is_exact = every offer in taken { offer.marked is not :by_words }
+  spec is_exact = every offer in taken { offer.marked is :unrecorded | :exactly }
   spec split_further = punctuation.pieces(written)
 
   // It's the sender's tokens, in their order, less those in the first `cuts` passages. That's how

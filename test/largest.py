@@ -44,7 +44,7 @@ def longest_wording(number):
         first = start + sum(not it.endswith("s") for it in words[:start])  # A stop is a token too.
         quote = " ".join(words[start : start + WORDS_IN_A_PASSAGE]).rstrip(",")
         last = first + WORDS_IN_A_PASSAGE
-        offers.append({"first": first, "last": last, "quote": quote, "marked": "by_words"})
+        offers.append({"first": first, "last": last, "quote": quote, "marked": "by_words_2"})
     text = " ".join(words) + "!"
     assert len(text) == 1500
     return {"section": "deaths", "heading": f"Notice {number}", "text": text, "offers": offers}

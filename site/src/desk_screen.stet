@@ -97,9 +97,7 @@ view Board(desk: Desk, on.open: Text) {
   task note_versions {
     restart on @is_holding
 
-    if @is_holding {
-      @versions_at_lift = @entries.map(entry => entry.version())
-    }
+    if @is_holding { @versions_at_lift = @entries.map(entry => entry.version()) }
   }
 
   fn drop(dropped: sortable.Move<Text>) {

@@ -12,7 +12,7 @@ pub fn passage_between(tokens: [Token], offers: [Passage], one: Size, other: Siz
 
   passage = with_its_stop(tokens, offers, min(one, other), max(one, other))
   is_by_words = punctuation.is_word(tokens[one]) and punctuation.is_word(tokens[other])
-  Passage { ..passage, marked: if is_by_words { :by_words } else { :exactly } }
+  Passage { ..passage, marked: if is_by_words { :by_words_2 } else { :exactly } }
 }
 
 // If cutting just these tokens would leave a stop astray, as in "Bo and Cy,." this takes that too.
@@ -39,7 +39,7 @@ fn starts_sentence(tokens: [Token], at: Size) -> Bool {
 }
 
 // Returns what a form previews and sends. `saved` is the notice that it's revising, which reads as
-// it did until it's changed. Otherwise the first release's passages are tidied as new ones are.
+// it did until it's changed. Otherwise an earlier release's passages are tidied as new ones are.
 pub fn to_send(written: Wording, saved: read Wording?) -> Wording {
   claim if saved == written { result == written }
   claim result.text == written.text and result.offers.size == written.offers.size
@@ -55,6 +55,7 @@ pub fn to_send(written: Wording, saved: read Wording?) -> Wording {
 
 // If it wasn't recorded, a passage was marked by its words if clicking those would give it.
 fn how_marked(tokens: [Token], offer: Passage) -> Marked {
+  if offer.marked.is_by_words() { return :by_words_2 }
   if offer.marked is not :unrecorded { return offer.marked }
   own = tokens.filter(token => offer.covers(token.at) and punctuation.is_word(token))
   (some(first), some(last)) = (own.first(), own.last()) else return :exactly
@@ -63,7 +64,7 @@ fn how_marked(tokens: [Token], offer: Passage) -> Marked {
   ends = (offer.first, offer.last)
   clicked = with_its_stop(tokens, [], first.at, last.at)
   if ends == (first.at, last.at) or ends == (clicked.first, clicked.last) {
-    :by_words
+    :by_words_2
   } else {
     :exactly
   }

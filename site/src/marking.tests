@@ -95,10 +95,20 @@ fn guessed(text: Str, quotes: [Str]) -> List<Marked> {
 
 test "an old passage keeps any punctuation that only a click could have given it" {
   text = "Meg, aged 84; at home. No flowers. Ask Al, please."
-  expect guessed(text, [", aged 84", "No flowers.", "please"]) == [:by_words, :by_words, :by_words]
+  expect guessed(text, [", aged 84", "No flowers.", "please"])
+    == [:by_words_2, :by_words_2, :by_words_2]
   expect guessed(text, [", aged 84;", "at home.", ", please."]) == [:exactly, :exactly, :exactly]
   expect guessed("Meg – Al", ["–"]) == [:exactly]
 
   // Tidying this would leave nothing to print.
   expect guessed("Meg –", ["Meg"]) == [:unrecorded]
+}
+
+test "a notice that's tidied by the first rules reads as it did, until it's changed" {
+  text = "A son, at last! 7 lb 4 oz."
+  offers = find_all(words.split(text), [", at last! 7 lb 4 oz"])
+    .map(it => Passage { ..it, marked: :by_words })
+  saved = Wording { section: :births, heading: "LEE", text, offers }
+  expect to_send(saved, saved).text_after(1) == "A son."
+  expect to_send(Wording { ..saved, heading: "LEE, Kit" }, saved).text_after(1) == "A son!"
 }
