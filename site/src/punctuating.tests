@@ -226,11 +226,10 @@ test "punctuation that was clicked goes with its own passage, and no sooner" {
     == "Died., if desired."
 }
 
-// NOTES.md has this as an open question.
-test "an abbreviation gets back a period that was clicked, if the cut next to it is tidied" {
+test "an abbreviation doesn't get back a period that was clicked, when the next cut is tidied" {
   text = "Tea at 2 p.m., Friday here now."
   expect cut(text, ["., Friday"]) == "Tea at 2 p.m here now."
-  expect cut(text, ["., Friday", "here"]) == "Tea at 2 p.m. now."
+  expect cut(text, ["., Friday", "here"]) == "Tea at 2 p.m now."
 }
 
 test "a dash that's tidied away isn't counted among the words that are lost" {
