@@ -128,6 +128,7 @@ fn fate(all: [Token], at: Size, offers: [Passage], cuts: Size) -> Fate {
   proved require at < all.size and cuts <= offers.size
   claim result is :kept | :reserved or is_gone(all[at], offers[..cuts])
   claim if is_reserved(all[at], offers, cuts) { result is :reserved }
+  claim if is_cut_exactly(all[at], offers, cuts) { result is :cut_exactly }
 
   index = offers.find_where(offer => offer.covers(all[at].at)) else return :kept
   if not offers[index].marked.is_by_words() {
@@ -193,6 +194,15 @@ pub spec fn is_reserved(piece: Token, offers: [Passage], cuts: Int) -> Bool {
   }
 }
 
+// Whether this piece is in just one passage, which has gone and wasn't marked by its words.
+pub spec fn is_cut_exactly(piece: Token, offers: [Passage], cuts: Int) -> Bool {
+  (any offer in offers { offer.covers(piece.at) }) and every index, offer in offers {
+    not offer.covers(piece.at) or (index < cuts and offer.marked is :unrecorded | :exactly)
+  }
+}
+
+pub fn has_first_rules(offers: [Passage]) -> Bool { offers.any(offer => offer.marked is :by_words) }
+
 // Whether this piece is in a passage that has gone, or there's such a passage in its paragraph with
 // no word left between them.
 pub spec fn is_at_a_cut(all: [Token], at: Int, gone: [Passage]) -> Bool {
@@ -222,6 +232,8 @@ pub fn left(tokens: [Token], offers: [Passage], cuts: Size) -> Set<Token> {
   claim every at, token in tokens {
     is_word(token) or result.has(token) or is_at_a_cut(tokens, at, offers[..cuts])
   }
+
+  claim has_first_rules(offers) or every token in result { not is_cut_exactly(token, offers, cuts) }
 
   all = List.filled_by(tokens.size, at => Piece {
     token: tokens[at],

@@ -131,6 +131,11 @@ pub fn Wording.kept(self, cuts: Size) -> List<Token> {
     result.has(piece) or not punctuation.is_reserved(piece, @offers, cuts)
   }
 
+  // And it does go then, unless the notice is tidied by the first rules.
+  claim is_exact or punctuation.has_first_rules(@offers) or every piece in result {
+    punctuation.is_word(piece) or not punctuation.is_cut_exactly(piece, @offers, cuts)
+  }
+
   // A word that wasn't offered is never lost.
   claim every token in written {
     not punctuation.is_word(token)
