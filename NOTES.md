@@ -1,7 +1,7 @@
 # Notes
 
 ## Open questions about the spec
-- **Should an abbreviation get back a period that the sender clicked?** Cutting the clicked passage "., Friday" from "Tea at 2 p.m., Friday here now." gives "Tea at 2 p.m here now." Then cutting "here" by its words gives "Tea at 2 p.m. now." That goes against the rule below, that all of a clicked passage goes. It's left as it is, since the sender's preview shows it, it reads better, and a change would alter closed proofs (rule 8) unless it came with a new case of `Marked`.
+None.
 
 ## Rules that must always hold
 **A reader** is anyone who has joined. They send notices, and can see, revise and withdraw their own. **An editor** can also open editions, see every notice and its contact details, arrange, cut or leave out notices, see the proof and close an edition. **An admin** is an editor who can also give roles. **A visitor** can only sign in or join.

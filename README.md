@@ -38,7 +38,7 @@ The proofs take the word of Stet's store and libraries, and say nothing of a cal
 - Its lines on the proof hold its sender's words, in order, less the first so many of the passages that they offered. Any punctuation there is the sender's own, in its order.
 - Splitting a text and joining it up again gives back its words as they were typed, with one space between them and a line to each paragraph. A word is only ever parted from its punctuation. That Stet's library finds the words by their white space is only tested.
 - Unless a passage that has gone was marked by its words, a notice loses just what its cut passages hold. That covers every notice that was sent before punctuation was tidied.
-- Otherwise a mark only goes if it's in a cut passage, or next to one in the same paragraph with no word between. One in a passage whose punctuation was clicked goes no sooner than that passage. Which of the marks at a cut stay is only tested, and so is telling a word from a mark.
+- Otherwise a mark only goes if it's in a cut passage, or next to one in the same paragraph with no word between. One in a passage whose punctuation was clicked goes no sooner than that passage, and does go with it, unless the notice is tidied by the first rules (`by_words`). Which of the marks at a cut stay is only tested, and so is telling a word from a mark.
 
 **Cuts and decisions**
 - A proposal has only cuts that save a line. It only cuts more if the column runs over, and otherwise only puts words back.
@@ -51,7 +51,7 @@ The proofs take the word of Stet's store and libraries, and say nothing of a cal
 
 ## What's only checked or tested
 - The server checks every change, and refuses one that alters someone else's contact details, or a reader's that sets someone else's name.
-- A closed edition is set afresh from its words, so tests hold its proof still from one release to the next. share/as_printed.tests has fingerprints of 12,000 drawn notices after each cut, and of the characters' widths. A change that shows only in some other notice would get past them.
+- A closed edition is set afresh from its words, so tests hold its proof still from one release to the next. share/as_printed.tests has fingerprints of 18,000 drawn notices after each cut, and of the characters' widths. A change that shows only in some other notice would get past them.
 - The routes are tried for whether a reader can tell that another's notice exists, what it says, where it is, or how it's cut. Setting a password from a mailed link isn't tried, and nor is laying out a page that has notices. How long a reply takes isn't compared.
 - The proposal is compared with every permitted choice of cuts, in drawn columns of up to four notices. Those have cuts already accepted, and some have room to put words back.
 - A search sends generated requests, and fails if one breaks a rule. It gets a change saved by every mutation but the one that sets a password from a mailed link.

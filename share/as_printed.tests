@@ -94,6 +94,8 @@ test "notices are set just as they were when their editions closed" {
   expect fingerprint_of_notices([:exactly]) == "41a820c4f4eb522e"
   expect fingerprint_of_notices([:by_words]) == "499b315756fd195f"
   expect fingerprint_of_notices([:unrecorded, :by_words, :exactly]) == "5d77d9891710e71b"
+  expect fingerprint_of_notices([:by_words_2]) == "35f0f964517f5d22"
+  expect fingerprint_of_notices([:by_words_2, :exactly]) == "56d5925ad459016e"
 }
 
 test "every character is as wide as it was, and so is a column" {
@@ -111,13 +113,14 @@ test "every character is as wide as it was, and so is a column" {
 // This also notices a new version of Unicode that has other spaces, small letters or digits.
 test "each character of the alphabets and their punctuation is split and tidied as it was" {
   set_time_limit(2m)
+  marked = each(Marked.by_words, :by_words_2)
   var hash = Sha256()
   for code in 0..0x3100 {
     c = Char.of(u32(code)) else continue
     text = "Ann{c} Bo. {c}Cy {c}. Di.{c} {"0".repeat(20)}{c}{"0".repeat(20)}"
     tokens = words.split(text)
     last = tokens.find_where(token => token.text.starts_with("Di")) else never
-    passage = Passage { ..Passage(tokens, 1, last), marked: :by_words }
+    passage = Passage { ..Passage(tokens, 1, last), marked }
     hash.add("{tokens.size} ")
     add_settings(edit hash, Wording { section: :deaths, heading: "A", text, offers: [passage] })
   }

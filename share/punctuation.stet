@@ -241,10 +241,13 @@ pub fn left(tokens: [Token], offers: [Passage], cuts: Size) -> Set<Token> {
     fate: fate(tokens, at, offers, cuts),
   })
 
+  by_first_rules = has_first_rules(offers)
+
   // A stretch runs from a word that stays, or a paragraph's start, to just before the next such.
   var marks = Set<Token>(), start: Size = 0
   for end in 1..=all.size {
     invariant start < end
+    invariant by_first_rules or every token in marks { not is_cut_exactly(token, offers, cuts) }
     invariant every at in 0..start {
       is_word(tokens[at]) or marks.has(tokens[at]) or all[at].fate is not :reserved
     }
@@ -259,7 +262,20 @@ pub fn left(tokens: [Token], offers: [Passage], cuts: Size) -> Set<Token> {
 
     ends_paragraph = all.get(end)?.token.paragraph != all[start].token.paragraph
     if not ends_paragraph and not all[end].is_uncut_word() { continue }
-    for token in left_in(all[start..end], ends_paragraph) { marks.add(token) }
+    staying = left_in(all[start..end], ends_paragraph, by_first_rules)
+    prove by_first_rules or every token in staying { not is_cut_exactly(token, offers, cuts) }
+    prove every at in start..end {
+      is_word(tokens[at]) or staying.has(tokens[at]) or all[at].fate is not :reserved
+    }
+
+    spec earlier = marks
+    for i, token in staying {
+      invariant every mark: Token {
+        marks.has(mark) == (earlier.has(mark) or staying[..i].has(mark))
+      }
+
+      marks.add(token)
+    }
 
     // If anything in a stretch is cut, then all of it is at that cut.
     spec cut = all[start..end].find_where(piece => not piece.is_uncut())
@@ -273,7 +289,11 @@ pub fn left(tokens: [Token], offers: [Passage], cuts: Size) -> Set<Token> {
   marks
 }
 
-fn left_in(stretch: [Piece], ends_paragraph: Bool) -> List<Token> {
+fn left_in(stretch: [Piece], ends_paragraph: Bool, by_first_rules: Bool) -> List<Token> {
+  claim by_first_rules or every token in result {
+    any piece in stretch { piece.token == token and piece.fate is not :cut_exactly }
+  }
+
   claim every piece in stretch {
     piece.role is :word or piece.fate is not :reserved or result.has(piece.token)
   }
@@ -287,6 +307,9 @@ fn left_in(stretch: [Piece], ends_paragraph: Bool) -> List<Token> {
   var marks = List<Token>()
   for at, piece in stretch {
     if piece.role is :word { continue }
+
+    // The first rules could give an abbreviation back a period that had been clicked and cut.
+    if piece.fate is :cut_exactly and not by_first_rules { continue }
     stays = if not is_tidied or piece.fate is :reserved {
       piece.is_uncut()
     } else if piece.role is :closer {
