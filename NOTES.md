@@ -1,7 +1,10 @@
 # Notes
 
 ## Open questions about the spec
-None.
+- **Should readers be able to send to a sample edition?** They can, and if no real edition is open, the form starts on the sample, marked "not for print". A family who miss that get no notice in the paper and no email. The alternative is to offer samples only to editors, who would then need a real edition to try a reader's side.
+- **Should a draft proof show a revision that hasn't been approved?** It does, and can be printed or downloaded. The sheet and the file's name say that it's a draft, but the downloaded text doesn't. The alternative is to leave a blank there, or to allow no download until closing.
+- **Should revising have a deadline?** It has none but closing, even for a notice that was left out. So a sender who keeps revising can keep an edition from closing, until an editor disables their account. The alternative is to let the editor stop revisions before closing.
+- **Should closing save the proof?** It's set afresh from the words each time, so rule 8 rests on tests of a sample, and each old rule for punctuation has to be kept. The alternative is to save its lines at closing.
 
 ## Rules that must always hold
 **A reader** is anyone who has joined. They send notices, and can see, revise and withdraw their own. **An editor** can also open editions, see every notice and its contact details, arrange, cut or leave out notices, see the proof and close an edition. **An admin** is an editor who can also give roles. **A visitor** can only sign in or join.
@@ -24,9 +27,10 @@ None.
 - Cutting a passage that was marked by its words tidies the punctuation there, whatever else has gone. A sentence keeps its closing mark as long as it keeps a word, even if that mark was inside a passage. No mark is left at the start of a sentence or paragraph, or against another, and no comma is left to end a paragraph. Of two commas or the like, the later one stays. No capital changes, and nothing is added.
 - If the sender clicked punctuation at either end of a passage, all that it holds goes when it's cut, and no sooner.
 - A notice that was sent before punctuation was tidied, or under earlier rules for that, reads as it did until its sender revises it. A revision or a copy of it is tidied by today's, as the form shows. If its clicks weren't recorded, its punctuation then counts as clicked only where clicking words couldn't have marked it.
-- A change to the section, the heading, the words, the passages or their order is a revision. A new phone number isn't.
+- A change to the section, the heading, the words, the passages or their order is a revision. So is one to the spaces between words. A new phone number isn't.
 - Editing a marked word removes that mark. Other marks stay on their words, but one is removed too if its words are repeated at the edit, so that the text can't show which stayed.
 - Extra spaces and blank lines are dropped. A new line begins a paragraph.
+- An unfinished notice keeps its edition, even through a reload. If that has closed, the form says so, and its sender has to choose another.
 - An edition takes new notices until it closes or its day has passed, in UTC. A reader can send 30 for one edition.
 - Withdrawing a notice deletes it, with its contact details.
 - A notice that was left out, or whose edition has closed, can be copied to another edition by its sender.

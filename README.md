@@ -56,7 +56,9 @@ The proofs take the word of Stet's store and libraries, and say nothing of a cal
 - The proposal is compared with every permitted choice of cuts, in drawn columns of up to four notices. Those have cuts already accepted, and some have room to put words back.
 - A search sends generated requests, and fails if one breaks a rule. It gets a change saved by every mutation but the one that sets a password from a mailed link.
 - Which punctuation a cut leaves is tested, on drawn notices, clicks and orders. So is that the form sends what its preview showed.
-- Screens that are out of date, races, restarts, lost replies and the mail are tested.
+- That marks stay on their own words while the text is edited is tested on drawn edits. So is that a draft keeps every field through reloads.
+- Screens that are out of date, races, restarts, lost replies and the mail are tested. A letter that the relay has begun to take can't be called back, so it could still arrive after a newer one.
+- That an edition isn't removed while it has someone else's notice is tested, and no rule on changes says so.
 - Lines are broken by the letter widths of Times, and one test compares those with Chromium's. A device with no font like Times shows the same lines at a slightly different width.
 
 ## Where things are
