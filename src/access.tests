@@ -93,6 +93,9 @@ test "another reader can't tell where a notice is, how it's cut or what becomes 
     bos = Office { ..office, ann: bo }.placed(meg(), 0)
     anns = office.placed(meg(), 0)
     (editor, seen) = (copy office.editor, office.seen(anns))
+
+    // This changes nothing, but shows the search how to name a notice that's on the page.
+    editor.send(Server.desk.approve_revision(office.seen(bos)))
     revision = Edit.of(submission(meg()), submission(short()))
     _ = worlds.secretly(owner: editor, outsiders: [bo, anonymous()], () => match event {
       :moved_above => editor.post_call(Server.desk.place(seen, 0, bos))
