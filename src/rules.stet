@@ -20,6 +20,12 @@ fn only_sender_writes(user_id: Str, was: Private<Notice>?, now: Private<Notice>?
   }
 }
 
+// This only judges a new notice, since one that's already in a sample stays its sender's.
+fn State.is_for_print(self, was: Private<Notice>?, now: Private<Notice>?) -> Bool {
+  (none, some(sent)) = (was, now) else return true
+  @editions.get(inside(sent).edition_id) is some(edition) and not edition.is_sample
+}
+
 fn revision_returns(was: Private<Notice>?, now: Private<Notice>?) -> Bool {
   later = inside(now else return true)
   earlier = inside(was else return later.standing is :waiting)

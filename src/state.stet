@@ -149,6 +149,12 @@ pub State is saved_state.Stored {
     kept_own_words = tx.keeps_rule("only its sender writes or withdraws a notice", own_words)
     proved require kept_own_words
 
+    sent_for_print = by_editor
+      or notices.all_changes(before.notices, (_, was, now) => after.is_for_print(was, now))
+    kept_sent_for_print =
+      tx.keeps_rule("a reader only sends a notice to an edition that's for print", sent_for_print)
+    proved require kept_sent_for_print
+
     revisions_return =
       notices.all_changes(before.notices, (_, was, now) => revision_returns(was, now))
     kept_revisions_return =

@@ -78,6 +78,17 @@ test "only its sender writes or withdraws a notice, and not even an editor" {
   expect not is_allowed(who, with_notice(), db => db.notices.put("1", notice_of("bo")))
 }
 
+test "a reader only sends a notice to an edition that's for print" {
+  var db = with_notice()
+  db.editions.put("friday", Edition { ..friday(), is_sample: true })
+  who = each("ann", "ed")
+  expect is_allowed(who, db, after => after.notices.put("2", notice_of(who))) == (who == "ed")
+
+  revised = notice_of("ann", short(), revision: 2)
+  expect is_allowed("ann", db, after => after.notices.put("1", revised))
+  expect is_allowed("ann", db, withdraw_notice)
+}
+
 test "only its sender changes a notice's contact details" {
   who = each("ann", "bo", "ed")
   expect is_allowed(who, with_notice(), db => db.contacts.put("1", contact_of("ann", "999")))
