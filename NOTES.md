@@ -1,7 +1,6 @@
 # Notes
 
 ## Open questions about the spec
-- **Should readers be able to send to a sample edition?** They can, and if no real edition is open, the form starts on the sample, marked "not for print". A family who miss that get no notice in the paper and no email. The alternative is to offer samples only to editors, who would then need a real edition to try a reader's side.
 - **Should a draft proof show a revision that hasn't been approved?** It does, and can be printed or downloaded. The sheet and the file's name say that it's a draft, but the downloaded text doesn't. The alternative is to leave a blank there, or to allow no download until closing.
 - **Should revising have a deadline?** It has none but closing, even for a notice that was left out. So a sender who keeps revising can keep an edition from closing, until an editor disables their account. The alternative is to let the editor stop revisions before closing.
 - **Should closing save the proof?** It's set afresh from the words each time, so rule 8 rests on tests of a sample, and each old rule for punctuation has to be kept. The alternative is to save its lines at closing.
@@ -19,6 +18,7 @@
 8. After closing, nothing about an edition or its notices changes, and it takes no new ones. Its proof never changes, even in a later release.
 9. A reader sees only their own notices.
 10. Contact details never appear on the proof.
+11. A reader can't send a notice to an edition that isn't for print.
 
 ## Other rules that a user would notice
 **Writing**
@@ -50,4 +50,5 @@
 - A proposal adds to the cuts that have been accepted, and never swaps one for another. If no cuts are enough, it's those that come closest. When a column has room again, the proposal is to put words back.
 - A sender is emailed when their notice is left out, and at closing if it's printed. A letter that's still waiting for the relay is dropped if there's a newer one about that notice, or the notice is deleted. A closed edition can't be reopened.
 - An open edition can be removed only if nobody else has a notice in it.
-- A sample edition is marked as one on every screen and in its download's name, and sends no mail. Its notices belong to the editor who loaded it. Readers can send to it, but it's listed after the real ones.
+- A sample edition is marked as one on every screen and in its download's name, and sends no mail. Its notices belong to the editor who loaded it.
+- Only editors are offered samples, after the real editions. Anyone else's new notice for one is refused as if there were no such edition.

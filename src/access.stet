@@ -4,10 +4,16 @@ import calls
 import server/backend { Staff, User }
 import server/private_rows { Private }
 import ../share/columns { Entry }
+import ./roles { Role }
 import ./state
-import ./state { Contact, Notice, Notices, State }
+import ./state { Contact, Edition, Notice, Notices, State }
 
 // ## Readers
+
+// A sample isn't printed, so only an editor may know of it or send to it.
+pub fn may_send_to(rank: Int, edition: Edition) -> Bool {
+  not edition.is_sample or rank >= Role.editor.rank()
+}
 
 // Returns none if the row is someone else's.
 pub fn own<T>(user: User, stored: Private<T>) -> read T? {

@@ -61,8 +61,7 @@ test "only an editor can open or list editions" {
   })
 }
 
-test "an editor loads a sample edition, which readers can't mistake for the real one"
-    with test_tabs {
+test "an editor loads a sample edition, and can't mistake it for the real one" with test_tabs {
   play(() => {
     (editor, ann) = (signed_in("admin"), joined("ann"))
     tab = editor.open_tab("/editions")
@@ -71,7 +70,7 @@ test "an editor loads a sample edition, which readers can't mistake for the real
     expect ann.send(Server.editions.open_sample()) fails e and e.kind is :forbidden
 
     _ = open_edition(editor)
-    expect ann.open_tab("/notices/new").texts(css("section:last-of-type option"))
+    expect editor.open_tab("/notices/new").texts(css("section:last-of-type option"))
       == ["Friday, March 5, 2027", "Friday, March 5, 2027 (sample, not for print)"]
   })
 }

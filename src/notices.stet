@@ -7,7 +7,8 @@ import ../share/standing { Standing }
 import ../share/wording { Wording }
 import ./access
 import ./letters
-import ./state { Contact, Edition, Notice, Phone, State, UserName }
+import ./roles { Role }
+import ./state { Contact, Edition, Notice, Phone, State, UserName, no_such_edition }
 
 // It's enough for a funeral director, and too few for one account to bury the editor.
 const max_per_edition = 30
@@ -32,11 +33,16 @@ pub data OwnNotice {
   cuts: Size,
 }
 
-// Gives the editions that take new notices, with the soonest first and any samples last.
-export query open_issues(_: User, db: State, now: Now) -> List<Issue> {
+// Gives the editions that they can send to, with the soonest first and any samples last.
+export query open_issues(user: User, db: State, now: Now) -> List<Issue> {
+  claim if succeeds and user.role < Role.editor.rank() {
+    every issue in result { not issue.is_sample }
+  }
+
   var issues = List<Issue>()
   for row in db.editions.all() {
     edition = row.value()
+    if not access.may_send_to(user.role, edition) { continue }
     if not edition.is_closed() and edition.date >= time.date(now) {
       issues.push(Issue(row.key(), edition))
     }
@@ -58,6 +64,10 @@ export query one(user: User, db: State, id: Text) -> OwnNotice { shown(db, user,
 
 export mutation send(user: User, edit db: State, edit tx: Tx, notice: NewNotice) -> Text {
   NewNotice { submission, edition_id } = notice
+  if not access.may_send_to(tx.role, db.edition(edition_id)) {
+    fail calls.not_found(no_such_edition)
+  }
+
   edition = db.open_edition(edition_id)
   if edition.date < time.date(tx.now) {
     fail calls.invalid("That edition's day has passed. Please choose another.")

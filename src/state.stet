@@ -76,8 +76,10 @@ pub type State {
 
 pub State is store.Tables
 
+pub const no_such_edition = "There's no such edition."
+
 pub fn State.edition(self, id: Str) -> Edition {
-  @editions.get(id) else fail calls.not_found("There's no such edition.")
+  @editions.get(id) else fail calls.not_found(no_such_edition)
 }
 
 pub fn State.open_edition(self, id: Str) -> Edition {
