@@ -30,7 +30,7 @@
 - A change to the section, the heading, the words, the passages or their order is a revision. So is one to the spaces between words. A new phone number isn't.
 - Editing a marked word removes that mark. Other marks stay on their words, but one is removed too if its words are repeated at the edit, so that the text can't show which stayed.
 - Extra spaces and blank lines are dropped. A new line begins a paragraph.
-- An unfinished notice keeps its edition, even through a reload. If that has closed, the form says so, and its sender has to choose another.
+- An unfinished notice keeps its edition, even through a reload. If that has closed, or is a sample and they're a reader, the form keeps their words and marks, and tells them to choose another.
 - An edition takes new notices until it closes or its day has passed, in UTC. A reader can send 30 for one edition.
 - Withdrawing a notice deletes it, with its contact details.
 - A notice that was left out, or whose edition has closed, can be copied to another edition by its sender.

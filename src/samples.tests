@@ -1,16 +1,16 @@
 // A sample edition isn't printed, so readers have to be kept out of it.
 import calls { Seen }
 import test_tabs { BrowserTab, css }
-import server/scenarios { wait }
+import server/scenarios { TestClient, wait }
 import ../share/page_size { PageSize }
 import ../share/wording { Wording, offering }
 import ./account { joined, signed_in }
-import ./main { play }
-import ./notices { send_notice, sending, submission }
-import ./people { invited }
 import ./closing { close_edition }
 import ./desk { Office }
-import ./editions { march }
+import ./editions { march, open_edition }
+import ./main { play }
+import ./notices { send_notice, sending, submission }
+import ./people { id_of, invited }
 
 with scenarios, test_tabs
 
@@ -25,6 +25,7 @@ test "with only a sample open, a reader has nowhere to send, and the sample can 
     tab = ann.open_tab("/")
     tab.click("Write a notice")
     expect tab.has_text(css("main"), "No edition is taking notices just now.")
+    expect not tab.is_visible("Send to the editor")
 
     refusal = ann.post_call(sending(submission(funeral()), sample))
     expect refusal.status() == 404
@@ -76,5 +77,46 @@ test "a reader is offered only real editions, and an editor the samples after th
       == [friday, next_friday, "{friday} (sample, not for print)"]
     for edition_id in [office.friday, sample] { _ = send_notice(editor, edition_id) }
     expect editor.send(Server.notices.mine()).map(notice => notice.issue.is_sample) == [true, false]
+  })
+}
+
+// Ann is an editor while she does this, which leaves her just as an earlier release could have.
+fn as_editor(ann: TestClient, act: fn()) {
+  admin = signed_in("admin")
+  admin.send(Server.people.set_role(id_of(admin, "ann"), :editor))
+  act()
+  admin.send(Server.people.set_role(id_of(admin, "ann"), :reader))
+}
+
+test "a reader's unfinished notice for a sample is kept, and they're told to choose again" {
+  play(() => {
+    (editor, ann, is_friday_open) = (signed_in("admin"), joined("ann"), each(false, true))
+    _ = editor.send(Server.editions.open_sample())
+    tab = ann.open_tab("/")
+    as_editor(ann, () => {
+      tab.visit("/notices/new")
+      tab.type("Occasion", "deaths")
+      tab.type("Heading", "DAY, Meg")
+      tab.type("The notice", funeral().text)
+      for token in [3, 4] { tab.click(css("#token-{token}")) }
+      wait(2s)
+      tab.visit("/")
+    })
+
+    if is_friday_open { _ = open_edition(editor) }
+    tab.visit("/notices/new")
+    expect tab.has_text(css("main"), "No edition is taking notices") != is_friday_open
+    tab.click("Continue here")
+    expect tab.value("The notice") == funeral().text and tab.texts(css(".offer q")) == ["at noon"]
+    expect tab.has_text(css("main"), "Please choose another edition")
+    tab.click("Send to the editor")
+    expect ann.send(Server.notices.mine()).is_empty()
+
+    if not is_friday_open { _ = open_edition(editor) }
+    wait(15s)
+    tab.type("Edition", ann.send(Server.notices.open_issues())[0].id)
+    tab.click("Send to the editor")
+    expect tab.is_visible("For the edition of Friday, March 5, 2027")
+    expect tab.texts(css(".passages q")) == ["at noon"]
   })
 }

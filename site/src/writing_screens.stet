@@ -25,17 +25,18 @@ view SendAgainScreen(id: Text) at "/notices/{id}/again" in Shell {
 }
 
 view Sending(issues: List<Issue>, name: Str, earlier: Submission?) {
-  // If the last edition closes while they write, the form stays.
-  var was_open = not issues.is_empty()
+  // If they've begun a notice, the form stays even when there's no edition left to send it to.
+  var has_begun = not issues.is_empty() or drafts.exists("new notice")
 
   <title>"Write a notice"</title>
   <main class="flow page">
     <h1>"Write a notice"</h1>
-    if issues.is_empty() and not @was_open {
+    if issues.is_empty() {
       <p class="nothing">
         "No edition is taking notices just now. Please come back in a day or two."
       </p>
-    } else {
+    }
+    if @has_begun or not issues.is_empty() {
       <SendingForm issues={issues} name={name} earlier={earlier}/>
     }
   </main>
@@ -73,23 +74,23 @@ view SendingForm(issues: List<Issue>, name: Str, earlier: Submission?) {
   </form>
 }
 
-// If the chosen edition closes, it stays chosen and says so. Slipping to the next one could print a
-// funeral's notice after the funeral.
+// If the chosen edition is no longer offered, it stays chosen and says so. Slipping to the next one
+// could print a funeral's notice after the funeral.
 view EditionChoice(issues: List<Issue>, edit chosen: Draft<Text>) {
-  live has_closed = not issues.any(issue => issue.id == @chosen.text())
+  live is_gone = not issues.any(issue => issue.id == @chosen.text())
 
   <label>
     "Edition"
     <select value={edit @chosen}>
-      if @has_closed { <option value={@chosen.text()}>"Closed"</option> }
+      if @is_gone { <option value={@chosen.text()}>"Choose…"</option> }
       for issue in issues {
         <option value={issue.id}>{edition_name(issue.date, issue.is_sample)}</option>
       }
     </select>
   </label>
-  if @has_closed {
+  if @is_gone {
     <p class="alert warning" role="status">
-      "The edition that you chose has closed. You can choose another, if one is open."
+      "The edition that you chose has closed, or isn't for print. Please choose another edition, if one is open."
     </p>
   }
 }
