@@ -33,7 +33,7 @@
 - An unfinished notice keeps its edition, even through a reload. If that has closed, or is a sample and they're a reader, the form keeps their words and marks, and tells them to choose another.
 - An edition takes new notices until it closes or its day has passed, in UTC. A reader can send 30 for one edition.
 - Withdrawing a notice deletes it, with its contact details.
-- A notice that was left out, or whose edition has closed, can be copied to another edition by its sender.
+- A notice that was left out, or whose edition has closed or is a sample, can be copied to another edition by its sender.
 
 **Setting**
 - A column is 16 ems of Times, ragged on the right. A line ends at a space or after a hyphen, and no hyphen is added. A word that's wider than the column is split.
@@ -52,3 +52,4 @@
 - An open edition can be removed only if nobody else has a notice in it.
 - A sample edition is marked as one on every screen and in its download's name, and sends no mail. Its notices belong to the editor who loaded it.
 - Only editors are offered samples, after the real editions. Anyone else's new notice for one is refused as if there were no such edition.
+- A notice that's already in a sample stays its sender's, to revise or withdraw. Its screen says that it won't be printed, and never that it has gone to press.

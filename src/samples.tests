@@ -35,21 +35,22 @@ test "with only a sample open, a reader has nowhere to send, and the sample can 
   })
 }
 
+// Opens a sample for Friday, and withdraws its invented notices.
+fn with_empty_sample() -> Office {
+  editor = signed_in("admin")
+  office = Office { editor, ann: joined("ann"), friday: editor.send(Server.editions.open_sample()) }
+  for entry in office.entries() {
+    editor.send(Server.notices.withdraw(entry.id, Seen.of(entry.wording)))
+  }
+
+  office
+}
+
 type Sample = open | past | closed
 
 test "whatever has become of a sample, a reader is refused as if there were none" {
   play(() => {
-    (editor, sample) = (signed_in("admin"), each(Sample.open, :past, :closed))
-    office = Office {
-      editor,
-      ann: joined("ann"),
-      friday: editor.send(Server.editions.open_sample()),
-    }
-
-    for entry in office.entries() {
-      editor.send(Server.notices.withdraw(entry.id, Seen.of(entry.wording)))
-    }
-
+    (office, sample) = (with_empty_sample(), each(Sample.open, :past, :closed))
     if sample is :past { wait(120h) }
     if sample is :closed { close_edition(office) }
     for id in [office.friday, "nothing"] {
@@ -118,5 +119,58 @@ test "a reader's unfinished notice for a sample is kept, and they're told to cho
     tab.click("Send to the editor")
     expect tab.is_visible("For the edition of Friday, March 5, 2027")
     expect tab.texts(css(".passages q")) == ["at noon"]
+  })
+}
+
+// Returns the id of a notice that Ann, who is a reader, has in the sample.
+fn sent_earlier(office: Office) -> Text {
+  as_editor(office.ann, () => { _ = send_notice(office.ann, office.friday, funeral()) })
+  copy office.ann.send(Server.notices.mine())[0].id
+}
+
+const wont_be_printed = "This is a sample edition, so this notice won't be printed."
+
+test "a reader sends a notice that's in a sample to the real edition, and withdraws the first" {
+  play(() => {
+    office = with_empty_sample()
+    (id, real) = (sent_earlier(office), open_edition(office.editor))
+    tab = office.ann.open_tab("/notices/{id}")
+    expect tab.is_visible(wont_be_printed)
+    tab.click("Send it for another edition")
+    expect offered(tab) == ["Friday, March 5, 2027"]
+    tab.click("Send to the editor")
+    expect tab.is_visible("With the editor") and not tab.is_visible(wont_be_printed)
+    expect not tab.is_visible("Send it for another edition")
+
+    tab.visit("/notices/{id}")
+    tab.click("Withdraw")
+    tab.click("Withdraw it")
+    expect office.ann.send(Server.notices.mine()).map(it => (copy it.issue.id, copy it.submission))
+      == [(real, submission(funeral()))]
+  })
+}
+
+type Fate = waiting | approved | left_out | closed
+
+test "whatever becomes of a notice in a sample, its screen says that it won't be printed" {
+  play(() => {
+    (office, fate) = (with_empty_sample(), each(Fate.waiting, :approved, :left_out, :closed))
+    id = sent_earlier(office)
+    if fate is :approved | :closed {
+      office.editor.send(Server.desk.place(office.seen(id), 0, none))
+    }
+
+    if fate is :left_out {
+      office.editor.send(Server.desk.leave_out(office.seen(id), "No room."))
+    }
+
+    if fate is :closed { close_edition(office) }
+
+    tab = office.ann.open_tab("/notices/{id}")
+    expect tab.is_visible(wont_be_printed) and tab.is_visible("Send it for another edition")
+    expect tab.has_text(css("main"), "No room.") == (fate is :left_out)
+    for promise in ["The editor has your notice", "Gone to press", "Your notice appears"] {
+      expect not tab.has_text(css("main"), promise)
+    }
   })
 }

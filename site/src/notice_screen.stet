@@ -22,7 +22,12 @@ view NoticeScreen(id: Text) at "/notices/{id}" in Shell {
       <div class="stack story">
         <section class="stack">
           <h2>{status_text(@notice)}</h2>
-          <p>{explanation(@notice)}</p>
+          if @notice.issue.is_sample {
+            <p class="alert warning">"This is a sample edition, so this notice won't be printed."</p>
+          }
+          if not @notice.issue.is_sample or @notice.status is :left_out(_) {
+            <p>{explanation(@notice)}</p>
+          }
           <Actions notice={@notice}/>
         </section>
         <section class="stack">
@@ -63,7 +68,7 @@ view Actions(notice: OwnNotice) {
       <a class="button" href="/notices/{notice.id}/revise">"Revise"</a>
       <button class="ghost" on.click={withdraw()}>"Withdraw"</button>
     }
-    if notice.issue.is_closed or notice.status is :left_out(_) {
+    if notice.issue.is_closed or notice.issue.is_sample or notice.status is :left_out(_) {
       <a class="button" href="/notices/{notice.id}/again">"Send it for another edition"</a>
     }
   </div>
@@ -73,7 +78,7 @@ pub fn status_text(notice: OwnNotice) -> Text {
   extent = if notice.cuts == 0 { "in full" } else { "with {notice.cuts.with_noun("cut", "cuts")}" }
   match notice.status {
     :in_review => "With the editor"
-    :approved if notice.issue.is_closed => "Gone to press, {extent}"
+    :approved if notice.issue.is_closed and not notice.issue.is_sample => "Gone to press, {extent}"
     :approved => "On the page, {extent}"
     :left_out(_) => "Left out"
   }
