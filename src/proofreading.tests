@@ -1,8 +1,9 @@
 // The proof and closing, through the page.
 import calls { Seen }
-import test_tabs { css }
+import test_tabs { BrowserTab, css }
 import server/scenarios { becomes_true }
 import ../share/page_size { PageSize }
+import ../share/wording { offering }
 import ./account { signed_in }
 import ./arranging { open_desk }
 import ./closing { close_edition }
@@ -60,6 +61,38 @@ test "the proof's screen is sent no contact details, and its text is as printed"
     expect file.name == "notices-2027-03-05-draft.txt"
     expect file.text()
       == "[Column 1]\n\n[Column 2]\n\nDEATHS\n\nDAY, Meg\nPeacefully, on Monday.\nGran to Ann, Bo and Cy.\n"
+  })
+}
+
+// Downloads the text of the proof that's in this tab.
+pub fn text_of(tab: BrowserTab) -> Text {
+  tab.click("Download the text")
+  (tab.downloads().last() else panic("nothing was downloaded")).text()
+}
+
+// Returns the id of a notice that has been revised on the page, in one column of 10 lines.
+fn revised_to_monday() -> (Office, Text) {
+  office = Office(PageSize { columns: 1, depth: 10 })
+  id = office.placed(offering("DAY, Meg", "Funeral on Friday at noon.", []), 0)
+  revise_notice(office.ann, id, offering("DAY, Meg", "Funeral on Monday.", []))
+  (office, id)
+}
+
+test "a draft's text says that it's one, and which words haven't been approved" {
+  play(() => {
+    (office, id) = revised_to_monday()
+    tab = office.editor.open_tab("/editions/{office.friday}/proof")
+    expect text_of(tab)
+      == "[Draft: not for print]\n\n[Column 1]\n\nDEATHS\n\n[Revised: not yet approved]\nDAY, Meg\nFuneral on Monday.\n"
+
+    final = "[Column 1]\n\nDEATHS\n\nDAY, Meg\nFuneral on Monday.\n"
+    office.editor.send(Server.desk.approve_revision(office.seen(id)))
+    tab.reload()
+    expect text_of(tab) == "[Draft: not for print]\n\n{final}"
+
+    close_edition(office)
+    tab.reload()
+    expect text_of(tab) == final
   })
 }
 
