@@ -3,7 +3,7 @@ import calls { Seen }
 import test_tabs { BrowserTab, css }
 import server/scenarios { becomes_true }
 import ../share/page_size { PageSize }
-import ../share/wording { offering }
+import ../share/wording { Wording, offering }
 import ./account { signed_in }
 import ./arranging { open_desk }
 import ./closing { close_edition }
@@ -93,6 +93,49 @@ test "a draft's text says that it's one, and which words haven't been approved" 
     close_edition(office)
     tab.reload()
     expect text_of(tab) == final
+  })
+}
+
+type Step = revise | place_left | place_right | approve | take_off | leave_out | close
+type Which = Size where it < 3
+
+// Each version of each notice has a heading of its own.
+fn version_of(which: Which, step: Int) -> Wording { offering("N{which} V{step}", "Text.", []) }
+
+test "whatever has happened, only a final text is unmarked, and so are only approved words" (
+  steps: [(Step, Which); 10],
+) {
+  set_time_limit(2m)
+  play(() => {
+    office = Office()
+    ids = List.filled_by(3, which => office.placed(version_of(which, 0), 0))
+    tab = office.editor.open_tab("/editions/{office.friday}/proof")
+    for at, (step, which) in steps {
+      (id, seen) = (copy ids[which], office.seen(ids[which]))
+
+      // A step that's refused is as good as any other.
+      _ = match step {
+        :revise => revise_notice(office.ann, id, version_of(which, at + 1))
+        :place_left => office.editor.send(Server.desk.place(seen, 0, none))
+        :place_right => office.editor.send(Server.desk.place(seen, 1, none))
+        :approve => office.editor.send(Server.desk.approve_revision(seen))
+        :take_off => office.editor.send(Server.desk.take_off(seen))
+        :leave_out => office.editor.send(Server.desk.leave_out(seen, "No room."))
+        :close => close_edition(office)
+      } catch refusal {
+        expect refusal.kind is :invalid
+      }
+
+      tab.reload()
+      (text, desk) = (text_of(tab), office.editor.send(Server.desk.desk(office.friday)))
+      expect text.starts_with("[Draft: not for print]\n\n[Column 1]\n") != desk.is_closed
+      for entry in desk.entries {
+        is_approved = entry.standing is :approved(_, _)
+        expect text.contains("\n\n{entry.wording.heading}\n") == is_approved
+        expect text.contains("\n\n[Revised: not yet approved]\n{entry.wording.heading}\n")
+          == (entry.standing is :revised(_))
+      }
+    }
   })
 }
 
