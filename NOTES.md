@@ -1,7 +1,6 @@
 # Notes
 
 ## Open questions about the spec
-- **Should a draft proof show a revision that hasn't been approved?** It does, and can be printed or downloaded. The sheet and the file's name say that it's a draft, but the downloaded text doesn't. The alternative is to leave a blank there, or to allow no download until closing.
 - **Should revising have a deadline?** It has none but closing, even for a notice that was left out. So a sender who keeps revising can keep an edition from closing, until an editor disables their account. The alternative is to let the editor stop revisions before closing.
 - **Should closing save the proof?** It's set afresh from the words each time, so rule 8 rests on tests of a sample, and each old rule for punctuation has to be kept. The alternative is to save its lines at closing.
 
@@ -45,7 +44,8 @@
 - Putting a waiting or left-out notice on the page approves it. Taking one off restores its words, and moving it between columns doesn't.
 - A decision on a notice is refused if another editor has just put it on the page, taken it off or left it out.
 - A revised notice keeps its place on the page, and nothing is proposed for its column until it's approved. Revising one that was left out returns it to those that are waiting.
-- A draft proof shows a revised notice in its place, and counts it as still to be reviewed. A final proof has only approved notices.
+- A draft proof shows a revised notice in its place, and counts it as still to be reviewed. The sheet marks it, on screen and on paper, without moving a line, and the text has "[Revised: not yet approved]" just above its heading. A final proof has only approved notices.
+- An open edition's text begins with "[Draft: not for print]" and a blank line.
 - Overrun is counted by column. The proposal is the one that makes a column fit with the fewest words lost, even if one family then loses more than another. The editor can choose other permitted cuts, or leave a notice out with a reason.
 - A proposal adds to the cuts that have been accepted, and never swaps one for another. If no cuts are enough, it's those that come closest. When a column has room again, the proposal is to put words back.
 - A sender is emailed when their notice is left out, and at closing if it's printed. A letter that's still waiting for the relay is dropped if there's a newer one about that notice, or the notice is deleted. A closed edition can't be reopened.

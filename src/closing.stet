@@ -14,7 +14,8 @@ import ./letters
 import ./state
 import ./state { Edition, State }
 
-pub data PrintedNotice { divider: Divider, section: Section, setting: Setting }
+// Only a draft has a notice that `is_unapproved`, which was revised after it was placed.
+pub data PrintedNotice { divider: Divider, section: Section, setting: Setting, is_unapproved: Bool }
 
 // `obstacles` are what has to be done before the edition can close.
 pub data Proof {
@@ -86,10 +87,11 @@ spec fn is_proof_of(proof: Proof, size: PageSize, entries: [Entry]) -> Bool {
     }
 }
 
-// Each notice is printed with its own section, heading and cuts, and no others.
+// Each notice is printed with its own section, heading and cuts, and is marked unless it's approved.
 spec fn shows(column: [PrintedNotice], stack: [Entry]) -> Bool {
   column.size == stack.size and every at, entry in stack {
     column[at].section == entry.wording.section
+      and column[at].is_unapproved == (entry.standing is not :approved(_, _))
       and column[at].setting.heading.join("") == words.join(words.split(entry.wording.heading))
       and column[at].setting.body.join("") == words.join(entry.wording.kept(entry.standing.cuts()))
   }
@@ -102,6 +104,7 @@ fn printed(stack: [Entry]) -> List<PrintedNotice> {
     divider: columns.divider_at(stack, at),
     section: stack[at].wording.section,
     setting: typeset.set(stack[at].wording, stack[at].standing.cuts()),
+    is_unapproved: stack[at].standing is not :approved(_, _),
   })
 }
 

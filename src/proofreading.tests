@@ -1,11 +1,11 @@
 // The proof and closing, through the page.
 import calls { Seen }
-import test_tabs { BrowserTab, css }
+import test_tabs { BoundingBox, BrowserTab, css }
 import server/scenarios { becomes_true }
 import ../share/page_size { PageSize }
 import ../share/wording { Wording, offering }
 import ./account { signed_in }
-import ./arranging { open_desk }
+import ./arranging { fits, open_desk }
 import ./closing { close_edition }
 import ./cuts { crowded }
 import ./desk { Office }
@@ -60,7 +60,7 @@ test "the proof's screen is sent no contact details, and its text is as printed"
     file = copy tab.downloads()[0]
     expect file.name == "notices-2027-03-05-draft.txt"
     expect file.text()
-      == "[Column 1]\n\n[Column 2]\n\nDEATHS\n\nDAY, Meg\nPeacefully, on Monday.\nGran to Ann, Bo and Cy.\n"
+      == "[Draft: not for print]\n\n[Column 1]\n\n[Column 2]\n\nDEATHS\n\nDAY, Meg\nPeacefully, on Monday.\nGran to Ann, Bo and Cy.\n"
   })
 }
 
@@ -93,6 +93,30 @@ test "a draft's text says that it's one, and which words haven't been approved" 
     close_edition(office)
     tab.reload()
     expect text_of(tab) == final
+  })
+}
+
+// These are measured from the sheet's top, since the toolbar above it grows with its message.
+fn line_boxes(tab: BrowserTab) -> List<BoundingBox> {
+  top = tab.bounding_box(css(".sheet")).y
+  tab.bounding_boxes(css(".line")).map(box => BoundingBox { ..box, y: box.y - top })
+}
+
+test "the sheet marks a revision until it's approved, on screen or paper, and moves no line" {
+  play(() => {
+    (office, id) = revised_to_monday()
+    expect fits(open_desk(office)) == ["6 lines to spare"]
+    _ = office.placed(short(), 0)
+    tab = office.editor.open_tab("/editions/{office.friday}/proof")
+    tab.set_printing(each(false, true))
+    expect tab.is_visible("Revised: not yet approved")
+    expect tab.texts(css(".unapproved .line")) == ["DAY, Meg", "Funeral on Monday."]
+    (flag, marked) = (tab.bounding_box(css(".flag")), line_boxes(tab))
+    expect not tab.bounding_boxes(css(".line")).any(line => line.overlaps(flag))
+
+    office.editor.send(Server.desk.approve_revision(office.seen(id)))
+    expect becomes_true(15s, () => not tab.is_visible("Revised: not yet approved"))
+    expect line_boxes(tab) == marked
   })
 }
 
@@ -129,6 +153,7 @@ test "whatever has happened, only a final text is unmarked, and so are only appr
       tab.reload()
       (text, desk) = (text_of(tab), office.editor.send(Server.desk.desk(office.friday)))
       expect text.starts_with("[Draft: not for print]\n\n[Column 1]\n") != desk.is_closed
+      expect tab.count(css(".flag")) == desk.entries.count(it => it.standing is :revised(_))
       for entry in desk.entries {
         is_approved = entry.standing is :approved(_, _)
         expect text.contains("\n\n{entry.wording.heading}\n") == is_approved

@@ -20,6 +20,12 @@
 .page-column { box-sizing: content-box; width: var(--column); min-height: calc(var(--depth) * var(--leading)) }
 .page-column + .page-column { margin-left: var(--type-size); padding-left: var(--type-size); border-left: var(--hairline) }
 
+/* The mark takes no room: its words are at the foot of the divider, and its bar is in the gutter.
+   That's a border, since a printer may leave out backgrounds and shadows. */
+.unapproved { position: relative }
+.unapproved::before { content: ""; position: absolute; inset: calc(-0.5 * var(--leading)) auto 0 calc(-0.5 * var(--type-size)); border-left: 2px solid var(--primary-text) }
+.flag { position: absolute; bottom: 100%; color: var(--primary-text); font: 600 calc(0.65 * var(--type-size)) / calc(0.3 * var(--leading)) var(--font-sans); white-space: nowrap }
+
 /* On paper, the type is as large as lets all the columns fit across A4 or Letter. */
 @media print {
   .proof { --type-size: min(11pt, 180mm / (var(--columns) * 18)); padding: 0 }

@@ -8,6 +8,8 @@ import ./edition_name { edition_name }
 import ./layout { Shell }
 import ./set_notice { DividerLine, SetLines }
 
+const unapproved = "Revised: not yet approved"
+
 view ProofScreen(id: Text) at "/editions/{id}/proof" in Shell {
   live proof = await Server.closing.page_proof(id)
 
@@ -31,7 +33,10 @@ view ProofScreen(id: Text) at "/editions/{id}/proof" in Shell {
           <div class="page-column">
             for at, notice in notices key at {
               <DividerLine divider={notice.divider} title={notice.section.title}/>
-              <SetLines setting={notice.setting}/>
+              <div class.unapproved={notice.is_unapproved}>
+                if notice.is_unapproved { <span class="flag">{unapproved}</span> }
+                <SetLines setting={notice.setting}/>
+              </div>
             }
           </div>
         }
@@ -80,14 +85,16 @@ fn file_name(proof: Proof) -> Text {
   "notices-{proof.date}{sample}{if proof.is_closed { "" } else { "-draft" }}.txt"
 }
 
-// This is for the paper's page software, which wants paragraphs and not lines.
+// This is for the paper's page software, which wants paragraphs and not lines. The file's name is
+// gone once it's pasted there, so a draft has to say what it is.
 fn as_text(proof: Proof) -> Text {
-  var blocks = List<Text>()
+  var blocks: List<Text> = if proof.is_closed { [] } else { ["[Draft: not for print]"] }
   for index, notices in proof.columns {
     blocks.push("[Column {index + 1}]")
     for notice in notices {
       if notice.divider is :section_head { blocks.push(notice.section.title.upper_ascii()) }
-      blocks.push("{notice.setting.heading.join("")}\n{notice.setting.body.join("")}")
+      flag = if notice.is_unapproved { "[{unapproved}]\n" } else { "" }
+      blocks.push("{flag}{notice.setting.heading.join("")}\n{notice.setting.body.join("")}")
     }
   }
 
