@@ -18,6 +18,7 @@
 9. A reader sees only their own notices.
 10. Contact details never appear on the proof.
 11. A reader can't send a notice to an edition that isn't for print.
+12. An edition is never removed while it has someone else's notice, and no notice is left without its edition.
 
 ## Other rules that a user would notice
 **Writing**
@@ -49,7 +50,7 @@
 - Overrun is counted by column. The proposal is the one that makes a column fit with the fewest words lost, even if one family then loses more than another. The editor can choose other permitted cuts, or leave a notice out with a reason.
 - A proposal adds to the cuts that have been accepted, and never swaps one for another. If no cuts are enough, it's those that come closest. When a column has room again, the proposal is to put words back.
 - A sender is emailed when their notice is left out, and at closing if it's printed. A letter that's still waiting for the relay is dropped if there's a newer one about that notice, or the notice is deleted. A closed edition can't be reopened.
-- An open edition can be removed only if nobody else has a notice in it.
+- Removing an open edition deletes the editor's own notices in it.
 - A sample edition is marked as one on every screen and in its download's name, and sends no mail. Its notices belong to the editor who loaded it.
 - Only editors are offered samples, after the real editions. Anyone else's new notice for one is refused as if there were no such edition.
 - A notice that's already in a sample stays its sender's, to revise or withdraw. Its screen says that it won't be printed, and never that it has gone to press.

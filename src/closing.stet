@@ -87,7 +87,8 @@ spec fn is_proof_of(proof: Proof, size: PageSize, entries: [Entry]) -> Bool {
     }
 }
 
-// Each notice is printed with its own section, heading and cuts, and is marked unless it's approved.
+// Each notice is printed with its own section, heading and cuts, and is marked unless it's
+// approved.
 spec fn shows(column: [PrintedNotice], stack: [Entry]) -> Bool {
   column.size == stack.size and every at, entry in stack {
     column[at].section == entry.wording.section

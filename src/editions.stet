@@ -81,8 +81,10 @@ export mutation resize(staff: Staff, edit db: State, id: Text, change: Edit<Page
 // This is for a sample, or an edition that was opened by mistake. The editor's own notices go too.
 export mutation remove(staff: Staff, edit db: State, edit tx: Tx, id: Text) {
   _ = db.open_edition(id)
-  for notice_id in db.notices.all_with_key(it => it.edition, id).keys() {
+  notice_ids = db.notices.all_with_key(it => it.edition, id).keys()
+  for done, notice_id in notice_ids {
     invariant only_removed_from(id, staff, old db, db)
+    invariant every removed in notice_ids[..done] { db.notices.row(removed) is none }
 
     if db.notices.get(notice_id)?.owner != tx.user_id {
       fail calls.invalid("Other people have sent notices for this edition, so it can't be removed.")
@@ -94,6 +96,11 @@ export mutation remove(staff: Staff, edit db: State, edit tx: Tx, id: Text) {
     letters.cancel(edit tx, notice_id)
   }
 
+  // The loop missed none, so no notice is left without its edition.
+  spec indexed = (old db.notices).rows_with(it => it.edition, id)
+  spec left = db.notices.rows_with(it => it.edition, id)
+  prove every other: Text { not indexed.has(other) or notice_ids.has(other) }
+  prove every other: Text { not left.has(other) }
   db.editions.remove(id)
 }
 

@@ -1,5 +1,5 @@
 import test_tabs { css }
-import server/scenarios { TestClient, anonymous }
+import server/scenarios { TestClient, anonymous, wait }
 import ./account { joined, signed_in }
 import ./arranging { fits, open_desk }
 import ./desk { Office }
@@ -116,5 +116,17 @@ test "an edition that has someone else's notice isn't removed, and a reader can'
     expect office.ann.send(Server.editions.resize(office.friday, change)) fails e
       and e.kind is :forbidden
     expect office.ann.send(Server.editions.remove(office.friday)) fails e and e.kind is :forbidden
+  })
+}
+
+test "an edition whose day has passed isn't removed either, and its sender keeps their notice"
+    with test_tabs {
+  play(() => {
+    office = Office()
+    _ = send_notice(office.ann, office.friday)
+    wait(120h)
+    expect office.editor.send(Server.editions.remove(office.friday)) fails e
+      and e.message.contains("Other people have sent notices")
+    expect office.ann.open_tab("/").texts(css(".heading")) == ["DAY, Meg"]
   })
 }

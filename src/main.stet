@@ -19,7 +19,12 @@ import ./routes
 import ./state { database }
 
 // Only these can look inside a saved notice or its contact details.
-claim never uses private_rows.read_as except [access.own, access.as_editor, state.State.rules]
+claim never uses private_rows.read_as except [
+  access.own,
+  access.as_editor,
+  state.State.rules,
+  state.State.invariants,
+]
 
 fn main() {
   system.private_file_modes()  // so that this machine's other users can't read what it saves

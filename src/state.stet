@@ -198,4 +198,24 @@ pub State is saved_state.Stored {
       and contacts.all_new_values(before.contacts, stored => stored.owner, id => id == tx.user_id)
     tx.guard_rule("only its sender changes a notice's contact details", own_contacts)
   }
+
+  // This runs after every change too, and on all the rows when a new release starts.
+  fn invariants(before: State, after: State, edit checks: saved_state.Checks) {
+    State { editions, notices, .. } = after
+
+    has_edition = notices.all_new_values(
+      before.notices,
+      stored => inside(stored).edition_id,
+      id => editions.has(id),
+    )
+    kept_has_edition = checks.keeps_rule("a notice's edition exists", has_edition)
+    proved require kept_has_edition
+
+    none_left = editions.all_changes(
+      before.editions,
+      (id, _, now) => now is not none or notices.count_by(it => it.edition, id) == 0,
+    )
+    kept_none_left = checks.keeps_rule("an edition that has notices isn't removed", none_left)
+    proved require kept_none_left
+  }
 }

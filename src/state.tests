@@ -61,6 +61,21 @@ test "contact details are deleted with their notice" {
   expect not is_allowed("ann", with_notice(), db => db.notices.remove("1"))
 }
 
+test "no notice is left without its edition" {
+  expect not is_allowed("ed", with_notice(), db => db.editions.remove("friday"))
+  expect not is_allowed("ed", State {}, db => db.notices.put("1", notice_of("ed")))
+
+  // An editor's own notices can go with the edition, and nobody else's can.
+  sender = each("ann", "ed")
+  var before = with_notice()
+  before.notices.put("1", notice_of(sender))
+  before.contacts.put("1", contact_of(sender))
+  expect is_allowed("ed", before, after => {
+    withdraw_notice(edit after)
+    after.editions.remove("friday")
+  }) == (sender == "ed")
+}
+
 test "only its sender writes or withdraws a notice, and not even an editor" {
   (who, other_words) = (each("ann", "bo", "ed"), offering("DAY, Meg", "Other words.", []))
   is_ann = who == "ann"

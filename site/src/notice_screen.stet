@@ -23,7 +23,9 @@ view NoticeScreen(id: Text) at "/notices/{id}" in Shell {
         <section class="stack">
           <h2>{status_text(@notice)}</h2>
           if @notice.issue.is_sample {
-            <p class="alert warning">"This is a sample edition, so this notice won't be printed."</p>
+            <p class="alert warning">
+              "This is a sample edition, so this notice won't be printed."
+            </p>
           }
           if not @notice.issue.is_sample or @notice.status is :left_out(_) {
             <p>{explanation(@notice)}</p>
