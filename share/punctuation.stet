@@ -3,6 +3,7 @@
 //
 // A closed edition is set afresh from its words. So a change that gives other answers here needs a
 // new case of `Marked`, and has to leave the old ones as they read. as_printed.tests checks that.
+part punctuation_as_saved
 part punctuation_lemmas
 
 import unicode
@@ -165,17 +166,25 @@ fn ends_sentence(all: [Token], at: Size, passage: Passage) -> Bool {
     return not (is_quoted and starts_with(next, unicode.is_lower))
   }
 
-  if starts_with(next, c => unicode.is_lower(c) or unicode.is_digit(c)) { return false }
+  if starts_small(next) { return false }
   is_quoted
     or all[at].text != "."
     or not (all.get(at - 1) is some(word) and is_shortened(word.text))
 }
 
+fn starts_small(token: Token) -> Bool {
+  starts_with(token, c => unicode.is_lower(c) or unicode.is_digit(c))
+}
+
 // That's a title, or a single letter such as an initial or the end of `p.m`.
 fn is_shortened(word: Str) -> Bool {
-  last = unicode.split_suffix_where(unicode.trim_where(word, is_opener), c => c != '.').1
+  last = after_last_period(word)
   last is "St" | "Dr" | "Mr" | "Mrs" | "Ms" | "Rev"
     or (last.char_count() == 1 and is_all(last, unicode.is_letter))
+}
+
+fn after_last_period(word: Str) -> Str {
+  unicode.split_suffix_where(unicode.trim_where(word, is_opener), c => c != '.').1
 }
 
 data Piece { token: Token, role: Role, fate: Fate }

@@ -16,7 +16,7 @@ import ./cuts
 with scenarios, test_tabs
 
 // Returns Ann's form, in which she has clicked the two ends of each of these passages in turn.
-fn marked_form(office: Office, text: Str, quotes: [Str]) -> BrowserTab {
+pub fn marked_form(office: Office, text: Str, quotes: [Str]) -> BrowserTab {
   tab = office.ann.open_tab("/notices/new")
   tab.type("Occasion", "deaths")
   tab.type("Heading", "DAY, Meg")
@@ -37,12 +37,12 @@ fn move_last_up(tab: BrowserTab) {
   tab.press("space")
 }
 
-fn lines_in(tab: BrowserTab, part: Str) -> List<Text> {
+pub fn lines_in(tab: BrowserTab, part: Str) -> List<Text> {
   tab.texts(css("{part} .line:not(.heading)"))
 }
 
 // Returns the preview's text after each number of cuts, from one upward.
-fn readings(tab: BrowserTab) -> List<Text> {
+pub fn readings(tab: BrowserTab) -> List<Text> {
   List.filled_by(tab.count(css(".offer")), index => {
     tab.click("After {(index + 1).with_noun("cut", "cuts")}")
     lines_in(tab, "aside").join(" ")
@@ -110,14 +110,14 @@ test "a paragraph that loses all its words saves its line" {
 }
 
 // Sends what's in Ann's form, puts it in the first column, and returns its id.
-fn send_and_place(office: Office, tab: BrowserTab) -> Text {
+pub fn send_and_place(office: Office, tab: BrowserTab) -> Text {
   tab.click("Send to the editor")
   id = copy office.ann.send(Server.notices.mine())[0].id
   office.editor.send(Server.desk.place(office.seen(id), 0, none))
   id
 }
 
-fn open_proof(office: Office) -> BrowserTab {
+pub fn open_proof(office: Office) -> BrowserTab {
   office.editor.open_tab("/editions/{office.friday}/proof")
 }
 

@@ -1,0 +1,34 @@
+// A closed edition always reads as it did when it closed.
+import test_tabs
+import server/scenarios { kill, start }
+import ../share/page_size { PageSize }
+import ./closing { close_edition }
+import ./cuts
+import ./desk { Office }
+import ./main { play }
+import ./proofreading { text_of }
+import ./stray_punctuation { lines_in, marked_form, open_proof, readings, send_and_place }
+
+with scenarios, test_tabs
+
+const thanks = "Thanks to Prof. Day of the county hospital and all."
+
+test "a closed edition reads as its sender's preview did, on every screen and after a restart" {
+  play(() => {
+    office = Office(PageSize { columns: 1, depth: 10 })
+    form = marked_form(office, thanks, ["to Prof. Day of the county hospital"])
+    expect readings(form) == ["Thanks. and all."]
+    id = send_and_place(office, form)
+    office.editor.send(Server.cuts.choose(office.seen(id), 1))
+    close_edition(office)
+    kill()
+    start([])
+
+    proof = open_proof(office)
+    expect lines_in(proof, ".page-column") == ["Thanks. and all."]
+    expect text_of(proof) == "[Column 1]\n\nDEATHS\n\nDAY, Meg\nThanks. and all.\n"
+    for path in ["/", "/notices/{id}"] {
+      expect lines_in(office.ann.open_tab(path), "main") == ["Thanks. and all."]
+    }
+  })
+}
