@@ -2,7 +2,6 @@
 
 ## Open questions about the spec
 - **Should revising have a deadline?** It has none but closing, even for a notice that was left out. So a sender who keeps revising can keep an edition from closing, until an editor disables their account. The alternative is to let the editor stop revisions before closing.
-- **Should closing save the proof?** It's set afresh from the words each time, so rule 8 rests on tests of a sample, and each old rule for punctuation has to be kept. The alternative is to save its lines at closing.
 
 ## Rules that must always hold
 **A reader** is anyone who has joined. They send notices, and can see, revise and withdraw their own. **An editor** can also open editions, see every notice and its contact details, arrange, cut or leave out notices, see the proof and close an edition. **An admin** is an editor who can also give roles. **A visitor** can only sign in or join.
@@ -14,7 +13,7 @@
 5. A revised notice loses its cuts, and isn't printed until an editor has approved it again.
 6. An editor never approves or cuts a version of a notice that their screen hadn't shown.
 7. An edition closes only when every column fits, and each of its notices is approved or left out.
-8. After closing, nothing about an edition or its notices changes, and it takes no new ones. Its proof never changes, even in a later release.
+8. After closing, nothing about an edition or its notices changes, and it takes no new ones. It keeps the lines, dividers and order that it closed with, whatever a later release does about punctuation, widths or line breaks.
 9. A reader sees only their own notices.
 10. Contact details never appear on the proof.
 11. A reader can't send a notice to an edition that isn't for print.

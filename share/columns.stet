@@ -2,6 +2,7 @@
 import ./page_size { PageSize }
 import ./standing { Order, Place, Stage, Standing, order_between }
 import ./typeset
+import ./typeset { Setting }
 import ./wording { Section, Wording }
 
 // One version of a notice. An editor's every decision names the one that they were looking at.
@@ -16,7 +17,9 @@ pub fn Entry.version(self) -> Version {
   Version { id: @id, revision: @revision, stage: @standing.stage() }
 }
 
-pub fn Entry.lines(self) -> Int { typeset.set(@wording, @standing.cuts()).lines() }
+pub fn Entry.setting(self) -> Setting { typeset.set(@wording, @standing.cuts()) }
+
+pub fn Entry.lines(self) -> Int { @setting().lines() }
 
 fn Entry.order(self) -> Order { copy (@standing.place()?.order else []) }
 

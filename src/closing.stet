@@ -3,19 +3,14 @@ import calls { Seen }
 import time
 import server/backend { Staff, Tx }
 import ../share/columns
-import ../share/columns { Divider, Entry }
+import ../share/columns { Entry }
 import ../share/page_size { PageSize }
-import ../share/typeset
-import ../share/typeset { Setting }
-import ../share/wording { Section }
-import ../share/words
 import ./access
 import ./letters
+import ./printed
+import ./printed { Page, PrintedNotice }
 import ./state
 import ./state { Edition, State }
-
-// Only a draft has a notice that `is_unapproved`, which was revised after it was placed.
-pub data PrintedNotice { divider: Divider, section: Section, setting: Setting, is_unapproved: Bool }
 
 // `obstacles` are what has to be done before the edition can close.
 pub data Proof {
@@ -27,12 +22,36 @@ pub data Proof {
   obstacles: List<Text>,
 }
 
+fn Proof.new(edition: Edition, take page: Page, take obstacles: List<Text>) -> Proof {
+  Proof {
+    date: edition.date,
+    size: edition.size,
+    is_sample: edition.is_sample,
+    is_closed: edition.is_closed(),
+    columns: page.columns,
+    obstacles,
+  }
+}
+
 export query page_proof(staff: Staff, db: State, edition_id: Text) -> Proof {
   claim if succeeds {
-    is_proof_of(result, db.edition(edition_id).size, access.entries(db.notices, staff, edition_id))
+    if db.proofs.row(edition_id) is some(saved) {
+      result.columns == access.as_editor(staff, saved).columns and result.obstacles.is_empty()
+    } else {
+      is_proof_of(
+        result,
+        db.edition(edition_id).size,
+        access.entries(db.notices, staff, edition_id),
+      )
+    }
   }
 
-  proof_of(db.edition(edition_id), access.entries(db.notices, staff, edition_id))
+  edition = db.edition(edition_id)
+  if db.proofs.get(edition_id) is some(saved) {
+    Proof(edition, access.as_editor(staff, saved), [])
+  } else {
+    proof_of(edition, access.entries(db.notices, staff, edition_id))
+  }
 }
 
 // What's printed is just the proof that the editor had in front of them.
@@ -49,6 +68,7 @@ export mutation close(
   seen.check_unchanged(current, message: "The page has changed. Please read the proof again.")
   if not current.obstacles.is_empty() { fail calls.invalid(current.obstacles.join(" ")) }
   db.editions.put(edition_id, Edition { ..edition, closed_at: tx.now })
+  db.save_proof(edition_id)
   for entry in entries {
     if entry.standing is :approved(_, _) { letters.tell_sender(db, staff, edit tx, entry.id) }
   }
@@ -60,53 +80,18 @@ fn proof_of(edition: Edition, entries: [Entry]) -> Proof {
     result.obstacles.is_empty() == is_ready
   }
 
-  Proof {
-    date: edition.date,
-    size: edition.size,
-    is_sample: edition.is_sample,
-    is_closed: edition.is_closed(),
-    columns: List.filled_by(edition.size.columns, index => printed(columns.column(entries, index))),
-    obstacles: obstacles(entries, edition.size),
-  }
+  Proof(edition, Page(entries, edition.size), obstacles(entries, edition.size))
 }
 
-// Each column shows the notices that are in it, once each, so none that's waiting or left out is
-// shown. If the edition can close, then the notices in its columns are just the approved ones.
+// If the edition can close, then the notices in its columns are just the approved ones.
 spec fn is_proof_of(proof: Proof, size: PageSize, entries: [Entry]) -> Bool {
-  proof.columns.size == size.columns
-    and (every index, column in proof.columns {
-      stack = columns.column(entries, index)
-      is_permutation(stack, entries.filter(entry => entry.standing.is_in_column(index)))
-        and shows(column, stack)
-    })
+  printed.are_columns_of(proof.columns, size, entries)
     and if proof.obstacles.is_empty() {
       every entry in entries {
         (entry.standing is :approved(_, _))
           == any index in 0..size.columns { entry.standing.is_in_column(index) }
       }
     }
-}
-
-// Each notice is printed with its own section, heading and cuts, and is marked unless it's
-// approved.
-spec fn shows(column: [PrintedNotice], stack: [Entry]) -> Bool {
-  column.size == stack.size and every at, entry in stack {
-    column[at].section == entry.wording.section
-      and column[at].is_unapproved == (entry.standing is not :approved(_, _))
-      and column[at].setting.heading.join("") == words.join(words.split(entry.wording.heading))
-      and column[at].setting.body.join("") == words.join(entry.wording.kept(entry.standing.cuts()))
-  }
-}
-
-fn printed(stack: [Entry]) -> List<PrintedNotice> {
-  claim shows(result, stack)
-
-  List.filled_by(stack.size, at => PrintedNotice {
-    divider: columns.divider_at(stack, at),
-    section: stack[at].wording.section,
-    setting: typeset.set(stack[at].wording, stack[at].standing.cuts()),
-    is_unapproved: stack[at].standing is not :approved(_, _),
-  })
 }
 
 fn obstacles(entries: [Entry], size: PageSize) -> List<Text> {

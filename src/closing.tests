@@ -1,8 +1,9 @@
 import calls { Edit }
 import tasks
+import test_tabs { BrowserTab }
 import server/scenarios { kill, start }
 import ../share/standing { Order, Place, Standing }
-import ../share/wording { offering_quotes }
+import ../share/wording { Section, offering_quotes }
 import ./cuts { crowded }
 import ./desk { Office, decisions }
 import ./main { play }
@@ -17,6 +18,12 @@ fn read_proof(office: Office) -> Proof {
 
 pub fn close_edition(office: Office) {
   office.editor.send(Server.closing.close(office.friday, Seen.of(read_proof(office))))
+}
+
+// Downloads the text of the proof that's in this tab.
+pub fn text_of(tab: BrowserTab) -> Text {
+  tab.click("Download the text")
+  (tab.downloads().last() else panic("nothing was downloaded")).text()
 }
 
 test "an edition doesn't close while a column runs over or a notice awaits review" {

@@ -24,6 +24,7 @@ claim never uses private_rows.read_as except [
   access.as_editor,
   state.State.rules,
   state.State.invariants,
+  state.State.save_proof,
 ]
 
 fn main() {

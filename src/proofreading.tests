@@ -6,7 +6,7 @@ import ../share/page_size { PageSize }
 import ../share/wording { Wording, offering }
 import ./account { signed_in }
 import ./arranging { fits, open_desk }
-import ./closing { close_edition }
+import ./closing { close_edition, text_of }
 import ./cuts { crowded }
 import ./desk { Office }
 import ./editions { march, open_edition }
@@ -62,12 +62,6 @@ test "the proof's screen is sent no contact details, and its text is as printed"
     expect file.text()
       == "[Draft: not for print]\n\n[Column 1]\n\n[Column 2]\n\nDEATHS\n\nDAY, Meg\nPeacefully, on Monday.\nGran to Ann, Bo and Cy.\n"
   })
-}
-
-// Downloads the text of the proof that's in this tab.
-pub fn text_of(tab: BrowserTab) -> Text {
-  tab.click("Download the text")
-  (tab.downloads().last() else panic("nothing was downloaded")).text()
 }
 
 // Returns the id of a notice that has been revised on the page, in one column of 10 lines.

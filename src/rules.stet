@@ -2,7 +2,7 @@
 // applies them, and state.tests breaks each one on purpose.
 part of state
 
-// Rules have to see everyone's rows. Only they may call this, as main.stet claims.
+// Rules have to see everyone's rows. main.stet lists all that may call this.
 fn inside<T>(stored: Private<T>) -> read T {
   from stored
 
@@ -62,10 +62,40 @@ fn State.is_open_or_ready(self, edition_id: Str) -> Bool {
   is_ready(entries_in(@notices, edition_id), edition.size)
 }
 
+// Its proof is nobody's own, and each notice's clipping is its sender's.
+fn State.is_saved_as_set(self, edition_id: Str) -> Bool {
+  (some(edition), some(proof)) =
+    (@editions.get(edition_id), @proofs.get(edition_id)) else return false
+  entries = entries_in(@notices, edition_id)
+  proof.owner == ""
+    and inside(proof) == Page(entries, edition.size)
+    and entries.all(entry => has_clipping(@notices, @clippings, entry))
+}
+
+fn has_clipping(
+  notices: Notices,
+  clippings: store.Table<Text, Private<Clipping>>,
+  entry: Entry,
+) -> Bool {
+  clippings.get(entry.id) is some(saved)
+    and notices.get(entry.id)?.owner == saved.owner
+    and inside(saved).setting == entry.setting()
+}
+
 fn entries_in(notices: Notices, edition_id: Str) -> List<Entry> {
   claim are_entries_of(result, notices, edition_id)
+  claim every entry in result {
+    notices.row(entry.id) is some(stored) and inside(stored).edition_id == edition_id
+  }
 
-  notices.all_with_key(it => it.edition, edition_id).keys().map(id => {
+  ids = notices.all_with_key(it => it.edition, edition_id).keys()
+  spec indexed = notices.rows_with(it => it.edition, edition_id)
+  prove every id in ids { indexed.has(id) }
+  prove every id: Text {
+    indexed.has(id) == (notices.row(id) is some(stored) and inside(stored).edition_id == edition_id)
+  }
+
+  ids.map(id => {
     stored = notices.get(id) else panic("the index found it there")
     inside(stored).entry(id)
   })

@@ -14,6 +14,7 @@ import ../share/page_size { PageSize }
 import ../share/standing { Standing }
 import ../share/trims
 import ../share/wording { Wording }
+import ./printed { Clipping, Page }
 import ./roles { Role }
 
 // A form shows the message that follows each `where`.
@@ -72,6 +73,11 @@ pub type State {
   pub editions: store.Table<Text, Edition> = store.Table(),  // by id
   pub notices: Notices = store.Table(),
   pub contacts: store.Table<Text, Private<Contact>> = store.Table(),  // by notice id
+
+  // What was printed. A proof has everyone's words, so it has no owner, and only editors can open
+  // it. Each sender has a clipping of their own notice.
+  pub proofs: store.Table<Text, Private<Page>> = store.Table(),         // by edition id
+  pub clippings: store.Table<Text, Private<Clipping>> = store.Table(),  // by notice id
 }
 
 pub State is store.Tables
@@ -112,6 +118,33 @@ pub fn State.add_notice(
   id
 }
 
+// Saves a closed edition as it's set today, so that no later release can change how it reads. This
+// looks inside everyone's notices, so it gives its caller nothing.
+pub fn State.save_proof(edit self, edition_id: Str) {
+  claim (old @proofs).row(edition_id) is none and @proofs.differs_only_at(old @proofs, edition_id)
+  claim @is_saved_as_set(edition_id)
+  claim every id: Text {
+    identical(@clippings.row(id), (old @clippings).row(id))
+      or ((old @clippings).row(id) is none
+        and @notices.row(id) is some(stored)
+        and inside(stored).edition_id == edition_id)
+  }
+
+  edition = @editions.get(edition_id) else panic("its caller has just found it")
+  entries = entries_in(@notices, edition_id)
+  @proofs.insert(edition_id, Private("", Page(entries, edition.size)))
+  for done, entry in entries {
+    invariant every earlier in entries[..done] { has_clipping(@notices, @clippings, earlier) }
+    invariant every id: Text {
+      identical(@clippings.row(id), (old @clippings).row(id))
+        or ((old @clippings).row(id) is none and any it in entries { it.id == id })
+    }
+
+    sender = @notices.get(entry.id)?.owner else panic("the index found it there")
+    @clippings.insert(entry.id, Private(sender, Clipping { setting: entry.setting() }))
+  }
+}
+
 pub const database = saved_state.Database<State>.new()
 
 // Users sign in with an email address that they've shown is theirs. Their session is in a cookie.
@@ -132,7 +165,7 @@ pub State is saved_state.Stored {
   // This runs after every change, whichever mutation, job or sign-up made it. If a rule is broken,
   // nothing is saved. state.tests breaks each one on purpose.
   fn rules(before: State, after: State, edit tx: saved_state.Tx) {
-    State { names, editions, notices, contacts } = after
+    State { names, editions, notices, contacts, proofs, clippings } = after
 
     only_own_name = names.all_changes(before.names, (member_id, _, _) => member_id == tx.user_id)
     tx.guard_rule(
@@ -188,6 +221,30 @@ pub State is saved_state.Stored {
     kept_closes_ready =
       tx.keeps_rule("an edition closes only when it fits, and all is reviewed", closes_ready)
     proved require kept_closes_ready
+
+    closing_saves = editions.all_changes(
+      before.editions,
+      (id, _, now) => now?.closed_at is none or proofs.has(id),
+    )
+    kept_closing_saves = tx.keeps_rule("closing an edition saves its proof", closing_saves)
+    proved require kept_closing_saves
+
+    saved_as_set = proofs.all_changes(
+      before.proofs,
+      (id, _, _) => editions.get(id)?.closed_at is not none and after.is_saved_as_set(id),
+    )
+      and clippings.all_changes(
+        before.clippings,
+        (id, _, _) => after.is_in_closed_edition(notices.get(id)),
+      )
+    kept_saved_as_set =
+      tx.keeps_rule("only a closed edition is saved, just as it's set", saved_as_set)
+    proved require kept_saved_as_set
+
+    print_is_final = proofs.all_old_rows(before.proofs, _ => false)
+      and clippings.all_old_rows(before.clippings, _ => false)
+    kept_print_is_final = tx.keeps_rule("what was printed never changes", print_is_final)
+    proved require kept_print_is_final
 
     contacts_go =
       notices.all_changes(before.notices, (id, _, now) => now is not none or not contacts.has(id))

@@ -1,6 +1,7 @@
 // These tests break each rule in `State.rules` on purpose. The mutations never do, so nothing else
 // would notice if a rule were weakened or removed.
 import ../share/standing { Place }
+import ../share/typeset { Setting }
 import ../share/wording { offering }
 import ./editions { march }
 import ./notices { meg, short }
@@ -144,8 +145,57 @@ test "no cut is made unless it saves a line" {
   expect not may_save("ed", notice_of("ann", standing: :approved(top, 1)))
 }
 
-fn close_friday(edit db: State) {
+fn mark_closed(edit db: State) {
   db.editions.put("friday", Edition { ..friday(), closed_at: Moment.epoch() })
+}
+
+fn close_friday(edit db: State) {
+  mark_closed(edit db)
+  db.save_proof("friday")
+}
+
+const blank_page = Page { columns: [[], []] }
+const other_lines = Clipping { setting: Setting { heading: ["DAY, Meg"], body: ["Other words."] } }
+
+test "closing an edition saves its proof, just as it's set, and nothing is saved sooner" {
+  db = with_notice(:approved(top, 2))
+  expect is_allowed("ed", db, close_friday)
+  expect not is_allowed("ed", db, mark_closed)
+  expect not is_allowed("ed", db, after => after.clippings.put("1", Private("ann", other_lines)))
+  expect not is_allowed("ed", db, after => {
+    after.save_proof("friday")
+    after.clippings.remove("1")
+  })
+
+  slip = each(0..5)
+  expect not is_allowed("ed", db, after => {
+    close_friday(edit after)
+    (proof, clipping) = (after.proofs.get("friday") else never, after.clippings.get("1") else never)
+    match slip {
+      0 => after.proofs.put("friday", Private("", blank_page))
+      1 => after.proofs.put("friday", Private("ann", inside(proof)))
+      2 => after.clippings.put("1", Private("ann", other_lines))
+      3 => after.clippings.put("1", Private("bo", inside(clipping)))
+      else => after.clippings.remove("1")
+    }
+  })
+}
+
+test "what was printed never changes, even to what today's rules would give" {
+  var closed = with_notice(:approved(top, 2))
+  mark_closed(edit closed)
+  var afresh = copy closed
+  afresh.save_proof("friday")
+  closed.proofs.put("friday", Private("", blank_page))
+  closed.clippings.put("1", afresh.clippings.get("1") else never)
+  expect not is_allowed(
+    "ed",
+    closed,
+    db => db.proofs.put("friday", afresh.proofs.get("friday") else never),
+  )
+  expect not is_allowed("ed", closed, db => db.proofs.remove("friday"))
+  expect not is_allowed("ann", closed, db => db.clippings.put("1", Private("ann", other_lines)))
+  expect not is_allowed("ann", closed, db => db.clippings.remove("1"))
 }
 
 test "after closing, nothing changes" {

@@ -3,7 +3,7 @@ import browser
 import calls
 import icons { Icon }
 import widgets/dialog
-import ../../src/closing { PrintedNotice, Proof }
+import ../../src/closing { Proof }
 import ./edition_name { edition_name }
 import ./layout { Shell }
 import ./set_notice { DividerLine, SetLines }

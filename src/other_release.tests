@@ -1,0 +1,83 @@
+// Gives a scene data that another release saved, which this one's rules wouldn't let it write.
+import server/members
+import server/private_rows { Private }
+import server/rules
+import server/saved_state
+import server/store
+import ../share/page_size { PageSize }
+import ../share/standing { Place, Standing }
+import ../share/typeset { Setting }
+import ../share/wording { Passage, Wording, offering }
+import ./editions { march }
+import ./notices { short }
+import ./printed { Clipping, Page, PrintedNotice }
+import ./state
+import ./state { Contact, Edition, Notice, Notices, UserName }
+
+// State's tables, with no rules.
+type Tables {
+  names: store.Table<Text, UserName> = store.Table(),
+  editions: store.Table<Text, Edition> = store.Table(),
+  notices: Notices = store.Table(),
+  contacts: store.Table<Text, Private<Contact>> = store.Table(),
+  proofs: store.Table<Text, Private<Page>> = store.Table(),
+  clippings: store.Table<Text, Private<Clipping>> = store.Table(),
+}
+
+Tables is store.Tables
+
+Tables is saved_state.Stored {
+  keeps_members = true
+  keeps_jobs = true
+  fn rules(_before: Tables, _after: Tables, edit _tx: saved_state.Tx) {}
+}
+
+// Each closes the edition "friday", which has Ann's notice "anns" and then Bo's, "bos".
+pub type Release = with_other_rules
+
+// Today's rules cut it to "Thanks. and all."
+pub fn thanks() -> Wording {
+  text = "Thanks to Prof. Day of the county hospital and all."
+  exact = offering("DAY, Meg", text, ["to Prof. Day of the county hospital"])
+  Wording { ..exact, offers: exact.offers.map(offer => Passage { ..offer, marked: :by_words_2 }) }
+}
+
+pub fn run(name: Str) -> u8 {
+  save_data(Release.from_name(name) else panic("there's no such release")) catch _ { return 1 }
+  0
+}
+
+fn save_data(release: Release) {
+  database = saved_state.Database<Tables>.new()
+  with saved_state.Store = database.open(state.store_options) {
+    password = members.hash_password("a-password", database)
+    database.change(rules.no_caller(), (db, tx) => {
+      ann = members.add_account(edit tx, "ann@example.com", password, database).id
+      bo = members.add_account(edit tx, "bo@example.com", password, database).id
+      size = PageSize { columns: 1, depth: 10 }
+      db.editions.put("friday", Edition { date: march(5), size, closed_at: tx.now })
+      db.add("anns", ann, thanks(), :approved(Place { column: 0, order: [1] }, 1))
+      db.add("bos", bo, short(), :approved(Place { column: 0, order: [2] }, 0))
+      if release is :with_other_rules { db.print_otherwise(ann, bo) }
+    })
+  }
+}
+
+fn Tables.add(edit self, id: Text, sender: Str, wording: Wording, standing: Standing) {
+  @notices.put(id, Private(sender, Notice { edition_id: "friday", wording, standing }))
+  @contacts.put(id, Private(sender, Contact { name: "Cy", phone: "", email: "cy@example.com" }))
+}
+
+// That release knows "Prof" as a title, has a narrower column, fills it from the foot, and names
+// the section above every notice.
+fn Tables.print_otherwise(edit self, ann: Str, bo: Str) {
+  anns = Setting { heading: ["DAY, Meg"], body: ["Thanks ", "and all."] }
+  bos = Setting { heading: ["ROE, Al"], body: ["Suddenly, ", "at sea."] }
+  column = [bos, anns].map(setting => {
+    PrintedNotice { divider: :section_head, section: :deaths, setting, is_unapproved: false }
+  })
+
+  @proofs.put("friday", Private("", Page { columns: [column] }))
+  @clippings.put("anns", Private(ann, Clipping { setting: anns }))
+  @clippings.put("bos", Private(bo, Clipping { setting: bos }))
+}
