@@ -1,9 +1,10 @@
-// Who may see what. Notices and contact details are private rows, and queries and mutations can
-// only look inside them through this file. An export that takes `Staff` is for editors alone.
+// Who may see what. Notices, contact details and what was printed are private rows, and an export
+// can only see inside them through this file. One that takes `Staff` is for editors alone.
 import calls
 import server/backend { Staff, User }
 import server/private_rows { Private }
 import ../share/columns { Entry }
+import ../share/typeset { Setting }
 import ./roles { Role }
 import ./state
 import ./state { Contact, Edition, Notice, Notices, State }
@@ -37,6 +38,12 @@ pub fn own_contact(db: State, user: User, id: Str) -> Contact {
   own(user, stored) else fail calls.not_found(not_yours)
 }
 
+// Returns the lines that it closed with, or none while its edition is open.
+pub fn own_lines(db: State, user: User, id: Str) -> Setting? {
+  stored = try db.clippings.get(id)
+  copy own(user, stored)?.setting
+}
+
 // Gives the oldest first.
 pub fn own_notice_ids(db: State, user: User) -> List<Text> {
   db.notices.all_with_key(it => it.sender, user.id).keys()
@@ -61,6 +68,17 @@ pub fn notice(db: State, staff: Staff, id: Str) -> Notice {
 pub fn contact(db: State, staff: Staff, notice_id: Str) -> Contact {
   stored = db.contacts.get(notice_id) else fail calls.not_found(withdrawn)
   as_editor(staff, stored)
+}
+
+// Gives the lines that each of these notices closed with, by its id.
+pub fn lines(db: State, staff: Staff, entries: [Entry]) -> Map<Text, Setting> {
+  var found = Map<Text, Setting>()
+  for entry in entries {
+    stored = db.clippings.get(entry.id) else continue
+    found[entry.id] = as_editor(staff, stored).setting
+  }
+
+  found
 }
 
 // Gives all of an edition's notices, with the oldest first.

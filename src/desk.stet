@@ -8,6 +8,7 @@ import ../share/columns { Entry, Version }
 import ../share/page_size { PageSize }
 import ../share/standing { Reason, Stage, Standing }
 import ../share/trims
+import ../share/typeset { Setting }
 import ./access
 import ./letters
 import ./state { Notice, State }
@@ -19,19 +20,21 @@ pub data Desk {
   is_sample: Bool,
   is_closed: Bool,
   entries: List<Entry>,
+  printed: Map<Text, Setting>,  // A closed edition's lines, by notice id.
 }
 
 pub data Sender { name: Text, phone: Text, email: Text }
 
 export query desk(staff: Staff, db: State, id: Text) -> Desk {
-  edition = db.edition(id)
+  (edition, entries) = (db.edition(id), access.entries(db.notices, staff, id))
   Desk {
     id,
     date: edition.date,
     size: edition.size,
     is_sample: edition.is_sample,
     is_closed: edition.is_closed(),
-    entries: access.entries(db.notices, staff, id),
+    printed: access.lines(db, staff, entries),
+    entries,
   }
 }
 

@@ -16,13 +16,21 @@ fn scene_settings() -> List<Text> {
 }
 
 // Starts the server and runs a scene.
-pub fn play(scene: fn()) { scenarios.run(main, settings: scene_settings().map(it => it[..]), scene) }
+pub fn play(scene: fn()) {
+  scenarios.run(main, settings: scene_settings().map(it => it[..]), scene)
+}
 
 // The same, on data that another release has saved.
 pub fn play_after(release: Release, scene: fn()) {
-  scenarios.run(main, autostart: false, settings: scene_settings().map(it => it[..]), other_programs: other_release.run, () => {
-    expect scenarios.run_command("", program: release.name).exit_code == 0
-    scenarios.start([])
-    scene()
-  })
+  scenarios.run(
+    main,
+    autostart: false,
+    settings: scene_settings().map(it => it[..]),
+    other_programs: other_release.run,
+    () => {
+      expect scenarios.run_command("", program: release.name).exit_code == 0
+      scenarios.start([])
+      scene()
+    },
+  )
 }

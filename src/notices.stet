@@ -4,6 +4,7 @@ import time
 import server/backend { Now, Tx, User }
 import server/private_rows { Private }
 import ../share/standing { Standing }
+import ../share/typeset { Setting }
 import ../share/wording { Wording }
 import ./access
 import ./letters
@@ -31,6 +32,7 @@ pub data OwnNotice {
   submission: Submission,
   status: Status,
   cuts: Size,
+  printed: Setting? = none,  // Once its edition has closed, it's drawn in these lines.
 }
 
 // Gives the editions that they can send to, with the soonest first and any samples last.
@@ -157,6 +159,9 @@ fn Issue.new(id: Str, edition: Edition) -> Issue {
 
 fn shown(db: State, user: User, id: Str) -> OwnNotice {
   claim if succeeds { result.id == id and db.notices.row(id)?.owner == user.id }
+  claim if succeeds and db.clippings.row(id) is some(saved) {
+    result.printed == access.own(user, saved)?.setting
+  }
 
   (notice, contact) = (access.own_notice(db, user, id), access.own_contact(db, user, id))
   OwnNotice {
@@ -169,6 +174,7 @@ fn shown(db: State, user: User, id: Str) -> OwnNotice {
     },
     status: status_of(notice.standing),
     cuts: notice.standing.cuts(),
+    printed: access.own_lines(db, user, id),
   }
 }
 

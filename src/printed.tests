@@ -41,3 +41,20 @@ test "a proof keeps the lines, dividers and order that it closed with, whatever 
       == "[Column 1]\n\nDEATHS\n\nROE, Al\nSuddenly, at sea.\n\nDEATHS\n\nDAY, Meg\nThanks and all.\n"
   })
 }
+
+test "a sender's screens and the desk keep the lines that a notice closed with too" {
+  play_after(:with_other_rules, () => {
+    printed: List<Text> = ["Thanks", "and all."]
+    tab = signed_in("ann").open_tab("/")
+    expect lines_in(tab, "main") == printed
+    tab.click("DAY, Meg")
+    expect lines_in(tab, "main") == printed and tab.is_visible("3 lines")
+    tab.visit("/notices/anns/revise")
+    tab.click("After 1 cut")
+    expect lines_in(tab, "main") == printed and tab.is_visible("3 lines")
+
+    desk = signed_in("admin").open_tab("/editions/friday")
+    desk.click("DAY, Meg")
+    expect lines_in(desk, "dialog") == printed and desk.is_visible("3 lines")
+  })
+}

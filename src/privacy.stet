@@ -4,6 +4,7 @@ import server/backend { Staff, User }
 import server/private_rows { Private }
 import ./closing
 import ./notices
+import ./printed { Clipping }
 import ./state { Contact, Notice, State }
 
 // A refusal could give a secret away too, so those are compared as well.
@@ -35,13 +36,13 @@ pub fn proof_ignores_contacts(
 }
 
 // A reader who asks for any notice gets the same answer if someone else's is added, changed in any
-// way or removed, along with its contact details.
+// way or removed, along with its contact details and its clipping.
 pub fn notice_ignores_others(
   user: User,
   edit db: State,
   asked_id: Text,
   id: Text,
-  other: (Private<Notice>, Private<Contact>)?,
+  other: (Private<Notice>, Private<Contact>, Private<Clipping>?)?,
 ) -> ProofOnly<Bool> fails nothing {
   claim result
 
@@ -52,10 +53,16 @@ pub fn notice_ignores_others(
   proof_only(identical(before, after))
 }
 
-fn replace_notice(edit db: State, id: Text, other: (Private<Notice>, Private<Contact>)?) {
-  if other is some((notice, contact)) {
+fn replace_notice(
+  edit db: State,
+  id: Text,
+  other: (Private<Notice>, Private<Contact>, Private<Clipping>?)?,
+) {
+  db.clippings.remove(id)
+  if other is some((notice, contact, printed)) {
     db.notices.put(id, notice)
     db.contacts.put(id, contact)
+    if printed is some(clipping) { db.clippings.put(id, clipping) }
   } else {
     db.notices.remove(id)
     db.contacts.remove(id)

@@ -40,7 +40,7 @@ view Clipping(notice: OwnNotice) {
     <a href="/notices/{notice.id}" aria-label={wording.heading}>
       <p class="label">{status_text(notice)}</p>
       <p class="muted">{edition_name(notice.issue.date, notice.issue.is_sample)}</p>
-      <Galley wording={wording} cuts={notice.cuts}/>
+      <Galley wording={wording} cuts={notice.cuts} printed={notice.printed}/>
     </a>
   </li>
 }

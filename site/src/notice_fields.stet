@@ -1,19 +1,18 @@
 // The fields of a notice, with a preview beside them. Sending and revising both use these.
 import editing { Draft }
-import ../../share/typeset
 import ../../share/wording { Body, Heading, Passage, Section, Wording, problem_with }
 import ../../share/words
-import ../../src/notices { Submission }
+import ../../src/notices { OwnNotice, Submission }
 import ./layout { Field }
 import ./marker { Marker, OfferList }
 import ./marking
-import ./set_notice { Galley }
+import ./set_notice { Galley, Length }
 
-// `saved` is the wording that's being revised. `children` is the end of the last step, with the
+// `saved` is the notice that's being revised. `children` is the end of the last step, with the
 // form's buttons.
-pub view NoticeFields(edit draft: Draft<Submission>, saved: read Wording?, children: view()) {
+pub view NoticeFields(edit draft: Draft<Submission>, saved: read OwnNotice?, children: view()) {
   live written = so_far(@draft.wording)
-  live wording = marking.to_send(@written, saved)
+  live wording = marking.to_send(@written, saved?.submission.wording)
 
   <div class="with-galley">
     <section class="step">
@@ -39,6 +38,7 @@ pub view NoticeFields(edit draft: Draft<Submission>, saved: read Wording?, child
     </section>
     <Preview
       wording={@wording}
+      saved={saved}
       title={@draft.wording.section.value()?.title else "Family Notices"}
     />
     <section class="step">
@@ -136,13 +136,20 @@ fn so_far(draft: Draft<Wording>) -> Wording {
 }
 
 // The sender can read their notice as it would be after each cut.
-view Preview(wording: Wording, title: Str) {
+view Preview(wording: Wording, saved: read OwnNotice?, title: Str) {
   var chosen: Size = 0
   live cuts = min(@chosen, wording.offers.size)
+  live printed = if saved is some(notice)
+      and notice.submission.wording == wording
+      and notice.cuts == @cuts {
+    copy notice.printed
+  } else {
+    none
+  }
 
   <aside class="large-type" aria-label="Preview">
-    <Galley wording={wording} cuts={@cuts} title={title} shows_offers/>
-    <p class="length">{typeset.set(wording, @cuts).lines().with_noun("line", "lines")}</p>
+    <Galley wording={wording} cuts={@cuts} printed={@printed} title={title} shows_offers/>
+    <Length wording={wording} cuts={@cuts} printed={@printed}/>
     if not wording.offers.is_empty() {
       <p class="label">"Read it after each cut"</p>
       <div class="cuts" role="group" aria-label="Cuts to preview">

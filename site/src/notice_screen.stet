@@ -2,11 +2,10 @@
 import calls
 import router
 import widgets/dialog
-import ../../share/typeset
 import ../../src/notices { OwnNotice }
 import ./edition_name { edition_name }
 import ./layout { Shell }
-import ./set_notice { Galley, Passages }
+import ./set_notice { Galley, Length, Passages }
 
 view NoticeScreen(id: Text) at "/notices/{id}" in Shell {
   live notice = await Server.notices.one(id)
@@ -38,10 +37,13 @@ view NoticeScreen(id: Text) at "/notices/{id}" in Shell {
         </section>
       </div>
       <aside class="large-type">
-        <Galley wording={@wording} cuts={@notice.cuts} shows_offers={not @notice.issue.is_closed}/>
-        <p class="length">
-          {typeset.set(@wording, @notice.cuts).lines().with_noun("line", "lines")}
-        </p>
+        <Galley
+          wording={@wording}
+          cuts={@notice.cuts}
+          printed={@notice.printed}
+          shows_offers={not @notice.issue.is_closed}
+        />
+        <Length wording={@wording} cuts={@notice.cuts} printed={@notice.printed}/>
       </aside>
     </div>
   </main>

@@ -5,13 +5,15 @@ import widgets/dialog
 import ../../share/columns { Entry }
 import ../../share/trims
 import ../../share/trims { Trim }
+import ../../share/typeset { Setting }
 import ../../src/cuts
 import ../../src/desk { Desk }
 import ./desk_tray { ColumnButtons }
-import ./set_notice { Galley, Passages }
+import ./set_notice { Galley, Length, Passages }
 
 pub view NoticeSheet(desk: Desk, entry: Entry, on.close) {
   live decision = calls.deciding_on(entry.version())
+  live printed: Setting? = copy desk.printed.get(entry.id)
 
   <dialog.Sheet
     side={:right}
@@ -26,8 +28,8 @@ pub view NoticeSheet(desk: Desk, entry: Entry, on.close) {
       </button>
     </header>
     <div class="large-type">
-      <Galley wording={entry.wording} cuts={entry.standing.cuts()} shows_offers/>
-      <p class="length">{entry.lines().with_noun("line", "lines")}</p>
+      <Galley wording={entry.wording} cuts={entry.standing.cuts()} printed={@printed} shows_offers/>
+      <Length wording={entry.wording} cuts={entry.standing.cuts()} printed={@printed}/>
     </div>
     if entry.standing is :revised(_) {
       <button class="primary" on.click={await Server.desk.approve_revision(@decision.seen)}>

@@ -93,12 +93,30 @@ pub view DividerLine(divider: Divider, title: Str) {
   }
 }
 
-// One notice by itself, as it would look at the top of a column.
-pub view Galley(wording: Wording, cuts: Size, shows_offers: Bool = false, title: Str? = none) {
+// One notice by itself, as it would look at the top of a column. If its edition has closed, pass
+// the lines that were `printed`, since today's rules might set it otherwise.
+pub view Galley(
+  wording: Wording,
+  cuts: Size,
+  printed: Setting? = none,
+  shows_offers: Bool = false,
+  title: Str? = none,
+) {
   <div class="galley">
     <DividerLine divider={:section_head} title={title else wording.section.title}/>
-    <SetNotice wording={wording} cuts={cuts} shows_offers={shows_offers}/>
+    // Offers can only be underlined in the lines that today's rules give.
+    if printed is some(setting) and setting != typeset.set(wording, cuts) {
+      <SetLines setting={setting}/>
+    } else {
+      <SetNotice wording={wording} cuts={cuts} shows_offers={shows_offers}/>
+    }
   </div>
+}
+
+pub view Length(wording: Wording, cuts: Size, printed: Setting?) {
+  <p class="length">
+    {(printed else typeset.set(wording, cuts)).lines().with_noun("line", "lines")}
+  </p>
 }
 
 // The offered passages in their sender's order, and which of them have gone.

@@ -126,7 +126,7 @@ view RevisionForm(notice: OwnNotice) {
     }
   >
     <drafts.Autosave name="revision"/>
-    <NoticeFields draft={edit @draft} saved={notice.submission.wording}>
+    <NoticeFields draft={edit @draft} saved={notice}>
       <div class="row">
         <button class="primary" disabled={notice.issue.is_closed}>"Send the revision"</button>
         <button
