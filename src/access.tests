@@ -109,6 +109,25 @@ test "another reader can't tell where a notice is, how it's cut or what becomes 
   })
 }
 
+test "nor can they tell what it said or where it was, once its edition has closed" with scenarios {
+  set_time_limit(5m)
+  is_moved = each(false, true)
+  two_worlds.run(play, worlds => {
+    (office, bo) = (Office(), joined("bo"))
+    bos = Office { ..office, ann: bo }.placed(meg(), 0)
+    anns = office.placed(meg(), 0)
+    (editor, seen) = (copy office.editor, office.seen(anns))
+    _ = worlds.secretly(owner: editor, outsiders: [bo, anonymous()], () => {
+      editor.post_call(
+        if is_moved { Server.desk.place(seen, 0, bos) } else { Server.cuts.choose(seen, 2) }
+      )
+    })
+
+    editor.send(Server.desk.approve_revision(office.seen(bos)))
+    close_edition(office)
+  })
+}
+
 // This sends generated requests, and fails if one gets as far as breaking a rule, or panics.
 test "no request breaks a rule" (seed: request_search.Seed) with scenarios {
   set_time_limit(5m)

@@ -32,8 +32,9 @@ Tables is saved_state.Stored {
   fn rules(_before: Tables, _after: Tables, edit _tx: saved_state.Tx) {}
 }
 
-// Each closes the edition "friday", which has Ann's notice "anns" and then Bo's, "bos".
-pub type Release = with_other_rules
+// Each closes the edition "friday", which has Ann's notice "anns" and then Bo's, "bos". Each leaves
+// the edition "next" open.
+pub type Release = saving_no_proof | with_other_rules
 
 // Today's rules cut it to "Thanks. and all."
 pub fn thanks() -> Wording {
@@ -56,6 +57,7 @@ fn save_data(release: Release) {
       bo = members.add_account(edit tx, "bo@example.com", password, database).id
       size = PageSize { columns: 1, depth: 10 }
       db.editions.put("friday", Edition { date: march(5), size, closed_at: tx.now })
+      db.editions.put("next", Edition { date: march(12), size })
       db.add("anns", ann, thanks(), :approved(Place { column: 0, order: [1] }, 1))
       db.add("bos", bo, short(), :approved(Place { column: 0, order: [2] }, 0))
       if release is :with_other_rules { db.print_otherwise(ann, bo) }

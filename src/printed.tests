@@ -1,12 +1,13 @@
 // A closed edition always reads as it did when it closed.
 import test_tabs { css }
-import server/scenarios { kill, start }
+import server/scenarios { kill, start, stored_rows }
 import ../share/page_size { PageSize }
 import ./account { signed_in }
 import ./closing { close_edition, text_of }
 import ./cuts
 import ./desk { Office }
 import ./main { play, play_after }
+import ./notices { short }
 import ./other_release { thanks }
 import ./stray_punctuation { lines_in, marked_form, open_proof, readings, send_and_place }
 
@@ -56,5 +57,44 @@ test "a sender's screens and the desk keep the lines that a notice closed with t
     desk = signed_in("admin").open_tab("/editions/friday")
     desk.click("DAY, Meg")
     expect lines_in(desk, "dialog") == printed and desk.is_visible("3 lines")
+  })
+}
+
+test "an edition that closed before proofs were saved reads as it did, and is saved just once" {
+  play_after(:saving_no_proof, () => {
+    saved = stored_rows("proofs") + stored_rows("clippings")
+    expect saved.map(row => row.key.replace("\"", "")) == ["friday", "anns", "bos"]
+    kill()
+    start([])
+    expect stored_rows("proofs") + stored_rows("clippings") == saved
+
+    tab = signed_in("admin").open_tab("/editions/friday/proof")
+    expect lines_in(tab, ".page-column") == ["Thanks. and all.", "Suddenly, at sea."]
+    expect text_of(tab)
+      == "[Column 1]\n\nDEATHS\n\nDAY, Meg\nThanks. and all.\n\nROE, Al\nSuddenly, at sea.\n"
+    expect lines_in(signed_in("ann").open_tab("/"), "main") == ["Thanks. and all."]
+  })
+}
+
+test "whenever an edition closed, a reader is sent neither another's words nor their own place" {
+  play_after(:saving_no_proof, () => {
+    (editor, ann, bo) = (signed_in("admin"), signed_in("ann"), signed_in("bo"))
+    office = Office { editor, ann, friday: "next" }
+    _ = (office.placed(thanks(), 0), Office { ..office, ann: bo }.placed(short(), 0))
+    close_edition(office)
+
+    for (reader, own, other) in [(ann, "Thanks", "Suddenly"), (bo, "Suddenly", "Thanks")] {
+      notices = reader.send(Server.notices.mine())
+      expect notices.size == 2 and notices.all(notice => notice.printed is not none)
+      for notice in notices {
+        tab = reader.open_tab("/")
+        tab.visit("/notices/{notice.id}")
+        sent = reader.post_call(Server.notices.one(notice.id)).body
+        expect sent.contains(own) and not tab.received_text().contains(other)
+        for hint in ["column", "order", "divider", "section_head", "rule"] {
+          expect not sent.contains(hint)
+        }
+      }
+    }
   })
 }
