@@ -80,9 +80,12 @@ def fit_and_close():
 
     proof = call("closing/page_proof", edition_id=edition)
     call("closing/close", edition_id=edition, seen=proof)
+    assert call("closing/page_proof", edition_id=edition) == {**proof, "is_closed": True}
     kept = [word(at) for at in range(WORDS) if at >= PASSAGES * 20 or at % 20 >= WORDS_IN_A_PASSAGE]
     printed = ["".join(notice["setting"]["body"]) for column in proof["columns"] for notice in column]
     assert printed == [" ".join(kept) + "!"] * NOTICES
+    assert ["".join(notice["printed"]["body"]) for notice in call("notices/mine")] == printed
+    assert len(call("desk/desk", id=edition)["printed"]) == NOTICES
 
 
 settings = {"ADMIN_EMAIL": "admin@example.com", "ADMIN_PASSWORD": "a-long-password"}
