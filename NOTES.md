@@ -1,7 +1,7 @@
 # Notes
 
 ## Open questions about the spec
-- **Should revising have a deadline?** It has none but closing, even for a notice that was left out. So a sender who keeps revising can keep an edition from closing, until an editor disables their account. The alternative is to let the editor stop revisions before closing.
+- **Should a closed sample's text say inside that it's a sample?** It doesn't, since a closed edition's text has to stay exactly as it was. Only the file's name says so, and that's gone once it's pasted. The alternative is a first line, as a draft has.
 
 ## Rules that must always hold
 **A reader** is anyone who has joined. They send notices, and can see, revise and withdraw their own. **An editor** can also open editions, see every notice and its contact details, arrange, cut or leave out notices, see the proof and close an edition. **An admin** is an editor who can also give roles. **A visitor** can only sign in or join.
@@ -29,6 +29,7 @@
 - A change to the section, the heading, the words, the passages or their order is a revision. So is one to the spaces between words. A new phone number isn't.
 - Editing a marked word removes that mark. Other marks stay on their words, but one is removed too if its words are repeated at the edit, so that the text can't show which stayed.
 - Extra spaces and blank lines are dropped. A new line begins a paragraph.
+- Closing is the only deadline for revising, even for a notice that was left out.
 - An unfinished notice keeps its edition, even through a reload. If that has closed, or is a sample and they're a reader, the form keeps their words and marks, and tells them to choose another.
 - An edition takes new notices until it closes or its day has passed, in UTC. A reader can send 30 for one edition.
 - Withdrawing a notice deletes it, with its contact details.
@@ -49,6 +50,7 @@
 - Overrun is counted by column. The proposal is the one that makes a column fit with the fewest words lost, even if one family then loses more than another. The editor can choose other permitted cuts, or leave a notice out with a reason.
 - A proposal adds to the cuts that have been accepted, and never swaps one for another. If no cuts are enough, it's those that come closest. When a column has room again, the proposal is to put words back.
 - A sender is emailed when their notice is left out, and at closing if it's printed. A letter that's still waiting for the relay is dropped if there's a newer one about that notice, or the notice is deleted. A closed edition can't be reopened.
+- A closed edition's saved lines are shown on its proof, in its text, on the desk and on each sender's screens. A copy for another edition is set by today's rules.
 - Removing an open edition deletes the editor's own notices in it.
 - A sample edition is marked as one on every screen and in its download's name, and sends no mail. Its notices belong to the editor who loaded it.
 - Only editors are offered samples, after the real editions. Anyone else's new notice for one is refused as if there were no such edition.

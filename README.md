@@ -18,20 +18,34 @@ The text can't always show whether a period ends a sentence. **Every period is t
 
 An exclamation or question mark always ends a sentence, unless a closing quotation mark or bracket and then a small letter follow it, as in "We said “Sleep well!” to her."
 
+## Closed editions
+Closing saves the proof's lines, dividers and order, and a private clipping of each notice for its sender. Those are what's shown from then on, whatever a later release does about punctuation, widths or line breaks.
+
+**An edition that closed before proofs were saved is saved as the server starts,** by that release's rules. So that it reads as it did rests on those rules being the ones that it closed with, the first time that its data is opened. That includes an old backup, whenever it's restored. Three checks hold them still:
+- share/as_printed.tests has fingerprints of 18,000 drawn notices after each cut, and of the characters' widths.
+- It's proved that no title is added to the six above.
+- src/closing.tests fixes a sample page's order and dividers.
+
+Any other change that shows only in a notice which wasn't drawn would get past them. Once an edition has been saved, it no longer depends on them.
+
 ## What's proved
 The proofs take the word of Stet's store and libraries, and say nothing of a call that panics.
 
 **For every mutation,** including any that's added later. These are about changes, so they don't vouch for rows that an earlier release saved.
 - Only its sender can write, reword or withdraw a notice, and its contact details are deleted with it.
 - Only an editor can approve, place, cut or leave out a notice, or change an edition.
+- A reader can't send a notice to a sample.
+- No notice is left without its edition, so an edition isn't removed while it has someone else's. A new release also tests the saved rows for that as it starts.
 - A new or reworded notice has no cuts, and awaits review. Rewording raises its version's number, which never goes down.
 - No cuts are made unless they leave fewer lines than any smaller number of cuts would.
 - An edition closes only when every column fits, and each of its notices is left out, or approved and on the page. Where lines break and how a column's are added up, on which this and the last rest, are only tested.
 - After closing, an edition's saved notices, contact details and layout don't change, and it gets no new notices.
+- Closing saves the proof and each notice's lines just as they're set at that moment, and those are never changed or removed.
 
 **The proof that the server sends.** What the page draws from it, and the text that's downloaded, are only tested.
-- Each column has just the edition's notices that are placed in it, once each, with their own section, heading and cuts. So none that's waiting or left out is there. Their order and their dividers are only tested.
-- It lists no obstacle to closing exactly when the edition is ready, as above. It then has every approved notice, and no others.
+- In a draft, and in what's saved at closing, each column has just the edition's notices that are placed in it, once each, with their own section, heading and cuts. So none that's waiting or left out is there. Just those that aren't approved are flagged. Their order and their dividers are only tested.
+- Once a proof has been saved, that's what is sent, and a sender is sent their saved lines.
+- A draft lists no obstacle to closing exactly when the edition is ready, as above. It then has every approved notice, and no others.
 - It's the same, and so is a refusal, whatever anyone's saved contact details are. A phone number that a sender types in the notice itself is printed.
 
 **A notice's words**
@@ -46,24 +60,25 @@ The proofs take the word of Stet's store and libraries, and say nothing of a cal
 - Placing a notice, taking it off, leaving it out, approving a revision and choosing cuts only succeed for the version that the editor names, and if it's still waiting, on the page or left out as they saw it. They change no other notice. That a proposal or a first layout is refused once it's out of date is only tested, and so is that the page names the version that it shows.
 
 **Privacy**
-- Notices and contact details can only be opened for their sender, in an editor's call, or by the server's own rules and indexes. The compiler checks that no query has another way in.
+- Notices, contact details and clippings can only be opened for their sender, in an editor's call, by the server's own rules and indexes, or to save a closed edition. A saved proof has no sender. The compiler checks that no query has another way in.
+- A reader's choice of editions has no sample. That it has the real ones, and that a sample is refused in the same words as an edition that doesn't exist, are only tested.
 - A reader's list has only their own notices. Asking for any one notice gets the same reply or refusal whether or not someone else's exists, and whatever it says or has become.
 
 ## What's only checked or tested
 - The server checks every change, and refuses one that alters someone else's contact details, or a reader's that sets someone else's name.
-- A closed edition is set afresh from its words, so tests hold its proof still from one release to the next. share/as_printed.tests has fingerprints of 18,000 drawn notices after each cut, and of the characters' widths. A change that shows only in some other notice would get past them.
-- The routes are tried for whether a reader can tell that another's notice exists, what it says, where it is, or how it's cut. Setting a password from a mailed link isn't tried, and nor is laying out a page that has notices. How long a reply takes isn't compared.
+- That the screens and the text show a closed edition's saved lines is tested on data that other rules have set, and so is saving an earlier edition at the start. A section's name and a divider's height aren't saved, and a test fixes each of them.
+- A draft's marks, in its text and on the sheet, are tested after drawn revisions and decisions. That the sheet's mark moves no line is measured in Chromium, on screen and for print.
+- The routes are tried for whether a reader can tell that another's notice exists, what it says, where it is, or how it's cut. The last two are tried after closing as well, with the routes that still work then. Setting a password from a mailed link isn't tried, and nor is laying out a page that has notices. How long a reply takes isn't compared.
 - The proposal is compared with every permitted choice of cuts, in drawn columns of up to four notices. Those have cuts already accepted, and some have room to put words back.
 - A search sends generated requests, and fails if one breaks a rule. It gets a change saved by every mutation but the one that sets a password from a mailed link.
 - Which punctuation a cut leaves is tested, on drawn notices, clicks and orders. So is that the form sends what its preview showed.
 - That marks stay on their own words while the text is edited is tested on drawn edits. So is that a draft keeps every field through reloads.
 - Screens that are out of date, races, restarts, lost replies and the mail are tested. A letter that the relay has begun to take can't be called back, so it could still arrive after a newer one.
-- That an edition isn't removed while it has someone else's notice is tested, and no rule on changes says so.
 - Lines are broken by the letter widths of Times, and one test compares those with Chromium's. A device with no font like Times shows the same lines at a slightly different width.
 
 ## Where things are
 - share/ is the typesetting and fitting, which the server and the page both run. Read words, wording, punctuation, typeset, columns, trims and proposal, in that order.
-- src/ is the server. state.stet and rules.stet have the data and its rules, access.stet says who sees what, and privacy.stet proves some of that. A reader calls notices.stet, and an editor calls editions, desk, cuts and closing.
+- src/ is the server. state.stet and rules.stet have the data and its rules, access.stet says who sees what, and privacy.stet proves some of that. A reader calls notices.stet, and an editor calls editions, desk, cuts and closing. printed.stet sets the page that closing saves.
 - site/ is the page, which starts in site/src/app.stet.
 
 The page uses Stet's look, extra/sortable, extra/data_table, dialogs and icons. We left extra/diff_view, because a cut has to be shown inside the column's own lines, which it would reflow. We left widgets/tabs for the buttons that preview each cut, since they change one figure and have no panels, and widgets/toasts, since each result shows where it happens.

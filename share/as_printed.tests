@@ -1,7 +1,8 @@
-// A closed edition is set afresh from its words, and its proof must never change. These tests hold
-// fingerprints of how the releases so far have split, tidied and set a notice.
+// An edition that closed before proofs were saved is set from its words when its data is first
+// opened. These tests hold fingerprints of how the releases so far have split, tidied and set a
+// notice.
 //
-// If one fails, then some closed edition would read or break differently. Don't record a new
+// If one fails, then such an edition would read or break differently. Don't record a new
 // fingerprint. Give new notices a new case of `Marked`, and leave the old cases as they were.
 import codec
 import sha256 { Sha256 }

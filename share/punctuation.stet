@@ -1,8 +1,8 @@
 // Which punctuation is left after some cuts. That depends on all the passages that have gone, so it
 // can't be settled when one is marked.
 //
-// A closed edition is set afresh from its words. So a change that gives other answers here needs a
-// new case of `Marked`, and has to leave the old ones as they read. as_printed.tests checks that.
+// A saved notice has to read as its sender saw it. So a change that gives other answers here needs
+// a new case of `Marked`, and has to leave the old ones as they read. as_printed.tests checks that.
 part punctuation_as_saved
 part punctuation_lemmas
 

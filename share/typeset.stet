@@ -6,7 +6,7 @@ import ./times { Face }
 import ./wording { Wording }
 import ./words
 
-// A closed edition is set afresh from its words, so a new width would rebreak its lines.
+// A new width would rebreak the lines of a closed edition whose proof hasn't been saved yet.
 // It's in thousandths of an em. site/style.css has the same width, as --column.
 pub const column_width = 16_000
 

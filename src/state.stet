@@ -229,14 +229,14 @@ pub State is saved_state.Stored {
     kept_closing_saves = tx.keeps_rule("closing an edition saves its proof", closing_saves)
     proved require kept_closing_saves
 
-    saved_as_set = proofs.all_changes(
+    proofs_as_set = proofs.all_changes(
       before.proofs,
       (id, _, _) => editions.get(id)?.closed_at is not none and after.is_saved_as_set(id),
     )
-      and clippings.all_changes(
-        before.clippings,
-        (id, _, _) => after.is_in_closed_edition(notices.get(id)),
-      )
+    saved_as_set = proofs_as_set and clippings.all_changes(before.clippings, (id, _, _) => {
+      after.is_in_closed_edition(notices.get(id))
+    })
+
     kept_saved_as_set =
       tx.keeps_rule("only a closed edition is saved, just as it's set", saved_as_set)
     proved require kept_saved_as_set
