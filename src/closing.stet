@@ -96,7 +96,13 @@ fn proof_of(edition: Edition, entries: [Entry]) -> Proof {
     result.obstacles.is_empty() == is_ready
   }
 
-  Proof(edition, Page(entries, edition.size), obstacles(entries, edition.size))
+  proof = Proof(edition, Page(entries, edition.size), obstacles(entries, edition.size))
+  prove printed.are_columns_of(proof.columns, edition.size, entries)
+  prove every entry in entries {
+    if entry.standing is :approved(place, _) { entry.standing.is_in_column(place.column) }
+  }
+
+  proof
 }
 
 // If the edition can close, then the notices in its columns are just the approved ones.
