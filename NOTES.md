@@ -1,14 +1,14 @@
 # Notes
 
 ## Open questions about the spec
-- **Should a closed sample's text say inside that it's a sample?** It doesn't, since a closed edition's text has to stay exactly as it was. Only the file's name says so, and that's gone once it's pasted. The alternative is a first line, as a draft has.
+- **Does a notice that's left out count among "any notice's words" when a plan is accepted?** We took that to mean the plan's notices. Revising one that's left out makes it wait, which changes the plan, so accepting is refused. But if it's left out again before the editor accepts, the plan is the one that they saw, and is accepted.
 
 ## Rules that must always hold
-**A reader** is anyone who has joined. They send notices, and can see, revise and withdraw their own. **An editor** can also open editions, see every notice and its contact details, arrange, cut or leave out notices, see the proof and close an edition. **An admin** is an editor who can also give roles. **A visitor** can only sign in or join.
+**A reader** is anyone who has joined. They send notices, and can see, revise and withdraw their own. **An editor** can also open editions, see every notice and its contact details, arrange, cut or leave out notices, mark them "Keep whole", fit the page, see the proof and close an edition. **An admin** is an editor who can also give roles. **A visitor** can only sign in or join.
 
 1. A printed notice is its sender's own words, minus only passages that they offered, taken in their order. It's exactly what they could read for that number of cuts before they sent it.
 2. Nobody but its sender can change a notice's words or passages, or withdraw it.
-3. Only an editor can approve, place, cut or leave out a notice, or open, change or close an edition.
+3. Only an editor can approve, place, cut, leave out or mark a notice, see or accept a plan, or open, change or close an edition.
 4. No cut is made unless it saves a line.
 5. A revised notice loses its cuts, and isn't printed until an editor has approved it again.
 6. An editor never approves or cuts a version of a notice that their screen hadn't shown.
@@ -18,6 +18,8 @@
 10. Contact details never appear on the proof.
 11. A reader can't send a notice to an edition that isn't for print.
 12. An edition is never removed while it has someone else's notice, and no notice is left without its edition.
+13. An accepted plan is exactly the one that the editor saw. Every column fits, and no other breaks and permitted cuts for that order lose fewer words.
+14. A notice that's marked "Keep whole" has all its words.
 
 ## Other rules that a user would notice
 **Writing**
@@ -46,7 +48,7 @@
 - A decision on a notice is refused if another editor has just put it on the page, taken it off or left it out.
 - A revised notice keeps its place on the page, and nothing is proposed for its column until it's approved. Revising one that was left out returns it to those that are waiting.
 - A draft proof shows a revised notice in its place, and counts it as still to be reviewed. The sheet marks it, on screen and on paper, without moving a line, and the text has "[Revised: not yet approved]" just above its heading. A final proof has only approved notices.
-- An open edition's text begins with "[Draft: not for print]" and a blank line.
+- An open edition's text begins with "[Draft: not for print]" and a blank line. A closed sample's text doesn't say that it's a sample.
 - Overrun is counted by column. The proposal is the one that makes a column fit with the fewest words lost, even if one family then loses more than another. The editor can choose other permitted cuts, or leave a notice out with a reason.
 - A proposal adds to the cuts that have been accepted, and never swaps one for another. If no cuts are enough, it's those that come closest. When a column has room again, the proposal is to put words back.
 - A sender is emailed when their notice is left out, and at closing if it's printed. A letter that's still waiting for the relay is dropped if there's a newer one about that notice, or the notice is deleted. A closed edition can't be reopened.
@@ -55,3 +57,18 @@
 - A sample edition is marked as one on every screen and in its download's name, and sends no mail. Its notices belong to the editor who loaded it.
 - Only editors are offered samples, after the real editions. Anyone else's new notice for one is refused as if there were no such edition.
 - A notice that's already in a sample stays its sender's, to revise or withdraw. Its screen says that it won't be printed, and never that it has gone to press.
+
+**Keep whole**
+- An editor can mark any notice in an open edition, even one that's waiting or left out, and lift the mark. Marking restores its words, and lifting cuts nothing.
+- No plan, column proposal or choice by hand cuts a marked notice.
+- The mark lasts through moves, taking off, leaving out and revisions. A copy for another edition doesn't have it.
+- It shows on the desk and in the plan, and never on the proof, in the text or to the sender.
+
+**Fitting the page**
+- "Fit the page" shows a plan for all of an open edition's notices that are on the page or waiting. It strikes the cuts through, gives each column's spare lines and the words lost in all, and marks the notices that accepting would approve. Nothing changes until it's accepted.
+- While a revision on the page is unapproved, there's no plan, and each such notice is named.
+- The page reads down each column, from the left, with sections in their usual order. Within a section, "A to Z" compares headings word by word, ignoring capitals, accents and punctuation, and equal ones go in the order sent. "As arranged" keeps the page's reading order, and then has the waiting notices in the order sent. "A to Z" is shown first, and each says how many words it loses.
+- A plan starts from each notice's full text, so it may undo cuts that were accepted. It loses the fewest words. Of equal plans, it's the one whose heaviest loss to a single notice is smallest, and then the one with most notices in column 1, then in column 2, and so on. Any further tie goes the same way every time.
+- If an order can't fit, there's nothing to accept. The editor is told the least depth at which it would, or that 200 lines aren't enough, and each notice whose leaving out would alone be enough at the present depth.
+- With 150 notices and the largest page, the answer comes within two seconds.
+- Accepting approves, places and cuts all the notices together, and mails nobody. It's refused if the plan for that order has changed, which includes its spare lines, its marks and which notices it would approve, or if one of its notices has been revised. A new phone number isn't a change, and nor is a move or a cut by hand that leaves the plan as it was.
