@@ -10,8 +10,13 @@ import ./wording { Section, Wording }
 pub data Version { id: Text, revision: Int, stage: Stage }
 
 // A notice as an editor has it. There's nothing here about its sender.
-pub data Entry { key id: Text, revision: Int, wording: Wording, standing: Standing }
-  where standing.cuts() <= wording.offers.size
+pub data Entry {
+  key id: Text,
+  revision: Int,
+  wording: Wording,
+  standing: Standing,
+  is_kept_whole: Bool = false,
+} where standing.cuts() <= wording.offers.size and (not is_kept_whole or standing.cuts() == 0)
 
 pub fn Entry.version(self) -> Version {
   Version { id: @id, revision: @revision, stage: @standing.stage() }

@@ -18,6 +18,9 @@ pub fn for_column(stack: [Entry], depth: Int) -> List<Change> {
   // It cuts more if the column runs over, and otherwise puts words back.
   claim every change in result { goes_onward(change, stack, columns.height(stack) > depth) }
 
+  // It never touches a notice that's kept whole.
+  claim every change in result { is_for_unmarked(change, stack) }
+
   // A revised notice can't be cut until it's approved, and the others shouldn't pay for that.
   if stack.any(entry => entry.standing.needs_review()) { return [] }
 
@@ -26,7 +29,9 @@ pub fn for_column(stack: [Entry], depth: Int) -> List<Change> {
   var changes = List<Change>()
   for at, to in choose(choices, depth - columns.divider_lines(stack)) {
     invariant every change in changes {
-      saves_a_line(change, stack) and goes_onward(change, stack, is_over)
+      saves_a_line(change, stack)
+        and goes_onward(change, stack, is_over)
+        and is_for_unmarked(change, stack)
     }
 
     from = choices[at][0]
@@ -52,6 +57,12 @@ spec fn goes_onward(change: Change, stack: [Entry], is_over: Bool) -> Bool {
   }
 }
 
+spec fn is_for_unmarked(change: Change, stack: [Entry]) -> Bool {
+  any entry in stack {
+    change.version == entry.version() and not entry.is_kept_whole
+  }
+}
+
 spec fn is_onward(entry: Entry, to: Trim, is_over: Bool) -> Bool {
   if is_over { to.cuts > entry.standing.cuts() } else { to.cuts < entry.standing.cuts() }
 }
@@ -65,7 +76,10 @@ fn choices_for(entry: Entry, is_over: Bool) -> List<Trim> {
       or (trims.is_worthwhile(entry.wording, trim.cuts) and is_onward(entry, trim, is_over))
   }
 
+  claim if entry.is_kept_whole { result.size == 1 }
+
   cuts = entry.standing.cuts()
+  if entry.is_kept_whole { return [Trim(entry.wording, cuts)] }
   others = trims.worthwhile(entry.wording)
     .filter(it => if is_over { it.cuts > cuts } else { it.cuts < cuts })
   [Trim(entry.wording, cuts)] + others

@@ -53,6 +53,11 @@ test "nothing is proposed while a revision awaits review" {
   expect proposed([revised, entry("b", [3])], 8) == ""
 }
 
+test "a notice that's kept whole is passed over, even if the column then can't fit" {
+  stack = [entry("a", [5]), Entry { ..entry("b", [1, 1]), is_kept_whole: true }]
+  expect proposed(stack, each(9, 8)) == "a→1"
+}
+
 // A run of words, which is offered if it has a turn.
 data Phrase { words: Few, turn: Few? }
 type Few = Int where 1 <= it <= 9
@@ -94,7 +99,14 @@ test "no permitted cuts fit better than the proposal, or as well for fewer words
 }
 
 // `accepted` picks among the cuts that an editor could have accepted.
-data Drawn { phrases: [Phrase; 3], is_birth: Bool, is_tidied: Bool, accepted: Few }
+data Drawn {
+  phrases: [Phrase; 3],
+  is_birth: Bool,
+  is_tidied: Bool,
+  accepted: Few,
+  is_kept_whole: Bool,
+}
+
 type Column = List<Drawn> where 1 <= it.size <= 4
 
 fn lines_after(wording: Wording, cuts: Size) -> Int { typeset.set(wording, cuts).lines() }
@@ -116,11 +128,13 @@ fn drawn_entry(id: Text, drawn: Drawn) -> Entry {
   }
 
   possible = List.filled_by(quotes.size + 1, cuts => cuts).filter(it => saves_a_line(wording, it))
+  cuts = possible[drawn.accepted % possible.size]
   Entry {
     id,
     revision: 1,
     wording,
-    standing: :approved(top, possible[drawn.accepted % possible.size]),
+    standing: :approved(top, cuts),
+    is_kept_whole: drawn.is_kept_whole and cuts == 0,
   }
 }
 
@@ -139,6 +153,7 @@ fn permitted(stack: [Entry], is_over: Bool) -> List<List<Size>> {
   var ways: List<List<Size>> = [[]]
   for entry in stack {
     own = List.filled_by(entry.wording.offers.size + 1, cuts => cuts).filter(cuts => {
+      if entry.is_kept_whole { return cuts == 0 }
       if is_over { cuts >= entry.standing.cuts() } else { cuts <= entry.standing.cuts() }
     })
 

@@ -62,6 +62,13 @@ pub fn Standing.moved_to(self, place: Place) -> Standing {
   if self is :revised(_) { :revised(place) } else { :approved(place, @cuts()) }
 }
 
+pub fn Standing.uncut(self) -> Standing {
+  claim result.cuts() == 0 and result.place() == @place()
+  claim result.needs_review() == @needs_review() and result.stage() == @stage()
+
+  if self is :approved(place, _) { :approved(place, 0) } else { copy self }
+}
+
 pub fn Standing.needs_review(self) -> Bool { self is :waiting | :revised(_) }
 
 // Whether a notice is on its way to print, whatever its place and its cuts.

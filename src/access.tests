@@ -81,12 +81,14 @@ test "another reader can't tell that a notice exists" with scenarios {
   })
 }
 
-type Event = moved_above | moved_across | taken_off | left_out | cut | revised | withdrawn
+type Event = moved_above | moved_across | taken_off | left_out | cut | marked | revised | withdrawn
 
 test "another reader can't tell where a notice is, how it's cut or what becomes of it"
     with scenarios {
   set_time_limit(5m)
-  event = each(Event.moved_above, :moved_across, :taken_off, :left_out, :cut, :revised, :withdrawn)
+  event = each(
+    Event.moved_above, :moved_across, :taken_off, :left_out, :cut, :marked, :revised, :withdrawn,
+  )
   two_worlds.run(play, worlds => {
     // Bo's notice is above Ann's, and their column is a line over. Each event changes one of those.
     (office, bo) = (Office(PageSize { columns: 2, depth: 12 }), joined("bo"))
@@ -103,6 +105,7 @@ test "another reader can't tell where a notice is, how it's cut or what becomes 
       :taken_off => editor.post_call(Server.desk.take_off(seen))
       :left_out => editor.post_call(Server.desk.leave_out(seen, "No room."))
       :cut => editor.post_call(Server.cuts.choose(seen, 2))
+      :marked => editor.post_call(Server.cuts.keep_whole(seen, true))
       :revised => office.ann.post_call(Server.notices.revise(anns, revision))
       :withdrawn => office.ann.post_call(Server.notices.withdraw(anns, Seen.of(meg())))
     })
@@ -125,6 +128,19 @@ test "nor can they tell what it said or where it was, once its edition has close
 
     editor.send(Server.desk.approve_revision(office.seen(bos)))
     close_edition(office)
+  })
+}
+
+test "not even its sender can tell that a notice is kept whole" with scenarios {
+  set_time_limit(5m)
+  two_worlds.run(play, worlds => {
+    office = Office()
+    (editor, id) = (copy office.editor, office.placed(meg(), 0))
+    _ = worlds.secretly(
+      owner: editor,
+      outsiders: [copy office.ann, anonymous()],
+      () => editor.post_call(Server.cuts.keep_whole(office.seen(id), true)),
+    )
   })
 }
 
@@ -189,6 +205,10 @@ fn fill_edition(name: Str, user: TestClient, editor: TestClient) {
   // With this one the column is a line over, and it can lose two.
   long = offering("For {name}", "One.\nTwo.\nThree.\nFour.\nFive.", ["Two.", "Four."])
   longs = office.placed(long, 0)
+  for is_marked in [true, false] {
+    editor.send(Server.cuts.keep_whole(office.seen(longs), is_marked))
+  }
+
   editor.send(Server.cuts.accept(office.friday, 0, proposal_for(office, 10)))
   expect office.entry(longs).standing.cuts() == 1
 }

@@ -1,6 +1,7 @@
-// How an editor cuts notices, and puts words back. All of this is for editors.
+// How an editor cuts notices, puts words back and keeps them whole. All of this is for editors.
 import calls { Seen }
 import server/backend { Staff }
+import server/private_rows { Private }
 import ../share/columns
 import ../share/columns { Version }
 import ../share/proposal
@@ -8,7 +9,7 @@ import ../share/proposal { Change }
 import ../share/trims
 import ./access
 import ./desk
-import ./state { State }
+import ./state { Notice, State }
 
 // The proposal is worked out again here, so one that the page's column has outgrown is refused.
 export mutation accept(
@@ -48,6 +49,28 @@ export mutation choose(staff: Staff, edit db: State, seen: Seen<Version>, cuts: 
 
   if not trims.is_worthwhile(wording, cuts) { fail calls.invalid("That cut wouldn't save a line.") }
   set_cuts(edit db, staff, seen.value.id, cuts)
+}
+
+// Marking a notice restores its words, and lifting the mark cuts nothing.
+export mutation keep_whole(staff: Staff, edit db: State, seen: Seen<Version>, is_kept_whole: Bool) {
+  claim if succeeds { desk.decides_on(seen.value, staff, old db, db) }
+  claim if succeeds {
+    (old db.notices).row(seen.value.id) is some(was)
+      and db.notices.row(seen.value.id) is some(now)
+      and is_marked_as(is_kept_whole, access.as_editor(staff, was), access.as_editor(staff, now))
+  }
+
+  notice = desk.seen_notice(db, staff, seen)
+  standing = if is_kept_whole { notice.standing.uncut() } else { copy notice.standing }
+  sender = db.notices.get(seen.value.id)?.owner else panic("it has just been found")
+  db.notices.put(seen.value.id, Private(sender, Notice { ..notice, standing, is_kept_whole }))
+}
+
+spec fn is_marked_as(is_kept_whole: Bool, was: Notice, now: Notice) -> Bool {
+  now.is_kept_whole == is_kept_whole
+    and now.standing.cuts() == (if is_kept_whole { 0 } else { was.standing.cuts() })
+    and now.standing.place() == was.standing.place()
+    and now.standing.needs_review() == was.standing.needs_review()
 }
 
 fn set_cuts(edit db: State, staff: Staff, id: Str, cuts: Size) {

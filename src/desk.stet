@@ -158,6 +158,10 @@ pub fn set_standing(edit db: State, staff: Staff, id: Str, standing: Standing) {
   stored = db.notices.get(id) else panic("its caller has just found it")
   notice = access.as_editor(staff, stored)
   _ = db.open_edition(notice.edition_id)
+  if notice.is_kept_whole and standing.cuts() > 0 {
+    fail calls.invalid("That notice is marked “Keep whole”, so it can't be cut.")
+  }
+
   db.notices.put(id, Private(stored.owner, Notice { ..notice, standing }))
 }
 
@@ -181,6 +185,7 @@ pub spec fn only_open_standings_differ(staff: Staff, before: State, after: State
         and access.as_editor(staff, now).wording == access.as_editor(staff, was).wording
         and access.as_editor(staff, now).edition_id == access.as_editor(staff, was).edition_id
         and access.as_editor(staff, now).revision == access.as_editor(staff, was).revision
+        and access.as_editor(staff, now).is_kept_whole == access.as_editor(staff, was).is_kept_whole
         and before.editions.row(access.as_editor(staff, was).edition_id)?.closed_at is none)
   }
 }

@@ -138,6 +138,8 @@ pub fn decisions(seen: Seen<Version>) -> List<calls.ExportCall<()>> {
     Server.desk.approve_revision(seen),
     Server.desk.take_off(seen),
     Server.desk.leave_out(seen, "No room."),
+    Server.cuts.keep_whole(seen, true),
+    Server.cuts.keep_whole(seen, false),
   ]
 }
 

@@ -137,6 +137,7 @@ spec fn only_added_to(edition_id: Text, staff: Staff, before: State, after: Stat
         and identical(after.contacts.row(id), before.contacts.row(id))
     } else if after.notices.row(id) is some(added) {
       access.as_editor(staff, added).standing is :waiting
+        and not access.as_editor(staff, added).is_kept_whole
         and access.as_editor(staff, added).edition_id == edition_id
     }
   }

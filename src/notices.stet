@@ -113,6 +113,7 @@ fn reword(edit db: State, user: User, id: Str, wording: Wording) {
     wording,
     revision: saved.revision + 1,
     standing: saved.standing.after_revision(),
+    is_kept_whole: saved.is_kept_whole,
   }
 
   db.notices.put(id, Private(user.id, revised))
@@ -127,6 +128,7 @@ spec fn is_revision(user: User, was: Private<Notice>, now: Private<Notice>) -> B
     and later.revision > earlier.revision
     and later.standing is :waiting | :revised(_)
     and later.standing.place() == earlier.standing.place()
+    and later.is_kept_whole == earlier.is_kept_whole
 }
 
 export mutation withdraw(user: User, edit db: State, edit tx: Tx, id: Text, seen: Seen<Wording>) {

@@ -2,6 +2,7 @@
 // function asks twice, and changes a secret in between. access.tests tries every route that way.
 import server/backend { Staff, User }
 import server/private_rows { Private }
+import ./access
 import ./closing
 import ./notices
 import ./printed { Clipping }
@@ -50,6 +51,19 @@ pub fn notice_ignores_others(
   before = outcome(() => notices.one(user, db, asked_id))
   replace_notice(edit db, id, other)
   after = outcome(() => notices.one(user, db, asked_id))
+  proof_only(identical(before, after))
+}
+
+// A sender gets the same answer whether or not their notice is marked to be kept whole.
+pub fn notice_ignores_mark(user: User, edit db: State, id: Text) -> ProofOnly<Bool> fails nothing {
+  claim result
+
+  stored = db.notices.get(id) else return proof_only(true)
+  notice = access.own(user, stored) else return proof_only(true)
+  if not notice.is_kept_whole { return proof_only(true) }
+  before = outcome(() => notices.one(user, db, id))
+  db.notices.put(id, Private(user.id, Notice { ..notice, is_kept_whole: false }))
+  after = outcome(() => notices.one(user, db, id))
   proof_only(identical(before, after))
 }
 

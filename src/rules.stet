@@ -42,6 +42,13 @@ fn decides_nothing(was: Private<Notice>?, now: Private<Notice>?) -> Bool {
     or (later.wording != earlier.wording and later.standing.place() == earlier.standing.place())
 }
 
+// A new notice has no mark, and a revision leaves the mark alone, even if its sender is an editor.
+fn only_editor_marks(by_editor: Bool, was: Private<Notice>?, now: Private<Notice>?) -> Bool {
+  later = inside(now else return true)
+  earlier = inside(was else return not later.is_kept_whole)
+  later.is_kept_whole == earlier.is_kept_whole or (by_editor and later.wording == earlier.wording)
+}
+
 fn new_cuts_save_a_line(was: Private<Notice>?, now: Private<Notice>?) -> Bool {
   later = inside(now else return true)
   cuts = later.standing.cuts()

@@ -37,13 +37,21 @@ pub data Notice {
   wording: Wording,
   revision: Int = 1,
   standing: Standing = :waiting,
-} where standing.cuts() <= wording.offers.size
+  is_kept_whole: Bool = false,  // This is the editors' mark, and its sender is never told of it.
+} where standing.cuts() <= wording.offers.size and (not is_kept_whole or standing.cuts() == 0)
 
 pub fn Notice.entry(self, id: Str) -> Entry {
   claim result.id == id and result.revision == @revision
   claim result.wording == @wording and result.standing == @standing
+  claim result.is_kept_whole == @is_kept_whole
 
-  Entry { id, revision: @revision, wording: @wording, standing: @standing }
+  Entry {
+    id,
+    revision: @revision,
+    wording: @wording,
+    standing: @standing,
+    is_kept_whole: @is_kept_whole,
+  }
 }
 
 pub data NoticeIndexes {
@@ -110,6 +118,7 @@ pub fn State.add_notice(
     and @contacts.differs_only_at(old @contacts, result)
   claim @notices.row(result) is some(added)
     and inside(added).standing is :waiting
+    and not inside(added).is_kept_whole
     and inside(added).edition_id == edition_id
 
   id = tx.new_id()
@@ -201,6 +210,12 @@ pub State is saved_state.Stored {
     kept_editors_decide =
       tx.keeps_rule("only an editor approves, places, cuts or leaves out a notice", editors_decide)
     proved require kept_editors_decide
+
+    editors_mark =
+      notices.all_changes(before.notices, (_, was, now) => only_editor_marks(by_editor, was, now))
+    kept_editors_mark =
+      tx.keeps_rule("only an editor marks a notice to be kept whole, or lifts that", editors_mark)
+    proved require kept_editors_mark
 
     cuts_save = notices.all_changes(before.notices, (_, was, now) => new_cuts_save_a_line(was, now))
     kept_cuts_save = tx.keeps_rule("no cut is made unless it saves a line", cuts_save)

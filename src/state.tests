@@ -35,8 +35,9 @@ fn notice_of(
   wording: Wording = meg(),
   standing: Standing = :waiting,
   revision: Int = 1,
+  is_kept_whole: Bool = false,
 ) -> Private<Notice> {
-  Private(sender, Notice { edition_id: "friday", wording, standing, revision })
+  Private(sender, Notice { edition_id: "friday", wording, standing, revision, is_kept_whole })
 }
 
 fn contact_of(sender: Str, phone: Phone = "") -> Private<Contact> {
@@ -138,6 +139,21 @@ test "only an editor approves, places, cuts or leaves out a notice" {
   }
 
   expect not may_save("ann", notice_of("ann", short(), :revised(lower), revision: 2))
+}
+
+test "only an editor marks a notice to be kept whole, or lifts that" {
+  (who, is_marked) = (each("ann", "ed"), each(false, true))
+  var db = with_notice()
+  db.notices.put("1", notice_of(who, is_kept_whole: is_marked))
+  changed = notice_of(who, is_kept_whole: not is_marked)
+  expect is_allowed(who, db, after => after.notices.put("1", changed)) == (who == "ed")
+
+  // Not even an editor's own notice gains or loses a mark by being revised or sent.
+  revised = notice_of(who, short(), revision: 2, is_kept_whole: true)
+  expect is_allowed(who, db, after => after.notices.put("1", revised)) == is_marked
+  unmarked = notice_of(who, short(), revision: 2)
+  expect is_allowed(who, db, after => after.notices.put("1", unmarked)) == not is_marked
+  expect not is_allowed(who, db, after => after.notices.put("2", revised))
 }
 
 test "no cut is made unless it saves a line" {
