@@ -51,6 +51,12 @@
 .margin-note { position: absolute; top: 0; left: 100%; display: grid; justify-items: center; width: var(--gutter); color: var(--muted-foreground); font: 0.6875rem / var(--leading) var(--font-sans) }
 .margin-note svg { width: 0.75rem; height: 0.75rem }
 
+/* A note takes no room in a column, since it's at the foot of the divider. */
+.note { font: 600 calc(0.65 * var(--type-size)) / calc(0.3 * var(--leading)) var(--font-sans); white-space: nowrap }
+.notice-body .note { position: absolute; bottom: 100% }
+.notice-body .whole { right: 0 }
+.left-out .note { margin-left: 0.5rem }
+
 .pile { max-height: max(70vh, 36rem); margin-inline: calc(-1 * var(--gutter)); padding-inline: var(--gutter); overflow: hidden auto; scrollbar-width: thin }
 .waiting { padding-bottom: 1.75rem }
 .column-buttons { display: flex; gap: 0.25rem; align-items: center; font-size: 0.75rem }

@@ -1,13 +1,19 @@
 // The mark that keeps a notice from being cut.
 import calls { Seen }
 import tasks
-import server/scenarios { kill, start }
+import test_tabs { css }
+import server/scenarios { checkpoint, kill, start }
+import ../share/page_size { PageSize }
+import ./arranging { fits, open_desk }
+import ./closing { close_edition, text_of }
 import ./cuts { crowded, proposal_for }
 import ./desk { Office }
+import ./editions { march }
+import ./letters { letter_to }
 import ./main { play }
 import ./notices { revise_notice, short }
 
-with scenarios
+with scenarios, test_tabs
 
 pub fn mark(office: Office, id: Str, is_kept_whole: Bool = true) {
   office.editor.send(Server.cuts.keep_whole(office.seen(id), is_kept_whole))
@@ -77,5 +83,69 @@ test "a mark that races with a cut leaves the notice whole" {
       _ = tasks.map_index(racing.size, i => office.editor.post_call(racing[i]))
       expect office.entry(als).is_kept_whole and office.entry(als).standing is :approved(_, 0)
     })
+  })
+}
+
+test "an editor marks a notice from the desk, which shows the mark wherever the notice is" {
+  play(() => {
+    (office, _, als) = crowded(11)
+    tab = open_desk(office)
+    tab.click("Accept the cuts in column 1")
+    tab.click("Open ROE, Al")
+    tab.click("Keep whole")
+    expect tab.count(css(".trims")) == 0 and tab.is_visible("Lift the mark")
+    tab.click("Close")
+    expect fits(tab)[0] == "1 line over"
+    expect tab.texts(css(".notice-body:has(.whole) .heading")) == ["ROE, Al"]
+    expect tab.is_visible("Cutting 10 words from 1 notice saves 1 line.")
+
+    office.editor.send(Server.desk.take_off(office.seen(als)))
+    tab.reload()
+    expect tab.texts(css(".waiting .whole")) == ["Keep whole"]
+    office.editor.send(Server.desk.leave_out(office.seen(als), "No room."))
+    tab.reload()
+    expect tab.texts(css(".left-out .whole")) == ["Keep whole"]
+
+    tab.click("ROE, Al")
+    tab.click("Lift the mark")
+    expect tab.count(css(".whole")) == 0 and not office.entry(als).is_kept_whole
+  })
+}
+
+// The draft proof, its text, and the sender's two screens.
+fn beyond_the_desk(office: Office, id: Str) -> List<Text> {
+  proof = office.editor.open_tab("/editions/{office.friday}/proof")
+  senders = ["/", "/notices/{id}"].map(address => office.ann.open_tab(address).screen())
+  [proof.screen(), text_of(proof)] + senders
+}
+
+test "the proof, the text and all that the sender is sent say nothing of a mark" {
+  play(() => {
+    (office, since) = (Office(), checkpoint())
+    id = office.placed(short(), 0)
+    unmarked = beyond_the_desk(office, id)
+    mark(office, id)
+    expect beyond_the_desk(office, id) == unmarked
+
+    close_edition(office)
+    for shown in beyond_the_desk(office, id) + [letter_to("ann", since)] {
+      expect shown.contains("ROE, Al") and not shown.lower_ascii().contains("whole")
+    }
+
+    desk = open_desk(office)
+    desk.click("ROE, Al")
+    expect desk.is_visible("It was marked “Keep whole”.") and not desk.is_visible("Lift the mark")
+  })
+}
+
+test "a copy for another edition has no mark" {
+  play(() => {
+    office = Office()
+    id = office.placed(short(), 0)
+    mark(office, id)
+    close_edition(office)
+    next = office.editor.send(Server.editions.open(march(12), PageSize { columns: 1, depth: 10 }))
+    office.ann.open_tab("/notices/{id}/again").click("Send to the editor")
+    expect office.editor.send(Server.desk.desk(next)).entries.map(it => it.is_kept_whole) == [false]
   })
 }

@@ -62,6 +62,7 @@ pub view DeskNotice(entry: Entry, divider: columns.Divider, proposed: Size = 0, 
   <article class="desk-notice" class.revised={entry.standing is :revised(_)} on.click={on.open()}>
     <DividerLine divider={divider} title={entry.wording.section.title}/>
     <div class="notice-body">
+      if entry.is_kept_whole { <span class="note whole">"Keep whole"</span> }
       <button class="plain margin-note" aria-label="Open {entry.wording.heading}">
         <span class="count">{entry.lines()}</span>
         if cuts > 0 {

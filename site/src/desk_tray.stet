@@ -43,6 +43,7 @@ pub view Tray(desk: Desk, board: sortable.board<Entry, Text>, on.open: Text) {
           for entry in @left_out {
             <li>
               <button class="link" on.click={on.open(entry.id)}>{entry.wording.heading}</button>
+              if entry.is_kept_whole { <span class="note whole">"Keep whole"</span> }
             </li>
           }
         </ul>

@@ -10,3 +10,7 @@ address { font-style: normal; overflow-wrap: anywhere }
 .trims { display: grid; gap: 0.25rem }
 .trims button { display: flex; justify-content: space-between; padding: 0.5rem 0.75rem; border: var(--hairline) }
 .trims [aria-pressed=true] { background: var(--foreground); color: var(--background) }
+
+.keep-whole { display: flex; gap: 0.75rem; align-items: center; justify-content: space-between; font-size: 0.8125rem }
+.keep-whole p { margin: 0 }
+.keep-whole button { flex: none }

@@ -41,8 +41,14 @@ pub view NoticeSheet(desk: Desk, entry: Entry, on.close) {
       <Passages offers={entry.wording.offers} cuts={entry.standing.cuts()}/>
       if entry.standing is :approved(_, _)
           and not desk.is_closed
+          and not entry.is_kept_whole
           and not entry.wording.offers.is_empty() {
         <Lengths entry={entry}/>
+      }
+      if not desk.is_closed {
+        <KeepWhole entry={entry}/>
+      } else if entry.is_kept_whole {
+        <p>"It was marked “Keep whole”."</p>
       }
     </section>
     if entry.standing is :left_out(reason) { <p>"Its sender was told: “{reason}”"</p> }
@@ -100,6 +106,20 @@ view Lengths(entry: Entry) {
       }
     </div>
   }
+}
+
+view KeepWhole(entry: Entry) {
+  live decision = calls.deciding_on(entry.version())
+
+  <div class="keep-whole">
+    if entry.is_kept_whole {
+      <p>"It's marked “Keep whole”, so nothing will cut it."</p>
+      <button class="small" on.click={await Server.cuts.keep_whole(@decision.seen, false)}>"Lift the mark"</button>
+    } else {
+      <p class="muted">"Its sender isn't told if you keep it whole."</p>
+      <button class="small" on.click={await Server.cuts.keep_whole(@decision.seen, true)}>"Keep whole"</button>
+    }
+  </div>
 }
 
 fn loss(trim: Trim) -> Text {
