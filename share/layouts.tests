@@ -1,0 +1,119 @@
+import random
+import ./page_size { ColumnCount, Depth }
+
+// Returns a death notice, from the lines and lost words of each length that it may have.
+pub fn item(lengths: [(Size, Size)]) -> Item {
+  choices = List.filled_by(lengths.size, cuts => Trim {
+    cuts,
+    lines: lengths[cuts].0,
+    words_lost: lengths[cuts].1,
+  })
+
+  Item { section: :deaths, choices }
+}
+
+// Gives each notice's column and cuts.
+fn laid_out(items: [Item], size: PageSize) -> List<(Size, Size)>? {
+  (try kindest(items, size)).map(spot => (spot.column, spot.trim.cuts))
+}
+
+const two_of_ten = PageSize { columns: 2, depth: 10 }
+
+test "a column is left short if that loses fewer words" {
+  (dear, cheap) = (item([(4, 0), (3, 5)]), item([(4, 0), (3, 2)]))
+  expect laid_out([dear, dear, cheap], two_of_ten) == some([(0, 0), (1, 0), (1, 1)])
+  expect laid_out([dear, dear, dear], two_of_ten)?.map(it => it.0) == some([0, 0, 1])
+}
+
+test "once one notice has to lose a lot, sparing a lighter one doesn't outweigh the first column" {
+  // Either the first two share a column, for 3 words, or the next three do, for 1 and 2.
+  size = PageSize { columns: 3, depth: 10 }
+  first = item([(6, 0), (5, 3)])
+  rest = [item([(2, 0)]), item([(3, 0), (2, 1)]), item([(3, 0), (2, 2)])]
+  expect laid_out([first] + rest + [item([(8, 0)])], size)?.map(it => it.0) == some([0, 1, 1, 1, 2])
+  expect laid_out([first] + rest + [item([(9, 0), (8, 7)])], size)?.map(it => it.0)
+    == some([0, 0, 1, 1, 2])
+}
+
+test "no notices make an empty page, and one that's deeper than a column makes none" {
+  expect laid_out([], two_of_ten) == some([])
+  expect laid_out([item([(8, 0)])], two_of_ten) == some([(0, 0)])
+  expect laid_out([item([(9, 0)])], two_of_ten) is none
+}
+
+test "the largest page takes the 330 shortest notices, and no more" {
+  set_time_limit(2m)
+  (size, shortest) = (PageSize { columns: 5, depth: 200 }, item([(2, 0)]))
+  expect laid_out(List.filled(330, shortest), size)
+    == List.filled_by(330, at => (Size(at / 66), Size(0)))
+  expect laid_out(List.filled(331, shortest), size) is none
+}
+
+// Small numbers make ties common, and most of these pages need cuts.
+pub fn drawn_page(seed: u64) -> (List<Item>, PageSize) {
+  var rng = random.new(seed), items = List<Item>()
+  size = PageSize { columns: ColumnCount(1 + rng.below(4)), depth: Depth(10 + rng.below(4)) }
+  for _ in 0..min(6, size.columns + rng.below(size.columns + 2)) {
+    var lengths: List<(Size, Size)> = [(Size(4 + rng.below(4)), 0)]
+    for at in 0..rng.below(3) {
+      lines = lengths[at].0 - 1 - rng.below(2)
+      if lines < 2 { break }
+      lengths.push((Size(lines), Size(lengths[at].1 + 1 + rng.below(3))))
+    }
+
+    items.push(Item { ..item(lengths), section: if rng.below(5) == 0 { :births } else { :deaths } })
+  }
+
+  (items, size)
+}
+
+// This slow model follows the ticket's words, and shares no code with the search.
+pub fn every_fitting_way(items: [Item], size: PageSize) -> List<List<(Size, Trim)>> {
+  var ways: List<List<(Size, Trim)>> = [[]]
+  for next in items {
+    var longer = List<List<(Size, Trim)>>()
+    for way in ways {
+      for column in (way.last()?.0 else 0)..size.columns {
+        for trim in next.choices { longer.push(way + [(column, trim)]) }
+      }
+    }
+
+    ways = longer.filter(way => depths(way, items, size).all(lines => lines <= size.depth))
+  }
+
+  ways
+}
+
+fn depths(way: [(Size, Trim)], items: [Item], size: PageSize) -> List<Int> {
+  var lines: List<Int> = List.filled(size.columns, 0)
+  for at, (column, trim) in way {
+    goes_on = lines[column] > 0 and items[at - 1].section == items[at].section
+    lines[column] += trim.lines + if goes_on { 1 } else { 2 }
+  }
+
+  lines
+}
+
+fn rank(way: [(Size, Trim)], size: PageSize) -> (Int, Int, List<Int>) {
+  losses = way.map(it => Int(it.1.words_lost))
+  counts = List.filled_by(size.columns, column => -Int(way.count(it => it.0 == column)))
+  (losses.sum(), losses.max() else 0, counts)
+}
+
+test "no way of fitting loses fewer words, spares a notice more, or fills earlier columns more" (
+  seed: u32,
+) {
+  for page in 0..10 {
+    (items, size) = drawn_page(u64(seed) * 10 + u64(page))
+    ways = every_fitting_way(items, size)
+    spots = kindest(items, size) else {
+      expect ways.is_empty()
+      continue
+    }
+
+    found = spots.map(spot => (spot.column, spot.trim))
+    expect ways.has(found) and ways.map(way => rank(way, size)).min() == rank(found, size)
+    expect List.filled_by(size.columns, column => height(spots, column))
+      == depths(found, items, size)
+  }
+}
