@@ -114,10 +114,14 @@ view KeepWhole(entry: Entry) {
   <div class="keep-whole">
     if entry.is_kept_whole {
       <p>"It's marked “Keep whole”, so nothing will cut it."</p>
-      <button class="small" on.click={await Server.cuts.keep_whole(@decision.seen, false)}>"Lift the mark"</button>
+      <button class="small" on.click={await Server.cuts.keep_whole(@decision.seen, false)}>
+        "Lift the mark"
+      </button>
     } else {
       <p class="muted">"Its sender isn't told if you keep it whole."</p>
-      <button class="small" on.click={await Server.cuts.keep_whole(@decision.seen, true)}>"Keep whole"</button>
+      <button class="small" on.click={await Server.cuts.keep_whole(@decision.seen, true)}>
+        "Keep whole"
+      </button>
     }
   </div>
 }
