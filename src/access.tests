@@ -13,6 +13,7 @@ import ./notices { Submission, meg, revise_notice, send_notice, sending, short, 
 import ./people { id_of, invited }
 import ./closing { close_edition }
 import ./cuts { proposal_for }
+import ./fitting { accepting }
 import ./desk { Office, lay_out_all }
 
 // This fails if a user can see or change what's another's, or use what's only for editors. It finds
@@ -173,7 +174,7 @@ fn set_up_users(name: Str) -> Customer {
     staff: [copy admin, copy clerk],  // They may see every user's data.
     staff_only: [
       "/_calls/people/*", "/_calls/editions/*", "/_calls/desk/*", "/_calls/cuts/*",
-      "/_calls/closing/*",
+      "/_calls/fitting/*", "/_calls/closing/*",
     ],
     refused: [(signed_out, "/_calls/account/my_name"), (clerk, only_for_admins)],
     leavers: [(leaver, admin.new_call(Server.people.set_disabled(leaver_id, true)))],
@@ -211,4 +212,7 @@ fn fill_edition(name: Str, user: TestClient, editor: TestClient) {
 
   editor.send(Server.cuts.accept(office.friday, 0, proposal_for(office, 10)))
   expect office.entry(longs).standing.cuts() == 1
+  editor.send(accepting(office))
+  as_arranged = editor.send(Server.fitting.plans(office.friday)).as_arranged
+  editor.send(Server.fitting.accept(office.friday, :as_arranged, Seen.of(as_arranged)))
 }

@@ -7,6 +7,7 @@ import ./closing
 import ./cuts
 import ./desk
 import ./editions
+import ./fitting
 import ./letters
 import ./notices
 import ./people
@@ -27,6 +28,7 @@ pub fn add(edit router: backend.Router) {
   cuts.add_routes(edit router)
   desk.add_routes(edit router)
   editions.add_routes(edit router)
+  fitting.add_routes(edit router)
   notices.add_routes(edit router)
   people.add_routes(edit router)
   reset.add_routes(edit router)

@@ -1,0 +1,184 @@
+// Plans and accepting them, by direct calls.
+import calls { Edit }
+import tasks
+import server/scenarios { anonymous, kill, start }
+import ../share/page_size { PageSize }
+import ../share/plan { Plan, abel, bell, cox, lee, roe }
+import ../share/wording { Wording, offering }
+import ./closing { close_edition }
+import ./desk { Office }
+import ./keeping_whole { mark }
+import ./main { play }
+import ./notices { Submission, revise_notice, send_notice, submission }
+import ./people { invited }
+import ./cuts
+import ./editions
+
+with scenarios
+
+// Returns an office where ABEL, BELL and COX are waiting for 2 columns of 10 lines, and their ids.
+pub fn three_deaths() -> (Office, Text, Text, Text) {
+  office = Office(PageSize { columns: 2, depth: 10 })
+  ids = [abel(), bell(), cox()].map(wording => send_notice(office.ann, office.friday, wording))
+  (office, ids[0], ids[1], ids[2])
+}
+
+fn a_to_z(office: Office) -> Outcome {
+  office.editor.send(Server.fitting.plans(office.friday)).a_to_z
+}
+
+// Returns the call that would accept the plan as it stands now.
+pub fn accepting(office: Office) -> calls.ExportCall<()> {
+  Server.fitting.accept(office.friday, :a_to_z, Seen.of(a_to_z(office)))
+}
+
+fn cuts_of(office: Office) -> List<Int> {
+  office.entries().map(entry => Int(entry.standing.cuts()))
+}
+
+test "accepting approves, places and cuts together, and the editor can go on by hand" {
+  play(() => {
+    (office, abels, bells, coxs) = three_deaths()
+    call = accepting(office)
+    expect office.entries().all(entry => entry.standing is :waiting)
+    office.editor.send(call)
+    kill()
+    start([])
+    expect office.column(0) == [abels] and office.column(1) == [bells, coxs]
+    expect cuts_of(office) == [0, 0, 1]
+
+    office.editor.send(Server.desk.place(office.seen(bells), 0, abels))
+    office.editor.send(Server.cuts.choose(office.seen(abels), 1))
+    expect office.column(0) == [bells, abels] and cuts_of(office) == [1, 0, 1]
+    close_edition(office)
+  })
+}
+
+type Change =
+  | sent
+  | withdrawn
+  | reworded
+  | reworded_and_back
+  | offered_less
+  | marked
+  | placed
+  | left_out
+  | deepened
+
+test "a plan is refused after any change to it or to a notice's words, and nothing changes" {
+  change = each(
+    Change.sent, :withdrawn, :reworded, :reworded_and_back, :offered_less, :marked, :placed,
+    :left_out, :deepened,
+  )
+  play(() => {
+    (office, abels, _, _) = three_deaths()
+    (stale, editor, seen) = (accepting(office), copy office.editor, office.seen(abels))
+
+    // ABEL isn't cut, so none of these revisions moves a line of the plan.
+    reworded = Wording { ..abel(), text: abel().text.replace("Friday", "Monday") }
+    match change {
+      :sent => _ = send_notice(office.ann, office.friday, lee())
+      :withdrawn => office.ann.send(Server.notices.withdraw(abels, Seen.of(abel())))
+      :reworded => revise_notice(office.ann, abels, reworded)
+      :reworded_and_back => for it in [reworded, abel()] { revise_notice(office.ann, abels, it) }
+      :offered_less => revise_notice(office.ann, abels, Wording { ..abel(), offers: [] })
+      :marked => mark(office, abels)
+      :placed => editor.send(Server.desk.place(seen, 0, none))
+      :left_out => editor.send(Server.desk.leave_out(seen, "No room."))
+      :deepened => {
+        (was, now) = (PageSize { columns: 2, depth: 10 }, PageSize { columns: 2, depth: 11 })
+        _ = editor.send(Server.editions.resize(office.friday, Edit.of(was, now)))
+      }
+    }
+
+    before = office.entries()
+    expect editor.send(stale) fails e
+      and e.message == "The plan has changed. Please look at it again."
+    expect office.entries() == before
+    editor.send(accepting(office))
+    close_edition(office)
+  })
+}
+
+test "a new phone number isn't a change, and nor is work by hand that leaves the plan as it was" {
+  play(() => {
+    (office, abels, bells, coxs) = three_deaths()
+    office.editor.send(Server.desk.place(office.seen(abels), 0, none))
+    call = accepting(office)
+    new_phone = Edit.of(submission(cox()), Submission { ..submission(cox()), phone: "999" })
+    _ = office.ann.send(Server.notices.revise(coxs, new_phone))
+    office.editor.send(Server.desk.place(office.seen(abels), 1, none))
+    office.editor.send(Server.cuts.choose(office.seen(abels), 1))
+
+    office.editor.send(call)
+    expect office.column(1) == [bells, coxs] and cuts_of(office) == [0, 0, 1]
+  })
+}
+
+test "a plan that a caller has altered is refused, and so is accepting when there's none" {
+  play(() => {
+    (office, _, _, _) = three_deaths()
+    :fits(shown) = a_to_z(office) else never
+    var altered = shown
+    altered.notices[1].spot.trim.cuts = 1
+    expect office.editor.send(
+      Server.fitting.accept(office.friday, :a_to_z, Seen.of(:fits(altered)))
+    ) fails e and e.code == "changed_elsewhere"
+
+    for _ in 0..2 { _ = send_notice(office.ann, office.friday, cox()) }
+    expect office.editor.send(accepting(office)) fails e
+      and e.message == "There's no plan to accept."
+    expect office.entries().all(entry => entry.standing is :waiting)
+  })
+}
+
+test "only an editor sees or accepts a plan, and nobody does after closing" {
+  play(() => {
+    (office, _, _, coxs) = three_deaths()
+    (asking, call) = (Server.fitting.plans(office.friday), accepting(office))
+    expect office.ann.send(asking) fails e and e.kind is :forbidden
+    expect office.ann.send(call) fails e and e.kind is :forbidden
+    expect anonymous().send(asking) fails e and e.kind is :signed_out
+    expect office.ann.send(Server.cuts.keep_whole(office.seen(coxs), true)) fails e
+      and e.kind is :forbidden
+
+    mark(office, coxs)
+    office.editor.send(accepting(office))
+    again = accepting(office)
+    close_edition(office)
+    final = office.editor.send(Server.closing.page_proof(office.friday))
+    closed = "That edition has closed, so nothing in it can change."
+    expect office.editor.send(asking) fails e and e.message == closed
+    expect office.editor.send(again) fails e and e.message == closed
+    expect mark(office, office.column(0)[1]) fails e and e.message == closed
+    expect mark(office, coxs, is_kept_whole: false) fails e and e.message == closed
+    expect office.editor.send(Server.closing.page_proof(office.friday)) == final
+  })
+}
+
+test "a plan that races with a revision, a mark and another editor is accepted whole or not at all" {
+  play(() => {
+    simulate(only: [], () => {
+      (office, abels, bells, coxs) = three_deaths()
+      (call, other) = (accepting(office), invited("ed", :editor).0)
+      revision = Edit.of(submission(abel()), submission(roe()))
+      marking = Server.cuts.keep_whole(office.seen(coxs), true)
+      replies = tasks.map_index(4, i => match i {
+        0 => office.editor.post_call(call)
+        1 => other.post_call(call)
+        2 => office.ann.post_call(Server.notices.revise(abels, revision))
+        else => other.post_call(marking)
+      })
+
+      accepted = replies[..2].count(reply => reply.status() < 300)
+      if accepted == 0 {
+        expect office.entries().all(entry => entry.standing is :waiting)
+      } else {
+        // The mark was for a notice that was waiting, so it came too late.
+        expect accepted == 1 and replies[3].status() >= 400
+        expect office.entry(abels).standing is :revised(_)
+        expect office.column(1) == [bells, coxs] and cuts_of(office) == [0, 0, 1]
+      }
+    })
+  })
+}
