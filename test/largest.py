@@ -1,25 +1,33 @@
 #!/usr/bin/env python3
-"""Fits and closes the largest page, full of the longest notices, on the built server."""
+"""Fits and closes the largest page, full of the longest notices, on the built server. It does that
+once by hand, and once by a plan for 150 notices, which has to come within two seconds."""
 import datetime
 import http.cookiejar
 import json
 import os
+import re
 import subprocess
 import time
+import timeit
 import urllib.error
 import urllib.request
 
 URL = os.environ["URL"]
 NOTICES, PASSAGES, WORDS_IN_A_PASSAGE, WORDS = 30, 12, 10, 250
-browser = urllib.request.build_opener(
-    urllib.request.ProxyHandler({}), urllib.request.HTTPCookieProcessor(http.cookiejar.CookieJar())
-)
 
 
-def call(name, **arguments):
+def new_browser():
+    cookies = urllib.request.HTTPCookieProcessor(http.cookiejar.CookieJar())
+    return urllib.request.build_opener(urllib.request.ProxyHandler({}), cookies)
+
+
+browser = new_browser()
+
+
+def call(name, by=browser, /, **arguments):
     headers = {"content-type": "application/json", "origin": URL}
     request = urllib.request.Request(f"{URL}/_calls/{name}", json.dumps(arguments).encode(), headers)
-    with browser.open(request, timeout=30) as reply:
+    with by.open(request, timeout=30) as reply:
         return json.loads(reply.read() or "null")
 
 
@@ -88,13 +96,69 @@ def fit_and_close():
     assert len(call("desk/desk", id=edition)["printed"]) == NOTICES
 
 
-settings = {"ADMIN_EMAIL": "admin@example.com", "ADMIN_PASSWORD": "a-long-password"}
-server = subprocess.Popen([os.environ["PROGRAM"]], env={**os.environ, **settings})
+def mailed_codes():
+    with open("server.log") as log:
+        return re.findall(r"Your code to join.\n\S+ mail: +(\S+)\n", log.read())
+
+
+def joined(name):
+    reader, earlier = new_browser(), len(mailed_codes())
+    account = {"name": name, "email": f"{name}@example.com", "password": "a-long-password"}
+    call("account/join", reader, **account, code=None)
+    for _ in range(300):
+        if len(mailed_codes()) > earlier:
+            call("account/join", reader, **account, code=mailed_codes()[-1])
+            return reader
+        time.sleep(0.1)
+    raise SystemExit("no code was mailed")
+
+
+def slowest_wording(number):
+    """It's nearly all offered, in as many words and stops as fit, and each passage saves a line."""
+    quote = ", ".join("abcdefgh"[(number + at) % 8] for at in range(41))
+    offers = [
+        {"first": 2 + at * 82, "last": 82 + at * 82, "quote": quote, "marked": "by_words_2"}
+        for at in range(PASSAGES)
+    ]
+    text = f"Number{number:03}, " + ". ".join([quote] * PASSAGES) + "."
+    heading = f"Notice {number * 7 % 150}"
+    return {"section": "deaths", "heading": heading, "text": text, "offers": offers}
+
+
+def plan_and_close():
+    day = datetime.date.today() + datetime.timedelta(days=14)
+    edition = call("editions/open", date=str(day), size={"columns": 5, "depth": 200})
+    for sender in range(5):
+        reader = joined(f"reader{sender}")
+        for number in range(sender * NOTICES, (sender + 1) * NOTICES):
+            submission = {"wording": slowest_wording(number), "contact_name": "Ann", "phone": ""}
+            call("notices/send", reader, notice={"submission": submission, "edition_id": edition})
+
+    # The best of three is what the plan costs, whatever else the machine is doing.
+    seconds = min(timeit.repeat(lambda: call("fitting/plans", edition_id=edition), number=1, repeat=3))
+    print(f"Both plans for 150 notices took {seconds:.1f} s.")
+    assert seconds < 2
+
+    plan = call("fitting/plans", edition_id=edition)["a_to_z"]
+    call("fitting/accept", edition_id=edition, ordering="a_to_z", seen=plan)
+    proof = call("closing/page_proof", edition_id=edition)
+    call("closing/close", edition_id=edition, seen=proof)
+    printed = [notice["setting"] for column in proof["columns"] for notice in column]
+    assert [it["heading"] for it in printed] == sorted([f"Notice {number}"] for number in range(150))
+    lost = [1 + PASSAGES * 41 - len("".join(it["body"]).split()) for it in printed]
+    assert lost == [it["spot"]["trim"]["words_lost"] for it in plan["fits"]["notices"]]
+
+
+settings = {"ADMIN_EMAIL": "admin@example.com", "ADMIN_PASSWORD": "a-long-password", "SMTP": "log"}
+with open("server.log", "w") as log:
+    environment = {**os.environ, **settings}
+    server = subprocess.Popen([os.environ["PROGRAM"]], env=environment, stdout=log, stderr=log)
 try:
     wait_for_server()
     began = time.monotonic()
     fit_and_close()
     print(f"It took {time.monotonic() - began:.1f} s.")
+    plan_and_close()
 finally:
     server.terminate()
     server.wait()
