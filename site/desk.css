@@ -62,8 +62,21 @@
 .column-buttons { display: flex; gap: 0.25rem; align-items: center; font-size: 0.75rem }
 .column-buttons span { margin-right: auto; padding-right: 0.25rem }
 .waiting .column-buttons { margin-top: 0.5rem }
-.left-out { margin-top: 0.5rem; padding: 0; list-style: none }
-.left-out button { color: inherit; font: 1rem/1.5 var(--font-serif); text-align: left; white-space: normal }
+.left-out, .named { margin-top: 0.5rem; padding: 0; list-style: none }
+.left-out button, .named button { color: inherit; font: 1rem/1.5 var(--font-serif); text-align: left; white-space: normal }
+
+/* A plan's columns have no foot, since its struck words still take their room. */
+.plan > [role=tablist] { margin-inline: var(--gutter) }
+.plan [role=tab] { display: grid; gap: 0; justify-items: start; height: auto; padding-block: 0.375rem }
+.plan [role=tab] b { font: 1.25rem/1.3 var(--font-serif) }
+.plan [role=tab] small { font-size: 0.875rem }
+.plan .key { contain: inline-size }
+.plan > [role=tabpanel] { display: grid; grid-template-columns: minmax(0, 1fr); gap: 1.5rem; padding: 0 }
+.plan [role=tabpanel] > *, .plan [role=tabpanel] p { margin-block: 0 }
+.verdict, .no-plan, .plan .nothing { padding-inline: var(--gutter) }
+.verdict { display: flex; flex-wrap: wrap; gap: 1rem; align-items: center; justify-content: space-between }
+.no-plan { display: grid; gap: 0.75rem; max-width: 44rem }
+.to-approve { color: var(--muted-foreground) }
 
 @media (max-width: 40rem) {
   .desk { --type-size: 18px; justify-content: center }

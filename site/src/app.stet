@@ -9,6 +9,7 @@ import ./editions_screen
 import ./my_notices_screen
 import ./notice_screen
 import ./people_screen
+import ./plan_screen
 import ./proof_screen
 import ./reset_screens
 import ./writing_screens

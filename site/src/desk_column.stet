@@ -50,7 +50,7 @@ pub view PageColumn(
   </section>
 }
 
-fn fit_text(spare: Int) -> Text {
+pub fn fit_text(spare: Int) -> Text {
   if spare == 0 { return "Fits exactly" }
   "{spare.abs().with_noun("line", "lines")} {if spare < 0 { "over" } else { "to spare" }}"
 }

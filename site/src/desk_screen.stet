@@ -34,6 +34,7 @@ view DeskScreen(id: Text) at "/editions/{id}" in Shell {
             "{@desk.size.columns.with_noun("column", "columns")} of {@desk.size.depth} lines"
             <Icon name={icons.pencil}/>
           </button>
+          <a class="button" href="/editions/{id}/plan">"Fit the page"</a>
         }
         <a class="button primary" href="/editions/{id}/proof">
           if @desk.is_closed { "See the final proof" } else { "Read the proof and close" }
