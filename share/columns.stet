@@ -4,6 +4,7 @@ import ./standing { Order, Place, Stage, Standing, order_between }
 import ./typeset
 import ./typeset { Setting }
 import ./wording { Section, Wording }
+import ./words
 
 // One version of a notice. An editor's every decision names the one that they were looking at.
 // It has the stage too, since the call that moves a notice would approve one that's off the page.
@@ -25,6 +26,12 @@ pub fn Entry.version(self) -> Version {
 pub fn Entry.setting(self) -> Setting { typeset.set(@wording, @standing.cuts()) }
 
 pub fn Entry.lines(self) -> Int { @setting().lines() }
+
+// A notice that's kept whole is set with every word and mark that its sender wrote.
+pub proof fn kept_whole_loses_nothing(entry: Entry) {
+  require entry.is_kept_whole
+  claim entry.setting().body.join("") == words.join(words.split(entry.wording.text))
+}
 
 fn Entry.order(self) -> Order { copy (@standing.place()?.order else []) }
 

@@ -113,7 +113,5 @@ test "no way of fitting loses fewer words, spares a notice more, or fills earlie
 
     found = spots.map(spot => (spot.column, spot.trim))
     expect ways.has(found) and ways.map(way => rank(way, size)).min() == rank(found, size)
-    expect List.filled_by(size.columns, column => height(spots, column))
-      == depths(found, items, size)
   }
 }

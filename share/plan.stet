@@ -17,9 +17,20 @@ pub data Planned { version: Version, is_kept_whole: Bool, spot: Spot }
 // The notices are in the order that the page reads.
 pub data Plan { size: PageSize, notices: List<Planned> }
 
-pub fn Plan.spots(self) -> List<Spot> { @notices.map(planned => planned.spot) }
-pub fn Plan.words_lost(self) -> Int { layouts.words_lost(@spots()) }
-pub fn Plan.spare(self, column: Int) -> Int { @size.depth - layouts.height(@spots(), column) }
+pub spec fn Plan.spots(self) -> [Spot] { @notices.map(planned => planned.spot) }
+
+pub fn Plan.words_lost(self) -> Int {
+  claim result == layouts.words_lost(@spots())
+
+  @notices.sum(planned => planned.spot.trim.words_lost)
+}
+
+pub fn Plan.spare(self, column: Int) -> Int {
+  claim result == @size.depth - layouts.height(@spots(), column)
+
+  spots = @notices.map(planned => planned.spot).filter(spot => spot.column == column)
+  @size.depth - spots.sum(spot => spot.divider.lines + spot.trim.lines)
+}
 
 // What accepting makes of the notice at this position.
 pub fn Plan.standing(self, at: Size) -> Standing {
@@ -40,33 +51,93 @@ pub type Outcome =
 pub data Candidate { entry: Entry, item: Item }
 
 pub fn candidates(entries: [Entry]) -> List<Candidate> {
-  entries.filter(entry => entry.standing is not :left_out(_)).map(entry => Candidate {
-    entry,
-    item: Item { section: entry.wording.section, choices: choices(entry) },
-  })
+  claim result.map(it => it.entry) == entries.filter(entry => entry.standing is not :left_out(_))
+  claim every it in result { entries.has(it.entry) and is_item_of(it.item, it.entry) }
+  claim if entries.all_distinct(entry => entry.id) { result.all_distinct(it => it.entry.id) }
+
+  entries
+    .filter(entry => entry.standing is not :left_out(_))
+    .map(entry => Candidate { entry, item: item_of(entry) })
 }
 
-// These start from its full text, whatever cuts it has now.
-fn choices(entry: Entry) -> List<Trim> {
-  if entry.is_kept_whole { [Trim(entry.wording, 0)] } else { trims.worthwhile(entry.wording) }
+// Its choices start from its full text, whatever cuts it has now.
+fn item_of(entry: Entry) -> Item {
+  claim is_item_of(result, entry)
+
+  wording = entry.wording
+  choices: List<Trim> = if entry.is_kept_whole {
+    [Trim(wording, 0)]
+  } else {
+    trims.worthwhile(wording)
+  }
+
+  Item { section: wording.section, choices }
 }
 
-pub fn outcome(notices: [Candidate], ordering: Ordering, size: PageSize) -> Outcome {
+// It has each number of cuts that's permitted, and no other, with the lines and words that go with
+// it.
+pub spec fn is_item_of(item: Item, entry: Entry) -> Bool {
+  item.section == entry.wording.section
+    and (every trim in item.choices {
+      trim.cuts <= entry.wording.offers.size
+        and trims.may_be_cut(entry.wording, trim.cuts)
+        and (trim.cuts == 0 or not entry.is_kept_whole)
+        and if Trim(entry.wording, trim.cuts) returns as_set { trim == as_set }
+    })
+    and every cuts in 0..=entry.wording.offers.size {
+      if trims.is_worthwhile(entry.wording, cuts) returns saves_a_line {
+        if saves_a_line and (cuts == 0 or not entry.is_kept_whole) {
+          any trim in item.choices { trim.cuts == cuts }
+        }
+      }
+    }
+}
+
+pub fn in_order(notices: [Candidate], ordering: Ordering) -> List<Candidate> {
+  claim is_permutation(result, notices)
+  claim result.all_distinct(it => it.entry.id) == notices.all_distinct(it => it.entry.id)
+
+  notices.sorted_by(it => ordering.key(it.entry))
+}
+
+// Plans a page that reads in the order of `notices`.
+pub fn outcome(notices: [Candidate], size: PageSize) -> Outcome {
+  claim is_outcome_for(result, notices, size)
+
   revised = notices.filter(it => it.entry.standing is :revised(_)).map(it => copy it.entry.id)
   if not revised.is_empty() { return :unapproved(revised) }
 
-  in_order = notices.sorted_by(it => ordering.key(it.entry))
-  items = in_order.map(it => copy it.item)
+  items = notices.map(it => copy it.item)
   spots = layouts.kindest(items, size) else {
-    ids = shortfall.enough_to_leave_out(items, size).map(at => copy in_order[at].entry.id)
+    ids = shortfall.enough_to_leave_out(items, size).map(at => copy notices[at].entry.id)
     return :too_long(shortfall.least_depth(items, size), ids)
   }
 
   planned = List.filled_by(spots.size, at => Planned {
-    version: in_order[at].entry.version(),
-    is_kept_whole: in_order[at].entry.is_kept_whole,
+    version: notices[at].entry.version(),
+    is_kept_whole: notices[at].entry.is_kept_whole,
     spot: spots[at],
   })
 
+  prove planned.map(it => it.spot) == spots
   :fits(Plan { size, notices: planned })
+}
+
+// Unless a revision is unapproved, there's a plan whenever the notices can fit. It has each of them
+// in turn, and none loses fewer words.
+pub spec fn is_outcome_for(found: Outcome, notices: [Candidate], size: PageSize) -> Bool {
+  items = notices.map(it => it.item)
+  has_revision = any it in notices { it.entry.standing is :revised(_) }
+  match found {
+    :unapproved(_) => has_revision
+    :too_long(_, _) => not has_revision and layouts.is_kindest(none, items, size)
+    :fits(plan) => not has_revision
+      and plan.size == size
+      and layouts.is_kindest(plan.spots(), items, size)
+      and plan.notices.size == notices.size
+      and every at, planned in plan.notices {
+        planned.version == notices[at].entry.version()
+          and planned.is_kept_whole == notices[at].entry.is_kept_whole
+      }
+  }
 }

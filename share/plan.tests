@@ -24,7 +24,7 @@ fn entry(wording: Wording, standing: Standing = :waiting, is_kept_whole: Bool = 
 }
 
 fn planned(entries: [Entry], column_count: Int, depth: Int) -> Outcome {
-  outcome(candidates(entries), :a_to_z, PageSize { columns: column_count, depth })
+  outcome(in_order(candidates(entries), :a_to_z), PageSize { columns: column_count, depth })
 }
 
 // Gives each column's notices, the words that they lose, and its spare lines.
@@ -62,7 +62,7 @@ test "a plan starts from the full text, and has nothing that's left out" {
 
 test "there's no plan while a revision on the page is unapproved" {
   entries = [entry(cox(), :revised(top)), entry(abel()), entry(bell(), :revised(top))]
-  expect planned(entries, 2, each(10, 200)) == :unapproved(["COX", "BELL"])
+  expect planned(entries, 2, each(10, 200)) == :unapproved(["BELL", "COX"])
 }
 
 test "notices that can't fit get a depth that would do, and those to leave out" {
@@ -95,7 +95,7 @@ test "the desk measures an accepted plan's columns just as the plan did" (
   })
 
   size = PageSize { columns: 3, depth: 10 + more_depth }
-  :fits(plan) = outcome(candidates(entries), ordering, size) else return
+  :fits(plan) = outcome(in_order(candidates(entries), ordering), size) else return
   for edit entry in entries {
     entry.standing =
       plan.standing(plan.notices.find_where(it => it.version.id == entry.id) else never)

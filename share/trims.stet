@@ -47,6 +47,7 @@ pub spec fn may_be_cut(wording: Wording, cuts: Size) -> Bool {
 pub fn worthwhile(wording: Wording) -> List<Trim> {
   claim every trim in result { is_worthwhile(wording, trim.cuts) }
   claim every trim in result { trim.lines == line_count(wording, trim.cuts) }
+  claim every trim in result { trim == Trim(wording, trim.cuts) }
   claim every cuts in 0..=wording.offers.size {
     if is_worthwhile(wording, cuts) {
       any trim in result { trim.cuts == cuts }

@@ -70,6 +70,7 @@
 .plan [role=tab] { display: grid; gap: 0; justify-items: start; height: auto; padding-block: 0.375rem }
 .plan [role=tab] b { font: 1.25rem/1.3 var(--font-serif) }
 .plan [role=tab] small { font-size: 0.875rem }
+.plan .board { padding-right: 0.5rem }
 .plan .key { contain: inline-size }
 .plan > [role=tabpanel] { display: grid; grid-template-columns: minmax(0, 1fr); gap: 1.5rem; padding: 0 }
 .plan [role=tabpanel] > *, .plan [role=tabpanel] p { margin-block: 0 }

@@ -68,6 +68,7 @@ export mutation keep_whole(staff: Staff, edit db: State, seen: Seen<Version>, is
 
 spec fn is_marked_as(is_kept_whole: Bool, was: Notice, now: Notice) -> Bool {
   now.is_kept_whole == is_kept_whole
+    and now.wording == was.wording
     and now.standing.cuts() == (if is_kept_whole { 0 } else { was.standing.cuts() })
     and now.standing.place() == was.standing.place()
     and now.standing.needs_review() == was.standing.needs_review()

@@ -3,11 +3,12 @@ import calls { Seen }
 import server/backend { Staff }
 import ../share/ordering { Ordering }
 import ../share/plan
-import ../share/plan { Outcome }
+import ../share/plan { Candidate, Outcome, Planned }
+import ../share/trims
 import ./access
 import ./desk
 import ./desk { Desk }
-import ./state { State }
+import ./state { Notices, State }
 
 // The desk comes in the same reply, so that a plan is drawn with the words that it was made from.
 pub data Plans { desk: Desk, a_to_z: Outcome, as_arranged: Outcome }
@@ -18,8 +19,8 @@ export query plans(staff: Staff, db: State, edition_id: Text) -> Plans {
   notices = plan.candidates(current.entries)
   Plans {
     desk: current,
-    a_to_z: plan.outcome(notices, :a_to_z, size),
-    as_arranged: plan.outcome(notices, :as_arranged, size),
+    a_to_z: plan.outcome(plan.in_order(notices, :a_to_z), size),
+    as_arranged: plan.outcome(plan.in_order(notices, :as_arranged), size),
   }
 }
 
@@ -31,15 +32,86 @@ export mutation accept(
   ordering: Ordering,
   seen: Seen<Outcome>,
 ) {
-  size = db.open_edition(edition_id).size
-  current =
-    plan.outcome(plan.candidates(access.entries(db.notices, staff, edition_id)), ordering, size)
+  claim if succeeds {
+    saved = to_fit((old db).notices, staff, edition_id, ordering)
+    plan.is_outcome_for(seen.value, saved, (old db).edition(edition_id).size)
+  }
+
+  claim if succeeds {
+    seen.value is :fits(shown) and are_as_planned(shown.notices, staff, old db, db)
+  }
+
+  current = outcome_now(db, staff, edition_id, ordering)
   seen.check_unchanged(current, message: "The plan has changed. Please look at it again.")
   :fits(accepted) = current else fail calls.invalid("There's no plan to accept.")
   for at, planned in accepted.notices {
     invariant desk.only_open_standings_differ(staff, old db, db)
     invariant desk.new_cuts_save_a_line(staff, old db, db)
+    invariant are_as_planned(accepted.notices[..at], staff, old db, db)
 
     desk.set_standing(edit db, staff, planned.version.id, accepted.standing(at))
   }
+}
+
+fn outcome_now(db: State, staff: Staff, edition_id: Str, ordering: Ordering) -> Outcome {
+  claim if succeeds {
+    saved = to_fit(db.notices, staff, edition_id, ordering)
+    plan.is_outcome_for(result, saved, db.edition(edition_id).size)
+  }
+
+  claim if succeeds and result is :fits(found) {
+    found.notices.all_distinct(planned => planned.version.id)
+      and every planned in found.notices { may_be_made(planned, staff, db) }
+  }
+
+  size = db.open_edition(edition_id).size
+  notices = to_fit(db.notices, staff, edition_id, ordering)
+  outcome = plan.outcome(notices, size)
+  prove if outcome is :fits(found) {
+    every at, planned in found.notices {
+      planned.version == notices[at].entry.version()
+        and notices[at].item.choices.has(planned.spot.trim)
+    }
+  }
+
+  outcome
+}
+
+fn to_fit(notices: Notices, staff: Staff, edition_id: Str, ordering: Ordering) -> List<Candidate> {
+  // These are the edition's notices as they're saved, once each, less those that are left out.
+  claim is_permutation(
+    result.map(it => it.entry),
+    access.entries(notices, staff, edition_id).filter(entry => entry.standing is not :left_out(_)),
+  )
+  claim every it in result {
+    plan.is_item_of(it.item, it.entry)
+      and notices.row(it.entry.id) is some(saved)
+      and it.entry == access.as_editor(staff, saved).entry(it.entry.id)
+  }
+
+  claim result.all_distinct(it => it.entry.id)
+
+  plan.in_order(plan.candidates(access.entries(notices, staff, edition_id)), ordering)
+}
+
+spec fn may_be_made(planned: Planned, staff: Staff, db: State) -> Bool {
+  db.notices.row(planned.version.id) is some(saved)
+    and access.as_editor(staff, saved).revision == planned.version.revision
+    and trims.may_be_cut(access.as_editor(staff, saved).wording, planned.spot.trim.cuts)
+}
+
+// These notices have the version, the place and the cuts that were shown, and no other has changed.
+spec fn are_as_planned(shown: [Planned], staff: Staff, before: State, after: State) -> Bool {
+  (every at, planned in shown {
+    after.notices.row(planned.version.id) is some(saved)
+      and access.as_editor(staff, saved).revision == planned.version.revision
+      and access.as_editor(staff, saved).standing is :approved(place, cuts)
+      and place.column == planned.spot.column
+      and place.order == [at]
+      and cuts == planned.spot.trim.cuts
+  })
+    and every id: Text {
+      identical(after.notices.row(id), before.notices.row(id))
+        or any planned in shown { planned.version.id == id }
+    }
 }

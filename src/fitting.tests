@@ -3,7 +3,7 @@ import calls { Edit }
 import tasks
 import server/scenarios { anonymous, kill, start }
 import ../share/page_size { PageSize }
-import ../share/plan { Plan, abel, bell, cox, lee, roe }
+import ../share/plan { abel, bell, cox, lee, roe }
 import ../share/wording { Wording, offering }
 import ./closing { close_edition }
 import ./desk { Office }

@@ -128,7 +128,7 @@ fn shortfall(desk: Desk, least_depth: Depth?) -> Text {
     "Even 200 lines aren't enough."
   }
 
-  "In this order, the notices won't fit {page} with every permitted cut. {remedy}"
+  "In this order, the notices won't fit {page}, even with every permitted cut. {remedy}"
 }
 
 fn entry_of(desk: Desk, id: Str) -> Entry {
