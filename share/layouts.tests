@@ -35,6 +35,18 @@ test "once one notice has to lose a lot, sparing a lighter one doesn't outweigh 
     == some([0, 0, 1, 1, 2])
 }
 
+test "one more notice in a column outweighs any number in the next" {
+  // Cutting the third in place of the first would give 1, 4 and 1 notices.
+  short = item([(2, 0)])
+  items = [item([(18, 0), (15, 3)]), short, item([(17, 0), (2, 3)]), short, short, item([(12, 0)])]
+  expect laid_out(items, PageSize { columns: 3, depth: 20 })?.map(it => it.0)
+    == some([0, 0, 1, 2, 2, 2])
+
+  // That goes for later columns too.
+  expect laid_out([item([(18, 0)])] + items, PageSize { columns: 4, depth: 20 })?.map(it => it.0)
+    == some([0, 1, 1, 2, 3, 3, 3])
+}
+
 test "no notices make an empty page, and one that's deeper than a column makes none" {
   expect laid_out([], two_of_ten) == some([])
   expect laid_out([item([(8, 0)])], two_of_ten) == some([(0, 0)])
