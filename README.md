@@ -1,12 +1,21 @@
 # Notices Cut to Fit
 
-Readers send family notices to a weekly paper, and mark which passages could go and in what order. The editor arranges them in fixed columns, sees how far each column runs over, accepts the smallest cuts that fit, and closes the edition. Each sender is emailed what's printed. NOTES.md has the rules.
+Readers send family notices to a weekly paper, and mark which passages could go and in what order. The editor arranges them in fixed columns, sees how far each column runs over, accepts the smallest cuts that fit, and closes the edition. Or they fit the whole page at once. Each sender is emailed what's printed. NOTES.md has the rules.
 
     ADMIN_EMAIL=you@example.com ADMIN_PASSWORD=a-long-password stet run --watch
 
-Open http://127.0.0.1:8081 and sign in with those. Under **Editions**, press **Load a sample edition** and then **Approve and lay out all**, or open a real edition. Readers join by themselves, with a code that `stet run` prints in place of mailing it. Under **People**, an admin makes someone an editor. Admins can demote or disable each other.
+Open http://127.0.0.1:8081 and sign in with those. Under **Editions**, press **Load a sample edition** and then **Fit the page** or **Approve and lay out all**, or open a real edition. Readers join by themselves, with a code that `stet run` prints in place of mailing it. Under **People**, an admin makes someone an editor. Admins can demote or disable each other.
 
 It needs Node 22.15 or later. `stet test --scripts` runs the tests, and `stet prove` the proofs.
+
+## Fitting the page
+**Fit the page**, on an open edition's desk, chooses column breaks and cuts together, so that the fewest words are lost. Click a notice there or on the desk to mark it **Keep whole**. A plan draws each notice in full, with its cuts struck through, so the figure beside it says how many lines it would really take.
+
+"A to Z" compares headings word by word, and only spaces part words. So SMITH-JONES is one word, which comes after SMITHERS.
+- Symbols and emoji are ignored, as punctuation is, and that includes `&`. A heading with nothing else comes first.
+- Digits come before letters, and are compared one at a time, so "100" comes before "25".
+- Ł, Ø and Đ count as L, O and D, and Æ, Œ and ß as AE, OE and ss.
+- Any other letter comes after Z, in Unicode's order. So Þ comes before Greek, Cyrillic and then Chinese.
 
 ## Punctuation after a cut
 When a sender marks passages by their words, each cut tidies the `. ! ? , ; : …` and dashes around it, as NOTES.md says. Quotation marks and brackets belong to the words that they touch, so cutting half of a quotation can leave the other half's mark.
@@ -34,6 +43,7 @@ The proofs take the word of Stet's store and libraries, and say nothing of a cal
 **For every mutation,** including any that's added later. These are about changes, so they don't vouch for rows that an earlier release saved.
 - Only its sender can write, reword or withdraw a notice, and its contact details are deleted with it.
 - Only an editor can approve, place, cut or leave out a notice, or change an edition.
+- Only an editor can mark a notice "Keep whole" or lift the mark. A new notice has none, and rewording doesn't change it.
 - A reader can't send a notice to a sample.
 - No notice is left without its edition, so an edition isn't removed while it has someone else's. A new release also tests the saved rows for that as it starts.
 - A new or reworded notice has no cuts, and awaits review. Rewording raises its version's number, which never goes down.
@@ -57,12 +67,19 @@ The proofs take the word of Stet's store and libraries, and say nothing of a cal
 **Cuts and decisions**
 - A proposal has only cuts that save a line. It only cuts more if the column runs over, and otherwise only puts words back.
 - Of the choices that it's given, the search picks ones that fit and lose the fewest words, and finds none only if none fit. That it's given all of them, and counting their words, are only tested.
-- Placing a notice, taking it off, leaving it out, approving a revision and choosing cuts only succeed for the version that the editor names, and if it's still waiting, on the page or left out as they saw it. They change no other notice. That a proposal or a first layout is refused once it's out of date is only tested, and so is that the page names the version that it shows.
+- A proposal never cuts a notice that's kept whole. Such a notice is set with all its words, given that it has no cuts, which is checked whenever one is saved. Marking a notice restores its words, and lifting the mark cuts nothing. Neither moves or approves it.
+- Placing a notice, taking it off, leaving it out, approving a revision, choosing cuts and marking only succeed for the version that the editor names, and if it's still waiting, on the page or left out as they saw it. They change no other notice. That a proposal or a first layout is refused once it's out of date is only tested, and so is that the page names the version that it shows.
+
+**A plan for the whole page**
+- A plan is only accepted if the one that the editor sends is a plan for the edition as it then stands. It has each notice that isn't left out, once, at its present version, and no revision on the page is unapproved. Each notice then gets the column, position and cuts that it showed, and no other notice changes. That the page draws the plan that it sends is only tested.
+- Its cuts are permitted ones, and none is of a notice that's kept whole. Every column fits, and no other breaks and permitted cuts for that order lose fewer words. An order is only said not to fit if no breaks and cuts would.
+- Those rest on a notice's lines and lost words, and counting them is only tested. So is that the desk adds up a column as the plan did, and so are the two orders, the ties, the least depth and the notices to leave out.
 
 **Privacy**
 - Notices, contact details and clippings can only be opened for their sender, in an editor's call, by the server's own rules and indexes, or to save a closed edition. A saved proof has no sender. The compiler checks that no query has another way in.
 - A reader's choice of editions has no sample. That it has the real ones, and that a sample is refused in the same words as an edition that doesn't exist, are only tested.
 - A reader's list has only their own notices. Asking for any one notice gets the same reply or refusal whether or not someone else's exists, and whatever it says or has become.
+- A sender's own notice is sent to them the same whether or not it's marked "Keep whole". That the proof, the text and their mail say nothing of the mark is only tested.
 
 ## What's only checked or tested
 - The server checks every change, and refuses one that alters someone else's contact details, or a reader's that sets someone else's name.
@@ -70,6 +87,7 @@ The proofs take the word of Stet's store and libraries, and say nothing of a cal
 - A draft's marks, in its text and on the sheet, are tested after drawn revisions and decisions. That the sheet's mark moves no line is measured in Chromium, on screen and for print.
 - The routes are tried for whether a reader can tell that another's notice exists, what it says, where it is, or how it's cut. The last two are tried after closing as well, with the routes that still work then. Setting a password from a mailed link isn't tried, and nor is laying out a page that has notices. How long a reply takes isn't compared.
 - The proposal is compared with every permitted choice of cuts, in drawn columns of up to four notices. Those have cuts already accepted, and some have room to put words back.
+- A plan's ties, the least depth and the notices to leave out are compared with every way of fitting drawn pages of up to six or seven notices. test/largest.py fails if the plans for 150 of the longest notices, on the largest page, take two seconds.
 - A search sends generated requests, and fails if one breaks a rule. It gets a change saved by every mutation but the one that sets a password from a mailed link.
 - Which punctuation a cut leaves is tested, on drawn notices, clicks and orders. So is that the form sends what its preview showed.
 - That marks stay on their own words while the text is edited is tested on drawn edits. So is that a draft keeps every field through reloads.
@@ -77,11 +95,11 @@ The proofs take the word of Stet's store and libraries, and say nothing of a cal
 - Lines are broken by the letter widths of Times, and one test compares those with Chromium's. A device with no font like Times shows the same lines at a slightly different width.
 
 ## Where things are
-- share/ is the typesetting and fitting, which the server and the page both run. Read words, wording, punctuation, typeset, columns, trims and proposal, in that order.
-- src/ is the server. state.stet and rules.stet have the data and its rules, access.stet says who sees what, and privacy.stet proves some of that. A reader calls notices.stet, and an editor calls editions, desk, cuts and closing. printed.stet sets the page that closing saves.
+- share/ is the typesetting and fitting, which the server and the page both run. Read words, wording, punctuation, typeset, columns, trims and proposal, in that order. For a whole page, go on to ordering, layouts, shortfall and plan.
+- src/ is the server. state.stet and rules.stet have the data and its rules, access.stet says who sees what, and privacy.stet proves some of that. A reader calls notices.stet, and an editor calls editions, desk, cuts, fitting and closing. printed.stet sets the page that closing saves.
 - site/ is the page, which starts in site/src/app.stet.
 
-The page uses Stet's look, extra/sortable, extra/data_table, dialogs and icons. We left extra/diff_view, because a cut has to be shown inside the column's own lines, which it would reflow. We left widgets/tabs for the buttons that preview each cut, since they change one figure and have no panels, and widgets/toasts, since each result shows where it happens.
+The page uses Stet's look, extra/sortable, extra/data_table, dialogs, tabs and icons. We left extra/diff_view, because a cut has to be shown inside the column's own lines, which it would reflow. We left widgets/tabs for the buttons that preview each cut, since they change one figure and have no panels, and widgets/toasts, since each result shows where it happens.
 
 ## Putting it online
 Stet's pages are experimental, and `stet doc KNOWN.pages` lists their known bugs.
