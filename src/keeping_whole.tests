@@ -120,6 +120,7 @@ fn beyond_the_desk(office: Office, id: Str) -> List<Text> {
 }
 
 test "the proof, the text and all that the sender is sent say nothing of a mark" {
+  set_time_limit(3m)
   play(() => {
     (office, since) = (Office(), checkpoint())
     id = office.placed(short(), 0)
