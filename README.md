@@ -88,7 +88,7 @@ The proofs take the word of Stet's store and libraries, and say nothing of a cal
 - The routes are tried for whether a reader can tell that another's notice exists, what it says, where it is, or how it's cut. The last two are tried after closing as well, with the routes that still work then. Setting a password from a mailed link isn't tried, and nor is laying out a page that has notices. How long a reply takes isn't compared.
 - The proposal is compared with every permitted choice of cuts, in drawn columns of up to four notices. Those have cuts already accepted, and some have room to put words back.
 - A plan's ties, the least depth and the notices to leave out are compared with every way of fitting drawn pages of up to six or seven notices. test/largest.py fails if the plans for 150 of the longest notices, on the largest page, take two seconds.
-- A search sends generated requests, and fails if one breaks a rule. It gets a change saved by every mutation but the one that sets a password from a mailed link.
+- A search sends generated requests, and fails if one breaks a rule. It gets a change saved by every mutation but two: closing, which it only reaches by chance, and setting a password from a mailed link.
 - Which punctuation a cut leaves is tested, on drawn notices, clicks and orders. So is that the form sends what its preview showed.
 - That marks stay on their own words while the text is edited is tested on drawn edits. So is that a draft keeps every field through reloads.
 - Screens that are out of date, races, restarts, lost replies and the mail are tested. A letter that the relay has begun to take can't be called back, so it could still arrive after a newer one.
