@@ -1,14 +1,15 @@
 # Notes
 
 ## Open questions about the spec
-- **Does a notice that's left out count among "any notice's words" when a plan is accepted?** We took that to mean the plan's notices. Revising one that's left out makes it wait, which changes the plan, so accepting is refused. But if it's left out again before the editor accepts, the plan is the one that they saw, and is accepted.
+- **What should undoing do with a notice that has been revised, or marked "Keep whole", since the plan?** The ticket gives each notice the cuts that it had, but rules 5, 6 and 14 outrank that. So it returns to its place with all its words, and a revision still has to be approved. We didn't refuse the undo, since one sender could then cost the editor their arrangement.
+- **Does accepting a plan that changes nothing count as the latest plan?** We took it that it does. So if two editors accept the same plan in turn, undoing may only give the page that the first of them made.
 
 ## Rules that must always hold
-**A reader** is anyone who has joined. They send notices, and can see, revise and withdraw their own. **An editor** can also open editions, see every notice and its contact details, arrange, cut or leave out notices, mark them "Keep whole", fit the page, see the proof and close an edition. **An admin** is an editor who can also give roles. **A visitor** can only sign in or join.
+**A reader** is anyone who has joined. They send notices, and can see, revise and withdraw their own. **An editor** can also open editions, see every notice and its contact details, arrange, cut or leave out notices, mark them "Keep whole", fit the page, undo a plan, see the proof and close an edition. **An admin** is an editor who can also give roles. **A visitor** can only sign in or join.
 
 1. A printed notice is its sender's own words, minus only passages that they offered, taken in their order. It's exactly what they could read for that number of cuts before they sent it.
 2. Nobody but its sender can change a notice's words or passages, or withdraw it.
-3. Only an editor can approve, place, cut, leave out or mark a notice, see or accept a plan, or open, change or close an edition.
+3. Only an editor can approve, place, cut, leave out or mark a notice, see, accept or undo a plan, or open, change or close an edition.
 4. No cut is made unless it saves a line.
 5. A revised notice loses its cuts, and isn't printed until an editor has approved it again.
 6. An editor never approves or cuts a version of a notice that their screen hadn't shown.
@@ -20,6 +21,8 @@
 12. An edition is never removed while it has someone else's notice, and no notice is left without its edition.
 13. An accepted plan is exactly the one that the editor saw. Every column fits, and no other breaks and permitted cuts for that order lose fewer words.
 14. A notice that's marked "Keep whole" has all its words.
+15. Undoing straight after accepting gives exactly the page that was there before.
+16. An undo happens entirely or not at all, and changes no other edition.
 
 ## Other rules that a user would notice
 **Writing**
@@ -71,4 +74,14 @@
 - A plan starts from each notice's full text, so it may undo cuts that were accepted. It loses the fewest words. Of equal plans, it's the one whose heaviest loss to a single notice is smallest, and then the one with most notices in column 1, then in column 2, and so on. Any further tie goes the same way every time.
 - If an order can't fit, there's nothing to accept. The editor is told the least depth at which it would, or that 200 lines aren't enough, and each notice whose leaving out would alone be enough at the present depth.
 - With 150 notices and the largest page, the answer comes within two seconds.
-- Accepting approves, places and cuts all the notices together, and mails nobody. It's refused if the plan for that order has changed, which includes its spare lines, its marks and which notices it would approve, or if one of its notices has been revised. A new phone number isn't a change, and nor is a move or a cut by hand that leaves the plan as it was.
+- Accepting approves, places and cuts all the notices together, and mails nobody. It's refused if the plan for that order has changed, which includes its spare lines, its marks and which notices it would approve, or if one of its own notices has been revised, which one that's left out isn't. A new phone number isn't a change, and nor is a move or a cut by hand that leaves the plan as it was.
+
+**Undoing a plan**
+- Once a plan has been accepted, the desk offers "Undo the plan" to every editor, until it's used or the edition closes. It asks first, and mails nobody.
+- Each notice that was on the page just before accepting returns to its column and position, with the cuts that it had, even if it has since been moved, cut or taken off. Any other that's on the page goes back to waiting, with all its words.
+- A notice that's now left out stays out, and one that has been withdrawn stays gone.
+- One that has been revised since returns without cuts. It stays approved if it's on the page and approved now, and otherwise it's a revision to review.
+- One that's now marked "Keep whole" returns without cuts, and no mark changes. So does one whose cuts no longer save a line, which takes a release that sets type differently.
+- The page keeps its present size, so a column may run over. Undoing is refused if a notice would return to a column that has been dropped, and each such column is named. It can be tried again.
+- Only the latest plan can be undone, and only once. An undo that was meant for an earlier one is refused. A plan that was accepted before there was an undo can't be undone.
+- A refused undo changes nothing, and the editor is told why.
