@@ -1,10 +1,12 @@
-// Who may see what. Notices, contact details and what was printed are private rows, and an export
-// can only see inside them through this file. One that takes `Staff` is for editors alone.
+// Who may see what. Notices, contact details, earlier pages and what was printed are private rows,
+// and an export can only see inside them through this file. One that takes `Staff` is for editors
+// alone.
 import calls
 import server/backend { Staff, User }
 import server/private_rows { Private }
 import ../share/columns { Entry }
 import ../share/typeset { Setting }
+import ./earlier_page { EarlierPage }
 import ./roles { Role }
 import ./state
 import ./state { Contact, Edition, Notice, Notices, State }
@@ -68,6 +70,12 @@ pub fn notice(db: State, staff: Staff, id: Str) -> Notice {
 pub fn contact(db: State, staff: Staff, notice_id: Str) -> Contact {
   stored = db.contacts.get(notice_id) else fail calls.not_found(withdrawn)
   as_editor(staff, stored)
+}
+
+// Returns none unless the edition has a plan that can be undone.
+pub fn earlier_page(db: State, staff: Staff, edition_id: Str) -> EarlierPage? {
+  stored = try db.earlier_pages.get(edition_id)
+  copy as_editor(staff, stored)
 }
 
 // Gives the lines that each of these notices closed with, by its id.

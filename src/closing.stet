@@ -69,6 +69,7 @@ export mutation close(
   seen.check_unchanged(current, message: "The page has changed. Please read the proof again.")
   if not current.obstacles.is_empty() { fail calls.invalid(current.obstacles.join(" ")) }
   db.editions.put(edition_id, Edition { ..edition, closed_at: tx.now })
+  db.earlier_pages.remove(edition_id)
   db.save_proof(edition_id)
   for entry in entries {
     if entry.standing is :approved(_, _) { letters.tell_sender(db, staff, edit tx, entry.id) }

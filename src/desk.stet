@@ -21,6 +21,7 @@ pub data Desk {
   is_closed: Bool,
   entries: List<Entry>,
   printed: Map<Text, Setting>,  // A closed edition's lines, by notice id.
+  plan_to_undo: Text?,  // The id of the latest plan, while it can be undone.
 }
 
 pub data Sender { name: Text, phone: Text, email: Text }
@@ -35,6 +36,7 @@ export query desk(staff: Staff, db: State, id: Text) -> Desk {
     is_closed: edition.is_closed(),
     printed: access.lines(db, staff, entries),
     entries,
+    plan_to_undo: access.earlier_page(db, staff, id)?.plan_id,
   }
 }
 

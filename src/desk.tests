@@ -20,6 +20,8 @@ pub fn Office.new(size: PageSize = PageSize { columns: 2, depth: 20 }) -> Office
 
 pub fn Office.entries(self) -> List<Entry> { @editor.send(Server.desk.desk(@friday)).entries }
 
+pub fn Office.plan_to_undo(self) -> Text? { @editor.send(Server.desk.desk(@friday)).plan_to_undo }
+
 pub fn Office.entry(self, id: Str) -> Entry {
   @entries().first_where(entry => entry.id == id) else panic("it isn't in the edition")
 }

@@ -102,6 +102,7 @@ export mutation remove(staff: Staff, edit db: State, edit tx: Tx, id: Text) {
   prove every other: Text { not indexed.has(other) or notice_ids.has(other) }
   prove every other: Text { not left.has(other) }
   db.editions.remove(id)
+  db.earlier_pages.remove(id)
 }
 
 // Only a sender can write a notice, so the invented ones belong to the editor who loads them.

@@ -1,6 +1,7 @@
 // Fitting an edition's whole page at once. All of this is for editors.
 import calls { Seen }
-import server/backend { Staff }
+import server/backend { Staff, Tx }
+import server/private_rows { Private }
 import ../share/ordering { Ordering }
 import ../share/plan
 import ../share/plan { Candidate, Outcome, Planned }
@@ -8,6 +9,7 @@ import ../share/trims
 import ./access
 import ./desk
 import ./desk { Desk }
+import ./earlier_page { EarlierPage }
 import ./state { Notices, State }
 
 // The desk comes in the same reply, so that a plan is drawn with the words that it was made from.
@@ -28,6 +30,7 @@ export query plans(staff: Staff, db: State, edition_id: Text) -> Plans {
 export mutation accept(
   staff: Staff,
   edit db: State,
+  edit tx: Tx,
   edition_id: Text,
   ordering: Ordering,
   seen: Seen<Outcome>,
@@ -44,6 +47,8 @@ export mutation accept(
   current = outcome_now(db, staff, edition_id, ordering)
   seen.check_unchanged(current, message: "The plan has changed. Please look at it again.")
   :fits(accepted) = current else fail calls.invalid("There's no plan to accept.")
+  earlier = EarlierPage(tx.new_id(), access.entries(db.notices, staff, edition_id))
+  db.earlier_pages.put(edition_id, Private("", earlier))
   for at, planned in accepted.notices {
     invariant desk.only_open_standings_differ(staff, old db, db)
     invariant desk.new_cuts_save_a_line(staff, old db, db)

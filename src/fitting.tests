@@ -54,6 +54,24 @@ test "accepting approves, places and cuts together, and the editor can go on by 
   })
 }
 
+test "each accepted plan becomes the one to undo, until its edition is closed or removed" {
+  play(() => {
+    (office, _, _, _) = three_deaths()
+    expect office.plan_to_undo() is none
+    office.editor.send(accepting(office))
+    first = office.plan_to_undo() else never
+    office.editor.send(accepting(office))
+    expect office.plan_to_undo() is some(second) and second != first
+    close_edition(office)
+    expect office.plan_to_undo() is none
+
+    sample = Office { ..office, friday: office.editor.send(Server.editions.open_sample()) }
+    office.editor.send(accepting(sample))
+    office.editor.send(Server.editions.remove(sample.friday))
+    expect office.editor.send(Server.editions.list()).size == 1
+  })
+}
+
 type Change =
   | sent
   | withdrawn

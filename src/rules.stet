@@ -62,6 +62,11 @@ fn State.is_in_closed_edition(self, notice: Private<Notice>?) -> Bool {
   @editions.get(inside(stored).edition_id) is some(edition) and edition.closed_at is not none
 }
 
+fn State.is_open_or_past_undoing(self, edition_id: Str) -> Bool {
+  not @earlier_pages.has(edition_id)
+    or (@editions.get(edition_id) is some(edition) and edition.closed_at is none)
+}
+
 fn State.is_open_or_ready(self, edition_id: Str) -> Bool {
   edition = @editions.get(edition_id) else return true
   if edition.closed_at is none { return true }

@@ -14,6 +14,7 @@ import ../share/page_size { PageSize }
 import ../share/standing { Standing }
 import ../share/trims
 import ../share/wording { Wording }
+import ./earlier_page { EarlierPage }
 import ./printed { Clipping, Page }
 import ./roles { Role }
 
@@ -81,6 +82,10 @@ pub type State {
   pub editions: store.Table<Text, Edition> = store.Table(),  // by id
   pub notices: Notices = store.Table(),
   pub contacts: store.Table<Text, Private<Contact>> = store.Table(),  // by notice id
+
+  // What undoing an edition's latest plan would put back. It has no owner, so only editors can
+  // open it.
+  pub earlier_pages: store.Table<Text, Private<EarlierPage>> = store.Table(),  // by edition id
 
   // What was printed. A proof has everyone's words, so it has no owner, and only editors can open
   // it. Each sender has a clipping of their own notice.
@@ -174,7 +179,7 @@ pub State is saved_state.Stored {
   // This runs after every change, whichever mutation, job or sign-up made it. If a rule is broken,
   // nothing is saved. state.tests breaks each one on purpose.
   fn rules(before: State, after: State, edit tx: saved_state.Tx) {
-    State { names, editions, notices, contacts, proofs, clippings } = after
+    State { names, editions, notices, contacts, earlier_pages, proofs, clippings } = after
 
     only_own_name = names.all_changes(before.names, (member_id, _, _) => member_id == tx.user_id)
     tx.guard_rule(
@@ -220,6 +225,21 @@ pub State is saved_state.Stored {
     cuts_save = notices.all_changes(before.notices, (_, was, now) => new_cuts_save_a_line(was, now))
     kept_cuts_save = tx.keeps_rule("no cut is made unless it saves a line", cuts_save)
     proved require kept_cuts_save
+
+    editors_undo = earlier_pages.all_changes(
+      before.earlier_pages,
+      (_, _, now) => by_editor and (now is none or now?.owner == ""),
+    )
+    kept_editors_undo =
+      tx.keeps_rule("only editors save, hold or use up the page from before a plan", editors_undo)
+    proved require kept_editors_undo
+
+    undo_while_open = earlier_pages.all_changes(
+      before.earlier_pages,
+      (id, _, _) => after.is_open_or_past_undoing(id),
+    ) and editions.all_changes(before.editions, (id, _, _) => after.is_open_or_past_undoing(id))
+    kept_undo_while_open = tx.keeps_rule("only an open edition has a plan to undo", undo_while_open)
+    proved require kept_undo_while_open
 
     closed_is_final = editions.all_old_rows(before.editions, edition => not edition.is_closed())
       and notices.all_changes(before.notices, (_, was, now) => {

@@ -170,6 +170,32 @@ fn close_friday(edit db: State) {
   db.save_proof("friday")
 }
 
+fn keep_earlier_page(edit db: State, owner: Str = "") {
+  db.earlier_pages.put("friday", Private(owner, EarlierPage("plan", [])))
+}
+
+test "only editors save, hold or use up the page from before a plan" {
+  who = each("ann", "ed")
+  var db = with_notice()
+  expect is_allowed(who, db, after => keep_earlier_page(edit after)) == (who == "ed")
+  expect not is_allowed(who, db, after => keep_earlier_page(edit after, owner: "ann"))
+  keep_earlier_page(edit db)
+  expect is_allowed(who, db, after => after.earlier_pages.remove("friday")) == (who == "ed")
+}
+
+test "only an open edition has a plan to undo" {
+  var db = State {}
+  expect not is_allowed("ed", db, after => keep_earlier_page(edit after))
+  db.editions.put("friday", friday())
+  keep_earlier_page(edit db)
+  expect not is_allowed("ed", db, close_friday)
+  expect not is_allowed("ed", db, after => after.editions.remove("friday"))
+
+  db.earlier_pages.remove("friday")
+  close_friday(edit db)
+  expect not is_allowed("ed", db, after => keep_earlier_page(edit after))
+}
+
 const blank_page = Page { columns: [[], []] }
 const other_lines = Clipping { setting: Setting { heading: ["DAY, Meg"], body: ["Other words."] } }
 
