@@ -14,6 +14,7 @@ import ./people { id_of, invited }
 import ./closing { close_edition }
 import ./cuts { proposal_for }
 import ./fitting { accepting }
+import ./undoing { undoing }
 import ./desk { Office, lay_out_all }
 
 // This fails if a user can see or change what's another's, or use what's only for editors. It finds
@@ -174,7 +175,7 @@ fn set_up_users(name: Str) -> Customer {
     staff: [copy admin, copy clerk],  // They may see every user's data.
     staff_only: [
       "/_calls/people/*", "/_calls/editions/*", "/_calls/desk/*", "/_calls/cuts/*",
-      "/_calls/fitting/*", "/_calls/closing/*",
+      "/_calls/fitting/*", "/_calls/undoing/*", "/_calls/closing/*",
     ],
     refused: [(signed_out, "/_calls/account/my_name"), (clerk, only_for_admins)],
     leavers: [(leaver, admin.new_call(Server.people.set_disabled(leaver_id, true)))],
@@ -213,6 +214,6 @@ fn fill_edition(name: Str, user: TestClient, editor: TestClient) {
   editor.send(Server.cuts.accept(office.friday, 0, proposal_for(office, 10)))
   expect office.entry(longs).standing.cuts() == 1
   editor.send(accepting(office))
-  as_arranged = editor.send(Server.fitting.plans(office.friday)).as_arranged
-  editor.send(Server.fitting.accept(office.friday, :as_arranged, Seen.of(as_arranged)))
+  editor.send(undoing(office))
+  editor.send(accepting(office, :as_arranged))
 }

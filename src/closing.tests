@@ -12,7 +12,7 @@ import ./editions { march }
 
 with scenarios
 
-fn read_proof(office: Office) -> Proof {
+pub fn read_proof(office: Office) -> Proof {
   office.editor.send(Server.closing.page_proof(office.friday))
 }
 

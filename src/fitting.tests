@@ -28,8 +28,10 @@ fn a_to_z(office: Office) -> Outcome {
 }
 
 // Returns the call that would accept the plan as it stands now.
-pub fn accepting(office: Office) -> calls.ExportCall<()> {
-  Server.fitting.accept(office.friday, :a_to_z, Seen.of(a_to_z(office)))
+pub fn accepting(office: Office, ordering: Ordering = :a_to_z) -> calls.ExportCall<()> {
+  both = office.editor.send(Server.fitting.plans(office.friday))
+  shown = if ordering is :a_to_z { copy both.a_to_z } else { copy both.as_arranged }
+  Server.fitting.accept(office.friday, ordering, Seen.of(shown))
 }
 
 fn cuts_of(office: Office) -> List<Int> {

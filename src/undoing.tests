@@ -1,0 +1,250 @@
+// Undoing a plan, by direct calls.
+import calls { Edit }
+import tasks
+import server/scenarios { anonymous, checkpoint, kill, start, wait }
+import ../share/ordering { Ordering }
+import ../share/page_size { ColumnCount, Depth }
+import ../share/plan { abel, bell, cox, lee, roe }
+import ../share/wording { Wording }
+import ./closing { close_edition, read_proof }
+import ./desk { Office }
+import ./fitting { accepting, three_deaths }
+import ./keeping_whole { mark }
+import ./main { play }
+import ./notices { revise_notice, send_notice, submission }
+import ./people { invited }
+import ./cuts
+import ./editions
+
+with scenarios
+
+// Column 1 has ABEL and then BELL, who is cut, and column 2 has COX. This returns their ids too.
+pub fn my_page() -> (Office, Text, Text, Text) {
+  office = Office(PageSize { columns: 2, depth: 10 })
+  (abels, bells, coxs) =
+    (office.placed(abel(), 0), office.placed(bell(), 0), office.placed(cox(), 1))
+  office.editor.send(Server.cuts.choose(office.seen(bells), 1))
+  (office, abels, bells, coxs)
+}
+
+// Returns the call that would undo the plan which is now the latest.
+pub fn undoing(office: Office) -> calls.ExportCall<()> {
+  Server.undoing.undo(office.friday, Seen.of(office.plan_to_undo()))
+}
+
+pub fn resize(office: Office, column_count: ColumnCount, depth: Depth = 10) {
+  was = office.editor.send(Server.desk.desk(office.friday)).size
+  change = Edit.of(was, PageSize { columns: column_count, depth })
+  _ = office.editor.send(Server.editions.resize(office.friday, change))
+}
+
+// Gives the surnames in the first two columns, with * after one that's cut and ? after a revision.
+fn page(office: Office) -> List<Text> {
+  [0, 1].map(
+    index => office.column(index)
+      .map(id => {
+        entry = office.entry(id)
+        flag = match entry.standing {
+          :approved(_, 0) => ""
+          :approved(_, _) => "*"
+          else => "?"
+        }
+
+        "{entry.wording.heading.cut(',').0}{flag}"
+      })
+      .join(" ")
+  )
+}
+
+pub const no_plan = "There's no plan to undo. The latest may have been undone already."
+pub const not_latest = "Another plan has been accepted since, and only the latest can be undone."
+pub const has_closed = "That edition has closed, so nothing in it can change."
+
+test "undoing a plan for an empty page leaves every notice waiting" {
+  play(() => {
+    (office, _, _, _) = three_deaths()
+    before = office.entries()
+    expect office.editor.send(undoing(office)) fails e and e.message == no_plan
+    office.editor.send(accepting(office))
+    office.editor.send(undoing(office))
+    expect page(office) == ["", ""] and office.entries() == before
+    expect office.ann.send(Server.notices.mine())
+      .all(it => it.status is :in_review and it.cuts == 0)
+    expect close_edition(office) fails e and e.message == "3 notices are still to be reviewed."
+  })
+}
+
+test "work by hand since the plan is undone too, and nobody is mailed" {
+  play(() => {
+    (office, abels, _, coxs) = my_page()
+    (before, since) = (office.entries(), checkpoint())
+    office.editor.send(accepting(office))
+    expect page(office) == ["ABEL", "BELL COX*"]
+    office.editor.send(Server.cuts.choose(office.seen(coxs), 0))
+    roes = office.placed(roe(), 0)
+    if each(false, true) { office.editor.send(Server.desk.take_off(office.seen(abels))) }
+
+    office.editor.send(undoing(office))
+    expect office.entries()[..3] == before and office.entry(roes).standing is :waiting
+    wait(1m)
+    expect since.outgoing_calls("MAIL ann@example.com").is_empty()
+  })
+}
+
+test "only the latest plan can be undone, and only once" {
+  play(() => {
+    (office, _, bells, coxs) = my_page()
+    office.editor.send(accepting(office))
+    first = undoing(office)
+    office.editor.send(Server.desk.place(office.seen(coxs), 1, bells))
+    office.editor.send(accepting(office, :as_arranged))
+    expect office.editor.send(first) fails e and e.message == not_latest
+    expect page(office) == ["ABEL COX*", "BELL"]
+
+    second = undoing(office)
+    office.editor.send(second)
+    expect office.plan_to_undo() is none
+    for call in [first, second] {
+      expect office.editor.send(call) fails e and e.message == no_plan
+    }
+
+    expect page(office) == ["ABEL", "COX* BELL"]
+  })
+}
+
+test "each dropped column is named, unless its notices wouldn't return" {
+  play(() => {
+    office = Office(PageSize { columns: 5, depth: 20 })
+    ids = [4, 2, 2, 3].map(column => office.placed(roe(), column))
+    office.editor.send(accepting(office))
+    resize(office, 2)
+    office.editor.send(Server.desk.leave_out(office.seen(ids[3]), "No room."))
+    before = office.entries()
+    expect office.editor.send(undoing(office)) fails e
+      and e.message.starts_with("Undoing needs column 3 and column 5, which")
+    expect office.entries() == before
+
+    office.ann.send(Server.notices.withdraw(ids[0], Seen.of(roe())))
+    resize(office, 3)
+    office.editor.send(undoing(office))
+    expect office.column(2) == ids[1..3]
+  })
+}
+
+test "the page keeps its present size, so a column may run over" {
+  play(() => {
+    office = Office(PageSize { columns: 2, depth: 11 })
+    for wording in [abel(), bell()] { _ = office.placed(wording, 1) }
+    office.editor.send(accepting(office))
+    resize(office, 2, depth: 10)
+    office.editor.send(undoing(office))
+    expect read_proof(office).obstacles == ["Column 2 is 1 line over."]
+  })
+}
+
+type Since = revised | revised_and_approved | revised_when_left_out | kept_whole | withdrawn
+
+test "undoing cuts no revision or marked notice, approves no revision and revives no notice" {
+  since =
+    each(Since.revised, :revised_and_approved, :revised_when_left_out, :kept_whole, :withdrawn)
+  play(() => {
+    (office, _, bells, _) = my_page()
+    office.editor.send(accepting(office))
+    (call, editor) = (undoing(office), copy office.editor)
+    reworded = Wording { ..bell(), text: bell().text.replace("Friday", "Monday") }
+    expected = match since {
+      :revised => {
+        revise_notice(office.ann, bells, Wording { ..bell(), offers: [] })
+        "ABEL BELL?"
+      }
+      :revised_and_approved => {
+        revise_notice(office.ann, bells, reworded)
+        editor.send(Server.desk.approve_revision(office.seen(bells)))
+        "ABEL BELL"
+      }
+      :revised_when_left_out => {
+        editor.send(Server.desk.leave_out(office.seen(bells), "No room."))
+        revise_notice(office.ann, bells, reworded)
+        "ABEL BELL?"
+      }
+      :kept_whole => {
+        mark(office, bells)
+        "ABEL BELL"
+      }
+      :withdrawn => {
+        office.ann.send(Server.notices.withdraw(bells, Seen.of(bell())))
+        "ABEL"
+      }
+    }
+
+    editor.send(call)
+    expect page(office) == [expected, "COX"]
+    expect office.entries().any(entry => entry.is_kept_whole) == (since is :kept_whole)
+  })
+}
+
+test "an undo changes no other edition, and one edition's is no good for another" {
+  play(() => {
+    (office, _, _, _) = my_page()
+    sample = Office { ..office, friday: office.editor.send(Server.editions.open_sample()) }
+    for it in [office, sample] { office.editor.send(accepting(it)) }
+    before = office.editor.send(Server.desk.desk(sample.friday))
+    expect office.editor.send(
+      Server.undoing.undo(sample.friday, Seen.of(office.plan_to_undo()))
+    ) fails e and e.message == not_latest
+
+    office.editor.send(undoing(office))
+    expect office.editor.send(Server.desk.desk(sample.friday)) == before
+  })
+}
+
+test "only an editor can undo, and nobody can after closing" {
+  play(() => {
+    (office, _, _, _) = my_page()
+    office.editor.send(accepting(office))
+    call = undoing(office)
+    expect office.ann.send(call) fails e and e.kind is :forbidden
+    expect anonymous().send(call) fails e and e.kind is :signed_out
+    expect page(office) == ["ABEL", "BELL COX*"]
+
+    close_edition(office)
+    final = read_proof(office)
+    expect office.editor.send(call) fails e and e.message == has_closed
+    expect read_proof(office) == final and page(office) == ["ABEL", "BELL COX*"]
+  })
+}
+
+test "of two undos and a closing that race, just one happens, and all of it" {
+  play(() => {
+    simulate(only: [], () => {
+      (office, _, _, _) = my_page()
+      office.editor.send(accepting(office))
+      editors = [copy office.editor, invited("ed", :editor).0]
+      closing = Server.closing.close(office.friday, Seen.of(read_proof(office)))
+      racing = [undoing(office), undoing(office), closing]
+      statuses = tasks.map_index(3, i => editors[i % 2].post_call(racing[i]).status())
+      expect statuses.count(it => it < 300) == 1 and statuses.all(it => it < 500)
+
+      is_closed = statuses[2] < 300
+      expect page(office) == if is_closed { ["ABEL", "BELL COX*"] } else { ["ABEL BELL*", "COX"] }
+      expect read_proof(office).is_closed == is_closed and office.plan_to_undo() is none
+    })
+  })
+}
+
+test "an undo that races with a revision never cuts or approves it" {
+  play(() => {
+    simulate(only: [], () => {
+      (office, _, bells, _) = my_page()
+      office.editor.send(accepting(office))
+      call = undoing(office)
+      revision = Edit.of(submission(bell()), submission(Wording { ..bell(), heading: "BELL, Bob" }))
+      replies = tasks.map_index(2, i => match i {
+        0 => office.editor.post_call(call)
+        else => office.ann.post_call(Server.notices.revise(bells, revision))
+      })
+
+      expect replies.all(reply => reply.status() < 300) and page(office) == ["ABEL BELL?", "COX"]
+    })
+  })
+}
