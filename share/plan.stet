@@ -40,6 +40,9 @@ pub fn Plan.standing(self, at: Size) -> Standing {
   :approved(Place { column: spot.column, order: [at] }, spot.trim.cuts)
 }
 
+// The server and the page can each be the first to find that an undo is for an earlier plan.
+pub const not_the_latest = "Another plan has been accepted since, and only the latest can be undone."
+
 // The lists have notices' ids.
 pub type Outcome =
   | fits(plan: Plan)

@@ -21,7 +21,7 @@ pub data Desk {
   is_closed: Bool,
   entries: List<Entry>,
   printed: Map<Text, Setting>,  // A closed edition's lines, by notice id.
-  plan_to_undo: Text?,  // The id of the latest plan, while it can be undone.
+  plan_to_undo: Text?,          // The id of the latest plan, while it can be undone.
 }
 
 pub data Sender { name: Text, phone: Text, email: Text }

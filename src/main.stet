@@ -19,7 +19,8 @@ import ./privacy  // so that its claims are proved
 import ./routes
 import ./state { database }
 
-// Only these can look inside a saved notice, its contact details, an earlier page or what was printed.
+// Only these can look inside a saved notice, its contact details, an earlier page or what was
+// printed.
 claim never uses private_rows.read_as except [
   access.own,
   access.as_editor,

@@ -28,7 +28,7 @@ fn surnames(tab: BrowserTab, selector: Str) -> Text {
 }
 
 // Gives each column's surnames, in a plan or on the desk.
-fn page(tab: BrowserTab) -> List<Text> {
+pub fn page(tab: BrowserTab) -> List<Text> {
   List.filled_by(fits(tab).size, index => surnames(tab, "#column-{index + 1}"))
 }
 

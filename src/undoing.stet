@@ -3,20 +3,18 @@ import calls { Seen }
 import server/backend { Staff }
 import ../share/columns { Entry }
 import ../share/page_size { PageSize }
+import ../share/plan
 import ./access
 import ./desk
 import ./earlier_page { EarlierPage }
 import ./state { State }
 
 // The editor names only the plan, since whatever has been done by hand since is undone with it.
-export mutation undo(staff: Staff, edit db: State, edition_id: Text, seen: Seen<Text?>) {
+export mutation undo(staff: Staff, edit db: State, edition_id: Text, seen: Seen<Text>) {
   size = db.open_edition(edition_id).size
   earlier = access.earlier_page(db, staff, edition_id)
     else fail calls.invalid("There's no plan to undo. The latest may have been undone already.")
-  seen.check_unchanged(
-    earlier.plan_id,
-    message: "Another plan has been accepted since, and only the latest can be undone.",
-  )
+  seen.check_unchanged(earlier.plan_id, message: plan.not_the_latest)
 
   entries = access.entries(db.notices, staff, edition_id)
   check_columns(earlier, entries, size)

@@ -2,7 +2,6 @@
 import calls { Edit }
 import tasks
 import server/scenarios { anonymous, checkpoint, kill, start, wait }
-import ../share/ordering { Ordering }
 import ../share/page_size { ColumnCount, Depth }
 import ../share/plan { abel, bell, cox, lee, roe }
 import ../share/wording { Wording }
@@ -29,7 +28,7 @@ pub fn my_page() -> (Office, Text, Text, Text) {
 
 // Returns the call that would undo the plan which is now the latest.
 pub fn undoing(office: Office) -> calls.ExportCall<()> {
-  Server.undoing.undo(office.friday, Seen.of(office.plan_to_undo()))
+  Server.undoing.undo(office.friday, Seen.of(office.plan_to_undo() else "no-such-plan"))
 }
 
 pub fn resize(office: Office, column_count: ColumnCount, depth: Depth = 10) {
@@ -58,7 +57,7 @@ fn page(office: Office) -> List<Text> {
 
 pub const no_plan = "There's no plan to undo. The latest may have been undone already."
 pub const not_latest = "Another plan has been accepted since, and only the latest can be undone."
-pub const has_closed = "That edition has closed, so nothing in it can change."
+const has_closed = "That edition has closed, so nothing in it can change."
 
 test "undoing a plan for an empty page leaves every notice waiting" {
   play(() => {
@@ -189,9 +188,9 @@ test "an undo changes no other edition, and one edition's is no good for another
     sample = Office { ..office, friday: office.editor.send(Server.editions.open_sample()) }
     for it in [office, sample] { office.editor.send(accepting(it)) }
     before = office.editor.send(Server.desk.desk(sample.friday))
-    expect office.editor.send(
-      Server.undoing.undo(sample.friday, Seen.of(office.plan_to_undo()))
-    ) fails e and e.message == not_latest
+    others = Seen.of(office.plan_to_undo() else never)
+    expect office.editor.send(Server.undoing.undo(sample.friday, others)) fails e
+      and e.message == not_latest
 
     office.editor.send(undoing(office))
     expect office.editor.send(Server.desk.desk(sample.friday)) == before

@@ -12,6 +12,7 @@ import ./edition_name { edition_name }
 import ./layout { Shell }
 import ./notice_sheet { NoticeSheet }
 import ./page_settings { PageSettings }
+import ./undo_button { UndoButton }
 
 view DeskScreen(id: Text) at "/editions/{id}" in Shell {
   live desk = await Server.desk.desk(id)
@@ -35,6 +36,7 @@ view DeskScreen(id: Text) at "/editions/{id}" in Shell {
             <Icon name={icons.pencil}/>
           </button>
           <a class="button" href="/editions/{id}/plan">"Fit the page"</a>
+          if @desk.plan_to_undo is some(plan_id) { <UndoButton edition_id={id} plan_id={plan_id}/> }
         }
         <a class="button primary" href="/editions/{id}/proof">
           if @desk.is_closed { "See the final proof" } else { "Read the proof and close" }

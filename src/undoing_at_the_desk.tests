@@ -1,0 +1,144 @@
+// Undoing a plan, through the page.
+import calls { Seen }
+import test_tabs { BrowserTab, css }
+import server/scenarios { becomes_true, kill, start, wait }
+import ../share/page_size { PageSize }
+import ../share/plan { roe }
+import ./arranging { fits, open_desk }
+import ./closing { close_edition, read_proof }
+import ./desk { Office }
+import ./fitting { accepting }
+import ./main { play }
+import ./people { invited }
+import ./planning { page }
+import ./undoing { my_page, no_plan, not_latest, resize, undoing }
+
+with scenarios, test_tabs
+
+fn undo(tab: BrowserTab) {
+  tab.click("Undo the plan")
+  tab.click("Undo it")
+}
+
+test "the desk offers an undo once a plan is accepted, asks first, and gives back the same proof" {
+  play(() => {
+    (office, _, _, _) = my_page()
+    (mine, tab) = (read_proof(office), open_desk(office))
+    expect not tab.is_visible("Undo the plan")
+    tab.click("Fit the page")
+    tab.click("Accept this plan")
+    planned = read_proof(office)
+
+    tab.click("Undo the plan")
+    tab.click("Cancel")
+    expect page(tab) == ["ABEL", "BELL COX"] and read_proof(office) == planned
+
+    undo(tab)
+    expect page(tab) == ["ABEL BELL", "COX"] and read_proof(office) == mine
+    expect not tab.is_visible("He will be much missed.") and tab.is_visible("No flowers.")
+    expect not tab.is_visible("Undo the plan")
+  })
+}
+
+test "a notice that's left out stays out, and its column's proposal is to put words back" {
+  play(() => {
+    (office, abels, _, coxs) = my_page()
+    office.editor.send(accepting(office))
+    office.editor.send(Server.desk.leave_out(office.seen(abels), "No room."))
+    tab = open_desk(office)
+    undo(tab)
+    expect tab.texts(css(".left-out li")) == ["ABEL, Ann"]
+    expect page(tab) == ["BELL", "COX"] and fits(tab) == ["5 lines to spare", "4 lines to spare"]
+    expect tab.is_visible("There's room to put 5 words back in 1 notice.")
+      and tab.is_visible("Put words back in column 1")
+    expect office.entry(coxs).standing is :approved(_, 0)
+  })
+}
+
+test "a dropped column is named, and the undo works once the page has it again" {
+  play(() => {
+    office = Office(PageSize { columns: 3, depth: 10 })
+    _ = office.placed(roe(), 2)
+    office.editor.send(accepting(office))
+    resize(office, 2)
+    tab = open_desk(office)
+    undo(tab)
+    expect tab.is_visible(
+      "Undoing needs column 3, which the page no longer has. Widen the page first."
+    )
+    expect page(tab) == ["ROE", ""]
+
+    resize(office, 3)
+    expect becomes_true(15s, () => page(tab) == ["ROE", "", ""])
+    undo(tab)
+    expect page(tab) == ["", "", "ROE"]
+  })
+}
+
+test "another editor can undo days later, after a restart, and the first is then refused" {
+  play(() => {
+    (office, _, _, _) = my_page()
+    (mine, second) = (read_proof(office), Office { ..office, editor: invited("ed", :editor).0 })
+    office.editor.send(accepting(office))
+    kill()
+    start([])
+    wait(72h)
+    (firsts, seconds) = (open_desk(office), open_desk(second))
+    firsts.set_network(:late_request(5s))
+    undo(firsts)
+    undo(seconds)
+    firsts.set_network(:ok)
+    wait(6s)
+    expect firsts.is_visible(no_plan)
+    expect page(seconds) == ["ABEL BELL", "COX"] and read_proof(office) == mine
+  })
+}
+
+test "an undo for an earlier plan is refused, whether or not the newer had reached the screen" {
+  has_arrived = each(false, true)
+  play(() => {
+    (office, _, bells, coxs) = my_page()
+    office.editor.send(accepting(office))
+    tab = open_desk(office)
+    tab.click("Undo the plan")
+    if not has_arrived {
+      tab.set_network(:late_request(5s))
+      tab.click("Undo it")
+    }
+
+    office.editor.send(Server.desk.place(office.seen(coxs), 1, bells))
+    office.editor.send(accepting(office, :as_arranged))
+    tab.set_network(:ok)
+    wait(15s)
+    if has_arrived { tab.click("Undo it") }
+    expect tab.is_visible(not_latest) and page(tab) == ["ABEL COX", "BELL"]
+
+    undo(tab)
+    expect page(tab) == ["ABEL", "COX BELL"] and not tab.is_visible("Undo the plan")
+  })
+}
+
+test "an undo whose reply is lost isn't reported as refused" {
+  play(() => {
+    (office, _, _, _) = my_page()
+    office.editor.send(accepting(office))
+    tab = open_desk(office)
+    tab.set_network(:lost_reply(1))
+    undo(tab)
+    wait(10s)
+    expect page(tab) == ["ABEL BELL", "COX"] and not tab.is_visible(no_plan)
+  })
+}
+
+test "a closed edition offers no undo, and an editor who was being asked is told" {
+  play(() => {
+    (office, _, _, _) = my_page()
+    office.editor.send(accepting(office))
+    tab = open_desk(office)
+    tab.click("Undo the plan")
+    close_edition(office)
+    expect becomes_true(15s, () => tab.is_visible("Closed, with 3 notices on the page"))
+    expect tab.screen().contains("This page changed before you could answer")
+    expect tab.texts(css("button")).all(label => not label.contains("Undo"))
+  })
+}
