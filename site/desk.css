@@ -51,7 +51,7 @@
 .margin-note { position: absolute; top: 0; left: 100%; display: grid; justify-items: center; width: var(--gutter); color: var(--muted-foreground); font: 0.6875rem / var(--leading) var(--font-sans) }
 .margin-note svg { width: 0.75rem; height: 0.75rem }
 
-/* A note takes no room in a column, since it's at the foot of the divider. */
+/* On the desk, a note takes no room in a column, since it's at the foot of the divider. */
 .note { font: 600 calc(0.65 * var(--type-size)) / calc(0.3 * var(--leading)) var(--font-sans); white-space: nowrap }
 .notice-body .note { position: absolute; bottom: 100% }
 .notice-body .whole { right: 0 }
@@ -78,6 +78,10 @@
 .verdict { display: flex; flex-wrap: wrap; gap: 1rem; align-items: center; justify-content: space-between }
 .no-plan { display: grid; gap: 0.75rem; max-width: 44rem }
 .to-approve { color: var(--muted-foreground) }
+
+/* A plan isn't drawn to its depth, so its notes can have a line of their own above the heading. */
+.plan .notice-body:has(.note) { margin-top: var(--leading) }
+.plan .notice-body .note { line-height: var(--leading) }
 
 @media (max-width: 40rem) {
   .desk { --type-size: 18px; justify-content: center }

@@ -1,6 +1,6 @@
 // Fitting the whole page, through the page.
 import calls { Seen }
-import test_tabs { BrowserTab, css }
+import test_tabs { BoundingBox, BrowserTab, css }
 import server/scenarios { becomes_true, wait }
 import ../share/page_size { PageSize }
 import ../share/plan { abel, bell, cox, day, lee, roe }
@@ -14,6 +14,7 @@ import ./keeping_whole { mark }
 import ./main { play }
 import ./notices { revise_notice, send_notice }
 import ./cuts
+import ./editions
 
 with scenarios, test_tabs
 
@@ -181,6 +182,30 @@ test "an edition with no notices has nothing to accept" {
     tab = open_plan(Office())
     expect tab.is_visible("No notices are on the page or waiting.")
       and not tab.is_visible("Accept this plan")
+  })
+}
+
+test "a plan's notes stand clear of every heading and divider" {
+  (width, height) = each((1440, 900), (1000, 700), (390, 800))
+  play(() => {
+    editor = signed_in("admin")
+    sample = Office { editor, ann: editor, friday: editor.send(Server.editions.open_sample()) }
+    marchetti = sample.entries().first_where(it => it.wording.heading.starts_with("MARCHETTI"))
+    mark(sample, marchetti?.id else never)
+    tab = open_plan(sample)
+    tab.resize(width, height)
+    (notes, others) = (
+      tab.bounding_boxes(css(".note")),
+      tab.bounding_boxes(css(".line, .section-head, .short-rule")),
+    )
+
+    // A note's box is a whole line high, so the space around its small letters is inside that.
+    expect notes.size == 17
+    for note in notes {
+      expect note.height > 15.0
+      inner = BoundingBox { ..note, y: note.y + 0.5, height: note.height - 1.0 }
+      expect not others.any(other => other.overlaps(inner))
+    }
   })
 }
 
