@@ -41,7 +41,8 @@ pub fn Plan.standing(self, at: Size) -> Standing {
 }
 
 // The server and the page can each be the first to find that an undo is for an earlier plan.
-pub const not_the_latest = "Another plan has been accepted since, and only the latest can be undone."
+pub const not_the_latest =
+  "Another plan has been accepted since, and only the latest can be undone."
 
 // The lists have notices' ids.
 pub type Outcome =

@@ -1,9 +1,9 @@
 // Undoing the latest plan that was accepted for an edition. This is for editors.
 import calls { Seen }
 import server/backend { Staff }
-import ../share/columns { Entry }
 import ../share/page_size { PageSize }
 import ../share/plan
+import ../share/standing { Standing }
 import ./access
 import ./desk
 import ./earlier_page { EarlierPage }
@@ -11,25 +11,77 @@ import ./state { State }
 
 // The editor names only the plan, since whatever has been done by hand since is undone with it.
 export mutation undo(staff: Staff, edit db: State, edition_id: Text, seen: Seen<Text>) {
+  claim if succeeds {
+    (old db.earlier_pages).row(edition_id) is some(saved)
+      and access.as_editor(staff, saved).plan_id == seen.value
+      and are_undone(access.as_editor(staff, saved), edition_id, staff, old db, db)
+  }
+
+  // It can't be undone twice, and no edition's size or other edition's undo changes.
+  claim if succeeds { db.earlier_pages.row(edition_id) is none }
+  claim db.earlier_pages.differs_only_at(old db.earlier_pages, edition_id)
+  claim identical(db.editions, old db.editions)
+
   size = db.open_edition(edition_id).size
   earlier = access.earlier_page(db, staff, edition_id)
     else fail calls.invalid("There's no plan to undo. The latest may have been undone already.")
   seen.check_unchanged(earlier.plan_id, message: plan.not_the_latest)
 
   entries = access.entries(db.notices, staff, edition_id)
-  check_columns(earlier, entries, size)
-  for entry in entries {
-    desk.set_standing(edit db, staff, entry.id, earlier.standing(entry))
+  standings = entries.map(entry => earlier.standing(entry))
+  check_columns(standings, size)
+  for at, entry in entries {
+    invariant desk.only_open_standings_differ(staff, old db, db)
+    invariant desk.new_cuts_save_a_line(staff, old db, db)
+    invariant every done in 0..at {
+      db.notices.row(entries[done].id) is some(saved)
+        and access.as_editor(staff, saved).standing == standings[done]
+    }
+
+    invariant every id: Text {
+      identical(db.notices.row(id), (old db.notices).row(id)) or any it in entries { it.id == id }
+    }
+
+    desk.set_standing(edit db, staff, entry.id, standings[at])
   }
 
   db.earlier_pages.remove(edition_id)
 }
 
-fn check_columns(earlier: EarlierPage, entries: [Entry], size: PageSize) {
-  needed = entries.filter_map(entry => earlier.standing(entry).place()?.column)
-  dropped = Set.of(needed.filter(column => column >= size.columns).sorted())
+fn check_columns(standings: [Standing], size: PageSize) {
+  claim succeeds == every standing in standings {
+    if standing.place() is some(place) { place.column < size.columns }
+  }
+
+  dropped = standings.filter_map(it => it.place()?.column).filter(column => column >= size.columns)
   if dropped.is_empty() { return }
 
-  names = dropped.map(column => "column {column + 1}").join(" and ")
+  names = Set.of(dropped.sorted()).map(column => "column {column + 1}").join(" and ")
   fail calls.invalid("Undoing needs {names}, which the page no longer has. Widen the page first.")
+}
+
+// Each of this edition's notices is as undoing makes it, in a column that the page has, and no
+// other notice has changed.
+spec fn are_undone(
+  earlier: EarlierPage,
+  edition_id: Text,
+  staff: Staff,
+  before: State,
+  after: State,
+) -> Bool {
+  every id: Text {
+    if before.notices.row(id) is some(was)
+        and access.as_editor(staff, was).edition_id == edition_id {
+      after.notices.row(id) is some(now)
+        and earlier.is_undone(
+          access.as_editor(staff, was).entry(id),
+          access.as_editor(staff, now).standing,
+        )
+        and if access.as_editor(staff, now).standing.place() is some(place) {
+          before.editions.row(edition_id) is some(edition) and place.column < edition.size.columns
+        }
+    } else {
+      identical(after.notices.row(id), before.notices.row(id))
+    }
+  }
 }
