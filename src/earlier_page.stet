@@ -75,12 +75,11 @@ pub spec fn EarlierPage.is_undone(self, entry: Entry, undone: Standing) -> Bool 
     undone == entry.standing
   } else if @notices.get(entry.id) is some(was) {
     is_revised = was.revision != entry.revision
+    keeps_cuts =
+      not is_revised and not entry.is_kept_whole and trims.may_be_cut(entry.wording, was.cuts)
     undone.place() == was.place
       and (undone is :approved(_, _)) == (not is_revised or entry.standing is :approved(_, _))
-      and if trims.is_worthwhile(entry.wording, was.cuts) returns saves_a_line {
-        undone.cuts()
-          == if saves_a_line and not is_revised and not entry.is_kept_whole { was.cuts } else { 0 }
-      }
+      and undone.cuts() == if keeps_cuts { was.cuts } else { 0 }
   } else {
     undone is :waiting
   }

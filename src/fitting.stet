@@ -44,10 +44,29 @@ export mutation accept(
     seen.value is :fits(shown) and are_as_planned(shown.notices, staff, old db, db)
   }
 
+  // The whole page is saved as it was, for an undo, and no other edition's undo changes.
+  claim if succeeds {
+    db.earlier_pages.row(edition_id) is some(saved)
+      and is_page_of(access.as_editor(staff, saved), edition_id, staff, old db.notices)
+      and has_no_revision(edition_id, staff, old db.notices)
+  }
+
+  claim db.earlier_pages.differs_only_at(old db.earlier_pages, edition_id)
+
+  // It changes nothing but where this edition's notices stand, and leaves out or brings back none.
+  claim identical(db.editions, old db.editions)
+    and if succeeds { db.edition(edition_id).closed_at is none }
+  claim if succeeds { desk.only_open_standings_differ(staff, old db, db) }
+  claim if succeeds {
+    seen.value is :fits(shown) and every planned in shown.notices {
+      is_to_fit(planned.version.id, edition_id, staff, old db.notices)
+    }
+  }
+
   current = outcome_now(db, staff, edition_id, ordering)
   seen.check_unchanged(current, message: "The plan has changed. Please look at it again.")
   :fits(accepted) = current else fail calls.invalid("There's no plan to accept.")
-  earlier = EarlierPage(tx.new_id(), access.entries(db.notices, staff, edition_id))
+  earlier = page_now(db.notices, staff, edition_id, tx.new_id())
   db.earlier_pages.put(edition_id, Private("", earlier))
   for at, planned in accepted.notices {
     invariant desk.only_open_standings_differ(staff, old db, db)
@@ -56,6 +75,12 @@ export mutation accept(
 
     desk.set_standing(edit db, staff, planned.version.id, accepted.standing(at))
   }
+}
+
+fn page_now(notices: Notices, staff: Staff, edition_id: Str, plan_id: Str) -> EarlierPage {
+  claim is_page_of(result, edition_id, staff, notices)
+
+  EarlierPage(plan_id, access.entries(notices, staff, edition_id))
 }
 
 fn outcome_now(db: State, staff: Staff, edition_id: Str, ordering: Ordering) -> Outcome {
@@ -67,6 +92,12 @@ fn outcome_now(db: State, staff: Staff, edition_id: Str, ordering: Ordering) -> 
   claim if succeeds and result is :fits(found) {
     found.notices.all_distinct(planned => planned.version.id)
       and every planned in found.notices { may_be_made(planned, staff, db) }
+  }
+
+  claim if succeeds and result is :fits(found) {
+    has_no_revision(edition_id, staff, db.notices) and every planned in found.notices {
+      is_to_fit(planned.version.id, edition_id, staff, db.notices)
+    }
   }
 
   size = db.open_edition(edition_id).size
@@ -90,6 +121,7 @@ fn to_fit(notices: Notices, staff: Staff, edition_id: Str, ordering: Ordering) -
   )
   claim every it in result {
     plan.is_item_of(it.item, it.entry)
+      and is_to_fit(it.entry.id, edition_id, staff, notices)
       and notices.row(it.entry.id) is some(saved)
       and it.entry == access.as_editor(staff, saved).entry(it.entry.id)
   }
@@ -97,6 +129,12 @@ fn to_fit(notices: Notices, staff: Staff, edition_id: Str, ordering: Ordering) -
   claim result.all_distinct(it => it.entry.id)
 
   plan.in_order(plan.candidates(access.entries(notices, staff, edition_id)), ordering)
+}
+
+spec fn is_to_fit(id: Text, edition_id: Str, staff: Staff, notices: Notices) -> Bool {
+  notices.row(id) is some(saved)
+    and access.as_editor(staff, saved).edition_id == edition_id
+    and access.as_editor(staff, saved).standing is not :left_out(_)
 }
 
 spec fn may_be_made(planned: Planned, staff: Staff, db: State) -> Bool {
@@ -119,4 +157,22 @@ spec fn are_as_planned(shown: [Planned], staff: Staff, before: State, after: Sta
       identical(after.notices.row(id), before.notices.row(id))
         or any planned in shown { planned.version.id == id }
     }
+}
+
+spec fn is_page_of(earlier: EarlierPage, edition_id: Str, staff: Staff, notices: Notices) -> Bool {
+  every id: Text {
+    if notices.row(id) is some(saved) and access.as_editor(staff, saved).edition_id == edition_id {
+      earlier.holds(access.as_editor(staff, saved).entry(id))
+    } else {
+      not earlier.notices.has(id)
+    }
+  }
+}
+
+spec fn has_no_revision(edition_id: Str, staff: Staff, notices: Notices) -> Bool {
+  every id: Text {
+    if notices.row(id) is some(saved) and access.as_editor(staff, saved).edition_id == edition_id {
+      access.as_editor(staff, saved).standing is not :revised(_)
+    }
+  }
 }

@@ -1,12 +1,16 @@
 // Undoing the latest plan that was accepted for an edition. This is for editors.
 import calls { Seen }
-import server/backend { Staff }
+import server/backend { Staff, Tx }
+import ../share/ordering { Ordering }
 import ../share/page_size { PageSize }
 import ../share/plan
+import ../share/plan { Outcome }
 import ../share/standing { Standing }
+import ../share/trims
 import ./access
 import ./desk
 import ./earlier_page { EarlierPage }
+import ./fitting
 import ./state { State }
 
 // The editor names only the plan, since whatever has been done by hand since is undone with it.
@@ -17,7 +21,13 @@ export mutation undo(staff: Staff, edit db: State, edition_id: Text, seen: Seen<
       and are_undone(access.as_editor(staff, saved), edition_id, staff, old db, db)
   }
 
-  // It can't be undone twice, and no edition's size or other edition's undo changes.
+  // No notice's words, version or mark changes.
+  claim if succeeds { desk.only_open_standings_differ(staff, old db, db) }
+
+  // It's only refused after closing, for a plan that isn't the one to undo, or for a column.
+  claim if is_allowed(edition_id, seen.value, staff, old db) { succeeds }
+
+  // It can't be undone twice, and no size changes, and nor does another edition's undo.
   claim if succeeds { db.earlier_pages.row(edition_id) is none }
   claim db.earlier_pages.differs_only_at(old db.earlier_pages, edition_id)
   claim identical(db.editions, old db.editions)
@@ -82,6 +92,67 @@ spec fn are_undone(
         }
     } else {
       identical(after.notices.row(id), before.notices.row(id))
+    }
+  }
+}
+
+spec fn is_allowed(edition_id: Text, plan_id: Text, staff: Staff, db: State) -> Bool {
+  db.editions.row(edition_id) is some(edition)
+    and edition.closed_at is none
+    and db.earlier_pages.row(edition_id) is some(saved)
+    and access.as_editor(staff, saved).plan_id == plan_id
+    and every id, was in access.as_editor(staff, saved).notices {
+      if db.notices.row(id) is some(stored)
+          and access.as_editor(staff, stored).standing is not :left_out(_) {
+        was.place.column < edition.size.columns
+      }
+    }
+}
+
+// Undoing straight after accepting works, and leaves every notice as it was. Nothing calls this.
+pub fn undo_reverses_accepting(
+  staff: Staff,
+  edit db: State,
+  edit tx: Tx,
+  edition_id: Text,
+  ordering: Ordering,
+  seen: Seen<Outcome>,
+) -> ProofOnly<Bool> fails nothing {
+  claim if is_sound(edition_id, staff, old db) { result }
+
+  spec before = db
+  fitting.accept(staff, edit db, edit tx, edition_id, ordering, seen) catch _ {
+    return proof_only(true)
+  }
+
+  earlier = access.earlier_page(db, staff, edition_id) else return proof_only(false)
+  prove if is_sound(edition_id, staff, before) {
+    is_allowed(edition_id, earlier.plan_id, staff, db)
+  }
+
+  undo(staff, edit db, edition_id, Seen.of(earlier.plan_id)) catch _ { return proof_only(false) }
+  prove if is_sound(edition_id, staff, before) {
+    every id: Text {
+      if before.notices.row(id) is some(was) {
+        db.notices.row(id) is some(now)
+          and access.as_editor(staff, now).standing == access.as_editor(staff, was).standing
+      }
+    }
+  }
+
+  proof_only(every id: Text { db.notices.row(id) == before.notices.row(id) })
+}
+
+// Each notice on the page is in a column that the page has, and its cuts save a line.
+spec fn is_sound(edition_id: Text, staff: Staff, db: State) -> Bool {
+  every id: Text {
+    if db.notices.row(id) is some(stored) {
+      notice = access.as_editor(staff, stored)
+      if notice.edition_id == edition_id and notice.standing is :approved(place, cuts) {
+        db.editions.row(edition_id) is some(edition)
+          and place.column < edition.size.columns
+          and trims.may_be_cut(notice.wording, cuts)
+      }
     }
   }
 }
