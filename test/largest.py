@@ -1,6 +1,7 @@
 #!/usr/bin/env python3
 """Fits and closes the largest page, full of the longest notices, on the built server. It does that
-once by hand, and once by a plan for 150 notices, which has to come within two seconds."""
+once by hand, and once by a plan for 150 notices, which has to come within two seconds. It
+undoes a plan for those too."""
 import datetime
 import http.cookiejar
 import json
@@ -125,6 +126,20 @@ def slowest_wording(number):
     return {"section": "deaths", "heading": heading, "text": text, "offers": offers}
 
 
+def accept_and_undo(edition):
+    """An undo sets each notice that it cuts, so the slowest returns to a page that's heavily cut."""
+    before = call("desk/desk", id=edition)
+    plan = call("fitting/plans", edition_id=edition)["as_arranged"]
+    call("fitting/accept", edition_id=edition, ordering="as_arranged", seen=plan)
+    planned = call("desk/desk", id=edition)
+    assert planned["entries"] != before["entries"]
+
+    began = time.monotonic()
+    call("undoing/undo", edition_id=edition, seen=planned["plan_to_undo"])
+    print(f"Undoing took {time.monotonic() - began:.1f} s.")
+    assert call("desk/desk", id=edition) == before
+
+
 def plan_and_close():
     day = datetime.date.today() + datetime.timedelta(days=14)
     edition = call("editions/open", date=str(day), size={"columns": 5, "depth": 200})
@@ -138,6 +153,12 @@ def plan_and_close():
     seconds = min(timeit.repeat(lambda: call("fitting/plans", edition_id=edition), number=1, repeat=3))
     print(f"Both plans for 150 notices took {seconds:.1f} s.")
     assert seconds < 2
+
+    for at, entry in enumerate(call("desk/desk", id=edition)["entries"]):
+        version = {"id": entry["id"], "revision": 1, "stage": "waiting"}
+        call("desk/place", seen=version, column=at % 5, before=None)
+        call("cuts/choose", seen={**version, "stage": "on_page"}, cuts=PASSAGES)
+    accept_and_undo(edition)
 
     plan = call("fitting/plans", edition_id=edition)["a_to_z"]
     call("fitting/accept", edition_id=edition, ordering="a_to_z", seen=plan)
