@@ -1,6 +1,6 @@
 # Notices Cut to Fit
 
-Readers send family notices to a weekly paper, and mark which passages could go and in what order. The editor arranges them in fixed columns, sees how far each column runs over, accepts the smallest cuts that fit, and closes the edition. Or they fit the whole page at once. Each sender is emailed what's printed. NOTES.md has the rules.
+Readers send family notices to a weekly paper, and mark which passages could go and in what order. The editor arranges them in fixed columns, sees how far each column runs over, accepts the smallest cuts that fit, and closes the edition. Or they fit the whole page at once, and can undo that. Each sender is emailed what's printed. NOTES.md has the rules.
 
     ADMIN_EMAIL=you@example.com ADMIN_PASSWORD=a-long-password stet run --watch
 
@@ -10,6 +10,8 @@ It needs Node 22.15 or later. `stet test --scripts` runs the tests, and `stet pr
 
 ## Fitting the page
 **Fit the page**, on an open edition's desk, chooses column breaks and cuts together, so that the fewest words are lost. Click a notice there or on the desk to mark it **Keep whole**. A plan draws each notice in full, with its cuts struck through, so the figure beside it says how many lines it would really take.
+
+Once a plan has been accepted, **Undo the plan** on the desk puts the page back as it was just before. A notice that has since been revised or marked **Keep whole** returns to its place with all its words.
 
 "A to Z" compares headings word by word, and only spaces part words. So SMITH-JONES is one word, which comes after SMITHERS.
 - Symbols and emoji are ignored, as punctuation is, and that includes `&`. A heading with nothing else comes first.
@@ -44,6 +46,7 @@ The proofs take the word of Stet's store and libraries, and say nothing of a cal
 - Only its sender can write, reword or withdraw a notice, and its contact details are deleted with it.
 - Only an editor can approve, place, cut or leave out a notice, or change an edition.
 - Only an editor can mark a notice "Keep whole" or lift the mark. A new notice has none, and rewording doesn't change it.
+- Only an editor can save or use up the page from before a plan, and none is kept for an edition that's closed or removed.
 - A reader can't send a notice to a sample.
 - No notice is left without its edition, so an edition isn't removed while it has someone else's. A new release also tests the saved rows for that as it starts.
 - A new or reworded notice has no cuts, and awaits review. Rewording raises its version's number, which never goes down.
@@ -75,8 +78,14 @@ The proofs take the word of Stet's store and libraries, and say nothing of a cal
 - Its cuts are permitted ones, and none is of a notice that's kept whole. Every column fits, and no other breaks and permitted cuts for that order lose fewer words. An order is only said not to fit if no breaks and cuts would.
 - Those rest on a notice's lines and lost words, and counting them is only tested. So is that the desk adds up a column as the plan did, and so are the two orders, the ties, the least depth and the notices to leave out.
 
+**Undoing a plan**
+- Undoing straight after accepting succeeds, and leaves every notice just as it was. That's given that each notice on the page was in one of its columns, and that its cuts save a line as type is now set. That placing and resizing keep notices within the columns is only tested.
+- An undo only succeeds if it names the plan that's saved as the latest, and there's then none to undo. That each accepted plan gets a new id is only tested, and so is that the desk names the one that it was showing.
+- Each notice then stands as NOTES.md says, and none is in a column that the page lacks. No revised or marked notice is cut, and no revision is approved by it. No words, marks or sizes change, and nor does another edition's notice or undo.
+- An editor's undo of an open edition's latest plan is only refused for a dropped column. That a refusal saves nothing rests on the store, and is tested. What a refusal says, and that nobody is mailed, are only tested.
+
 **Privacy**
-- Notices, contact details and clippings can only be opened for their sender, in an editor's call, by the server's own rules and indexes, or to save a closed edition. A saved proof has no sender. The compiler checks that no query has another way in.
+- Notices, contact details and clippings can only be opened for their sender, in an editor's call, by the server's own rules and indexes, or to save a closed edition. A saved proof has no sender, and nor has the page from before a plan. The compiler checks that no query has another way in.
 - A reader's choice of editions has no sample. That it has the real ones, and that a sample is refused in the same words as an edition that doesn't exist, are only tested.
 - A reader's list has only their own notices. Asking for any one notice gets the same reply or refusal whether or not someone else's exists, and whatever it says or has become.
 - A sender's own notice is sent to them the same whether or not it's marked "Keep whole". That the proof, the text and their mail say nothing of the mark is only tested.
@@ -87,8 +96,9 @@ The proofs take the word of Stet's store and libraries, and say nothing of a cal
 - A draft's marks, in its text and on the sheet, are tested after drawn revisions and decisions. That the sheet's mark moves no line is measured in Chromium, on screen and for print.
 - The routes are tried for whether a reader can tell that another's notice exists, what it says, where it is, or how it's cut. The last two are tried after closing as well, with the routes that still work then. Setting a password from a mailed link isn't tried, and nor is laying out a page that has notices. How long a reply takes isn't compared.
 - The proposal is compared with every permitted choice of cuts, in drawn columns of up to four notices. Those have cuts already accepted, and some have room to put words back.
-- A plan's ties, the least depth and the notices to leave out are compared with every way of fitting drawn pages of up to six or seven notices. test/largest.py fails if the plans for 150 of the longest notices, on the largest page, take two seconds.
-- A search sends generated requests, and fails if one breaks a rule. It gets a change saved by every mutation but two: closing, which it only reaches by chance, and setting a password from a mailed link.
+- A plan's ties, the least depth and the notices to leave out are compared with every way of fitting drawn pages of up to six or seven notices. test/largest.py fails if the plans for 150 of the longest notices, on the largest page, take two seconds. It undoes a plan for those too.
+- A search sends generated requests, and fails if one breaks a rule. It only closes an edition by chance, and it can't set a password from a mailed link.
+- So src/drawn_weeks.tests takes an edition through generated requests, some from screens that are out of date, and fails unless it ends closed. It checks that none breaks a rule, that a refusal changes nothing, that closing works just when the page is ready, and that each undo matches a plain model. It then sends each kind of request again, and all have to be refused.
 - Which punctuation a cut leaves is tested, on drawn notices, clicks and orders. So is that the form sends what its preview showed.
 - That marks stay on their own words while the text is edited is tested on drawn edits. So is that a draft keeps every field through reloads.
 - Screens that are out of date, races, restarts, lost replies and the mail are tested. A letter that the relay has begun to take can't be called back, so it could still arrive after a newer one.
@@ -96,7 +106,7 @@ The proofs take the word of Stet's store and libraries, and say nothing of a cal
 
 ## Where things are
 - share/ is the typesetting and fitting, which the server and the page both run. Read words, wording, punctuation, typeset, columns, trims and proposal, in that order. For a whole page, go on to ordering, layouts, shortfall and plan.
-- src/ is the server. state.stet and rules.stet have the data and its rules, access.stet says who sees what, and privacy.stet proves some of that. A reader calls notices.stet, and an editor calls editions, desk, cuts, fitting and closing. printed.stet sets the page that closing saves.
+- src/ is the server. state.stet and rules.stet have the data and its rules, access.stet says who sees what, and privacy.stet proves some of that. A reader calls notices.stet, and an editor calls editions, desk, cuts, fitting, undoing and closing. earlier_page.stet has the page that accepting a plan saves, and printed.stet sets the one that closing saves.
 - site/ is the page, which starts in site/src/app.stet.
 
 The page uses Stet's look, extra/sortable, extra/data_table, dialogs, tabs and icons. We left extra/diff_view, because a cut has to be shown inside the column's own lines, which it would reflow. We left widgets/tabs for the buttons that preview each cut, since they change one figure and have no panels, and widgets/toasts, since each result shows where it happens.
