@@ -1,0 +1,38 @@
+# Reviews
+
+## 2027-01-09, at b4a588f
+This found three small bugs, and none in undoing, closing or privacy. A slash begins a new paragraph, and a passage in brackets is offered by clicking its first and last words. All are Deaths.
+
+### Bugs, worst first
+**1. A dash inside a passage counts as a word, so the wrong family is cut.**
+- Input: one column of 10 lines, which is 1 over. It has "DAY, Meg", with "Died on Monday. / [Wife – Mum – Nan – friend]. / At rest.", and "BELL, Bo", with "Died on Monday. / [He will be much missed]. / At rest."
+- Right: cut DAY, which loses 4 words. Rule 13 of NOTES.md asks for the fewest, and README.md counts a dash as punctuation.
+- Seen: the column's proposal and the plan both cut BELL, by 5 words. DAY's sheet says "Without passage 1 (7 words)".
+
+**2. Some Latin letters are given an emoji's room, so words are cut from a column that fits.**
+- Input: one column of 10 lines. It has "ABEL, Ann", with "Died on Monday. / Funeral on Friday. / [She was loved by us all].", and "POP, Ion", with "Ștefan Țurcanu, soț și tată, și bunic. / At rest."
+- Right: "Fits exactly", as the desk says when the same words are typed with ş and ţ. NOTES.md gives that room only to characters outside the Latin alphabets, and ș and ț are Romanian's own letters.
+- Seen: "bunic." goes to a second line, though the first has room for it. The column is "1 line over", and the proposal cuts 6 words from ABEL.
+- Vietnamese is set short too ("Nguyễn Thị Hương, người mẹ yêu quý."), and so is "Renée" if its accent is a character of its own.
+
+**3. A sentence that ends in "…" loses its closing mark to a cut.**
+- Input: "We miss you, [dear Nan…] Funeral on Friday."
+- Right: "We miss you… Funeral on Friday.", as when it's typed with three periods. NOTES.md says that a sentence keeps its closing mark as long as it keeps a word.
+- Seen: "We miss you, Funeral on Friday." If "Funeral" begins a new paragraph, the first ends "We miss you", with no mark.
+- Likewise "Gone too soon… [Funeral on Friday]." gives "Gone too soon.", with the period of the sentence that has gone. The sender's preview does show all of these.
+
+### For the owner to decide
+README.md or NOTES.md names each of these gaps. Each was tried, and could hurt someone.
+1. **Accepting the same plan twice loses the hand-made page for good.** NOTES.md asks about two editors, but one is enough. On the ticket's "My page", accept "A to Z", press the browser's Back, and accept again. Or lose the reply, reload the plan and accept. Undoing then gives the plan again, with no warning and no further undo. The plan's screen doesn't say that it's already in place. Should accepting a plan that changes nothing keep the earlier undo?
+2. **A Greek or Cyrillic name of 13 letters or more is broken in two on the proof,** with no hyphen, though it takes under half the column. "Κωνσταντινίδης" is set as "Κωνσταντινίδ" and "ης", and "Александровны" as "Александровн" and "ы". NOTES.md only warns of short lines. Should these alphabets get real widths?
+3. **A cut can print a stray period or an unclosed quotation, and the editor can't mend it.** "Funeral [at 2 p.m]. on Friday." gives "Funeral. on Friday.", and "She said “Sleep well, [Nan”]. Amen." gives "She said “Sleep well. Amen." A sender only sees that if they preview the cut. Should the form warn them?
+4. **Only the editor who loaded a sample can remove it.** Once they're disabled, an admin is told that other people have sent notices for it, and it stays in the list. Should any editor be able to remove a sample's invented notices?
+
+### Tried, and found right
+- **Plans and undoing, on the built server.** 250 drawn pages matched a separate search of every layout, for ties, the least depth and the notices to leave out. Each of the 177 that fitted was accepted, and then got three undos and a reader's at once. Just one worked, and the desk was as before.
+- **Strangers, races and restarts.** Calls by a visitor, another reader and a demoted editor, and an editor's on an admin's account. A withdrawal against closing, 60 times. An undo after the server was killed.
+- **Screens.** A double click, and lost, late and repeated requests, on "Accept this plan". Two plans and then an undo, a revision from two devices, and a draft beside a copy or after its edition closed. In Chromium, typing and undoing around marks, and dragging a notice.
+- **Text.** About 50 odd cuts, 30 odd headings from A to Z, and control characters, markup and a 1,500-letter word on the proof and through a mail relay.
+- **Size.** With 150 of the longest notices, the plans took 0.3 s, and no screen took 2 s. Closing an edition of 150 sent each letter once.
+
+Not tried: restoring a backup, data from an earlier release, and a real phone or printer.
