@@ -40,55 +40,64 @@ Closing saves the proof's lines, dividers and order, and a private clipping of e
 Any other change that shows only in a notice which wasn't drawn would get past them. Once an edition has been saved, it no longer depends on them.
 
 ## What's proved
-The proofs take the word of Stet's store and libraries, and say nothing of a call that panics.
+The proofs take the word of Stet's store and libraries, and say nothing of a call that panics. They stop at the same places throughout, and these are only tested:
+- **Screens, the downloaded text and mail.** That includes turning a sender's clicks into passages, and sending back the version or plan that was on the screen.
+- **Counting.** "Fits", "saves a line" and "fewest words" go by the program's own count of lines, dividers and words. So a wrong count can cut the wrong notice, and REVIEWS.md has two cases of that.
+- **That a proper request works.** Except for an undo, the proofs would allow the server to refuse it.
+- **Who is an editor,** since it isn't proved that only an admin can give that role.
 
-**For every mutation,** including any that's added later. These are about changes, so they don't vouch for rows that an earlier release saved.
+**Every change to the data,** including any kind that's added later. These don't vouch for what an earlier release saved.
 - Only its sender can write, reword or withdraw a notice, and its contact details are deleted with it.
 - Only an editor can approve, place, cut or leave out a notice, or change an edition.
 - Only an editor can mark a notice "Keep whole" or lift the mark. A new notice has none, and rewording doesn't change it.
-- Only an editor can save or use up the page from before a plan, and none is kept for an edition that's closed or removed.
+- Only an editor can save or use up an edition's undo, and a closed or removed edition has none.
 - A reader can't send a notice to a sample.
-- No notice is left without its edition, so an edition isn't removed while it has someone else's. A new release also tests the saved rows for that as it starts.
+- No notice is left without its edition, so an edition isn't removed while it has someone else's. A new release also checks the saved data for that as it starts.
 - A new or reworded notice has no cuts, and awaits review. Rewording raises its version's number, which never goes down.
 - No cuts are made unless they leave fewer lines than any smaller number of cuts would.
-- An edition closes only when every column fits, and each of its notices is left out, or approved and on the page. Where lines break and how a column's are added up, on which this and the last rest, are only tested.
-- After closing, an edition's saved notices, contact details and layout don't change, and it gets no new notices.
+- An edition closes only when every column fits, and each of its notices is left out, or approved and on the page.
+- After closing, an edition's notices, contact details and layout don't change, and it gets no new notices.
 - Closing saves the proof and each notice's lines just as they're set at that moment, and those are never changed or removed.
 
-**The proof that the server sends.** What the page draws from it, and the text that's downloaded, are only tested.
-- In a draft, and in what's saved at closing, each column has just the edition's notices that are placed in it, once each, with their own section, heading and cuts. So none that's waiting or left out is there. Just those that aren't approved are flagged. Their order and their dividers are only tested.
-- Once a proof has been saved, that's what is sent, and a sender is sent their saved lines.
-- A draft lists no obstacle to closing exactly when the edition is ready, as above. It then has every approved notice, and no others.
-- It's the same, and so is a refusal, whatever anyone's saved contact details are. A phone number that a sender types in the notice itself is printed.
+**The page proof**
+- In a draft and at closing, each column has just the notices that are placed in it, once each, with their own section, heading and cuts. Just those that aren't approved are flagged. Their order is only tested.
+- Once a proof has been saved, that's the one that editors get, and each sender gets their saved lines.
+- A draft lists no obstacle to closing exactly when every column fits and every notice has been reviewed. It then has every approved notice, and no others.
+- Saved contact details make no difference to the proof. A phone number that a sender types in the notice itself is printed.
 
 **A notice's words**
-- Its lines on the proof hold its sender's words, in order, less the first so many of the passages that they offered. Any punctuation there is the sender's own, in its order.
-- Splitting a text and joining it up again gives back its words as they were typed, with one space between them and a line to each paragraph. A word is only ever parted from its punctuation. That Stet's library finds the words by their white space is only tested.
-- Unless a passage that has gone was marked by its words, a notice loses just what its cut passages hold. That covers every notice that was sent before punctuation was tidied.
-- Otherwise a mark only goes if it's in a cut passage, or next to one in the same paragraph with no word between. One in a passage whose punctuation was clicked goes no sooner than that passage, and does go with it, unless the notice is tidied by the first rules (`by_words`). Which of the marks at a cut stay is only tested, and so is telling a word from a mark.
+- The proof has its sender's words, in order, less the first so many of the passages that they offered. Any punctuation there is the sender's own, in its order. Telling a word from punctuation is only tested.
+- An uncut notice reads as it was typed, less extra spaces and blank lines. A cut never takes half a word. Finding the spaces between words is only tested.
+- Cuts take just what their passages hold, unless one of those was marked by clicking only words. That covers every notice that was sent before punctuation was tidied.
+- Tidying only takes punctuation that's in a cut passage, or next to one in the same paragraph. Which of that stays is only tested.
+- If a sender clicked a passage's punctuation, that goes no sooner than the passage. It does go then, except in notices from the first release that tidied.
 
 **Cuts and decisions**
-- A proposal has only cuts that save a line. It only cuts more if the column runs over, and otherwise only puts words back.
-- Of the choices that it's given, the search picks ones that fit and lose the fewest words, and finds none only if none fit. That it's given all of them, and counting their words, are only tested.
-- A proposal never cuts a notice that's kept whole. Such a notice is set with all its words, given that it has no cuts, which is checked whenever one is saved. Marking a notice restores its words, and lifting the mark cuts nothing. Neither moves or approves it.
-- Placing a notice, taking it off, leaving it out, approving a revision, choosing cuts and marking only succeed for the version that the editor names, and if it's still waiting, on the page or left out as they saw it. They change no other notice. That a proposal or a first layout is refused once it's out of date is only tested, and so is that the page names the version that it shows.
+- A column's proposal has only cuts that save a line. It only cuts more if the column runs over, and otherwise only puts words back.
+- That a proposal fits with the fewest words lost is only tested. The search inside it is proved to find such cuts if there are any, but not the code that feeds it or uses its answer.
+- A proposal never cuts a notice that's kept whole, and such a notice is set with all its words. That it has no cuts is checked whenever it's saved.
+- Marking a notice "Keep whole" restores its words, and lifting the mark cuts nothing. Neither moves or approves it.
+- A decision on one notice changes no other. It's refused if that notice has been revised since the editor saw it, or is no longer waiting, on the page or left out as it was then.
+- That an out-of-date proposal or first layout is refused is only tested.
 
 **A plan for the whole page**
-- A plan is only accepted if the one that the editor sends is a plan for the edition as it then stands. It has each notice that isn't left out, once, at its present version, and no revision on the page is unapproved. Each notice then gets the column, position and cuts that it showed, and no other notice changes. That the page draws the plan that it sends is only tested.
-- Its cuts are permitted ones, and none is of a notice that's kept whole. Every column fits, and no other breaks and permitted cuts for that order lose fewer words. An order is only said not to fit if no breaks and cuts would.
-- Those rest on a notice's lines and lost words, and counting them is only tested. So is that the desk adds up a column as the plan did, and so are the two orders, the ties, the least depth and the notices to leave out.
+- An accepted plan is for the edition as it then stands. It has each notice that isn't left out, once, at its present version, and no revision on the page is unapproved.
+- Each notice gets the column, position and cuts that the plan gave it, and no other notice changes.
+- Its cuts are permitted ones, and none is of a notice that's kept whole. Every column fits, and no other breaks and permitted cuts for that order lose fewer words.
+- The search finds a plan whenever the notices can fit. That "Fit the page" shows that search's answer is only tested. So are the two orders, the ties, the least depth, the notices to leave out, and that the desk adds up a column as the plan did.
 
 **Undoing a plan**
-- Undoing straight after accepting succeeds, and leaves every notice just as it was. That's given that each notice on the page was in one of its columns, and that its cuts save a line as type is now set. That placing and resizing keep notices within the columns is only tested.
-- An undo only succeeds if it names the plan that's saved as the latest, and there's then none to undo. That each accepted plan gets a new id is only tested, and so is that the desk names the one that it was showing.
-- Each notice then stands as NOTES.md says, and none is in a column that the page lacks. No revised or marked notice is cut, and no revision is approved by it. No words, marks or sizes change, and nor does another edition's notice or undo.
-- An editor's undo of an open edition's latest plan is only refused for a dropped column. That a refusal saves nothing rests on the store, and is tested. What a refusal says, and that nobody is mailed, are only tested.
+- Undoing straight after accepting works, and leaves every notice just as it was. That assumes that the page's cuts still save a line, and that its notices were in columns that it has. That placing and resizing keep them there is only tested.
+- Accepting saves the page as it was, and a later undo restores that page as NOTES.md says. That nothing alters the saved page in between is only tested.
+- An undo cuts no notice that has since been revised or marked "Keep whole", approves no revision, and uses no dropped column. It changes no words, marks or sizes, and no other edition's notices or undo.
+- Only the latest plan can be undone, and only once. That each accepted plan gets an id of its own is only tested.
+- An editor's undo of an open edition's latest plan is only refused for a dropped column. What a refusal says, that it saves nothing, and that nobody is mailed are only tested.
 
 **Privacy**
-- Notices, contact details and clippings can only be opened for their sender, in an editor's call, by the server's own rules and indexes, or to save a closed edition. A saved proof has no sender, and nor has the page from before a plan. The compiler checks that no query has another way in.
-- A reader's choice of editions has no sample. That it has the real ones, and that a sample is refused in the same words as an edition that doesn't exist, are only tested.
-- A reader's list has only their own notices. Asking for any one notice gets the same reply or refusal whether or not someone else's exists, and whatever it says or has become.
-- A sender's own notice is sent to them the same whether or not it's marked "Keep whole". That the proof, the text and their mail say nothing of the mark is only tested.
+- Only its sender and the editors can read a notice, its contact details or its printed lines. Only editors can read a saved proof, or the page from before a plan. The compiler checks that the only other ways in are the server's own rules and indexes, and saving a closed edition.
+- A reader's choice of editions has no sample. That a sample is refused in the same words as an edition that doesn't exist is only tested.
+- A reader's list has only their own notices. Asking for one notice gets the same answer whether or not someone else's exists, and whatever that says or has become.
+- A sender who opens their notice gets the same answer whether or not it's marked "Keep whole", though they can see that its cuts have gone. That their list and the proof say nothing of the mark is only tested.
 
 ## What's only checked or tested
 - The server checks every change, and refuses one that alters someone else's contact details, or a reader's that sets someone else's name.
