@@ -148,6 +148,29 @@ test "the proof, its text, the sender's screen and their email all leave that pa
   })
 }
 
+const wife = "Loving wife of Al,\nand a friend to all.\nFuneral on Friday."
+
+test "a sentence of two lines has its period in the preview, on the final proof and in the email" {
+  play(() => {
+    office = Office(PageSize { columns: 1, depth: 10 })
+    form = marked_form(office, wife, ["and a friend to all"])
+    form.click("After 1 cut")
+    printed: List<Text> = ["Loving wife of Al.", "Funeral on Friday."]
+    expect lines_in(form, "aside") == printed
+
+    _ = send_and_place(office, form)
+    bell = offering("BELL, Bo", "Died on Monday.\nFuneral on Friday.\nAt rest.", [])
+    _ = Office { ..office, ann: office.editor }.placed(bell, 0)
+    desk = open_desk(office)
+    expect fits(desk) == ["1 line over"]
+    desk.click("Accept the cuts in column 1")
+    since = checkpoint()
+    close_edition(office)
+    expect lines_in(open_proof(office), ".page-column")[..2] == printed
+    expect letter_to("ann", since).contains("DAY, Meg\n{printed.join("\n")}\n\n")
+  })
+}
+
 const plough =
   "Funeral at noon. Afterwards at the Plough, Tolley, where all are welcome. No flowers."
 

@@ -177,6 +177,17 @@ test "no comma is left at the end of a paragraph, unless it was written there" {
     == cut(text, ["Bo", "Cy\nDi"])
 }
 
+test "a sentence that's typed over several lines keeps its period, and its line breaks" {
+  verse = "We think of you in silence,\nWe often speak your name"
+  rest = "All we have are memories,\nAnd your picture in a frame"
+  expect cut("{verse},\n{rest}.", [rest]) == "{verse}."
+  expect cut("Funeral on Friday, at\nnoon.\nAll welcome.", ["at\nnoon"])
+    == "Funeral on Friday.\nAll welcome."
+  expect cut("Mother of Ann,\nNan to Bo,\nand a friend to all.", ["Nan to Bo"])
+    == "Mother of Ann,\nand a friend to all."
+  expect cut("Love from Ann\nFuneral on Friday.", ["Funeral on Friday"]) == "Love from Ann"
+}
+
 test "a quotation's own punctuation is treated as any other" {
   nan = "She said “Sleep well, Nan.” Always remembered."
   expect cut(nan, ["Nan.”"]) == "She said “Sleep well.” Always remembered."
