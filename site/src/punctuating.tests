@@ -20,6 +20,10 @@ table After   | typed: Str | closing: Str {
   bracket     | "!) "      | "!"
   paragraph   | ".\n"      | "."
   bare_line   | "\n"       | ""
+  comma_line  | ",\n"      | ""
+  colon_line  | ":\n"      | ""
+  spaced_line | " ;\n"     | ""
+  dash_line   | " –\n"     | ""
 }
 
 // A word that's offered either begins a passage, or joins that of the word before it.
@@ -46,8 +50,27 @@ fn name(notice: [Word], at: Int) -> Text {
   "{initial.text}{at}w"
 }
 
+// Whether a line ends after this word, and its sentence carries on past that.
+fn is_carried_on(notice: [Word], at: Int) -> Bool {
+  match notice[at].after {
+    :comma_line | :colon_line | :spaced_line => true
+    :bare_line => notice.get(at + 1)?.initial == :small
+    else => false
+  }
+}
+
+// Gives what's typed after a word, or would be if each sentence were on one line.
+fn on_one_line(notice: [Word], at: Int) -> Text {
+  after = notice[at].after.typed
+  if is_carried_on(notice, at) { after.replace("\n", " ") } else { after }
+}
+
 fn typed(notice: [Word]) -> Text {
   List.filled_by(notice.size, at => name(notice, at) + notice[at].after.typed).join("").trim()
+}
+
+fn typed_on_one_line(notice: [Word]) -> Text {
+  List.filled_by(notice.size, at => name(notice, at) + on_one_line(notice, at)).join("").trim()
 }
 
 fn spans_in(notice: [Word]) -> List<Span> {
@@ -64,8 +87,7 @@ fn spans_in(notice: [Word]) -> List<Span> {
 }
 
 // Clicks the ends of the `marked` spans in turn, and then puts those that are `offered` in order.
-fn wording_of(notice: [Word], marked: [Span], offered: [Span]) -> Wording {
-  text = typed(notice)
+fn wording_of(notice: [Word], text: Text, marked: [Span], offered: [Span]) -> Wording {
   tokens = words.split(text)
   var offers = List<Passage>()
   for span in marked {
@@ -97,10 +119,11 @@ fn expect_punctuated(notice: [Word], kept: [Int], printed: Str) {
 
     next = kept.get(i + 1) else notice.size
     written = notice[at..next].map(word => word.after)
-    paragraph_end = written.find_where(it => it.typed.has('\n'))
+    unbroken = List.filled_by(written.size, offset => on_one_line(notice, at + offset))
+    paragraph_end = unbroken.find_where(it => it.has('\n'))
     in_paragraph = written[..(paragraph_end else written.size - 1) + 1]
     is_last = next == notice.size
-    expect between.has('\n') == (paragraph_end is not none and not is_last)
+    expect between.has('\n') == (written.any(it => it.typed.has('\n')) and not is_last)
     expect between.cut('\n').1 is none | some("")
 
     if written.size == 1 {
@@ -126,14 +149,17 @@ test "after any cuts, a sentence has its closing mark if it has a word, and no m
   spans = spans_in(notice)
   offered = spans.filter(it => not notice[it.first].is_kept).sorted_by(it => notice[it.first].goes)
   marked = spans.sorted_by(it => notice[it.first].marked)
-  wording = wording_of(notice, marked, offered)
-  in_order = wording_of(notice, offered, offered)
+  wording = wording_of(notice, typed(notice), marked, offered)
+  in_order = wording_of(notice, typed(notice), offered, offered)
+  unbroken = wording_of(notice, typed_on_one_line(notice), marked, offered)
   for cuts in 0..=offered.size {
     kept = List
       .filled_by(notice.size, at => Int(at))
       .filter(at => not offered[..cuts].any(span => span.first <= at <= span.last))
     expect_punctuated(notice, kept, wording.text_after(cuts))
     expect wording.text_after(cuts) == in_order.text_after(cuts)
+    expect wording.text_after(cuts).replace("\n", " ")
+      == unbroken.text_after(cuts).replace("\n", " ")
   }
 }
 
