@@ -28,7 +28,8 @@
 **Writing**
 - A notice has one of seven sections, a heading of up to 80 characters and a text of up to 1,500. It can offer up to 12 passages.
 - A passage is whole words, with any punctuation that's marked with them. Passages can't overlap, the heading is never cut, and at least one word has to stay.
-- Cutting a passage that was marked by its words tidies the punctuation there, whatever else has gone. A sentence keeps its closing mark as long as it keeps a word, even if that mark was inside a passage. No mark is left at the start of a sentence or paragraph, or against another, and no comma is left to end a paragraph. Of two commas or the like, the later one stays. No capital changes, and nothing is added.
+- Cutting a passage that was marked by its words tidies the punctuation there, whatever else has gone. A sentence keeps its closing mark as long as it keeps a word, even if that mark was inside a passage. No mark is left at the start of a sentence or paragraph, or against another, and no comma is left to end a paragraph, unless its sentence carries on. Of two commas or the like, the later one stays. No capital changes, and nothing is added.
+- A sentence that's typed over several lines is tidied as if it were on one, and keeps its line breaks. README.md says when a sentence carries on past a line. A mark that has lost all the words before it on its line goes up to its sentence's last word.
 - If the sender clicked punctuation at either end of a passage, all that it holds goes when it's cut, and no sooner.
 - A notice that was sent before punctuation was tidied, or under earlier rules for that, reads as it did until its sender revises it. A revision or a copy of it is tidied by today's, as the form shows. If its clicks weren't recorded, its punctuation then counts as clicked only where clicking words couldn't have marked it.
 - A change to the section, the heading, the words, the passages or their order is a revision. So is one to the spaces between words. A new phone number isn't.

@@ -29,11 +29,17 @@ The text can't always show whether a period ends a sentence. **Every period is t
 
 An exclamation or question mark always ends a sentence, unless a closing quotation mark or bracket and then a small letter follow it, as in "We said “Sleep well!” to her."
 
+**A sentence carries on past a line that ends in a comma, semicolon or colon, or that ends with no mark before a small letter.** Quotation marks and brackets at the break are looked past. Such a sentence is tidied as if it were on one line, and keeps its line breaks. This has limits too, which the preview shows. A slash here begins a new line:
+- No mark before a capital or a digit ends the sentence. Cutting "Al and Bo" from "Loving wife of / Al and Bo." gives "Loving wife of", with no period.
+- So does a dash, "…" or an abbreviation's period. Cutting "and a friend" from "Loving wife – / and a friend." gives "Loving wife –".
+- A comma joins lines that were meant to be apart. Cutting "Funeral on Friday" from "Love from Ann, / Funeral on Friday." gives "Love from Ann."
+- The later of two marks stays, even in a list. Cutting "Ann" from "Gran to: / Ann, / Bo." gives "Gran to, / Bo."
+
 ## Closed editions
 Closing saves the proof's lines, dividers and order, and a private clipping of each notice for its sender. Those are what's shown from then on, whatever a later release does about punctuation, widths or line breaks.
 
 **An edition that closed before proofs were saved is saved as the server starts,** by that release's rules. So that it reads as it did rests on those rules being the ones that it closed with, the first time that its data is opened. That includes an old backup, whenever it's restored. Three checks hold them still:
-- share/as_printed.tests has fingerprints of 18,000 drawn notices after each cut, and of the characters' widths.
+- share/as_printed.tests has fingerprints of 24,000 drawn notices after each cut, and of the characters' widths.
 - It's proved that no title is added to the six above.
 - src/closing.tests fixes a sample page's order and dividers.
 
@@ -69,7 +75,7 @@ The proofs take the word of Stet's store and libraries, and say nothing of a cal
 - The proof has its sender's words, in order, less the first so many of the passages that they offered. Any punctuation there is the sender's own, in its order. Telling a word from punctuation is only tested.
 - An uncut notice reads as it was typed, less extra spaces and blank lines. A cut never takes half a word. Finding the spaces between words is only tested.
 - Cuts take just what their passages hold, unless one of those was marked by clicking only words. That covers every notice that was sent before punctuation was tidied.
-- Tidying only takes punctuation that's in a cut passage, or next to one in the same paragraph. Which of that stays is only tested.
+- Tidying only takes punctuation that's in a cut passage, or next to one in the same paragraph, or across a line that its sentence carries on past. No word changes paragraph. Which punctuation stays, which line it ends up on, and where a sentence carries on are only tested.
 - If a sender clicked a passage's punctuation, that goes no sooner than the passage. It does go then, except in notices from the first release that tidied.
 
 **Cuts and decisions**
@@ -108,7 +114,7 @@ The proofs take the word of Stet's store and libraries, and say nothing of a cal
 - A plan's ties, the least depth and the notices to leave out are compared with every way of fitting drawn pages of up to six or seven notices. test/largest.py fails if the plans for 150 of the longest notices, on the largest page, take two seconds. It undoes a plan for those too.
 - A search sends generated requests, and fails if one breaks a rule. It only closes an edition by chance, and it can't set a password from a mailed link.
 - So src/drawn_weeks.tests takes an edition through generated requests, some from screens that are out of date, and fails unless it ends closed. It checks that none breaks a rule, that a refusal changes nothing, that closing works just when the page is ready, and that each undo matches a plain model. It then sends each kind of request again, and all have to be refused.
-- Which punctuation a cut leaves is tested, on drawn notices, clicks and orders. So is that the form sends what its preview showed.
+- Which punctuation a cut leaves is tested, on drawn notices, clicks and orders. So is that a sentence of several lines reads as it would on one, and that the form sends what its preview showed.
 - That marks stay on their own words while the text is edited is tested on drawn edits. So is that a draft keeps every field through reloads.
 - Screens that are out of date, races, restarts, lost replies and the mail are tested. A letter that the relay has begun to take can't be called back, so it could still arrive after a newer one.
 - Lines are broken by the letter widths of Times, and one test compares those with Chromium's. A device with no font like Times shows the same lines at a slightly different width.

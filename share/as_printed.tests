@@ -97,6 +97,8 @@ test "notices are set just as they were when their editions closed" {
   expect fingerprint_of_notices([:unrecorded, :by_words, :exactly]) == "5d77d9891710e71b"
   expect fingerprint_of_notices([:by_words_2]) == "35f0f964517f5d22"
   expect fingerprint_of_notices([:by_words_2, :exactly]) == "56d5925ad459016e"
+  expect fingerprint_of_notices([:by_words_3]) == "72fdbef277548903"
+  expect fingerprint_of_notices([:by_words_3, :exactly]) == "a139ba911cf66d99"
 }
 
 test "every character is as wide as it was, and so is a column" {

@@ -124,7 +124,7 @@ fn drawn_entry(id: Text, drawn: Drawn) -> Entry {
   var wording = offering("Name", "Kept, {texts[0]} – {texts[1]}.\n{texts[2]}.", quotes)
   if drawn.is_birth { wording.section = :births }
   if drawn.is_tidied {
-    wording.offers = wording.offers.map(offer => Passage { ..offer, marked: :by_words_2 })
+    wording.offers = wording.offers.map(offer => Passage { ..offer, marked: :by_words_3 })
   }
 
   possible = List.filled_by(quotes.size + 1, cuts => cuts).filter(it => saves_a_line(wording, it))

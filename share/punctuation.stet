@@ -24,6 +24,10 @@ fn starts_with(token: Token, is_wanted: fn(Char) -> Bool) -> Bool {
   not unicode.split_prefix_where(token.text, is_wanted).0.is_empty()
 }
 
+fn ends_with(text: Str, is_wanted: fn(Char) -> Bool) -> Bool {
+  not unicode.split_suffix_where(text, is_wanted).1.is_empty()
+}
+
 // A dash or a comma with a space on each side isn't a stop, but nor is it a word.
 pub fn is_word(token: Token) -> Bool {
   not token.is_stop and not is_all(token.text, c => is_ending(c) or is_pause(c))
@@ -103,6 +107,23 @@ spec fn are_pieces_of(found: [Token], token: Token) -> Bool {
     and found.flat_map(piece => piece.text.bytes) == token.text
 }
 
+// Whether a paragraph ends just before this position. Earlier rules ended one with every line.
+fn is_break(all: [Token], at: Size, spans_lines: Bool) -> Bool {
+  (some(last), some(next)) = (all.get(at - 1), all.get(at)) else return true
+  next.paragraph != last.paragraph and not (spans_lines and carries_on(all[..at], next))
+}
+
+// Whether a sentence carries on into the line that `next` begins. README.md gives the limits of
+// that.
+fn carries_on(before: [Token], next: Token) -> Bool {
+  last = before.last_where(token => not is_all(token.text, is_closer)) else return false
+  text = unicode.split_suffix_where(last.text, is_closer).0
+  if ends_with(text, c => c is ',' | ';' | ':') { return true }
+
+  unopened = Token { ..next, text: unicode.split_prefix_where(next.text, is_opener).1 }
+  not ends_with(text, c => is_ending(c) or is_pause(c)) and starts_with(unopened, unicode.is_lower)
+}
+
 // A `shortening` is the period in `p.m.,`, which the comma shows to be part of its word.
 type Role = word | ending | pause | shortening | closer
 
@@ -112,7 +133,7 @@ fn role(all: [Token], at: Size) -> Role {
   piece = all[at]
   if is_word(piece) { return :word }
   if is_all(piece.text, is_closer) { return :closer }
-  if unicode.split_suffix_where(piece.text, is_ending).1.is_empty() { return :pause }
+  if not ends_with(piece.text, is_ending) { return :pause }
   is_before_pause =
     all.get(at + 1) is some(next) and next.at == piece.at and not is_all(next.text, is_closer)
   if is_before_pause { :shortening } else { :ending }
@@ -136,7 +157,7 @@ fn fate(all: [Token], at: Size, offers: [Passage], cuts: Size) -> Fate {
     return if index < cuts { :cut_exactly } else { :reserved }
   }
 
-  if index >= cuts { return :kept }
+  if index >= cuts or is_stop_of_longer_sentence(all, at, offers[index]) { return :kept }
   may_be_needed = match role(all, at) {
     :ending => ends_sentence(all, at, offers[index])
     :closer => is_left_open(all[..at], offers[..cuts])
@@ -144,6 +165,17 @@ fn fate(all: [Token], at: Size, offers: [Passage], cuts: Size) -> Fate {
   }
 
   if may_be_needed { :cut_unless_needed } else { :cut }
+}
+
+// A passage that begins a line is given the stop after its last word. If its sentence began on an
+// earlier line, that stop is the whole sentence's, as it would be on one line.
+fn is_stop_of_longer_sentence(all: [Token], at: Size, passage: Passage) -> Bool {
+  if passage.marked is not :by_words_3 or all.get(at)?.at != passage.last { return false }
+  start = all.find_where(piece => piece.at == passage.first) else return false
+  start > 0
+    and all[start].paragraph != all[start - 1].paragraph
+    and carries_on(all[..start], all[start])
+    and all.all(piece => piece.at != passage.last or piece.is_stop)
 }
 
 fn is_left_open(before: [Token], gone: [Passage]) -> Bool {
@@ -212,19 +244,23 @@ pub spec fn is_cut_exactly(piece: Token, offers: [Passage], cuts: Int) -> Bool {
 
 pub fn has_first_rules(offers: [Passage]) -> Bool { offers.any(offer => offer.marked is :by_words) }
 
-// Whether this piece is in a passage that has gone, or there's such a passage in its paragraph with
-// no word left between them.
-pub spec fn is_at_a_cut(all: [Token], at: Int, gone: [Passage]) -> Bool {
-  require 0 <= at < all.size
-
-  any cut in 0..all.size { touches(all, at, cut, gone) }
+pub fn sentences_span_lines(offers: [Passage]) -> Bool {
+  offers.any(offer => offer.marked is :by_words_3)
 }
 
-spec fn touches(all: [Token], at: Int, cut: Int, gone: [Passage]) -> Bool {
+// Whether this piece is in a passage that has gone, or there's such a passage in its paragraph with
+// no word left between them.
+pub spec fn is_at_a_cut(all: [Token], at: Int, gone: [Passage], spans_lines: Bool) -> Bool {
+  require 0 <= at < all.size
+
+  any cut in 0..all.size { touches(all, at, cut, gone, spans_lines) }
+}
+
+spec fn touches(all: [Token], at: Int, cut: Int, gone: [Passage], spans_lines: Bool) -> Bool {
   require 0 <= at < all.size and 0 <= cut < all.size
 
   is_gone(all[cut], gone)
-    and all[cut].paragraph == all[at].paragraph
+    and (every next in min(at, cut) + 1..=max(at, cut) { not is_break(all, next, spans_lines) })
     and every between in min(at, cut) + 1..max(at, cut) {
       not is_word(all[between]) or is_gone(all[between], gone)
     }
@@ -239,7 +275,9 @@ pub fn left(tokens: [Token], offers: [Passage], cuts: Size) -> Set<Token> {
   }
 
   claim every at, token in tokens {
-    is_word(token) or result.has(token) or is_at_a_cut(tokens, at, offers[..cuts])
+    is_word(token)
+      or result.has(token)
+      or is_at_a_cut(tokens, at, offers[..cuts], sentences_span_lines(offers))
   }
 
   claim has_first_rules(offers) or every token in result { not is_cut_exactly(token, offers, cuts) }
@@ -250,7 +288,7 @@ pub fn left(tokens: [Token], offers: [Passage], cuts: Size) -> Set<Token> {
     fate: fate(tokens, at, offers, cuts),
   })
 
-  by_first_rules = has_first_rules(offers)
+  (by_first_rules, spans_lines) = (has_first_rules(offers), sentences_span_lines(offers))
 
   // A stretch runs from a word that stays, or a paragraph's start, to just before the next such.
   var marks = Set<Token>(), start: Size = 0
@@ -262,14 +300,16 @@ pub fn left(tokens: [Token], offers: [Passage], cuts: Size) -> Set<Token> {
     }
 
     invariant every at in start + 1..end {
-      not all[at].is_uncut_word() and tokens[at].paragraph == tokens[start].paragraph
+      not all[at].is_uncut_word() and not is_break(tokens, at, spans_lines)
     }
 
     invariant every at in 0..start {
-      is_word(tokens[at]) or marks.has(tokens[at]) or is_at_a_cut(tokens, at, offers[..cuts])
+      is_word(tokens[at])
+        or marks.has(tokens[at])
+        or is_at_a_cut(tokens, at, offers[..cuts], spans_lines)
     }
 
-    ends_paragraph = all.get(end)?.token.paragraph != all[start].token.paragraph
+    ends_paragraph = is_break(tokens, end, spans_lines)
     if not ends_paragraph and not all[end].is_uncut_word() { continue }
     staying = left_in(all[start..end], ends_paragraph, by_first_rules)
     prove by_first_rules or every token in staying { not is_cut_exactly(token, offers, cuts) }
@@ -289,7 +329,9 @@ pub fn left(tokens: [Token], offers: [Passage], cuts: Size) -> Set<Token> {
     // If anything in a stretch is cut, then all of it is at that cut.
     spec cut = all[start..end].find_where(piece => not piece.is_uncut())
     prove if cut is some(offset) {
-      every at in start..end { touches(tokens, at, start + offset, offers[..cuts]) }
+      every at in start..end {
+        touches(tokens, at, start + offset, offers[..cuts], spans_lines)
+      }
     }
 
     start = end
@@ -347,4 +389,45 @@ fn chosen_mark(stretch: [Piece], ends_paragraph: Bool) -> Size? {
   // A paragraph only ends with a pause if its sender ended it with one.
   pause = try stretch.find_last_where(it => it.role is :pause and it.is_uncut())
   if ends_paragraph and stretch[pause..].any(it => it.role is :word) { none } else { pause }
+}
+
+// A mark that has lost all the words before it on its line goes up to the rest of its sentence.
+pub fn closed_up(staying: [Token], written: [Token]) -> List<Token> {
+  claim never panics
+  claim is_closed_up(result, staying)
+
+  var lined = List<Token>()
+  for done, piece in staying {
+    invariant is_closed_up(lined, staying[..done])
+
+    paragraph = if lined.last() is some(before) and goes_up_to(before, piece, written) {
+      before.paragraph
+    } else {
+      piece.paragraph
+    }
+
+    lined.push(Token { ..piece, paragraph })
+  }
+
+  lined
+}
+
+fn goes_up_to(before: Token, piece: Token, written: [Token]) -> Bool {
+  if before.paragraph == piece.paragraph or is_word(piece) { return false }
+
+  // A dash that was typed at the start of a line stays there.
+  if not piece.is_stop and written.get(piece.at - 1)?.paragraph != piece.paragraph { return false }
+  for at in before.at + 1..=piece.at {
+    if is_break(written, at, true) { return false }
+  }
+
+  true
+}
+
+// These are the same pieces in the same order, and each word is on the line where it was typed.
+pub spec fn is_closed_up(lined: [Token], staying: [Token]) -> Bool {
+  lined.size == staying.size and every at, piece in staying {
+    lined[at] == piece
+      or (not is_word(piece) and lined[at] == Token { ..piece, paragraph: lined[at].paragraph })
+  }
 }

@@ -4,7 +4,7 @@ part of punctuation
 
 // Before a capital, a period ends its sentence after any word but a letter or one of six titles.
 pub proof fn no_title_is_added(all: [Token], at: Size, passage: Passage) {
-  require 0 < at < all.size and passage.marked is :by_words | :by_words_2
+  require 0 < at < all.size and passage.marked.is_by_words()
   require all[at].text == "." and all.get(at + 1)?.is_stop != true
   require all[at..].first_where(is_word) is some(next) and not starts_small(next)
 

@@ -24,15 +24,16 @@ pub type Body = Text
     "Write the notice, in up to 1,500 characters."
 
 // Cutting a passage that was marked by its words tidies the punctuation around it. Any other takes
-// just its own tokens. A form gives only the last two cases, and the others read as they always
-// did.
+// just its own tokens. A form gives only `exactly` and the last case, and the others read as they
+// always did.
 pub type Marked =
   | unrecorded  // The first release didn't record what was clicked, and never tidied.
   | by_words    // It's tidied by the first rules, and punctuation.stet says where those differ.
   | exactly
-  | by_words_2
+  | by_words_2  // It's tidied as if every line ended its sentence.
+  | by_words_3
 
-pub fn Marked.is_by_words(self) -> Bool { self is :by_words | :by_words_2 }
+pub fn Marked.is_by_words(self) -> Bool { self is :by_words | :by_words_2 | :by_words_3 }
 
 // The tokens from `first` to `last`. It quotes them too, so that it can't be taken for other words.
 pub data Passage { first: Size, last: Size, quote: Text, marked: Marked = :unrecorded }
@@ -102,7 +103,27 @@ fn tidies(passages: [Passage]) -> Bool { passages.any(passage => passage.marked.
 // So a cut that wasn't offered, or one that's out of turn, can't even be written down.
 pub fn Wording.kept(self, cuts: Size) -> List<Token> {
   require cuts <= @offers.size
-  spec written = words.split(@text)
+  spec as_typed = @staying(words.split(@text), cuts)
+  claim punctuation.is_closed_up(result, as_typed)
+
+  // Nothing moves unless a cut is tidied, nor in a notice that was sent under earlier rules.
+  claim if not (tidies(@offers[..cuts]) and punctuation.sentences_span_lines(@offers)) {
+    result == as_typed
+  }
+
+  written = words.split(@text)
+  left = @staying(written, cuts)
+  if tidies(@offers[..cuts]) and punctuation.sentences_span_lines(@offers) {
+    punctuation.closed_up(left, written)
+  } else {
+    left
+  }
+}
+
+// Gives what's left of its tokens, each still on the line where it was typed.
+fn Wording.staying(self, written: [Token], cuts: Size) -> List<Token> {
+  require cuts <= @offers.size
+  proved require written == words.split(@text)
   spec taken = @offers[..cuts]
   spec is_exact = every offer in taken { offer.marked is :unrecorded | :exactly }
   spec split_further = punctuation.pieces(written)
@@ -123,7 +144,13 @@ pub fn Wording.kept(self, cuts: Size) -> List<Token> {
 
   // Tidying only takes punctuation that's at a cut. Any other stays.
   claim is_exact or every at, piece in split_further {
-    result.has(piece) or punctuation.is_at_a_cut(split_further, at, taken)
+    result.has(piece)
+      or punctuation.is_at_a_cut(
+        split_further,
+        at,
+        taken,
+        punctuation.sentences_span_lines(@offers),
+      )
   }
 
   // Punctuation that the sender clicked goes no sooner than its own passage.
@@ -143,10 +170,10 @@ pub fn Wording.kept(self, cuts: Size) -> List<Token> {
       or any piece in result { punctuation.is_word_of(piece, token) }
   }
 
-  (tokens, gone) = (words.split(@text), @offers[..cuts])
-  if not tidies(gone) { return without(tokens, gone) }
+  gone = @offers[..cuts]
+  if not tidies(gone) { return without(written, gone) }
 
-  pieces = punctuation.pieces(tokens)
+  pieces = punctuation.pieces(written)
   sifted(pieces, gone, punctuation.left(pieces, @offers, cuts))
 }
 

@@ -278,3 +278,22 @@ test "a copy of an old notice is tidied, and its closed edition stays as it was"
       == ["Funeral at noon. No flowers.", "Funeral at noon.. No flowers."]
   })
 }
+
+test "a sentence of two lines that was sent under earlier rules reads as it did until it's revised" {
+  play(() => {
+    office = Office()
+    exact = offering("DAY, Meg", wife, ["and a friend to all."])
+    offers = exact.offers.map(offer => Passage { ..offer, marked: :by_words_2 })
+    id = office.placed(Wording { ..exact, offers }, 0)
+    office.editor.send(Server.cuts.choose(office.seen(id), 1))
+    tab = office.ann.open_tab("/notices/{id}/revise")
+    expect readings(tab) == ["Loving wife of Al, Funeral on Friday."]
+    expect lines_in(open_proof(office), ".page-column")
+      == ["Loving wife of Al,", "Funeral on Friday."]
+
+    tab.type("The notice", wife.replace("Friday", "Monday"))
+    expect readings(tab) == ["Loving wife of Al. Funeral on Monday."]
+    tab.click("Send the revision")
+    expect office.entry(id).wording.text_after(1) == "Loving wife of Al.\nFuneral on Monday."
+  })
+}

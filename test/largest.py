@@ -53,7 +53,7 @@ def longest_wording(number):
         first = start + sum(not it.endswith("s") for it in words[:start])  # A stop is a token too.
         quote = " ".join(words[start : start + WORDS_IN_A_PASSAGE]).rstrip(",")
         last = first + WORDS_IN_A_PASSAGE
-        offers.append({"first": first, "last": last, "quote": quote, "marked": "by_words_2"})
+        offers.append({"first": first, "last": last, "quote": quote, "marked": "by_words_3"})
     text = " ".join(words) + "!"
     assert len(text) == 1500
     return {"section": "deaths", "heading": f"Notice {number}", "text": text, "offers": offers}
@@ -118,7 +118,7 @@ def slowest_wording(number):
     """It's nearly all offered, in as many words and stops as fit, and each passage saves a line."""
     quote = ", ".join("abcdefgh"[(number + at) % 8] for at in range(41))
     offers = [
-        {"first": 2 + at * 82, "last": 82 + at * 82, "quote": quote, "marked": "by_words_2"}
+        {"first": 2 + at * 82, "last": 82 + at * 82, "quote": quote, "marked": "by_words_3"}
         for at in range(PASSAGES)
     ]
     text = f"Number{number:03}, " + ". ".join([quote] * PASSAGES) + "."

@@ -96,7 +96,7 @@ fn guessed(text: Str, quotes: [Str]) -> List<Marked> {
 test "an old passage keeps any punctuation that only a click could have given it" {
   text = "Meg, aged 84; at home. No flowers. Ask Al, please."
   expect guessed(text, [", aged 84", "No flowers.", "please"])
-    == [:by_words_2, :by_words_2, :by_words_2]
+    == [:by_words_3, :by_words_3, :by_words_3]
   expect guessed(text, [", aged 84;", "at home.", ", please."]) == [:exactly, :exactly, :exactly]
   expect guessed("Meg – Al", ["–"]) == [:exactly]
 

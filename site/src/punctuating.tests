@@ -214,6 +214,22 @@ test "a sentence that's typed over several lines keeps its period, and its line 
   expect cut("Love from Ann\nFuneral on Friday.", ["Funeral on Friday"]) == "Love from Ann"
 }
 
+test "a mark goes up to its sentence's last word, and the words after it keep their own line" {
+  expect cut("Mother of Ann\nand Bo, and a friend.", ["and Bo"]) == "Mother of Ann,\nand a friend."
+  expect cut("She said “Sleep well,\nNan.”\nAmen.", ["Nan.”"]) == "She said “Sleep well.”\nAmen."
+  expect cut("“Sleep well,”\nMum said.", ["Mum said"]) == "“Sleep well”."
+  expect cut("Meg Day\n(née Lee).", ["(née Lee)"]) == "Meg Day."
+  expect cut("Adieu,\nchère amie !", ["chère amie"]) == "Adieu !"
+  expect cut("With love,\n– dear Ann", ["dear"]) == "With love\n– Ann"
+}
+
+test "the rule for sentences of several lines has the limits that README.md gives" {
+  expect cut("Loving wife of\nAl and Bo.", ["Al and Bo"]) == "Loving wife of"
+  expect cut("Loving wife –\nand a friend.", ["and a friend"]) == "Loving wife –"
+  expect cut("Love from Ann,\nFuneral on Friday.", ["Funeral on Friday"]) == "Love from Ann."
+  expect cut("Gran to:\nAnn,\nBo.", ["Ann"]) == "Gran to,\nBo."
+}
+
 test "a quotation's own punctuation is treated as any other" {
   nan = "She said “Sleep well, Nan.” Always remembered."
   expect cut(nan, ["Nan.”"]) == "She said “Sleep well.” Always remembered."
