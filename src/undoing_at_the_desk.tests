@@ -6,8 +6,9 @@ import ../share/page_size { PageSize }
 import ../share/plan { roe }
 import ./arranging { fits, open_desk }
 import ./closing { close_edition, read_proof }
-import ./desk { Office }
+import ./desk { Office, lay_out_all }
 import ./fitting { accepting }
+import ./editions
 import ./main { play }
 import ./people { invited }
 import ./planning { page }
@@ -37,6 +38,47 @@ test "the desk offers an undo once a plan is accepted, asks first, and gives bac
     expect page(tab) == ["ABEL BELL", "COX"] and read_proof(office) == mine
     expect not tab.is_visible("He will be much missed.") and tab.is_visible("No flowers.")
     expect not tab.is_visible("Undo the plan")
+  })
+}
+
+// Returns an office whose edition is the sample, laid out by section.
+fn laid_out_sample() -> Office {
+  real = Office()
+  office = Office { ..real, friday: real.editor.send(Server.editions.open_sample()) }
+  lay_out_all(office.editor, office.friday)
+  office
+}
+
+const in_place = "This plan is already in place, so accepting it changes nothing."
+
+test "a plan that's in place says so, and accepting it again keeps the editor's page to undo to" {
+  play(() => {
+    office = laid_out_sample()
+    (mine, tab) = (read_proof(office), open_desk(office))
+    tab.click("Fit the page")
+    expect not tab.screen().contains(in_place)
+    tab.click("Accept this plan")
+    tab.back()
+    says_so = tab.screen().contains(in_place)
+    tab.click("Accept this plan")
+
+    undo(tab)
+    expect read_proof(office) == mine and not tab.is_visible("Undo the plan")
+    expect says_so
+  })
+}
+
+test "if a notice was moved between two acceptances, undoing gives the page with that move" {
+  play(() => {
+    office = laid_out_sample()
+    office.editor.send(accepting(office))
+    office.editor.send(Server.desk.place(office.seen(office.column(0)[0]), 1, none))
+    (moved, tab) = (read_proof(office), open_desk(office))
+    tab.click("Fit the page")
+    expect not tab.screen().contains(in_place)
+    tab.click("Accept this plan")
+    undo(tab)
+    expect read_proof(office) == moved
   })
 }
 
