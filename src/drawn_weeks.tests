@@ -121,12 +121,21 @@ fn undone(before_plan: [Entry], now: [Entry]) -> List<Entry> {
   })
 }
 
+// Gives each column's notices from the top, with their cuts and whether they await review.
+fn arrangement(desk: Desk) -> List<List<(Text, Size, Bool)>> {
+  List.filled_by(desk.size.columns, index => {
+    columns.column(desk.entries, index)
+      .map(it => (copy it.id, it.standing.cuts(), it.standing.needs_review()))
+  })
+}
+
 fn is_ready(desk: Desk) -> Bool {
   desk.entries.all(entry => entry.standing is :approved(_, _) | :left_out(_))
     and columns.overrun(desk.entries, desk.size) == 0
 }
 
-// `before_plan` is the notices as they were before the latest plan, while that can be undone.
+// `before_plan` is the notices as they were before the latest plan that changed the page, while
+// that can be undone.
 data Week { office: Office, now: Screens, earlier: Screens, before_plan: List<Entry>? = none }
 
 // A stale request is made from what the screens showed before the last change.
@@ -144,7 +153,11 @@ fn Week.take_step(edit self, step: Step, is_stale: Bool = false) {
   if before.desk.is_closed { return }
 
   match step.request {
-    :accept_plan => if is_saved { @before_plan = before.desk.entries }
+    :accept_plan => {
+      is_changed = arrangement(@now.desk) != arrangement(before.desk)
+      expect (@now.desk.plan_to_undo != before.desk.plan_to_undo) == is_changed
+      if is_changed { @before_plan = before.desk.entries }
+    }
     :undo => {
       expected = undone(@before_plan else [], before.desk.entries)
       fits = expected.all(it => (it.standing.place()?.column else 0) < before.desk.size.columns)
@@ -196,6 +209,9 @@ test "no drawn week breaks a rule, each ends closed, and nothing changes after t
       if at % 8 == 7 {
         for request in [Request.undo, :accept_plan] { week.press(request) }
       }
+
+      // Nor would one often be accepted twice running.
+      if step.request is :accept_plan and step.which % 2 == 0 { week.take_step(step) }
 
       // The first steps mustn't close it, or most weeks would end before they began.
       if step.request is :close and at < 12 and is_ready(week.now.desk) { continue }

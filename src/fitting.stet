@@ -53,6 +53,11 @@ export mutation accept(
 
   claim db.earlier_pages.differs_only_at(old db.earlier_pages, edition_id)
 
+  // An editor never loses an undo to a plan that did nothing.
+  claim if succeeds and (every id: Text { db.notices.row(id) == (old db.notices).row(id) }) {
+    identical(db.earlier_pages, old db.earlier_pages)
+  }
+
   // It changes nothing but where this edition's notices stand, and leaves out or brings back none.
   claim identical(db.editions, old db.editions)
     and if succeeds { db.edition(edition_id).closed_at is none }
