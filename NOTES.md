@@ -1,8 +1,7 @@
 # Notes
 
 ## Open questions about the spec
-- **What should undoing do with a notice that has been revised, or marked "Keep whole", since the plan?** The ticket gives each notice the cuts that it had, but rules 5, 6 and 14 outrank that. So it returns to its place with all its words, and a revision still has to be approved. We didn't refuse the undo, since one sender could then cost the editor their arrangement.
-- **Does accepting a plan that changes nothing count as the latest plan?** We took it that it does. So if two editors accept the same plan in turn, undoing may only give the page that the first of them made.
+None.
 
 ## Rules that must always hold
 **A reader** is anyone who has joined. They send notices, and can see, revise and withdraw their own. **An editor** can also open editions, see every notice and its contact details, arrange, cut or leave out notices, mark them "Keep whole", fit the page, undo a plan, see the proof and close an edition. **An admin** is an editor who can also give roles. **A visitor** can only sign in or join.
@@ -21,7 +20,7 @@
 12. An edition is never removed while it has someone else's notice, and no notice is left without its edition.
 13. An accepted plan is exactly the one that the editor saw. Every column fits, and no other breaks and permitted cuts for that order lose fewer words.
 14. A notice that's marked "Keep whole" has all its words.
-15. Undoing straight after accepting gives exactly the page that was there before.
+15. Undoing straight after accepting gives exactly the page that was there before, however often that plan was accepted.
 16. An undo happens entirely or not at all, and changes no other edition.
 
 ## Other rules that a user would notice
@@ -79,6 +78,7 @@
 
 **Undoing a plan**
 - Once a plan has been accepted, the desk offers "Undo the plan" to every editor, until it's used or the edition closes. It asks first, and mails nobody.
+- Accepting a plan that changes no notice's column, order, cuts or approval leaves the undo as it was, and makes none if there was none. The plan's screen says that it's already in place.
 - Each notice that was on the page just before accepting returns to its column and position, with the cuts that it had, even if it has since been moved, cut or taken off. Any other that's on the page goes back to waiting, with all its words.
 - A notice that's now left out stays out, and one that has been withdrawn stays gone.
 - One that has been revised since returns without cuts. It stays approved if it's on the page and approved now, and otherwise it's a revision to review.

@@ -11,7 +11,7 @@ It needs Node 22.15 or later. `stet test --scripts` runs the tests, and `stet pr
 ## Fitting the page
 **Fit the page**, on an open edition's desk, chooses column breaks and cuts together, so that the fewest words are lost. Click a notice there or on the desk to mark it **Keep whole**. A plan draws each notice in full, with its cuts struck through, so the figure beside it says how many lines it would really take.
 
-Once a plan has been accepted, **Undo the plan** on the desk puts the page back as it was just before. A notice that has since been revised or marked **Keep whole** returns to its place with all its words.
+Once a plan has been accepted, **Undo the plan** on the desk puts the page back as it was just before. Accepting a plan that's already in place doesn't count. A notice that has since been revised or marked **Keep whole** returns to its place with all its words.
 
 "A to Z" compares headings word by word, and only spaces part words. So SMITH-JONES is one word, which comes after SMITHERS.
 - Symbols and emoji are ignored, as punctuation is, and that includes `&`. A heading with nothing else comes first.
@@ -93,8 +93,9 @@ The proofs take the word of Stet's store and libraries, and say nothing of a cal
 - The search finds a plan whenever the notices can fit. That "Fit the page" shows that search's answer is only tested. So are the two orders, the ties, the least depth, the notices to leave out, and that the desk adds up a column as the plan did.
 
 **Undoing a plan**
-- Undoing straight after accepting works, and leaves every notice just as it was. That assumes that the page's cuts still save a line, and that its notices were in columns that it has. That placing and resizing keep them there is only tested.
-- Accepting saves the page as it was, and a later undo restores that page as NOTES.md says. That nothing alters the saved page in between is only tested.
+- Undoing straight after accepting a plan that wasn't in place works, and leaves every notice just as it was. That assumes that the page's cuts still save a line, and that its notices were in columns that it has. That placing and resizing keep them there is only tested.
+- An acceptance that leaves every notice just as it's saved leaves the undo alone. That the same plan is found a second time, and that a plan counts as in place just when it would change no column, order, cuts or approval, are only tested.
+- Accepting a plan that isn't in place saves the page as it was, and a later undo restores that page as NOTES.md says. That nothing alters the saved page in between is only tested.
 - An undo cuts no notice that has since been revised or marked "Keep whole", approves no revision, and uses no dropped column. It changes no words, marks or sizes, and no other edition's notices or undo.
 - Only the latest plan can be undone, and only once. That each accepted plan gets an id of its own is only tested.
 - An editor's undo of an open edition's latest plan is only refused for a dropped column. What a refusal says, that it saves nothing, and that nobody is mailed are only tested.
@@ -113,7 +114,7 @@ The proofs take the word of Stet's store and libraries, and say nothing of a cal
 - The proposal is compared with every permitted choice of cuts, in drawn columns of up to four notices. Those have cuts already accepted, and some have room to put words back.
 - A plan's ties, the least depth and the notices to leave out are compared with every way of fitting drawn pages of up to six or seven notices. test/largest.py fails if the plans for 150 of the longest notices, on the largest page, take two seconds. It undoes a plan for those too.
 - A search sends generated requests, and fails if one breaks a rule. It only closes an edition by chance, and it can't set a password from a mailed link.
-- So src/drawn_weeks.tests takes an edition through generated requests, some from screens that are out of date, and fails unless it ends closed. It checks that none breaks a rule, that a refusal changes nothing, that closing works just when the page is ready, and that each undo matches a plain model. It then sends each kind of request again, and all have to be refused.
+- So src/drawn_weeks.tests takes an edition through generated requests, some from screens that are out of date, and fails unless it ends closed. It checks that none breaks a rule, that a refusal changes nothing, that closing works just when the page is ready, that the undo is replaced just when a plan changes the page, and that each undo matches a plain model. It then sends each kind of request again, and all have to be refused.
 - Which punctuation a cut leaves is tested, on drawn notices, clicks and orders. So is that a sentence of several lines reads as it would on one, and that the form sends what its preview showed.
 - That marks stay on their own words while the text is edited is tested on drawn edits. So is that a draft keeps every field through reloads.
 - Screens that are out of date, races, restarts, lost replies and the mail are tested. A letter that the relay has begun to take can't be called back, so it could still arrive after a newer one.

@@ -40,6 +40,28 @@ pub fn Plan.standing(self, at: Size) -> Standing {
   :approved(Place { column: spot.column, order: [at] }, spot.trim.cuts)
 }
 
+// Whether accepting would change no notice's column, order, cuts or approval. Moves by hand may
+// have numbered the same order differently.
+pub fn Plan.is_in_place(self, entries: [Entry]) -> Bool {
+  // It is straight after it has been accepted.
+  claim result
+    or any at, planned in @notices { standing_of(planned.version.id, entries) != @standing(at) }
+
+  standings = @notices.map(planned => standing_of(planned.version.id, entries))
+  for at, planned in @notices {
+    :approved(place, cuts) = standings[at] else return false
+    if place.column != planned.spot.column or cuts != planned.spot.trim.cuts { return false }
+    above = standings.get(at - 1)?.place() else continue
+    if above.column == place.column and above.order >= place.order { return false }
+  }
+
+  true
+}
+
+fn standing_of(id: Str, entries: [Entry]) -> Standing {
+  copy (entries.first_where(entry => entry.id == id)?.standing else :waiting)
+}
+
 // The server and the page can each be the first to find that an undo is for an earlier plan.
 pub const not_the_latest =
   "Another plan has been accepted since, and only the latest can be undone."

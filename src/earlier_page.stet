@@ -6,7 +6,8 @@ import ../share/trims
 // It has none of a notice's words, so that withdrawing one leaves no copy of them.
 pub data Placed { revision: Int, place: Place, cuts: Size }
 
-// `plan_id` is new each time that a plan is accepted, even if it's the same plan again.
+// `plan_id` is new each time that accepting a plan changes the page, even to one that it had
+// before.
 pub data EarlierPage { plan_id: Text, notices: Map<Text, Placed> }  // by notice id
 
 // No plan is accepted while a revision on the page is unapproved, so this misses none.

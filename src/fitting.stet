@@ -44,11 +44,16 @@ export mutation accept(
     seen.value is :fits(shown) and are_as_planned(shown.notices, staff, old db, db)
   }
 
-  // The whole page is saved as it was, for an undo, and no other edition's undo changes.
+  // Unless the plan was already in place, the whole page is saved as it was, for an undo. No other
+  // edition's undo changes.
   claim if succeeds {
-    db.earlier_pages.row(edition_id) is some(saved)
-      and is_page_of(access.as_editor(staff, saved), edition_id, staff, old db.notices)
-      and has_no_revision(edition_id, staff, old db.notices)
+    if is_in_place(seen.value, edition_id, staff, old db.notices) {
+      identical(db.earlier_pages, old db.earlier_pages)
+    } else {
+      db.earlier_pages.row(edition_id) is some(saved)
+        and is_page_of(access.as_editor(staff, saved), edition_id, staff, old db.notices)
+        and has_no_revision(edition_id, staff, old db.notices)
+    }
   }
 
   claim db.earlier_pages.differs_only_at(old db.earlier_pages, edition_id)
@@ -71,8 +76,11 @@ export mutation accept(
   current = outcome_now(db, staff, edition_id, ordering)
   seen.check_unchanged(current, message: "The plan has changed. Please look at it again.")
   :fits(accepted) = current else fail calls.invalid("There's no plan to accept.")
-  earlier = page_now(db.notices, staff, edition_id, tx.new_id())
-  db.earlier_pages.put(edition_id, Private("", earlier))
+  if not is_in_place(current, edition_id, staff, db.notices) {
+    earlier = page_now(db.notices, staff, edition_id, tx.new_id())
+    db.earlier_pages.put(edition_id, Private("", earlier))
+  }
+
   for at, planned in accepted.notices {
     invariant desk.only_open_standings_differ(staff, old db, db)
     invariant desk.new_cuts_save_a_line(staff, old db, db)
@@ -80,6 +88,10 @@ export mutation accept(
 
     desk.set_standing(edit db, staff, planned.version.id, accepted.standing(at))
   }
+}
+
+pub fn is_in_place(outcome: Outcome, edition_id: Str, staff: Staff, notices: Notices) -> Bool {
+  outcome is :fits(found) and found.is_in_place(access.entries(notices, staff, edition_id))
 }
 
 fn page_now(notices: Notices, staff: Staff, edition_id: Str, plan_id: Str) -> EarlierPage {

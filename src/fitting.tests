@@ -56,12 +56,16 @@ test "accepting approves, places and cuts together, and the editor can go on by 
   })
 }
 
-test "each accepted plan becomes the one to undo, until its edition is closed or removed" {
+test "each plan that changes the page is the one to undo, until its edition is closed or removed" {
   play(() => {
-    (office, _, _, _) = three_deaths()
+    (office, abels, _, _) = three_deaths()
     expect office.plan_to_undo() is none
     office.editor.send(accepting(office))
     first = office.plan_to_undo() else never
+    for ordering in Ordering.all { office.editor.send(accepting(office, ordering)) }
+    expect office.plan_to_undo() == first
+
+    office.editor.send(Server.cuts.choose(office.seen(abels), 1))
     office.editor.send(accepting(office))
     expect office.plan_to_undo() is some(second) and second != first
     close_edition(office)
@@ -71,6 +75,27 @@ test "each accepted plan becomes the one to undo, until its edition is closed or
     office.editor.send(accepting(sample))
     office.editor.send(Server.editions.remove(sample.friday))
     expect office.editor.send(Server.editions.list()).size == 1
+  })
+}
+
+test "a plan is in place if the page was made so by hand, and not if anything differs" {
+  differing = each("nothing", "column", "order", "cuts", "approval")
+  play(() => {
+    (office, abels, bells, coxs) = three_deaths()
+    editor = copy office.editor
+    editor.send(Server.desk.place(office.seen(coxs), 1, none))
+    editor.send(
+      Server.desk.place(office.seen(bells), 1, if differing != "order" { coxs } else { none })
+    )
+    if differing != "cuts" { editor.send(Server.cuts.choose(office.seen(coxs), 1)) }
+    if differing != "approval" {
+      editor.send(
+        Server.desk.place(office.seen(abels), if differing == "column" { 1 } else { 0 }, bells)
+      )
+    }
+
+    editor.send(accepting(office))
+    expect (office.plan_to_undo() is none) == (differing == "nothing")
   })
 }
 

@@ -109,7 +109,8 @@ spec fn is_allowed(edition_id: Text, plan_id: Text, staff: Staff, db: State) -> 
     }
 }
 
-// Undoing straight after accepting works, and leaves every notice as it was. Nothing calls this.
+// Undoing straight after accepting a plan that wasn't in place works, and leaves every notice as it
+// was. Nothing calls this.
 pub fn undo_reverses_accepting(
   staff: Staff,
   edit db: State,
@@ -121,6 +122,7 @@ pub fn undo_reverses_accepting(
   claim if is_sound(edition_id, staff, old db) { result }
 
   spec before = db
+  if fitting.is_in_place(seen.value, edition_id, staff, db.notices) { return proof_only(true) }
   fitting.accept(staff, edit db, edit tx, edition_id, ordering, seen) catch _ {
     return proof_only(true)
   }

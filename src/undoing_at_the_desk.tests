@@ -59,12 +59,11 @@ test "a plan that's in place says so, and accepting it again keeps the editor's 
     expect not tab.screen().contains(in_place)
     tab.click("Accept this plan")
     tab.back()
-    says_so = tab.screen().contains(in_place)
+    expect tab.screen().contains(in_place)
     tab.click("Accept this plan")
 
     undo(tab)
     expect read_proof(office) == mine and not tab.is_visible("Undo the plan")
-    expect says_so
   })
 }
 

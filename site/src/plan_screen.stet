@@ -86,7 +86,7 @@ view Answer(desk: Desk, ordering: Ordering, outcome: Outcome, on.open: Text) {
         <p class="nothing">"No notices are on the page or waiting."</p>
       } else {
         <div class="verdict">
-          <p role="status">{summary(plan)}</p>
+          <p role="status">{summary(plan, desk.entries)}</p>
           <button class="primary" on.click={await accept()}>"Accept this plan"</button>
         </div>
         <PlannedPage desk={desk} plan={plan} on.open={on.open(value)}/>
@@ -114,10 +114,16 @@ view Answer(desk: Desk, ordering: Ordering, outcome: Outcome, on.open: Text) {
   }
 }
 
-fn summary(plan: Plan) -> Text {
+fn summary(plan: Plan, entries: [Entry]) -> Text {
   words = plan.words_lost().with_noun("word is", "words are")
   approved = plan.notices.count(planned => planned.version.stage is :waiting)
-  "Every column fits, and {words} lost in all. Accepting approves {approved.with_noun("notice", "notices")}."
+  effect = if plan.is_in_place(entries) {
+    "This plan is already in place, so accepting it changes nothing."
+  } else {
+    "Accepting approves {approved.with_noun("notice", "notices")}."
+  }
+
+  "Every column fits, and {words} lost in all. {effect}"
 }
 
 fn shortfall(desk: Desk, least_depth: Depth?) -> Text {
