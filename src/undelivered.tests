@@ -1,0 +1,71 @@
+// What the desk says of the letter about leaving a notice out.
+import test_tabs { BrowserTab, css }
+import server/scenarios { kill, set_peer, start, wait }
+import ./account { joined }
+import ./arranging { open_desk }
+import ./closing { close_edition }
+import ./desk { Office }
+import ./main { play }
+import ./notices { meg, send_notice, short }
+
+with scenarios, test_tabs
+
+fn leave_out(office: Office, id: Str) {
+  office.editor.send(Server.desk.leave_out(office.seen(id), "No room."))
+}
+
+type Said = told | not_sent | neither
+
+// Reads a left-out notice's sheet, which has to agree with its mark on the desk.
+fn said_of(tab: BrowserTab, heading: Str) -> Said {
+  rows = tab.texts(css(".left-out li, tbody tr")).filter(row => row.contains(heading))
+  expect rows.size == 1
+  tab.click(heading)
+  sheet = tab.texts(css("dialog")).join("")
+  tab.click("Close")
+
+  (is_told, is_not_sent) = (sheet.contains("was told"), sheet.contains("email couldn't be sent"))
+  expect sheet.contains("“No room.”") and not (is_told and is_not_sent)
+  expect rows[0].contains("Email not sent") == is_not_sent
+  if is_told { :told } else if is_not_sent { :not_sent } else { :neither }
+}
+
+test "a letter that the relay refused is marked, through a restart and closing" {
+  play(() => {
+    (office, bo) = (Office(), joined("bo"))
+    (anns, bos) =
+      (send_notice(office.ann, office.friday, meg()), send_notice(bo, office.friday, short()))
+    set_peer("smtp", :status(550))
+    leave_out(office, anns)
+    wait(5s)
+    set_peer("smtp", :ok)
+    leave_out(office, bos)
+    wait(5s)
+
+    for stage in ["at once", "after a restart", "after closing"] {
+      if stage == "after a restart" {
+        kill()
+        start([])
+      }
+
+      if stage == "after closing" { close_edition(office) }
+      tab = open_desk(office)
+      expect said_of(tab, "DAY, Meg") == :not_sent and said_of(tab, "ROE, Al") == :told
+    }
+  })
+}
+
+test "while a letter waits for the relay, its sheet says neither thing" {
+  play(() => {
+    office = Office()
+    set_peer("smtp", :down)
+    leave_out(office, send_notice(office.ann, office.friday))
+    tab = open_desk(office)
+    wait(1m)
+    expect said_of(tab, "DAY, Meg") == :neither
+
+    set_peer("smtp", :ok)
+    wait(5m)
+    expect said_of(tab, "DAY, Meg") == :told
+  })
+}
