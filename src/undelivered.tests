@@ -1,12 +1,13 @@
 // What the desk says of the letter about leaving a notice out.
 import test_tabs { BrowserTab, css }
 import server/scenarios { kill, set_peer, start, wait }
+import ../share/wording { Wording }
 import ./account { joined }
 import ./arranging { open_desk }
 import ./closing { close_edition }
 import ./desk { Office }
 import ./main { play }
-import ./notices { meg, send_notice, short }
+import ./notices { meg, revise_notice, send_notice, short }
 
 with scenarios, test_tabs
 
@@ -67,5 +68,68 @@ test "while a letter waits for the relay, its sheet says neither thing" {
     set_peer("smtp", :ok)
     wait(5m)
     expect said_of(tab, "DAY, Meg") == :told
+  })
+}
+
+type Relay = working | refusing | down | stalling
+type Event = left_out | placed | revised | restart | days_pass | nothing
+
+fn set_relay(relay: Relay) {
+  set_peer(
+    "smtp",
+    match relay {
+      :working => :ok
+      :refusing => :status(550)
+      :down => :down
+      :stalling => :stall
+    },
+    optional: true,
+  )
+}
+
+test "whatever the relay does, the desk says just what became of a notice's latest letter" (
+  steps: [(Relay, Event); 6],
+) {
+  set_time_limit(3m)
+  play(() => {
+    office = Office()
+    id = send_notice(office.ann, office.friday)
+    set_relay(:down)
+    leave_out(office, id)
+    var expected = Said.neither
+    for at, (relay, event) in steps {
+      set_relay(relay)
+      match event {
+        :left_out => leave_out(office, id)
+        :placed => office.editor.send(Server.desk.place(office.seen(id), 0, none))
+        :revised => revise_notice(office.ann, id, Wording { ..meg(), text: "{meg().text} {at}" })
+        :restart => {
+          kill()
+          start([])
+        }
+        :days_pass => wait(73h)
+        :nothing => {}
+      }
+
+      // That's longer than the queue's longest wait between tries.
+      wait(20m)
+      if event is :left_out { expected = :neither }
+      if expected is :neither {
+        expected = match relay {
+          :working => :told
+          :refusing => :not_sent
+          :down | :stalling => if event is :days_pass { :not_sent } else { :neither }
+        }
+      }
+
+      tab = open_desk(office)
+      if office.entry(id).standing is :left_out(_) {
+        expect said_of(tab, "DAY, Meg") == expected
+      } else {
+        expect not tab.screen().contains("Email not sent")
+      }
+
+      tab.close()
+    }
   })
 }
