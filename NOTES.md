@@ -13,7 +13,7 @@ None.
 5. A revised notice loses its cuts, and isn't printed until an editor has approved it again.
 6. An editor never approves or cuts a version of a notice that their screen hadn't shown.
 7. An edition closes only when every column fits, and each of its notices is approved or left out.
-8. After closing, nothing about an edition or its notices changes, and it takes no new ones. It keeps the lines, dividers and order that it closed with, whatever a later release does about punctuation, widths or line breaks.
+8. After closing, nothing about an edition or its notices changes, apart from news of a letter, and it takes no new ones. It keeps the lines, dividers and order that it closed with, whatever a later release does about punctuation, widths or line breaks.
 9. A reader sees only their own notices.
 10. Contact details never appear on the proof.
 11. A reader can't send a notice to an edition that isn't for print.
@@ -22,6 +22,7 @@ None.
 14. A notice that's marked "Keep whole" has all its words.
 15. Undoing straight after accepting gives exactly the page that was there before, however often that plan was accepted.
 16. An undo happens entirely or not at all, and changes no other edition.
+17. An editor is never told that a sender knows their notice was left out, unless the relay has taken that letter.
 
 ## Other rules that a user would notice
 **Writing**
@@ -55,6 +56,8 @@ None.
 - Overrun is counted by column. The proposal is the one that makes a column fit with the fewest words lost, even if one family then loses more than another. The editor can choose other permitted cuts, or leave a notice out with a reason.
 - A proposal adds to the cuts that have been accepted, and never swaps one for another. If no cuts are enough, it's those that come closest. When a column has room again, the proposal is to put words back.
 - A sender is emailed when their notice is left out, and at closing if it's printed. A letter that's still waiting for the relay is dropped if there's a newer one about that notice, or the notice is deleted. A closed edition can't be reopened.
+- A left-out notice's sheet says that its sender was told only once the relay has taken its latest letter. If that's refused, or still fails after three days, the desk marks the notice "Email not sent", and its sheet says to phone. The mark lasts through restarts and closing, until the notice is no longer left out or has a newer letter, and never prevents closing.
+- The sheet says neither thing while the letter waits, or in a sample. Nor does it for a letter that was dealt with before this was recorded, unless that was given up in the 30 days before the upgrade.
 - A closed edition's saved lines are shown on its proof, in its text, on the desk and on each sender's screens. A copy for another edition is set by today's rules.
 - Removing an open edition deletes the editor's own notices in it.
 - A sample edition is marked as one on every screen and in its download's name, and sends no mail. Its notices belong to the editor who loaded it.

@@ -55,7 +55,8 @@
 .note { font: 600 calc(0.65 * var(--type-size)) / calc(0.3 * var(--leading)) var(--font-sans); white-space: nowrap }
 .notice-body .note { position: absolute; bottom: 100% }
 .notice-body .whole { right: 0 }
-.left-out .note { margin-left: 0.5rem }
+.left-out .note, .not-sent { margin-left: 0.5rem }
+.not-sent { font-size: 0.75rem }
 
 .pile { max-height: max(70vh, 36rem); margin-inline: calc(-1 * var(--gutter)); padding-inline: var(--gutter); overflow: hidden auto; scrollbar-width: thin }
 .waiting { padding-bottom: 1.75rem }

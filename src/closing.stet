@@ -72,7 +72,7 @@ export mutation close(
   db.earlier_pages.remove(edition_id)
   db.save_proof(edition_id)
   for entry in entries {
-    if entry.standing is :approved(_, _) { letters.tell_sender(db, staff, edit tx, entry.id) }
+    if entry.standing is :approved(_, _) { letters.tell_sender(edit db, staff, edit tx, entry.id) }
   }
 }
 

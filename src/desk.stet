@@ -11,7 +11,7 @@ import ../share/trims
 import ../share/typeset { Setting }
 import ./access
 import ./letters
-import ./state { Notice, State }
+import ./state { Delivery, Notice, State }
 
 pub data Desk {
   key id: Text,
@@ -20,8 +20,9 @@ pub data Desk {
   is_sample: Bool,
   is_closed: Bool,
   entries: List<Entry>,
-  printed: Map<Text, Setting>,  // A closed edition's lines, by notice id.
-  plan_to_undo: Text?,          // The id of the latest plan, while it can be undone.
+  printed: Map<Text, Setting>,      // A closed edition's lines, by notice id.
+  plan_to_undo: Text?,              // The id of the latest plan, while it can be undone.
+  deliveries: Map<Text, Delivery>,  // What became of the letters about leaving out, by notice id.
 }
 
 pub data Sender { name: Text, phone: Text, email: Text }
@@ -35,9 +36,21 @@ export query desk(staff: Staff, db: State, id: Text) -> Desk {
     is_sample: edition.is_sample,
     is_closed: edition.is_closed(),
     printed: access.lines(db, staff, entries),
+    deliveries: deliveries_for(db, entries),
     entries,
     plan_to_undo: access.earlier_page(db, staff, id)?.plan_id,
   }
+}
+
+fn deliveries_for(db: State, entries: [Entry]) -> Map<Text, Delivery> {
+  var found = Map<Text, Delivery>()
+  for entry in entries {
+    if entry.standing is :left_out(_) and db.deliveries.get(entry.id) is some(delivery) {
+      found[entry.id] = delivery
+    }
+  }
+
+  found
 }
 
 export query sender(staff: Staff, db: State, notice_id: Text) -> Sender {
@@ -125,7 +138,7 @@ export mutation leave_out(
   id = seen.value.id
   _ = seen_notice(db, staff, seen)
   set_standing(edit db, staff, id, :left_out(reason))
-  letters.tell_sender(db, staff, edit tx, id)
+  letters.tell_sender(edit db, staff, edit tx, id)
 }
 
 // Returns the notice, unless its edition has closed, or it has been revised or has reached another

@@ -1,7 +1,7 @@
 // Generated requests that take an edition through its week, and always get it closed. The search in
 // access.tests sends odder ones, but only closes an edition by chance.
 import calls { Edit, Seen }
-import server/scenarios { kill, start }
+import server/scenarios { kill, start, wait }
 import ../share/columns
 import ../share/columns { Entry }
 import ../share/page_size { PageSize }
@@ -143,6 +143,9 @@ fn Week.take_step(edit self, step: Step, is_stale: Bool = false) {
   before = copy @now
   shown = if is_stale { copy @earlier } else { copy before }
   status = make(@office, step, shown)
+
+  // Its letter would otherwise change the desk during a later step.
+  if step.request is :leave_out { wait(5s) }
   @now = screens(@office)
   is_saved = status < 300
 

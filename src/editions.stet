@@ -93,7 +93,7 @@ export mutation remove(staff: Staff, edit db: State, edit tx: Tx, id: Text) {
     if access.notice(db, staff, notice_id).edition_id != id { panic("the index found it there") }
     db.notices.remove(notice_id)
     db.contacts.remove(notice_id)
-    letters.cancel(edit tx, notice_id)
+    letters.cancel(edit db, edit tx, notice_id)
   }
 
   // The loop missed none, so no notice is left without its edition.

@@ -5,10 +5,12 @@ import smtp
 import server/backend { Staff, Tx }
 import server/jobs
 import server/mail
+import server/rules
+import server/store
 import ./access
 import ./mail_settings
 import ./mail_settings { Mailer }
-import ./state { database, Edition, Notice, State }
+import ./state { database, Delivery, Edition, Notice, State }
 
 data Letter { to: Text, subject: Text, text: Text, notice_id: Text }
 
@@ -22,7 +24,7 @@ Letters is jobs.Queue {
 }
 
 // The letter is saved with the change that it reports, and is sent once that has been.
-pub fn tell_sender(db: State, staff: Staff, edit tx: Tx, notice_id: Str) {
+pub fn tell_sender(edit db: State, staff: Staff, edit tx: Tx, notice_id: Str) {
   notice = access.notice(db, staff, notice_id)
   edition = db.edition(notice.edition_id)
 
@@ -36,13 +38,17 @@ pub fn tell_sender(db: State, staff: Staff, edit tx: Tx, notice_id: Str) {
   }
 
   to = access.contact(db, staff, notice_id).email
-  cancel(edit tx, notice_id)
+  cancel(edit db, edit tx, notice_id)
   Letters {}.add(edit tx, notice_id, Letter { to, subject, text, notice_id })
 }
 
 // Drops any letter about this notice that's still to be sent. Letters go in any order, so an older
 // one could otherwise have the last word. Each also holds a copy of its sender's address.
-pub fn cancel(edit tx: Tx, notice_id: Str) { Letters {}.remove_for(edit tx, notice_id) }
+// What became of the last one is forgotten too.
+pub fn cancel(edit db: State, edit tx: Tx, notice_id: Str) {
+  Letters {}.remove_for(edit tx, notice_id)
+  db.deliveries.remove(notice_id)
+}
 
 fn left_out_text(edition: Edition, notice: Notice, reason: Str) -> Text {
   """
@@ -68,13 +74,48 @@ fn printed_text(edition: Edition, notice: Notice) -> Text {
 // Sends the letters until the server stops. account_mail logs what's wrong with the settings.
 pub fn send_all() {
   (mailer, site_url) = (mail_settings.mailer(), mail_settings.site_url()) catch _ { return }
-  Letters {}.run_calls(database, :one_peer, job => send(mailer, site_url, job))
+  Letters {}.run(database, :one_peer, job => deliver(mailer, site_url, job), record)
 }
 
-fn send(mailer: Mailer, site_url: Href, job: jobs.Job<Letter>) {
+// The queue wouldn't tell us that it had given a letter up, so this does that itself.
+fn deliver(mailer: Mailer, site_url: Href, job: jobs.Job<Letter>) -> Delivery {
+  verdict = send(mailer, site_url, job)
+  is_final = verdict is :give_up(_, _) or job.is_last_try
+  jobs.require_sent(verdict) catch e {
+    if not is_final { fail e }
+    Log.line("gave up a letter about notice {job.value.notice_id}: {e}")
+    return :given_up
+  }
+
+  :taken
+}
+
+// This isn't called for a letter that has been canceled, even if the relay took it.
+fn record(edit db: State, edit _tx: Tx, letter: Letter, delivery: Delivery) {
+  db.deliveries.put(letter.notice_id, delivery)
+}
+
+// Earlier releases left it to the queue, which keeps the letters that it gave up for 30 days.
+pub fn record_earlier_failures() {
+  failed = store.read_state(database.jobs(), queued => {
+    queued.stuck(Letters {}, most: queued.count(Letters {}) + queued.count_given_up(Letters {}))
+  }) catch e {
+    Log.line("couldn't read the letters that failed: {e}")
+    return
+  }
+
+  for job in failed {
+    if not job.is_given_up { continue }
+    database.change(rules.no_caller(), (db, tx) => {
+      if Letters {}.cancel(edit tx, job) { record(edit db, edit tx, job.value, :given_up) }
+    })
+  }
+}
+
+fn send(mailer: Mailer, site_url: Href, job: jobs.Job<Letter>) -> error.Verdict<Text> {
   letter = job.value
-  address =
-    smtp.Address.parse_international(letter.to) else fail jobs.give_up(error.other("bad address"))
+  address = smtp.Address.parse_international(letter.to)
+    else return :give_up(error.other("bad address"), none)
   link: Href = "{site_url}/notices/{letter.notice_id}"
   message = smtp.Mail {
     sender: smtp.Mailbox { name: "Family Notices", address: mailer.sender },
@@ -83,5 +124,5 @@ fn send(mailer: Mailer, site_url: Href, job: jobs.Job<Letter>) {
     text: "{letter.text}\n\n{link}\n",
   }
 
-  jobs.require_sent(mail.try_send_smtp(mailer.relay, job.idempotency_key, message))
+  mail.try_send_smtp(mailer.relay, job.idempotency_key, message)
 }

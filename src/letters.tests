@@ -1,4 +1,6 @@
 import calls { Seen }
+import tasks
+import server/saved_state
 import server/scenarios { Checkpoint, checkpoint, kill, last_as_reply, set_peer, start, wait }
 import ../share/wording { offering }
 import ./account { joined }
@@ -17,6 +19,17 @@ pub fn letter_to(name: Str, since: Checkpoint) -> Text {
   sent = since.outgoing_calls("MAIL {name}@example.com")
   expect sent.size == 1
   last_as_reply(sent).body.replace("\r\n", "\n")
+}
+
+// These two are for other_release.tests. Earlier releases had the queue give a letter up.
+pub fn add_letter(edit tx: Tx, notice_id: Text) {
+  Letters {}.add(edit tx, notice_id, Letter { to: "", subject: "", text: "", notice_id })
+}
+
+pub fn give_up_letters<S: saved_state.Stored>(other: saved_state.Database<S>) {
+  _ = tasks.within(5s, () => {
+    Letters {}.run_calls(other, :one_peer, _ => fail jobs.give_up(error.other("refused")))
+  })
 }
 
 test "at closing, each sender is mailed their own notice as it's printed, even after a crash" {

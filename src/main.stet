@@ -14,6 +14,7 @@ import server/private_rows
 import server/saved_state
 import ./access
 import ./closing
+import ./letters
 import ./people
 import ./privacy  // so that its claims are proved
 import ./routes
@@ -40,6 +41,7 @@ fn main() {
     earlier_pages.remember(edit page, database.upload_folder().path)
     people.add_first_admin()
     closing.save_earlier_proofs()
+    letters.record_earlier_failures()
 
     // Up to four cores serve requests. They share what's provided above, and each has its own
     // copy of anything that's created inside this call (stet doc SERVICE.cores).

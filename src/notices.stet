@@ -135,7 +135,7 @@ export mutation withdraw(user: User, edit db: State, edit tx: Tx, id: Text, seen
   seen.check_unchanged(still_open(db, user, id).wording)
   db.notices.remove(id)
   db.contacts.remove(id)
-  letters.cancel(edit tx, id)
+  letters.cancel(edit db, edit tx, id)
 }
 
 fn still_open(db: State, user: User, id: Str) -> Notice {

@@ -9,6 +9,7 @@ import ../share/standing { Place, Standing }
 import ../share/typeset { Setting }
 import ../share/wording { Passage, Wording, offering }
 import ./editions { march }
+import ./letters { add_letter, give_up_letters }
 import ./notices { short }
 import ./printed { Clipping, Page, PrintedNotice }
 import ./state
@@ -34,7 +35,7 @@ Tables is saved_state.Stored {
 
 // Each closes the edition "friday", which has Ann's notice "anns" and then Bo's, "bos". Each leaves
 // the edition "next" open.
-pub type Release = saving_no_proof | with_other_rules
+pub type Release = saving_no_proof | with_other_rules | giving_up_a_letter
 
 // Today's rules cut it to "Thanks. and all."
 pub fn thanks() -> Wording {
@@ -61,7 +62,14 @@ fn save_data(release: Release) {
       db.add("anns", ann, thanks(), :approved(Place { column: 0, order: [1] }, 1))
       db.add("bos", bo, short(), :approved(Place { column: 0, order: [2] }, 0))
       if release is :with_other_rules { db.print_otherwise(ann, bo) }
+      if release is :giving_up_a_letter {
+        db.add("anns", ann, thanks(), :left_out("No room."))
+        db.add("bos", bo, short(), :left_out("No room."))
+        add_letter(edit tx, "anns")
+      }
     })
+
+    if release is :giving_up_a_letter { give_up_letters(database) }
   }
 }
 

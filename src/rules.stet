@@ -57,6 +57,11 @@ fn new_cuts_save_a_line(was: Private<Notice>?, now: Private<Notice>?) -> Bool {
     or trims.is_worthwhile(later.wording, cuts)
 }
 
+fn needs_new_letter(was: Private<Notice>?, now: Private<Notice>?) -> Bool {
+  (earlier, later) = (inside(was else return false), inside(now else return false))
+  later.standing is :left_out(_) and later.standing != earlier.standing
+}
+
 fn State.is_in_closed_edition(self, notice: Private<Notice>?) -> Bool {
   stored = notice else return false
   @editions.get(inside(stored).edition_id) is some(edition) and edition.closed_at is not none

@@ -77,6 +77,9 @@ pub type Phone = Text where it.char_count() <= 30, "Enter a phone number of up t
 // These are in a table of their own, which nothing that makes a proof has any need to read.
 pub data Contact { name: UserName, phone: Phone, email: Text }
 
+// What became of the latest letter about a notice. One that's still waiting for the relay has none.
+pub type Delivery = taken | given_up
+
 pub type State {
   pub names: store.Table<Text, UserName> = store.Table(),    // by user id
   pub editions: store.Table<Text, Edition> = store.Table(),  // by id
@@ -91,6 +94,9 @@ pub type State {
   // it. Each sender has a clipping of their own notice.
   pub proofs: store.Table<Text, Private<Page>> = store.Table(),         // by edition id
   pub clippings: store.Table<Text, Private<Clipping>> = store.Table(),  // by notice id
+
+  // This isn't in a notice's row, since a letter can be taken or given up after closing.
+  pub deliveries: store.Table<Text, Delivery> = store.Table(),  // by notice id
 }
 
 pub State is store.Tables
@@ -179,7 +185,8 @@ pub State is saved_state.Stored {
   // This runs after every change, whichever mutation, job or sign-up made it. If a rule is broken,
   // nothing is saved. state.tests breaks each one on purpose.
   fn rules(before: State, after: State, edit tx: saved_state.Tx) {
-    State { names, editions, notices, contacts, earlier_pages, proofs, clippings } = after
+    State { names, editions, notices, contacts, earlier_pages, proofs, clippings, deliveries } =
+      after
 
     only_own_name = names.all_changes(before.names, (member_id, _, _) => member_id == tx.user_id)
     tx.guard_rule(
@@ -285,6 +292,15 @@ pub State is saved_state.Stored {
       notices.all_changes(before.notices, (id, _, now) => now is not none or not contacts.has(id))
     kept_contacts_go = tx.keeps_rule("contact details are deleted with their notice", contacts_go)
     proved require kept_contacts_go
+
+    none_told_yet = notices.all_changes(
+      before.notices,
+      (id, was, now) => not (needs_new_letter(was, now) and deliveries.has(id)),
+    )
+    tx.guard_rule(
+      "an earlier letter never counts for a notice that's just been left out",
+      none_told_yet,
+    )
 
     own_contacts = contacts.all_old_rows(before.contacts, stored => stored.owner == tx.user_id)
       and contacts.all_new_values(before.contacts, stored => stored.owner, id => id == tx.user_id)

@@ -161,6 +161,14 @@ test "no cut is made unless it saves a line" {
   expect not may_save("ed", notice_of("ann", standing: :approved(top, 1)))
 }
 
+test "an earlier letter never counts for a notice that's just been left out" {
+  var db = with_notice(each(:waiting, :left_out("Late.")))
+  left_out = notice_of("ann", standing: :left_out("Full."))
+  expect is_allowed("ed", db, after => after.notices.put("1", left_out))
+  db.deliveries.put("1", each(:taken, :given_up))
+  expect not is_allowed("ed", db, after => after.notices.put("1", left_out))
+}
+
 fn mark_closed(edit db: State) {
   db.editions.put("friday", Edition { ..friday(), closed_at: Moment.epoch() })
 }

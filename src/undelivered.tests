@@ -2,18 +2,22 @@
 import test_tabs { BrowserTab, css }
 import server/scenarios { kill, set_peer, start, wait }
 import ../share/wording { Wording }
-import ./account { joined }
+import ./account { joined, signed_in }
 import ./arranging { open_desk }
 import ./closing { close_edition }
 import ./desk { Office }
-import ./main { play }
+import ./main { play, play_after }
 import ./notices { meg, revise_notice, send_notice, short }
+import ./editions
 
 with scenarios, test_tabs
 
 fn leave_out(office: Office, id: Str) {
   office.editor.send(Server.desk.leave_out(office.seen(id), "No room."))
 }
+
+// The three days count from the first failure, and a try at a relay that stalls is slow to fail.
+const past_giving_up = 80h
 
 type Said = told | not_sent | neither
 
@@ -71,6 +75,49 @@ test "while a letter waits for the relay, its sheet says neither thing" {
   })
 }
 
+test "a letter that fails for three days is marked, even if its edition has closed by then" {
+  relay = each(Relay.down, :stalling)
+  play(() => {
+    office = Office()
+    set_relay(relay)
+    leave_out(office, send_notice(office.ann, office.friday))
+    close_edition(office)
+    wait(past_giving_up)
+    expect said_of(open_desk(office), "DAY, Meg") == :not_sent
+  })
+}
+
+test "a slow letter that the relay takes isn't mistaken for a newer one that it refused" {
+  play(() => {
+    office = Office()
+    id = send_notice(office.ann, office.friday)
+    set_peer("smtp", :slow(20s))
+    leave_out(office, id)
+    wait(5s)
+    set_peer("smtp", :status(550))
+    leave_out(office, id)
+    wait(5m)
+    expect said_of(open_desk(office), "DAY, Meg") == :not_sent
+  })
+}
+
+test "nobody is said to have been told about a sample" {
+  play(() => {
+    real = Office()
+    office = Office { ..real, friday: real.editor.send(Server.editions.open_sample()) }
+    leave_out(office, office.entries()[0].id)
+    wait(1m)
+    expect said_of(open_desk(office), "OKAFOR, Adaeze Rose") == :neither
+  })
+}
+
+test "a letter that an earlier release gave up is marked, and one that's unaccounted for isn't" {
+  play_after(:giving_up_a_letter, () => {
+    tab = signed_in("admin").open_tab("/editions/friday")
+    expect said_of(tab, "DAY, Meg") == :not_sent and said_of(tab, "ROE, Al") == :neither
+  })
+}
+
 type Relay = working | refusing | down | stalling
 type Event = left_out | placed | revised | restart | days_pass | nothing
 
@@ -107,7 +154,7 @@ test "whatever the relay does, the desk says just what became of a notice's late
           kill()
           start([])
         }
-        :days_pass => wait(73h)
+        :days_pass => wait(past_giving_up)
         :nothing => {}
       }
 

@@ -44,7 +44,7 @@ view DeskScreen(id: Text) at "/editions/{id}" in Shell {
       </div>
     </header>
     if @desk.is_closed {
-      <ClosedDesk entries={@desk.entries} on.open={@open_id = value}/>
+      <ClosedDesk desk={@desk} on.open={@open_id = value}/>
     } else {
       <Board desk={@desk} on.open={@open_id = value}/>
       <p class="key">

@@ -44,12 +44,19 @@ pub view Tray(desk: Desk, board: sortable.board<Entry, Text>, on.open: Text) {
             <li>
               <button class="link" on.click={on.open(entry.id)}>{entry.wording.heading}</button>
               if entry.is_kept_whole { <span class="note whole">"Keep whole"</span> }
+              <NotSentMark desk={desk} notice_id={entry.id}/>
             </li>
           }
         </ul>
       }
     </div>
   </section>
+}
+
+pub view NotSentMark(desk: Desk, notice_id: Str) {
+  if desk.deliveries.get(notice_id) is some(:given_up) {
+    <span class="note not-sent cut">"Email not sent"</span>
+  }
 }
 
 // Each button puts the notice in a column, after any others of its section.

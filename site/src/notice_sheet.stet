@@ -51,7 +51,15 @@ pub view NoticeSheet(desk: Desk, entry: Entry, on.close) {
         <p>"It was marked “Keep whole”."</p>
       }
     </section>
-    if entry.standing is :left_out(reason) { <p>"Its sender was told: “{reason}”"</p> }
+    if entry.standing is :left_out(reason) {
+      match desk.deliveries.get(entry.id) {
+        some(:taken) => <p>"Its sender was told: “{reason}”"</p>
+        some(:given_up) => <p class="cut">
+          "The email couldn't be sent, so please phone its sender. The reason given was: “{reason}”"
+        </p>
+        none => <p>"The reason given was: “{reason}”"</p>
+      }
+    }
     if not desk.is_closed { <Placing desk={desk} entry={entry}/> }
     <SenderDetails notice_id={entry.id}/>
   </dialog.Sheet>
