@@ -34,6 +34,17 @@ test "a cut is set without its passage" {
   expect set(wording, 1) == Setting { heading: ["DAY, Meg"], body: ["Gran to Ann, Bo and Cy."] }
 }
 
+test "a name in Romanian, Vietnamese, Greek or Cyrillic, or with separate accents, takes one line" {
+  text = each(
+    "Κωνσταντινίδης",
+    "Александровны",
+    "Nguyễn Thị Hương, mẹ yêu quý.",
+    "Renée Béranger, née Lévy, aimée.".replace("é", "e\u{301}"),
+  )
+  heading = "ΚΩΝΣΤΑΝΤΙΝΙΔΗΣ, Νίκος"
+  expect set(offering(heading, text, []), 0) == Setting { heading: [heading], body: [text] }
+}
+
 fn width(text: Str, face: Face) -> Int { text.chars.list().sum(it => times.width_of(it, face)) }
 
 type Letter = narrow | wide | accented | unlisted

@@ -3,6 +3,7 @@ import calls { Seen }
 import test_tabs { BrowserTab, css }
 import server/scenarios { becomes_true, wait }
 import ../share/page_size { PageSize }
+import ../share/plan { abel }
 import ../share/wording { Wording, offering }
 import ./desk { Office }
 import ./main { play }
@@ -192,5 +193,15 @@ test "a reader who opens the desk's address is refused" {
     tab = office.ann.open_tab("/editions/{office.friday}")
     expect not tab.received_text().contains("DAY, Meg") and tab.count(css(".board")) == 0
     expect tab.is_visible("You don't have permission to do that.")
+  })
+}
+
+test "nothing is cut from a column that fits, though one of its notices is in Romanian" {
+  play(() => {
+    office = Office(PageSize { columns: 1, depth: 10 })
+    pop = offering("POP, Ion", "Ștefan Țurcanu, soț și tată, și bunic.\nAt rest.", [])
+    for wording in [abel(), pop] { _ = office.placed(wording, 0) }
+    tab = open_desk(office)
+    expect fits(tab) == ["Fits exactly"] and not tab.is_visible("Accept the cuts in column 1")
   })
 }
