@@ -47,6 +47,58 @@ test "a name in Romanian, Vietnamese, Greek or Cyrillic, or with separate accent
 
 fn width(text: Str, face: Face) -> Int { text.chars.list().sum(it => times.width_of(it, face)) }
 
+// These are in small letters, and are typed from each alphabet and not from times.stet.
+pub const romanian = "ăâîșțşţ"
+pub const greek = "αβγδεζηθικλμνξοπρσςτυφχψωάέήίόύώϊϋΐΰ"
+pub const cyrillic = "абвгдеёжзийклмнопрстуфхцчшщъыьэюяґєіїўђјљњћџѓќѕѐѝ"
+const vietnamese = "àáảãạăằắẳẵặâầấẩẫậđèéẻẽẹêềếểễệìíỉĩịòóỏõọôồốổỗộơờớởỡợùúủũụưừứửữựỳýỷỹỵ"
+
+pub fn in_both_cases(small: Str) -> List<Char> {
+  small.chars.list().flat_map(letter => [letter, unicode.upper_char(letter)])
+}
+
+test "no letter of these alphabets gets an emoji's room, and an accent above or below adds none" (
+  face: Face,
+) {
+  for letter in in_both_cases("{romanian}{greek}{cyrillic}{vietnamese}") {
+    expect 0 < width("{letter}", face) < width("🌹", face)
+  }
+
+  // Only a horn stands out at the side.
+  for letter in in_both_cases("{romanian}{vietnamese}") {
+    bare = unicode.nfd("{letter}").chars.list().filter(c => c == '\u{31b}' or unicode.is_letter(c))
+    expect width("{letter}", face) == width(unicode.nfc(bare.map(c => "{c}").join("")), face)
+  }
+}
+
+type Accent = Int where 0x300 <= it <= 0x34e
+type Accents = List<Accent> where it.size <= 2
+type Character = narrow | wide | wider | space
+
+test "separate accents never move a line's end, and never begin a line" (
+  typed: [(Character, Accents); 70],
+  face: Face,
+) {
+  var bare = "", accented = ""
+  for (character, accents) in typed {
+    text = match character {
+      :narrow => "i"
+      :wide => "W"
+      :wider => "WWWWWW"
+      :space => "W W"
+    }
+
+    bare.add(text)
+    accented.add(text)
+    for code in accents { accented.push_char(Char.of(u32(code)) else never) }
+  }
+
+  lines = break_lines(accented, face)
+  expect lines.all(line => line[0] is 'i' | 'W')
+  expect lines.map(line => unicode.split_where(line, c => Int(c) >= 0x300).join(""))
+    == break_lines(bare, face)
+}
+
 type Letter = narrow | wide | accented | unlisted
 
 table Letter.text(self) -> Str {

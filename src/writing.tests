@@ -4,6 +4,7 @@ import server/scenarios { TestClient, becomes_true, wait }
 import ../share/page_size { PageSize }
 import ../share/times
 import ../share/typeset
+import ../share/typeset { cyrillic, greek, in_both_cases, romanian }
 import ../share/wording { Wording, offering }
 import ./account { join_by_form, joined, signed_in }
 import ./closing { close_edition }
@@ -361,5 +362,23 @@ test "the browser's type is as wide as the line breaking expects" {
     share_of_column = tab.bounding_box(css(".line u")).width / tab.bounding_box(css(".set")).width
     expected = passage.chars.list().sum(it => times.width_of(it, :regular))
     expect (share_of_column * F64(typeset.column_width) - F64(expected)).abs() < 50.0
+  })
+}
+
+// The browser's font may lack Vietnamese, so share/typeset.tests compares that with plain letters.
+test "so is each letter of Romanian, Greek and Cyrillic" {
+  play(() => {
+    office = Office()
+    letters = in_both_cases("{romanian}{greek}{cyrillic}").map(letter => "{letter}")
+    passages = letters.chunks(16).map(some_letters => some_letters.join(""))
+    wording = offering("A", "{passages.join("\n")}\nKept.", passages.map(it => it[..]))
+    tab = office.ann.open_tab("/notices/{send_notice(office.ann, office.friday, wording)}")
+    (boxes, column) = (tab.bounding_boxes(css(".line u")), tab.bounding_box(css(".set")))
+    expect boxes.size == passages.size
+    for at, passage in passages {
+      expected = passage.chars.list().sum(it => times.width_of(it, :regular))
+      expect (boxes[at].width / column.width * F64(typeset.column_width) - F64(expected)).abs()
+        < 20.0
+    }
   })
 }
