@@ -1,7 +1,7 @@
 # Notes
 
 ## Open questions about the spec
-None.
+- **Should a cut that was accepted before the widths changed be taken back, if it no longer saves a line?** We took it that only an editor changes cuts (rule 3), so it stays, and the desk proposes putting the words back once its column fits. An undo can't make that cut again (rule 4), so there alone the earlier page returns with more words than it had.
 
 ## Rules that must always hold
 **A reader** is anyone who has joined. They send notices, and can see, revise and withdraw their own. **An editor** can also open editions, see every notice and its contact details, arrange, cut or leave out notices, mark them "Keep whole", fit the page, undo a plan, see the proof and close an edition. **An admin** is an editor who can also give roles. **A visitor** can only sign in or join.
@@ -43,7 +43,8 @@ None.
 
 **Setting**
 - A column is 16 ems of Times, ragged on the right. A line ends at a space or after a hyphen, and no hyphen is added. A word that's wider than the column is split.
-- A character outside the Latin alphabets is given the room of an emoji, so such text sets in short lines.
+- An accent that's a character of its own takes no room, and stays on its letter's line. README.md says which characters have their widths in Times, and which get an emoji's room.
+- An open edition is always set by today's widths, even its notices that were sent earlier.
 - A section's name takes two lines, at the top of a column and wherever the section changes. The rule between two notices takes one. A notice is never split between columns.
 
 **Editing**

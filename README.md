@@ -35,11 +35,20 @@ An exclamation or question mark always ends a sentence, unless a closing quotati
 - A comma joins lines that were meant to be apart. Cutting "Funeral on Friday" from "Love from Ann, / Funeral on Friday." gives "Love from Ann."
 - The later of two marks stays, even in a list. Cutting "Ann" from "Gran to: / Ann, / Bo." gives "Gran to, / Bo."
 
+## Widths
+Lines are broken by the widths of Times. It has those for ASCII, the accented letters of Western and Central Europe, Romanian, Vietnamese, modern Greek, and the Cyrillic of Russian, Ukrainian, Belarusian, Bulgarian, Serbian and Macedonian. It also has `‘ ’ “ ” – — … · † £ € ½`. An accent that's a character of its own takes no room.
+
+**Anything else gets an emoji's room,** which is 1¼ ems, so it sets in short lines, and a word of 13 such letters is split. That includes:
+- Emoji, with that room for each character that one is made of, and invisible characters.
+- Other scripts, such as Arabic, Hebrew, Hindi, Thai and Chinese.
+- Ancient Greek's accented letters, the extra Cyrillic letters of languages such as Kazakh, and rarer Latin ones, such as ǎ, ẁ and ə.
+- Other marks and signs, such as `« » „ ¡ ¿ ° № •`.
+
 ## Closed editions
 Closing saves the proof's lines, dividers and order, and a private clipping of each notice for its sender. Those are what's shown from then on, whatever a later release does about punctuation, widths or line breaks.
 
-**An edition that closed before proofs were saved is saved as the server starts,** by that release's rules. So that it reads as it did rests on those rules being the ones that it closed with, the first time that its data is opened. That includes an old backup, whenever it's restored. Three checks hold them still:
-- share/as_printed.tests has fingerprints of 24,000 drawn notices after each cut, and of the characters' widths.
+**An edition that closed before proofs were saved is saved as the server starts,** in the widths that those releases had. So that it reads as it did rests on those widths and the other rules being the ones that it closed with, the first time that its data is opened. That includes an old backup, whenever it's restored. Three checks hold them still:
+- share/as_printed.tests has fingerprints of 24,000 drawn notices after each cut, and of those first widths.
 - It's proved that no title is added to the six above.
 - src/closing.tests fixes a sample page's order and dividers.
 
@@ -63,7 +72,7 @@ The proofs take the word of Stet's store and libraries, and say nothing of a cal
 - No cuts are made unless they leave fewer lines than any smaller number of cuts would.
 - An edition closes only when every column fits, and each of its notices is left out, or approved and on the page.
 - After closing, an edition's notices, contact details and layout don't change, and it gets no new notices.
-- Closing saves the proof and each notice's lines just as they're set at that moment, and those are never changed or removed.
+- Closing saves the proof and each notice's lines just as they're set at that moment, and those are never changed or removed. An edition that had already closed with no proof is saved in the first widths.
 
 **The page proof**
 - In a draft and at closing, each column has just the notices that are placed in it, once each, with their own section, heading and cuts. Just those that aren't approved are flagged. Their order is only tested.
@@ -119,7 +128,7 @@ The proofs take the word of Stet's store and libraries, and say nothing of a cal
 - That marks stay on their own words while the text is edited is tested on drawn edits. So is that a draft keeps every field through reloads.
 - What the desk says of a letter about leaving out is tested with a relay that works, refuses, is down or stalls, in drawn orders. "Told" means that the relay took the letter, so a later bounce isn't shown.
 - Screens that are out of date, races, restarts, lost replies and the mail are tested. A letter that the relay has begun to take can't be called back, so it could still arrive after a newer one.
-- Lines are broken by the letter widths of Times, and one test compares those with Chromium's. A device with no font like Times shows the same lines at a slightly different width.
+- The widths of a Latin line and of each Romanian, Greek and Cyrillic letter are compared with Chromium's, but not in bold. Vietnamese letters are only tested to be as wide as they are without accents, and the widths of ơ and ư haven't been measured, since our font lacks them. A device with no font like Times shows the same lines at a slightly different width.
 
 ## Where things are
 - share/ is the typesetting and fitting, which the server and the page both run. Read words, wording, punctuation, typeset, columns, trims and proposal, in that order. For a whole page, go on to ordering, layouts, shortfall and plan.

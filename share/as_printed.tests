@@ -1,6 +1,6 @@
 // An edition that closed before proofs were saved is set from its words when its data is first
-// opened. These tests hold fingerprints of how the releases so far have split, tidied and set a
-// notice.
+// opened. These tests hold fingerprints of how the releases so far have split and tidied a
+// notice, and set it in the first widths.
 //
 // If one fails, then such an edition would read or break differently. Don't record a new
 // fingerprint. Give new notices a new case of `Marked`, and leave the old cases as they were.
@@ -17,7 +17,7 @@ fn fingerprint(hash: Sha256) -> Text { codec.hex(hash.digest()[..8]) }
 // Adds a notice's lines after each number of cuts.
 fn add_settings(edit hash: Sha256, wording: Wording) {
   for cuts in 0..=wording.offers.size {
-    setting = typeset.set(wording, cuts)
+    setting = typeset.set(wording, cuts, widths: :first)
     hash.add("{setting.heading.join("|")}\t{setting.body.join("|")}\t")
   }
 }
@@ -101,12 +101,14 @@ test "notices are set just as they were when their editions closed" {
   expect fingerprint_of_notices([:by_words_3, :exactly]) == "a139ba911cf66d99"
 }
 
-test "every character is as wide as it was, and so is a column" {
+test "in the first widths, every character is as wide as it was, and so is a column" {
   set_time_limit(2m)
   var hash = Sha256()
   for code in 0..0x2_0000 {
     character = Char.of(u32(code)) else continue
-    hash.add("{times.width_of(character, :regular)} {times.width_of(character, :bold)} ")
+    for face in [times.Face.regular, :bold] {
+      hash.add("{times.width_of(character, face, widths: :first)} ")
+    }
   }
 
   expect fingerprint(hash) == "73f9a93b01bf8403"

@@ -1,6 +1,7 @@
 // An edition's notices as they stand in its columns, and how many lines those take.
 import ./page_size { PageSize }
 import ./standing { Order, Place, Stage, Standing, order_between }
+import ./times { Widths }
 import ./typeset
 import ./typeset { Setting }
 import ./wording { Section, Wording }
@@ -23,7 +24,7 @@ pub fn Entry.version(self) -> Version {
   Version { id: @id, revision: @revision, stage: @standing.stage() }
 }
 
-pub fn Entry.setting(self) -> Setting { typeset.set(@wording, @standing.cuts()) }
+pub fn Entry.setting(self, widths: Widths = :current) -> Setting { typeset.set(@wording, @standing.cuts(), widths: widths) }
 
 pub fn Entry.lines(self) -> Int { @setting().lines() }
 

@@ -2,7 +2,7 @@
 // proof all draw these lines as they are, so a browser never decides where one ends.
 import unicode
 import ./times
-import ./times { Face }
+import ./times { Face, Widths }
 import ./wording { Wording }
 import ./words
 
@@ -15,18 +15,18 @@ pub data Setting { heading: List<Text>, body: List<Text> }
 
 pub fn Setting.lines(self) -> Int { @heading.size + @body.size }
 
-pub fn set(wording: Wording, cuts: Size) -> Setting {
+pub fn set(wording: Wording, cuts: Size, widths: Widths = :current) -> Setting {
   require cuts <= wording.offers.size
   claim result.body.join("") == words.join(wording.kept(cuts))
   claim result.heading.join("") == words.join(words.split(wording.heading))
 
   Setting {
-    heading: break_lines(words.join(words.split(wording.heading)), :bold),
-    body: break_lines(wording.text_after(cuts), :regular),
+    heading: break_lines(words.join(words.split(wording.heading)), :bold, widths: widths),
+    body: break_lines(wording.text_after(cuts), :regular, widths: widths),
   }
 }
 
-fn break_lines(text: Str, face: Face) -> List<Text> {
+fn break_lines(text: Str, face: Face, widths: Widths = :current) -> List<Text> {
   // Breaking lines never adds, drops or moves a character.
   claim result.join("") == text
 
@@ -34,7 +34,7 @@ fn break_lines(text: Str, face: Face) -> List<Text> {
   while not rest.is_empty() {
     invariant lines.join("") + rest == text
 
-    line = rest.first_bytes(first_line_size(rest, face))
+    line = rest.first_bytes(first_line_size(rest, face, widths))
     lines.push(line)
     rest = rest[line.size..]
   }
@@ -43,12 +43,13 @@ fn break_lines(text: Str, face: Face) -> List<Text> {
 }
 
 // A line takes all that fits, and ends after a space or a hyphen. Most of a notice is names, so no
-// hyphen is ever added. A word that's wider than the column is split at the column's edge.
-fn first_line_size(text: Str, face: Face) -> Int {
+// hyphen is ever added. A word that's wider than the column is split at the column's edge,
+// which is never before an accent, since that takes no room.
+fn first_line_size(text: Str, face: Face, widths: Widths) -> Int {
   var width = 0, last_break: Int? = none
   for (at, character) in unicode.char_indices(text) {
     if character == '\n' { return at + 1 }
-    width += times.width_of(character, face)
+    width += times.width_of(character, face, widths: widths)
     if width > column_width and character != ' ' { return last_break else at }
     if character is ' ' | '-' { last_break = at + 1 }
   }

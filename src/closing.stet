@@ -70,19 +70,19 @@ export mutation close(
   if not current.obstacles.is_empty() { fail calls.invalid(current.obstacles.join(" ")) }
   db.editions.put(edition_id, Edition { ..edition, closed_at: tx.now })
   db.earlier_pages.remove(edition_id)
-  db.save_proof(edition_id)
+  db.save_proof(edition_id, :current)
   for entry in entries {
     if entry.standing is :approved(_, _) { letters.tell_sender(edit db, staff, edit tx, entry.id) }
   }
 }
 
 // Earlier releases closed an edition without saving its proof. The server does that before it
-// serves, while its rules still set those editions as they were printed.
+// serves, by the widths that those releases had.
 pub fn save_earlier_proofs() {
   for id in database.state().editions.all().keys() {
     if not lacks_proof(database.state(), id) { continue }
     database.change(rules.no_caller(), (db, _) => {
-      if lacks_proof(db, id) { db.save_proof(id) }
+      if lacks_proof(db, id) { db.save_proof(id, :first) }
     })
   }
 }
@@ -97,7 +97,7 @@ fn proof_of(edition: Edition, entries: [Entry]) -> Proof {
     result.obstacles.is_empty() == is_ready
   }
 
-  proof = Proof(edition, Page(entries, edition.size), obstacles(entries, edition.size))
+  proof = Proof(edition, Page(entries, edition.size, :current), obstacles(entries, edition.size))
   prove printed.are_columns_of(proof.columns, edition.size, entries)
   prove every entry in entries {
     if entry.standing is :approved(place, _) { entry.standing.is_in_column(place.column) }

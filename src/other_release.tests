@@ -35,7 +35,7 @@ Tables is saved_state.Stored {
 
 // Each closes the edition "friday", which has Ann's notice "anns" and then Bo's, "bos". Each leaves
 // the edition "next" open.
-pub type Release = saving_no_proof | with_other_rules | giving_up_a_letter
+pub type Release = saving_no_proof | with_other_rules | giving_up_a_letter | with_first_widths
 
 // Today's rules cut it to "Thanks. and all."
 pub fn thanks() -> Wording {
@@ -62,6 +62,7 @@ fn save_data(release: Release) {
       db.add("anns", ann, thanks(), :approved(Place { column: 0, order: [1] }, 1))
       db.add("bos", bo, short(), :approved(Place { column: 0, order: [2] }, 0))
       if release is :with_other_rules { db.print_otherwise(ann, bo) }
+      if release is :with_first_widths { db.add_greek(ann) }
       if release is :giving_up_a_letter {
         db.add("anns", ann, thanks(), :left_out("No room."))
         db.add("bos", bo, short(), :left_out("No room."))
@@ -73,8 +74,16 @@ fn save_data(release: Release) {
   }
 }
 
-fn Tables.add(edit self, id: Text, sender: Str, wording: Wording, standing: Standing) {
-  @notices.put(id, Private(sender, Notice { edition_id: "friday", wording, standing }))
+// Both editions get a Greek notice. The open one's cut saved a line in the first widths.
+fn Tables.add_greek(edit self, ann: Str) {
+  top = Place { column: 0, order: [1] }
+  @add("anns", ann, offering("DAY, Meg", "Κωνσταντινίδης", []), :approved(top, 0))
+  longer = offering("DAY, Meg", "Κωνσταντινίδης, ετών ενενήντα", [", ετών ενενήντα"])
+  @add("later", ann, longer, :approved(top, 1), edition_id: "next")
+}
+
+fn Tables.add(edit self, id: Text, sender: Str, wording: Wording, standing: Standing, edition_id: Text = "friday") {
+  @notices.put(id, Private(sender, Notice { edition_id, wording, standing }))
   @contacts.put(id, Private(sender, Contact { name: "Cy", phone: "", email: "cy@example.com" }))
 }
 

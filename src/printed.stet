@@ -2,6 +2,7 @@
 import ../share/columns
 import ../share/columns { Divider, Entry }
 import ../share/page_size { PageSize }
+import ../share/times { Widths }
 import ../share/typeset { Setting }
 import ../share/wording { Section }
 import ../share/words
@@ -14,10 +15,12 @@ pub data Page { columns: List<List<PrintedNotice>> }
 // One notice's lines, which say nothing of the others, or of where it is on the page.
 pub data Clipping { setting: Setting }
 
-pub fn Page.new(entries: [Entry], size: PageSize) -> Page {
+pub fn Page.new(entries: [Entry], size: PageSize, widths: Widths) -> Page {
   claim are_columns_of(result.columns, size, entries)
 
-  Page { columns: List.filled_by(size.columns, index => printed(columns.column(entries, index))) }
+  Page {
+    columns: List.filled_by(size.columns, index => printed(columns.column(entries, index), widths)),
+  }
 }
 
 // Each column shows the notices that are in it, once each, so none that's waiting or left out is
@@ -41,13 +44,13 @@ spec fn shows(column: [PrintedNotice], stack: [Entry]) -> Bool {
   }
 }
 
-fn printed(stack: [Entry]) -> List<PrintedNotice> {
+fn printed(stack: [Entry], widths: Widths) -> List<PrintedNotice> {
   claim shows(result, stack)
 
   List.filled_by(stack.size, at => PrintedNotice {
     divider: columns.divider_at(stack, at),
     section: stack[at].wording.section,
-    setting: stack[at].setting(),
+    setting: stack[at].setting(widths: widths),
     is_unapproved: stack[at].standing is not :approved(_, _),
   })
 }

@@ -76,6 +76,23 @@ test "an edition that closed before proofs were saved reads as it did, and is sa
   })
 }
 
+test "such an edition keeps the widths that it closed with, and an open one gets today's" {
+  play_after(:with_first_widths, () => {
+    (editor, ann) = (signed_in("admin"), signed_in("ann"))
+    broken: List<Text> = ["Κωνσταντινίδ", "ης"]
+    expect lines_in(editor.open_tab("/editions/friday/proof"), ".page-column")[..2] == broken
+    expect lines_in(ann.open_tab("/notices/anns"), "aside") == broken
+
+    // Its cut no longer saves a line, so the desk offers to undo that.
+    desk = editor.open_tab("/editions/next")
+    expect lines_in(desk, "#column-1") == ["Κωνσταντινίδης"]
+    desk.click("Put words back in column 1")
+    close_edition(Office { editor, ann, friday: "next" })
+    expect lines_in(editor.open_tab("/editions/next/proof"), ".page-column")
+      == ["Κωνσταντινίδης, ετών ενενήντα"]
+  })
+}
+
 test "whenever an edition closed, a reader is sent neither another's words nor their own place" {
   play_after(:saving_no_proof, () => {
     (editor, ann, bo) = (signed_in("admin"), signed_in("ann"), signed_in("bo"))

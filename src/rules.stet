@@ -79,24 +79,30 @@ fn State.is_open_or_ready(self, edition_id: Str) -> Bool {
   is_ready(entries_in(@notices, edition_id), edition.size)
 }
 
+// If it has closed already and has no proof, that was under a release with the first widths.
+fn State.widths_to_save(self, edition_id: Str) -> Widths {
+  if @editions.get(edition_id)?.closed_at is none { :current } else { :first }
+}
+
 // Its proof is nobody's own, and each notice's clipping is its sender's.
-fn State.is_saved_as_set(self, edition_id: Str) -> Bool {
+fn State.is_saved_as_set(self, edition_id: Str, widths: Widths) -> Bool {
   (some(edition), some(proof)) =
     (@editions.get(edition_id), @proofs.get(edition_id)) else return false
   entries = entries_in(@notices, edition_id)
   proof.owner == ""
-    and inside(proof) == Page(entries, edition.size)
-    and entries.all(entry => has_clipping(@notices, @clippings, entry))
+    and inside(proof) == Page(entries, edition.size, widths)
+    and entries.all(entry => has_clipping(@notices, @clippings, entry, widths))
 }
 
 fn has_clipping(
   notices: Notices,
   clippings: store.Table<Text, Private<Clipping>>,
   entry: Entry,
+  widths: Widths,
 ) -> Bool {
   clippings.get(entry.id) is some(saved)
     and notices.get(entry.id)?.owner == saved.owner
-    and inside(saved).setting == entry.setting()
+    and inside(saved).setting == entry.setting(widths: widths)
 }
 
 fn entries_in(notices: Notices, edition_id: Str) -> List<Entry> {

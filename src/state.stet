@@ -12,6 +12,7 @@ import ../share/columns
 import ../share/columns { Entry }
 import ../share/page_size { PageSize }
 import ../share/standing { Standing }
+import ../share/times { Widths }
 import ../share/trims
 import ../share/wording { Wording }
 import ./earlier_page { EarlierPage }
@@ -138,11 +139,11 @@ pub fn State.add_notice(
   id
 }
 
-// Saves a closed edition as it's set today, so that no later release can change how it reads. This
-// looks inside everyone's notices, so it gives its caller nothing.
-pub fn State.save_proof(edit self, edition_id: Str) {
+// Saves a closed edition as it's set in these widths, so that no later release can change how it
+// reads. This looks inside everyone's notices, so it gives its caller nothing.
+pub fn State.save_proof(edit self, edition_id: Str, widths: Widths) {
   claim (old @proofs).row(edition_id) is none and @proofs.differs_only_at(old @proofs, edition_id)
-  claim @is_saved_as_set(edition_id)
+  claim @is_saved_as_set(edition_id, widths)
   claim every id: Text {
     identical(@clippings.row(id), (old @clippings).row(id))
       or ((old @clippings).row(id) is none
@@ -152,16 +153,21 @@ pub fn State.save_proof(edit self, edition_id: Str) {
 
   edition = @editions.get(edition_id) else panic("its caller has just found it")
   entries = entries_in(@notices, edition_id)
-  @proofs.insert(edition_id, Private("", Page(entries, edition.size)))
+  @proofs.insert(edition_id, Private("", Page(entries, edition.size, widths)))
   for done, entry in entries {
-    invariant every earlier in entries[..done] { has_clipping(@notices, @clippings, earlier) }
+    invariant every earlier in entries[..done] {
+      has_clipping(@notices, @clippings, earlier, widths)
+    }
+
     invariant every id: Text {
       identical(@clippings.row(id), (old @clippings).row(id))
         or ((old @clippings).row(id) is none and any it in entries { it.id == id })
     }
 
     sender = @notices.get(entry.id)?.owner else panic("the index found it there")
-    @clippings.insert(entry.id, Private(sender, Clipping { setting: entry.setting() }))
+    @clippings.insert(entry.id, Private(sender, Clipping {
+      setting: entry.setting(widths: widths),
+    }))
   }
 }
 
@@ -273,7 +279,8 @@ pub State is saved_state.Stored {
 
     proofs_as_set = proofs.all_changes(
       before.proofs,
-      (id, _, _) => editions.get(id)?.closed_at is not none and after.is_saved_as_set(id),
+      (id, _, _) => editions.get(id)?.closed_at is not none
+        and after.is_saved_as_set(id, before.widths_to_save(id)),
     )
     saved_as_set = proofs_as_set and clippings.all_changes(before.clippings, (id, _, _) => {
       after.is_in_closed_edition(notices.get(id))

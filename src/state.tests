@@ -175,7 +175,7 @@ fn mark_closed(edit db: State) {
 
 fn close_friday(edit db: State) {
   mark_closed(edit db)
-  db.save_proof("friday")
+  db.save_proof("friday", :current)
 }
 
 fn keep_earlier_page(edit db: State, owner: Str = "") {
@@ -213,7 +213,7 @@ test "closing an edition saves its proof, just as it's set, and nothing is saved
   expect not is_allowed("ed", db, mark_closed)
   expect not is_allowed("ed", db, after => after.clippings.put("1", Private("ann", other_lines)))
   expect not is_allowed("ed", db, after => {
-    after.save_proof("friday")
+    after.save_proof("friday", :current)
     after.clippings.remove("1")
   })
 
@@ -231,11 +231,24 @@ test "closing an edition saves its proof, just as it's set, and nothing is saved
   })
 }
 
+test "an edition is saved in the widths that it closed with" {
+  var db = with_notice()
+  db.notices.put("1", notice_of("ann", offering("A", "Κωνσταντινίδης", []), :approved(top, 0)))
+  widths = each(Widths.first, :current)
+  expect is_allowed("ed", db, after => {
+    mark_closed(edit after)
+    after.save_proof("friday", widths)
+  }) == (widths is :current)
+
+  mark_closed(edit db)
+  expect is_allowed("", db, after => after.save_proof("friday", widths)) == (widths is :first)
+}
+
 test "what was printed never changes, even to what today's rules would give" {
   var closed = with_notice(:approved(top, 2))
   mark_closed(edit closed)
   var afresh = copy closed
-  afresh.save_proof("friday")
+  afresh.save_proof("friday", :current)
   closed.proofs.put("friday", Private("", blank_page))
   closed.clippings.put("1", afresh.clippings.get("1") else never)
   expect not is_allowed(
