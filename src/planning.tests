@@ -228,3 +228,26 @@ test "a sample loses 38 words in either order, but from different families" {
     expect tab.is_visible("Read the proof and close") and (page(tab), fits(tab)) == planned
   })
 }
+
+test "dashes aren't counted as words, so the notice that really loses fewer is the one that's cut" {
+  play(() => {
+    office = Office(PageSize { columns: 1, depth: 10 })
+    (roles, missed) = ("Wife – Mum – Nan – friend.", "He will be much missed.")
+    for (heading, offered) in [("DAY, Meg", roles), ("BELL, Bo", missed)] {
+      _ = office.placed(offering(heading, "Died on Monday.\n{offered}\nAt rest.", [offered]), 0)
+    }
+
+    tab = open_desk(office)
+    expect fits(tab) == ["1 line over"] and struck(tab) == [roles]
+    expect tab.is_visible("Cutting 4 words from 1 notice saves 1 line.")
+    tab.click("Open DAY, Meg")
+    expect tab.is_visible("Without passage 1 (4 words)")
+    tab.click("Close")
+
+    tab.click("Fit the page")
+    expect orders(tab) == ["A to Z 4 words lost", "As arranged 4 words lost"]
+    expect struck(tab) == [roles]
+    show_as_arranged(tab)
+    expect struck(tab) == [roles]
+  })
+}

@@ -353,6 +353,25 @@ test "whatever interrupts a sender, just what they entered is sent, or they're t
   })
 }
 
+test "a heading or a text that can't be seen is refused, as an empty one is" {
+  (field, message) = each(
+    ("Heading", "Enter a heading of up to 80 characters."),
+    ("The notice", "Write the notice, in up to 1,500 characters."),
+  )
+  is_revision = each(false, true)
+  play(() => {
+    office = Office()
+    id = send_notice(office.ann, office.friday)
+    before = office.entries()
+    tab = office.ann.open_tab(if is_revision { "/notices/{id}/revise" } else { "/" })
+    if not is_revision { write_notice(tab) }
+    tab.type(field, "\u{200b}")
+    tab.click(if is_revision { "Send the revision" } else { "Send to the editor" })
+    expect office.entries() == before
+    expect tab.is_visible(message) and tab.attribute(field, "aria-invalid") == "true"
+  })
+}
+
 test "the browser's type is as wide as the line breaking expects" {
   play(() => {
     office = Office()
