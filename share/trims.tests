@@ -9,6 +9,39 @@ test "a cut that only shortens a line isn't worthwhile, until a later one joins 
     == [true, false, true, false, false]
 }
 
+table Scrap      | text: Str    | is_word: Bool {
+  name           | "Bo"         | true
+  with_stop      | "Bo,"        | true
+  hyphened       | "great-gran" | true
+  quoted         | "“Ἄννα”"     | true
+  figure         | "91"         | true
+  ampersand      | "&"          | true
+  emoji          | "❤️"         | true
+  dash           | "–"          | false
+  hyphens        | "--"         | false
+  minus          | "−"          | false
+  comma          | ","          | false
+  slash          | "/"          | false
+  bar            | "|"          | false
+  tilde          | "~"          | false
+  bullet         | "•"          | false
+  stars          | "***"        | false
+  ellipsis       | "…"          | false
+  quotation_mark | "»,"         | false
+  invisible      | "\u{200b}"   | false
+  hidden_dash    | "\u{2060}—"  | false
+}
+
+test "a cut loses just the words in its passage, whatever else stands among them" (
+  scraps: List<Scrap>,
+  is_tidied: Bool,
+) {
+  offered = (["From"] + scraps.map(it => Text(it.text))).join(" ")
+  var wording = offering("DAY", "Kept – {offered} – kept.", [offered])
+  if is_tidied { wording.offers[0].marked = :by_words_3 }
+  expect Trim(wording, 1).words_lost == 1 + scraps.count(it => it.is_word)
+}
+
 // Returns a notice's choices, from each one's lines and lost words.
 fn choices_of(lengths: [(Size, Size)]) -> List<Trim> {
   List.filled_by(lengths.size, cuts => Trim {

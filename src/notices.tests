@@ -118,3 +118,39 @@ test "the server refuses a passage that isn't the words that it quotes" {
     expect ann.post(call.path, call.body).status() == 200
   })
 }
+
+table Unseen       | text: Str {
+  zero_width_space | "\u{200b}"
+  joiner           | "\u{200d}"
+  direction_mark   | "\u{202e}"
+  soft_hyphen      | "\u{ad}"
+  selector         | "\u{fe0f}"
+  hangul_filler    | "\u{3164}"
+  braille_blank    | "\u{2800}"
+  control          | "\u{1}"
+  tag              | "\u{e0020}"
+}
+
+type Blank = heading | text | what_stays
+
+fn Blank.filled_with(self, filling: Str) -> Wording {
+  match self {
+    :heading => offering(filling, "At sea.", [])
+    :text => offering("ROE, Al", filling, [])
+    :what_stays => offering("ROE, Al", "At sea. {filling}", ["At sea."])
+  }
+}
+
+test "no notice is sent or revised so that it could be printed as a blank" (
+  characters: [(Unseen, Bool); 3],
+  blank: Blank,
+) {
+  unseen =
+    characters.map(((it, is_spaced)) => "{it.text}{if is_spaced { " " } else { "" }}").join("")
+  play(() => {
+    (friday, ann) = (open_edition(signed_in("admin")), joined("ann"))
+    id = send_notice(ann, friday, blank.filled_with("{unseen}x"))
+    expect send_notice(ann, friday, blank.filled_with(unseen)) fails e and e.kind is :invalid
+    expect revise_notice(ann, id, blank.filled_with(unseen)) fails e and e.kind is :invalid
+  })
+}
