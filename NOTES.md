@@ -2,6 +2,7 @@
 
 ## Open questions about the spec
 - **Should a cut that was accepted before the widths changed be taken back, if it no longer saves a line?** We took it that only an editor changes cuts (rule 3), so it stays, and the desk proposes putting the words back once its column fits. An undo can't make that cut again (rule 4), so there alone the earlier page returns with more words than it had.
+- **Is an emoji or a sign such as "+" or "£" a word, when it stands alone?** The ticket only names punctuation, so we took it that it still is. We counted `|`, `~` and `−` as punctuation, since people type them as dashes.
 
 ## Rules that must always hold
 **A reader** is anyone who has joined. They send notices, and can see, revise and withdraw their own. **An editor** can also open editions, see every notice and its contact details, arrange, cut or leave out notices, mark them "Keep whole", fit the page, undo a plan, see the proof and close an edition. **An admin** is an editor who can also give roles. **A visitor** can only sign in or join.
@@ -27,6 +28,7 @@
 ## Other rules that a user would notice
 **Writing**
 - A notice has one of seven sections, a heading of up to 80 characters and a text of up to 1,500. It can offer up to 12 passages.
+- A new or revised notice is refused if its heading or its text has only invisible characters, or if its cuts could leave no word. One that was saved like that still opens, and can be placed or given a new phone number.
 - A passage is whole words, with any punctuation that's marked with them. Passages can't overlap, the heading is never cut, and at least one word has to stay.
 - Cutting a passage that was marked by its words tidies the punctuation there, whatever else has gone. A sentence keeps its closing mark as long as it keeps a word, even if that mark was inside a passage. No mark is left at the start of a sentence or paragraph, or against another, and no comma is left to end a paragraph, unless its sentence carries on. Of two commas or the like, the later one stays. No capital changes, and nothing is added.
 - A sentence that's typed over several lines is tidied as if it were on one, and keeps its line breaks. README.md says when a sentence carries on past a line. A mark that has lost all the words before it on its line goes up to its sentence's last word.
@@ -54,6 +56,7 @@
 - A revised notice keeps its place on the page, and nothing is proposed for its column until it's approved. Revising one that was left out returns it to those that are waiting.
 - A draft proof shows a revised notice in its place, and counts it as still to be reviewed. The sheet marks it, on screen and on paper, without moving a line, and the text has "[Revised: not yet approved]" just above its heading. A final proof has only approved notices.
 - An open edition's text begins with "[Draft: not for print]" and a blank line. A closed sample's text doesn't say that it's a sample.
+- Punctuation and invisible characters that stand alone don't count as words, and "&" does. So cutting a line such as "* * *" loses none, and a plan may do that to get more notices into an earlier column.
 - Overrun is counted by column. The proposal is the one that makes a column fit with the fewest words lost, even if one family then loses more than another. The editor can choose other permitted cuts, or leave a notice out with a reason.
 - A proposal adds to the cuts that have been accepted, and never swaps one for another. If no cuts are enough, it's those that come closest. When a column has room again, the proposal is to put words back.
 - A sender is emailed when their notice is left out, and at closing if it's printed. A letter that's still waiting for the relay is dropped if there's a newer one about that notice, or the notice is deleted. A closed edition can't be reopened.

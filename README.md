@@ -57,7 +57,7 @@ Any other change that shows only in a notice which wasn't drawn would get past t
 ## What's proved
 The proofs take the word of Stet's store and libraries, and say nothing of a call that panics. They stop at the same places throughout, and these are only tested:
 - **Screens, the downloaded text and mail.** That includes turning a sender's clicks into passages, and sending back the version or plan that was on the screen.
-- **Counting.** "Fits", "saves a line" and "fewest words" go by the program's own count of lines, dividers and words. So a wrong count can cut the wrong notice, and REVIEWS.md has two cases of that.
+- **Counting.** "Fits", "saves a line" and "fewest words" go by the program's own count of lines, dividers and words. So a wrong count can cut the wrong notice.
 - **That a proper request works.** Except for an undo, the proofs would allow the server to refuse it.
 - **Who is an editor,** since it isn't proved that only an admin can give that role.
 
@@ -116,7 +116,7 @@ The proofs take the word of Stet's store and libraries, and say nothing of a cal
 - A sender who opens their notice gets the same answer whether or not it's marked "Keep whole", though they can see that its cuts have gone. That their list and the proof say nothing of the mark is only tested.
 
 ## What's only checked or tested
-- The server checks every change, and refuses one that alters someone else's contact details, a reader's that sets someone else's name, or one that leaves a notice out with an earlier letter's result still on record.
+- The server checks every change, and refuses one that alters someone else's contact details, a reader's that sets someone else's name, one that saves a new or revised notice which could be printed as a blank, or one that leaves a notice out with an earlier letter's result still on record.
 - That the screens and the text show a closed edition's saved lines is tested on data that other rules have set, and so is saving an earlier edition at the start. A section's name and a divider's height aren't saved, and a test fixes each of them.
 - A draft's marks, in its text and on the sheet, are tested after drawn revisions and decisions. That the sheet's mark moves no line is measured in Chromium, on screen and for print.
 - The routes are tried for whether a reader can tell that another's notice exists, what it says, where it is, or how it's cut. The last two are tried after closing as well, with the routes that still work then. Setting a password from a mailed link isn't tried, and nor is laying out a page that has notices. How long a reply takes isn't compared.
@@ -124,6 +124,7 @@ The proofs take the word of Stet's store and libraries, and say nothing of a cal
 - A plan's ties, the least depth and the notices to leave out are compared with every way of fitting drawn pages of up to six or seven notices. test/largest.py fails if the plans for 150 of the longest notices, on the largest page, take two seconds. It undoes a plan for those too.
 - A search sends generated requests, and fails if one breaks a rule. It only closes an edition by chance, and it can't set a password from a mailed link.
 - So src/drawn_weeks.tests takes an edition through generated requests, some from screens that are out of date, and fails unless it ends closed. It checks that none breaks a rule, that a refusal changes nothing, that closing works just when the page is ready, that the undo is replaced just when a plan changes the page, and that each undo matches a plain model. It then sends each kind of request again, and all have to be refused.
+- The words that a cut loses are counted in drawn passages of words, dashes and other marks. Headings and texts of drawn invisible characters have to be refused.
 - Which punctuation a cut leaves is tested, on drawn notices, clicks and orders. So is that a sentence of several lines reads as it would on one, and that the form sends what its preview showed.
 - That marks stay on their own words while the text is edited is tested on drawn edits. So is that a draft keeps every field through reloads.
 - What the desk says of a letter about leaving out is tested with a relay that works, refuses, is down or stalls, in drawn orders. "Told" means that the relay took the letter, so a later bounce isn't shown.

@@ -24,7 +24,9 @@ pub fn Entry.version(self) -> Version {
   Version { id: @id, revision: @revision, stage: @standing.stage() }
 }
 
-pub fn Entry.setting(self, widths: Widths = :current) -> Setting { typeset.set(@wording, @standing.cuts(), widths: widths) }
+pub fn Entry.setting(self, widths: Widths = :current) -> Setting {
+  typeset.set(@wording, @standing.cuts(), widths: widths)
+}
 
 pub fn Entry.lines(self) -> Int { @setting().lines() }
 

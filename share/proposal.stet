@@ -34,7 +34,7 @@ pub fn for_column(stack: [Entry], depth: Int) -> List<Change> {
         and is_for_unmarked(change, stack)
     }
 
-    from = choices[at][0]
+    from = Trim(stack[at].wording, stack[at].standing.cuts())
     if to != from {
       prove choices[at].has(to)
       prove trims.is_worthwhile(stack[at].wording, to.cuts) and is_onward(stack[at], to, is_over)
@@ -67,22 +67,28 @@ spec fn is_onward(entry: Entry, to: Trim, is_over: Bool) -> Bool {
   if is_over { to.cuts > entry.standing.cuts() } else { to.cuts < entry.standing.cuts() }
 }
 
-// The notice as it stands comes first. The cuts that an editor has accepted are their decision, so
-// a proposal only adds to those, or only gives them back, and never swaps one for another.
+// The cuts that an editor has accepted are their decision, so a proposal only adds to those, or
+// only gives them back, and never swaps one for another.
 fn choices_for(entry: Entry, is_over: Bool) -> List<Trim> {
-  claim result.size > 0 and result[0].cuts == entry.standing.cuts()
+  spec as_it_stands = Trim(entry.wording, entry.standing.cuts())
+  claim result.has(as_it_stands)
   claim every trim in result {
-    trim == result[0]
+    trim == as_it_stands
       or (trims.is_worthwhile(entry.wording, trim.cuts) and is_onward(entry, trim, is_over))
   }
 
   claim if entry.is_kept_whole { result.size == 1 }
 
   cuts = entry.standing.cuts()
-  if entry.is_kept_whole { return [Trim(entry.wording, cuts)] }
+  current = Trim(entry.wording, cuts)
+  if entry.is_kept_whole { return [current] }
   others = trims.worthwhile(entry.wording)
     .filter(it => if is_over { it.cuts > cuts } else { it.cuts < cuts })
-  [Trim(entry.wording, cuts)] + others
+
+  // The first choice wins a tie, and a passage such as "* * *" should come back too if there's
+  // room.
+  wordless = others.filter(it => it.cuts < cuts and it.words_lost == current.words_lost)
+  wordless + [current] + others
 }
 
 // If nothing makes the column fit, this gets it as close as it can.

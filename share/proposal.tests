@@ -48,6 +48,16 @@ test "a spare line goes to whoever gets the most words back" {
   expect proposed([entry("a", [2], cuts: 1), entry("b", [3], cuts: 1)], 8) == "b→0"
 }
 
+test "a passage with no word is cut only for want of room, and comes back when there is some" {
+  wording = offering("Name", "Kept.\n* * *", ["* * *"])
+  (whole, cut) = (
+    Entry { ..entry("a", []), wording },
+    Entry { ..entry("a", []), wording, standing: :approved(top, 1) },
+  )
+  expect proposed([whole], 5) == "" and proposed([whole], 4) == "a→1"
+  expect proposed([cut], 5) == "a→0" and proposed([cut], 4) == ""
+}
+
 test "nothing is proposed while a revision awaits review" {
   revised = Entry { ..entry("a", [1]), standing: :revised(top) }
   expect proposed([revised, entry("b", [3])], 8) == ""

@@ -10,9 +10,9 @@ pub fn Trim.new(wording: Wording, cuts: Size) -> Trim {
   require cuts <= wording.offers.size
   claim result.cuts == cuts and result.lines == line_count(wording, cuts)
 
-  // A dash that's tidied away would count as a word, so this counts only what was offered.
   tokens = words.split(wording.text)
-  words_lost = words.count(tokens) - words.count(without(tokens, wording.offers[..cuts]))
+  words_lost =
+    words.count_as_read(tokens) - words.count_as_read(without(tokens, wording.offers[..cuts]))
   Trim { cuts, lines: line_count(wording, cuts), words_lost }
 }
 

@@ -81,6 +81,24 @@ pub fn problem_with(tokens: [Token], offers: [Passage]) -> Str? {
   none
 }
 
+// Returns the field that could be printed as a blank, and what to tell its sender. Earlier releases
+// saved such notices, so this can't be part of Wording's `where`.
+pub fn Wording.blank_field(self) -> (Str, Str)? {
+  if not words.can_be_seen(@heading) {
+    return ("heading", "Enter a heading of up to 80 characters.")
+  }
+
+  if not words.can_be_seen(@text) {
+    return ("text", "Write the notice, in up to 1,500 characters.")
+  }
+
+  if @offers.is_empty() or words.count_as_read(without(words.split(@text), @offers)) > 0 {
+    return none
+  }
+
+  ("text", "Some of the notice has to stay.")
+}
+
 fn are_apart(offers: [Passage]) -> Bool {
   claim result == every i in 0..offers.size {
     every j in 0..i { not offers[i].overlaps(offers[j]) }

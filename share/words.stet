@@ -45,7 +45,7 @@ pub fn split(text: Str) -> List<Token> {
   tokens
 }
 
-// Punctuation that was typed with a space on each side counts as a word, so it keeps those spaces.
+// Punctuation that was typed with a space on each side isn't a stop, so it keeps those spaces.
 fn word_and_stop(chunk: Str) -> (Str, Str) {
   claim result.0 + result.1 == chunk and (chunk.is_empty() or not result.0.is_empty())
   claim is_only_stops(result.1)
@@ -76,7 +76,32 @@ pub fn join(tokens: [Token]) -> Text {
   text
 }
 
+// Counts the words that a reader would. Punctuation that stands alone isn't one, apart from "&".
+pub fn count_as_read(tokens: [Token]) -> Size {
+  tokens.count(token => has_any(token.text, c => is_visible(c) and not is_punctuation(c)))
+}
+
+// This takes anything between two spaces for a word. It's only for checking saved passages.
 pub fn count(tokens: [Token]) -> Size { tokens.count(token => not token.is_stop) }
+
+pub fn can_be_seen(text: Str) -> Bool { has_any(text, is_visible) }
+
+fn has_any(text: Str, is_wanted: fn(Char) -> Bool) -> Bool {
+  not unicode.split_prefix_where(text, c => not is_wanted(c)).1.is_empty()
+}
+
+// Unicode calls these three signs symbols, but people type them as dashes.
+fn is_punctuation(c: Char) -> Bool {
+  c != '&' and (c is '|' | '~' | '−' or unicode.category(c).label.starts_with("P"))
+}
+
+// U+2800 is a Braille cell with no dots.
+fn is_visible(c: Char) -> Bool {
+  unicode.category(c) is not :control | :format | :space_separator | :line_separator
+      | :paragraph_separator
+    and not unicode.is_default_ignorable(c)
+    and c != '\u{2800}'
+}
 
 // Each token follows the last: on a new line in a new paragraph, and after a space if it's a word.
 pub spec fn joined(tokens: [Token]) -> [u8] {

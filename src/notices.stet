@@ -79,6 +79,7 @@ export mutation send(user: User, edit db: State, edit tx: Tx, notice: NewNotice)
     fail calls.invalid("You can send up to 30 notices for one edition.")
   }
 
+  check_not_blank(submission.wording, "submission.wording")
   db.add_notice(edit tx, edition_id, submission.wording, contact_in(submission, tx))
 }
 
@@ -108,6 +109,7 @@ fn reword(edit db: State, user: User, id: Str, wording: Wording) {
 
   saved = access.own_notice(db, user, id)
   if wording == saved.wording { return }
+  check_not_blank(wording, "wording")
   revised = Notice {
     edition_id: saved.edition_id,
     wording,
@@ -117,6 +119,12 @@ fn reword(edit db: State, user: User, id: Str, wording: Wording) {
   }
 
   db.notices.put(id, Private(user.id, revised))
+}
+
+// `path` is where the wording is in its form, so that the message is shown at the right field.
+fn check_not_blank(wording: Wording, path: Str) {
+  (field, message) = wording.blank_field() else return
+  fail calls.invalid(message, field: "{path}.{field}")
 }
 
 // The proofs of `State.rules` rest on this.

@@ -3,7 +3,7 @@ import ../share/page_size { PageSize }
 import ../share/wording { offering }
 import ./account { joined, signed_in }
 import ./editions { march, open_edition }
-import ./main { play }
+import ./main { play, play_after }
 
 with scenarios
 
@@ -152,5 +152,16 @@ test "no notice is sent or revised so that it could be printed as a blank" (
     id = send_notice(ann, friday, blank.filled_with("{unseen}x"))
     expect send_notice(ann, friday, blank.filled_with(unseen)) fails e and e.kind is :invalid
     expect revise_notice(ann, id, blank.filled_with(unseen)) fails e and e.kind is :invalid
+  })
+}
+
+test "a blank notice that an earlier release saved still opens, and takes a new phone number" {
+  play_after(:accepting_blanks, () => {
+    ann = signed_in("ann")
+    saved = ann.send(Server.notices.one("blank")).submission
+    expect saved.wording.heading == "\u{200b}"
+    change = Edit.of(saved, Submission { ..saved, phone: "999" })
+    expect ann.send(Server.notices.revise("blank", change)).phone == "999"
+    revise_notice(ann, "blank", short())
   })
 }

@@ -35,7 +35,12 @@ Tables is saved_state.Stored {
 
 // Each closes the edition "friday", which has Ann's notice "anns" and then Bo's, "bos". Each leaves
 // the edition "next" open.
-pub type Release = saving_no_proof | with_other_rules | giving_up_a_letter | with_first_widths
+pub type Release =
+  | saving_no_proof
+  | with_other_rules
+  | giving_up_a_letter
+  | with_first_widths
+  | accepting_blanks
 
 // Today's rules cut it to "Thanks. and all."
 pub fn thanks() -> Wording {
@@ -43,6 +48,9 @@ pub fn thanks() -> Wording {
   exact = offering("DAY, Meg", text, ["to Prof. Day of the county hospital"])
   Wording { ..exact, offers: exact.offers.map(offer => Passage { ..offer, marked: :by_words_2 }) }
 }
+
+// Its heading can't be seen, and its one passage has no word.
+fn blank() -> Wording { offering("\u{200b}", "\u{200b}\n* * *", ["* * *"]) }
 
 pub fn run(name: Str) -> u8 {
   save_data(Release.from_name(name) else panic("there's no such release")) catch _ { return 1 }
@@ -62,6 +70,10 @@ fn save_data(release: Release) {
       db.add("anns", ann, thanks(), :approved(Place { column: 0, order: [1] }, 1))
       db.add("bos", bo, short(), :approved(Place { column: 0, order: [2] }, 0))
       if release is :with_other_rules { db.print_otherwise(ann, bo) }
+      if release is :accepting_blanks {
+        db.add("blank", ann, blank(), :waiting, edition_id: "next")
+      }
+
       if release is :with_first_widths { db.add_greek(ann) }
       if release is :giving_up_a_letter {
         db.add("anns", ann, thanks(), :left_out("No room."))
@@ -82,7 +94,14 @@ fn Tables.add_greek(edit self, ann: Str) {
   @add("later", ann, longer, :approved(top, 1), edition_id: "next")
 }
 
-fn Tables.add(edit self, id: Text, sender: Str, wording: Wording, standing: Standing, edition_id: Text = "friday") {
+fn Tables.add(
+  edit self,
+  id: Text,
+  sender: Str,
+  wording: Wording,
+  standing: Standing,
+  edition_id: Text = "friday",
+) {
   @notices.put(id, Private(sender, Notice { edition_id, wording, standing }))
   @contacts.put(id, Private(sender, Contact { name: "Cy", phone: "", email: "cy@example.com" }))
 }

@@ -35,6 +35,12 @@ fn revision_returns(was: Private<Notice>?, now: Private<Notice>?) -> Bool {
   later.standing is :waiting | :revised(_) and later.revision > earlier.revision
 }
 
+fn new_words_can_be_seen(was: Private<Notice>?, now: Private<Notice>?) -> Bool {
+  later = inside(now else return true)
+  (was is some(earlier) and inside(earlier).wording == later.wording)
+    or later.wording.blank_field() is none
+}
+
 // A sender's revision sends their notice back for review, but doesn't move it.
 fn decides_nothing(was: Private<Notice>?, now: Private<Notice>?) -> Bool {
   (earlier, later) = (inside(was else return true), inside(now else return true))

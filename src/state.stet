@@ -223,6 +223,10 @@ pub State is saved_state.Stored {
       tx.keeps_rule("a new or revised notice has no cuts, and awaits review", revisions_return)
     proved require kept_revisions_return
 
+    none_blank =
+      notices.all_changes(before.notices, (_, was, now) => new_words_can_be_seen(was, now))
+    tx.guard_rule("no new or revised notice could be printed as a blank", none_blank)
+
     editors_decide =
       by_editor or notices.all_changes(before.notices, (_, was, now) => decides_nothing(was, now))
     kept_editors_decide =

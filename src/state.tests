@@ -130,6 +130,19 @@ test "a new or revised notice has no cuts, and awaits review" {
   expect not is_allowed(approved.owner, with_notice(), db => db.notices.put("2", approved))
 }
 
+test "no new or revised notice could be printed as a blank, but one that's saved can be placed" {
+  blank = offering("\u{200b}", "At sea.", [])
+  expect not may_save("ann", notice_of("ann", blank, :revised(top), revision: 2))
+  var db = with_notice()
+  expect not is_allowed("ann", db, after => after.notices.put("2", notice_of("ann", blank)))
+  db.notices.put("1", notice_of("ann", blank))
+  expect is_allowed(
+    "ed",
+    db,
+    after => after.notices.put("1", notice_of("ann", blank, :approved(top, 0))),
+  )
+}
+
 test "only an editor approves, places, cuts or leaves out a notice" {
   lower = Place { column: 0, order: [1] }
   standings: List<Standing> = [:approved(top, 0), :approved(lower, 2), :waiting, :left_out("Full.")]
