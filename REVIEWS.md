@@ -1,4 +1,5 @@
 # Reviews
+Since these were written, the first review's bugs 1 and 2 and questions 1 and 2 have been dealt with, and so have the second's bug 1 and question 1. The rest still stand.
 
 ## 2027-01-09, at b4a588f
 This found three small bugs, and none in undoing, closing or privacy. A slash begins a new paragraph, and a passage in brackets is offered by clicking its first and last words. All are Deaths.

@@ -85,8 +85,7 @@ fn choices_for(entry: Entry, is_over: Bool) -> List<Trim> {
   others = trims.worthwhile(entry.wording)
     .filter(it => if is_over { it.cuts > cuts } else { it.cuts < cuts })
 
-  // The first choice wins a tie, and a passage such as "* * *" should come back too if there's
-  // room.
+  // The first choice wins a tie, so this brings back even "* * *" when there's room.
   wordless = others.filter(it => it.cuts < cuts and it.words_lost == current.words_lost)
   wordless + [current] + others
 }

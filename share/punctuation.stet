@@ -113,8 +113,7 @@ fn is_break(all: [Token], at: Size, spans_lines: Bool) -> Bool {
   next.paragraph != last.paragraph and not (spans_lines and carries_on(all[..at], next))
 }
 
-// Whether a sentence carries on into the line that `next` begins. README.md gives the limits of
-// that.
+// Whether a sentence carries on into the line that `next` begins. README.md gives the limits.
 fn carries_on(before: [Token], next: Token) -> Bool {
   last = before.last_where(token => not is_all(token.text, is_closer)) else return false
   text = unicode.split_suffix_where(last.text, is_closer).0
