@@ -133,16 +133,25 @@ pub fn undo_reverses_accepting(
   }
 
   undo(staff, edit db, edition_id, Seen.of(earlier.plan_id)) catch _ { return proof_only(false) }
-  prove if is_sound(edition_id, staff, before) {
-    every id: Text {
-      if before.notices.row(id) is some(was) {
-        db.notices.row(id) is some(now)
-          and access.as_editor(staff, now).standing == access.as_editor(staff, was).standing
-      }
+  prove if is_sound(edition_id, staff, before) { have_same_standings(staff, before, db) }
+  proof only_standings_could_differ(staff, before, db)
+  proof_only(every id: Text { db.notices.row(id) == before.notices.row(id) })
+}
+
+spec fn have_same_standings(staff: Staff, before: State, after: State) -> Bool {
+  every id: Text {
+    if before.notices.row(id) is some(was) {
+      after.notices.row(id) is some(now)
+        and access.as_editor(staff, now).standing == access.as_editor(staff, was).standing
     }
   }
+}
 
-  proof_only(every id: Text { db.notices.row(id) == before.notices.row(id) })
+proof fn only_standings_could_differ(staff: Staff, before: State, after: State) {
+  require desk.only_open_standings_differ(staff, before, after)
+  claim if have_same_standings(staff, before, after) {
+    every id: Text { after.notices.row(id) == before.notices.row(id) }
+  }
 }
 
 // Each notice on the page is in a column that the page has, and its cuts save a line.
