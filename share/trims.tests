@@ -32,8 +32,11 @@ table Scrap      | text: Str    | is_word: Bool {
   hidden_dash    | "\u{2060}—"  | false
 }
 
+// That many always fit in a notice's 1,500 characters.
+type Scraps = List<Scrap> where it.size <= 130
+
 test "a cut loses just the words in its passage, whatever else stands among them" (
-  scraps: List<Scrap>,
+  scraps: Scraps,
   is_tidied: Bool,
 ) {
   offered = (["From"] + scraps.map(it => Text(it.text))).join(" ")
