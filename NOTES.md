@@ -1,9 +1,5 @@
 # Notes
 
-## Open questions about the spec
-- **Should a cut that was accepted before the widths changed be taken back, if it no longer saves a line?** We took it that only an editor changes cuts (rule 3), so it stays, and the desk proposes putting the words back once its column fits. An undo can't make that cut again (rule 4), so there alone the earlier page returns with more words than it had.
-- **Is an emoji or a sign such as "+" or "£" a word, when it stands alone?** The ticket only names punctuation, so we took it that it still is. We counted `|`, `~` and `−` as punctuation, since people type them as dashes.
-
 ## Rules that must always hold
 **A reader** is anyone who has joined. They send notices, and can see, revise and withdraw their own. **An editor** can also open editions, see every notice and its contact details, arrange, cut or leave out notices, mark them "Keep whole", fit the page, undo a plan, see the proof and close an edition. **An admin** is an editor who can also give roles. **A visitor** can only sign in or join.
 
@@ -21,7 +17,7 @@
 12. An edition is never removed while it has someone else's notice, and no notice is left without its edition.
 13. An accepted plan is exactly the one that the editor saw. Every column fits, and no other breaks and permitted cuts for that order lose fewer words.
 14. A notice that's marked "Keep whole" has all its words.
-15. Undoing straight after accepting gives exactly the page that was there before, however often that plan was accepted.
+15. Undoing straight after accepting gives exactly the page that was there before, however often that plan was accepted. The one exception is a cut that no longer saves a line because the widths have changed, which rule 4 stops an undo from making again.
 16. An undo happens entirely or not at all, and changes no other edition.
 17. An editor is never told that a sender knows their notice was left out, unless the relay has taken that letter.
 
@@ -46,7 +42,7 @@
 **Setting**
 - A column is 16 ems of Times, ragged on the right. A line ends at a space or after a hyphen, and no hyphen is added. A word that's wider than the column is split.
 - An accent that's a character of its own takes no room, and stays on its letter's line. README.md says which characters have their widths in Times, and which get an emoji's room.
-- An open edition is always set by today's widths, even its notices that were sent earlier.
+- An open edition is always set by today's widths, even its notices that were sent earlier. A cut that was accepted under older widths stays, even if it no longer saves a line, and the desk proposes putting the words back once its column fits.
 - A section's name takes two lines, at the top of a column and wherever the section changes. The rule between two notices takes one. A notice is never split between columns.
 
 **Editing**
@@ -56,7 +52,7 @@
 - A revised notice keeps its place on the page, and nothing is proposed for its column until it's approved. Revising one that was left out returns it to those that are waiting.
 - A draft proof shows a revised notice in its place, and counts it as still to be reviewed. The sheet marks it, on screen and on paper, without moving a line, and the text has "[Revised: not yet approved]" just above its heading. A final proof has only approved notices.
 - An open edition's text begins with "[Draft: not for print]" and a blank line. A closed sample's text doesn't say that it's a sample.
-- Punctuation and invisible characters that stand alone don't count as words, and "&" does. So cutting a line such as "* * *" loses none, and a plan may do that to get more notices into an earlier column.
+- Punctuation and invisible characters that stand alone don't count as words, and nor do `|`, `~` and `−`, which people type as dashes. An "&", an emoji or a sign such as "+" or "£" does. So cutting a line such as "* * *" loses none, and a plan may do that to get more notices into an earlier column.
 - Overrun is counted by column. The proposal is the one that makes a column fit with the fewest words lost, even if one family then loses more than another. The editor can choose other permitted cuts, or leave a notice out with a reason.
 - A proposal adds to the cuts that have been accepted, and never swaps one for another. If no cuts are enough, it's those that come closest. When a column has room again, the proposal is to put words back.
 - A sender is emailed when their notice is left out, and at closing if it's printed. A letter that's still waiting for the relay is dropped if there's a newer one about that notice, or the notice is deleted. A closed edition can't be reopened.
