@@ -101,6 +101,14 @@ test "notices are set just as they were when their editions closed" {
   expect fingerprint_of_notices([:by_words_3, :exactly]) == "a139ba911cf66d99"
 }
 
+// No form mixes two releases' passages in one notice, but the server has always accepted that.
+test "so are notices whose passages were marked under different rules" {
+  set_time_limit(2m)
+  expect fingerprint_of_notices([:by_words, :by_words_3, :exactly]) == "df400fd2c8845299"
+  expect fingerprint_of_notices([:unrecorded, :by_words, :by_words_2, :by_words_3])
+    == "c6bcbb05e178beba"
+}
+
 test "in the first widths, every character is as wide as it was, and so is a column" {
   set_time_limit(2m)
   var hash = Sha256()

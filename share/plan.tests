@@ -52,6 +52,17 @@ test "of plans that lose as many words, it's the one in which nobody loses as mu
   expect summary(planned(entries, 1, 14)) == ["BELL COX-2 DAY-2 (0)"]
 }
 
+test "a passage with no word is cut if that gets another notice into the first column" {
+  entries = [
+    entry(offering("ABEL, Ann", "Died on Monday.\n* * *\nAt rest.", ["* * *"])),
+    entry(offering("BELL, Bo", "Died on Monday.\nFuneral on Friday.\nAt rest.", [])),
+  ]
+  (depth, cuts) = each((10, 1), (11, 0))
+  :fits(plan) = planned(entries, 2, depth) else never
+  expect plan.notices.map(it => (it.spot.column, it.spot.trim.cuts)) == [(0, cuts), (0, 0)]
+  expect plan.words_lost() == 0
+}
+
 const top = Place { column: 0, order: [] }
 
 test "a plan starts from the full text, and has nothing that's left out" {

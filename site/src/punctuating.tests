@@ -267,6 +267,20 @@ test "the rule for abbreviations has the limits that README.md gives" {
   expect cut("Tea in High St. Do come early.", ["in High St. Do"]) == "Tea come early."
 }
 
+test "neither “…” nor a period with a kiss or an emoji straight after it ends a sentence" {
+  expect cut("We miss you, dear Nan… Funeral on Friday.", ["dear Nan…"])
+    == "We miss you, Funeral on Friday."
+  expect cut("We miss you, dear Nan... Funeral on Friday.", ["dear Nan"])
+    == "We miss you... Funeral on Friday."
+  for sign in ["❤️", "x"] {
+    expect cut("Sleep well, dear Nan.{sign} Funeral on Friday.", ["dear Nan.{sign}"])
+      == "Sleep well, Funeral on Friday."
+  }
+
+  expect cut("Sleep well, dear Nan. ❤️ Funeral on Friday.", ["dear Nan. ❤️"])
+    == "Sleep well. Funeral on Friday."
+}
+
 test "punctuation that was clicked goes with its own passage, and no sooner" {
   expect cut("Meg, aged 84; at home.", [", aged 84;"]) == "Meg at home."
   expect cut("Meg, at home. No flowers.", ["at home."]) == "Meg, No flowers."
