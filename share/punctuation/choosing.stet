@@ -1,0 +1,223 @@
+// Chooses which punctuation is left after some cuts. That depends on all the passages that have
+// gone, so it can't be settled when one is marked.
+part of punctuation
+
+// A `shortening` is the period in `p.m.,`, which the comma shows to be part of its word.
+type Role = word | ending | pause | shortening | closer
+
+fn role(all: [Token], at: Size) -> Role {
+  claim (result is :word) == is_word(all[at])
+
+  piece = all[at]
+  if is_word(piece) { return :word }
+  if is_all(piece.text, is_closer) { return :closer }
+  if not ends_with(piece.text, is_ending) { return :pause }
+  is_before_pause =
+    all.get(at + 1) is some(next) and next.at == piece.at and not is_all(next.text, is_closer)
+  if is_before_pause { :shortening } else { :ending }
+}
+
+type Fate =
+  | kept
+  | cut
+  | cut_unless_needed  // It ends a sentence or a quotation that may begin before its passage.
+  | reserved           // The sender chose its passage's punctuation, so it goes only with that.
+  | cut_exactly
+
+fn fate(all: [Token], at: Size, offers: [Passage], cuts: Size) -> Fate {
+  proved require at < all.size and cuts <= offers.size
+  claim result is :kept | :reserved or is_gone(all[at], offers[..cuts])
+  claim if is_reserved(all[at], offers, cuts) { result is :reserved }
+  claim if is_cut_exactly(all[at], offers, cuts) { result is :cut_exactly }
+
+  index = offers.find_where(offer => offer.covers(all[at].at)) else return :kept
+  if not offers[index].marked.is_by_words() {
+    return if index < cuts { :cut_exactly } else { :reserved }
+  }
+
+  if index >= cuts or is_stop_of_longer_sentence(all, at, offers[index]) { return :kept }
+  may_be_needed = match role(all, at) {
+    :ending => ends_sentence(all, at, offers[index])
+    :closer => is_left_open(all[..at], offers[..cuts])
+    :word | :pause | :shortening => false
+  }
+
+  if may_be_needed { :cut_unless_needed } else { :cut }
+}
+
+fn is_left_open(before: [Token], gone: [Passage]) -> Bool {
+  opening = before.last_where(piece => starts_with(piece, is_opener)) else return false
+  not gone.any(passage => passage.covers(opening.at))
+}
+
+data Piece { token: Token, role: Role, fate: Fate }
+
+fn Piece.is_uncut(self) -> Bool { @fate is :kept | :reserved }
+fn Piece.is_uncut_word(self) -> Bool { @role is :word and @is_uncut() }
+
+spec fn is_gone(piece: Token, gone: [Passage]) -> Bool {
+  any passage in gone { passage.first <= piece.at <= passage.last }
+}
+
+// Whether this piece is in just one passage, which is still there and wasn't marked by its words.
+pub spec fn is_reserved(piece: Token, offers: [Passage], cuts: Int) -> Bool {
+  (any offer in offers { offer.covers(piece.at) }) and every index, offer in offers {
+    not offer.covers(piece.at) or (index >= cuts and offer.marked is :unrecorded | :exactly)
+  }
+}
+
+// Whether this piece is in just one passage, which has gone and wasn't marked by its words.
+pub spec fn is_cut_exactly(piece: Token, offers: [Passage], cuts: Int) -> Bool {
+  (any offer in offers { offer.covers(piece.at) }) and every index, offer in offers {
+    not offer.covers(piece.at) or (index < cuts and offer.marked is :unrecorded | :exactly)
+  }
+}
+
+pub fn has_first_rules(offers: [Passage]) -> Bool { offers.any(offer => offer.marked is :by_words) }
+
+pub fn sentences_span_lines(offers: [Passage]) -> Bool {
+  offers.any(offer => offer.marked is :by_words_3)
+}
+
+// Whether this piece is in a passage that has gone, or there's such a passage in its paragraph with
+// no word left between them.
+pub spec fn is_at_a_cut(all: [Token], at: Int, gone: [Passage], spans_lines: Bool) -> Bool {
+  require 0 <= at < all.size
+
+  any cut in 0..all.size { touches(all, at, cut, gone, spans_lines) }
+}
+
+spec fn touches(all: [Token], at: Int, cut: Int, gone: [Passage], spans_lines: Bool) -> Bool {
+  require 0 <= at < all.size and 0 <= cut < all.size
+
+  is_gone(all[cut], gone)
+    and (every next in min(at, cut) + 1..=max(at, cut) { not is_break(all, next, spans_lines) })
+    and every between in min(at, cut) + 1..max(at, cut) {
+      not is_word(all[between]) or is_gone(all[between], gone)
+    }
+}
+
+// Returns the pieces of punctuation that are left once the first `cuts` passages have gone.
+pub fn left(tokens: [Token], offers: [Passage], cuts: Size) -> Set<Token> {
+  proved require cuts <= offers.size
+  claim never panics
+  claim every token in tokens {
+    is_word(token) or result.has(token) or not is_reserved(token, offers, cuts)
+  }
+
+  claim every at, token in tokens {
+    is_word(token)
+      or result.has(token)
+      or is_at_a_cut(tokens, at, offers[..cuts], sentences_span_lines(offers))
+  }
+
+  claim has_first_rules(offers) or every token in result { not is_cut_exactly(token, offers, cuts) }
+
+  all = List.filled_by(tokens.size, at => Piece {
+    token: tokens[at],
+    role: role(tokens, at),
+    fate: fate(tokens, at, offers, cuts),
+  })
+
+  (by_first_rules, spans_lines) = (has_first_rules(offers), sentences_span_lines(offers))
+
+  // A stretch runs from a word that stays, or a paragraph's start, to just before the next such.
+  var marks = Set<Token>(), start: Size = 0
+  for end in 1..=all.size {
+    invariant start < end
+    invariant by_first_rules or every token in marks { not is_cut_exactly(token, offers, cuts) }
+    invariant every at in 0..start {
+      is_word(tokens[at]) or marks.has(tokens[at]) or all[at].fate is not :reserved
+    }
+
+    invariant every at in start + 1..end {
+      not all[at].is_uncut_word() and not is_break(tokens, at, spans_lines)
+    }
+
+    invariant every at in 0..start {
+      is_word(tokens[at])
+        or marks.has(tokens[at])
+        or is_at_a_cut(tokens, at, offers[..cuts], spans_lines)
+    }
+
+    ends_paragraph = is_break(tokens, end, spans_lines)
+    if not ends_paragraph and not all[end].is_uncut_word() { continue }
+    staying = left_in(all[start..end], ends_paragraph, by_first_rules)
+    prove by_first_rules or every token in staying { not is_cut_exactly(token, offers, cuts) }
+    prove every at in start..end {
+      is_word(tokens[at]) or staying.has(tokens[at]) or all[at].fate is not :reserved
+    }
+
+    spec earlier = marks
+    for i, token in staying {
+      invariant every mark: Token {
+        marks.has(mark) == (earlier.has(mark) or staying[..i].has(mark))
+      }
+
+      marks.add(token)
+    }
+
+    // If anything in a stretch is cut, then all of it is at that cut.
+    spec cut = all[start..end].find_where(piece => not piece.is_uncut())
+    prove if cut is some(offset) {
+      every at in start..end {
+        touches(tokens, at, start + offset, offers[..cuts], spans_lines)
+      }
+    }
+
+    start = end
+  }
+
+  marks
+}
+
+fn left_in(stretch: [Piece], ends_paragraph: Bool, by_first_rules: Bool) -> List<Token> {
+  claim by_first_rules or every token in result {
+    any piece in stretch { piece.token == token and piece.fate is not :cut_exactly }
+  }
+
+  claim every piece in stretch {
+    piece.role is :word or piece.fate is not :reserved or result.has(piece.token)
+  }
+
+  claim if stretch.all(piece => piece.is_uncut()) {
+    every piece in stretch { piece.role is :word or result.has(piece.token) }
+  }
+
+  is_tidied = stretch.any(piece => piece.fate is :cut | :cut_unless_needed)
+  chosen = chosen_mark(stretch, ends_paragraph)
+  var marks = List<Token>()
+  for at, piece in stretch {
+    if piece.role is :word { continue }
+
+    // The first rules could give an abbreviation back a period that had been clicked and cut.
+    if piece.fate is :cut_exactly and not by_first_rules { continue }
+    stays = if not is_tidied or piece.fate is :reserved {
+      piece.is_uncut()
+    } else if piece.role is :closer {
+      piece.is_uncut() or (piece.fate is :cut_unless_needed and chosen == at - 1)
+    } else if piece.role is :shortening {
+      at == 1 and stretch[0].is_uncut_word() and chosen.map(it => stretch[it].role) != :ending
+    } else {
+      chosen == at
+    }
+
+    if stays { marks.push(piece.token) }
+  }
+
+  marks
+}
+
+// Where words have gone, one mark at most follows the word before them. That's the end of its
+// sentence, even from inside a passage, or else the last pause that's uncut.
+fn chosen_mark(stretch: [Piece], ends_paragraph: Bool) -> Size? {
+  if not stretch[0].is_uncut_word() { return none }
+  needed = stretch.find_where(
+    it => it.role is :ending and (it.is_uncut() or it.fate is :cut_unless_needed)
+  ) else stretch.find_where(it => it.role is :pause and it.fate is :reserved)
+  if needed is not none { return needed }
+
+  // A paragraph only ends with a pause if its sender ended it with one.
+  pause = try stretch.find_last_where(it => it.role is :pause and it.is_uncut())
+  if ends_paragraph and stretch[pause..].any(it => it.role is :word) { none } else { pause }
+}
