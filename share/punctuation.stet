@@ -2,15 +2,16 @@
 // part of its own, in the order below.
 //
 // A saved notice has to read as its sender saw it. So a change that gives other answers here needs
-// a new case of `Marked`, and has to leave the old ones as they read. as_printed.tests checks that.
+// a new case of `Marked` and a new row in releases.stet, and has to leave the old ones as they
+// read. as_printed.tests checks that.
 part punctuation/splitting, punctuation/splitting_lemmas
 part punctuation/sentences
 part punctuation/choosing
 part punctuation/moving_up
-part punctuation/as_saved
+part punctuation/releases, punctuation/as_saved
 
 import unicode
-import ./wording { Passage }
+import ./wording { Marked, Passage }
 import ./words
 import ./words { Token }
 

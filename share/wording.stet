@@ -24,13 +24,12 @@ pub type Body = Text
     "Write the notice, in up to 1,500 characters."
 
 // Cutting a passage that was marked by its words tidies the punctuation around it. Any other takes
-// just its own tokens. A form gives only `exactly` and the last case, and the others read as they
-// always did.
+// just its own tokens. These names are saved, and punctuation/releases.stet says how they differ.
 pub type Marked =
   | unrecorded  // The first release didn't record what was clicked, and never tidied.
-  | by_words    // It's tidied by the first rules, and punctuation.stet says where those differ.
+  | by_words
   | exactly
-  | by_words_2  // It's tidied as if every line ended its sentence.
+  | by_words_2
   | by_words_3
 
 pub fn Marked.is_by_words(self) -> Bool { self is :by_words | :by_words_2 | :by_words_3 }
@@ -124,14 +123,14 @@ pub fn Wording.kept(self, cuts: Size) -> List<Token> {
   spec as_typed = @staying(words.split(@text), cuts)
   claim punctuation.is_closed_up(result, as_typed)
 
-  // Nothing moves unless a cut is tidied, nor in a notice that was sent under earlier rules.
-  claim if not (tidies(@offers[..cuts]) and punctuation.sentences_span_lines(@offers)) {
+  // Nothing moves unless a cut is tidied, nor in a notice that was sent under older rules.
+  claim if not (tidies(@offers[..cuts]) and punctuation.Rules(@offers).spans_lines) {
     result == as_typed
   }
 
   written = words.split(@text)
   left = @staying(written, cuts)
-  if tidies(@offers[..cuts]) and punctuation.sentences_span_lines(@offers) {
+  if tidies(@offers[..cuts]) and punctuation.Rules(@offers).spans_lines {
     punctuation.closed_up(left, written)
   } else {
     left
@@ -145,6 +144,7 @@ fn Wording.staying(self, written: [Token], cuts: Size) -> List<Token> {
   spec taken = @offers[..cuts]
   spec is_exact = every offer in taken { offer.marked is :unrecorded | :exactly }
   spec split_further = punctuation.pieces(written)
+  spec rules = punctuation.Rules(@offers)
 
   // It's the sender's tokens, in their order, less those in the first `cuts` passages. That's how
   // everything that the first release saved still reads.
@@ -162,13 +162,7 @@ fn Wording.staying(self, written: [Token], cuts: Size) -> List<Token> {
 
   // Tidying only takes punctuation that's at a cut. Any other stays.
   claim is_exact or every at, piece in split_further {
-    result.has(piece)
-      or punctuation.is_at_a_cut(
-        split_further,
-        at,
-        taken,
-        punctuation.sentences_span_lines(@offers),
-      )
+    result.has(piece) or punctuation.is_at_a_cut(split_further, at, taken, rules)
   }
 
   // Punctuation that the sender clicked goes no sooner than its own passage.
@@ -177,7 +171,7 @@ fn Wording.staying(self, written: [Token], cuts: Size) -> List<Token> {
   }
 
   // And it does go then, unless the notice is tidied by the first rules.
-  claim is_exact or punctuation.has_first_rules(@offers) or every piece in result {
+  claim is_exact or rules.restores_periods or every piece in result {
     punctuation.is_word(piece) or not punctuation.is_cut_exactly(piece, @offers, cuts)
   }
 

@@ -9,7 +9,7 @@ pub proof fn no_title_is_added(all: [Token], at: Size, passage: Passage) {
   require all[at..].first_where(is_word) is some(next) and not starts_small(next)
 
   spec word = after_last_period(all[at - 1].text)
-  claim ends_sentence(all, at, passage)
+  claim (release_of(passage.marked) is some(release) and release.ends_sentence(all, at, passage))
     or word.char_count() == 1
     or word is "St" | "Dr" | "Mr" | "Mrs" | "Ms" | "Rev"
 }

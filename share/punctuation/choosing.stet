@@ -31,13 +31,14 @@ fn fate(all: [Token], at: Size, offers: [Passage], cuts: Size) -> Fate {
   claim if is_cut_exactly(all[at], offers, cuts) { result is :cut_exactly }
 
   index = offers.find_where(offer => offer.covers(all[at].at)) else return :kept
-  if not offers[index].marked.is_by_words() {
+  passage = offers[index]
+  release = release_of(passage.marked) else {
     return if index < cuts { :cut_exactly } else { :reserved }
   }
 
-  if index >= cuts or is_stop_of_longer_sentence(all, at, offers[index]) { return :kept }
+  if index >= cuts or release.is_stop_of_longer_sentence(all, at, passage) { return :kept }
   may_be_needed = match role(all, at) {
-    :ending => ends_sentence(all, at, offers[index])
+    :ending => release.ends_sentence(all, at, passage)
     :closer => is_left_open(all[..at], offers[..cuts])
     :word | :pause | :shortening => false
   }
@@ -73,25 +74,19 @@ pub spec fn is_cut_exactly(piece: Token, offers: [Passage], cuts: Int) -> Bool {
   }
 }
 
-pub fn has_first_rules(offers: [Passage]) -> Bool { offers.any(offer => offer.marked is :by_words) }
-
-pub fn sentences_span_lines(offers: [Passage]) -> Bool {
-  offers.any(offer => offer.marked is :by_words_3)
-}
-
 // Whether this piece is in a passage that has gone, or there's such a passage in its paragraph with
 // no word left between them.
-pub spec fn is_at_a_cut(all: [Token], at: Int, gone: [Passage], spans_lines: Bool) -> Bool {
+pub spec fn is_at_a_cut(all: [Token], at: Int, gone: [Passage], rules: Rules) -> Bool {
   require 0 <= at < all.size
 
-  any cut in 0..all.size { touches(all, at, cut, gone, spans_lines) }
+  any cut in 0..all.size { touches(all, at, cut, gone, rules) }
 }
 
-spec fn touches(all: [Token], at: Int, cut: Int, gone: [Passage], spans_lines: Bool) -> Bool {
+spec fn touches(all: [Token], at: Int, cut: Int, gone: [Passage], rules: Rules) -> Bool {
   require 0 <= at < all.size and 0 <= cut < all.size
 
   is_gone(all[cut], gone)
-    and (every next in min(at, cut) + 1..=max(at, cut) { not is_break(all, next, spans_lines) })
+    and (every next in min(at, cut) + 1..=max(at, cut) { not rules.is_break(all, next) })
     and every between in min(at, cut) + 1..max(at, cut) {
       not is_word(all[between]) or is_gone(all[between], gone)
     }
@@ -106,12 +101,11 @@ pub fn left(tokens: [Token], offers: [Passage], cuts: Size) -> Set<Token> {
   }
 
   claim every at, token in tokens {
-    is_word(token)
-      or result.has(token)
-      or is_at_a_cut(tokens, at, offers[..cuts], sentences_span_lines(offers))
+    is_word(token) or result.has(token) or is_at_a_cut(tokens, at, offers[..cuts], Rules(offers))
   }
 
-  claim has_first_rules(offers) or every token in result { not is_cut_exactly(token, offers, cuts) }
+  claim Rules(offers).restores_periods
+    or every token in result { not is_cut_exactly(token, offers, cuts) }
 
   all = List.filled_by(tokens.size, at => Piece {
     token: tokens[at],
@@ -119,31 +113,31 @@ pub fn left(tokens: [Token], offers: [Passage], cuts: Size) -> Set<Token> {
     fate: fate(tokens, at, offers, cuts),
   })
 
-  (by_first_rules, spans_lines) = (has_first_rules(offers), sentences_span_lines(offers))
+  rules = Rules(offers)
 
   // A stretch runs from a word that stays, or a paragraph's start, to just before the next such.
   var marks = Set<Token>(), start: Size = 0
   for end in 1..=all.size {
     invariant start < end
-    invariant by_first_rules or every token in marks { not is_cut_exactly(token, offers, cuts) }
+    invariant rules.restores_periods
+      or every token in marks { not is_cut_exactly(token, offers, cuts) }
     invariant every at in 0..start {
       is_word(tokens[at]) or marks.has(tokens[at]) or all[at].fate is not :reserved
     }
 
     invariant every at in start + 1..end {
-      not all[at].is_uncut_word() and not is_break(tokens, at, spans_lines)
+      not all[at].is_uncut_word() and not rules.is_break(tokens, at)
     }
 
     invariant every at in 0..start {
-      is_word(tokens[at])
-        or marks.has(tokens[at])
-        or is_at_a_cut(tokens, at, offers[..cuts], spans_lines)
+      is_word(tokens[at]) or marks.has(tokens[at]) or is_at_a_cut(tokens, at, offers[..cuts], rules)
     }
 
-    ends_paragraph = is_break(tokens, end, spans_lines)
+    ends_paragraph = rules.is_break(tokens, end)
     if not ends_paragraph and not all[end].is_uncut_word() { continue }
-    staying = left_in(all[start..end], ends_paragraph, by_first_rules)
-    prove by_first_rules or every token in staying { not is_cut_exactly(token, offers, cuts) }
+    staying = left_in(all[start..end], ends_paragraph, rules)
+    prove rules.restores_periods
+      or every token in staying { not is_cut_exactly(token, offers, cuts) }
     prove every at in start..end {
       is_word(tokens[at]) or staying.has(tokens[at]) or all[at].fate is not :reserved
     }
@@ -160,9 +154,7 @@ pub fn left(tokens: [Token], offers: [Passage], cuts: Size) -> Set<Token> {
     // If anything in a stretch is cut, then all of it is at that cut.
     spec cut = all[start..end].find_where(piece => not piece.is_uncut())
     prove if cut is some(offset) {
-      every at in start..end {
-        touches(tokens, at, start + offset, offers[..cuts], spans_lines)
-      }
+      every at in start..end { touches(tokens, at, start + offset, offers[..cuts], rules) }
     }
 
     start = end
@@ -171,8 +163,8 @@ pub fn left(tokens: [Token], offers: [Passage], cuts: Size) -> Set<Token> {
   marks
 }
 
-fn left_in(stretch: [Piece], ends_paragraph: Bool, by_first_rules: Bool) -> List<Token> {
-  claim by_first_rules or every token in result {
+fn left_in(stretch: [Piece], ends_paragraph: Bool, rules: Rules) -> List<Token> {
+  claim rules.restores_periods or every token in result {
     any piece in stretch { piece.token == token and piece.fate is not :cut_exactly }
   }
 
@@ -188,10 +180,7 @@ fn left_in(stretch: [Piece], ends_paragraph: Bool, by_first_rules: Bool) -> List
   chosen = chosen_mark(stretch, ends_paragraph)
   var marks = List<Token>()
   for at, piece in stretch {
-    if piece.role is :word { continue }
-
-    // The first rules could give an abbreviation back a period that had been clicked and cut.
-    if piece.fate is :cut_exactly and not by_first_rules { continue }
+    if piece.role is :word or rules.must_go(piece) { continue }
     stays = if not is_tidied or piece.fate is :reserved {
       piece.is_uncut()
     } else if piece.role is :closer {

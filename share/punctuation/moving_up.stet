@@ -28,7 +28,7 @@ fn goes_up_to(before: Token, piece: Token, written: [Token]) -> Bool {
   // A dash that was typed at the start of a line stays there.
   if not piece.is_stop and written.get(piece.at - 1)?.paragraph != piece.paragraph { return false }
   for at in before.at + 1..=piece.at {
-    if is_break(written, at, true) { return false }
+    if is_break(written, at) { return false }
   }
 
   true

@@ -1,10 +1,15 @@
 // Finds where a notice's sentences end, and where they carry on past the end of a line.
 part of punctuation
 
-// Whether a paragraph ends just before this position. Earlier rules ended one with every line.
-fn is_break(all: [Token], at: Size, spans_lines: Bool) -> Bool {
+// Whether a line ends just before this position, as it was typed.
+fn ends_line(all: [Token], at: Size) -> Bool {
   (some(last), some(next)) = (all.get(at - 1), all.get(at)) else return true
-  next.paragraph != last.paragraph and not (spans_lines and carries_on(all[..at], next))
+  next.paragraph != last.paragraph
+}
+
+// Whether a paragraph ends just before this position.
+fn is_break(all: [Token], at: Size) -> Bool {
+  ends_line(all, at) and not (all.get(at) is some(next) and carries_on(all[..at], next))
 }
 
 // Whether a sentence carries on into the line that `next` begins. README.md gives the limits.
@@ -20,7 +25,7 @@ fn carries_on(before: [Token], next: Token) -> Bool {
 // A passage that begins a line is given the stop after its last word. If its sentence began on an
 // earlier line, that stop is the whole sentence's, as it would be on one line.
 fn is_stop_of_longer_sentence(all: [Token], at: Size, passage: Passage) -> Bool {
-  if passage.marked is not :by_words_3 or all.get(at)?.at != passage.last { return false }
+  if all.get(at)?.at != passage.last { return false }
   start = all.find_where(piece => piece.at == passage.first) else return false
   start > 0
     and all[start].paragraph != all[start - 1].paragraph
@@ -31,15 +36,11 @@ fn is_stop_of_longer_sentence(all: [Token], at: Size, passage: Passage) -> Bool 
 // A period that's inside a passage ends a sentence unless it looks like an abbreviation's.
 // README.md gives the limits of that.
 fn ends_sentence(all: [Token], at: Size, passage: Passage) -> Bool {
-  next = all[at..].first_where(is_word) else return true
-  is_quoted = all.get(at + 1)?.is_stop == true
-  if next.paragraph != all[at].paragraph or (all[at].at == passage.last and not is_quoted) {
-    return true
-  }
+  next = word_after_inner_mark(all, at, passage) else return true
+  is_quoted = is_before_stop(all, at)
 
-  // The first rules let any mark be an abbreviation's. Small letters can still carry on a sentence
-  // after a quotation, as in `said “Hello!” to her`.
-  if not is_all(all[at].text, c => c == '.') and passage.marked is not :by_words {
+  // Small letters can carry on a sentence after a quotation, as in `said “Hello!” to her`.
+  if not is_all(all[at].text, c => c == '.') {
     return not (is_quoted and starts_with(next, unicode.is_lower))
   }
 
@@ -48,6 +49,15 @@ fn ends_sentence(all: [Token], at: Size, passage: Passage) -> Bool {
     or all[at].text != "."
     or not (all.get(at - 1) is some(word) and is_shortened(word.text))
 }
+
+// Returns the next word, unless this mark is the last thing in its passage or its line.
+fn word_after_inner_mark(all: [Token], at: Size, passage: Passage) -> read Token? {
+  next = try all[at..].first_where(is_word)
+  ends_passage = all[at].at == passage.last and not is_before_stop(all, at)
+  if next.paragraph != all[at].paragraph or ends_passage { none } else { next }
+}
+
+fn is_before_stop(all: [Token], at: Size) -> Bool { all.get(at + 1)?.is_stop == true }
 
 fn starts_small(token: Token) -> Bool {
   starts_with(token, c => unicode.is_lower(c) or unicode.is_digit(c))

@@ -1,6 +1,7 @@
 // Turns a sender's clicks into passages, and keeps those on their words while the text is edited.
 import diff
 import ../../share/punctuation
+import ../../share/punctuation { by_words_today }
 import ../../share/wording
 import ../../share/wording { Marked, Passage, Wording }
 import ../../share/words
@@ -12,7 +13,7 @@ pub fn passage_between(tokens: [Token], offers: [Passage], one: Size, other: Siz
 
   passage = with_its_stop(tokens, offers, min(one, other), max(one, other))
   is_by_words = punctuation.is_word(tokens[one]) and punctuation.is_word(tokens[other])
-  Passage { ..passage, marked: if is_by_words { :by_words_3 } else { :exactly } }
+  Passage { ..passage, marked: if is_by_words { by_words_today } else { :exactly } }
 }
 
 // If cutting just these tokens would leave a stop astray, as in "Bo and Cy,." this takes that too.
@@ -55,7 +56,7 @@ pub fn to_send(written: Wording, saved: read Wording?) -> Wording {
 
 // If it wasn't recorded, a passage was marked by its words if clicking those would give it.
 fn how_marked(tokens: [Token], offer: Passage) -> Marked {
-  if offer.marked.is_by_words() { return :by_words_3 }
+  if offer.marked.is_by_words() { return by_words_today }
   if offer.marked is not :unrecorded { return offer.marked }
   own = tokens.filter(token => offer.covers(token.at) and punctuation.is_word(token))
   (some(first), some(last)) = (own.first(), own.last()) else return :exactly
@@ -64,7 +65,7 @@ fn how_marked(tokens: [Token], offer: Passage) -> Marked {
   ends = (offer.first, offer.last)
   clicked = with_its_stop(tokens, [], first.at, last.at)
   if ends == (first.at, last.at) or ends == (clicked.first, clicked.last) {
-    :by_words_3
+    by_words_today
   } else {
     :exactly
   }
