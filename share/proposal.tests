@@ -89,7 +89,9 @@ fn flowing(id: Text, phrases: [Phrase]) -> Entry {
 // cuts.
 fn outcome(stack: [Entry], cuts: [Size], depth: Int) -> (Int, Int) {
   cut = List.filled_by(stack.size, i => Entry { ..stack[i], standing: :approved(top, cuts[i]) })
-  lost = cut.sum(it => it.wording.kept(0).size - it.wording.kept(it.standing.cuts()).size)
+  lost = cut.sum(
+    it => it.wording.tokens_after(0).size - it.wording.tokens_after(it.standing.cuts()).size
+  )
   (max(0, columns.height(cut) - depth), lost)
 }
 

@@ -17,7 +17,7 @@ pub fn Setting.lines(self) -> Int { @heading.size + @body.size }
 
 pub fn set(wording: Wording, cuts: Size, widths: Widths = :current) -> Setting {
   require cuts <= wording.offers.size
-  claim result.body.join("") == words.join(wording.kept(cuts))
+  claim result.body.join("") == words.join(wording.tokens_after(cuts))
   claim result.heading.join("") == words.join(words.split(wording.heading))
 
   Setting {

@@ -118,10 +118,10 @@ fn tidies(passages: [Passage]) -> Bool { passages.any(passage => passage.marked.
 
 // A notice's cuts are just a number: how many of its passages have gone, counting from the first.
 // So a cut that wasn't offered, or one that's out of turn, can't even be written down.
-pub fn Wording.kept(self, cuts: Size) -> List<Token> {
+pub fn Wording.tokens_after(self, cuts: Size) -> List<Token> {
   require cuts <= @offers.size
-  spec as_typed = @staying(words.split(@text), cuts)
-  claim punctuation.is_closed_up(result, as_typed)
+  spec as_typed = @left_on_typed_lines(words.split(@text), cuts)
+  claim punctuation.only_marks_moved(result, as_typed)
 
   // Nothing moves unless a cut is tidied, nor in a notice that was sent under older rules.
   claim if not (tidies(@offers[..cuts]) and punctuation.Rules(@offers).spans_lines) {
@@ -129,16 +129,16 @@ pub fn Wording.kept(self, cuts: Size) -> List<Token> {
   }
 
   written = words.split(@text)
-  left = @staying(written, cuts)
+  on_typed_lines = @left_on_typed_lines(written, cuts)
   if tidies(@offers[..cuts]) and punctuation.Rules(@offers).spans_lines {
-    punctuation.closed_up(left, written)
+    punctuation.with_marks_moved_up(on_typed_lines, written)
   } else {
-    left
+    on_typed_lines
   }
 }
 
 // Gives what's left of its tokens, each still on the line where it was typed.
-fn Wording.staying(self, written: [Token], cuts: Size) -> List<Token> {
+fn Wording.left_on_typed_lines(self, written: [Token], cuts: Size) -> List<Token> {
   require cuts <= @offers.size
   proved require written == words.split(@text)
   spec taken = @offers[..cuts]
@@ -186,7 +186,7 @@ fn Wording.staying(self, written: [Token], cuts: Size) -> List<Token> {
   if not tidies(gone) { return without(written, gone) }
 
   pieces = punctuation.pieces(written)
-  sifted(pieces, gone, punctuation.left(pieces, @offers, cuts))
+  sifted(pieces, gone, punctuation.marks_after(pieces, @offers, cuts))
 }
 
 // Only the passages decide which words go, whatever `marks` are.
@@ -216,7 +216,7 @@ fn sifted(pieces: [Token], gone: [Passage], marks: Set<Token>) -> List<Token> {
 pub fn Wording.text_after(self, cuts: Size) -> Text {
   require cuts <= @offers.size
 
-  words.join(@kept(cuts))
+  words.join(@tokens_after(cuts))
 }
 
 // No word of a passage goes while any of one that the sender put before it is still there.
@@ -230,9 +230,9 @@ pub proof fn passages_go_in_order(
 ) {
   require cuts <= wording.offers.size and earlier < later < wording.offers.size
   require words.split(wording.text).has(gone) and punctuation.is_word(gone)
-  require not wording.kept(cuts).any(piece => piece.at == gone.at)
+  require not wording.tokens_after(cuts).any(piece => piece.at == gone.at)
   require wording.offers[later].covers(gone.at) and wording.offers[earlier].covers(other.at)
-  claim not (punctuation.is_word(other) and wording.kept(cuts).has(other))
+  claim not (punctuation.is_word(other) and wording.tokens_after(cuts).has(other))
 }
 
 // For a notice that's written in the source, such as a sample. It offers these quotes, in order.

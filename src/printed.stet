@@ -40,7 +40,8 @@ spec fn shows(column: [PrintedNotice], stack: [Entry]) -> Bool {
     column[at].section == entry.wording.section
       and column[at].is_unapproved == (entry.standing is not :approved(_, _))
       and column[at].setting.heading.join("") == words.join(words.split(entry.wording.heading))
-      and column[at].setting.body.join("") == words.join(entry.wording.kept(entry.standing.cuts()))
+      and column[at].setting.body.join("")
+        == words.join(entry.wording.tokens_after(entry.standing.cuts()))
   }
 }
 

@@ -74,7 +74,7 @@ pub spec fn is_cut_exactly(piece: Token, offers: [Passage], cuts: Int) -> Bool {
   }
 }
 
-// Whether this piece is in a passage that has gone, or there's such a passage in its paragraph with
+// Whether this piece is in a passage that has gone, or there's such a passage in its block with
 // no word left between them.
 pub spec fn is_at_a_cut(all: [Token], at: Int, gone: [Passage], rules: Rules) -> Bool {
   require 0 <= at < all.size
@@ -86,14 +86,14 @@ spec fn touches(all: [Token], at: Int, cut: Int, gone: [Passage], rules: Rules) 
   require 0 <= at < all.size and 0 <= cut < all.size
 
   is_gone(all[cut], gone)
-    and (every next in min(at, cut) + 1..=max(at, cut) { not rules.is_break(all, next) })
+    and (every next in min(at, cut) + 1..=max(at, cut) { not rules.ends_block(all, next) })
     and every between in min(at, cut) + 1..max(at, cut) {
       not is_word(all[between]) or is_gone(all[between], gone)
     }
 }
 
 // Returns the pieces of punctuation that are left once the first `cuts` passages have gone.
-pub fn left(tokens: [Token], offers: [Passage], cuts: Size) -> Set<Token> {
+pub fn marks_after(tokens: [Token], offers: [Passage], cuts: Size) -> Set<Token> {
   proved require cuts <= offers.size
   claim never panics
   claim every token in tokens {
@@ -115,7 +115,7 @@ pub fn left(tokens: [Token], offers: [Passage], cuts: Size) -> Set<Token> {
 
   rules = Rules(offers)
 
-  // A stretch runs from a word that stays, or a paragraph's start, to just before the next such.
+  // A stretch runs from a word that stays, or a block's start, to just before the next such.
   var marks = Set<Token>(), start: Size = 0
   for end in 1..=all.size {
     invariant start < end
@@ -126,26 +126,26 @@ pub fn left(tokens: [Token], offers: [Passage], cuts: Size) -> Set<Token> {
     }
 
     invariant every at in start + 1..end {
-      not all[at].is_uncut_word() and not rules.is_break(tokens, at)
+      not all[at].is_uncut_word() and not rules.ends_block(tokens, at)
     }
 
     invariant every at in 0..start {
       is_word(tokens[at]) or marks.has(tokens[at]) or is_at_a_cut(tokens, at, offers[..cuts], rules)
     }
 
-    ends_paragraph = rules.is_break(tokens, end)
-    if not ends_paragraph and not all[end].is_uncut_word() { continue }
-    staying = left_in(all[start..end], ends_paragraph, rules)
+    is_end_of_block = rules.ends_block(tokens, end)
+    if not is_end_of_block and not all[end].is_uncut_word() { continue }
+    in_stretch = marks_in_stretch(all[start..end], is_end_of_block, rules)
     prove rules.restores_periods
-      or every token in staying { not is_cut_exactly(token, offers, cuts) }
+      or every token in in_stretch { not is_cut_exactly(token, offers, cuts) }
     prove every at in start..end {
-      is_word(tokens[at]) or staying.has(tokens[at]) or all[at].fate is not :reserved
+      is_word(tokens[at]) or in_stretch.has(tokens[at]) or all[at].fate is not :reserved
     }
 
     spec earlier = marks
-    for i, token in staying {
+    for i, token in in_stretch {
       invariant every mark: Token {
-        marks.has(mark) == (earlier.has(mark) or staying[..i].has(mark))
+        marks.has(mark) == (earlier.has(mark) or in_stretch[..i].has(mark))
       }
 
       marks.add(token)
@@ -163,7 +163,7 @@ pub fn left(tokens: [Token], offers: [Passage], cuts: Size) -> Set<Token> {
   marks
 }
 
-fn left_in(stretch: [Piece], ends_paragraph: Bool, rules: Rules) -> List<Token> {
+fn marks_in_stretch(stretch: [Piece], is_end_of_block: Bool, rules: Rules) -> List<Token> {
   claim rules.restores_periods or every token in result {
     any piece in stretch { piece.token == token and piece.fate is not :cut_exactly }
   }
@@ -177,7 +177,7 @@ fn left_in(stretch: [Piece], ends_paragraph: Bool, rules: Rules) -> List<Token> 
   }
 
   is_tidied = stretch.any(piece => piece.fate is :cut | :cut_unless_needed)
-  chosen = chosen_mark(stretch, ends_paragraph)
+  chosen = chosen_mark(stretch, is_end_of_block)
   var marks = List<Token>()
   for at, piece in stretch {
     if piece.role is :word or rules.must_go(piece) { continue }
@@ -199,14 +199,14 @@ fn left_in(stretch: [Piece], ends_paragraph: Bool, rules: Rules) -> List<Token> 
 
 // Where words have gone, one mark at most follows the word before them. That's the end of its
 // sentence, even from inside a passage, or else the last pause that's uncut.
-fn chosen_mark(stretch: [Piece], ends_paragraph: Bool) -> Size? {
+fn chosen_mark(stretch: [Piece], is_end_of_block: Bool) -> Size? {
   if not stretch[0].is_uncut_word() { return none }
   needed = stretch.find_where(
     it => it.role is :ending and (it.is_uncut() or it.fate is :cut_unless_needed)
   ) else stretch.find_where(it => it.role is :pause and it.fate is :reserved)
   if needed is not none { return needed }
 
-  // A paragraph only ends with a pause if its sender ended it with one.
+  // A block only ends with a pause if its sender ended it with one.
   pause = try stretch.find_last_where(it => it.role is :pause and it.is_uncut())
-  if ends_paragraph and stretch[pause..].any(it => it.role is :word) { none } else { pause }
+  if is_end_of_block and stretch[pause..].any(it => it.role is :word) { none } else { pause }
 }

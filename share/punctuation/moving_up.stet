@@ -2,24 +2,24 @@
 part of punctuation
 
 // A mark that has lost all the words before it on its line goes up to the rest of its sentence.
-pub fn closed_up(staying: [Token], written: [Token]) -> List<Token> {
+pub fn with_marks_moved_up(as_typed: [Token], written: [Token]) -> List<Token> {
   claim never panics
-  claim is_closed_up(result, staying)
+  claim only_marks_moved(result, as_typed)
 
-  var lined = List<Token>()
-  for done, piece in staying {
-    invariant is_closed_up(lined, staying[..done])
+  var moved = List<Token>()
+  for done, piece in as_typed {
+    invariant only_marks_moved(moved, as_typed[..done])
 
-    paragraph = if lined.last() is some(before) and goes_up_to(before, piece, written) {
+    paragraph = if moved.last() is some(before) and goes_up_to(before, piece, written) {
       before.paragraph
     } else {
       piece.paragraph
     }
 
-    lined.push(Token { ..piece, paragraph })
+    moved.push(Token { ..piece, paragraph })
   }
 
-  lined
+  moved
 }
 
 fn goes_up_to(before: Token, piece: Token, written: [Token]) -> Bool {
@@ -28,16 +28,16 @@ fn goes_up_to(before: Token, piece: Token, written: [Token]) -> Bool {
   // A dash that was typed at the start of a line stays there.
   if not piece.is_stop and written.get(piece.at - 1)?.paragraph != piece.paragraph { return false }
   for at in before.at + 1..=piece.at {
-    if is_break(written, at) { return false }
+    if ends_block(written, at) { return false }
   }
 
   true
 }
 
 // These are the same pieces in the same order, and each word is on the line where it was typed.
-pub spec fn is_closed_up(lined: [Token], staying: [Token]) -> Bool {
-  lined.size == staying.size and every at, piece in staying {
-    lined[at] == piece
-      or (not is_word(piece) and lined[at] == Token { ..piece, paragraph: lined[at].paragraph })
+pub spec fn only_marks_moved(moved: [Token], as_typed: [Token]) -> Bool {
+  moved.size == as_typed.size and every at, piece in as_typed {
+    moved[at] == piece
+      or (not is_word(piece) and moved[at] == Token { ..piece, paragraph: moved[at].paragraph })
   }
 }

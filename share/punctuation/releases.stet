@@ -11,16 +11,16 @@ pub const by_words_today = Marked.by_words_3
 //   letter or a digit follows it.
 // - `restores_periods`: An abbreviation can get back a period that was clicked and cut, when the
 //   cut beside it is tidied.
-table Release | spans_lines: Bool | doubts_any_mark: Bool | restores_periods: Bool {
-  today       | true              | false                 | false
-  second      | false             | false                 | false
-  first       | false             | true                  | true
+table Release    | spans_lines: Bool | doubts_any_mark: Bool | restores_periods: Bool {
+  today          | true              | false                 | false
+  second_to_tidy | false             | false                 | false
+  first_to_tidy  | false             | true                  | true
 }
 
 table release_of(marked: Marked) -> Release? {
   :by_words_3             => :today
-  :by_words_2             => :second
-  :by_words               => :first
+  :by_words_2             => :second_to_tidy
+  :by_words               => :first_to_tidy
   :exactly or :unrecorded => none
 }
 
@@ -53,8 +53,8 @@ pub fn Rules.new(offers: [Passage]) -> Rules {
   }
 }
 
-fn Rules.is_break(self, all: [Token], at: Size) -> Bool {
-  if @spans_lines { is_break(all, at) } else { ends_line(all, at) }
+fn Rules.ends_block(self, all: [Token], at: Size) -> Bool {
+  if @spans_lines { ends_block(all, at) } else { ends_line(all, at) }
 }
 
 // Punctuation that was clicked goes with its passage, whatever is tidied around it.

@@ -7,8 +7,9 @@ fn ends_line(all: [Token], at: Size) -> Bool {
   next.paragraph != last.paragraph
 }
 
-// Whether a paragraph ends just before this position.
-fn is_break(all: [Token], at: Size) -> Bool {
+// Whether a block ends just before this position. That's a typed line, which is what
+// `Token.paragraph` numbers, with any that its sentences carry on into. Tidying stays within one.
+fn ends_block(all: [Token], at: Size) -> Bool {
   ends_line(all, at) and not (all.get(at) is some(next) and carries_on(all[..at], next))
 }
 

@@ -41,10 +41,10 @@ view MarkedLines(setting: Setting, marks: List<Mark>) {
 
 // Gives a mark for each byte of the text that's left. A space has one only inside a passage.
 fn marks_by_byte(wording: Wording, cuts: Size, proposed: Size) -> List<Mark> {
-  tokens = wording.kept(cuts)
+  tokens = wording.tokens_after(cuts)
 
   // A passage's cut may take punctuation from outside it, or leave some that's inside.
-  later = if proposed > cuts { wording.kept(proposed) } else { copy tokens }
+  later = if proposed > cuts { wording.tokens_after(proposed) } else { copy tokens }
   staying = Set.of(later.filter(token => not punctuation.is_word(token)).map(token => token.at))
   var marks = List<Mark>()
   for i, token in tokens {
