@@ -1,4 +1,4 @@
-import ./wording { offering }
+import ./helpers/examples { offering }
 
 // Returns an approved notice of three lines, the last of which is offered.
 fn entry(id: Text, section: Section, column: Size, order: Size, cuts: Size = 0) -> Entry {

@@ -1,16 +1,5 @@
-import random
-import ./page_size { ColumnCount, Depth }
-
-// Returns a death notice, from the lines and lost words of each length that it may have.
-pub fn item(lengths: [(Size, Size)]) -> Item {
-  choices = List.filled_by(lengths.size, cuts => Trim {
-    cuts,
-    lines: lengths[cuts].0,
-    words_lost: lengths[cuts].1,
-  })
-
-  Item { section: :deaths, choices }
-}
+import ./helpers/lengths { drawn_page, item }
+import ./helpers/page_model { every_fitting_way }
 
 // Gives each notice's column and cuts.
 fn laid_out(items: [Item], size: PageSize) -> List<(Size, Size)>? {
@@ -59,51 +48,6 @@ test "the largest page takes the 330 shortest notices, and no more" {
   expect laid_out(List.filled(330, shortest), size)
     == List.filled_by(330, at => (Size(at / 66), Size(0)))
   expect laid_out(List.filled(331, shortest), size) is none
-}
-
-// Small numbers make ties common, and most of these pages need cuts.
-pub fn drawn_page(seed: u64) -> (List<Item>, PageSize) {
-  var rng = random.new(seed), items = List<Item>()
-  size = PageSize { columns: ColumnCount(1 + rng.below(4)), depth: Depth(10 + rng.below(4)) }
-  for _ in 0..min(6, size.columns + rng.below(size.columns + 2)) {
-    var lengths: List<(Size, Size)> = [(Size(4 + rng.below(4)), 0)]
-    for at in 0..rng.below(3) {
-      lines = lengths[at].0 - 1 - rng.below(2)
-      if lines < 2 { break }
-      lengths.push((Size(lines), Size(lengths[at].1 + 1 + rng.below(3))))
-    }
-
-    items.push(Item { ..item(lengths), section: if rng.below(5) == 0 { :births } else { :deaths } })
-  }
-
-  (items, size)
-}
-
-// This slow model follows the ticket's words, and shares no code with the search.
-pub fn every_fitting_way(items: [Item], size: PageSize) -> List<List<(Size, Trim)>> {
-  var ways: List<List<(Size, Trim)>> = [[]]
-  for next in items {
-    var longer = List<List<(Size, Trim)>>()
-    for way in ways {
-      for column in (way.last()?.0 else 0)..size.columns {
-        for trim in next.choices { longer.push(way + [(column, trim)]) }
-      }
-    }
-
-    ways = longer.filter(way => depths(way, items, size).all(lines => lines <= size.depth))
-  }
-
-  ways
-}
-
-fn depths(way: [(Size, Trim)], items: [Item], size: PageSize) -> List<Int> {
-  var lines: List<Int> = List.filled(size.columns, 0)
-  for at, (column, trim) in way {
-    goes_on = lines[column] > 0 and items[at - 1].section == items[at].section
-    lines[column] += trim.lines + if goes_on { 1 } else { 2 }
-  }
-
-  lines
 }
 
 fn rank(way: [(Size, Trim)], size: PageSize) -> (Int, Int, List<Int>) {

@@ -1,22 +1,6 @@
 import ./columns
-import ./wording { Wording, offering, offering_quotes }
-
-// These are the ticket's notices. Each paragraph takes a line.
-pub fn abel() -> Wording { funeral("ABEL, Ann", "She was loved by us all.") }
-pub fn bell() -> Wording { funeral("BELL, Bo", "He will be much missed.") }
-pub fn cox() -> Wording { funeral("COX, Cy", "No flowers.") }
-pub fn lee() -> Wording { offering_quotes(:births, "LEE, Kit", "A son.", []) }
-pub fn roe() -> Wording { offering("ROE, Al", "At sea.", []) }
-
-pub fn day() -> Wording {
-  offering("DAY, Meg", "Died on Monday.\nNo flowers.\nAll welcome.", [
-    "No flowers.", "All welcome.",
-  ])
-}
-
-fn funeral(heading: Str, offered: Str) -> Wording {
-  offering(heading, "Died on Monday.\nFuneral on Friday.\n{offered}", [offered])
-}
+import ./helpers/examples { abel, bell, cox, day, lee, offering, roe }
+import ./wording { Wording }
 
 // Its id is its surname.
 fn entry(wording: Wording, standing: Standing = :waiting, is_kept_whole: Bool = false) -> Entry {

@@ -1,6 +1,7 @@
+import ./helpers/examples { offering }
 import ./standing { Place }
 import ./typeset
-import ./wording { Passage, Wording, offering }
+import ./wording { Passage, Wording }
 
 const top = Place { column: 0, order: [] }
 

@@ -1,4 +1,5 @@
-import ./layouts { drawn_page, every_fitting_way, item }
+import ./helpers/lengths { drawn_page, item }
+import ./helpers/page_model { every_fitting_way }
 
 const one_of_ten = PageSize { columns: 1, depth: 10 }
 

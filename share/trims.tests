@@ -1,4 +1,5 @@
-import ./wording { offering }
+import ./helpers/examples { offering }
+import ./helpers/lengths { choices_of }
 
 test "a cut that only shortens a line isn't worthwhile, until a later one joins it" {
   wording =
@@ -43,15 +44,6 @@ test "a cut loses just the words in its passage, whatever else stands among them
   var wording = offering("DAY", "Kept – {offered} – kept.", [offered])
   if is_tidied { wording.offers[0].marked = :by_words_3 }
   expect Trim(wording, 1).words_lost == 1 + scraps.count(it => it.is_word)
-}
-
-// Returns a notice's choices, from each one's lines and lost words.
-fn choices_of(lengths: [(Size, Size)]) -> List<Trim> {
-  List.filled_by(lengths.size, cuts => Trim {
-    cuts,
-    lines: lengths[cuts].0,
-    words_lost: lengths[cuts].1,
-  })
 }
 
 test "the kindest plan isn't always the one that takes the cheapest cut first" {

@@ -1,4 +1,4 @@
-import ./wording { offering }
+import ./helpers/examples { cyrillic, greek, in_both_cases, offering, romanian, vietnamese }
 
 // A digit is half an em wide and a space is a quarter, so 32 digits fill a column.
 fn digits(count: Int) -> Text { "0".repeat(count) }
@@ -46,16 +46,6 @@ test "a name in Romanian, Vietnamese, Greek or Cyrillic, or with separate accent
 }
 
 fn width(text: Str, face: Face) -> Int { text.chars.list().sum(it => times.width_of(it, face)) }
-
-// These are in small letters, and are typed from each alphabet and not from times.stet.
-pub const romanian = "ăâîșțşţ"
-pub const greek = "αβγδεζηθικλμνξοπρσςτυφχψωάέήίόύώϊϋΐΰ"
-pub const cyrillic = "абвгдеёжзийклмнопрстуфхцчшщъыьэюяґєіїўђјљњћџѓќѕѐѝ"
-const vietnamese = "àáảãạăằắẳẵặâầấẩẫậđèéẻẽẹêềếểễệìíỉĩịòóỏõọôồốổỗộơờớởỡợùúủũụưừứửữựỳýỷỹỵ"
-
-pub fn in_both_cases(small: Str) -> List<Char> {
-  small.chars.list().flat_map(letter => [letter, unicode.upper_char(letter)])
-}
 
 test "no letter of these alphabets gets an emoji's room, and an accent above or below adds none" (
   face: Face,

@@ -1,7 +1,4 @@
-// Returns a death notice that offers these passages, in this order.
-pub fn offering(heading: Str, text: Str, quotes: [Str]) -> Wording {
-  offering_quotes(:deaths, heading, text, quotes)
-}
+import ./helpers/examples { offering }
 
 const grandmother = "Peacefully, at home.\nGran to Ann, Bo and Cy, and a friend to all."
 

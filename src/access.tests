@@ -4,18 +4,18 @@ import server/request_search
 import server/scenarios { TestClient, anonymous }
 import server/two_worlds
 import ../share/columns { Version }
+import ../share/helpers/examples { meg, offering, short }
 import ../share/page_size { PageSize }
-import ../share/wording { offering }
 import ./account { joined, signed_in }
-import ./editions { march, open_edition }
-import ./main { play }
-import ./notices { Submission, meg, revise_notice, send_notice, sending, short, submission }
-import ./people { id_of, invited }
 import ./closing { close_edition }
 import ./cuts { proposal_for }
-import ./fitting { accepting }
-import ./undoing { undoing }
 import ./desk { Office, lay_out_all }
+import ./editions { march, open_edition }
+import ./fitting { accepting }
+import ./main { play }
+import ./notices { Submission, revise_notice, send_notice, sending, submission }
+import ./people { id_of, invited }
+import ./undoing { undoing }
 
 // This fails if a user can see or change what's another's, or use what's only for editors. It finds
 // each export by itself. What's meant for everyone is listed here.

@@ -2,12 +2,12 @@
 import calls { Seen }
 import test_tabs { BrowserTab, css }
 import server/scenarios { becomes_true, wait }
+import ../share/helpers/examples { abel, meg, offering, short }
 import ../share/page_size { PageSize }
-import ../share/plan { abel }
-import ../share/wording { Wording, offering }
+import ../share/wording { Wording }
 import ./desk { Office }
 import ./main { play }
-import ./notices { meg, revise_notice, send_notice, short }
+import ./notices { revise_notice, send_notice }
 
 with scenarios, test_tabs
 

@@ -2,13 +2,14 @@ import calls { Edit }
 import tasks
 import test_tabs { BrowserTab }
 import server/scenarios { kill, start }
+import ../share/helpers/examples { meg, short }
 import ../share/standing { Order, Place, Standing }
 import ../share/wording { Section, offering_quotes }
 import ./cuts { crowded }
 import ./desk { Office, decisions }
-import ./main { play }
-import ./notices { Submission, meg, revise_notice, send_notice, short, submission }
 import ./editions { march }
+import ./main { play }
+import ./notices { Submission, revise_notice, send_notice, submission }
 
 with scenarios
 

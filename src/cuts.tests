@@ -2,12 +2,13 @@ import calls { Edit }
 import tasks
 import test_tabs { css }
 import server/scenarios { becomes_true }
+import ../share/helpers/examples { meg, offering, short }
 import ../share/page_size { Depth, PageSize }
-import ../share/wording { Wording, offering }
+import ../share/wording { Wording }
 import ./arranging { fits, open_desk }
 import ./desk { Office }
 import ./main { play }
-import ./notices { Submission, meg, revise_notice, send_notice, short }
+import ./notices { Submission, revise_notice, send_notice }
 
 with scenarios
 

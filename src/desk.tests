@@ -1,12 +1,13 @@
 import tasks
 import server/scenarios { TestClient, anonymous }
+import ../share/helpers/examples { meg, short }
 import ../share/wording { Wording }
 import ./account { joined, signed_in }
+import ./cuts
 import ./editions { open_edition }
 import ./main { play }
-import ./notices { meg, revise_notice, send_notice, short }
+import ./notices { revise_notice, send_notice }
 import ./people { invited }
-import ./cuts
 
 with scenarios
 

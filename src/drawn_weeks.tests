@@ -4,21 +4,21 @@ import calls { Edit, Seen }
 import server/scenarios { kill, start, wait }
 import ../share/columns
 import ../share/columns { Entry }
-import ../share/page_size { PageSize }
+import ../share/helpers/examples { abel, bell, cox, day, lee, meg, roe }
 import ../share/ordering { Ordering }
+import ../share/page_size { PageSize }
 import ../share/plan
-import ../share/plan { abel, bell, cox, day, lee, roe }
 import ../share/proposal
 import ../share/standing { Standing }
 import ../share/wording { Wording }
-import ./closing { Proof, close_edition, read_proof }
-import ./desk { Desk, Office }
-import ./editions { march }
-import ./fitting { accepting }
-import ./main { play }
-import ./notices { meg, sending, submission }
-import ./undoing { my_page, resize }
+import ./closing { Proof, read_proof }
 import ./cuts
+import ./desk { Desk, Office }
+import ./editions
+import ./fitting
+import ./main { play }
+import ./notices { sending, submission }
+import ./undoing { my_page, resize }
 
 with scenarios
 

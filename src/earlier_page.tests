@@ -1,5 +1,5 @@
+import ../share/helpers/examples { meg, short }
 import ../share/wording { Wording }
-import ./notices { meg, short }
 
 const old_place = Place { column: 1, order: [4, 0] }
 const new_place = Place { column: 0, order: [2] }

@@ -1,10 +1,11 @@
 import test_tabs { css }
 import server/scenarios { TestClient, anonymous, wait }
+import ../share/helpers/examples { meg }
 import ./account { joined, signed_in }
 import ./arranging { fits, open_desk }
 import ./desk { Office }
 import ./main { play }
-import ./notices { meg, send_notice }
+import ./notices { send_notice }
 
 with scenarios
 

@@ -2,17 +2,17 @@
 import calls { Edit }
 import tasks
 import server/scenarios { anonymous, kill, start }
+import ../share/helpers/examples { abel, bell, cox, lee, roe }
 import ../share/page_size { PageSize }
-import ../share/plan { abel, bell, cox, lee, roe }
-import ../share/wording { Wording, offering }
+import ../share/wording { Wording }
 import ./closing { close_edition }
+import ./cuts
 import ./desk { Office }
+import ./editions
 import ./keeping_whole { mark }
 import ./main { play }
 import ./notices { Submission, revise_notice, send_notice, submission }
 import ./people { invited }
-import ./cuts
-import ./editions
 
 with scenarios
 

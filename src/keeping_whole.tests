@@ -1,8 +1,8 @@
 // The mark that keeps a notice from being cut.
-import calls { Seen }
 import tasks
 import test_tabs { css }
 import server/scenarios { checkpoint, kill, start }
+import ../share/helpers/examples { short }
 import ../share/page_size { PageSize }
 import ./arranging { fits, open_desk }
 import ./closing { close_edition, text_of }
@@ -11,7 +11,7 @@ import ./desk { Office }
 import ./editions { march }
 import ./letters { letter_to }
 import ./main { play }
-import ./notices { revise_notice, short }
+import ./notices { revise_notice }
 
 with scenarios, test_tabs
 

@@ -2,14 +2,14 @@ import calls { Seen }
 import tasks
 import server/saved_state
 import server/scenarios { Checkpoint, checkpoint, kill, last_as_reply, set_peer, start, wait }
-import ../share/wording { offering }
+import ../share/helpers/examples { meg, offering }
 import ./account { joined }
 import ./closing { close_edition }
-import ./desk { Office }
-import ./main { play }
-import ./notices { meg, send_notice }
 import ./cuts
+import ./desk { Office }
 import ./editions
+import ./main { play }
+import ./notices { send_notice }
 
 with scenarios
 

@@ -1,10 +1,8 @@
 // The limits and odd cases that README.md and NOTES.md give, at their edges.
-import calls { Seen }
 import test_tabs { css }
 import server/scenarios
+import ../share/helpers/examples { offering, roe }
 import ../share/page_size { PageSize }
-import ../share/plan { roe }
-import ../share/wording { offering }
 import ./arranging { fits, open_desk }
 import ./closing { close_edition, text_of }
 import ./desk { Office }

@@ -1,21 +1,11 @@
 import server/scenarios { TestClient, anonymous, kill, start, wait }
+import ../share/helpers/examples { meg, offering, short }
 import ../share/page_size { PageSize }
-import ../share/wording { offering }
 import ./account { joined, signed_in }
 import ./editions { march, open_edition }
 import ./main { play, play_after }
 
 with scenarios
-
-// It takes five lines. The first passage saves none, the first two save one, and all three save
-// two.
-pub fn meg() -> Wording {
-  offering(
-    "DAY, Meg",
-    "Peacefully, at home, on Monday.\nGran to Ann, Bo and Cy, and a friend to all who knew her.\nNo flowers, please.",
-    [", at home", ", and a friend to all who knew her", "No flowers, please."],
-  )
-}
 
 pub fn submission(wording: Wording) -> Submission {
   Submission { wording, contact_name: "Ann Day", phone: "01632 960 123" }
@@ -80,8 +70,6 @@ pub fn revise_notice(sender: TestClient, id: Str, wording: Wording) {
   saved = sender.send(Server.notices.one(id)).submission
   _ = sender.send(Server.notices.revise(id, Edit.of(saved, Submission { ..saved, wording })))
 }
-
-pub fn short() -> Wording { offering("ROE, Al", "Suddenly, at sea.", [", at sea"]) }
 
 test "nobody else can revise or withdraw a notice, and not even an editor" {
   play(() => {

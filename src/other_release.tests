@@ -4,13 +4,13 @@ import server/private_rows { Private }
 import server/rules
 import server/saved_state
 import server/store
+import ../share/helpers/examples { offering, short }
 import ../share/page_size { PageSize }
 import ../share/standing { Place, Standing }
 import ../share/typeset { Setting }
-import ../share/wording { Passage, Wording, offering }
+import ../share/wording { Passage, Wording }
 import ./editions { march }
 import ./letters { add_letter, give_up_letters }
-import ./notices { short }
 import ./printed { Clipping, Page, PrintedNotice }
 import ./state
 import ./state { Contact, Edition, Notice, Notices, UserName }

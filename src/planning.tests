@@ -1,20 +1,19 @@
 // Fitting the whole page, through the page.
-import calls { Seen }
 import test_tabs { BoundingBox, BrowserTab, css }
 import server/scenarios { becomes_true, wait }
+import ../share/helpers/examples { abel, bell, cox, day, lee, offering, roe }
 import ../share/page_size { PageSize }
-import ../share/plan { abel, bell, cox, day, lee, roe }
-import ../share/wording { Wording, offering }
+import ../share/wording { Wording }
 import ./account { signed_in }
 import ./arranging { fits, open_desk }
 import ./closing { close_edition }
+import ./cuts
 import ./desk { Office }
+import ./editions
 import ./fitting { accepting, three_deaths }
 import ./keeping_whole { mark }
 import ./main { play }
 import ./notices { revise_notice, send_notice }
-import ./cuts
-import ./editions
 
 with scenarios, test_tabs
 

@@ -1,13 +1,14 @@
 // A closed edition always reads as it did when it closed.
 import test_tabs { css }
 import server/scenarios { kill, start, stored_rows }
+import ../share/helpers/examples { short }
 import ../share/page_size { PageSize }
 import ./account { signed_in }
 import ./closing { close_edition, text_of }
 import ./cuts
 import ./desk { Office }
 import ./main { play, play_after }
-import ./notices { short }
+import ./notices
 import ./other_release { thanks }
 import ./stray_punctuation { lines_in, marked_form, open_proof, readings, send_and_place }
 

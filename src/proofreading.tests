@@ -2,8 +2,9 @@
 import calls { Seen }
 import test_tabs { BoundingBox, BrowserTab, css }
 import server/scenarios { becomes_true }
+import ../share/helpers/examples { meg, offering, short }
 import ../share/page_size { PageSize }
-import ../share/wording { Wording, offering }
+import ../share/wording { Wording }
 import ./account { signed_in }
 import ./arranging { fits, open_desk }
 import ./closing { close_edition, text_of }
@@ -11,7 +12,7 @@ import ./cuts { crowded }
 import ./desk { Office }
 import ./editions { march, open_edition }
 import ./main { play }
-import ./notices { meg, revise_notice, short }
+import ./notices { revise_notice }
 
 with scenarios, test_tabs
 

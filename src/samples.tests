@@ -2,8 +2,9 @@
 import calls { Seen }
 import test_tabs { BrowserTab, css }
 import server/scenarios { TestClient, wait }
+import ../share/helpers/examples { offering }
 import ../share/page_size { PageSize }
-import ../share/wording { Wording, offering }
+import ../share/wording { Wording }
 import ./account { joined, signed_in }
 import ./closing { close_edition }
 import ./desk { Office }

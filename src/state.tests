@@ -1,10 +1,9 @@
 // These tests break each rule in `State.rules` on purpose. The mutations never do, so nothing else
 // would notice if a rule were weakened or removed.
+import ../share/helpers/examples { meg, offering, short }
 import ../share/standing { Place }
 import ../share/typeset { Setting }
-import ../share/wording { offering }
 import ./editions { march }
-import ./notices { meg, short }
 
 // Returns whether the rules let `user_id` make this edit. "ed" is an editor.
 fn is_allowed(user_id: Str, before: State, make_edit: fn(edit State)) -> Bool {

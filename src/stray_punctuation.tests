@@ -1,17 +1,18 @@
 // What becomes of a notice's punctuation, from the sender's clicks to the printed page.
 import test_tabs { BrowserTab, css }
 import server/scenarios { checkpoint }
+import ../share/helpers/examples { offering }
 import ../share/page_size { PageSize }
-import ../share/wording { Passage, Wording, find_passage, offering }
+import ../share/wording { Passage, Wording, find_passage }
 import ../share/words
 import ./arranging { fits, open_desk }
 import ./closing { close_edition }
+import ./cuts
 import ./desk { Office }
 import ./editions { march }
 import ./letters { letter_to }
 import ./main { play }
 import ./notices
-import ./cuts
 
 with scenarios, test_tabs
 

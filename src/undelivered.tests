@@ -1,14 +1,15 @@
 // What the desk says of the letter about leaving a notice out.
 import test_tabs { BrowserTab, css }
 import server/scenarios { kill, set_peer, start, wait }
+import ../share/helpers/examples { meg, short }
 import ../share/wording { Wording }
 import ./account { joined, signed_in }
 import ./arranging { open_desk }
 import ./closing { close_edition }
 import ./desk { Office }
-import ./main { play, play_after }
-import ./notices { meg, revise_notice, send_notice, short }
 import ./editions
+import ./main { play, play_after }
+import ./notices { revise_notice, send_notice }
 
 with scenarios, test_tabs
 

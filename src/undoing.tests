@@ -1,19 +1,19 @@
 // Undoing a plan, by direct calls.
 import calls { Edit }
 import tasks
-import server/scenarios { anonymous, checkpoint, kill, start, wait }
+import server/scenarios { anonymous, checkpoint, wait }
+import ../share/helpers/examples { abel, bell, cox, roe }
 import ../share/page_size { ColumnCount, Depth }
-import ../share/plan { abel, bell, cox, lee, roe }
 import ../share/wording { Wording }
 import ./closing { close_edition, read_proof }
+import ./cuts
 import ./desk { Office }
+import ./editions
 import ./fitting { accepting, three_deaths }
 import ./keeping_whole { mark }
 import ./main { play }
-import ./notices { revise_notice, send_notice, submission }
+import ./notices { revise_notice, submission }
 import ./people { invited }
-import ./cuts
-import ./editions
 
 with scenarios
 

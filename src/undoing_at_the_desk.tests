@@ -1,18 +1,17 @@
 // Undoing a plan, through the page.
-import calls { Seen }
 import test_tabs { BrowserTab, css }
 import server/scenarios { becomes_true, kill, start, wait }
+import ../share/helpers/examples { roe }
 import ../share/page_size { PageSize }
-import ../share/plan { roe }
 import ./arranging { fits, open_desk }
 import ./closing { close_edition, read_proof }
 import ./desk { Office, lay_out_all }
-import ./fitting { accepting }
 import ./editions
+import ./fitting { accepting }
 import ./main { play }
 import ./people { invited }
 import ./planning { page }
-import ./undoing { my_page, no_plan, not_latest, resize, undoing }
+import ./undoing { my_page, no_plan, not_latest, resize }
 
 with scenarios, test_tabs
 

@@ -1,17 +1,17 @@
 // A reader's screens.
 import test_tabs { BrowserTab, css, open_tab }
 import server/scenarios { TestClient, becomes_true, wait }
+import ../share/helpers/examples { cyrillic, greek, in_both_cases, meg, offering, romanian }
 import ../share/page_size { PageSize }
 import ../share/times
 import ../share/typeset
-import ../share/typeset { cyrillic, greek, in_both_cases, romanian }
-import ../share/wording { Wording, offering }
+import ../share/wording { Wording }
 import ./account { join_by_form, joined, signed_in }
 import ./closing { close_edition }
 import ./desk { Office }
 import ./editions { march, open_edition }
 import ./main { play }
-import ./notices { meg, revise_notice, send_notice }
+import ./notices { revise_notice, send_notice }
 
 with scenarios, test_tabs
 
