@@ -7,15 +7,16 @@ import ../share/columns { Version }
 import ../share/helpers/examples { meg, offering, short }
 import ../share/page_size { PageSize }
 import ./account { joined, signed_in }
-import ./closing { close_edition }
-import ./cuts { proposal_for }
-import ./desk { Office, lay_out_all }
-import ./editions { march, open_edition }
-import ./fitting { accepting }
+import ./cuts
+import ./desk
+import ./editions
+import ./helpers/office { Office, accepting, close_edition, proposal_for, undoing }
+import ./helpers/requests {
+  lay_out_all, march, open_edition, revise_notice, send_notice, sending, submission,
+}
 import ./main { play }
-import ./notices { Submission, revise_notice, send_notice, sending, submission }
+import ./notices { Submission }
 import ./people { id_of, invited }
-import ./undoing { undoing }
 
 // This fails if a user can see or change what's another's, or use what's only for editors. It finds
 // each export by itself. What's meant for everyone is listed here.

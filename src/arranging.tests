@@ -5,18 +5,13 @@ import server/scenarios { becomes_true, wait }
 import ../share/helpers/examples { abel, meg, offering, short }
 import ../share/page_size { PageSize }
 import ../share/wording { Wording }
-import ./desk { Office }
+import ./desk
+import ./helpers/office { Office }
+import ./helpers/requests { revise_notice, send_notice }
+import ./helpers/screens { fits, open_desk }
 import ./main { play }
-import ./notices { revise_notice, send_notice }
 
 with scenarios, test_tabs
-
-pub fn open_desk(office: Office) -> BrowserTab {
-  office.editor.open_tab("/editions/{office.friday}")
-}
-
-// How each column fits, as the desk says it.
-pub fn fits(tab: BrowserTab) -> List<Text> { tab.texts(css(".desk-column:not(.tray) .fit")) }
 
 fn headings(tab: BrowserTab, column: Int) -> List<Text> {
   tab.texts(css("#column-{column} .heading"))

@@ -1,31 +1,18 @@
 import calls { Edit }
 import tasks
-import test_tabs { BrowserTab }
 import server/scenarios { kill, start }
 import ../share/helpers/examples { meg, short }
 import ../share/standing { Order, Place, Standing }
 import ../share/wording { Section, offering_quotes }
-import ./cuts { crowded }
-import ./desk { Office, decisions }
-import ./editions { march }
+import ./cuts
+import ./desk
+import ./editions
+import ./helpers/office { close_edition, crowded, read_proof }
+import ./helpers/requests { decisions, march, revise_notice, send_notice, submission }
 import ./main { play }
-import ./notices { Submission, revise_notice, send_notice, submission }
+import ./notices { Submission }
 
 with scenarios
-
-pub fn read_proof(office: Office) -> Proof {
-  office.editor.send(Server.closing.page_proof(office.friday))
-}
-
-pub fn close_edition(office: Office) {
-  office.editor.send(Server.closing.close(office.friday, Seen.of(read_proof(office))))
-}
-
-// Downloads the text of the proof that's in this tab.
-pub fn text_of(tab: BrowserTab) -> Text {
-  tab.click("Download the text")
-  (tab.downloads().last() else panic("nothing was downloaded")).text()
-}
 
 test "an edition doesn't close while a column runs over or a notice awaits review" {
   play(() => {

@@ -2,33 +2,15 @@ import calls { Edit }
 import tasks
 import test_tabs { css }
 import server/scenarios { becomes_true }
-import ../share/helpers/examples { meg, offering, short }
-import ../share/page_size { Depth, PageSize }
+import ../share/helpers/examples { al, meg, offering, short }
 import ../share/wording { Wording }
-import ./arranging { fits, open_desk }
-import ./desk { Office }
+import ./helpers/office { crowded, proposal_for }
+import ./helpers/requests { revise_notice, send_notice }
+import ./helpers/screens { fits, open_desk }
 import ./main { play }
-import ./notices { Submission, revise_notice, send_notice }
+import ./notices { Submission }
 
 with scenarios
-
-// It takes four lines, and losing three words saves one.
-fn al() -> Wording {
-  offering("ROE, Al", "Suddenly.\nAt sea.\nMissed by all.", ["Missed by all."])
-}
-
-// Returns an office whose first column is 2 + 5 + 1 + 4 lines high, and the ids of Meg and Al.
-pub fn crowded(depth: Depth) -> (Office, Text, Text) {
-  office = Office(PageSize { columns: 2, depth })
-  (megs, als) = (office.placed(meg(), 0), office.placed(al(), 0))
-  (office, megs, als)
-}
-
-fn Office.cut(self, id: Str, cuts: Size) { @editor.send(Server.cuts.choose(@seen(id), cuts)) }
-
-pub fn proposal_for(office: Office, depth: Int) -> Seen<List<Change>> {
-  Seen.of(proposal.for_column(columns.column(office.entries(), 0), depth))
-}
 
 test "the desk strikes out the smallest cut that saves a line, and the editor accepts it"
     with test_tabs {

@@ -1,49 +1,14 @@
 import tasks
-import server/scenarios { TestClient, anonymous }
+import server/scenarios { anonymous }
 import ../share/helpers/examples { meg, short }
-import ../share/wording { Wording }
-import ./account { joined, signed_in }
 import ./cuts
-import ./editions { open_edition }
+import ./helpers/office { Office }
+import ./helpers/requests { decisions, revise_notice, send_notice }
 import ./main { play }
-import ./notices { revise_notice, send_notice }
+import ./notices
 import ./people { invited }
 
 with scenarios
-
-// An editor, a reader and an open edition, which most scenes begin with.
-pub data Office { editor: TestClient, ann: TestClient, friday: Text }
-
-pub fn Office.new(size: PageSize = PageSize { columns: 2, depth: 20 }) -> Office {
-  editor = signed_in("admin")
-  Office { friday: open_edition(editor, size), editor, ann: joined("ann") }
-}
-
-pub fn Office.entries(self) -> List<Entry> { @editor.send(Server.desk.desk(@friday)).entries }
-
-pub fn Office.plan_to_undo(self) -> Text? { @editor.send(Server.desk.desk(@friday)).plan_to_undo }
-
-pub fn Office.entry(self, id: Str) -> Entry {
-  @entries().first_where(entry => entry.id == id) else panic("it isn't in the edition")
-}
-
-pub fn Office.seen(self, id: Str) -> Seen<Version> { Seen.of(@entry(id).version()) }
-
-// Has Ann send a notice, and puts it at the foot of a column.
-pub fn Office.placed(self, wording: Wording, column: Size) -> Text {
-  id = send_notice(@ann, @friday, wording)
-  @editor.send(Server.desk.place(@seen(id), column, none))
-  id
-}
-
-pub fn Office.column(self, index: Int) -> List<Text> {
-  columns.column(@entries(), index).map(entry => copy entry.id)
-}
-
-pub fn lay_out_all(editor: TestClient, edition_id: Str) {
-  versions = editor.send(Server.desk.desk(edition_id)).entries.map(entry => entry.version())
-  editor.send(Server.desk.lay_out(edition_id, Seen.of(versions)))
-}
 
 test "an editor moves notices within a column, across, and off the page" {
   play(() => {
@@ -133,17 +98,6 @@ test "a page isn't laid out with a notice that has been revised since the editor
       and e.code == "changed_elsewhere"
     expect office.entry(id).standing is :waiting
   })
-}
-
-pub fn decisions(seen: Seen<Version>) -> List<calls.ExportCall<()>> {
-  [
-    Server.desk.place(seen, 1, none),
-    Server.desk.approve_revision(seen),
-    Server.desk.take_off(seen),
-    Server.desk.leave_out(seen, "No room."),
-    Server.cuts.keep_whole(seen, true),
-    Server.cuts.keep_whole(seen, false),
-  ]
 }
 
 test "a sender is told why their notice was left out, and revising it sends it back" {

@@ -11,14 +11,16 @@ import ../share/plan
 import ../share/proposal
 import ../share/standing { Standing }
 import ../share/wording { Wording }
-import ./closing { Proof, read_proof }
+import ./closing { Proof }
 import ./cuts
-import ./desk { Desk, Office }
+import ./desk { Desk }
 import ./editions
 import ./fitting
+import ./helpers/office { Office, my_page, read_proof }
+import ./helpers/requests { sending, submission }
 import ./main { play }
-import ./notices { sending, submission }
-import ./undoing { my_page, resize }
+import ./notices
+import ./undoing
 
 with scenarios
 

@@ -1,24 +1,15 @@
 import test_tabs { css }
-import server/scenarios { TestClient, anonymous, wait }
+import server/scenarios { anonymous, wait }
 import ../share/helpers/examples { meg }
 import ./account { joined, signed_in }
-import ./arranging { fits, open_desk }
-import ./desk { Office }
+import ./desk
+import ./helpers/office { Office }
+import ./helpers/requests { march, open_edition, send_notice }
+import ./helpers/screens { fits, open_desk }
 import ./main { play }
-import ./notices { send_notice }
+import ./notices
 
 with scenarios
-
-// A scene starts on Monday, March 1, 2027.
-pub fn march(day: Int) -> time.Date { time.Date.of(2027, 3, day) else panic("no such day") }
-
-// Opens Friday's edition, and returns its id.
-pub fn open_edition(
-  editor: TestClient,
-  size: PageSize = PageSize { columns: 2, depth: 20 },
-) -> Text {
-  editor.send(Server.editions.open(march(5), size))
-}
 
 test "an editor opens editions, which are listed with the latest first" with test_tabs {
   play(() => {

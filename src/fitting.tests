@@ -2,36 +2,22 @@
 import calls { Edit }
 import tasks
 import server/scenarios { anonymous, kill, start }
-import ../share/helpers/examples { abel, bell, cox, lee, roe }
+import ../share/helpers/examples { abel, cox, lee, roe }
 import ../share/page_size { PageSize }
 import ../share/wording { Wording }
-import ./closing { close_edition }
+import ./closing
 import ./cuts
-import ./desk { Office }
 import ./editions
-import ./keeping_whole { mark }
+import ./helpers/office { Office, accepting, close_edition, three_deaths }
+import ./helpers/requests { revise_notice, send_notice, submission }
 import ./main { play }
-import ./notices { Submission, revise_notice, send_notice, submission }
+import ./notices { Submission }
 import ./people { invited }
 
 with scenarios
 
-// Returns an office where ABEL, BELL and COX are waiting for 2 columns of 10 lines, and their ids.
-pub fn three_deaths() -> (Office, Text, Text, Text) {
-  office = Office(PageSize { columns: 2, depth: 10 })
-  ids = [abel(), bell(), cox()].map(wording => send_notice(office.ann, office.friday, wording))
-  (office, ids[0], ids[1], ids[2])
-}
-
 fn a_to_z(office: Office) -> Outcome {
   office.editor.send(Server.fitting.plans(office.friday)).a_to_z
-}
-
-// Returns the call that would accept the plan as it stands now.
-pub fn accepting(office: Office, ordering: Ordering = :a_to_z) -> calls.ExportCall<()> {
-  both = office.editor.send(Server.fitting.plans(office.friday))
-  shown = if ordering is :a_to_z { copy both.a_to_z } else { copy both.as_arranged }
-  Server.fitting.accept(office.friday, ordering, Seen.of(shown))
 }
 
 fn cuts_of(office: Office) -> List<Int> {
@@ -127,7 +113,7 @@ test "a plan is refused after any change to it or to a notice's words, and nothi
       :reworded => revise_notice(office.ann, abels, reworded)
       :reworded_and_back => for it in [reworded, abel()] { revise_notice(office.ann, abels, it) }
       :offered_less => revise_notice(office.ann, abels, Wording { ..abel(), offers: [] })
-      :marked => mark(office, abels)
+      :marked => office.keep_whole(abels)
       :placed => editor.send(Server.desk.place(seen, 0, none))
       :left_out => editor.send(Server.desk.leave_out(seen, "No room."))
       :deepened => {
@@ -187,7 +173,7 @@ test "only an editor sees or accepts a plan, and nobody does after closing" {
     expect office.ann.send(Server.cuts.keep_whole(office.seen(coxs), true)) fails e
       and e.kind is :forbidden
 
-    mark(office, coxs)
+    office.keep_whole(coxs)
     office.editor.send(accepting(office))
     again = accepting(office)
     close_edition(office)
@@ -195,8 +181,8 @@ test "only an editor sees or accepts a plan, and nobody does after closing" {
     closed = "That edition has closed, so nothing in it can change."
     expect office.editor.send(asking) fails e and e.message == closed
     expect office.editor.send(again) fails e and e.message == closed
-    expect mark(office, office.column(0)[1]) fails e and e.message == closed
-    expect mark(office, coxs, is_kept_whole: false) fails e and e.message == closed
+    expect office.keep_whole(office.column(0)[1]) fails e and e.message == closed
+    expect office.keep_whole(coxs, is_kept_whole: false) fails e and e.message == closed
     expect office.editor.send(Server.closing.page_proof(office.friday)) == final
   })
 }

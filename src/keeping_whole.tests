@@ -4,30 +4,25 @@ import test_tabs { css }
 import server/scenarios { checkpoint, kill, start }
 import ../share/helpers/examples { short }
 import ../share/page_size { PageSize }
-import ./arranging { fits, open_desk }
-import ./closing { close_edition, text_of }
-import ./cuts { crowded, proposal_for }
-import ./desk { Office }
-import ./editions { march }
-import ./letters { letter_to }
+import ./cuts
+import ./desk
+import ./editions
+import ./helpers/office { Office, close_edition, crowded, proposal_for }
+import ./helpers/requests { letter_to, march, revise_notice }
+import ./helpers/screens { fits, open_desk, text_of }
 import ./main { play }
-import ./notices { revise_notice }
 
 with scenarios, test_tabs
-
-pub fn mark(office: Office, id: Str, is_kept_whole: Bool = true) {
-  office.editor.send(Server.cuts.keep_whole(office.seen(id), is_kept_whole))
-}
 
 test "marking a notice restores its words, and nothing cuts it until the mark is lifted" {
   play(() => {
     (office, megs, als) = crowded(11)
     stale = proposal_for(office, 11)
     office.editor.send(Server.cuts.accept(office.friday, 0, stale))
-    mark(office, als, is_kept_whole: false)
+    office.keep_whole(als, is_kept_whole: false)
     expect office.entry(als).standing is :approved(_, 1)
 
-    mark(office, als)
+    office.keep_whole(als)
     expect office.entry(als).standing is :approved(_, 0) and office.column(0) == [megs, als]
     expect office.editor.send(Server.cuts.choose(office.seen(als), 1)) fails e
       and e.message == "That notice is marked “Keep whole”, so it can't be cut."
@@ -35,7 +30,7 @@ test "marking a notice restores its words, and nothing cuts it until the mark is
       and e.message.contains("That column has changed")
     expect proposal_for(office, 11).value.map(change => copy change.version.id) == [megs]
 
-    mark(office, als, is_kept_whole: false)
+    office.keep_whole(als, is_kept_whole: false)
     expect office.entry(als).standing is :approved(_, 0)
     expect proposal_for(office, 11).value == stale.value
   })
@@ -46,7 +41,7 @@ type Step = move | revise | take_off | leave_out | restart
 test "a mark lasts through all that's done to a notice, and marking decides nothing else" {
   play(() => {
     (office, megs, _) = crowded(11)
-    mark(office, megs)
+    office.keep_whole(megs)
     for step in Step.all {
       seen = office.seen(megs)
       match step {
@@ -62,9 +57,9 @@ test "a mark lasts through all that's done to a notice, and marking decides noth
 
       marked = office.entry(megs)
       expect marked.is_kept_whole
-      mark(office, megs, is_kept_whole: false)
+      office.keep_whole(megs, is_kept_whole: false)
       expect not office.entry(megs).is_kept_whole
-      mark(office, megs)
+      office.keep_whole(megs)
       expect office.entry(megs) == marked
     }
   })
@@ -125,7 +120,7 @@ test "the proof, the text and all that the sender is sent say nothing of a mark"
     (office, since) = (Office(), checkpoint())
     id = office.placed(short(), 0)
     unmarked = beyond_the_desk(office, id)
-    mark(office, id)
+    office.keep_whole(id)
     expect beyond_the_desk(office, id) == unmarked
 
     close_edition(office)
@@ -143,7 +138,7 @@ test "a copy for another edition has no mark" {
   play(() => {
     office = Office()
     id = office.placed(short(), 0)
-    mark(office, id)
+    office.keep_whole(id)
     close_edition(office)
     next = office.editor.send(Server.editions.open(march(12), PageSize { columns: 1, depth: 10 }))
     office.ann.open_tab("/notices/{id}/again").click("Send to the editor")

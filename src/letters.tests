@@ -1,25 +1,18 @@
 import calls { Seen }
 import tasks
 import server/saved_state
-import server/scenarios { Checkpoint, checkpoint, kill, last_as_reply, set_peer, start, wait }
+import server/scenarios { Checkpoint, checkpoint, kill, set_peer, start, wait }
 import ../share/helpers/examples { meg, offering }
 import ./account { joined }
-import ./closing { close_edition }
 import ./cuts
-import ./desk { Office }
+import ./desk
 import ./editions
+import ./helpers/office { Office, close_edition }
+import ./helpers/requests { letter_to, send_notice }
 import ./main { play }
-import ./notices { send_notice }
+import ./notices
 
 with scenarios
-
-// Returns the one letter that they've been sent.
-pub fn letter_to(name: Str, since: Checkpoint) -> Text {
-  wait(1m)
-  sent = since.outgoing_calls("MAIL {name}@example.com")
-  expect sent.size == 1
-  last_as_reply(sent).body.replace("\r\n", "\n")
-}
 
 // These two are for other_release.tests. Earlier releases had the queue give a letter up.
 pub fn add_letter(edit tx: Tx, notice_id: Text) {

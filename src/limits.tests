@@ -3,15 +3,14 @@ import test_tabs { css }
 import server/scenarios
 import ../share/helpers/examples { offering, roe }
 import ../share/page_size { PageSize }
-import ./arranging { fits, open_desk }
-import ./closing { close_edition, text_of }
-import ./desk { Office }
-import ./editions { open_edition }
+import ./desk
+import ./editions
+import ./helpers/office { Office, close_edition }
+import ./helpers/requests { open_edition, send_notice, sending }
+import ./helpers/screens { fits, marked_form, open_desk, open_proof, surnames_by_column, text_of }
 import ./main { play }
-import ./notices { Submission, send_notice, sending }
+import ./notices { Submission }
 import ./people { invited }
-import ./planning { page }
-import ./stray_punctuation { marked_form, open_proof }
 
 with scenarios, test_tabs
 
@@ -77,7 +76,8 @@ test "a notice that's deeper than a column has no plan, but is still laid out" {
 
     tab.back()
     tab.click("Approve and lay out all")
-    expect page(tab) == ["ROE", "SIM"] and fits(tab) == ["6 lines to spare", "2 lines over"]
+    expect surnames_by_column(tab) == ["ROE", "SIM"]
+      and fits(tab) == ["6 lines to spare", "2 lines over"]
   })
 }
 

@@ -1,23 +1,12 @@
-import server/scenarios { TestClient, anonymous, kill, start, wait }
+import server/scenarios { anonymous, kill, start, wait }
 import ../share/helpers/examples { meg, offering, short }
 import ../share/page_size { PageSize }
 import ./account { joined, signed_in }
-import ./editions { march, open_edition }
+import ./editions
+import ./helpers/requests { march, open_edition, revise_notice, send_notice, sending, submission }
 import ./main { play, play_after }
 
 with scenarios
-
-pub fn submission(wording: Wording) -> Submission {
-  Submission { wording, contact_name: "Ann Day", phone: "01632 960 123" }
-}
-
-pub fn sending(submission: Submission, edition_id: Str) -> calls.ExportCall<Text> {
-  Server.notices.send(NewNotice { submission, edition_id })
-}
-
-pub fn send_notice(sender: TestClient, edition_id: Str, wording: Wording = meg()) -> Text {
-  sender.send(sending(submission(wording), edition_id))
-}
 
 test "a notice is sent once, even if it's sent again after the server is killed" {
   play(() => {
@@ -64,11 +53,6 @@ test "a reader can send 30 notices for an edition, whatever others have sent" {
     expect send_notice(ann, friday) fails e and e.message.contains("up to 30 notices")
     _ = send_notice(joined("bo"), friday)
   })
-}
-
-pub fn revise_notice(sender: TestClient, id: Str, wording: Wording) {
-  saved = sender.send(Server.notices.one(id)).submission
-  _ = sender.send(Server.notices.revise(id, Edit.of(saved, Submission { ..saved, wording })))
 }
 
 test "nobody else can revise or withdraw a notice, and not even an editor" {

@@ -9,7 +9,7 @@ import ../share/page_size { PageSize }
 import ../share/standing { Place, Standing }
 import ../share/typeset { Setting }
 import ../share/wording { Passage, Wording }
-import ./editions { march }
+import ./helpers/requests { march }
 import ./letters { add_letter, give_up_letters }
 import ./printed { Clipping, Page, PrintedNotice }
 import ./state

@@ -5,15 +5,13 @@ import ../share/helpers/examples { abel, bell, cox, day, lee, offering, roe }
 import ../share/page_size { PageSize }
 import ../share/wording { Wording }
 import ./account { signed_in }
-import ./arranging { fits, open_desk }
-import ./closing { close_edition }
 import ./cuts
-import ./desk { Office }
+import ./desk
 import ./editions
-import ./fitting { accepting, three_deaths }
-import ./keeping_whole { mark }
+import ./helpers/office { Office, accepting, close_edition, three_deaths }
+import ./helpers/requests { revise_notice, send_notice }
+import ./helpers/screens { fits, open_desk, surnames, surnames_by_column }
 import ./main { play }
-import ./notices { revise_notice, send_notice }
 
 with scenarios, test_tabs
 
@@ -21,15 +19,6 @@ fn open_plan(office: Office) -> BrowserTab {
   tab = open_desk(office)
   tab.click("Fit the page")
   tab
-}
-
-fn surnames(tab: BrowserTab, selector: Str) -> Text {
-  tab.texts(css("{selector} .heading")).map(heading => Text(heading.cut(',').0)).join(" ")
-}
-
-// Gives each column's surnames, in a plan or on the desk.
-pub fn page(tab: BrowserTab) -> List<Text> {
-  List.filled_by(fits(tab).size, index => surnames(tab, "#column-{index + 1}"))
 }
 
 fn struck(tab: BrowserTab) -> List<Text> { tab.texts(css(".board del")) }
@@ -42,7 +31,8 @@ test "a plan saves words by another break, and changes nothing until it's accept
     (office, _, _, _) = three_deaths()
     tab = open_plan(office)
     expect orders(tab) == ["A to Z 2 words lost", "As arranged 2 words lost"]
-    expect page(tab) == ["ABEL", "BELL COX"] and fits(tab) == ["4 lines to spare", "Fits exactly"]
+    expect surnames_by_column(tab) == ["ABEL", "BELL COX"]
+      and fits(tab) == ["4 lines to spare", "Fits exactly"]
     expect struck(tab) == ["No flowers."] and tab.texts(css(".lost")) == ["−2"]
     expect tab.texts(css(".count")) == ["4", "4", "3"]
     expect surnames(tab, ".notice-body:has(.to-approve)") == "ABEL BELL COX"
@@ -53,7 +43,8 @@ test "a plan saves words by another break, and changes nothing until it's accept
 
     tab.click("Accept this plan")
     expect tab.is_visible("3 notices on the page · 0 to review · 0 lines over")
-    expect page(tab) == ["ABEL", "BELL COX"] and fits(tab) == ["4 lines to spare", "Fits exactly"]
+    expect surnames_by_column(tab) == ["ABEL", "BELL COX"]
+      and fits(tab) == ["4 lines to spare", "Fits exactly"]
     close_edition(office)
     tab.reload()
     expect not tab.is_visible("Fit the page")
@@ -73,7 +64,8 @@ test "a plan goes around a notice that's kept whole, and waits for its revision 
       and e.message.contains("Keep whole")
 
     tab.click("Fit the page")
-    expect page(tab) == ["ABEL BELL", "COX"] and struck(tab) == ["He will be much missed."]
+    expect surnames_by_column(tab) == ["ABEL BELL", "COX"]
+      and struck(tab) == ["He will be much missed."]
     expect orders(tab)[0] == "A to Z 5 words lost" and tab.count(css(".to-approve")) == 0
 
     revise_notice(office.ann, coxs, Wording {
@@ -87,7 +79,8 @@ test "a plan goes around a notice that's kept whole, and waits for its revision 
     tab.click("COX, Cy")
     tab.click("Approve the revision")
     tab.click("Close")
-    expect page(tab) == ["ABEL BELL", "COX"] and surnames(tab, ".notice-body:has(.whole)") == "COX"
+    expect surnames_by_column(tab) == ["ABEL BELL", "COX"]
+      and surnames(tab, ".notice-body:has(.whole)") == "COX"
     expect tab.is_visible("Funeral on Monday.")
   })
 }
@@ -108,7 +101,8 @@ test "an old plan is refused and the new one is shown, whether or not that had r
     wait(15s)
     if has_arrived { tab.click("Accept this plan") }
     expect office.entry(lees).standing is :waiting and tab.screen().contains("changed")
-    expect page(tab) == ["LEE ABEL", "BELL COX"] and fits(tab) == ["Fits exactly", "Fits exactly"]
+    expect surnames_by_column(tab) == ["LEE ABEL", "BELL COX"]
+      and fits(tab) == ["Fits exactly", "Fits exactly"]
     expect surnames(tab, ".notice-body:has(.to-approve)") == "LEE"
 
     // COX has been cut already, and the plan shows those words so that it can strike them.
@@ -119,7 +113,7 @@ test "an old plan is refused and the new one is shown, whether or not that had r
     }
 
     tab.reload()
-    expect page(tab) == ["BELL", "COX"] and struck(tab).is_empty()
+    expect surnames_by_column(tab) == ["BELL", "COX"] and struck(tab).is_empty()
     tab.click("Accept this plan")
     expect office.entry(coxs).standing is :approved(_, 0)
       and office.entry(lees).standing is :left_out(_)
@@ -136,10 +130,10 @@ test "the editor chooses between A to Z and the order that they've arranged" {
     office.editor.send(Server.desk.place(office.seen(ids[6]), 0, none))
     office.editor.send(Server.desk.place(office.seen(ids[2]), 1, none))
     tab = open_plan(office)
-    expect page(tab) == ["DAY DAYE de Vere ÉDEN OAKES O'NEILL ORR", ""]
+    expect surnames_by_column(tab) == ["DAY DAYE de Vere ÉDEN OAKES O'NEILL ORR", ""]
 
     show_as_arranged(tab)
-    expect page(tab) == ["OAKES ÉDEN ORR O'NEILL DAYE de Vere DAY", ""]
+    expect surnames_by_column(tab) == ["OAKES ÉDEN ORR O'NEILL DAYE de Vere DAY", ""]
     tab.click("Accept this plan")
     expect office.column(0) == [6, 2, 0, 1, 3, 4, 5].map(at => copy ids[at])
   })
@@ -159,14 +153,14 @@ test "when nothing fits, the editor is told what depth or which notice less woul
   play(() => {
     office = Office(PageSize { columns: 1, depth: 10 })
     ids = [abel(), bell(), roe()].map(wording => send_notice(office.ann, office.friday, wording))
-    for id in ids[..2] { mark(office, id) }
+    for id in ids[..2] { office.keep_whole(id) }
     tab = open_plan(office)
     expect orders(tab) == ["A to Z won't fit", "As arranged won't fit"]
     expect tab.screen().contains("They would fit in 14 lines.")
       and not tab.is_visible("Accept this plan")
     expect named(tab) == ["ABEL, Ann", "BELL, Bo"]
 
-    for id in ids[..2] { mark(office, id, is_kept_whole: false) }
+    for id in ids[..2] { office.keep_whole(id, is_kept_whole: false) }
     expect becomes_true(15s, () => tab.screen().contains("They would fit in 12 lines."))
     expect named(tab) == ["ABEL, Ann", "BELL, Bo", "ROE, Al"]
 
@@ -190,7 +184,7 @@ test "a plan's notes stand clear of every heading and divider" {
     editor = signed_in("admin")
     sample = Office { editor, ann: editor, friday: editor.send(Server.editions.open_sample()) }
     marchetti = sample.entries().first_where(it => it.wording.heading.starts_with("MARCHETTI"))
-    mark(sample, marchetti?.id else never)
+    sample.keep_whole(marchetti?.id else never)
     tab = open_plan(sample)
     tab.resize(width, height)
     (notes, others) = (
@@ -222,9 +216,10 @@ test "a sample loses 38 words in either order, but from different families" {
     expect [1, 2, 3, 4].map(it => tab.count(css("#column-{it} .desk-notice"))) == [4, 4, 4, 4]
     expect tab.texts(css(".notice-body:has(.lost)")).any(it => it.contains("−23 HALLAM"))
     expect tab.texts(css(".lost")).map(it => it["−".size..].to_int() else never).sum() == 38
-    planned = (page(tab), fits(tab))
+    planned = (surnames_by_column(tab), fits(tab))
     tab.click("Accept this plan")
-    expect tab.is_visible("Read the proof and close") and (page(tab), fits(tab)) == planned
+    expect tab.is_visible("Read the proof and close")
+      and (surnames_by_column(tab), fits(tab)) == planned
   })
 }
 

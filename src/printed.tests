@@ -4,13 +4,12 @@ import server/scenarios { kill, start, stored_rows }
 import ../share/helpers/examples { short }
 import ../share/page_size { PageSize }
 import ./account { signed_in }
-import ./closing { close_edition, text_of }
 import ./cuts
-import ./desk { Office }
+import ./helpers/office { Office, close_edition }
+import ./helpers/screens { lines_in, marked_form, open_proof, readings, send_and_place, text_of }
 import ./main { play, play_after }
 import ./notices
 import ./other_release { thanks }
-import ./stray_punctuation { lines_in, marked_form, open_proof, readings, send_and_place }
 
 with scenarios, test_tabs
 

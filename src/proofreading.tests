@@ -6,13 +6,14 @@ import ../share/helpers/examples { meg, offering, short }
 import ../share/page_size { PageSize }
 import ../share/wording { Wording }
 import ./account { signed_in }
-import ./arranging { fits, open_desk }
-import ./closing { close_edition, text_of }
-import ./cuts { crowded }
-import ./desk { Office }
-import ./editions { march, open_edition }
+import ./cuts
+import ./desk
+import ./editions
+import ./helpers/office { Office, close_edition, crowded }
+import ./helpers/requests { march, open_edition, revise_notice }
+import ./helpers/screens { fits, open_desk, text_of }
 import ./main { play }
-import ./notices { revise_notice }
+import ./notices
 
 with scenarios, test_tabs
 

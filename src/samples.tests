@@ -6,11 +6,12 @@ import ../share/helpers/examples { offering }
 import ../share/page_size { PageSize }
 import ../share/wording { Wording }
 import ./account { joined, signed_in }
-import ./closing { close_edition }
-import ./desk { Office }
-import ./editions { march, open_edition }
+import ./desk
+import ./editions
+import ./helpers/office { Office, close_edition }
+import ./helpers/requests { march, open_edition, send_notice, sending, submission }
 import ./main { play }
-import ./notices { send_notice, sending, submission }
+import ./notices
 import ./people { id_of, invited }
 
 with scenarios, test_tabs

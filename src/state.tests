@@ -3,7 +3,7 @@
 import ../share/helpers/examples { meg, offering, short }
 import ../share/standing { Place }
 import ../share/typeset { Setting }
-import ./editions { march }
+import ./helpers/requests { march }
 
 // Returns whether the rules let `user_id` make this edit. "ed" is an editor.
 fn is_allowed(user_id: Str, before: State, make_edit: fn(edit State)) -> Bool {

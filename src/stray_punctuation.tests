@@ -3,51 +3,23 @@ import test_tabs { BrowserTab, css }
 import server/scenarios { checkpoint }
 import ../share/helpers/examples { offering }
 import ../share/page_size { PageSize }
-import ../share/wording { Passage, Wording, find_passage }
-import ../share/words
-import ./arranging { fits, open_desk }
-import ./closing { close_edition }
+import ../share/wording { Passage, Wording }
 import ./cuts
-import ./desk { Office }
-import ./editions { march }
-import ./letters { letter_to }
+import ./editions
+import ./helpers/office { Office, close_edition }
+import ./helpers/requests { letter_to, march }
+import ./helpers/screens {
+  click_ends, fits, lines_in, marked_form, open_desk, open_proof, readings, send_and_place,
+}
 import ./main { play }
 import ./notices
 
 with scenarios, test_tabs
 
-// Returns Ann's form, in which she has clicked the two ends of each of these passages in turn.
-pub fn marked_form(office: Office, text: Str, quotes: [Str]) -> BrowserTab {
-  tab = office.ann.open_tab("/notices/new")
-  tab.type("Occasion", "deaths")
-  tab.type("Heading", "DAY, Meg")
-  tab.type("The notice", text)
-  for quote in quotes { click_ends(tab, text, quote) }
-  tab
-}
-
-fn click_ends(tab: BrowserTab, text: Str, quote: Str) {
-  passage = find_passage(words.split(text), quote) else never
-  tab.click(css("#token-{passage.first}"))
-  tab.click(css("#token-{passage.last}"))
-}
-
 fn move_last_up(tab: BrowserTab) {
   tab.press_in(css(".offers li:last-child button:not(.ghost)"), "space")
   tab.press("up")
   tab.press("space")
-}
-
-pub fn lines_in(tab: BrowserTab, part: Str) -> List<Text> {
-  tab.texts(css("{part} .line:not(.heading)"))
-}
-
-// Returns the preview's text after each number of cuts, from one upward.
-pub fn readings(tab: BrowserTab) -> List<Text> {
-  List.filled_by(tab.count(css(".offer")), index => {
-    tab.click("After {(index + 1).with_noun("cut", "cuts")}")
-    lines_in(tab, "aside").join(" ")
-  })
 }
 
 const hospice = "Funeral on Friday at noon. Donations to the hospice, if desired. All welcome."
@@ -108,18 +80,6 @@ test "a paragraph that loses all its words saves its line" {
     expect lines_in(tab, "aside") == ["Died on Monday.", "All welcome."]
     expect tab.texts(css(".offer small")) == ["saves no line yet", "saves 1 line"]
   })
-}
-
-// Sends what's in Ann's form, puts it in the first column, and returns its id.
-pub fn send_and_place(office: Office, tab: BrowserTab) -> Text {
-  tab.click("Send to the editor")
-  id = copy office.ann.send(Server.notices.mine())[0].id
-  office.editor.send(Server.desk.place(office.seen(id), 0, none))
-  id
-}
-
-pub fn open_proof(office: Office) -> BrowserTab {
-  office.editor.open_tab("/editions/{office.friday}/proof")
 }
 
 test "the proof, its text, the sender's screen and their email all leave that paragraph out" {

@@ -4,12 +4,12 @@ import server/scenarios { kill, set_peer, start, wait }
 import ../share/helpers/examples { meg, short }
 import ../share/wording { Wording }
 import ./account { joined, signed_in }
-import ./arranging { open_desk }
-import ./closing { close_edition }
-import ./desk { Office }
+import ./desk
 import ./editions
+import ./helpers/office { Office, close_edition }
+import ./helpers/requests { revise_notice, send_notice }
+import ./helpers/screens { open_desk }
 import ./main { play, play_after }
-import ./notices { revise_notice, send_notice }
 
 with scenarios, test_tabs
 

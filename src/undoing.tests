@@ -2,43 +2,23 @@
 import calls { Edit }
 import tasks
 import server/scenarios { anonymous, checkpoint, wait }
-import ../share/helpers/examples { abel, bell, cox, roe }
-import ../share/page_size { ColumnCount, Depth }
+import ../share/helpers/examples { abel, bell, roe }
 import ../share/wording { Wording }
-import ./closing { close_edition, read_proof }
+import ./closing
 import ./cuts
-import ./desk { Office }
 import ./editions
-import ./fitting { accepting, three_deaths }
-import ./keeping_whole { mark }
+import ./helpers/office {
+  Office, accepting, close_edition, my_page, read_proof, resize, three_deaths, undoing,
+}
+import ./helpers/requests { no_plan, not_latest, revise_notice, submission }
 import ./main { play }
-import ./notices { revise_notice, submission }
+import ./notices
 import ./people { invited }
 
 with scenarios
 
-// Column 1 has ABEL and then BELL, who is cut, and column 2 has COX. This returns their ids too.
-pub fn my_page() -> (Office, Text, Text, Text) {
-  office = Office(PageSize { columns: 2, depth: 10 })
-  (abels, bells, coxs) =
-    (office.placed(abel(), 0), office.placed(bell(), 0), office.placed(cox(), 1))
-  office.editor.send(Server.cuts.choose(office.seen(bells), 1))
-  (office, abels, bells, coxs)
-}
-
-// Returns the call that would undo the plan which is now the latest.
-pub fn undoing(office: Office) -> calls.ExportCall<()> {
-  Server.undoing.undo(office.friday, Seen.of(office.plan_to_undo() else "no-such-plan"))
-}
-
-pub fn resize(office: Office, column_count: ColumnCount, depth: Depth = 10) {
-  was = office.editor.send(Server.desk.desk(office.friday)).size
-  change = Edit.of(was, PageSize { columns: column_count, depth })
-  _ = office.editor.send(Server.editions.resize(office.friday, change))
-}
-
 // Gives the surnames in the first two columns, with * after one that's cut and ? after a revision.
-fn page(office: Office) -> List<Text> {
+fn page_in_brief(office: Office) -> List<Text> {
   [0, 1].map(
     index => office.column(index)
       .map(id => {
@@ -55,8 +35,6 @@ fn page(office: Office) -> List<Text> {
   )
 }
 
-pub const no_plan = "There's no plan to undo. The latest may have been undone already."
-pub const not_latest = "Another plan has been accepted since, and only the latest can be undone."
 const has_closed = "That edition has closed, so nothing in it can change."
 
 test "undoing a plan for an empty page leaves every notice waiting" {
@@ -66,7 +44,7 @@ test "undoing a plan for an empty page leaves every notice waiting" {
     expect office.editor.send(undoing(office)) fails e and e.message == no_plan
     office.editor.send(accepting(office))
     office.editor.send(undoing(office))
-    expect page(office) == ["", ""] and office.entries() == before
+    expect page_in_brief(office) == ["", ""] and office.entries() == before
     expect office.ann.send(Server.notices.mine())
       .all(it => it.status is :in_review and it.cuts == 0)
     expect close_edition(office) fails e and e.message == "3 notices are still to be reviewed."
@@ -78,7 +56,7 @@ test "work by hand since the plan is undone too, and nobody is mailed" {
     (office, abels, _, coxs) = my_page()
     (before, since) = (office.entries(), checkpoint())
     office.editor.send(accepting(office))
-    expect page(office) == ["ABEL", "BELL COX*"]
+    expect page_in_brief(office) == ["ABEL", "BELL COX*"]
     office.editor.send(Server.cuts.choose(office.seen(coxs), 0))
     roes = office.placed(roe(), 0)
     if each(false, true) { office.editor.send(Server.desk.take_off(office.seen(abels))) }
@@ -98,7 +76,7 @@ test "only the latest plan can be undone, and only once" {
     office.editor.send(Server.desk.place(office.seen(coxs), 1, bells))
     office.editor.send(accepting(office, :as_arranged))
     expect office.editor.send(first) fails e and e.message == not_latest
-    expect page(office) == ["ABEL COX*", "BELL"]
+    expect page_in_brief(office) == ["ABEL COX*", "BELL"]
 
     second = undoing(office)
     office.editor.send(second)
@@ -107,7 +85,7 @@ test "only the latest plan can be undone, and only once" {
       expect office.editor.send(call) fails e and e.message == no_plan
     }
 
-    expect page(office) == ["ABEL", "COX* BELL"]
+    expect page_in_brief(office) == ["ABEL", "COX* BELL"]
   })
 }
 
@@ -167,7 +145,7 @@ test "undoing cuts no revision or marked notice, approves no revision and revive
         "ABEL BELL?"
       }
       :kept_whole => {
-        mark(office, bells)
+        office.keep_whole(bells)
         "ABEL BELL"
       }
       :withdrawn => {
@@ -177,7 +155,7 @@ test "undoing cuts no revision or marked notice, approves no revision and revive
     }
 
     editor.send(call)
-    expect page(office) == [expected, "COX"]
+    expect page_in_brief(office) == [expected, "COX"]
     expect office.entries().any(entry => entry.is_kept_whole) == (since is :kept_whole)
   })
 }
@@ -204,12 +182,12 @@ test "only an editor can undo, and nobody can after closing" {
     call = undoing(office)
     expect office.ann.send(call) fails e and e.kind is :forbidden
     expect anonymous().send(call) fails e and e.kind is :signed_out
-    expect page(office) == ["ABEL", "BELL COX*"]
+    expect page_in_brief(office) == ["ABEL", "BELL COX*"]
 
     close_edition(office)
     final = read_proof(office)
     expect office.editor.send(call) fails e and e.message == has_closed
-    expect read_proof(office) == final and page(office) == ["ABEL", "BELL COX*"]
+    expect read_proof(office) == final and page_in_brief(office) == ["ABEL", "BELL COX*"]
   })
 }
 
@@ -225,7 +203,8 @@ test "of two undos and a closing that race, just one happens, and all of it" {
       expect statuses.count(it => it < 300) == 1 and statuses.all(it => it < 500)
 
       is_closed = statuses[2] < 300
-      expect page(office) == if is_closed { ["ABEL", "BELL COX*"] } else { ["ABEL BELL*", "COX"] }
+      expect page_in_brief(office)
+        == if is_closed { ["ABEL", "BELL COX*"] } else { ["ABEL BELL*", "COX"] }
       expect read_proof(office).is_closed == is_closed and office.plan_to_undo() is none
     })
   })
@@ -243,7 +222,8 @@ test "an undo that races with a revision never cuts or approves it" {
         else => office.ann.post_call(Server.notices.revise(bells, revision))
       })
 
-      expect replies.all(reply => reply.status() < 300) and page(office) == ["ABEL BELL?", "COX"]
+      expect replies.all(reply => reply.status() < 300)
+        and page_in_brief(office) == ["ABEL BELL?", "COX"]
     })
   })
 }

@@ -3,15 +3,13 @@ import test_tabs { BrowserTab, css }
 import server/scenarios { becomes_true, kill, start, wait }
 import ../share/helpers/examples { roe }
 import ../share/page_size { PageSize }
-import ./arranging { fits, open_desk }
-import ./closing { close_edition, read_proof }
-import ./desk { Office, lay_out_all }
+import ./desk
 import ./editions
-import ./fitting { accepting }
+import ./helpers/office { Office, accepting, close_edition, my_page, read_proof, resize }
+import ./helpers/requests { lay_out_all, no_plan, not_latest }
+import ./helpers/screens { fits, open_desk, surnames_by_column }
 import ./main { play }
 import ./people { invited }
-import ./planning { page }
-import ./undoing { my_page, no_plan, not_latest, resize }
 
 with scenarios, test_tabs
 
@@ -31,10 +29,10 @@ test "the desk offers an undo once a plan is accepted, asks first, and gives bac
 
     tab.click("Undo the plan")
     tab.click("Cancel")
-    expect page(tab) == ["ABEL", "BELL COX"] and read_proof(office) == planned
+    expect surnames_by_column(tab) == ["ABEL", "BELL COX"] and read_proof(office) == planned
 
     undo(tab)
-    expect page(tab) == ["ABEL BELL", "COX"] and read_proof(office) == mine
+    expect surnames_by_column(tab) == ["ABEL BELL", "COX"] and read_proof(office) == mine
     expect not tab.is_visible("He will be much missed.") and tab.is_visible("No flowers.")
     expect not tab.is_visible("Undo the plan")
   })
@@ -88,7 +86,8 @@ test "a notice that's left out stays out, and its column's proposal is to put wo
     tab = open_desk(office)
     undo(tab)
     expect tab.texts(css(".left-out li")) == ["ABEL, Ann"]
-    expect page(tab) == ["BELL", "COX"] and fits(tab) == ["5 lines to spare", "4 lines to spare"]
+    expect surnames_by_column(tab) == ["BELL", "COX"]
+      and fits(tab) == ["5 lines to spare", "4 lines to spare"]
     expect tab.is_visible("There's room to put 5 words back in 1 notice.")
       and tab.is_visible("Put words back in column 1")
     expect office.entry(coxs).standing is :approved(_, 0)
@@ -106,12 +105,12 @@ test "a dropped column is named, and the undo works once the page has it again" 
     expect tab.is_visible(
       "Undoing needs column 3, which the page no longer has. Widen the page first."
     )
-    expect page(tab) == ["ROE", ""]
+    expect surnames_by_column(tab) == ["ROE", ""]
 
     resize(office, 3)
-    expect becomes_true(15s, () => page(tab) == ["ROE", "", ""])
+    expect becomes_true(15s, () => surnames_by_column(tab) == ["ROE", "", ""])
     undo(tab)
-    expect page(tab) == ["", "", "ROE"]
+    expect surnames_by_column(tab) == ["", "", "ROE"]
   })
 }
 
@@ -130,7 +129,7 @@ test "another editor can undo days later, after a restart, and the first is then
     firsts.set_network(:ok)
     wait(6s)
     expect firsts.is_visible(no_plan)
-    expect page(seconds) == ["ABEL BELL", "COX"] and read_proof(office) == mine
+    expect surnames_by_column(seconds) == ["ABEL BELL", "COX"] and read_proof(office) == mine
   })
 }
 
@@ -151,10 +150,10 @@ test "an undo for an earlier plan is refused, whether or not the newer had reach
     tab.set_network(:ok)
     wait(15s)
     if has_arrived { tab.click("Undo it") }
-    expect tab.is_visible(not_latest) and page(tab) == ["ABEL COX", "BELL"]
+    expect tab.is_visible(not_latest) and surnames_by_column(tab) == ["ABEL COX", "BELL"]
 
     undo(tab)
-    expect page(tab) == ["ABEL", "COX BELL"] and not tab.is_visible("Undo the plan")
+    expect surnames_by_column(tab) == ["ABEL", "COX BELL"] and not tab.is_visible("Undo the plan")
   })
 }
 
@@ -166,7 +165,7 @@ test "an undo whose reply is lost isn't reported as refused" {
     tab.set_network(:lost_reply(1))
     undo(tab)
     wait(10s)
-    expect page(tab) == ["ABEL BELL", "COX"] and not tab.is_visible(no_plan)
+    expect surnames_by_column(tab) == ["ABEL BELL", "COX"] and not tab.is_visible(no_plan)
   })
 }
 

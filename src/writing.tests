@@ -7,11 +7,11 @@ import ../share/times
 import ../share/typeset
 import ../share/wording { Wording }
 import ./account { join_by_form, joined, signed_in }
-import ./closing { close_edition }
-import ./desk { Office }
-import ./editions { march, open_edition }
+import ./editions
+import ./helpers/office { Office, close_edition }
+import ./helpers/requests { march, open_edition, revise_notice, send_notice }
 import ./main { play }
-import ./notices { revise_notice, send_notice }
+import ./notices
 
 with scenarios, test_tabs
 
@@ -81,7 +81,7 @@ test "a notice is sent once, whatever the network does" {
 }
 
 // Clicks the tokens that begin and end a passage of the notice that's being written.
-fn mark(tab: BrowserTab, first: Str, last: Str) {
+fn offer_between(tab: BrowserTab, first: Str, last: Str) {
   tab.click(css(".marker [role=button]", text: first))
   tab.click(css(".marker [role=button]", text: last))
 }
@@ -103,8 +103,8 @@ fn sent_offers(sender: TestClient, tab: BrowserTab) -> List<Text> {
 test "a reader marks passages, puts them in order, and reads each cut" {
   play(() => {
     (ann, tab) = writing()
-    mark(tab, "No", "please")
-    mark(tab, "home", "at")
+    offer_between(tab, "No", "please")
+    offer_between(tab, "home", "at")
     expect tab.texts(css(".offer"))
       == ["1 No flowers, please. saves 1 line", "2 , at home saves no line yet"]
     expect tab.texts(css("aside u")) == [", at home", "No flowers, please."]
@@ -127,7 +127,7 @@ test "a passage can be marked by the keys or by a drag, and kept after all" {
     tab.focus(css("#token-0"))
     for key in ["right", "right", "enter", "right", "enter"] { tab.press(key) }
     tab.drag(css(".marker [role=button]", text: "No"), css(".marker [role=button]", text: "please"))
-    mark(tab, "Monday", "Monday")
+    offer_between(tab, "Monday", "Monday")
     expect tab.texts(css(".offer q")) == [", at home", "No flowers, please.", "Monday"]
 
     tab.click("Keep “Monday”")
@@ -139,8 +139,8 @@ test "a passage can be marked by the keys or by a drag, and kept after all" {
 test "a passage that runs into another is refused, with the reason" {
   play(() => {
     (_, tab) = writing()
-    mark(tab, "at", "home")
-    mark(tab, "Peacefully", "Monday")
+    offer_between(tab, "at", "home")
+    offer_between(tab, "Peacefully", "Monday")
     expect tab.is_visible("That runs into a passage that you've already marked.")
     expect tab.count(css(".offer")) == 1
   })
@@ -149,8 +149,8 @@ test "a passage that runs into another is refused, with the reason" {
 test "marks stay on their words through an edit and a reload, unless those words change" {
   play(() => {
     (ann, tab) = writing()
-    mark(tab, "at", "home")
-    mark(tab, "No", "please")
+    offer_between(tab, "at", "home")
+    offer_between(tab, "No", "please")
     tab.type("The notice", "Very peacefully, at home, on Monday. No lilies, please.")
     expect tab.is_visible("You've changed words that were marked, so those are no longer offered.")
     wait(2s)
@@ -319,7 +319,7 @@ test "whatever interrupts a sender, just what they entered is sent, or they're t
     next = open_on(office, 12)
     tab = office.ann.open_tab("/")
     write_notice(tab)
-    mark(tab, "at", "home")
+    offer_between(tab, "at", "home")
     tab.type("Your name", "Ann Day")
     tab.type("Phone (optional)", "999")
     if chooses_next { tab.type("Edition", next) }

@@ -19,6 +19,11 @@ pub fn meg() -> Wording {
 
 pub fn short() -> Wording { offering("ROE, Al", "Suddenly, at sea.", [", at sea"]) }
 
+// It takes four lines, and losing three words saves one.
+pub fn al() -> Wording {
+  offering("ROE, Al", "Suddenly.\nAt sea.\nMissed by all.", ["Missed by all."])
+}
+
 // Each paragraph of these takes a line.
 pub fn abel() -> Wording { funeral("ABEL, Ann", "She was loved by us all.") }
 pub fn bell() -> Wording { funeral("BELL, Bo", "He will be much missed.") }
