@@ -10,10 +10,8 @@ import ./account { joined, signed_in }
 import ./cuts
 import ./desk
 import ./editions
-import ./helpers/office { Office, accepting, close_edition, proposal_for, undoing }
-import ./helpers/requests {
-  lay_out_all, march, open_edition, revise_notice, send_notice, sending, submission,
-}
+import ./helpers/office { Office }
+import ./helpers/requests { march, open_edition, revise_notice, send_notice, sending, submission }
 import ./main { play }
 import ./notices { Submission }
 import ./people { id_of, invited }
@@ -79,8 +77,8 @@ test "another reader can't tell that a notice exists" with scenarios {
 
     // Bo's notices come before and after Ann's, and the page is laid out around hers.
     _ = send_notice(bo, office.friday, short())
-    lay_out_all(office.editor, office.friday)
-    office.editor.send(Server.cuts.choose(office.seen(earlier), 2))
+    office.lay_out_all()
+    office.cut(earlier, 2)
   })
 }
 
@@ -95,12 +93,12 @@ test "another reader can't tell where a notice is, how it's cut or what becomes 
   two_worlds.run(play, worlds => {
     // Bo's notice is above Ann's, and their column is a line over. Each event changes one of those.
     (office, bo) = (Office(PageSize { columns: 2, depth: 12 }), joined("bo"))
-    bos = Office { ..office, ann: bo }.placed(meg(), 0)
+    bos = office.placed_from(bo, meg(), 0)
     anns = office.placed(meg(), 0)
     (editor, seen) = (copy office.editor, office.seen(anns))
 
     // This changes nothing, but shows the search how to name a notice that's on the page.
-    editor.send(Server.desk.approve_revision(office.seen(bos)))
+    office.approve_revision(bos)
     revision = Edit.of(submission(meg()), submission(short()))
     _ = worlds.secretly(owner: editor, outsiders: [bo, anonymous()], () => match event {
       :moved_above => editor.post_call(Server.desk.place(seen, 0, bos))
@@ -120,7 +118,7 @@ test "nor can they tell what it said or where it was, once its edition has close
   is_moved = each(false, true)
   two_worlds.run(play, worlds => {
     (office, bo) = (Office(), joined("bo"))
-    bos = Office { ..office, ann: bo }.placed(meg(), 0)
+    bos = office.placed_from(bo, meg(), 0)
     anns = office.placed(meg(), 0)
     (editor, seen) = (copy office.editor, office.seen(anns))
     _ = worlds.secretly(owner: editor, outsiders: [bo, anonymous()], () => {
@@ -129,8 +127,8 @@ test "nor can they tell what it said or where it was, once its edition has close
       )
     })
 
-    editor.send(Server.desk.approve_revision(office.seen(bos)))
-    close_edition(office)
+    office.approve_revision(bos)
+    office.close_edition()
   })
 }
 
@@ -170,7 +168,7 @@ fn set_up_users(name: Str) -> Customer {
   admin.send(Server.people.set_role(id_of(admin, "new-{name}"), :reader))
   fill_edition(name, user, admin)
   leave_empty_page(name, user, admin)
-  close_edition(new_edition(admin, user))
+  new_edition(admin, user).close_edition()
   Customer {
     people: [user],
     staff: [copy admin, copy clerk],  // They may see every user's data.
@@ -193,8 +191,8 @@ fn new_edition(editor: TestClient, user: TestClient) -> Office {
 fn leave_empty_page(name: Str, user: TestClient, editor: TestClient) {
   office = new_edition(editor, user)
   id = send_notice(user, office.friday, offering("To {name}", "With love to {name}.", []))
-  lay_out_all(editor, office.friday)
-  editor.send(Server.desk.take_off(office.seen(id)))
+  office.lay_out_all()
+  office.take_off(id)
 }
 
 // Fills and cuts a page, and leaves it ready to close.
@@ -208,13 +206,11 @@ fn fill_edition(name: Str, user: TestClient, editor: TestClient) {
   // With this one the column is a line over, and it can lose two.
   long = offering("For {name}", "One.\nTwo.\nThree.\nFour.\nFive.", ["Two.", "Four."])
   longs = office.placed(long, 0)
-  for is_marked in [true, false] {
-    editor.send(Server.cuts.keep_whole(office.seen(longs), is_marked))
-  }
+  for is_marked in [true, false] { office.keep_whole(longs, is_kept_whole: is_marked) }
 
-  editor.send(Server.cuts.accept(office.friday, 0, proposal_for(office, 10)))
+  editor.send(Server.cuts.accept(office.friday, 0, office.proposal_for(10)))
   expect office.entry(longs).standing.cuts() == 1
-  editor.send(accepting(office))
-  editor.send(undoing(office))
-  editor.send(accepting(office, :as_arranged))
+  editor.send(office.accepting())
+  editor.send(office.undoing())
+  editor.send(office.accepting(:as_arranged))
 }

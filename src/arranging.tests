@@ -105,7 +105,7 @@ test "moving a notice doesn't put it back on the page, if another editor has jus
     tab.press("right")
     tab.set_network(:late_request(3s))
     tab.press("space")
-    office.editor.send(Server.desk.leave_out(office.seen(id), "The family says that it's a hoax."))
+    office.leave_out(id, "The family says that it's a hoax.")
     wait(15s)
     expect office.entry(id).standing is :left_out(_)
     expect tab.has_text(css("body"), "That notice has just been left out.")

@@ -7,7 +7,7 @@ import ../share/wording { Section, offering_quotes }
 import ./cuts
 import ./desk
 import ./editions
-import ./helpers/office { close_edition, crowded, read_proof }
+import ./helpers/office { crowded }
 import ./helpers/requests { decisions, march, revise_notice, send_notice, submission }
 import ./main { play }
 import ./notices { Submission }
@@ -18,15 +18,15 @@ test "an edition doesn't close while a column runs over or a notice awaits revie
   play(() => {
     (office, megs, _) = crowded(11)
     late = send_notice(office.ann, office.friday)
-    expect close_edition(office) fails e
+    expect office.close_edition() fails e
       and e.message == "1 notice is still to be reviewed. Column 1 is 1 line over."
 
-    office.editor.send(Server.desk.leave_out(office.seen(late), "Too late."))
+    office.leave_out(late, "Too late.")
     revise_notice(office.ann, megs, short())
-    expect close_edition(office) fails e and e.message == "1 notice is still to be reviewed."
+    expect office.close_edition() fails e and e.message == "1 notice is still to be reviewed."
 
-    office.editor.send(Server.desk.approve_revision(office.seen(megs)))
-    close_edition(office)
+    office.approve_revision(megs)
+    office.close_edition()
     expect office.ann.send(Server.notices.one(megs)).issue.is_closed
   })
 }
@@ -34,13 +34,13 @@ test "an edition doesn't close while a column runs over or a notice awaits revie
 test "an edition doesn't close on a proof that's out of date, or for a reader" {
   play(() => {
     (office, _, als) = crowded(12)
-    stale = Seen.of(read_proof(office))
+    stale = Seen.of(office.read_proof())
     expect office.ann.send(Server.closing.page_proof(office.friday)) fails e
       and e.kind is :forbidden
     expect office.ann.send(Server.closing.close(office.friday, stale)) fails e
       and e.kind is :forbidden
 
-    office.editor.send(Server.cuts.choose(office.seen(als), 1))
+    office.cut(als, 1)
     expect office.editor.send(Server.closing.close(office.friday, stale)) fails e
       and e.message == "The page has changed. Please read the proof again."
   })
@@ -49,8 +49,8 @@ test "an edition doesn't close on a proof that's out of date, or for a reader" {
 test "after closing, and a restart, every change is refused and the proof is the same" {
   play(() => {
     (office, megs, _) = crowded(12)
-    close_edition(office)
-    final = read_proof(office)
+    office.close_edition()
+    final = office.read_proof()
     kill()
     start([])
 
@@ -77,7 +77,7 @@ test "after closing, and a restart, every change is refused and the proof is the
       and e.message == closed
     expect send_notice(office.ann, office.friday) fails e and e.message == closed
     expect office.ann.send(Server.notices.open_issues()).is_empty()
-    expect read_proof(office) == final
+    expect office.read_proof() == final
   })
 }
 
@@ -85,14 +85,14 @@ test "of a revision and a closing that race, exactly one happens" {
   play(() => {
     simulate(only: [], () => {
       (office, megs, _) = crowded(12)
-      closing_it = Server.closing.close(office.friday, Seen.of(read_proof(office)))
+      closing_it = Server.closing.close(office.friday, Seen.of(office.read_proof()))
       revising = Server.notices.revise(megs, Edit.of(submission(meg()), submission(short())))
       replies = tasks.map_index(2, i => {
         if i == 0 { office.editor.post_call(closing_it) } else { office.ann.post_call(revising) }
       })
 
       expect replies.count(reply => reply.status() < 300) == 1
-      expect read_proof(office).is_closed == (office.entry(megs).wording == meg())
+      expect office.read_proof().is_closed == (office.entry(megs).wording == meg())
     })
   })
 }

@@ -4,7 +4,7 @@ import test_tabs { css }
 import server/scenarios { becomes_true }
 import ../share/helpers/examples { al, meg, offering, short }
 import ../share/wording { Wording }
-import ./helpers/office { crowded, proposal_for }
+import ./helpers/office { crowded }
 import ./helpers/requests { revise_notice, send_notice }
 import ./helpers/screens { fits, open_desk }
 import ./main { play }
@@ -48,7 +48,7 @@ test "the desk says when cuts aren't enough, and offers words back once there's 
     expect tab.is_visible("No more can be cut. Move a notice, or leave one out.")
 
     // With a line to spare, Meg's three words and Al's three are worth the same.
-    office.editor.send(Server.desk.place(office.seen(third), 1, none))
+    office.place(third, 1)
     expect becomes_true(15s, () => tab.is_visible("There's room to put 3 words back in 1 notice."))
     tab.click("Put words back in column 1")
     expect fits(tab)[0] == "Fits exactly"
@@ -101,7 +101,7 @@ test "the server refuses a cut that wasn't offered, saves nothing, or is of an u
     expect office.cut(megs, 1) fails e and e.message == "That cut wouldn't save a line."
     expect office.ann.send(Server.cuts.choose(office.seen(megs), 2)) fails e
       and e.kind is :forbidden
-    expect office.ann.send(Server.cuts.accept(office.friday, 0, proposal_for(office, 11))) fails e
+    expect office.ann.send(Server.cuts.accept(office.friday, 0, office.proposal_for(11))) fails e
       and e.kind is :forbidden
 
     revise_notice(office.ann, megs, al())
@@ -114,7 +114,7 @@ test "the server refuses a cut that wasn't offered, saves nothing, or is of an u
 test "cuts that a withdrawal has made needless can't be accepted from an old screen" {
   play(() => {
     (office, megs, als) = crowded(11)
-    stale = proposal_for(office, 11)
+    stale = office.proposal_for(11)
     office.ann.send(Server.notices.withdraw(megs, Seen.of(meg())))
     expect office.editor.send(Server.cuts.accept(office.friday, 0, stale)) fails e
       and e.message.contains("That column has changed")
@@ -125,18 +125,18 @@ test "cuts that a withdrawal has made needless can't be accepted from an old scr
 test "a revision that another editor has approved isn't cut from a screen that's older" {
   play(() => {
     (office, _, als) = crowded(11)
-    (stale_proposal, stale_notice) = (proposal_for(office, 11), office.seen(als))
+    (stale_proposal, stale_notice) = (office.proposal_for(11), office.seen(als))
 
     // The same cut would save the same line, and lose as many words.
     revision = offering("ROE, Al", "Suddenly.\nAt sea.\nFather of Jo.", ["Father of Jo."])
     revise_notice(office.ann, als, revision)
-    office.editor.send(Server.desk.approve_revision(office.seen(als)))
+    office.approve_revision(als)
     expect office.editor.send(Server.cuts.accept(office.friday, 0, stale_proposal)) fails e
       and e.message.contains("That column has changed")
     expect office.editor.send(Server.cuts.choose(stale_notice, 1)) fails e
       and e.message.contains("has just revised")
 
-    office.editor.send(Server.cuts.accept(office.friday, 0, proposal_for(office, 11)))
+    office.editor.send(Server.cuts.accept(office.friday, 0, office.proposal_for(11)))
     expect office.entry(als).standing.cuts() == 1
   })
 }
@@ -145,7 +145,7 @@ test "a revision that races with a cut is never cut" {
   play(() => {
     simulate(only: [], () => {
       (office, _, als) = crowded(11)
-      accepting = Server.cuts.accept(office.friday, 0, proposal_for(office, 11))
+      accepting = Server.cuts.accept(office.friday, 0, office.proposal_for(11))
       _ = tasks.map_index(2, i => {
         if i == 0 {
           _ = office.editor.post_call(accepting)

@@ -1,7 +1,6 @@
 import tasks
 import server/scenarios { anonymous }
 import ../share/helpers/examples { meg, short }
-import ./cuts
 import ./helpers/office { Office }
 import ./helpers/requests { decisions, revise_notice, send_notice }
 import ./main { play }
@@ -14,17 +13,16 @@ test "an editor moves notices within a column, across, and off the page" {
   play(() => {
     office = Office()
     (a, b, c) = (office.placed(meg(), 0), office.placed(meg(), 0), office.placed(meg(), 0))
-    office.editor.send(Server.desk.place(office.seen(c), 0, b))
+    office.place(c, 0, before: b)
     expect office.column(0) == [a, c, b]
 
     // The notice that it was to go above isn't in that column, as after another editor's move.
-    office.editor.send(Server.desk.place(office.seen(a), 1, b))
-    office.editor.send(Server.desk.take_off(office.seen(c)))
+    office.place(a, 1, before: b)
+    office.take_off(c)
     expect office.column(0) == [b] and office.column(1) == [a]
     expect office.ann.send(Server.notices.mine()).map(it => it.status)
       == [:in_review, :approved, :approved]
-    expect office.editor.send(Server.desk.place(office.seen(a), 2, none)) fails e
-      and e.message == "The page has no such column."
+    expect office.place(a, 2) fails e and e.message == "The page has no such column."
   })
 }
 
@@ -34,11 +32,11 @@ test "a revised notice keeps its place, and moving it doesn't approve it" {
     (a, b) = (office.placed(meg(), 0), office.placed(meg(), 0))
     revise_notice(office.ann, a, short())
     expect office.column(0) == [a, b]
-    office.editor.send(Server.desk.place(office.seen(b), 0, a))
-    office.editor.send(Server.desk.place(office.seen(a), 1, none))
+    office.place(b, 0, before: a)
+    office.place(a, 1)
     expect office.ann.send(Server.notices.one(a)).status is :in_review
 
-    office.editor.send(Server.desk.approve_revision(office.seen(a)))
+    office.approve_revision(a)
     expect office.ann.send(Server.notices.one(a)).status is :approved
   })
 }
@@ -48,14 +46,14 @@ test "approving a revision late neither undoes another editor's cuts nor puts a 
     office = Office()
     id = office.placed(meg(), 0)
     approving = Server.desk.approve_revision(office.seen(id))
-    office.editor.send(Server.cuts.choose(office.seen(id), 2))
+    office.cut(id, 2)
     office.editor.send(approving)
     expect office.entry(id).standing.cuts() == 2
 
-    office.editor.send(Server.desk.take_off(office.seen(id)))
+    office.take_off(id)
     expect office.editor.send(approving) fails e
       and e.message == "That notice has just been returned to waiting."
-    expect office.editor.send(Server.desk.approve_revision(office.seen(id))) fails e
+    expect office.approve_revision(id) fails e
       and e.message == "That notice is no longer on the page."
   })
 }
@@ -64,7 +62,7 @@ test "laying out a page doesn't bring back a notice that was left out" {
   play(() => {
     office = Office()
     (out, id) = (send_notice(office.ann, office.friday), send_notice(office.ann, office.friday))
-    office.editor.send(Server.desk.leave_out(office.seen(out), "No room."))
+    office.leave_out(out)
     office.editor.send(Server.desk.lay_out(office.friday, Seen.of([office.entry(id).version()])))
     expect office.column(0) == [id] and office.entry(out).standing is :left_out(_)
   })
@@ -104,7 +102,7 @@ test "a sender is told why their notice was left out, and revising it sends it b
   play(() => {
     office = Office()
     id = office.placed(meg(), 0)
-    office.editor.send(Server.desk.leave_out(office.seen(id), "No room."))
+    office.leave_out(id)
     expect office.ann.send(Server.notices.one(id)).status == :left_out("No room.")
     revise_notice(office.ann, id, short())
     expect office.entry(id).standing is :waiting

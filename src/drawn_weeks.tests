@@ -16,7 +16,7 @@ import ./cuts
 import ./desk { Desk }
 import ./editions
 import ./fitting
-import ./helpers/office { Office, my_page, read_proof }
+import ./helpers/office { Office, my_page }
 import ./helpers/requests { sending, submission }
 import ./main { play }
 import ./notices
@@ -49,7 +49,7 @@ data Step { request: Request, which: u8, number: u8 }
 data Screens { desk: Desk, proof: Proof }
 
 fn screens(office: Office) -> Screens {
-  Screens { desk: office.editor.send(Server.desk.desk(office.friday)), proof: read_proof(office) }
+  Screens { desk: office.desk(), proof: office.read_proof() }
 }
 
 fn wording_for(number: Int) -> Wording {

@@ -86,13 +86,13 @@ test "an editor changes the page's size, but can't drop a column that has notice
 
 test "an editor removes a sample edition, with its notices" with test_tabs {
   play(() => {
-    editor = signed_in("admin")
-    tab = editor.open_tab("/editions/{editor.send(Server.editions.open_sample())}")
+    office = Office.with_only_sample()
+    tab = open_desk(office)
     tab.click("4 columns of 34 lines")
     tab.click("Remove the edition")
     tab.click("Remove it")
     expect tab.is_visible("No edition has been opened yet.")
-    expect editor.send(Server.notices.mine()).is_empty()
+    expect office.editor.send(Server.notices.mine()).is_empty()
   })
 }
 

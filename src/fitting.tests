@@ -3,12 +3,10 @@ import calls { Edit }
 import tasks
 import server/scenarios { anonymous, kill, start }
 import ../share/helpers/examples { abel, cox, lee, roe }
-import ../share/page_size { PageSize }
 import ../share/wording { Wording }
-import ./closing
 import ./cuts
 import ./editions
-import ./helpers/office { Office, accepting, close_edition, three_deaths }
+import ./helpers/office { Office, three_deaths }
 import ./helpers/requests { revise_notice, send_notice, submission }
 import ./main { play }
 import ./notices { Submission }
@@ -27,7 +25,7 @@ fn cuts_of(office: Office) -> List<Int> {
 test "accepting approves, places and cuts together, and the editor can go on by hand" {
   play(() => {
     (office, abels, bells, coxs) = three_deaths()
-    call = accepting(office)
+    call = office.accepting()
     expect office.entries().all(entry => entry.standing is :waiting)
     office.editor.send(call)
     kill()
@@ -35,10 +33,10 @@ test "accepting approves, places and cuts together, and the editor can go on by 
     expect office.column(0) == [abels] and office.column(1) == [bells, coxs]
     expect cuts_of(office) == [0, 0, 1]
 
-    office.editor.send(Server.desk.place(office.seen(bells), 0, abels))
-    office.editor.send(Server.cuts.choose(office.seen(abels), 1))
+    office.place(bells, 0, before: abels)
+    office.cut(abels, 1)
     expect office.column(0) == [bells, abels] and cuts_of(office) == [1, 0, 1]
-    close_edition(office)
+    office.close_edition()
   })
 }
 
@@ -46,19 +44,19 @@ test "each plan that changes the page is the one to undo, until its edition is c
   play(() => {
     (office, abels, _, _) = three_deaths()
     expect office.plan_to_undo() is none
-    office.editor.send(accepting(office))
+    office.editor.send(office.accepting())
     first = office.plan_to_undo() else never
-    for ordering in Ordering.all { office.editor.send(accepting(office, ordering)) }
+    for ordering in Ordering.all { office.editor.send(office.accepting(ordering)) }
     expect office.plan_to_undo() == first
 
-    office.editor.send(Server.cuts.choose(office.seen(abels), 1))
-    office.editor.send(accepting(office))
+    office.cut(abels, 1)
+    office.editor.send(office.accepting())
     expect office.plan_to_undo() is some(second) and second != first
-    close_edition(office)
+    office.close_edition()
     expect office.plan_to_undo() is none
 
-    sample = Office { ..office, friday: office.editor.send(Server.editions.open_sample()) }
-    office.editor.send(accepting(sample))
+    sample = office.load_sample()
+    office.editor.send(sample.accepting())
     office.editor.send(Server.editions.remove(sample.friday))
     expect office.editor.send(Server.editions.list()).size == 1
   })
@@ -68,19 +66,14 @@ test "a plan is in place if the page was made so by hand, and not if anything di
   differing = each("nothing", "column", "order", "cuts", "approval")
   play(() => {
     (office, abels, bells, coxs) = three_deaths()
-    editor = copy office.editor
-    editor.send(Server.desk.place(office.seen(coxs), 1, none))
-    editor.send(
-      Server.desk.place(office.seen(bells), 1, if differing != "order" { coxs } else { none })
-    )
-    if differing != "cuts" { editor.send(Server.cuts.choose(office.seen(coxs), 1)) }
+    office.place(coxs, 1)
+    office.place(bells, 1, before: if differing != "order" { coxs } else { none })
+    if differing != "cuts" { office.cut(coxs, 1) }
     if differing != "approval" {
-      editor.send(
-        Server.desk.place(office.seen(abels), if differing == "column" { 1 } else { 0 }, bells)
-      )
+      office.place(abels, if differing == "column" { 1 } else { 0 }, before: bells)
     }
 
-    editor.send(accepting(office))
+    office.editor.send(office.accepting())
     expect (office.plan_to_undo() is none) == (differing == "nothing")
   })
 }
@@ -103,7 +96,7 @@ test "a plan is refused after any change to it or to a notice's words, and nothi
   )
   play(() => {
     (office, abels, _, _) = three_deaths()
-    (stale, editor, seen) = (accepting(office), copy office.editor, office.seen(abels))
+    (stale, editor) = (office.accepting(), copy office.editor)
 
     // ABEL isn't cut, so none of these revisions moves a line of the plan.
     reworded = Wording { ..abel(), text: abel().text.replace("Friday", "Monday") }
@@ -114,32 +107,29 @@ test "a plan is refused after any change to it or to a notice's words, and nothi
       :reworded_and_back => for it in [reworded, abel()] { revise_notice(office.ann, abels, it) }
       :offered_less => revise_notice(office.ann, abels, Wording { ..abel(), offers: [] })
       :marked => office.keep_whole(abels)
-      :placed => editor.send(Server.desk.place(seen, 0, none))
-      :left_out => editor.send(Server.desk.leave_out(seen, "No room."))
-      :deepened => {
-        (was, now) = (PageSize { columns: 2, depth: 10 }, PageSize { columns: 2, depth: 11 })
-        _ = editor.send(Server.editions.resize(office.friday, Edit.of(was, now)))
-      }
+      :placed => office.place(abels, 0)
+      :left_out => office.leave_out(abels)
+      :deepened => office.resize(2, depth: 11)
     }
 
     before = office.entries()
     expect editor.send(stale) fails e
       and e.message == "The plan has changed. Please look at it again."
     expect office.entries() == before
-    editor.send(accepting(office))
-    close_edition(office)
+    editor.send(office.accepting())
+    office.close_edition()
   })
 }
 
 test "a new phone number isn't a change, and nor is work by hand that leaves the plan as it was" {
   play(() => {
     (office, abels, bells, coxs) = three_deaths()
-    office.editor.send(Server.desk.place(office.seen(abels), 0, none))
-    call = accepting(office)
+    office.place(abels, 0)
+    call = office.accepting()
     new_phone = Edit.of(submission(cox()), Submission { ..submission(cox()), phone: "999" })
     _ = office.ann.send(Server.notices.revise(coxs, new_phone))
-    office.editor.send(Server.desk.place(office.seen(abels), 1, none))
-    office.editor.send(Server.cuts.choose(office.seen(abels), 1))
+    office.place(abels, 1)
+    office.cut(abels, 1)
 
     office.editor.send(call)
     expect office.column(1) == [bells, coxs] and cuts_of(office) == [0, 0, 1]
@@ -157,7 +147,7 @@ test "a plan that a caller has altered is refused, and so is accepting when ther
     ) fails e and e.code == "changed_elsewhere"
 
     for _ in 0..2 { _ = send_notice(office.ann, office.friday, cox()) }
-    expect office.editor.send(accepting(office)) fails e
+    expect office.editor.send(office.accepting()) fails e
       and e.message == "There's no plan to accept."
     expect office.entries().all(entry => entry.standing is :waiting)
   })
@@ -166,7 +156,7 @@ test "a plan that a caller has altered is refused, and so is accepting when ther
 test "only an editor sees or accepts a plan, and nobody does after closing" {
   play(() => {
     (office, _, _, coxs) = three_deaths()
-    (asking, call) = (Server.fitting.plans(office.friday), accepting(office))
+    (asking, call) = (Server.fitting.plans(office.friday), office.accepting())
     expect office.ann.send(asking) fails e and e.kind is :forbidden
     expect office.ann.send(call) fails e and e.kind is :forbidden
     expect anonymous().send(asking) fails e and e.kind is :signed_out
@@ -174,16 +164,16 @@ test "only an editor sees or accepts a plan, and nobody does after closing" {
       and e.kind is :forbidden
 
     office.keep_whole(coxs)
-    office.editor.send(accepting(office))
-    again = accepting(office)
-    close_edition(office)
-    final = office.editor.send(Server.closing.page_proof(office.friday))
+    office.editor.send(office.accepting())
+    again = office.accepting()
+    office.close_edition()
+    final = office.read_proof()
     closed = "That edition has closed, so nothing in it can change."
     expect office.editor.send(asking) fails e and e.message == closed
     expect office.editor.send(again) fails e and e.message == closed
     expect office.keep_whole(office.column(0)[1]) fails e and e.message == closed
     expect office.keep_whole(coxs, is_kept_whole: false) fails e and e.message == closed
-    expect office.editor.send(Server.closing.page_proof(office.friday)) == final
+    expect office.read_proof() == final
   })
 }
 
@@ -191,7 +181,7 @@ test "a plan that races with a revision, a mark and another editor is accepted w
   play(() => {
     simulate(only: [], () => {
       (office, abels, bells, coxs) = three_deaths()
-      (call, other) = (accepting(office), invited("ed", :editor).0)
+      (call, other) = (office.accepting(), invited("ed", :editor).0)
       revision = Edit.of(submission(abel()), submission(roe()))
       marking = Server.cuts.keep_whole(office.seen(coxs), true)
       replies = tasks.map_index(4, i => match i {

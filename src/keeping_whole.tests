@@ -7,9 +7,9 @@ import ../share/page_size { PageSize }
 import ./cuts
 import ./desk
 import ./editions
-import ./helpers/office { Office, close_edition, crowded, proposal_for }
+import ./helpers/office { Office, crowded }
 import ./helpers/requests { letter_to, march, revise_notice }
-import ./helpers/screens { fits, open_desk, text_of }
+import ./helpers/screens { fits, open_desk, open_proof, text_of }
 import ./main { play }
 
 with scenarios, test_tabs
@@ -17,22 +17,22 @@ with scenarios, test_tabs
 test "marking a notice restores its words, and nothing cuts it until the mark is lifted" {
   play(() => {
     (office, megs, als) = crowded(11)
-    stale = proposal_for(office, 11)
+    stale = office.proposal_for(11)
     office.editor.send(Server.cuts.accept(office.friday, 0, stale))
     office.keep_whole(als, is_kept_whole: false)
     expect office.entry(als).standing is :approved(_, 1)
 
     office.keep_whole(als)
     expect office.entry(als).standing is :approved(_, 0) and office.column(0) == [megs, als]
-    expect office.editor.send(Server.cuts.choose(office.seen(als), 1)) fails e
+    expect office.cut(als, 1) fails e
       and e.message == "That notice is marked “Keep whole”, so it can't be cut."
     expect office.editor.send(Server.cuts.accept(office.friday, 0, stale)) fails e
       and e.message.contains("That column has changed")
-    expect proposal_for(office, 11).value.map(change => copy change.version.id) == [megs]
+    expect office.proposal_for(11).value.map(change => copy change.version.id) == [megs]
 
     office.keep_whole(als, is_kept_whole: false)
     expect office.entry(als).standing is :approved(_, 0)
-    expect proposal_for(office, 11).value == stale.value
+    expect office.proposal_for(11).value == stale.value
   })
 }
 
@@ -43,12 +43,11 @@ test "a mark lasts through all that's done to a notice, and marking decides noth
     (office, megs, _) = crowded(11)
     office.keep_whole(megs)
     for step in Step.all {
-      seen = office.seen(megs)
       match step {
-        :move => office.editor.send(Server.desk.place(seen, 1, none))
+        :move => office.place(megs, 1)
         :revise => revise_notice(office.ann, megs, short())
-        :take_off => office.editor.send(Server.desk.take_off(seen))
-        :leave_out => office.editor.send(Server.desk.leave_out(seen, "No room."))
+        :take_off => office.take_off(megs)
+        :leave_out => office.leave_out(megs)
         :restart => {
           kill()
           start([])
@@ -70,7 +69,7 @@ test "a mark that races with a cut leaves the notice whole" {
     simulate(only: [], () => {
       (office, _, als) = crowded(11)
       racing = [
-        Server.cuts.accept(office.friday, 0, proposal_for(office, 11)),
+        Server.cuts.accept(office.friday, 0, office.proposal_for(11)),
         Server.cuts.choose(office.seen(als), 1),
         Server.cuts.keep_whole(office.seen(als), true),
       ]
@@ -94,10 +93,10 @@ test "an editor marks a notice from the desk, which shows the mark wherever the 
     expect tab.texts(css(".notice-body:has(.whole) .heading")) == ["ROE, Al"]
     expect tab.is_visible("Cutting 10 words from 1 notice saves 1 line.")
 
-    office.editor.send(Server.desk.take_off(office.seen(als)))
+    office.take_off(als)
     tab.reload()
     expect tab.texts(css(".waiting .whole")) == ["Keep whole"]
-    office.editor.send(Server.desk.leave_out(office.seen(als), "No room."))
+    office.leave_out(als)
     tab.reload()
     expect tab.texts(css(".left-out .whole")) == ["Keep whole"]
 
@@ -109,7 +108,7 @@ test "an editor marks a notice from the desk, which shows the mark wherever the 
 
 // The draft proof, its text, and the sender's two screens.
 fn beyond_the_desk(office: Office, id: Str) -> List<Text> {
-  proof = office.editor.open_tab("/editions/{office.friday}/proof")
+  proof = open_proof(office)
   senders = ["/", "/notices/{id}"].map(address => office.ann.open_tab(address).screen())
   [proof.screen(), text_of(proof)] + senders
 }
@@ -123,7 +122,7 @@ test "the proof, the text and all that the sender is sent say nothing of a mark"
     office.keep_whole(id)
     expect beyond_the_desk(office, id) == unmarked
 
-    close_edition(office)
+    office.close_edition()
     for shown in beyond_the_desk(office, id) + [letter_to("ann", since)] {
       expect shown.contains("ROE, Al") and not shown.lower_ascii().contains("whole")
     }
@@ -139,7 +138,7 @@ test "a copy for another edition has no mark" {
     office = Office()
     id = office.placed(short(), 0)
     office.keep_whole(id)
-    close_edition(office)
+    office.close_edition()
     next = office.editor.send(Server.editions.open(march(12), PageSize { columns: 1, depth: 10 }))
     office.ann.open_tab("/notices/{id}/again").click("Send to the editor")
     expect office.editor.send(Server.desk.desk(next)).entries.map(it => it.is_kept_whole) == [false]

@@ -4,10 +4,7 @@ import server/saved_state
 import server/scenarios { Checkpoint, checkpoint, kill, set_peer, start, wait }
 import ../share/helpers/examples { meg, offering }
 import ./account { joined }
-import ./cuts
-import ./desk
-import ./editions
-import ./helpers/office { Office, close_edition }
+import ./helpers/office { Office }
 import ./helpers/requests { letter_to, send_notice }
 import ./main { play }
 import ./notices
@@ -30,10 +27,10 @@ test "at closing, each sender is mailed their own notice as it's printed, even a
     (office, bo) = (Office(), joined("bo"))
     (megs, bos) =
       (office.placed(meg(), 0), send_notice(bo, office.friday, offering("LEE", "A son.", [])))
-    office.editor.send(Server.desk.place(office.seen(bos), 1, none))
-    office.editor.send(Server.cuts.choose(office.seen(megs), 2))
+    office.place(bos, 1)
+    office.cut(megs, 2)
     since = checkpoint()
-    close_edition(office)
+    office.close_edition()
     kill()
     start([])
 
@@ -60,22 +57,19 @@ test "a sender is mailed as soon as their notice is left out, and not again at c
     office = Office()
     id = office.placed(meg(), 0)
     since = checkpoint()
-    office.editor.send(Server.desk.leave_out(office.seen(id), "No room this week."))
+    office.leave_out(id, "No room this week.")
     expect letter_to("ann", since)
       .contains("out of the edition of 2027-03-05, and writes:\n\nNo room this week.")
-    close_edition(office)
+    office.close_edition()
     _ = letter_to("ann", since)
   })
 }
 
 test "nobody is mailed about a sample edition" {
   play(() => {
-    real = Office()
-    office = Office { ..real, friday: real.editor.send(Server.editions.open_sample()) }
+    office = Office().load_sample()
     since = checkpoint()
-    for entry in office.entries() {
-      office.editor.send(Server.desk.leave_out(office.seen(entry.id), "No."))
-    }
+    for entry in office.entries() { office.leave_out(entry.id, "No.") }
 
     wait(1m)
     expect since.outgoing_calls("MAIL").is_empty()
@@ -87,13 +81,13 @@ test "a sender isn't told that their notice was left out after it has gone to pr
     office = Office()
     id = office.placed(meg(), 0)
     set_peer("smtp", :down)
-    office.editor.send(Server.desk.leave_out(office.seen(id), "No room."))
+    office.leave_out(id)
     wait(1m)
-    office.editor.send(Server.desk.place(office.seen(id), 0, none))
+    office.place(id, 0)
 
     since = checkpoint()
     set_peer("smtp", :ok)
-    close_edition(office)
+    office.close_edition()
     wait(1h)
     expect letter_to("ann", since).contains("This is how your notice will appear")
   })
@@ -111,11 +105,11 @@ test "however late the mail is, a sender's last letter is true, and none follows
     (id, other) = (office.placed(meg(), 0), office.placed(offering("LEE", "A son.", []), 0))
     began = checkpoint()
     set_peer("smtp", :down)
-    office.editor.send(Server.desk.leave_out(office.seen(other), "About the other."))
+    office.leave_out(other, "About the other.")
     for i, event in events {
       match event {
-        :left_out => office.editor.send(Server.desk.leave_out(office.seen(id), "Reason {i}."))
-        :placed => office.editor.send(Server.desk.place(office.seen(id), 0, none))
+        :left_out => office.leave_out(id, "Reason {i}.")
+        :placed => office.place(id, 0)
         :relay_fails => set_peer("smtp", :down, optional: true)
         :relay_recovers => set_peer("smtp", :ok, optional: true)
         :minutes_pass => wait(5m)
@@ -126,13 +120,13 @@ test "however late the mail is, a sender's last letter is true, and none follows
     }
 
     match ending {
-      :printed => office.editor.send(Server.desk.place(office.seen(id), 0, none))
-      :left_out => office.editor.send(Server.desk.leave_out(office.seen(id), "The last reason."))
+      :printed => office.place(id, 0)
+      :left_out => office.leave_out(id, "The last reason.")
       :withdrawn => office.ann.send(Server.notices.withdraw(id, Seen.of(meg())))
     }
 
     ended = checkpoint()
-    close_edition(office)
+    office.close_edition()
     set_peer("smtp", :ok, optional: true)
     wait(1h)
     match ending {

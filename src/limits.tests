@@ -3,9 +3,8 @@ import test_tabs { css }
 import server/scenarios
 import ../share/helpers/examples { offering, roe }
 import ../share/page_size { PageSize }
-import ./desk
 import ./editions
-import ./helpers/office { Office, close_edition }
+import ./helpers/office { Office }
 import ./helpers/requests { open_edition, send_notice, sending }
 import ./helpers/screens { fits, marked_form, open_desk, open_proof, surnames_by_column, text_of }
 import ./main { play }
@@ -56,7 +55,7 @@ test "control characters are accepted, and so is a name or a reason of only invi
     wording = offering("ROE,\u{7} Al", "At\u{1} sea.", [])
     unseen = Submission { wording, contact_name: "\u{3164}", phone: "" }
     id = office.ann.send(sending(unseen, office.friday))
-    office.editor.send(Server.desk.leave_out(office.seen(id), "\u{3164}"))
+    office.leave_out(id, "\u{3164}")
     saved = office.ann.send(Server.notices.one(id))
     expect saved.submission == unseen and saved.status == :left_out("\u{3164}")
   })
@@ -94,7 +93,7 @@ test "a notice can have no word, but its cuts can't leave it with none" {
 test "a closed edition holds its day for good, even if it's empty" {
   play(() => {
     office = Office()
-    close_edition(office)
+    office.close_edition()
     expect open_desk(office).is_visible("This edition had no notices.")
     expect text_of(open_proof(office)) == "[Column 1]\n\n[Column 2]\n"
     expect office.editor.send(Server.editions.remove(office.friday)) fails e

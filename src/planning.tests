@@ -5,10 +5,7 @@ import ../share/helpers/examples { abel, bell, cox, day, lee, offering, roe }
 import ../share/page_size { PageSize }
 import ../share/wording { Wording }
 import ./account { signed_in }
-import ./cuts
-import ./desk
-import ./editions
-import ./helpers/office { Office, accepting, close_edition, three_deaths }
+import ./helpers/office { Office, three_deaths }
 import ./helpers/requests { revise_notice, send_notice }
 import ./helpers/screens { fits, open_desk, surnames, surnames_by_column }
 import ./main { play }
@@ -45,7 +42,7 @@ test "a plan saves words by another break, and changes nothing until it's accept
     expect tab.is_visible("3 notices on the page · 0 to review · 0 lines over")
     expect surnames_by_column(tab) == ["ABEL", "BELL COX"]
       and fits(tab) == ["4 lines to spare", "Fits exactly"]
-    close_edition(office)
+    office.close_edition()
     tab.reload()
     expect not tab.is_visible("Fit the page")
   })
@@ -54,14 +51,13 @@ test "a plan saves words by another break, and changes nothing until it's accept
 test "a plan goes around a notice that's kept whole, and waits for its revision to be approved" {
   play(() => {
     (office, _, _, coxs) = three_deaths()
-    office.editor.send(accepting(office))
+    office.editor.send(office.accepting())
     tab = open_desk(office)
     tab.click("Open COX, Cy")
     tab.click("Keep whole")
     tab.click("Close")
     expect fits(tab)[1] == "1 line over" and struck(tab) == ["He will be much missed."]
-    expect office.editor.send(Server.cuts.choose(office.seen(coxs), 1)) fails e
-      and e.message.contains("Keep whole")
+    expect office.cut(coxs, 1) fails e and e.message.contains("Keep whole")
 
     tab.click("Fit the page")
     expect surnames_by_column(tab) == ["ABEL BELL", "COX"]
@@ -89,7 +85,7 @@ test "an old plan is refused and the new one is shown, whether or not that had r
   has_arrived = each(false, true)
   play(() => {
     (office, abels, _, coxs) = three_deaths()
-    office.editor.send(accepting(office))
+    office.editor.send(office.accepting())
     tab = open_plan(office)
     if not has_arrived {
       tab.set_network(:late_request(5s))
@@ -108,9 +104,7 @@ test "an old plan is refused and the new one is shown, whether or not that had r
     // COX has been cut already, and the plan shows those words so that it can strike them.
     expect struck(tab) == ["No flowers."]
 
-    for id in [lees, abels] {
-      office.editor.send(Server.desk.leave_out(office.seen(id), "No room."))
-    }
+    for id in [lees, abels] { office.leave_out(id) }
 
     tab.reload()
     expect surnames_by_column(tab) == ["BELL", "COX"] and struck(tab).is_empty()
@@ -127,8 +121,8 @@ test "the editor chooses between A to Z and the order that they've arranged" {
       "ORR, Di", "O'NEILL, Pat", "ÉDEN, Li", "DAYE, Al", "de Vere, Jo", "DAY, Meg", "OAKES, Sam",
     ]
     ids = headings.map(it => send_notice(office.ann, office.friday, offering(it, "At sea.", [])))
-    office.editor.send(Server.desk.place(office.seen(ids[6]), 0, none))
-    office.editor.send(Server.desk.place(office.seen(ids[2]), 1, none))
+    office.place(ids[6], 0)
+    office.place(ids[2], 1)
     tab = open_plan(office)
     expect surnames_by_column(tab) == ["DAY DAYE de Vere ÉDEN OAKES O'NEILL ORR", ""]
 
@@ -181,8 +175,7 @@ test "an edition with no notices has nothing to accept" {
 test "a plan's notes stand clear of every heading and divider" {
   (width, height) = each((1440, 900), (1000, 700), (390, 800))
   play(() => {
-    editor = signed_in("admin")
-    sample = Office { editor, ann: editor, friday: editor.send(Server.editions.open_sample()) }
+    sample = Office.with_only_sample()
     marchetti = sample.entries().first_where(it => it.wording.heading.starts_with("MARCHETTI"))
     sample.keep_whole(marchetti?.id else never)
     tab = open_plan(sample)

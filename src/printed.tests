@@ -4,8 +4,7 @@ import server/scenarios { kill, start, stored_rows }
 import ../share/helpers/examples { short }
 import ../share/page_size { PageSize }
 import ./account { signed_in }
-import ./cuts
-import ./helpers/office { Office, close_edition }
+import ./helpers/office { Office }
 import ./helpers/screens { lines_in, marked_form, open_proof, readings, send_and_place, text_of }
 import ./main { play, play_after }
 import ./notices
@@ -19,8 +18,8 @@ test "a closed edition reads as its sender's preview did, on every screen and af
     form = marked_form(office, thanks().text, ["to Prof. Day of the county hospital"])
     expect readings(form) == ["Thanks. and all."]
     id = send_and_place(office, form)
-    office.editor.send(Server.cuts.choose(office.seen(id), 1))
-    close_edition(office)
+    office.cut(id, 1)
+    office.close_edition()
     kill()
     start([])
 
@@ -87,7 +86,7 @@ test "such an edition keeps the widths that it closed with, and an open one gets
     desk = editor.open_tab("/editions/next")
     expect lines_in(desk, "#column-1") == ["Κωνσταντινίδης"]
     desk.click("Put words back in column 1")
-    close_edition(Office { editor, ann, friday: "next" })
+    Office { editor, ann, friday: "next" }.close_edition()
     expect lines_in(editor.open_tab("/editions/next/proof"), ".page-column")
       == ["Κωνσταντινίδης, ετών ενενήντα"]
   })
@@ -97,8 +96,8 @@ test "whenever an edition closed, a reader is sent neither another's words nor t
   play_after(:saving_no_proof, () => {
     (editor, ann, bo) = (signed_in("admin"), signed_in("ann"), signed_in("bo"))
     office = Office { editor, ann, friday: "next" }
-    _ = (office.placed(thanks(), 0), Office { ..office, ann: bo }.placed(short(), 0))
-    close_edition(office)
+    _ = (office.placed(thanks(), 0), office.placed_from(bo, short(), 0))
+    office.close_edition()
 
     for (reader, own, other) in [(ann, "Thanks", "Suddenly"), (bo, "Suddenly", "Thanks")] {
       notices = reader.send(Server.notices.mine())

@@ -5,13 +5,10 @@ import server/scenarios { becomes_true }
 import ../share/helpers/examples { meg, offering, short }
 import ../share/page_size { PageSize }
 import ../share/wording { Wording }
-import ./account { signed_in }
-import ./cuts
-import ./desk
 import ./editions
-import ./helpers/office { Office, close_edition, crowded }
-import ./helpers/requests { march, open_edition, revise_notice }
-import ./helpers/screens { fits, open_desk, text_of }
+import ./helpers/office { Office, crowded }
+import ./helpers/requests { march, revise_notice }
+import ./helpers/screens { fits, open_desk, open_proof, text_of }
 import ./main { play }
 import ./notices
 
@@ -52,8 +49,8 @@ test "the proof's screen is sent no contact details, and its text is as printed"
   play(() => {
     office = Office()
     id = office.placed(meg(), 1)
-    office.editor.send(Server.cuts.choose(office.seen(id), 3))
-    tab = office.editor.open_tab("/editions/{office.friday}/proof")
+    office.cut(id, 3)
+    tab = open_proof(office)
     for detail in ["Ann Day", "ann@example.com", "01632"] {
       expect not tab.received_text().contains(detail)
     }
@@ -77,16 +74,16 @@ fn revised_to_monday() -> (Office, Text) {
 test "a draft's text says that it's one, and which words haven't been approved" {
   play(() => {
     (office, id) = revised_to_monday()
-    tab = office.editor.open_tab("/editions/{office.friday}/proof")
+    tab = open_proof(office)
     expect text_of(tab)
       == "[Draft: not for print]\n\n[Column 1]\n\nDEATHS\n\n[Revised: not yet approved]\nDAY, Meg\nFuneral on Monday.\n"
 
     final = "[Column 1]\n\nDEATHS\n\nDAY, Meg\nFuneral on Monday.\n"
-    office.editor.send(Server.desk.approve_revision(office.seen(id)))
+    office.approve_revision(id)
     tab.reload()
     expect text_of(tab) == "[Draft: not for print]\n\n{final}"
 
-    close_edition(office)
+    office.close_edition()
     tab.reload()
     expect text_of(tab) == final
   })
@@ -103,14 +100,14 @@ test "the sheet marks a revision until it's approved, on screen or paper, and mo
     (office, id) = revised_to_monday()
     expect fits(open_desk(office)) == ["6 lines to spare"]
     _ = office.placed(short(), 0)
-    tab = office.editor.open_tab("/editions/{office.friday}/proof")
+    tab = open_proof(office)
     tab.set_printing(each(false, true))
     expect tab.is_visible("Revised: not yet approved")
     expect tab.texts(css(".unapproved .line")) == ["DAY, Meg", "Funeral on Monday."]
     (flag, marked) = (tab.bounding_box(css(".flag")), line_boxes(tab))
     expect not tab.bounding_boxes(css(".line")).any(line => line.overlaps(flag))
 
-    office.editor.send(Server.desk.approve_revision(office.seen(id)))
+    office.approve_revision(id)
     expect becomes_true(15s, () => not tab.is_visible("Revised: not yet approved"))
     expect line_boxes(tab) == marked
   })
@@ -129,25 +126,25 @@ test "whatever has happened, only a final text is unmarked, and so are only appr
   play(() => {
     office = Office()
     ids = List.filled_by(3, which => office.placed(version_of(which, 0), 0))
-    tab = office.editor.open_tab("/editions/{office.friday}/proof")
+    tab = open_proof(office)
     for at, (step, which) in steps {
-      (id, seen) = (copy ids[which], office.seen(ids[which]))
+      id = copy ids[which]
 
       // A step that's refused is as good as any other.
       _ = match step {
         :revise => revise_notice(office.ann, id, version_of(which, at + 1))
-        :place_left => office.editor.send(Server.desk.place(seen, 0, none))
-        :place_right => office.editor.send(Server.desk.place(seen, 1, none))
-        :approve => office.editor.send(Server.desk.approve_revision(seen))
-        :take_off => office.editor.send(Server.desk.take_off(seen))
-        :leave_out => office.editor.send(Server.desk.leave_out(seen, "No room."))
-        :close => close_edition(office)
+        :place_left => office.place(id, 0)
+        :place_right => office.place(id, 1)
+        :approve => office.approve_revision(id)
+        :take_off => office.take_off(id)
+        :leave_out => office.leave_out(id)
+        :close => office.close_edition()
       } catch refusal {
         expect refusal.kind is :invalid
       }
 
       tab.reload()
-      (text, desk) = (text_of(tab), office.editor.send(Server.desk.desk(office.friday)))
+      (text, desk) = (text_of(tab), office.desk())
       expect text.starts_with("[Draft: not for print]\n\n[Column 1]\n") != desk.is_closed
       expect tab.count(css(".flag")) == desk.entries.count(it => it.standing is :revised(_))
       for entry in desk.entries {
@@ -162,8 +159,7 @@ test "whatever has happened, only a final text is unmarked, and so are only appr
 
 test "a sample's text isn't saved under the name of the real edition of that day" {
   play(() => {
-    editor = Office().editor
-    tab = editor.open_tab("/editions/{editor.send(Server.editions.open_sample())}/proof")
+    tab = open_proof(Office().load_sample())
     tab.click("Download the text")
     expect tab.downloads()[0].name == "notices-2027-03-05-sample-draft.txt"
   })
@@ -171,15 +167,15 @@ test "a sample's text isn't saved under the name of the real edition of that day
 
 test "whatever gives an edition's day says whether it's a sample, on a screen or off it" {
   play(() => {
-    (editor, is_sample, is_closed) = (signed_in("admin"), each(false, true), each(false, true))
-    id = if is_sample { editor.send(Server.editions.open_sample()) } else { open_edition(editor) }
-    office = Office { editor, ann: editor, friday: id }
+    (is_sample, is_closed) = (each(false, true), each(false, true))
+    office = if is_sample { Office.with_only_sample() } else { Office() }
+    (editor, id) = (copy office.editor, copy office.friday)
     for entry in office.entries() {
       editor.send(Server.notices.withdraw(entry.id, Seen.of(entry.wording)))
     }
 
-    notice = office.placed(meg(), 0)
-    if is_closed { close_edition(office) }
+    notice = office.placed_from(editor, meg(), 0)
+    if is_closed { office.close_edition() }
     tab = editor.open_tab("/editions/{id}/proof")
     tab.click("Download the text")
     var names: List<Text> = [copy tab.downloads()[0].name]
@@ -204,7 +200,7 @@ test "whatever gives an edition's day says whether it's a sample, on a screen or
 test "a revision that arrives while the editor is being asked stops the closing" {
   play(() => {
     (office, megs, _) = crowded(12)
-    tab = office.editor.open_tab("/editions/{office.friday}/proof")
+    tab = open_proof(office)
     tab.click("Close the edition")
     revise_notice(office.ann, megs, short())
     tab.click("Close it")
@@ -218,7 +214,7 @@ test "a sender who is revising when the edition closes is told, and keeps their 
     (office, megs, _) = crowded(12)
     tab = office.ann.open_tab("/notices/{megs}/revise")
     tab.type("Heading", "DAY, Margaret")
-    close_edition(office)
+    office.close_edition()
     expect becomes_true(15s, () => tab.has_text(css("main"), "This edition has closed"))
     expect tab.is_disabled("Send the revision") and tab.value("Heading") == "DAY, Margaret"
   })
@@ -228,7 +224,7 @@ test "a notice that was left out can be sent for another edition, with its marks
   play(() => {
     office = Office()
     id = office.placed(meg(), 0)
-    office.editor.send(Server.desk.leave_out(office.seen(id), "No room this week."))
+    office.leave_out(id, "No room this week.")
     _ = office.editor.send(Server.editions.open(march(12), PageSize { columns: 1, depth: 10 }))
     tab = office.ann.open_tab("/notices/{id}")
     tab.click("Send it for another edition")

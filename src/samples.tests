@@ -6,9 +6,8 @@ import ../share/helpers/examples { offering }
 import ../share/page_size { PageSize }
 import ../share/wording { Wording }
 import ./account { joined, signed_in }
-import ./desk
 import ./editions
-import ./helpers/office { Office, close_edition }
+import ./helpers/office { Office }
 import ./helpers/requests { march, open_edition, send_notice, sending, submission }
 import ./main { play }
 import ./notices
@@ -39,10 +38,9 @@ test "with only a sample open, a reader has nowhere to send, and the sample can 
 
 // Opens a sample for Friday, and withdraws its invented notices.
 fn with_empty_sample() -> Office {
-  editor = signed_in("admin")
-  office = Office { editor, ann: joined("ann"), friday: editor.send(Server.editions.open_sample()) }
+  office = Office.with_only_sample()
   for entry in office.entries() {
-    editor.send(Server.notices.withdraw(entry.id, Seen.of(entry.wording)))
+    office.editor.send(Server.notices.withdraw(entry.id, Seen.of(entry.wording)))
   }
 
   office
@@ -54,7 +52,7 @@ test "whatever has become of a sample, a reader is refused as if there were none
   play(() => {
     (office, sample) = (with_empty_sample(), each(Sample.open, :past, :closed))
     if sample is :past { wait(120h) }
-    if sample is :closed { close_edition(office) }
+    if sample is :closed { office.close_edition() }
     for id in [office.friday, "nothing"] {
       expect send_notice(office.ann, id) fails e
         and e.kind is :not_found
@@ -68,7 +66,7 @@ fn offered(tab: BrowserTab) -> List<Text> { tab.texts(css("section:last-of-type 
 test "a reader is offered only real editions, and an editor the samples after them" {
   play(() => {
     office = Office()
-    sample = office.editor.send(Server.editions.open_sample())
+    sample = copy office.load_sample().friday
     next = office.editor.send(Server.editions.open(march(12), PageSize { columns: 1, depth: 10 }))
     (friday, next_friday) = ("Friday, March 5, 2027", "Friday, March 12, 2027")
     expect offered(office.ann.open_tab("/notices/new")) == [friday, next_friday]
@@ -158,15 +156,11 @@ test "whatever becomes of a notice in a sample, its screen says that it won't be
   play(() => {
     (office, fate) = (with_empty_sample(), each(Fate.waiting, :approved, :left_out, :closed))
     id = sent_earlier(office)
-    if fate is :approved | :closed {
-      office.editor.send(Server.desk.place(office.seen(id), 0, none))
-    }
+    if fate is :approved | :closed { office.place(id, 0) }
 
-    if fate is :left_out {
-      office.editor.send(Server.desk.leave_out(office.seen(id), "No room."))
-    }
+    if fate is :left_out { office.leave_out(id) }
 
-    if fate is :closed { close_edition(office) }
+    if fate is :closed { office.close_edition() }
 
     tab = office.ann.open_tab("/notices/{id}")
     expect tab.is_visible(wont_be_printed) and tab.is_visible("Send it for another edition")

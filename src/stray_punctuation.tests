@@ -4,9 +4,8 @@ import server/scenarios { checkpoint }
 import ../share/helpers/examples { offering }
 import ../share/page_size { PageSize }
 import ../share/wording { Passage, Wording }
-import ./cuts
 import ./editions
-import ./helpers/office { Office, close_edition }
+import ./helpers/office { Office }
 import ./helpers/requests { letter_to, march }
 import ./helpers/screens {
   click_ends, fits, lines_in, marked_form, open_desk, open_proof, readings, send_and_place,
@@ -86,16 +85,13 @@ test "the proof, its text, the sender's screen and their email all leave that pa
   play(() => {
     office = Office(PageSize { columns: 1, depth: 10 })
     id = send_and_place(office, marked_form(office, flowers, ["please", "Family flowers only"]))
-    _ = Office { ..office, ann: office.editor }.placed(
-      offering("ROE, Al", "One.\nTwo.\nThree.", []),
-      0,
-    )
+    _ = office.placed_from(office.editor, offering("ROE, Al", "One.\nTwo.\nThree.", []), 0)
     desk = open_desk(office)
     expect fits(desk) == ["1 line over"]
     expect desk.is_visible("Cutting 4 words from 1 notice saves 1 line.")
     desk.click("Accept the cuts in column 1")
     since = checkpoint()
-    close_edition(office)
+    office.close_edition()
 
     proof = open_proof(office)
     expect lines_in(proof, ".page-column")
@@ -121,12 +117,12 @@ test "a sentence of two lines has its period in the preview, on the final proof 
 
     _ = send_and_place(office, form)
     bell = offering("BELL, Bo", "Died on Monday.\nFuneral on Friday.\nAt rest.", [])
-    _ = Office { ..office, ann: office.editor }.placed(bell, 0)
+    _ = office.placed_from(office.editor, bell, 0)
     desk = open_desk(office)
     expect fits(desk) == ["1 line over"]
     desk.click("Accept the cuts in column 1")
     since = checkpoint()
-    close_edition(office)
+    office.close_edition()
     expect lines_in(open_proof(office), ".page-column")[..2] == printed
     expect letter_to("ann", since).contains("DAY, Meg\n{printed.join("\n")}\n\n")
   })
@@ -161,7 +157,7 @@ test "a notice that the first release saved is printed as its sender read it the
   play(() => {
     office = Office()
     _ = placed_old_plough(office)
-    close_edition(office)
+    office.close_edition()
     expect lines_in(open_proof(office), ".page-column") == ["Funeral at noon.. No flowers."]
   })
 }
@@ -186,7 +182,7 @@ test "the desk strikes out just the punctuation that a proposal would take" {
 // Returns the id of `old_plough`, which is on the page with three cuts.
 fn placed_old_plough(office: Office) -> Text {
   id = office.placed(old_plough(), 0)
-  office.editor.send(Server.cuts.choose(office.seen(id), 3))
+  office.cut(id, 3)
   id
 }
 
@@ -230,7 +226,7 @@ test "a copy of an old notice is tidied, and its closed edition stays as it was"
   play(() => {
     office = Office()
     id = placed_old_plough(office)
-    close_edition(office)
+    office.close_edition()
     _ = office.editor.send(Server.editions.open(march(12), PageSize { columns: 1, depth: 10 }))
     tab = office.ann.open_tab("/notices/{id}/again")
     expect readings(tab)[2] == "Funeral at noon. No flowers."
@@ -246,7 +242,7 @@ test "a sentence of two lines that was sent under earlier rules reads as it did 
     exact = offering("DAY, Meg", wife, ["and a friend to all."])
     offers = exact.offers.map(offer => Passage { ..offer, marked: :by_words_2 })
     id = office.placed(Wording { ..exact, offers }, 0)
-    office.editor.send(Server.cuts.choose(office.seen(id), 1))
+    office.cut(id, 1)
     tab = office.ann.open_tab("/notices/{id}/revise")
     expect readings(tab) == ["Loving wife of Al, Funeral on Friday."]
     expect lines_in(open_proof(office), ".page-column")

@@ -4,18 +4,12 @@ import server/scenarios { kill, set_peer, start, wait }
 import ../share/helpers/examples { meg, short }
 import ../share/wording { Wording }
 import ./account { joined, signed_in }
-import ./desk
-import ./editions
-import ./helpers/office { Office, close_edition }
+import ./helpers/office { Office }
 import ./helpers/requests { revise_notice, send_notice }
 import ./helpers/screens { open_desk }
 import ./main { play, play_after }
 
 with scenarios, test_tabs
-
-fn leave_out(office: Office, id: Str) {
-  office.editor.send(Server.desk.leave_out(office.seen(id), "No room."))
-}
 
 // The three days count from the first failure, and a try at a relay that stalls is slow to fail.
 const past_giving_up = 80h
@@ -42,10 +36,10 @@ test "a letter that the relay refused is marked, through a restart and closing" 
     (anns, bos) =
       (send_notice(office.ann, office.friday, meg()), send_notice(bo, office.friday, short()))
     set_peer("smtp", :status(550))
-    leave_out(office, anns)
+    office.leave_out(anns)
     wait(5s)
     set_peer("smtp", :ok)
-    leave_out(office, bos)
+    office.leave_out(bos)
     wait(5s)
 
     for stage in ["at once", "after a restart", "after closing"] {
@@ -54,7 +48,7 @@ test "a letter that the relay refused is marked, through a restart and closing" 
         start([])
       }
 
-      if stage == "after closing" { close_edition(office) }
+      if stage == "after closing" { office.close_edition() }
       tab = open_desk(office)
       expect said_of(tab, "DAY, Meg") == :not_sent and said_of(tab, "ROE, Al") == :told
     }
@@ -65,7 +59,7 @@ test "while a letter waits for the relay, its sheet says neither thing" {
   play(() => {
     office = Office()
     set_peer("smtp", :down)
-    leave_out(office, send_notice(office.ann, office.friday))
+    office.leave_out(send_notice(office.ann, office.friday))
     tab = open_desk(office)
     wait(1m)
     expect said_of(tab, "DAY, Meg") == :neither
@@ -81,8 +75,8 @@ test "a letter that fails for three days is marked, even if its edition has clos
   play(() => {
     office = Office()
     set_relay(relay)
-    leave_out(office, send_notice(office.ann, office.friday))
-    close_edition(office)
+    office.leave_out(send_notice(office.ann, office.friday))
+    office.close_edition()
     wait(past_giving_up)
     expect said_of(open_desk(office), "DAY, Meg") == :not_sent
   })
@@ -93,10 +87,10 @@ test "a slow letter that the relay takes isn't mistaken for a newer one that it 
     office = Office()
     id = send_notice(office.ann, office.friday)
     set_peer("smtp", :slow(20s))
-    leave_out(office, id)
+    office.leave_out(id)
     wait(5s)
     set_peer("smtp", :status(550))
-    leave_out(office, id)
+    office.leave_out(id)
     wait(5m)
     expect said_of(open_desk(office), "DAY, Meg") == :not_sent
   })
@@ -104,9 +98,8 @@ test "a slow letter that the relay takes isn't mistaken for a newer one that it 
 
 test "nobody is said to have been told about a sample" {
   play(() => {
-    real = Office()
-    office = Office { ..real, friday: real.editor.send(Server.editions.open_sample()) }
-    leave_out(office, office.entries()[0].id)
+    office = Office().load_sample()
+    office.leave_out(office.entries()[0].id)
     wait(1m)
     expect said_of(open_desk(office), "OKAFOR, Adaeze Rose") == :neither
   })
@@ -143,13 +136,13 @@ test "whatever the relay does, the desk says just what became of a notice's late
     office = Office()
     id = send_notice(office.ann, office.friday)
     set_relay(:down)
-    leave_out(office, id)
+    office.leave_out(id)
     var expected = Said.neither
     for at, (relay, event) in steps {
       set_relay(relay)
       match event {
-        :left_out => leave_out(office, id)
-        :placed => office.editor.send(Server.desk.place(office.seen(id), 0, none))
+        :left_out => office.leave_out(id)
+        :placed => office.place(id, 0)
         :revised => revise_notice(office.ann, id, Wording { ..meg(), text: "{meg().text} {at}" })
         :restart => {
           kill()

@@ -5,11 +5,7 @@ import server/scenarios { anonymous, checkpoint, wait }
 import ../share/helpers/examples { abel, bell, roe }
 import ../share/wording { Wording }
 import ./closing
-import ./cuts
-import ./editions
-import ./helpers/office {
-  Office, accepting, close_edition, my_page, read_proof, resize, three_deaths, undoing,
-}
+import ./helpers/office { Office, my_page, three_deaths }
 import ./helpers/requests { no_plan, not_latest, revise_notice, submission }
 import ./main { play }
 import ./notices
@@ -41,13 +37,13 @@ test "undoing a plan for an empty page leaves every notice waiting" {
   play(() => {
     (office, _, _, _) = three_deaths()
     before = office.entries()
-    expect office.editor.send(undoing(office)) fails e and e.message == no_plan
-    office.editor.send(accepting(office))
-    office.editor.send(undoing(office))
+    expect office.editor.send(office.undoing()) fails e and e.message == no_plan
+    office.editor.send(office.accepting())
+    office.editor.send(office.undoing())
     expect page_in_brief(office) == ["", ""] and office.entries() == before
     expect office.ann.send(Server.notices.mine())
       .all(it => it.status is :in_review and it.cuts == 0)
-    expect close_edition(office) fails e and e.message == "3 notices are still to be reviewed."
+    expect office.close_edition() fails e and e.message == "3 notices are still to be reviewed."
   })
 }
 
@@ -55,13 +51,13 @@ test "work by hand since the plan is undone too, and nobody is mailed" {
   play(() => {
     (office, abels, _, coxs) = my_page()
     (before, since) = (office.entries(), checkpoint())
-    office.editor.send(accepting(office))
+    office.editor.send(office.accepting())
     expect page_in_brief(office) == ["ABEL", "BELL COX*"]
-    office.editor.send(Server.cuts.choose(office.seen(coxs), 0))
+    office.cut(coxs, 0)
     roes = office.placed(roe(), 0)
-    if each(false, true) { office.editor.send(Server.desk.take_off(office.seen(abels))) }
+    if each(false, true) { office.take_off(abels) }
 
-    office.editor.send(undoing(office))
+    office.editor.send(office.undoing())
     expect office.entries()[..3] == before and office.entry(roes).standing is :waiting
     wait(1m)
     expect since.outgoing_calls("MAIL ann@example.com").is_empty()
@@ -71,14 +67,14 @@ test "work by hand since the plan is undone too, and nobody is mailed" {
 test "only the latest plan can be undone, and only once" {
   play(() => {
     (office, _, bells, coxs) = my_page()
-    office.editor.send(accepting(office))
-    first = undoing(office)
-    office.editor.send(Server.desk.place(office.seen(coxs), 1, bells))
-    office.editor.send(accepting(office, :as_arranged))
+    office.editor.send(office.accepting())
+    first = office.undoing()
+    office.place(coxs, 1, before: bells)
+    office.editor.send(office.accepting(:as_arranged))
     expect office.editor.send(first) fails e and e.message == not_latest
     expect page_in_brief(office) == ["ABEL COX*", "BELL"]
 
-    second = undoing(office)
+    second = office.undoing()
     office.editor.send(second)
     expect office.plan_to_undo() is none
     for call in [first, second] {
@@ -93,17 +89,17 @@ test "each dropped column is named, unless its notices wouldn't return" {
   play(() => {
     office = Office(PageSize { columns: 5, depth: 20 })
     ids = [4, 2, 2, 3].map(column => office.placed(roe(), column))
-    office.editor.send(accepting(office))
-    resize(office, 2)
-    office.editor.send(Server.desk.leave_out(office.seen(ids[3]), "No room."))
+    office.editor.send(office.accepting())
+    office.resize(2)
+    office.leave_out(ids[3])
     before = office.entries()
-    expect office.editor.send(undoing(office)) fails e
+    expect office.editor.send(office.undoing()) fails e
       and e.message.starts_with("Undoing needs column 3 and column 5, which")
     expect office.entries() == before
 
     office.ann.send(Server.notices.withdraw(ids[0], Seen.of(roe())))
-    resize(office, 3)
-    office.editor.send(undoing(office))
+    office.resize(3)
+    office.editor.send(office.undoing())
     expect office.column(2) == ids[1..3]
   })
 }
@@ -112,10 +108,10 @@ test "the page keeps its present size, so a column may run over" {
   play(() => {
     office = Office(PageSize { columns: 2, depth: 11 })
     for wording in [abel(), bell()] { _ = office.placed(wording, 1) }
-    office.editor.send(accepting(office))
-    resize(office, 2, depth: 10)
-    office.editor.send(undoing(office))
-    expect read_proof(office).obstacles == ["Column 2 is 1 line over."]
+    office.editor.send(office.accepting())
+    office.resize(2, depth: 10)
+    office.editor.send(office.undoing())
+    expect office.read_proof().obstacles == ["Column 2 is 1 line over."]
   })
 }
 
@@ -126,8 +122,8 @@ test "undoing cuts no revision or marked notice, approves no revision and revive
     each(Since.revised, :revised_and_approved, :revised_when_left_out, :kept_whole, :withdrawn)
   play(() => {
     (office, _, bells, _) = my_page()
-    office.editor.send(accepting(office))
-    (call, editor) = (undoing(office), copy office.editor)
+    office.editor.send(office.accepting())
+    (call, editor) = (office.undoing(), copy office.editor)
     reworded = Wording { ..bell(), text: bell().text.replace("Friday", "Monday") }
     expected = match since {
       :revised => {
@@ -136,11 +132,11 @@ test "undoing cuts no revision or marked notice, approves no revision and revive
       }
       :revised_and_approved => {
         revise_notice(office.ann, bells, reworded)
-        editor.send(Server.desk.approve_revision(office.seen(bells)))
+        office.approve_revision(bells)
         "ABEL BELL"
       }
       :revised_when_left_out => {
-        editor.send(Server.desk.leave_out(office.seen(bells), "No room."))
+        office.leave_out(bells)
         revise_notice(office.ann, bells, reworded)
         "ABEL BELL?"
       }
@@ -163,31 +159,31 @@ test "undoing cuts no revision or marked notice, approves no revision and revive
 test "an undo changes no other edition, and one edition's is no good for another" {
   play(() => {
     (office, _, _, _) = my_page()
-    sample = Office { ..office, friday: office.editor.send(Server.editions.open_sample()) }
-    for it in [office, sample] { office.editor.send(accepting(it)) }
-    before = office.editor.send(Server.desk.desk(sample.friday))
+    sample = office.load_sample()
+    for it in [office, sample] { office.editor.send(it.accepting()) }
+    before = sample.desk()
     others = Seen.of(office.plan_to_undo() else never)
     expect office.editor.send(Server.undoing.undo(sample.friday, others)) fails e
       and e.message == not_latest
 
-    office.editor.send(undoing(office))
-    expect office.editor.send(Server.desk.desk(sample.friday)) == before
+    office.editor.send(office.undoing())
+    expect sample.desk() == before
   })
 }
 
 test "only an editor can undo, and nobody can after closing" {
   play(() => {
     (office, _, _, _) = my_page()
-    office.editor.send(accepting(office))
-    call = undoing(office)
+    office.editor.send(office.accepting())
+    call = office.undoing()
     expect office.ann.send(call) fails e and e.kind is :forbidden
     expect anonymous().send(call) fails e and e.kind is :signed_out
     expect page_in_brief(office) == ["ABEL", "BELL COX*"]
 
-    close_edition(office)
-    final = read_proof(office)
+    office.close_edition()
+    final = office.read_proof()
     expect office.editor.send(call) fails e and e.message == has_closed
-    expect read_proof(office) == final and page_in_brief(office) == ["ABEL", "BELL COX*"]
+    expect office.read_proof() == final and page_in_brief(office) == ["ABEL", "BELL COX*"]
   })
 }
 
@@ -195,17 +191,17 @@ test "of two undos and a closing that race, just one happens, and all of it" {
   play(() => {
     simulate(only: [], () => {
       (office, _, _, _) = my_page()
-      office.editor.send(accepting(office))
+      office.editor.send(office.accepting())
       editors = [copy office.editor, invited("ed", :editor).0]
-      closing = Server.closing.close(office.friday, Seen.of(read_proof(office)))
-      racing = [undoing(office), undoing(office), closing]
+      closing = Server.closing.close(office.friday, Seen.of(office.read_proof()))
+      racing = [office.undoing(), office.undoing(), closing]
       statuses = tasks.map_index(3, i => editors[i % 2].post_call(racing[i]).status())
       expect statuses.count(it => it < 300) == 1 and statuses.all(it => it < 500)
 
       is_closed = statuses[2] < 300
       expect page_in_brief(office)
         == if is_closed { ["ABEL", "BELL COX*"] } else { ["ABEL BELL*", "COX"] }
-      expect read_proof(office).is_closed == is_closed and office.plan_to_undo() is none
+      expect office.read_proof().is_closed == is_closed and office.plan_to_undo() is none
     })
   })
 }
@@ -214,8 +210,8 @@ test "an undo that races with a revision never cuts or approves it" {
   play(() => {
     simulate(only: [], () => {
       (office, _, bells, _) = my_page()
-      office.editor.send(accepting(office))
-      call = undoing(office)
+      office.editor.send(office.accepting())
+      call = office.undoing()
       revision = Edit.of(submission(bell()), submission(Wording { ..bell(), heading: "BELL, Bob" }))
       replies = tasks.map_index(2, i => match i {
         0 => office.editor.post_call(call)

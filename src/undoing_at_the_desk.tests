@@ -3,10 +3,8 @@ import test_tabs { BrowserTab, css }
 import server/scenarios { becomes_true, kill, start, wait }
 import ../share/helpers/examples { roe }
 import ../share/page_size { PageSize }
-import ./desk
-import ./editions
-import ./helpers/office { Office, accepting, close_edition, my_page, read_proof, resize }
-import ./helpers/requests { lay_out_all, no_plan, not_latest }
+import ./helpers/office { Office, my_page }
+import ./helpers/requests { no_plan, not_latest }
 import ./helpers/screens { fits, open_desk, surnames_by_column }
 import ./main { play }
 import ./people { invited }
@@ -21,18 +19,18 @@ fn undo(tab: BrowserTab) {
 test "the desk offers an undo once a plan is accepted, asks first, and gives back the same proof" {
   play(() => {
     (office, _, _, _) = my_page()
-    (mine, tab) = (read_proof(office), open_desk(office))
+    (mine, tab) = (office.read_proof(), open_desk(office))
     expect not tab.is_visible("Undo the plan")
     tab.click("Fit the page")
     tab.click("Accept this plan")
-    planned = read_proof(office)
+    planned = office.read_proof()
 
     tab.click("Undo the plan")
     tab.click("Cancel")
-    expect surnames_by_column(tab) == ["ABEL", "BELL COX"] and read_proof(office) == planned
+    expect surnames_by_column(tab) == ["ABEL", "BELL COX"] and office.read_proof() == planned
 
     undo(tab)
-    expect surnames_by_column(tab) == ["ABEL BELL", "COX"] and read_proof(office) == mine
+    expect surnames_by_column(tab) == ["ABEL BELL", "COX"] and office.read_proof() == mine
     expect not tab.is_visible("He will be much missed.") and tab.is_visible("No flowers.")
     expect not tab.is_visible("Undo the plan")
   })
@@ -40,9 +38,8 @@ test "the desk offers an undo once a plan is accepted, asks first, and gives bac
 
 // Returns an office whose edition is the sample, laid out by section.
 fn laid_out_sample() -> Office {
-  real = Office()
-  office = Office { ..real, friday: real.editor.send(Server.editions.open_sample()) }
-  lay_out_all(office.editor, office.friday)
+  office = Office().load_sample()
+  office.lay_out_all()
   office
 }
 
@@ -51,7 +48,7 @@ const in_place = "This plan is already in place, so accepting it changes nothing
 test "a plan that's in place says so, and accepting it again keeps the editor's page to undo to" {
   play(() => {
     office = laid_out_sample()
-    (mine, tab) = (read_proof(office), open_desk(office))
+    (mine, tab) = (office.read_proof(), open_desk(office))
     tab.click("Fit the page")
     expect not tab.screen().contains(in_place)
     tab.click("Accept this plan")
@@ -60,29 +57,29 @@ test "a plan that's in place says so, and accepting it again keeps the editor's 
     tab.click("Accept this plan")
 
     undo(tab)
-    expect read_proof(office) == mine and not tab.is_visible("Undo the plan")
+    expect office.read_proof() == mine and not tab.is_visible("Undo the plan")
   })
 }
 
 test "if a notice was moved between two acceptances, undoing gives the page with that move" {
   play(() => {
     office = laid_out_sample()
-    office.editor.send(accepting(office))
-    office.editor.send(Server.desk.place(office.seen(office.column(0)[0]), 1, none))
-    (moved, tab) = (read_proof(office), open_desk(office))
+    office.editor.send(office.accepting())
+    office.place(office.column(0)[0], 1)
+    (moved, tab) = (office.read_proof(), open_desk(office))
     tab.click("Fit the page")
     expect not tab.screen().contains(in_place)
     tab.click("Accept this plan")
     undo(tab)
-    expect read_proof(office) == moved
+    expect office.read_proof() == moved
   })
 }
 
 test "a notice that's left out stays out, and its column's proposal is to put words back" {
   play(() => {
     (office, abels, _, coxs) = my_page()
-    office.editor.send(accepting(office))
-    office.editor.send(Server.desk.leave_out(office.seen(abels), "No room."))
+    office.editor.send(office.accepting())
+    office.leave_out(abels)
     tab = open_desk(office)
     undo(tab)
     expect tab.texts(css(".left-out li")) == ["ABEL, Ann"]
@@ -98,8 +95,8 @@ test "a dropped column is named, and the undo works once the page has it again" 
   play(() => {
     office = Office(PageSize { columns: 3, depth: 10 })
     _ = office.placed(roe(), 2)
-    office.editor.send(accepting(office))
-    resize(office, 2)
+    office.editor.send(office.accepting())
+    office.resize(2)
     tab = open_desk(office)
     undo(tab)
     expect tab.is_visible(
@@ -107,7 +104,7 @@ test "a dropped column is named, and the undo works once the page has it again" 
     )
     expect surnames_by_column(tab) == ["ROE", ""]
 
-    resize(office, 3)
+    office.resize(3)
     expect becomes_true(15s, () => surnames_by_column(tab) == ["ROE", "", ""])
     undo(tab)
     expect surnames_by_column(tab) == ["", "", "ROE"]
@@ -117,8 +114,8 @@ test "a dropped column is named, and the undo works once the page has it again" 
 test "another editor can undo days later, after a restart, and the first is then refused" {
   play(() => {
     (office, _, _, _) = my_page()
-    (mine, second) = (read_proof(office), Office { ..office, editor: invited("ed", :editor).0 })
-    office.editor.send(accepting(office))
+    (mine, second) = (office.read_proof(), Office { ..office, editor: invited("ed", :editor).0 })
+    office.editor.send(office.accepting())
     kill()
     start([])
     wait(72h)
@@ -129,7 +126,7 @@ test "another editor can undo days later, after a restart, and the first is then
     firsts.set_network(:ok)
     wait(6s)
     expect firsts.is_visible(no_plan)
-    expect surnames_by_column(seconds) == ["ABEL BELL", "COX"] and read_proof(office) == mine
+    expect surnames_by_column(seconds) == ["ABEL BELL", "COX"] and office.read_proof() == mine
   })
 }
 
@@ -137,7 +134,7 @@ test "an undo for an earlier plan is refused, whether or not the newer had reach
   has_arrived = each(false, true)
   play(() => {
     (office, _, bells, coxs) = my_page()
-    office.editor.send(accepting(office))
+    office.editor.send(office.accepting())
     tab = open_desk(office)
     tab.click("Undo the plan")
     if not has_arrived {
@@ -145,8 +142,8 @@ test "an undo for an earlier plan is refused, whether or not the newer had reach
       tab.click("Undo it")
     }
 
-    office.editor.send(Server.desk.place(office.seen(coxs), 1, bells))
-    office.editor.send(accepting(office, :as_arranged))
+    office.place(coxs, 1, before: bells)
+    office.editor.send(office.accepting(:as_arranged))
     tab.set_network(:ok)
     wait(15s)
     if has_arrived { tab.click("Undo it") }
@@ -160,7 +157,7 @@ test "an undo for an earlier plan is refused, whether or not the newer had reach
 test "an undo whose reply is lost isn't reported as refused" {
   play(() => {
     (office, _, _, _) = my_page()
-    office.editor.send(accepting(office))
+    office.editor.send(office.accepting())
     tab = open_desk(office)
     tab.set_network(:lost_reply(1))
     undo(tab)
@@ -172,10 +169,10 @@ test "an undo whose reply is lost isn't reported as refused" {
 test "a closed edition offers no undo, and an editor who was being asked is told" {
   play(() => {
     (office, _, _, _) = my_page()
-    office.editor.send(accepting(office))
+    office.editor.send(office.accepting())
     tab = open_desk(office)
     tab.click("Undo the plan")
-    close_edition(office)
+    office.close_edition()
     expect becomes_true(15s, () => tab.is_visible("Closed, with 3 notices on the page"))
     expect tab.screen().contains("This page changed before you could answer")
     expect tab.texts(css("button")).all(label => not label.contains("Undo"))

@@ -8,7 +8,7 @@ import ../share/typeset
 import ../share/wording { Wording }
 import ./account { join_by_form, joined, signed_in }
 import ./editions
-import ./helpers/office { Office, close_edition }
+import ./helpers/office { Office }
 import ./helpers/requests { march, open_edition, revise_notice, send_notice }
 import ./main { play }
 import ./notices
@@ -266,7 +266,7 @@ test "if an edition closes while a reader writes, the notice doesn't slip to the
     next = open_on(office, 12)
     tab = office.ann.open_tab("/")
     write_notice(tab)
-    close_edition(office)
+    office.close_edition()
     expect becomes_true(15s, () => tab.has_text(css("main"), "that you chose has closed"))
     tab.click("Send to the editor")
     expect office.ann.send(Server.notices.mine()).is_empty()
@@ -283,7 +283,7 @@ test "a copy in which nothing has been typed doesn't slip to the next edition ei
     id = send_notice(office.ann, open_on(office, 3))
     _ = open_on(office, 12)
     tab = office.ann.open_tab("/notices/{id}/again")
-    close_edition(office)
+    office.close_edition()
     expect becomes_true(15s, () => tab.has_text(css("main"), "that you chose has closed"))
   })
 }
@@ -330,7 +330,7 @@ test "whatever interrupts a sender, just what they entered is sent, or they're t
         :reload => tab.reload()
         :other_screen => for link in ["Your notices", "Write a notice"] { tab.click(link) }
         :earlier_opens => if is_first { _ = open_on(office, 3) }
-        :friday_closes => if is_first { close_edition(office) }
+        :friday_closes => if is_first { office.close_edition() }
       }
 
       if tab.is_visible("Continue here") { tab.click("Continue here") }

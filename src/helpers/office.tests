@@ -9,11 +9,12 @@ import ../../share/ordering { Ordering }
 import ../../share/page_size { ColumnCount, Depth, PageSize }
 import ../../share/proposal
 import ../../share/proposal { Change }
+import ../../share/standing { Reason }
 import ../../share/wording { Wording }
 import ../account { joined, signed_in }
 import ../closing { Proof }
 import ../cuts
-import ../desk
+import ../desk { Desk }
 import ../editions
 import ../fitting
 import ../undoing
@@ -26,9 +27,22 @@ pub fn Office.new(size: PageSize = PageSize { columns: 2, depth: 20 }) -> Office
   Office { friday: open_edition(editor, size), editor, ann: joined("ann") }
 }
 
-pub fn Office.entries(self) -> List<Entry> { @editor.send(Server.desk.desk(@friday)).entries }
+// The same people, with a sample as the only edition.
+pub fn Office.with_only_sample() -> Office {
+  Office { editor: signed_in("admin"), ann: joined("ann"), friday: "" }.load_sample()
+}
 
-pub fn Office.plan_to_undo(self) -> Text? { @editor.send(Server.desk.desk(@friday)).plan_to_undo }
+// Returns this office with a new sample as its edition, which is for Friday too.
+pub fn Office.load_sample(self) -> Office {
+  Office { ..self, friday: @editor.send(Server.editions.open_sample()) }
+}
+
+// ## What the editor reads
+
+pub fn Office.desk(self) -> Desk { @editor.send(Server.desk.desk(@friday)) }
+pub fn Office.entries(self) -> List<Entry> { @desk().entries }
+pub fn Office.plan_to_undo(self) -> Text? { @desk().plan_to_undo }
+pub fn Office.read_proof(self) -> Proof { @editor.send(Server.closing.page_proof(@friday)) }
 
 pub fn Office.entry(self, id: Str) -> Entry {
   @entries().first_where(entry => entry.id == id) else panic("it isn't in the edition")
@@ -36,52 +50,77 @@ pub fn Office.entry(self, id: Str) -> Entry {
 
 pub fn Office.seen(self, id: Str) -> Seen<Version> { Seen.of(@entry(id).version()) }
 
-// Has Ann send a notice, and puts it at the foot of a column.
-pub fn Office.placed(self, wording: Wording, column: Size) -> Text {
-  id = send_notice(@ann, @friday, wording)
-  @editor.send(Server.desk.place(@seen(id), column, none))
-  id
-}
-
 pub fn Office.column(self, index: Int) -> List<Text> {
   columns.column(@entries(), index).map(entry => copy entry.id)
 }
 
-pub fn Office.cut(self, id: Str, cuts: Size) { @editor.send(Server.cuts.choose(@seen(id), cuts)) }
-
-pub fn proposal_for(office: Office, depth: Int) -> Seen<List<Change>> {
-  Seen.of(proposal.for_column(columns.column(office.entries(), 0), depth))
+// This is the proposal for the first column.
+pub fn Office.proposal_for(self, depth: Int) -> Seen<List<Change>> {
+  Seen.of(proposal.for_column(columns.column(@entries(), 0), depth))
 }
+
+// ## What the editor does, from a screen that's up to date
+
+// Has Ann send a notice, and puts it at the foot of a column.
+pub fn Office.placed(self, wording: Wording, column: Size) -> Text {
+  @placed_from(@ann, wording, column)
+}
+
+pub fn Office.placed_from(self, sender: TestClient, wording: Wording, column: Size) -> Text {
+  id = send_notice(sender, @friday, wording)
+  @place(id, column)
+  id
+}
+
+pub fn Office.place(self, id: Str, column: Size, before: Text? = none) {
+  @editor.send(Server.desk.place(@seen(id), column, before))
+}
+
+pub fn Office.lay_out_all(self) {
+  versions = @entries().map(entry => entry.version())
+  @editor.send(Server.desk.lay_out(@friday, Seen.of(versions)))
+}
+
+pub fn Office.approve_revision(self, id: Str) {
+  @editor.send(Server.desk.approve_revision(@seen(id)))
+}
+
+pub fn Office.take_off(self, id: Str) { @editor.send(Server.desk.take_off(@seen(id))) }
+
+pub fn Office.leave_out(self, id: Str, reason: Reason = "No room.") {
+  @editor.send(Server.desk.leave_out(@seen(id), reason))
+}
+
+pub fn Office.cut(self, id: Str, cuts: Size) { @editor.send(Server.cuts.choose(@seen(id), cuts)) }
 
 pub fn Office.keep_whole(self, id: Str, is_kept_whole: Bool = true) {
   @editor.send(Server.cuts.keep_whole(@seen(id), is_kept_whole))
 }
 
+pub fn Office.resize(self, column_count: ColumnCount, depth: Depth = 10) {
+  change = Edit.of(@desk().size, PageSize { columns: column_count, depth })
+  _ = @editor.send(Server.editions.resize(@friday, change))
+}
+
+pub fn Office.close_edition(self) {
+  @editor.send(Server.closing.close(@friday, Seen.of(@read_proof())))
+}
+
+// ## Calls that a scene can send later
+
 // Returns the call that would accept the plan as it stands now.
-pub fn accepting(office: Office, ordering: Ordering = :a_to_z) -> calls.ExportCall<()> {
-  both = office.editor.send(Server.fitting.plans(office.friday))
+pub fn Office.accepting(self, ordering: Ordering = :a_to_z) -> calls.ExportCall<()> {
+  both = @editor.send(Server.fitting.plans(@friday))
   shown = if ordering is :a_to_z { copy both.a_to_z } else { copy both.as_arranged }
-  Server.fitting.accept(office.friday, ordering, Seen.of(shown))
+  Server.fitting.accept(@friday, ordering, Seen.of(shown))
 }
 
 // Returns the call that would undo the plan which is now the latest.
-pub fn undoing(office: Office) -> calls.ExportCall<()> {
-  Server.undoing.undo(office.friday, Seen.of(office.plan_to_undo() else "no-such-plan"))
+pub fn Office.undoing(self) -> calls.ExportCall<()> {
+  Server.undoing.undo(@friday, Seen.of(@plan_to_undo() else "no-such-plan"))
 }
 
-pub fn resize(office: Office, column_count: ColumnCount, depth: Depth = 10) {
-  was = office.editor.send(Server.desk.desk(office.friday)).size
-  change = Edit.of(was, PageSize { columns: column_count, depth })
-  _ = office.editor.send(Server.editions.resize(office.friday, change))
-}
-
-pub fn read_proof(office: Office) -> Proof {
-  office.editor.send(Server.closing.page_proof(office.friday))
-}
-
-pub fn close_edition(office: Office) {
-  office.editor.send(Server.closing.close(office.friday, Seen.of(read_proof(office))))
-}
+// ## Pages to begin with
 
 // Returns an office whose first column is 2 + 5 + 1 + 4 lines high, and the ids of Meg and Al.
 pub fn crowded(depth: Depth) -> (Office, Text, Text) {
@@ -102,6 +141,6 @@ pub fn my_page() -> (Office, Text, Text, Text) {
   office = Office(PageSize { columns: 2, depth: 10 })
   (abels, bells, coxs) =
     (office.placed(abel(), 0), office.placed(bell(), 0), office.placed(cox(), 1))
-  office.editor.send(Server.cuts.choose(office.seen(bells), 1))
+  office.cut(bells, 1)
   (office, abels, bells, coxs)
 }

@@ -39,11 +39,6 @@ pub fn revise_notice(sender: TestClient, id: Str, wording: Wording) {
   _ = sender.send(Server.notices.revise(id, Edit.of(saved, Submission { ..saved, wording })))
 }
 
-pub fn lay_out_all(editor: TestClient, edition_id: Str) {
-  versions = editor.send(Server.desk.desk(edition_id)).entries.map(entry => entry.version())
-  editor.send(Server.desk.lay_out(edition_id, Seen.of(versions)))
-}
-
 pub fn decisions(seen: Seen<Version>) -> List<calls.ExportCall<()>> {
   [
     Server.desk.place(seen, 1, none),

@@ -2,7 +2,6 @@
 import test_tabs { BrowserTab, css }
 import ../../share/wording { find_passage }
 import ../../share/words
-import ../desk
 import ../notices
 import ./office { Office }
 
@@ -64,6 +63,6 @@ pub fn readings(tab: BrowserTab) -> List<Text> {
 pub fn send_and_place(office: Office, tab: BrowserTab) -> Text {
   tab.click("Send to the editor")
   id = copy office.ann.send(Server.notices.mine())[0].id
-  office.editor.send(Server.desk.place(office.seen(id), 0, none))
+  office.place(id, 0)
   id
 }
