@@ -32,7 +32,8 @@ fn ends_with(text: Str, is_wanted: fn(Char) -> Bool) -> Bool {
   not unicode.split_suffix_where(text, is_wanted).1.is_empty()
 }
 
-// A dash or a comma with a space on each side isn't a stop, but nor is it a word.
+// A dash or a comma with a space on each side isn't a stop, but nor is it a word. words.stet
+// says when to use this meaning of "word".
 pub fn is_word(token: Token) -> Bool {
   not token.is_stop and not is_all(token.text, c => is_ending(c) or is_pause(c))
 }

@@ -53,7 +53,7 @@ pub fn Passage.overlaps(self, other: Passage) -> Bool {
 pub fn Passage.is_in(self, tokens: [Token]) -> Bool {
   if @first > @last or @last >= tokens.size { return false }
   quoted = tokens[@first..@last + 1]
-  words.join(quoted) == @quote and words.count(quoted) > 0
+  words.join(quoted) == @quote and words.count_for_saved_passages(quoted) > 0
 }
 
 // `offers` are the passages that may go, in the order that they may go. The heading is never cut.
@@ -73,29 +73,12 @@ pub fn problem_with(tokens: [Token], offers: [Passage]) -> Str? {
   }
 
   rest = without(tokens, offers)
-  if words.count(rest) == 0 or (tidies(offers) and not rest.any(punctuation.is_word)) {
+  if words.count_for_saved_passages(rest) == 0
+      or (tidies(offers) and not rest.any(punctuation.is_word)) {
     return "Some of the notice has to stay."
   }
 
   none
-}
-
-// Returns the field that could be printed as a blank, and what to tell its sender. Earlier releases
-// saved such notices, so this can't be part of Wording's `where`.
-pub fn Wording.blank_field(self) -> (Str, Str)? {
-  if not words.can_be_seen(@heading) {
-    return ("heading", "Enter a heading of up to 80 characters.")
-  }
-
-  if not words.can_be_seen(@text) {
-    return ("text", "Write the notice, in up to 1,500 characters.")
-  }
-
-  if @offers.is_empty() or words.count_as_read(without(words.split(@text), @offers)) > 0 {
-    return none
-  }
-
-  ("text", "Some of the notice has to stay.")
 }
 
 fn are_apart(offers: [Passage]) -> Bool {

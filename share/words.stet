@@ -76,13 +76,24 @@ pub fn join(tokens: [Token]) -> Text {
   text
 }
 
-// Counts the words that a reader would. Punctuation that stands alone isn't one, apart from "&".
+// "Word" has three meanings, which differ on purpose over a token that stands alone.
+//
+//                              "–"   "***"   Use it for
+//   count_as_read              no    no      what anyone is told, and choosing cuts
+//   punctuation.is_word        no    yes     what tidying mustn't take, and what a click is on
+//   count_for_saved_passages   yes   yes     only the check that every saved notice has passed
+//
+// Saved notices were checked by the last two, so only the first can change.
+
+// Punctuation and invisible characters that stand alone aren't words to a reader, apart from "&".
 pub fn count_as_read(tokens: [Token]) -> Size {
   tokens.count(token => has_any(token.text, c => is_visible(c) and not is_punctuation(c)))
 }
 
-// This takes anything between two spaces for a word. It's only for checking saved passages.
-pub fn count(tokens: [Token]) -> Size { tokens.count(token => not token.is_stop) }
+// This takes anything between two spaces for a word, as the first release did.
+pub fn count_for_saved_passages(tokens: [Token]) -> Size {
+  tokens.count(token => not token.is_stop)
+}
 
 pub fn can_be_seen(text: Str) -> Bool { has_any(text, is_visible) }
 

@@ -1,11 +1,20 @@
+import ./punctuation
+
 fn texts(text: Str) -> List<Text> { split(text).map(token => copy token.text) }
 
 expect texts("Ann, Bo (née Day). At 10.30!")
   == ["Ann", ",", "Bo", "(née", "Day)", ".", "At", "10.30", "!"]
 
 expect texts(" \n ").is_empty()
-expect count(split("Ann, Bo and Cy.")) == 4
+expect count_for_saved_passages(split("Ann, Bo and Cy.")) == 4
 expect join(split("  Ann ,  Bo.\r\n\r\n\tCy…\u{a0}x ")) == "Ann , Bo.\nCy… x"
+
+test "the three meanings of a word differ as words.stet says" {
+  (text, as_read, is_word_to_tidying) = each(("–", 0, false), ("***", 0, true), ("Bo", 1, true))
+  tokens = split(text)
+  expect count_as_read(tokens) == as_read and punctuation.is_word(tokens[0]) == is_word_to_tidying
+  expect count_for_saved_passages(tokens) == 1
+}
 
 type Scrap = name | accent | comma | period | space | line
 

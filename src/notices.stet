@@ -7,6 +7,7 @@ import ../share/standing { Standing }
 import ../share/typeset { Setting }
 import ../share/wording { Wording }
 import ./access
+import ./blanks
 import ./letters
 import ./roles { Role }
 import ./state { Contact, Edition, Notice, Phone, State, UserName, no_such_edition }
@@ -123,8 +124,8 @@ fn reword(edit db: State, user: User, id: Str, wording: Wording) {
 
 // `path` is where the wording is in its form, so that the message is shown at the right field.
 fn check_not_blank(wording: Wording, path: Str) {
-  (field, message) = wording.blank_field() else return
-  fail calls.invalid(message, field: "{path}.{field}")
+  blank = blanks.find(wording) else return
+  fail calls.invalid(blank.message, field: "{path}.{blank.field}")
 }
 
 // The proofs of `State.rules` rest on this.

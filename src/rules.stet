@@ -38,7 +38,7 @@ fn revision_returns(was: Private<Notice>?, now: Private<Notice>?) -> Bool {
 fn new_words_can_be_seen(was: Private<Notice>?, now: Private<Notice>?) -> Bool {
   later = inside(now else return true)
   (was is some(earlier) and inside(earlier).wording == later.wording)
-    or later.wording.blank_field() is none
+    or blanks.find(later.wording) is none
 }
 
 // A sender's revision sends their notice back for review, but doesn't move it.

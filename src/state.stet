@@ -15,6 +15,7 @@ import ../share/standing { Standing }
 import ../share/times { Widths }
 import ../share/trims
 import ../share/wording { Wording }
+import ./blanks
 import ./earlier_page { EarlierPage }
 import ./printed { Clipping, Page }
 import ./roles { Role }
