@@ -1,7 +1,6 @@
 // Fitting an edition's whole page at once. All of this is for editors.
 import calls { Seen }
 import server/backend { Staff, Tx }
-import server/private_rows { Private }
 import ../share/ordering { Ordering }
 import ../share/plan
 import ../share/plan { Candidate, Outcome, Planned }
@@ -10,7 +9,7 @@ import ./access
 import ./desk
 import ./desk { Desk }
 import ./earlier_page { EarlierPage }
-import ./state { Notices, State }
+import ./state { Notices, State, for_editors }
 
 // The desk comes in the same reply, so that a plan is drawn with the words that it was made from.
 pub data Plans { desk: Desk, a_to_z: Outcome, as_arranged: Outcome }
@@ -78,7 +77,7 @@ export mutation accept(
   :fits(accepted) = current else fail calls.invalid("There's no plan to accept.")
   if not is_in_place(current, edition_id, staff, db.notices) {
     earlier = page_now(db.notices, staff, edition_id, tx.new_id())
-    db.earlier_pages.put(edition_id, Private("", earlier))
+    db.earlier_pages.put(edition_id, for_editors(earlier))
   }
 
   for at, planned in accepted.notices {

@@ -1,6 +1,6 @@
 // What the server saves, and the rules that it follows. Rows are held in memory, and each change is
 // synced to a log on disk before the reply is sent.
-part rules
+part rules, rules/people, rules/words, rules/decisions, rules/undoing, rules/closing, rules/letters
 
 import calls
 import time
@@ -88,12 +88,11 @@ pub type State {
   pub notices: Notices = store.Table(),
   pub contacts: store.Table<Text, Private<Contact>> = store.Table(),  // by notice id
 
-  // What undoing an edition's latest plan would put back. It has no owner, so only editors can
-  // open it.
+  // What undoing an edition's latest plan would put back. It's `for_editors`.
   pub earlier_pages: store.Table<Text, Private<EarlierPage>> = store.Table(),  // by edition id
 
-  // What was printed. A proof has everyone's words, so it has no owner, and only editors can open
-  // it. Each sender has a clipping of their own notice.
+  // What was printed. A proof has everyone's words, so it's `for_editors`. Each sender has a
+  // clipping of their own notice.
   pub proofs: store.Table<Text, Private<Page>> = store.Table(),         // by edition id
   pub clippings: store.Table<Text, Private<Clipping>> = store.Table(),  // by notice id
 
@@ -102,6 +101,9 @@ pub type State {
 }
 
 pub State is store.Tables
+
+// No user's id is "", so no reader owns this row, and only an editor can open it.
+pub fn for_editors<T>(take value: T) -> Private<T> { Private("", value) }
 
 pub const no_such_edition = "There's no such edition."
 
@@ -154,7 +156,7 @@ pub fn State.save_proof(edit self, edition_id: Str, widths: Widths) {
 
   edition = @editions.get(edition_id) else panic("its caller has just found it")
   entries = entries_in(@notices, edition_id)
-  @proofs.insert(edition_id, Private("", Page(entries, edition.size, widths)))
+  @proofs.insert(edition_id, for_editors(Page(entries, edition.size, widths)))
   for done, entry in entries {
     invariant every earlier in entries[..done] {
       has_clipping(@notices, @clippings, earlier, widths)
@@ -192,131 +194,24 @@ pub State is saved_state.Stored {
   // This runs after every change, whichever mutation, job or sign-up made it. If a rule is broken,
   // nothing is saved. state.tests breaks each one on purpose.
   fn rules(before: State, after: State, edit tx: saved_state.Tx) {
-    State { names, editions, notices, contacts, earlier_pages, proofs, clippings, deliveries } =
-      after
+    // A new table won't compile until it's listed here, so that it isn't left without rules.
+    State {
+      names: _,
+      editions: _,
+      notices: _,
+      contacts: _,
+      earlier_pages: _,
+      proofs: _,
+      clippings: _,
+      deliveries: _,
+    } = after
 
-    only_own_name = names.all_changes(before.names, (member_id, _, _) => member_id == tx.user_id)
-    tx.guard_rule(
-      "only an editor can set someone else's name",
-      only_own_name or tx.role >= Role.editor.rank(),
-    )
-
-    by_editor = tx.role >= Role.editor.rank()
-    editions_by_editors = editions.all_changes(before.editions, (_, _, _) => by_editor)
-    kept_editions_by_editors =
-      tx.keeps_rule("only an editor opens or changes an edition", editions_by_editors)
-    proved require kept_editions_by_editors
-
-    own_words =
-      notices.all_changes(before.notices, (_, was, now) => only_sender_writes(tx.user_id, was, now))
-    kept_own_words = tx.keeps_rule("only its sender writes or withdraws a notice", own_words)
-    proved require kept_own_words
-
-    sent_for_print = by_editor
-      or notices.all_changes(before.notices, (_, was, now) => after.is_for_print(was, now))
-    kept_sent_for_print =
-      tx.keeps_rule("a reader only sends a notice to an edition that's for print", sent_for_print)
-    proved require kept_sent_for_print
-
-    revisions_return =
-      notices.all_changes(before.notices, (_, was, now) => revision_returns(was, now))
-    kept_revisions_return =
-      tx.keeps_rule("a new or revised notice has no cuts, and awaits review", revisions_return)
-    proved require kept_revisions_return
-
-    none_blank =
-      notices.all_changes(before.notices, (_, was, now) => new_words_can_be_seen(was, now))
-    tx.guard_rule("no new or revised notice could be printed as a blank", none_blank)
-
-    editors_decide =
-      by_editor or notices.all_changes(before.notices, (_, was, now) => decides_nothing(was, now))
-    kept_editors_decide =
-      tx.keeps_rule("only an editor approves, places, cuts or leaves out a notice", editors_decide)
-    proved require kept_editors_decide
-
-    editors_mark =
-      notices.all_changes(before.notices, (_, was, now) => only_editor_marks(by_editor, was, now))
-    kept_editors_mark =
-      tx.keeps_rule("only an editor marks a notice to be kept whole, or lifts that", editors_mark)
-    proved require kept_editors_mark
-
-    cuts_save = notices.all_changes(before.notices, (_, was, now) => new_cuts_save_a_line(was, now))
-    kept_cuts_save = tx.keeps_rule("no cut is made unless it saves a line", cuts_save)
-    proved require kept_cuts_save
-
-    editors_undo = earlier_pages.all_changes(
-      before.earlier_pages,
-      (_, _, now) => by_editor and (now is none or now?.owner == ""),
-    )
-    kept_editors_undo =
-      tx.keeps_rule("only editors save, hold or use up the page from before a plan", editors_undo)
-    proved require kept_editors_undo
-
-    undo_while_open = earlier_pages.all_changes(
-      before.earlier_pages,
-      (id, _, _) => after.is_open_or_past_undoing(id),
-    ) and editions.all_changes(before.editions, (id, _, _) => after.is_open_or_past_undoing(id))
-    kept_undo_while_open = tx.keeps_rule("only an open edition has a plan to undo", undo_while_open)
-    proved require kept_undo_while_open
-
-    closed_is_final = editions.all_old_rows(before.editions, edition => not edition.is_closed())
-      and notices.all_changes(before.notices, (_, was, now) => {
-        not before.is_in_closed_edition(was) and not before.is_in_closed_edition(now)
-      })
-      and contacts.all_changes(
-        before.contacts,
-        (id, _, _) => not before.is_in_closed_edition(before.notices.get(id)),
-      )
-    kept_closed_is_final = tx.keeps_rule("after closing, nothing changes", closed_is_final)
-    proved require kept_closed_is_final
-
-    closes_ready = editions.all_changes(before.editions, (id, _, _) => after.is_open_or_ready(id))
-    kept_closes_ready =
-      tx.keeps_rule("an edition closes only when it fits, and all is reviewed", closes_ready)
-    proved require kept_closes_ready
-
-    closing_saves = editions.all_changes(
-      before.editions,
-      (id, _, now) => now?.closed_at is none or proofs.has(id),
-    )
-    kept_closing_saves = tx.keeps_rule("closing an edition saves its proof", closing_saves)
-    proved require kept_closing_saves
-
-    proofs_as_set = proofs.all_changes(
-      before.proofs,
-      (id, _, _) => editions.get(id)?.closed_at is not none
-        and after.is_saved_as_set(id, before.widths_to_save(id)),
-    )
-    saved_as_set = proofs_as_set and clippings.all_changes(before.clippings, (id, _, _) => {
-      after.is_in_closed_edition(notices.get(id))
-    })
-
-    kept_saved_as_set =
-      tx.keeps_rule("only a closed edition is saved, just as it's set", saved_as_set)
-    proved require kept_saved_as_set
-
-    print_is_final = proofs.all_old_rows(before.proofs, _ => false)
-      and clippings.all_old_rows(before.clippings, _ => false)
-    kept_print_is_final = tx.keeps_rule("what was printed never changes", print_is_final)
-    proved require kept_print_is_final
-
-    contacts_go =
-      notices.all_changes(before.notices, (id, _, now) => now is not none or not contacts.has(id))
-    kept_contacts_go = tx.keeps_rule("contact details are deleted with their notice", contacts_go)
-    proved require kept_contacts_go
-
-    none_told_yet = notices.all_changes(
-      before.notices,
-      (id, was, now) => not (needs_new_letter(was, now) and deliveries.has(id)),
-    )
-    tx.guard_rule(
-      "an earlier letter never counts for a notice that's just been left out",
-      none_told_yet,
-    )
-
-    own_contacts = contacts.all_old_rows(before.contacts, stored => stored.owner == tx.user_id)
-      and contacts.all_new_values(before.contacts, stored => stored.owner, id => id == tx.user_id)
-    tx.guard_rule("only its sender changes a notice's contact details", own_contacts)
+    check_people(before, after, edit tx)
+    check_words(before, after, edit tx)
+    check_decisions(before, after, edit tx)
+    check_undoing(before, after, edit tx)
+    check_closing(before, after, edit tx)
+    check_letters(before, after, edit tx)
   }
 
   // This runs after every change too, and on all the rows when a new release starts.

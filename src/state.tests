@@ -234,7 +234,7 @@ test "closing an edition saves its proof, just as it's set, and nothing is saved
     close_friday(edit after)
     (proof, clipping) = (after.proofs.get("friday") else never, after.clippings.get("1") else never)
     match slip {
-      0 => after.proofs.put("friday", Private("", blank_page))
+      0 => after.proofs.put("friday", for_editors(blank_page))
       1 => after.proofs.put("friday", Private("ann", inside(proof)))
       2 => after.clippings.put("1", Private("ann", other_lines))
       3 => after.clippings.put("1", Private("bo", inside(clipping)))
@@ -261,7 +261,7 @@ test "what was printed never changes, even to what today's rules would give" {
   mark_closed(edit closed)
   var afresh = copy closed
   afresh.save_proof("friday", :current)
-  closed.proofs.put("friday", Private("", blank_page))
+  closed.proofs.put("friday", for_editors(blank_page))
   closed.clippings.put("1", afresh.clippings.get("1") else never)
   expect not is_allowed(
     "ed",
