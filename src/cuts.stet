@@ -8,7 +8,7 @@ import ../share/proposal
 import ../share/proposal { Change }
 import ../share/trims
 import ./access
-import ./desk
+import ./deciding
 import ./state { Notice, State }
 
 // The proposal is worked out again here, so one that the page's column has outgrown is refused.
@@ -22,8 +22,8 @@ export mutation accept(
   changes = proposed(db, staff, edition_id, column)
   seen.check_unchanged(changes, message: "That column has changed. Please look at it again.")
   for change in changes {
-    invariant desk.only_open_standings_differ(staff, old db, db)
-    invariant desk.new_cuts_save_a_line(staff, old db, db)
+    invariant deciding.only_open_standings_differ(staff, old db, db)
+    invariant deciding.changed_rows_may_be_cut(staff, old db, db)
 
     set_cuts(edit db, staff, change.version.id, change.to.cuts)
   }
@@ -40,9 +40,9 @@ fn proposed(db: State, staff: Staff, edition_id: Str, column: Size) -> List<Chan
 
 // For an editor who would rather choose. With no cuts, this restores the whole notice.
 export mutation choose(staff: Staff, edit db: State, seen: Seen<Version>, cuts: Size) {
-  claim if succeeds { desk.decides_on(seen.value, staff, old db, db) }
+  claim if succeeds { deciding.decides_on(seen.value, staff, old db, db) }
 
-  wording = desk.seen_notice(db, staff, seen).wording
+  wording = deciding.seen_notice(db, staff, seen).wording
   if cuts > wording.offers.size {
     fail calls.invalid("Its sender hasn't offered that many cuts.")
   }
@@ -53,14 +53,14 @@ export mutation choose(staff: Staff, edit db: State, seen: Seen<Version>, cuts: 
 
 // Marking a notice restores its words, and lifting the mark cuts nothing.
 export mutation keep_whole(staff: Staff, edit db: State, seen: Seen<Version>, is_kept_whole: Bool) {
-  claim if succeeds { desk.decides_on(seen.value, staff, old db, db) }
+  claim if succeeds { deciding.decides_on(seen.value, staff, old db, db) }
   claim if succeeds {
     (old db.notices).row(seen.value.id) is some(was)
       and db.notices.row(seen.value.id) is some(now)
       and is_marked_as(is_kept_whole, access.as_editor(staff, was), access.as_editor(staff, now))
   }
 
-  notice = desk.seen_notice(db, staff, seen)
+  notice = deciding.seen_notice(db, staff, seen)
   standing = if is_kept_whole { notice.standing.uncut() } else { copy notice.standing }
   sender = db.notices.get(seen.value.id)?.owner else panic("it has just been found")
   db.notices.put(seen.value.id, Private(sender, Notice { ..notice, standing, is_kept_whole }))
@@ -77,7 +77,7 @@ spec fn is_marked_as(is_kept_whole: Bool, was: Notice, now: Notice) -> Bool {
 fn set_cuts(edit db: State, staff: Staff, id: Str, cuts: Size) {
   :approved(place, _) = access.notice(db, staff, id).standing
     else fail calls.invalid("A notice has to be approved and on the page before it's cut.")
-  desk.set_standing(edit db, staff, id, :approved(place, cuts))
+  deciding.set_standing(edit db, staff, id, :approved(place, cuts))
 }
 
 spec fn saves_a_line(db: State, staff: Staff, id: Str, cuts: Size) -> Bool {

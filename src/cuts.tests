@@ -9,6 +9,7 @@ import ./helpers/requests { revise_notice, send_notice }
 import ./helpers/screens { fits, open_desk }
 import ./main { play }
 import ./notices { Submission }
+import ./desk
 
 with scenarios
 

@@ -2,16 +2,15 @@
 import calls { Seen }
 import time
 import server/backend { Staff, Tx }
-import server/private_rows { Private }
 import ../share/columns
 import ../share/columns { Entry, Version }
 import ../share/page_size { PageSize }
-import ../share/standing { Reason, Stage, Standing }
-import ../share/trims
+import ../share/standing { Reason, Standing }
 import ../share/typeset { Setting }
 import ./access
+import ./deciding
 import ./letters
-import ./state { Delivery, Notice, State }
+import ./state { Delivery, State }
 
 pub data Desk {
   key id: Text,
@@ -67,9 +66,9 @@ export mutation place(
   column: Size,
   before: Text?,
 ) {
-  claim if succeeds { decides_on(seen.value, staff, old db, db) }
+  claim if succeeds { deciding.decides_on(seen.value, staff, old db, db) }
 
-  set_standing(edit db, staff, seen.value.id, standing_at(db, staff, seen, column, before))
+  deciding.set_standing(edit db, staff, seen.value.id, standing_at(db, staff, seen, column, before))
 }
 
 fn standing_at(
@@ -79,7 +78,7 @@ fn standing_at(
   column: Size,
   before: Text?,
 ) -> Standing {
-  notice = seen_notice(db, staff, seen)
+  notice = deciding.seen_notice(db, staff, seen)
   if column >= db.edition(notice.edition_id).size.columns {
     fail calls.invalid("The page has no such column.")
   }
@@ -100,18 +99,18 @@ export mutation lay_out(staff: Staff, edit db: State, edition_id: Text, seen: Se
   waiting = entries.filter(entry => entry.standing is :waiting)
   seen.check_unchanged(waiting.map(entry => entry.version()))
   for (id, spot) in columns.share_out(waiting, size) {
-    invariant only_open_standings_differ(staff, old db, db)
-    invariant new_cuts_save_a_line(staff, old db, db)
+    invariant deciding.only_open_standings_differ(staff, old db, db)
+    invariant deciding.changed_rows_may_be_cut(staff, old db, db)
 
-    set_standing(edit db, staff, id, :approved(spot, 0))
+    deciding.set_standing(edit db, staff, id, :approved(spot, 0))
   }
 }
 
 export mutation approve_revision(staff: Staff, edit db: State, seen: Seen<Version>) {
-  claim if succeeds { decides_on(seen.value, staff, old db, db) }
+  claim if succeeds { deciding.decides_on(seen.value, staff, old db, db) }
 
-  match seen_notice(db, staff, seen).standing {
-    :revised(place) => set_standing(edit db, staff, seen.value.id, :approved(place, 0))
+  match deciding.seen_notice(db, staff, seen).standing {
+    :revised(place) => deciding.set_standing(edit db, staff, seen.value.id, :approved(place, 0))
     :approved(_, _) => {}
     :waiting | :left_out(_) => fail calls.invalid("That notice is no longer on the page.")
   }
@@ -119,10 +118,10 @@ export mutation approve_revision(staff: Staff, edit db: State, seen: Seen<Versio
 
 // Returns a notice to those that are waiting, with all its words.
 export mutation take_off(staff: Staff, edit db: State, seen: Seen<Version>) {
-  claim if succeeds { decides_on(seen.value, staff, old db, db) }
+  claim if succeeds { deciding.decides_on(seen.value, staff, old db, db) }
 
-  _ = seen_notice(db, staff, seen)
-  set_standing(edit db, staff, seen.value.id, :waiting)
+  _ = deciding.seen_notice(db, staff, seen)
+  deciding.set_standing(edit db, staff, seen.value.id, :waiting)
 }
 
 // The sender is told at once, while there may still be time to do something about it.
@@ -133,85 +132,10 @@ export mutation leave_out(
   seen: Seen<Version>,
   reason: Reason,
 ) {
-  claim if succeeds { decides_on(seen.value, staff, old db, db) }
+  claim if succeeds { deciding.decides_on(seen.value, staff, old db, db) }
 
   id = seen.value.id
-  _ = seen_notice(db, staff, seen)
-  set_standing(edit db, staff, id, :left_out(reason))
+  _ = deciding.seen_notice(db, staff, seen)
+  deciding.set_standing(edit db, staff, id, :left_out(reason))
   letters.tell_sender(edit db, staff, edit tx, id)
-}
-
-// Returns the notice, unless its edition has closed, or it has been revised or has reached another
-// stage since it was seen.
-pub fn seen_notice(db: State, staff: Staff, seen: Seen<Version>) -> Notice {
-  claim if succeeds {
-    result.revision == seen.value.revision and result.standing.stage() == seen.value.stage
-  }
-
-  notice = access.notice(db, staff, seen.value.id)
-  _ = db.open_edition(notice.edition_id)
-  current = notice.entry(seen.value.id).version()
-  is_revised = current.revision != seen.value.revision
-  seen.check_unchanged(current, message: what_changed(is_revised, current.stage))
-  notice
-}
-
-table what_changed(is_revised: Bool, stage: Stage) -> Str {
-  true  | _         => "Its sender has just revised that notice. Please read it again."
-  false | :waiting  => "That notice has just been returned to waiting."
-  false | :on_page  => "That notice has just been put on the page."
-  false | :left_out => "That notice has just been left out."
-}
-
-pub fn set_standing(edit db: State, staff: Staff, id: Str, standing: Standing) {
-  claim db.notices.differs_only_at(old db.notices, id)
-  claim if succeeds { only_open_standings_differ(staff, old db, db) }
-  claim if succeeds {
-    db.notices.row(id) is some(saved) and access.as_editor(staff, saved).standing == standing
-  }
-
-  stored = db.notices.get(id) else panic("its caller has just found it")
-  notice = access.as_editor(staff, stored)
-  _ = db.open_edition(notice.edition_id)
-  if notice.is_kept_whole and standing.cuts() > 0 {
-    fail calls.invalid("That notice is marked “Keep whole”, so it can't be cut.")
-  }
-
-  db.notices.put(id, Private(stored.owner, Notice { ..notice, standing }))
-}
-
-// The notice had this wording and was at this stage, and no other notice has changed.
-pub spec fn decides_on(version: Version, staff: Staff, before: State, after: State) -> Bool {
-  before.notices.row(version.id) is some(saved)
-    and access.as_editor(staff, saved).revision == version.revision
-    and access.as_editor(staff, saved).standing.stage() == version.stage
-    and every id: Text {
-      id == version.id or identical(after.notices.row(id), before.notices.row(id))
-    }
-}
-
-// The proofs of `State.rules` rest on these two, where a mutation decides on several notices.
-pub spec fn only_open_standings_differ(staff: Staff, before: State, after: State) -> Bool {
-  every id: Text {
-    identical(after.notices.row(id), before.notices.row(id))
-      or (before.notices.row(id) is some(was)
-        and after.notices.row(id) is some(now)
-        and now.owner == was.owner
-        and access.as_editor(staff, now).wording == access.as_editor(staff, was).wording
-        and access.as_editor(staff, now).edition_id == access.as_editor(staff, was).edition_id
-        and access.as_editor(staff, now).revision == access.as_editor(staff, was).revision
-        and access.as_editor(staff, now).is_kept_whole == access.as_editor(staff, was).is_kept_whole
-        and before.editions.row(access.as_editor(staff, was).edition_id)?.closed_at is none)
-  }
-}
-
-pub spec fn new_cuts_save_a_line(staff: Staff, before: State, after: State) -> Bool {
-  every id: Text {
-    if after.notices.row(id) is some(now) {
-      notice = access.as_editor(staff, now)
-      identical(after.notices.row(id), before.notices.row(id))
-        or notice.standing.cuts() == 0
-        or trims.may_be_cut(notice.wording, notice.standing.cuts())
-    }
-  }
 }

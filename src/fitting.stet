@@ -6,6 +6,7 @@ import ../share/plan
 import ../share/plan { Candidate, Outcome, Planned }
 import ../share/trims
 import ./access
+import ./deciding
 import ./desk
 import ./desk { Desk }
 import ./earlier_page { EarlierPage }
@@ -65,7 +66,7 @@ export mutation accept(
   // It changes nothing but where this edition's notices stand, and leaves out or brings back none.
   claim identical(db.editions, old db.editions)
     and if succeeds { db.edition(edition_id).closed_at is none }
-  claim if succeeds { desk.only_open_standings_differ(staff, old db, db) }
+  claim if succeeds { deciding.only_open_standings_differ(staff, old db, db) }
   claim if succeeds {
     seen.value is :fits(shown) and every planned in shown.notices {
       is_to_fit(planned.version.id, edition_id, staff, old db.notices)
@@ -81,11 +82,11 @@ export mutation accept(
   }
 
   for at, planned in accepted.notices {
-    invariant desk.only_open_standings_differ(staff, old db, db)
-    invariant desk.new_cuts_save_a_line(staff, old db, db)
+    invariant deciding.only_open_standings_differ(staff, old db, db)
+    invariant deciding.changed_rows_may_be_cut(staff, old db, db)
     invariant are_as_planned(accepted.notices[..at], staff, old db, db)
 
-    desk.set_standing(edit db, staff, planned.version.id, accepted.standing(at))
+    deciding.set_standing(edit db, staff, planned.version.id, accepted.standing(at))
   }
 }
 

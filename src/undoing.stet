@@ -8,7 +8,7 @@ import ../share/plan { Outcome }
 import ../share/standing { Standing }
 import ../share/trims
 import ./access
-import ./desk
+import ./deciding
 import ./earlier_page { EarlierPage }
 import ./fitting
 import ./state { State }
@@ -22,7 +22,7 @@ export mutation undo(staff: Staff, edit db: State, edition_id: Text, seen: Seen<
   }
 
   // No notice's words, version or mark changes.
-  claim if succeeds { desk.only_open_standings_differ(staff, old db, db) }
+  claim if succeeds { deciding.only_open_standings_differ(staff, old db, db) }
 
   // It's only refused after closing, for a plan that isn't the one to undo, or for a column.
   claim if is_allowed(edition_id, seen.value, staff, old db) { succeeds }
@@ -41,8 +41,8 @@ export mutation undo(staff: Staff, edit db: State, edition_id: Text, seen: Seen<
   standings = entries.map(entry => earlier.standing(entry))
   check_columns(standings, size)
   for at, entry in entries {
-    invariant desk.only_open_standings_differ(staff, old db, db)
-    invariant desk.new_cuts_save_a_line(staff, old db, db)
+    invariant deciding.only_open_standings_differ(staff, old db, db)
+    invariant deciding.changed_rows_may_be_cut(staff, old db, db)
     invariant every done in 0..at {
       db.notices.row(entries[done].id) is some(saved)
         and access.as_editor(staff, saved).standing == standings[done]
@@ -52,7 +52,7 @@ export mutation undo(staff: Staff, edit db: State, edition_id: Text, seen: Seen<
       identical(db.notices.row(id), (old db.notices).row(id)) or any it in entries { it.id == id }
     }
 
-    desk.set_standing(edit db, staff, entry.id, standings[at])
+    deciding.set_standing(edit db, staff, entry.id, standings[at])
   }
 
   db.earlier_pages.remove(edition_id)
@@ -148,7 +148,7 @@ spec fn have_same_standings(staff: Staff, before: State, after: State) -> Bool {
 }
 
 proof fn only_standings_could_differ(staff: Staff, before: State, after: State) {
-  require desk.only_open_standings_differ(staff, before, after)
+  require deciding.only_open_standings_differ(staff, before, after)
   claim if have_same_standings(staff, before, after) {
     every id: Text { after.notices.row(id) == before.notices.row(id) }
   }
