@@ -81,32 +81,3 @@ pub fn overrun(entries: [Entry], size: PageSize) -> Int {
 
   List.filled_by(size.columns, index => max(0, height(column(entries, index)) - size.depth)).sum()
 }
-
-// Shares notices out over an empty page, in the order of their sections. Each column is filled in
-// turn. If they can't all fit, the deepest column is as shallow as that order allows.
-pub fn share_out(entries: [Entry], size: PageSize) -> List<(Text, Place)> {
-  ordered = entries.sorted_by(entry => Int(entry.wording.section))
-  lines = ordered.map(entry => entry.lines())
-  var depth: Int = size.depth
-  loop {
-    places = fill(ordered, lines, depth)
-    if places.all(((_, place)) => place.column < size.columns) { return places }
-    depth += 1
-  }
-}
-
-// Takes as many columns as it needs.
-fn fill(entries: [Entry], lines: [Int], depth: Int) -> List<(Text, Place)> {
-  var places = List<(Text, Place)>(), index: Size = 0, used = 0
-  for at, entry in entries {
-    used += divider_at(entries, at).lines + lines[at]
-    if used > depth and at > 0 {
-      index += 1
-      used = Divider.section_head.lines + lines[at]
-    }
-
-    places.push((copy entry.id, Place { column: index, order: [at] }))
-  }
-
-  places
-}

@@ -39,16 +39,3 @@ test "a notice goes just where it's put, whatever was put there before" (positio
 
   expect column(entries, 0).map(it => copy it.id) == expected
 }
-
-test "notices are shared out by section, filling each column in turn" {
-  // A column of two of one section takes 2 + 3 + 1 + 3 lines, and one of three takes 13.
-  entries = [entry("d1", :deaths, 0, 0), entry("b", :births, 0, 0)]
-    + ["d2", "d3", "d4"].map(id => entry(id, :deaths, 0, 0))
-  (size, expected) = each(
-    (PageSize { columns: 3, depth: 14 }, "b0 d10 d20 d31 d41"),
-    (PageSize { columns: 3, depth: 13 }, "b0 d10 d21 d31 d41"),
-    (PageSize { columns: 2, depth: 10 }, "b0 d10 d21 d31 d41"),
-    (PageSize { columns: 1, depth: 10 }, "b0 d10 d20 d30 d40"),
-  )
-  expect share_out(entries, size).map(((id, place)) => "{id}{place.column}").join(" ") == expected
-}

@@ -1,9 +1,8 @@
 // What would be enough, when notices can't fit their page even with every permitted cut.
-import ./columns
-import ./columns { Divider }
+import ./filling
+import ./filling { Length }
 import ./layouts { Item }
 import ./page_size { Depth, PageSize }
-import ./wording { Section }
 
 // Returns none if even the deepest page isn't enough.
 pub fn least_depth(items: [Item], size: PageSize) -> Depth? {
@@ -21,25 +20,13 @@ pub fn enough_to_leave_out(items: [Item], size: PageSize) -> List<Size> {
     .filter(at => can_fit(notices[..at] + notices[at + 1..], size))
 }
 
-data Shortest { section: Section, lines: Size }
-
-fn shortest(item: Item) -> Shortest {
+fn shortest(item: Item) -> Length {
   lines = item.choices.map(trim => trim.lines).min() else panic("it can always stay whole")
-  Shortest { section: item.section, lines }
+  Length { section: item.section, lines }
 }
 
 // Filling each column in turn is enough to tell, since an earlier break never leaves more room.
-fn can_fit(notices: [Shortest], size: PageSize) -> Bool {
-  var column = 0, used = 0
-  for at, notice in notices {
-    used += columns.divider(notices.get(at - 1)?.section, notice.section).lines + notice.lines
-    if used > size.depth {
-      column += 1
-      used = Divider.section_head.lines + notice.lines
-    }
-
-    if used > size.depth or column == size.columns { return false }
-  }
-
-  true
+fn can_fit(notices: [Length], size: PageSize) -> Bool {
+  filling.fill(notices, size.columns, size.depth) is not none
+    and notices.all(notice => notice.at_top_of_column() <= size.depth)
 }

@@ -4,6 +4,7 @@ import time
 import server/backend { Staff, Tx }
 import ../share/columns
 import ../share/columns { Entry, Version }
+import ../share/filling
 import ../share/page_size { PageSize }
 import ../share/standing { Reason, Standing }
 import ../share/typeset { Setting }
@@ -98,7 +99,7 @@ export mutation lay_out(staff: Staff, edit db: State, edition_id: Text, seen: Se
 
   waiting = entries.filter(entry => entry.standing is :waiting)
   seen.check_unchanged(waiting.map(entry => entry.version()))
-  for (id, spot) in columns.share_out(waiting, size) {
+  for (id, spot) in filling.share_out(waiting, size) {
     invariant deciding.only_open_standings_differ(staff, old db, db)
     invariant deciding.changed_rows_may_be_cut(staff, old db, db)
 
