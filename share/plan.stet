@@ -62,10 +62,6 @@ fn standing_of(id: Str, entries: [Entry]) -> Standing {
   copy (entries.first_where(entry => entry.id == id)?.standing else :waiting)
 }
 
-// The server and the page can each be the first to find that an undo is for an earlier plan.
-pub const not_the_latest =
-  "Another plan has been accepted since, and only the latest can be undone."
-
 // The lists have notices' ids.
 pub type Outcome =
   | fits(plan: Plan)

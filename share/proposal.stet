@@ -2,6 +2,7 @@
 // that it has room to put back.
 import ./columns
 import ./columns { Entry, Version }
+import ./selections
 import ./trims
 import ./trims { Trim }
 
@@ -94,8 +95,8 @@ fn choices_for(entry: Entry, is_over: Bool) -> List<Trim> {
 fn choose(choices: [List<Trim>], room: Int) -> List<Trim> {
   claim result.size == choices.size and every at, trim in result { choices[at].has(trim) }
 
-  if Size.of(room) is some(lines) and trims.kindest(choices, lines) is some(plan) {
-    return plan.trims
+  if Size.of(room) is some(lines) and selections.kindest(choices, lines) is some(kindest) {
+    return kindest.trims
   }
 
   choices.map(options => options.min_by(trim => trim.lines) else panic("it can stay as it is"))

@@ -1,4 +1,5 @@
-// The lengths that a notice can be cut to, and the kindest way to make several of them fit.
+// The lengths that a notice can be cut to. A column's proposal and a page's plan both choose
+// among these.
 import ./typeset
 import ./wording { Wording, without }
 import ./words
@@ -65,78 +66,4 @@ pub fn worthwhile(wording: Wording) -> List<Trim> {
   }
 
   trims
-}
-
-// One trim for each notice.
-pub data Plan { trims: List<Trim> = [], words_lost: Int = 0 }
-
-// Picks one of each notice's choices, so that together they take at most `room` lines and lose the
-// fewest words. Taking the cheapest cut each time wouldn't do: one that saves two lines can cost
-// less than two that each save one.
-pub fn kindest(choices: [List<Trim>], room: Size) -> Plan? {
-  claim is_kindest(result, choices, room)
-
-  // The kindest plan for the notices so far, for each number of lines that they might be given.
-  var plans: List<Plan?> = List.filled(room + 1, some(Plan {}))
-  for done in 0..choices.size {
-    invariant plans.size == room + 1
-    invariant every lines in 0..=room { is_kindest(plans[lines], choices[..done], lines) }
-
-    plans = List.filled_by(room + 1, lines => extended(plans, choices, done, lines))
-  }
-
-  plans[room]
-}
-
-// Adds the notice at `next` to whichever of `plans` loses the fewest words along with it.
-fn extended(plans: [Plan?], choices: [List<Trim>], next: Size, room: Size) -> Plan? {
-  proved require room < plans.size and next < choices.size
-  proved require every lines in 0..=room { is_kindest(plans[lines], choices[..next], lines) }
-  claim is_kindest(result, choices[..next + 1], room)
-
-  var best: Plan? = none
-  for tried, trim in choices[next] {
-    invariant if best is some(plan) { is_plan(plan, choices[..next + 1], room) }
-    invariant every other in choices[next][..tried] {
-      if other.lines <= room and plans[room - other.lines] is some(rest) {
-        best is some(plan) and plan.words_lost <= rest.words_lost + other.words_lost
-      }
-    }
-
-    if trim.lines > room { continue }
-    rest = plans[room - trim.lines] else continue
-    words_lost = rest.words_lost + trim.words_lost
-    if best is some(plan) and plan.words_lost <= words_lost { continue }
-    best = Plan { trims: rest.trims + [trim], words_lost }
-  }
-
-  best
-}
-
-// A plan fits, and no way of fitting loses fewer words. If there's no plan, there's no way at all.
-spec fn is_kindest(found: Plan?, choices: [List<Trim>], room: Int) -> Bool {
-  (if found is some(plan) { is_plan(plan, choices, room) }) and every words_lost: Int {
-    if can_fit(choices, room, words_lost) { found is some(plan) and plan.words_lost <= words_lost }
-  }
-}
-
-spec fn is_plan(plan: Plan, choices: [List<Trim>], room: Int) -> Bool {
-  plan.trims.size == choices.size
-    and (every i in 0..choices.size { choices[i].has(plan.trims[i]) })
-    and plan.trims.sum(trim => trim.lines) <= room
-    and plan.trims.sum(trim => trim.words_lost) == plan.words_lost
-}
-
-// Whether some choice for each notice takes at most `room` lines, and loses at most this many
-// words.
-spec fn can_fit(choices: [List<Trim>], room: Int, words_lost: Int) -> Bool {
-  decreases choices.size
-
-  if choices.is_empty() { return room >= 0 and words_lost >= 0 }
-  last = choices.size - 1
-  any trim in choices[last] {
-    trim.lines <= room
-      and trim.words_lost <= words_lost
-      and can_fit(choices[..last], room - trim.lines, words_lost - trim.words_lost)
-  }
 }

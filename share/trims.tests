@@ -1,5 +1,4 @@
 import ./helpers/examples { offering }
-import ./helpers/lengths { choices_of }
 
 test "a cut that only shortens a line isn't worthwhile, until a later one joins it" {
   wording =
@@ -44,16 +43,4 @@ test "a cut loses just the words in its passage, whatever else stands among them
   var wording = offering("DAY", "Kept – {offered} – kept.", [offered])
   if is_tidied { wording.offers[0].marked = :by_words_3 }
   expect Trim(wording, 1).words_lost == 1 + scraps.count(it => it.is_word)
-}
-
-test "the kindest plan isn't always the one that takes the cheapest cut first" {
-  choices = [
-    choices_of([(5, 0), (4, 2)]),
-    choices_of([(5, 0), (4, 4)]),
-    choices_of([(5, 0), (3, 5)]),
-  ]
-  (room, cuts) =
-    each((15, [0, 0, 0]), (14, [1, 0, 0]), (13, [0, 0, 1]), (12, [1, 0, 1]), (11, [1, 1, 1]))
-  expect (kindest(choices, room) else never).trims.map(trim => Int(trim.cuts)) == cuts
-  expect kindest(choices, 10) is none
 }

@@ -3,10 +3,10 @@ import calls { Seen }
 import server/backend { Staff, Tx }
 import ../share/ordering { Ordering }
 import ../share/page_size { PageSize }
-import ../share/plan
 import ../share/plan { Outcome }
 import ../share/standing { Standing }
 import ../share/trims
+import ../share/undo_refusal { not_the_latest }
 import ./access
 import ./deciding
 import ./earlier_page { EarlierPage }
@@ -35,7 +35,7 @@ export mutation undo(staff: Staff, edit db: State, edition_id: Text, seen: Seen<
   size = db.open_edition(edition_id).size
   earlier = access.earlier_page(db, staff, edition_id)
     else fail calls.invalid("There's no plan to undo. The latest may have been undone already.")
-  seen.check_unchanged(earlier.plan_id, message: plan.not_the_latest)
+  seen.check_unchanged(earlier.plan_id, message: not_the_latest)
 
   entries = access.entries(db.notices, staff, edition_id)
   standings = entries.map(entry => earlier.standing(entry))

@@ -1,7 +1,7 @@
 // The desk's offer to undo the latest plan.
 import calls { CallError }
 import widgets/dialog
-import ../../share/plan
+import ../../share/undo_refusal { not_the_latest }
 import ../../src/undoing
 
 pub view UndoButton(edition_id: Str, plan_id: Text) {
@@ -15,7 +15,7 @@ pub view UndoButton(edition_id: Str, plan_id: Text) {
     await Server.undoing.undo(edition_id, @decision.seen) catch refusal {
       // If a newer plan has reached this screen, the page stops the call, and doesn't say why.
       if refusal.code != "changed_elsewhere" { fail refusal }
-      fail CallError { ..refusal, message: plan.not_the_latest }
+      fail CallError { ..refusal, message: not_the_latest }
     }
   }
 
