@@ -86,9 +86,15 @@ fn choices_for(entry: Entry, is_over: Bool) -> List<Trim> {
   others = trims.worthwhile(entry.wording)
     .filter(it => if is_over { it.cuts > cuts } else { it.cuts < cuts })
 
-  // The first choice wins a tie, so this brings back even "* * *" when there's room.
-  wordless = others.filter(it => it.cuts < cuts and it.words_lost == current.words_lost)
-  wordless + [current] + others
+  // `kindest` gives a tie to the choice that's listed first, so even "* * *" comes back when
+  // there's room.
+  others.filter(it => restores_no_word(it, current))
+    + [current]
+    + others.filter(it => not restores_no_word(it, current))
+}
+
+fn restores_no_word(trim: Trim, current: Trim) -> Bool {
+  trim.cuts < current.cuts and trim.words_lost == current.words_lost
 }
 
 // If nothing makes the column fit, this gets it as close as it can.

@@ -11,3 +11,13 @@ test "the kindest selection isn't always the one that takes the cheapest cut fir
   expect (kindest(choices, room) else never).trims.map(trim => Int(trim.cuts)) == cuts
   expect kindest(choices, 10) is none
 }
+
+test "a tie goes to the choice that's listed first, starting from the last notice" {
+  wordless = choices_of([(5, 0), (4, 0)])
+  (choices, room, cuts) = each(
+    ([wordless, wordless], 10, [0, 0]),
+    ([wordless, wordless], 9, [1, 0]),
+    ([wordless, wordless.reversed()], 10, [0, 1]),
+  )
+  expect (kindest(choices, room) else never).trims.map(trim => Int(trim.cuts)) == cuts
+}
