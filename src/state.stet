@@ -197,7 +197,7 @@ pub State is saved_state.Stored {
     // A new table won't compile until it's listed here, so that it isn't left without rules.
     State {
       names: _,
-      editions: _,
+      editions,
       notices: _,
       contacts: _,
       earlier_pages: _,
@@ -205,6 +205,13 @@ pub State is saved_state.Stored {
       clippings: _,
       deliveries: _,
     } = after
+
+    // One proved rule has to stay here. Without a `proved require` of its own, this function would
+    // have to prove its helpers', and couldn't leave them to each change.
+    editions_by_editors = editions.all_changes(before.editions, (_, _, _) => is_by_editor(tx))
+    kept_editions_by_editors =
+      tx.keeps_rule("only an editor opens or changes an edition", editions_by_editors)
+    proved require kept_editions_by_editors
 
     check_people(before, after, edit tx)
     check_words(before, after, edit tx)

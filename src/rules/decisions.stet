@@ -1,14 +1,9 @@
-// The rules on what only an editor decides, and on cuts.
+// The rules on what an editor decides about a notice.
 part of state
 
 fn check_decisions(before: State, after: State, edit tx: saved_state.Tx) {
-  State { editions, notices, .. } = after
+  State { notices, .. } = after
   by_editor = is_by_editor(tx)
-
-  editions_by_editors = editions.all_changes(before.editions, (_, _, _) => by_editor)
-  kept_editions_by_editors =
-    tx.keeps_rule("only an editor opens or changes an edition", editions_by_editors)
-  proved require kept_editions_by_editors
 
   editors_decide =
     by_editor or notices.all_changes(before.notices, (_, was, now) => decides_nothing(was, now))
