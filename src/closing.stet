@@ -2,7 +2,6 @@
 import calls { Seen }
 import time
 import server/backend { Staff, Tx }
-import server/rules
 import ../share/columns
 import ../share/columns { Entry }
 import ../share/page_size { PageSize }
@@ -11,7 +10,7 @@ import ./letters
 import ./printed
 import ./printed { Page, PrintedNotice }
 import ./state
-import ./state { database, Edition, State }
+import ./state { Edition, State }
 
 // `obstacles` are what has to be done before the edition can close.
 pub data Proof {
@@ -74,21 +73,6 @@ export mutation close(
   for entry in entries {
     if entry.standing is :approved(_, _) { letters.tell_sender(edit db, staff, edit tx, entry.id) }
   }
-}
-
-// Earlier releases closed an edition without saving its proof. The server does that before it
-// serves, by the widths that those releases had.
-pub fn save_earlier_proofs() {
-  for id in database.state().editions.all().keys() {
-    if not lacks_proof(database.state(), id) { continue }
-    database.change(rules.no_caller(), (db, _) => {
-      if lacks_proof(db, id) { db.save_proof(id, :first) }
-    })
-  }
-}
-
-fn lacks_proof(db: State, edition_id: Str) -> Bool {
-  db.editions.get(edition_id)?.closed_at is not none and not db.proofs.has(edition_id)
 }
 
 fn proof_of(edition: Edition, entries: [Entry]) -> Proof {

@@ -5,20 +5,18 @@ import smtp
 import server/backend { Staff, Tx }
 import server/jobs
 import server/mail
-import server/rules
-import server/store
 import ./access
 import ./mail_settings
 import ./mail_settings { Mailer }
 import ./state { database, Delivery, Edition, Notice, State }
 
-data Letter { to: Text, subject: Text, text: Text, notice_id: Text }
+pub data Letter { to: Text, subject: Text, text: Text, notice_id: Text }
 
-Letter is Json { is_saved = true }
+pub Letter is Json { is_saved = true }
 
-data Letters {}
+pub data Letters {}
 
-Letters is jobs.Queue {
+pub Letters is jobs.Queue {
   name = "letters"
   Value = Letter
 }
@@ -91,25 +89,8 @@ fn deliver(mailer: Mailer, site_url: Href, job: jobs.Job<Letter>) -> Delivery {
 }
 
 // This isn't called for a letter that has been canceled, even if the relay took it.
-fn record(edit db: State, edit _tx: Tx, letter: Letter, delivery: Delivery) {
+pub fn record(edit db: State, edit _tx: Tx, letter: Letter, delivery: Delivery) {
   db.deliveries.put(letter.notice_id, delivery)
-}
-
-// Earlier releases left it to the queue, which keeps the letters that it gave up for 30 days.
-pub fn record_earlier_failures() {
-  failed = store.read_state(database.jobs(), queued => {
-    queued.stuck(Letters {}, most: queued.count(Letters {}) + queued.count_given_up(Letters {}))
-  }) catch e {
-    Log.line("couldn't read the letters that failed: {e}")
-    return
-  }
-
-  for job in failed {
-    if not job.is_given_up { continue }
-    database.change(rules.no_caller(), (db, tx) => {
-      if Letters {}.cancel(edit tx, job) { record(edit db, edit tx, job.value, :given_up) }
-    })
-  }
 }
 
 fn send(mailer: Mailer, site_url: Href, job: jobs.Job<Letter>) -> error.Verdict<Text> {

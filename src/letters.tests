@@ -1,6 +1,4 @@
 import calls { Seen }
-import tasks
-import server/saved_state
 import server/scenarios { Checkpoint, checkpoint, kill, set_peer, start, wait }
 import ../share/helpers/examples { meg, offering }
 import ./account { joined }
@@ -10,17 +8,6 @@ import ./main { play }
 import ./notices
 
 with scenarios
-
-// These two are for other_release.tests. Earlier releases had the queue give a letter up.
-pub fn add_letter(edit tx: Tx, notice_id: Text) {
-  Letters {}.add(edit tx, notice_id, Letter { to: "", subject: "", text: "", notice_id })
-}
-
-pub fn give_up_letters<S: saved_state.Stored>(other: saved_state.Database<S>) {
-  _ = tasks.within(5s, () => {
-    Letters {}.run_calls(other, :one_peer, _ => fail jobs.give_up(error.other("refused")))
-  })
-}
 
 test "at closing, each sender is mailed their own notice as it's printed, even after a crash" {
   play(() => {

@@ -13,8 +13,7 @@ import server/http
 import server/private_rows
 import server/saved_state
 import ./access
-import ./closing
-import ./letters
+import ./old_data
 import ./people
 import ./privacy  // so that its claims are proved
 import ./routes
@@ -40,8 +39,7 @@ fn main() {
     // After a deploy, a returning visitor then downloads only what has changed in the scripts.
     earlier_pages.remember(edit page, database.upload_folder().path)
     people.add_first_admin()
-    closing.save_earlier_proofs()
-    letters.record_earlier_failures()
+    old_data.bring_up_to_date()
 
     // Up to four cores serve requests. They share what's provided above, and each has its own
     // copy of anything that's created inside this call (stet doc SERVICE.cores).

@@ -1,4 +1,7 @@
 // Gives a scene data that another release saved, which this one's rules wouldn't let it write.
+import error
+import tasks
+import server/jobs { Queue }
 import server/members
 import server/private_rows { Private }
 import server/rules
@@ -10,7 +13,7 @@ import ../share/standing { Place, Standing }
 import ../share/typeset { Setting }
 import ../share/wording { Passage, Wording }
 import ./helpers/requests { march }
-import ./letters { add_letter, give_up_letters }
+import ./letters { Letter, Letters }
 import ./printed { Clipping, Page, PrintedNotice }
 import ./state
 import ./state { Contact, Edition, Notice, Notices, UserName }
@@ -118,4 +121,15 @@ fn Tables.print_otherwise(edit self, ann: Str, bo: Str) {
   @proofs.put("friday", Private("", Page { columns: [column] }))
   @clippings.put("anns", Private(ann, Clipping { setting: anns }))
   @clippings.put("bos", Private(bo, Clipping { setting: bos }))
+}
+
+fn add_letter(edit tx: saved_state.Tx, notice_id: Text) {
+  Letters {}.add(edit tx, notice_id, Letter { to: "", subject: "", text: "", notice_id })
+}
+
+// Older releases had the queue give a letter up.
+fn give_up_letters(other: saved_state.Database<Tables>) {
+  _ = tasks.within(5s, () => {
+    Letters {}.run_calls(other, :one_peer, _ => fail jobs.give_up(error.other("refused")))
+  })
 }
