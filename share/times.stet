@@ -1,23 +1,24 @@
 // How wide each character is in Times, in thousandths of an em. The server has no fonts to measure
 // with, and it has to break lines just as every page does.
+part first_widths
+
 import unicode
 
 pub type Face = regular | bold
 
-// The `first` widths had only the first two lists below. An edition that closed before proofs were
-// saved was set by those, so they can't change.
+// The `first` widths are those in first_widths.stet, and the `current` ones add the lists below.
 pub type Widths = first | current
 
 // Any other character is given room for an emoji, so that its line can't stick out.
 const widest = 1_250
 
 pub fn width_of(character: Char, face: Face, widths: Widths = :current) -> Int {
-  first = if face is :bold { bold_widths.get(character) } else { regular_widths.get(character) }
-  if first is some(width) { return width }
+  frozen = if face is :bold { frozen_bold.get(character) } else { frozen_regular.get(character) }
+  if frozen is some(width) { return width }
   if widths is :first { return widest }
 
-  later = if face is :bold { later_bold.get(character) } else { later_regular.get(character) }
-  later else if is_accent(character) { 0 } else { widest }
+  added = if face is :bold { bold_widths.get(character) } else { regular_widths.get(character) }
+  added else if is_accent(character) { 0 } else { widest }
 }
 
 // The invisible marks aren't accents. One of them turns the character before it into an emoji.
@@ -35,69 +36,8 @@ fn by_character(groups: [(Int, Str)]) -> Map<Char, Int> {
   widths
 }
 
-const regular_widths = by_character([
-  (180, "'"),
-  (200, "|"),
-  (250, " ,.·"),
-  (278, "/:;\\ijltìíîïĩīĭįıĵĺļłţŧ"),
-  (333, "!()-I[]`frÌÍÎÏĨĪĬĮİŕŗř‘’"),
-  (389, "JsĴśŝşš"),
-  (406, "ľ"),
-  (408, "\""),
-  (427, "ť"),
-  (444, "?acezàáâãäåçèéêëāăąćĉċčēĕėęěźżž“”"),
-  (469, "^"),
-  (480, "\{}"),
-  (495, "ŋ"),
-  (500, "#$*0123456789_bdghknopquvxy£ßðñòóôõöøùúûüýþÿđĝğġģĥħķńņňōŏőũūŭůűųŷ–†€"),
-  (541, "~"),
-  (556, "FPSÞŚŜŞŠ"),
-  (564, "+<=>"),
-  (611, "ELTZÈÉÊËĒĔĖĘĚĹĻĽŁŢŤŦŹŻŽ"),
-  (646, "ď"),
-  (667, "BCRÇæĆĈĊČŔŖŘ"),
-  (702, "Ŋ"),
-  (722, "ADGHKNOQUVXYwÀÁÂÃÄÅÐÑÒÓÔÕÖØÙÚÛÜÝĀĂĄĎĐĜĞĠĢĤĦĶŃŅŇŌŎŐœŨŪŬŮŰŲŵŶŸ"),
-  (750, "½"),
-  (778, "&m"),
-  (833, "%"),
-  (889, "MÆŒ"),
-  (921, "@"),
-  (944, "WŴ"),
-  (1000, "—…"),
-])
-
-const bold_widths = by_character([
-  (220, "|"),
-  (250, " ,.·"),
-  (278, "'/\\ilìíîïĩīĭįıĺļł"),
-  (333, "!()-:;[]`fjtĵţŧ‘’"),
-  (389, "IsÌÍÎÏĨĪĬĮİśŝşš"),
-  (394, "\{}"),
-  (444, "cerzçèéêëćĉċčēĕėęěŕŗřźżž"),
-  (469, "ľ"),
-  (500, "#$*0123456789?J_agovxy£àáâãäåðòóôõöøýÿāăąĝğġģĴōŏőŷ–“”†€"),
-  (520, "~"),
-  (521, "ť"),
-  (555, "\""),
-  (556, "SbdhknpqußñùúûüþđĥħķńņňŋŚŜŞŠũūŭůűų"),
-  (570, "+<=>"),
-  (581, "^"),
-  (611, "FPÞ"),
-  (667, "BELTZÈÉÊËĒĔĖĘĚĹĻĽŁŢŤŦŹŻŽ"),
-  (722, "ACDNRUVXYwÀÁÂÃÄÅÇÐÑÙÚÛÜÝæĀĂĄĆĈĊČĎĐŃŅŇœŔŖŘŨŪŬŮŰŲŵŶŸ"),
-  (733, "ď"),
-  (750, "½"),
-  (769, "Ŋ"),
-  (778, "GHKOQÒÓÔÕÖØĜĞĠĢĤĦĶŌŎŐ"),
-  (833, "&m"),
-  (930, "@"),
-  (944, "M"),
-  (1000, "%WÆŒŴ—…"),
-])
-
 // These complete Romanian, Vietnamese, modern Greek and everyday Cyrillic.
-const later_regular = by_character([
+const regular_widths = by_character([
   (269, "ΐίιϊ"),
   (278, "țіїјỉị"),
   (333, "ΙΪІЇỈỊ"),
@@ -184,7 +124,7 @@ const later_regular = by_character([
   (1028, "Ю"),
 ])
 
-const later_bold = by_character([
+const bold_widths = by_character([
   (278, "іїỉị"),
   (310, "ΐίιϊ"),
   (333, "țј"),

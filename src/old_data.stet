@@ -3,7 +3,7 @@
 //
 // Old data also rests on these, which keep it reading as it did:
 // - share/punctuation/releases.stet has the older rules for tidying.
-// - share/times.stet has the widths that older editions closed with.
+// - share/first_widths.stet has the widths that older editions closed with.
 // - `words.count_for_saved_passages` and blanks.stet let older notices open.
 // - share/as_printed.tests has fingerprints, and other_release.tests writes such data for scenes.
 import server/jobs { Queue }
