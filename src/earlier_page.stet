@@ -1,4 +1,5 @@
 // The page as it was just before a plan was accepted, and what undoing that makes of each notice.
+// That's all that "the earlier page" means. For an older release's data, see old_data.stet.
 import ../share/columns { Entry }
 import ../share/standing { Place, Standing }
 import ../share/trims

@@ -127,7 +127,7 @@ test "no notice is sent or revised so that it could be printed as a blank" (
   })
 }
 
-test "a blank notice that an earlier release saved still opens, and takes a new phone number" {
+test "a blank notice that an older release saved still opens, and takes a new phone number" {
   play_after(:accepting_blanks, () => {
     ann = signed_in("ann")
     saved = ann.send(Server.notices.one("blank")).submission

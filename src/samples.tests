@@ -81,7 +81,7 @@ test "a reader is offered only real editions, and an editor the samples after th
   })
 }
 
-// Ann is an editor while she does this, which leaves her just as an earlier release could have.
+// Ann is an editor while she does this, which leaves her just as an older release could have.
 fn as_editor(ann: TestClient, act: fn()) {
   admin = signed_in("admin")
   admin.send(Server.people.set_role(id_of(admin, "ann"), :editor))
@@ -123,7 +123,7 @@ test "a reader's unfinished notice for a sample is kept, and they're told to cho
 }
 
 // Returns the id of a notice that Ann, who is a reader, has in the sample.
-fn sent_earlier(office: Office) -> Text {
+fn sent_to_sample(office: Office) -> Text {
   as_editor(office.ann, () => { _ = send_notice(office.ann, office.friday, funeral()) })
   copy office.ann.send(Server.notices.mine())[0].id
 }
@@ -133,7 +133,7 @@ const wont_be_printed = "This is a sample edition, so this notice won't be print
 test "a reader sends a notice that's in a sample to the real edition, and withdraws the first" {
   play(() => {
     office = with_empty_sample()
-    (id, real) = (sent_earlier(office), open_edition(office.editor))
+    (id, real) = (sent_to_sample(office), open_edition(office.editor))
     tab = office.ann.open_tab("/notices/{id}")
     expect tab.is_visible(wont_be_printed)
     tab.click("Send it for another edition")
@@ -155,7 +155,7 @@ type Fate = waiting | approved | left_out | closed
 test "whatever becomes of a notice in a sample, its screen says that it won't be printed" {
   play(() => {
     (office, fate) = (with_empty_sample(), each(Fate.waiting, :approved, :left_out, :closed))
-    id = sent_earlier(office)
+    id = sent_to_sample(office)
     if fate is :approved | :closed { office.place(id, 0) }
 
     if fate is :left_out { office.leave_out(id) }

@@ -236,7 +236,7 @@ test "a copy of an old notice is tidied, and its closed edition stays as it was"
   })
 }
 
-test "a sentence of two lines that was sent under earlier rules reads as it did until it's revised" {
+test "a sentence of two lines that was sent under older rules reads as it did until it's revised" {
   play(() => {
     office = Office()
     exact = offering("DAY, Meg", wife, ["and a friend to all."])

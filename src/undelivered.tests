@@ -105,7 +105,7 @@ test "nobody is said to have been told about a sample" {
   })
 }
 
-test "a letter that an earlier release gave up is marked, and one that's unaccounted for isn't" {
+test "a letter that an older release gave up is marked, and one that's unaccounted for isn't" {
   play_after(:giving_up_a_letter, () => {
     tab = signed_in("admin").open_tab("/editions/friday")
     expect said_of(tab, "DAY, Meg") == :not_sent and said_of(tab, "ROE, Al") == :neither

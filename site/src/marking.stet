@@ -40,7 +40,7 @@ fn starts_sentence(tokens: [Token], at: Size) -> Bool {
 }
 
 // Returns what a form previews and sends. `saved` is the notice that it's revising, which reads as
-// it did until it's changed. Otherwise an earlier release's passages are tidied as new ones are.
+// it did until it's changed. Otherwise an older release's passages are tidied as new ones are.
 pub fn to_send(written: Wording, saved: read Wording?) -> Wording {
   claim if saved == written { result == written }
   claim result.text == written.text and result.offers.size == written.offers.size
