@@ -1,139 +1,122 @@
 # Notices Cut to Fit
 
-Readers send family notices to a weekly paper, and mark which passages could go and in what order. The editor arranges them in fixed columns, sees how far each column runs over, accepts the smallest cuts that fit, and closes the edition. Or they fit the whole page at once, and can undo that. Each sender is emailed what's printed. NOTES.md has the rules.
+This is a web app for a weekly paper's page of family notices. Readers write their notices and mark which passages could go, in the order that they should go. The editor can then fit the page without phoning anyone, because the app proposes the smallest of those cuts that really save a line. When the edition closes, each sender is emailed what's printed.
+
+SPEC.md is the owner's brief, and NOTES.md has the rules in full.
+
+## From starting the server to a closed edition
+You need Stet, and Node 22.15 or later. Start the server in this folder, which makes you its admin:
 
     ADMIN_EMAIL=you@example.com ADMIN_PASSWORD=a-long-password stet run --watch
 
-Open http://127.0.0.1:8081 and sign in with those. Under **Editions**, press **Load a sample edition** and then **Fit the page** or **Approve and lay out all**, or open a real edition. Readers join by themselves, with a code that `stet run` prints in place of mailing it. Under **People**, an admin makes someone an editor. Admins can demote or disable each other.
+**Open an edition.** Go to http://127.0.0.1:8081 and sign in with that address and password. Under **Editions**, choose a day next week, with 1 column of 10 lines, and press **Open the edition**. You're now at that edition's desk.
 
-It needs Node 22.15 or later. `stet test --scripts` runs the tests, and `stet prove` the proofs.
+**Send a notice, as a reader.**
+1. Go to the same address in a private window, press **Create an account**, and join with any other email address. The server prints the code in your terminal, in place of mailing it.
+2. Press **Write a notice**. Choose "A death", give it the heading "DAY, Meg", and type this as the notice:
 
-## Fitting the page
-**Fit the page**, on an open edition's desk, chooses column breaks and cuts together, so that the fewest words are lost. Click a notice there or on the desk to mark it **Keep whole**. A plan draws each notice in full, with its cuts struck through, so the figure beside it says how many lines it would really take.
+       Peacefully, at home, on Monday.
+       Loving wife of Al.
+       Mother of Ann and Bo.
+       Gran to Cy and Di, much missed by all who knew her.
+       Funeral on Friday at noon.
+       No flowers, please.
+       All welcome.
 
-Once a plan has been accepted, **Undo the plan** on the desk puts the page back as it was just before. Accepting a plan that's already in place doesn't count. A notice that has since been revised or marked **Keep whole** returns to its place with all its words.
+3. In the words that appear below it, click "much" and then "her". That offers the passage, and the form says that cutting it saves 1 line.
+4. Press **Send to the editor**.
 
-"A to Z" compares headings word by word, and only spaces part words. So SMITH-JONES is one word, which comes after SMITHERS.
-- Symbols and emoji are ignored, as punctuation is, and that includes `&`. A heading with nothing else comes first.
-- Digits come before letters, and are compared one at a time, so "100" comes before "25".
-- Ł, Ø and Đ count as L, O and D, and Æ, Œ and ß as AE, OE and ss.
-- Any other letter comes after Z, in Unicode's order. So Þ comes before Greek, Cyrillic and then Chinese.
+**Fit the page and close it, as the editor.**
+1. Back at the desk, press **Fit the page**. The notice is a line too long for the column, so the plan strikes that passage through and says that 7 words are lost.
+2. Press **Accept this plan**, and then **Read the proof and close**.
+3. Press **Close the edition**, and then **Close it**. The reader's email appears in your terminal.
+4. Press **Download the text**, which gives this file for the paper's page software:
 
-## Punctuation after a cut
-When a sender marks passages by their words, each cut tidies the `. ! ? , ; : …` and dashes around it, as NOTES.md says. Quotation marks and brackets belong to the words that they touch, so cutting half of a quotation can leave the other half's mark.
+       [Column 1]
 
-The text can't always show whether a period ends a sentence. **Every period is taken to end one, unless it's inside a passage and looks like an abbreviation's:** it follows a single letter or St, Dr, Mr, Mrs, Ms or Rev, or comes before a small letter or a digit. So "at St. Mary's" and "at 2 p.m. on Friday" are cut whole. That has limits, which a sender sees in the preview, and can get around by clicking the punctuation:
-- An abbreviation that ends a passage leaves its period. Cutting "at 2 p.m" from "Tea at 2 p.m. on Friday." gives "Tea. on Friday."
-- So does one that the rule doesn't know. Cutting "to Sgt. Day" from "Thanks to Sgt. Day and all." gives "Thanks. and all."
-- A sentence that ends inside a passage loses its period if that looks like an abbreviation's. Cutting "in High St. Do" from "Tea in High St. Do come early." gives "Tea come early."
+       DEATHS
 
-An exclamation or question mark always ends a sentence, unless a closing quotation mark or bracket and then a small letter follow it, as in "We said “Sleep well!” to her."
+       DAY, Meg
+       Peacefully, at home, on Monday.
+       Loving wife of Al.
+       Mother of Ann and Bo.
+       Gran to Cy and Di.
+       Funeral on Friday at noon.
+       No flowers, please.
+       All welcome.
 
-**A sentence carries on past a line that ends in a comma, semicolon or colon, or that ends with no mark before a small letter.** Quotation marks and brackets at the break are looked past. Such a sentence is tidied as if it were on one line, and keeps its line breaks. This has limits too, which the preview shows. A slash here begins a new line:
-- No mark before a capital or a digit ends the sentence. Cutting "Al and Bo" from "Loving wife of / Al and Bo." gives "Loving wife of", with no period.
-- So does a dash, "…" or an abbreviation's period. Cutting "and a friend" from "Loving wife – / and a friend." gives "Loving wife –".
-- A comma joins lines that were meant to be apart. Cutting "Funeral on Friday" from "Love from Ann, / Funeral on Friday." gives "Love from Ann."
-- The later of two marks stays, even in a list. Cutting "Ann" from "Gran to: / Ann, / Bo." gives "Gran to, / Bo."
+To practice on a full page, press **Load a sample edition** under **Editions**. At the desk you can drag notices between columns, accept the cuts that are proposed for one column, or press **Undo the plan**. Click a notice to cut it by hand, mark it **Keep whole** or leave it out. Under **People**, an admin makes someone an editor.
 
-## Widths
-Lines are broken by the widths of Times. It has those for ASCII, the accented letters of Western and Central Europe, Romanian, Vietnamese, modern Greek, and the Cyrillic of Russian, Ukrainian, Belarusian, Bulgarian, Serbian and Macedonian. It also has `‘ ’ “ ” – — … · † £ € ½`. An accent that's a character of its own takes no room.
+## Limits
+- The rules between notices are only printed if backgrounds are, so turn those on in the browser's print dialog.
+- A closed edition holds its day for good, even if it's empty. It can't be reopened or removed, and no other can be opened for that day.
+- Only the editor who loaded a sample can remove it.
+- Control characters are accepted, and so is a name or a reason of only invisible ones, unless they're all spaces or zero-width spaces and joiners.
+- The app knows the widths of the usual Latin, Greek and Cyrillic letters in Times. Other scripts, and rarer letters and signs, set in short lines. NOTES.md lists them.
 
-**Anything else gets an emoji's room,** which is 1¼ ems, so it sets in short lines, and a word of 13 such letters is split. That includes:
-- Emoji, with that room for each character that one is made of, and invisible characters.
-- Other scripts, such as Arabic, Hebrew, Hindi, Thai and Chinese.
-- Ancient Greek's accented letters, the extra Cyrillic letters of languages such as Kazakh, and rarer Latin ones, such as ǎ, ẁ and ə.
-- Other marks and signs, such as `« » „ ¡ ¿ ° № •`.
+A cut tidies the punctuation around it, but the text can't always show where a sentence ends. A sender sees each result in the preview, and can choose just what goes by clicking the punctuation itself. In these examples the passage in brackets is cut, and a slash begins a new line.
 
-## Closed editions
-Closing saves the proof's lines, dividers and order, and a private clipping of each notice for its sender. Those are what's shown from then on, whatever a later release does about punctuation, widths or line breaks.
-
-**An edition that closed before proofs were saved is saved as the server starts,** in the widths that those releases had. So that it reads as it did rests on those widths and the other rules being the ones that it closed with, the first time that its data is opened. That includes an old backup, whenever it's restored. Three checks hold them still:
-- share/as_printed.tests has fingerprints of 24,000 drawn notices after each cut, and of those first widths.
-- It's proved that no title is added to the six above.
-- src/closing.tests fixes a sample page's order and dividers.
-
-Any other change that shows only in a notice which wasn't drawn would get past them. Once an edition has been saved, it no longer depends on them.
+| Limit | Typed | After the cut |
+|-|-|-|
+| "…" doesn't end a sentence, though three periods do. | We miss you, [dear Nan…] Funeral on Friday. | We miss you, Funeral on Friday. |
+| Nor does a period with a kiss or an emoji straight after it. | Sleep well, [dear Nan.❤️] Funeral on Friday. | Sleep well, Funeral on Friday. |
+| An abbreviation that ends a passage leaves its period. | Tea [at 2 p.m]. on Friday. | Tea. on Friday. |
+| So does one that the app doesn't know. | Thanks [to Sgt. Day] and all. | Thanks. and all. |
+| A sentence's period can be taken for an abbreviation's. | Tea [in High St. Do] come early. | Tea come early. |
+| A line with no mark ends its sentence before a capital or a digit. | Loving wife of / [Al and Bo]. | Loving wife of |
+| So does one that ends in a dash, "…" or an abbreviation. | Loving wife – / [and a friend]. | Loving wife – |
+| A comma joins lines that were meant to be apart. | Love from Ann, / [Funeral on Friday]. | Love from Ann. |
+| The later of two marks stays, even in a list. | Gran to: / [Ann], / Bo. | Gran to, / Bo. |
+| Cutting half of a quotation can leave the other half's mark. | She said “Sleep well, [Nan”]. Amen. | She said “Sleep well. Amen. |
 
 ## What's proved
-The proofs take the word of Stet's store and libraries, and say nothing of a call that panics. They stop at the same places throughout, and these are only tested:
-- **Screens, the downloaded text and mail.** That includes turning a sender's clicks into passages, and sending back the version or plan that was on the screen.
-- **Counting.** "Fits", "saves a line" and "fewest words" go by the program's own count of lines, dividers and words. So a wrong count can cut the wrong notice.
-- **That a proper request works.** Except for an undo, the proofs would allow the server to refuse it.
-- **Who is an editor,** since it isn't proved that only an admin can give that role.
-
-**Every change to the data,** including any kind that's added later. These don't vouch for what an earlier release saved.
-- Only its sender can write, reword or withdraw a notice, and its contact details are deleted with it.
-- Only an editor can approve, place, cut or leave out a notice, or change an edition.
-- Only an editor can mark a notice "Keep whole" or lift the mark. A new notice has none, and rewording doesn't change it.
-- Only an editor can save or use up an edition's undo, and a closed or removed edition has none.
-- A reader can't send a notice to a sample.
-- No notice is left without its edition, so an edition isn't removed while it has someone else's. A new release also checks the saved data for that as it starts.
-- A new or reworded notice has no cuts, and awaits review. Rewording raises its version's number, which never goes down.
-- No cuts are made unless they leave fewer lines than any smaller number of cuts would.
-- An edition closes only when every column fits, and each of its notices is left out, or approved and on the page.
-- After closing, an edition's notices, contact details and layout don't change, and it gets no new notices.
-- Closing saves the proof and each notice's lines just as they're set at that moment, and those are never changed or removed. An edition that had already closed with no proof is saved in the first widths.
-
-**The page proof**
-- In a draft and at closing, each column has just the notices that are placed in it, once each, with their own section, heading and cuts. Just those that aren't approved are flagged. Their order is only tested.
-- Once a proof has been saved, that's the one that editors get, and each sender gets their saved lines.
-- A draft lists no obstacle to closing exactly when every column fits and every notice has been reviewed. It then has every approved notice, and no others.
-- Saved contact details make no difference to the proof. A phone number that a sender types in the notice itself is printed.
+`stet prove` proves these for every input. It takes the word of Stet's store and libraries, and says nothing of a call that panics, or of data that an older release saved.
 
 **A notice's words**
-- The proof has its sender's words, in order, less the first so many of the passages that they offered. Any punctuation there is the sender's own, in its order. Telling a word from punctuation is only tested.
-- An uncut notice reads as it was typed, less extra spaces and blank lines. A cut never takes half a word. Finding the spaces between words is only tested.
-- Cuts take just what their passages hold, unless one of those was marked by clicking only words. That covers every notice that was sent before punctuation was tidied.
-- Tidying only takes punctuation that's in a cut passage, or next to one in the same paragraph, or across a line that its sentence carries on past. No word changes paragraph. Which punctuation stays, which line it ends up on, and where a sentence carries on are only tested.
-- If a sender clicked a passage's punctuation, that goes no sooner than the passage. It does go then, except in notices from the first release that tidied.
+- The proof has each sender's words, in order, less the first so many of the passages that they offered. A cut never takes half a word, and an uncut notice reads as it was typed, less extra spaces and blank lines.
+- Any punctuation is the sender's own, in its order. Tidying only takes punctuation that's in or beside a cut, and moves no word to another paragraph. Punctuation that the sender clicked goes no sooner than its passage.
+- Only its sender can write, reword or withdraw a notice, and its contact details are deleted with it. A new or reworded notice has no cuts, and awaits review.
 
-**Cuts and decisions**
-- A column's proposal has only cuts that save a line. It only cuts more if the column runs over, and otherwise only puts words back.
-- That a proposal fits with the fewest words lost is only tested. The search inside it is proved to find such cuts if there are any, but not the code that feeds it or uses its answer.
-- A proposal never cuts a notice that's kept whole, and such a notice is set with all its words. That it has no cuts is checked whenever it's saved.
-- Marking a notice "Keep whole" restores its words, and lifting the mark cuts nothing. Neither moves or approves it.
-- A decision on one notice changes no other. It's refused if that notice has been revised since the editor saw it, or is no longer waiting, on the page or left out as it was then.
-- That an out-of-date proposal or first layout is refused is only tested.
+**An editor's decisions**
+- Only an editor can approve, place, cut, leave out or mark a notice, change an edition, or save or use up an undo.
+- A decision on one notice changes no other. It's refused if that notice has since been revised, put on the page, taken off or left out.
+- No cut is made unless it saves a line. A notice that's kept whole is set with all its words, and no proposal or plan cuts it.
+- A reader can't send a notice to a sample, and isn't offered one. No notice is left without its edition.
 
-**A plan for the whole page**
-- An accepted plan is for the edition as it then stands. It has each notice that isn't left out, once, at its present version, and no revision on the page is unapproved.
-- Each notice gets the column, position and cuts that the plan gave it, and no other notice changes.
-- Its cuts are permitted ones, and none is of a notice that's kept whole. Every column fits, and no other breaks and permitted cuts for that order lose fewer words.
-- The search finds a plan whenever the notices can fit. That "Fit the page" shows that search's answer is only tested. So are the two orders, the ties, the least depth, the notices to leave out, and that the desk adds up a column as the plan did.
+**Plans and undoing**
+- Once every revision on the page is approved, the search finds a plan whenever the notices can fit. An accepted plan is for the edition as it then stands, and each notice gets the place and the cuts that it gave.
+- Every column of that plan fits, and no other breaks and permitted cuts for its order lose fewer words.
+- Undoing straight after accepting a plan that wasn't in place leaves every notice as it was. That assumes that the page's cuts still save a line, and that its notices were in columns that it has.
+- An undo cuts no notice that has since been revised or marked "Keep whole", approves no revision, and changes no other edition. Only the latest plan can be undone, and only once.
 
-**Undoing a plan**
-- Undoing straight after accepting a plan that wasn't in place works, and leaves every notice just as it was. That assumes that the page's cuts still save a line, and that its notices were in columns that it has. That placing and resizing keep them there is only tested.
-- An acceptance that leaves every notice just as it's saved leaves the undo alone. That the same plan is found a second time, and that a plan counts as in place just when it would change no column, order, cuts or approval, are only tested.
-- Accepting a plan that isn't in place saves the page as it was, and a later undo restores that page as NOTES.md says. That nothing alters the saved page in between is only tested.
-- An undo cuts no notice that has since been revised or marked "Keep whole", approves no revision, and uses no dropped column. It changes no words, marks or sizes, and no other edition's notices or undo.
-- Only the latest plan can be undone, and only once. That each accepted plan gets an id of its own is only tested.
-- An editor's undo of an open edition's latest plan is only refused for a dropped column. What a refusal says, that it saves nothing, and that nobody is mailed are only tested.
+**Closing**
+- An edition closes only when every column fits, and each notice is left out, or approved and on the page.
+- Each column of the proof has just the notices that were placed in it, with their own headings and cuts.
+- Closing saves the proof and each sender's lines just as they're set. After that, those never change, and nor do the edition's notices, contact details or layout.
 
 **Privacy**
-- Only its sender and the editors can read a notice, its contact details or its printed lines. Only editors can read a saved proof, or the page from before a plan. The compiler checks that the only other ways in are the server's own rules and indexes, and saving a closed edition.
-- A reader's choice of editions has no sample. That a sample is refused in the same words as an edition that doesn't exist is only tested.
-- A reader's list has only their own notices. Asking for one notice gets the same answer whether or not someone else's exists, and whatever that says or has become.
-- A sender who opens their notice gets the same answer whether or not it's marked "Keep whole", though they can see that its cuts have gone. That their list and the proof say nothing of the mark is only tested.
+- Only its sender and the editors can read a notice, its contact details or its printed lines. Asking for someone else's notice gets the same answer whether or not it exists.
+- Saved contact details make no difference to the proof, though a phone number that's typed in the notice itself is printed.
+- A sender who opens their notice gets the same answer whether or not it's marked "Keep whole".
 
-## What's only checked or tested
-- The server checks every change, and refuses one that alters someone else's contact details, a reader's that sets someone else's name, one that saves a new or revised notice which could be printed as a blank, or one that leaves a notice out with an earlier letter's result still on record.
-- That the screens and the text show a closed edition's saved lines is tested on data that other rules have set, and so is saving an earlier edition at the start. A section's name and a divider's height aren't saved, and a test fixes each of them.
-- A draft's marks, in its text and on the sheet, are tested after drawn revisions and decisions. That the sheet's mark moves no line is measured in Chromium, on screen and for print.
-- The routes are tried for whether a reader can tell that another's notice exists, what it says, where it is, or how it's cut. The last two are tried after closing as well, with the routes that still work then. Setting a password from a mailed link isn't tried, and nor is laying out a page that has notices. How long a reply takes isn't compared.
-- The proposal is compared with every permitted choice of cuts, in drawn columns of up to four notices. Those have cuts already accepted, and some have room to put words back.
-- A plan's ties, the least depth and the notices to leave out are compared with every way of fitting drawn pages of up to six or seven notices. test/largest.py fails if the plans for 150 of the longest notices, on the largest page, take two seconds. It undoes a plan for those too.
-- A search sends generated requests, and fails if one breaks a rule. It only closes an edition by chance, and it can't set a password from a mailed link.
-- So src/drawn_weeks.tests takes an edition through generated requests, some from screens that are out of date, and fails unless it ends closed. It checks that none breaks a rule, that a refusal changes nothing, that closing works just when the page is ready, that the undo is replaced just when a plan changes the page, and that each undo matches a plain model. It then sends each kind of request again, and all have to be refused.
-- The words that a cut loses are counted in drawn passages of words, dashes and other marks. Headings and texts of drawn invisible characters have to be refused.
-- Which punctuation a cut leaves is tested, on drawn notices, clicks and orders. So is that a sentence of several lines reads as it would on one, and that the form sends what its preview showed.
-- That marks stay on their own words while the text is edited is tested on drawn edits. So is that a draft keeps every field through reloads.
-- What the desk says of a letter about leaving out is tested with a relay that works, refuses, is down or stalls, in drawn orders. "Told" means that the relay took the letter, so a later bounce isn't shown.
-- Screens that are out of date, races, restarts, lost replies and the mail are tested. A letter that the relay has begun to take can't be called back, so it could still arrive after a newer one.
-- The widths of a Latin line and of each Romanian, Greek and Cyrillic letter are compared with Chromium's, but not in bold. Vietnamese letters are only tested to be as wide as they are without accents, and the widths of ơ and ư haven't been measured, since our font lacks them. A device with no font like Times shows the same lines at a slightly different width.
+## What's only tested
+`stet test --scripts` runs the tests, which follow the example above too. The proofs stop short of all of these:
+- **Screens, the downloaded text and mail are only tested.** That includes turning clicks into passages, showing the plan that the search found, sending back what was on the screen, and what the desk says of a letter. So are races, restarts, lost replies, and refusing a proposal or a first layout that's out of date.
+- **Counting is only tested.** "Fits", "saves a line" and "fewest words" go by the app's own count of lines, dividers and words, so a wrong count could cut the wrong notice. Widths are compared with Chromium's, but not in bold or for Vietnamese, and those of ơ and ư haven't been measured.
+- **Tidying's choices are only tested,** on drawn notices and clicks. Those are where words are parted, what counts as one, where a sentence ends, and which mark stays on which line.
+- **That a proper request works is only tested,** except for an undo. So is that only an admin can make someone an editor.
+- **The order of notices is only tested,** in a column and in a plan. A plan's ties, the least depth and the notices to leave out are compared with every way of fitting small pages.
+- **That a column's proposal loses the fewest words is only tested,** against every permitted choice in small columns. The search inside it is proved, but not the code that feeds it or uses its answer.
+- **Some of undoing is only tested.** That's when a plan counts as in place, that each gets an id of its own, that the saved page is left alone until it's used, and that a refused undo changes nothing.
+- **The other routes are only tested for leaks,** by trying whether a reader can tell anything of another's notice. Setting a password from a link isn't tried, and nor is how long a reply takes.
+- **That old notices and editions read as they did is mostly tested,** by fingerprints of 30,000 drawn notices. A change that shows only in a notice which wasn't drawn would get past those.
+- **The speed of a plan is only tested,** by test/largest.py on the built server.
+
+The server also checks every change, and refuses one that alters someone else's contact details, lets a reader set someone else's name, saves new words that could be printed as a blank, or leaves a notice out with a previous letter's result still on record.
 
 ## Where things are
-- share/ is the typesetting and fitting, which the server and the page both run. Read words, wording, punctuation, typeset, columns, trims and proposal, in that order. For a whole page, go on to ordering, layouts, shortfall and plan.
-- src/ is the server. state.stet and rules.stet have the data and its rules, access.stet says who sees what, and privacy.stet proves some of that. A reader calls notices.stet, and an editor calls editions, desk, cuts, fitting, undoing and closing. earlier_page.stet has the page that accepting a plan saves, and printed.stet sets the one that closing saves.
+- share/ has the typesetting and fitting, which the server and the page both run. Start with words, wording, punctuation, typeset, columns and trims. One column is fitted by selections and proposal, and a whole page by ordering, layouts, shortfall and plan.
+- src/ is the server. state.stet has the data, rules/ has what every change must follow, and access.stet says who sees what. A reader calls notices.stet, and an editor calls editions, desk, cuts, fitting, undoing and closing. old_data.stet looks after what older releases saved.
 - site/ is the page, which starts in site/src/app.stet.
 
 The page uses Stet's look, extra/sortable, extra/data_table, dialogs, tabs and icons. We left extra/diff_view, because a cut has to be shown inside the column's own lines, which it would reflow. We left widgets/tabs for the buttons that preview each cut, since they change one figure and have no panels, and widgets/toasts, since each result shows where it happens.

@@ -40,7 +40,7 @@ table Initial | text: Str {
 data Word { initial: Initial, after: After, click: Click, marked: Turn, goes: Turn, is_kept: Bool }
 data Span { first: Size, last: Size }
 
-// A word has a capital wherever README.md says that it takes one to show that a sentence has ended.
+// A word has a capital wherever NOTES.md says that it takes one to show that a sentence has ended.
 fn name(notice: [Word], at: Int) -> Text {
   initial = match (notice.get(at - 1)?.after else :space, notice[at].initial) {
     (:period | :unquote, _) | (:bracket, :small) => Initial.capital
@@ -238,6 +238,10 @@ test "a quotation's own punctuation is treated as any other" {
   expect cut("“Sleep well,” she said. Amen.", ["she said"]) == "“Sleep well”. Amen."
   expect cut("We said “Sleep well!” to her.", ["“Sleep well!”"]) == "We said to her."
   expect cut("Son of Al (Jr.), and Bo.", ["and Bo"]) == "Son of Al (Jr.)."
+}
+
+test "cutting half of a quotation can leave the other half's mark" {
+  expect cut("She said “Sleep well, Nan”. Amen.", ["Nan”"]) == "She said “Sleep well. Amen."
 }
 
 test "a dash or a spaced comma is tidied too, but a sign that's read as a word never goes" {
